@@ -26,3 +26,18 @@ pub fn value(bytes: [u8]) -> big.Integer { big.Nat.from_bytes(bytes.reversed()).
 
 // The value of `amount` when it stands `size` bytes up.
 pub fn placed(amount: Int, size: Size) -> big.Integer { big.Integer.from_int(amount).shl(8 * size) }
+
+// An element modulo 2^n + 1, whose body has `size` bytes.
+pub fn element(kind: Kind, size: Size, top: Int, seed: Int) -> List<u8> {
+  concat([sample(kind, size, seed), u64.wrap(top).le_bytes()])
+}
+
+// The remainder of a number modulo 2^n + 1, where n is `size` bytes.
+pub fn reduced(number: big.Integer, size: Size) -> big.Integer {
+  (number.div_rem_floor(placed(1, size).add_int(1)) else panic("the modulus isn't 0")).remainder
+}
+
+// The number from 0 to 2^n that an element stands for.
+pub fn residue(element: [u8]) -> big.Integer {
+  reduced(big.Integer.from_signed_bytes(element.reversed()), element.size - 8)
+}

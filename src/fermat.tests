@@ -1,0 +1,43 @@
+import ./samples { Kind, element, reduced, residue, value }
+
+type Count = Int where 1 <= it <= 12
+
+test "normalizing keeps the value, and leaves it reduced" (count: Count, top: i32, seed: u32) {
+  x = element(each(Kind.all), word * count, top, seed)
+  var normal = copy x
+  normalize(edit normal)
+  expect value(normal) == residue(x)
+}
+
+test "the bodies and tops next to 0 and -1 are normalized" {
+  var x = element(each(Kind.zeros, :ones), 2 * word, each(-3..4), 0)
+  _ = words.add_small(edit x[..2 * word], each(0..3))
+  expected = residue(x)
+  normalize(edit x)
+  expect value(x) == expected
+}
+
+test "a shift multiplies by a power of two, for every exponent" (kind: Kind, top: i32, seed: u32) {
+  size = 3 * word
+  x = element(kind, size, top, seed)
+  var out = element(:noise, size, 7, 0)
+  for exponent in 0..16 * size {
+    shift(edit out, x, exponent)
+    expect residue(out) == reduced(residue(x).shl(exponent), size)
+  }
+}
+
+test "a butterfly is exact, and its inverse doubles" (count: Count, kind: Kind, seed: u32) {
+  size = word * count
+  exponent = Int(seed) % (8 * size)
+  var x = element(kind, size, 1, seed), y = element(each(Kind.all), size, -2, Int(seed) + 1)
+  var spare = element(:noise, size, 7, 0)
+  (a, b) = (residue(x), residue(y))
+
+  butterfly(edit x, edit y, exponent, edit spare)
+  expect residue(x) == reduced(a.add(b.shl(exponent)), size)
+  expect residue(y) == reduced(a.sub(b.shl(exponent)), size)
+
+  inverse_butterfly(edit x, edit y, exponent, edit spare)
+  expect residue(x) == reduced(a.shl(1), size) and residue(y) == reduced(b.shl(1), size)
+}
