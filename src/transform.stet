@@ -1,0 +1,125 @@
+// The Fourier transform over the ring in fermat.stet, on a strip of elements in memory.
+//
+// A strip of m elements is a polynomial modulo x^m - 2^twist. One level splits it into its
+// remainders modulo x^(m/2) - 2^(twist/2) and x^(m/2) + 2^(twist/2), which take its two halves.
+// All of a split's butterflies shift by the same amount, wherever they stand. So any set of columns
+// can be transformed without the others, and no twiddle factors are needed between passes.
+import parallel
+import ./fermat
+import ./words { word }
+
+// A place in the tree of splits.
+pub data Node { element_size: Size, twist: Int } where element_size > word
+
+// The root for products modulo x^m - 1. Its ring needs m to divide 2n.
+pub fn Node.cyclic(element_size: Size) -> Node { Node { element_size, twist: 0 } }
+
+// The root for products modulo x^m + 1. Its ring needs m to divide n.
+pub fn Node.negacyclic(element_size: Size) -> Node {
+  Node { element_size, twist: 8 * (element_size - word) }
+}
+
+// The node of the lower half, which is 0, or the upper, which is 1.
+pub fn Node.child(self, half: Int) -> Node {
+  require @twist % 2 == 0
+
+  Node { ..self, twist: @twist / 2 + half * 8 * (@element_size - word) }
+}
+
+// The node of one of the 2^depth equal parts, counted from the lowest.
+pub fn Node.descendant(self, depth: Size, part: Int) -> Node {
+  var node = self
+  for level in reverse 0..depth { node = node.child((part >> level) & 1) }
+  node
+}
+
+// The number of threads that share a strip. Each gets an equal part of the scratch space, which
+// has to hold at least one element.
+pub type Workers = Int where 1 <= it <= 256 and it.is_power_of_two()
+
+pub type Direction = forward | inverse
+
+// Runs one level's butterflies, between the strip's halves.
+pub fn level(
+  direction: Direction,
+  edit strip: [u8],
+  node: Node,
+  workers: Workers,
+  edit scratch: [u8],
+) {
+  half = strip.size / 2
+  threads = min(workers, half / node.element_size)
+  strip.edit_split(half, (edit low, edit high) => {
+    if threads == 1 {
+      return butterflies(direction, edit low, edit high, node, edit scratch)
+    }
+
+    (share, room) = (half / threads, scratch.size / threads)
+    parallel.each_index(
+      threads,
+      k => butterflies(
+        direction,
+        edit low.chunk(k, share),
+        edit high.chunk(k, share),
+        node,
+        edit scratch.chunk(k, room),
+      ),
+    )
+  })
+}
+
+fn butterflies(
+  direction: Direction,
+  edit low: [u8],
+  edit high: [u8],
+  node: Node,
+  edit scratch: [u8],
+) {
+  (size, exponent) = (node.element_size, node.twist / 2)
+  edit spare = scratch[..size]
+  for i in 0..low.size / size {
+    edit x = low.chunk(i, size)
+    edit y = high.chunk(i, size)
+    match direction {
+      :forward => fermat.butterfly(edit x, edit y, exponent, edit spare)
+      :inverse => fermat.inverse_butterfly(edit x, edit y, exponent, edit spare)
+    }
+  }
+}
+
+// Transforms each column of a strip that has 2^levels rows, stored one row after another. The
+// inverse leaves every element multiplied by 2^levels.
+//
+// It goes depth first, so that the lower levels run in the processor's cache.
+pub fn columns(
+  direction: Direction,
+  edit strip: [u8],
+  node: Node,
+  levels: Size,
+  workers: Workers,
+  edit scratch: [u8],
+) {
+  if levels == 0 { return }
+  if direction is :forward { level(direction, edit strip, node, workers, edit scratch) }
+
+  (share, room) = (strip.size / 2, scratch.size / 2)
+  if workers == 1 {
+    for k in 0..2 {
+      columns(direction, edit strip.chunk(k, share), node.child(k), levels - 1, 1, edit scratch)
+    }
+  } else {
+    parallel.each_index(
+      2,
+      k => columns(
+        direction,
+        edit strip.chunk(k, share),
+        node.child(k),
+        levels - 1,
+        workers / 2,
+        edit scratch.chunk(k, room),
+      ),
+    )
+  }
+
+  if direction is :inverse { level(direction, edit strip, node, workers, edit scratch) }
+}
