@@ -41,3 +41,8 @@ pub fn reduced(number: big.Integer, size: Size) -> big.Integer {
 pub fn residue(element: [u8]) -> big.Integer {
   reduced(big.Integer.from_signed_bytes(element.reversed()), element.size - 8)
 }
+
+// The bytes of a product, as the program should write them.
+pub fn product_of(a: [u8], b: [u8]) -> List<u8> {
+  value(a).mul(value(b)).magnitude.bytes().reversed()
+}

@@ -1,0 +1,32 @@
+// Files that count the bytes that they move.
+import io
+
+pub data Traffic { read: Int = 0, written: Int = 0 }
+
+pub fn Traffic.plus(self, other: Traffic) -> Traffic {
+  Traffic { read: @read + other.read, written: @written + other.written }
+}
+
+pub fn Traffic.total(self) -> Int { @read + @written }
+
+pub type CountedFile { pub readonly file: io.File, traffic: Traffic }
+
+pub fn CountedFile.new(take file: io.File) -> CountedFile {
+  CountedFile { file, traffic: Traffic {} }
+}
+
+// Fills `into`. Callers know the file's size, so a short read means that someone has cut it.
+pub fn CountedFile.read(edit self, at: Int, edit into: [u8]) {
+  if into.is_empty() { return }
+  if @file.read_at(at, edit into) < into.size { fail @file.error(:changed) }
+  @traffic.read += into.size
+}
+
+pub fn CountedFile.write(edit self, at: Int, bytes: [u8]) {
+  if bytes.is_empty() { return }
+  @file.write_at(at, bytes)
+  @traffic.written += bytes.size
+}
+
+// Returns what has been moved since the last call.
+pub fn CountedFile.take_traffic(edit self) -> Traffic { replace(edit @traffic, Traffic {}) }
