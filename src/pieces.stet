@@ -1,0 +1,98 @@
+// The two ends of the multiplication: an operand's bytes become elements, and elements become the
+// product's bytes. Both work in place, on a run of neighboring elements.
+import ./counted { CountedFile, Traffic }
+import ./fermat
+import ./plan { Cutting }
+import ./words { word }
+
+// `size` is what the file had when it was opened, which the plan is made for.
+pub data Operand { source: CountedFile, size: Size }
+
+// Fills `run` with the operand's pieces from number `first` on. Those past its end are zero.
+pub fn Operand.load(edit self, cutting: Cutting, first: Int, edit run: [u8]) {
+  (piece, element) = (cutting.piece_size, cutting.element_size)
+  count = run.size / element
+  present = (@size - first * piece).clamp(0, count * piece)
+  @source.read(first * piece, edit run[..present])
+
+  // Spreading them from the last one down overwrites none that has yet to move.
+  for i in reverse 0..count {
+    filled = (present - i * piece).clamp(0, piece)
+    run.copy_items(i * piece, i * element, filled)
+    run[i * element + filled..(i + 1) * element].fill(0)
+  }
+}
+
+// Adds up the product's coefficients, each a piece further up than the one before, into a file.
+//
+// The last pass yields a few columns at a time, so each row is summed from left to right with a
+// carry of its own. What the rows carry out is added at the end, at the seams between them. That
+// saves writing the whole grid once more and reading it back in order.
+pub type Assembly {
+  cutting: Cutting,
+  row_length: Int,
+  room: Int,        // The product's largest size, in whole words. All that's above is zero.
+  length: Int = 0,  // The size of the number in the file, without zeros at its top.
+}
+
+pub fn Assembly.new(cutting: Cutting, rows: Int, product_size: Int) -> Assembly {
+  Assembly { cutting, row_length: cutting.count() / rows, room: product_size.round_up(word) }
+}
+
+// Writes the run of coefficients that starts at number `first`, and overwrites `run`. A row's runs
+// have to come in order. `carries` has a carry for each row, and starts as zeros.
+pub fn Assembly.add(
+  edit self,
+  edit product: CountedFile,
+  first: Int,
+  edit run: [u8],
+  edit carries: [u8],
+) {
+  (piece, element) = (@cutting.piece_size, @cutting.element_size)
+  edit carry = carries.chunk(first / @row_length, @cutting.carry_size())
+  count = run.size / element
+  for i in 0..count {
+    fermat.normalize(edit run.chunk(i, element))
+
+    // A coefficient is at most 2^32 products of pieces, so its last word has room for the carry.
+    edit coefficient = run.chunk(i, element)[..piece + carry.size]
+    _ = words.add_shorter(edit coefficient, carry)
+    carry.copy_from(coefficient[piece..])
+    run.copy_items(i * element, i * piece, piece)
+  }
+
+  @write(edit product, first * piece, run[..(@room - first * piece).clamp(0, count * piece)])
+}
+
+// Adds each row's carry to the next row, and cuts the file to the product's length. `spare` has to
+// hold one carry.
+pub fn Assembly.finish(edit self, edit product: CountedFile, carries: [u8], edit spare: [u8]) {
+  step = @cutting.carry_size()
+  for row, row_carry in carries.chunks(step) {
+    // A carry usually ends where it's added, but a stretch of set bits takes it on to their end.
+    seam = (row + 1) * @row_length * @cutting.piece_size
+    var at = seam, carry = 0
+    while at < @room and (at == seam or carry != 0) {
+      edit part = spare[..min(step, @room - at)]
+      product.read(at, edit part)
+      carry = if at == seam {
+        words.add(edit part, row_carry[..part.size])
+      } else {
+        words.add_small(edit part, carry)
+      }
+
+      @write(edit product, at, part)
+      at += part.size
+    }
+  }
+
+  product.file.resize(@length)
+}
+
+// The number in the file only grows, so its top is the highest nonzero byte that was ever written.
+fn Assembly.write(edit self, edit product: CountedFile, at: Int, bytes: [u8]) {
+  product.write(at, bytes)
+  if at + bytes.size > @length and bytes.find_last_where(byte => byte != 0) is some(last) {
+    @length = max(@length, at + last + 1)
+  }
+}
