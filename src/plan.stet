@@ -89,6 +89,11 @@ pub fn layouts(product_size: ProductSize) -> List<Layout> {
 
 pub data Plan { layout: Layout, workers: Workers }
 
+// The memory for all the workers' scratch space.
+pub fn Plan.scratch_size(self) -> Int {
+  @workers * convolution.scratch_size(@layout.cutting.element_size)
+}
+
 pub fn Plan.memory(self) -> Int { @layout.memory(@workers) }
 
 // `least` is the smallest limit that would do.

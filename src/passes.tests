@@ -1,0 +1,56 @@
+import io
+import system { FakeDisk }
+import ./plan { Cutting, Layout }
+import ./samples { Kind, product_of, sample }
+
+with Fs, Disk, FileInfo, FileControl = FakeDisk.new()
+
+type Length = Int where 0 <= it <= 600
+
+fn operand_of(path: Path, bytes: [u8]) -> Operand {
+  io.save(path, bytes, durable: false)
+  Operand { source: CountedFile(io.open(path)), size: bytes.size }
+}
+
+fn check_plan(chosen: Plan, a: [u8], b: [u8]) {
+  var first = operand_of("a", a), second = operand_of("b", b)
+  var product = CountedFile(io.create_new("product", replacing: none))
+  var workspace = Workspace(chosen)
+  moved = workspace.multiply(edit first, edit second, edit product, ".")
+
+  expect io.read("product") == product_of(a, b)
+  expect io.list_names(".") == ["a", "b", "product"]
+  expect workspace.size() == chosen.memory()
+  expect moved.operands == Traffic { read: a.size + b.size }
+  expect moved.scratch.total() == chosen.layout.traffic()
+  expect moved.product == Traffic { written: (a.size + b.size).round_up(8) }
+  io.remove("product", durable: false)
+}
+
+test "any layout gives the exact product, and moves what was planned" (
+  lengths: (Length, Length),
+  kinds: (Kind, Kind),
+  has_workers: Bool,
+  seed: u32,
+) {
+  // The layouts with the most pieces are slow here, and the next test has some.
+  layouts = plan.layouts(lengths.0 + lengths.1).filter(layout => layout.cutting.levels <= 6)
+  layout = layouts[Int(seed) % layouts.size]
+  a = sample(kinds.0, lengths.0, seed)
+  b = sample(kinds.1, lengths.1, Int(seed) + 1)
+  check_plan(Plan { layout, workers: if has_workers { 4 } else { 1 } }, a, b)
+}
+
+// With 256 bytes in all, the pieces fill the grid, so the coefficients are as large as they get.
+test "every bit set, in every layout" {
+  size = each(128, 255)
+  layout = each(plan.layouts(256))
+  check_plan(Plan { layout, workers: 1 }, sample(:ones, size, 0), sample(:ones, 256 - size, 0))
+}
+
+test "a ring that has to grow to hold its roots of unity" {
+  layout = Layout { cutting: Cutting(8192, 10), row_levels: 4, column_levels: 4 }
+  expect layout.cutting.element_size == 1024 / 16 + 8
+  kind = each(Kind.noise, :ones)
+  check_plan(Plan { layout, workers: 2 }, sample(kind, 4099, 1), sample(kind, 4093, 2))
+}
