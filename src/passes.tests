@@ -9,7 +9,7 @@ type Length = Int where 0 <= it <= 600
 
 fn operand_of(path: Path, bytes: [u8]) -> Operand {
   io.save(path, bytes, durable: false)
-  Operand { source: CountedFile(io.open(path)), size: bytes.size }
+  Operand.open(path)
 }
 
 fn check_plan(chosen: Plan, a: [u8], b: [u8]) {

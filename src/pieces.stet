@@ -1,12 +1,29 @@
 // The two ends of the multiplication: an operand's bytes become elements, and elements become the
 // product's bytes. Both work in place, on a run of neighboring elements.
+import io
 import ./counted { CountedFile, Traffic }
 import ./fermat
 import ./plan { Cutting }
 import ./words { word }
 
-// `size` is what the file had when it was opened, which the plan is made for.
-pub data Operand { source: CountedFile, size: Size }
+// The size, which the plan is made for, and the stat are from when the file was opened.
+pub type Operand { pub source: CountedFile, pub readonly size: Size, stat: io.Stat }
+
+pub fn Operand.open(path: Path) -> Operand {
+  // A pipe or a device has no size, and would be taken for zero.
+  if io.stat(path) is some(found) and found.kind is not :file {
+    fail io.error(path, if found.kind is :folder { :is_folder } else { :not_file })
+  }
+
+  file = io.open(path)
+  (stat, size) = (file.stat(), file.size())
+  Operand { source: CountedFile(file), size, stat }
+}
+
+pub fn Operand.fail_if_changed(self) {
+  now = @source.file.stat()
+  if now.size != @size or now.modified != @stat.modified { fail @source.file.error(:changed) }
+}
 
 // Fills `run` with the operand's pieces from number `first` on. Those past its end are zero.
 pub fn Operand.load(edit self, cutting: Cutting, first: Int, edit run: [u8]) {

@@ -15,7 +15,7 @@ test "an operand is cut into padded pieces, and each byte is read once" (
 ) {
   bytes = sample(:noise, length, seed)
   io.save("a", bytes)
-  var operand = Operand { source: CountedFile(io.open("a")), size: length }
+  var operand = Operand.open("a")
   cutting = Cutting(length + 50, levels.0 + levels.1)
   width = 1 << levels.0
   var run = sample(:ones, width * cutting.element_size, 0)
@@ -31,8 +31,10 @@ test "an operand is cut into padded pieces, and each byte is read once" (
 }
 
 test "an operand that has shrunk is noticed" {
-  io.save("a", "12345")
-  var operand = Operand { source: CountedFile(io.open("a")), size: 6 }
+  io.save("a", "123456")
+  var operand = Operand.open("a")
+  io.open_to_write("a").resize(5)
+  expect operand.fail_if_changed() fails io.Error { reason: :changed, .. }
   cutting = Cutting(6, 0)
   var run = sample(:zeros, cutting.element_size, 0)
   expect operand.load(cutting, 0, edit run) fails io.Error { reason: :changed, .. }

@@ -20,6 +20,9 @@ pub fn Cutting.new(product_size: ProductSize, levels: Levels) -> Cutting {
 
 pub fn Cutting.count(self) -> Int { 1 << @levels }
 
+// The ring is the integers modulo 2^result + 1.
+pub fn Cutting.ring_bits(self) -> Int { 8 * (@element_size - word) }
+
 // The size of one operand's scratch file.
 pub fn Cutting.grid_size(self) -> Int { @element_size * @count() }
 

@@ -1,0 +1,42 @@
+// One whole run: plan, multiply, check, and only then give the product its name.
+import io
+import ./counted { CountedFile, Traffic }
+import ./passes { Moved, Workspace }
+import ./pieces { Operand }
+import ./plan { Plan }
+import ./remainders
+
+pub data Request { a: Path, b: Path, product: Path, scratch_folder: Path, limit: Int, cores: Int }
+
+pub data Report { product_size: Size, plan: Plan, buffers: Int, moved: Moved, checks: Traffic }
+
+pub data FailedCheck {}
+
+pub fn run(request: Request) -> Report {
+  var a = Operand.open(request.a), b = Operand.open(request.b)
+  chosen = plan.choose(a.size + b.size, request.limit, request.cores)
+  var workspace = Workspace(chosen)
+
+  // The draft is beside the product so that a rename can put it in place. Its number keeps it apart
+  // from another run's.
+  draft: Path = "{request.product}.{Random.below(1 << 32).hex(8)}.partial"
+  var product = CountedFile(io.create_new(draft, replacing: request.product))
+  {
+    moved = workspace.multiply(edit a, edit b, edit product, request.scratch_folder)
+    product.file.sync()
+
+    is_right =
+      remainders.is_product(edit a.source, edit b.source, edit product, edit workspace.strips)
+    a.fail_if_changed()
+    b.fail_if_changed()
+    if not is_right { fail FailedCheck {} }
+
+    checks = a.source.take_traffic().plus(b.source.take_traffic()).plus(product.take_traffic())
+    product_size = product.file.size()
+    io.rename(draft, request.product)
+    Report { product_size, plan: chosen, buffers: workspace.size(), moved, checks }
+  } catch failure {
+    as_cleanup(() => io.remove(draft)) catch e { Log.line("bigmul: can't remove {e}") }
+    fail failure
+  }
+}
