@@ -30,3 +30,5 @@ pub fn CountedFile.write(edit self, at: Int, bytes: [u8]) {
 
 // Returns what has been moved since the last call.
 pub fn CountedFile.take_traffic(edit self) -> Traffic { replace(edit @traffic, Traffic {}) }
+
+pub fn CountedFile.close(take self) { (take @file).close() }

@@ -13,30 +13,44 @@ pub data Report { product_size: Size, plan: Plan, buffers: Int, moved: Moved, ch
 pub data FailedCheck {}
 
 pub fn run(request: Request) -> Report {
-  var a = Operand.open(request.a), b = Operand.open(request.b)
+  a = Operand.open(request.a)
+  b = Operand.open(request.b)
   chosen = plan.choose(a.size + b.size, request.limit, request.cores)
-  var workspace = Workspace(chosen)
+  workspace = Workspace(chosen)
 
   // The draft is beside the product so that a rename can put it in place. Its number keeps it apart
   // from another run's.
   draft: Path = "{request.product}.{Random.below(1 << 32).hex(8)}.partial"
-  var product = CountedFile(io.create_new(draft, replacing: request.product))
+  file = io.create_new(draft, replacing: request.product)
   {
-    moved = workspace.multiply(edit a, edit b, edit product, request.scratch_folder)
-    product.file.sync()
-
-    is_right =
-      remainders.is_product(edit a.source, edit b.source, edit product, edit workspace.strips)
-    a.fail_if_changed()
-    b.fail_if_changed()
-    if not is_right { fail FailedCheck {} }
-
-    checks = a.source.take_traffic().plus(b.source.take_traffic()).plus(product.take_traffic())
-    product_size = product.file.size()
+    report = write_and_check(workspace, a, b, file, request.scratch_folder)
     io.rename(draft, request.product)
-    Report { product_size, plan: chosen, buffers: workspace.size(), moved, checks }
+    report
   } catch failure {
     as_cleanup(() => io.remove(draft)) catch e { Log.line("bigmul: can't remove {e}") }
     fail failure
   }
+}
+
+fn write_and_check(
+  take workspace: Workspace,
+  take a: Operand,
+  take b: Operand,
+  take draft: io.File,
+  scratch_folder: Path,
+) -> Report {
+  var product = CountedFile(draft)
+  moved = workspace.multiply(edit a, edit b, edit product, scratch_folder)
+  product.file.sync()
+
+  is_right =
+    remainders.is_product(edit a.source, edit b.source, edit product, edit workspace.strips)
+  a.fail_if_changed()
+  b.fail_if_changed()
+  if not is_right { fail FailedCheck {} }
+
+  checks = a.source.take_traffic().plus(b.source.take_traffic()).plus(product.take_traffic())
+  product_size = product.file.size()
+  product.close()
+  Report { product_size, plan: workspace.plan, buffers: workspace.size(), moved, checks }
 }

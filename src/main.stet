@@ -3,6 +3,7 @@ import cli
 import cores
 import io
 import settings
+import sockets
 import ./counted { Traffic }
 import ./job { Report, Request }
 import ./plan { Layout }
@@ -83,12 +84,19 @@ fn main() -> u8 {
     "{options.product.setting().parent_folder()}"
   }
 
-  multiply(Request {
+  request = Request {
     a: options.a.path(),
     b: options.b.path(),
     product: options.product.path(),
     scratch_folder,
     limit,
     cores: cores.count(),
-  })
+  }
+
+  // A signal cancels the work at its next read, so that the draft, which may be huge, is removed.
+  // A second Ctrl-C ends it at once.
+  (exit_code, received) =
+    sockets.until_signal([:int, :term, :hup], forever, () => multiply(request))
+  if received is some(signal) { Signals.exit_with_signal(signal) }
+  exit_code
 }

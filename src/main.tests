@@ -1,5 +1,6 @@
 // These tests run the real main on a simulated machine.
-import server/scenarios { CommandResult, read_file_bytes, run_command, write_file }
+import sim
+import server/scenarios { CommandResult, read_file_bytes, run_command, start_command, write_file }
 import ./samples { Kind, product_of, sample }
 
 type Length = Int where 0 <= it <= 2000
@@ -107,5 +108,79 @@ test "mistakes in the command" with scenarios {
     expect run_command("a b p -m lots").stderr.contains("--memory takes a size")
     expect run_command("--help").stdout.contains("usage")
     expect names() == ["a", "b", "old"]
+  })
+}
+
+// These operands are short, so that a run makes few file operations, but still need scratch files.
+const small_run = "a b old -m 900"
+
+fn with_small_operands(scene: fn()) {
+  with_tool(() => {
+    write_file("a", a[..40])
+    write_file("b", b[..30])
+    scene()
+  })
+}
+
+test "a kill, a power loss or a failing disk leaves the old product or the new one" with scenarios {
+  with_small_operands(() => scenarios.check_all_or_nothing(small_run))
+}
+
+test "two runs at once, with one scratch folder and one product, don't mix" with scenarios {
+  with_small_operands(() => scenarios.check_concurrent(small_run, "b b old -m 700"))
+}
+
+test "a disk that fills up is reported, and nothing is left on it" with scenarios {
+  with_tool(() => {
+    free_bytes = each(0, 1000, 3000, 4300)
+    scenarios.main_host().edit_disk(disk => { disk.free_bytes = free_bytes })
+    outcome = run_command("a b old -m 1K")
+    expect outcome.exit_code == 1 and outcome.stdout == "" and outcome.stderr.contains("full")
+    expect names() == ["a", "b", "old"] and read_file_bytes("old") == "an earlier product".bytes
+  })
+}
+
+// More than the number of file operations in `small_run`.
+const operations = 90
+
+test "Ctrl-C at any point leaves no draft, and the old product or the new one" with scenarios {
+  with_small_operands(() => {
+    operation = each(1..=operations)
+    process = start_command(small_run)
+    (exit_code, sent) = sim.pause_at_file_operation(
+      operation,
+      1m,
+      () => process.wait_for_exit(1m),
+      _ => process.signal(:int),
+    )
+    if operation == operations { expect sent is none }
+
+    expect exit_code == if sent is none { 0 } else { 130 }
+    expect names() == ["a", "b", "old"]
+    is_new = read_file_bytes("old") == product_of(a[..40], b[..30])
+    expect is_new
+      or (read_file_bytes("old") == "an earlier product".bytes and process.stdout() == "")
+  })
+}
+
+test "an operand that changes at any point is never mixed into a product" with scenarios {
+  with_small_operands(() => {
+    operation = each(1..=operations)
+    changed = a[100..each(120, 140, 160)]
+    (outcome, change) = sim.pause_at_file_operation(
+      operation,
+      1m,
+      () => run_command(small_run),
+      _ => write_file("a", changed),
+    )
+    if operation == operations { expect change is none }
+
+    product = read_file_bytes("old")
+    if outcome.exit_code == 0 {
+      expect product == product_of(a[..40], b[..30]) or product == product_of(changed, b[..30])
+    } else {
+      expect outcome == refusal(1, "\"a\": it has changed since it was read")
+      expect product == "an earlier product".bytes
+    }
   })
 }

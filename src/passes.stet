@@ -9,7 +9,7 @@ import ./strips { Pass, Strip }
 import ./transform { Direction, Node }
 
 // All of the working buffers. They're allocated once, and every pass borrows its parts from them.
-pub type Workspace { plan: Plan, pub strips: List<u8>, scratch: List<u8> }
+pub type Workspace { pub readonly plan: Plan, pub strips: List<u8>, scratch: List<u8> }
 
 pub fn Workspace.new(plan: Plan) -> Workspace {
   Workspace {

@@ -1,0 +1,40 @@
+import system { FakeDisk, OpenFile }
+import ./samples { product_of, sample }
+
+with Fs, Disk, FileInfo, FileControl = FakeDisk.new()
+
+// Flips one bit of one write, and reports no error, as bad memory or a bad cable would.
+type DamagingDisk { writes_left: Int, bit: Size }
+
+DamagingDisk is Disk {
+  forward open, open_like, open_to_change, open_above, save_target, draft, draft_in_turn, draft_like
+  forward create_to_replace, publish, copy_range, read_at, read_at_yielding, sync, sync_yielding
+  forward resize, reserve, truncate_and_reopen, size, stat_file, lock, is_locked, sync_parent
+  forward unlink, keep_open, free_space, close, real_path
+
+  fn write_at(edit self, f: OpenFile, at: Int, data: [u8]) -> Disk.write_at {
+    var bytes = copy data
+    @writes_left -= 1
+    if @writes_left == -1 { bytes[@bit / 8 % bytes.size] ^= u8(1) << (@bit % 8) }
+    Disk.write_at(f, at, bytes)
+  }
+}
+
+const request = Request { a: "a", b: "b", product: "p", scratch_folder: ".", limit: 900, cores: 1 }
+
+test "a bit that's flipped in any write fails the check, and no product appears" {
+  (a, b) = (sample(:noise, 40, 1), sample(:noise, 32, 2))
+  io.save("a", a)
+  io.save("b", b)
+  earlier = Disk.write_at.calls.size
+  expect run(request).plan.layout.column_passes() == 1
+  writes = Disk.write_at.calls.size - earlier
+  expect io.read("p") == product_of(a, b)
+  io.remove("p")
+
+  with Disk = DamagingDisk { writes_left: each(0..writes), bit: each(0, 77) } {
+    expect run(request) fails FailedCheck {}
+  }
+
+  expect io.list_names(".") == ["a", "b"]
+}
