@@ -1,5 +1,6 @@
 // Files that count the bytes that they move.
 import io
+import tasks
 
 pub data Traffic { read: Int = 0, written: Int = 0 }
 
@@ -18,8 +19,15 @@ pub fn CountedFile.new(take file: io.File) -> CountedFile {
 // Fills `into`. Callers know the file's size, so a short read means that someone has cut it.
 pub fn CountedFile.read(edit self, at: Int, edit into: [u8]) {
   if into.is_empty() { return }
-  if @file.read_at(at, edit into) < into.size { fail @file.error(:changed) }
-  @traffic.read += into.size
+  if not tasks.yield_now() { fail @file.error(:canceled) }
+
+  // `File.read_at` would let other tasks run, but to do that it reads whatever isn't cached twice,
+  // once into a buffer of its own.
+  match Disk.read_at(@file.handle, at, edit into) {
+    :ok(count) if count == into.size => @traffic.read += count
+    :ok(_) => fail @file.error(:changed)
+    :failed(reason) => fail @file.error(reason)
+  }
 }
 
 pub fn CountedFile.write(edit self, at: Int, bytes: [u8]) {

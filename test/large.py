@@ -1,0 +1,95 @@
+#!/usr/bin/env python3
+"""Multiplies operands far larger than the memory limit with the built program, $PROGRAM.
+
+It checks the products against Python's integers, and the peak memory and the reported traffic
+against the system's own counts. An argument sets the operands' size in MiB.
+"""
+import os
+import random
+import re
+import subprocess
+import sys
+import time
+
+MIB = 1 << 20
+SIZE = int(sys.argv[1]) * MIB if len(sys.argv) > 1 else 16 * MIB
+
+# What the program takes besides its buffers, and reads as it starts.
+RUNTIME_MEMORY = 6 * MIB
+RUNTIME_TRAFFIC = 1 << 16
+
+
+def proc_numbers(pid, name):
+    with open(f"/proc/{pid}/{name}") as file:
+        return {key: int(n) for key, n in re.findall(r"(\w+):\s+(\d+)", file.read())}
+
+
+def multiply(a, b, limit):
+    """Returns the product's bytes and the number of sides that the grid had."""
+    for name, contents in [("a", a), ("b", b)]:
+        with open(name, "wb") as file:
+            file.write(contents)
+            # Operands that are really too large for memory come from the disk, and not its cache.
+            file.flush()
+            os.fsync(file.fileno())
+            os.posix_fadvise(file.fileno(), 0, 0, os.POSIX_FADV_DONTNEED)
+
+    command = [os.environ["PROGRAM"], "a", "b", "p", "--memory", str(limit)]
+    child = subprocess.Popen(command, stdout=subprocess.PIPE, text=True, env={"STET_CORES": "4"})
+
+    # The peak in a child's resource usage would include this script's own memory, so watch it run.
+    peak = 0
+    while not os.waitid(os.P_PID, child.pid, os.WEXITED | os.WNOHANG | os.WNOWAIT):
+        peak = max(peak, 1024 * proc_numbers(child.pid, "status").get("VmHWM", 0))
+        time.sleep(0.01)
+    counted = proc_numbers(child.pid, "io")
+    report = child.stdout.read()
+    print(f"{report}peak: {peak}\n", flush=True)
+    assert child.wait() == 0
+    assert 0 < peak <= limit + RUNTIME_MEMORY
+
+    read, written = map(int, re.search(r"\((\d+) read, (\d+) written\)", report).groups())
+    assert 0 <= counted["rchar"] - read < RUNTIME_TRAFFIC, counted
+    assert 0 <= counted["wchar"] - written < RUNTIME_TRAFFIC, counted
+    assert sorted(os.listdir()) == ["a", "b", "p"]
+    with open("p", "rb") as file:
+        return file.read(), report.count(" x ") + 1
+
+
+def number(contents):
+    return int.from_bytes(contents, "little")
+
+
+def noise(size):
+    return b"".join(random.randbytes(min(MIB, size - at)) for at in range(0, size, MIB))
+
+
+if not os.path.exists("/proc/self/io"):
+    with open(os.environ["SKIP_FILE"], "w") as reason:
+        reason.write("this system doesn't count a process's reads and writes")
+    sys.exit()
+
+random.seed(1)
+os.mkdir("files")
+os.chdir("files")
+
+# Every bit set: (2^n - 1)^2 is 2^2n - 2^(n+1) + 1.
+ones = b"\xff" * SIZE
+assert multiply(ones, ones, SIZE // 4)[0] == b"\x01" + bytes(SIZE - 1) + b"\xfe" + ones[1:]
+del ones
+
+# Python can't multiply two long numbers in good time, so each layout has to agree with the others,
+# and with a remainder that the program doesn't use.
+a, b = noise(SIZE + 3), noise(SIZE - 1001)
+product, sides = multiply(a, b, 9 * SIZE)
+assert sides == 1
+prime = 2**127 - 1
+assert number(product) % prime == (number(a) % prime) * (number(b) % prime) % prime
+assert multiply(a, b, SIZE // 4) == (product, 2)
+tight, sides = multiply(a, b, 80 * int(SIZE**0.5))
+assert tight == product and sides > 2
+del product, tight
+
+# It can multiply a long one by a short one.
+short = noise(101)
+assert number(multiply(short, a, SIZE // 4)[0]) == number(a) * number(short)
