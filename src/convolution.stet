@@ -52,7 +52,23 @@ pub fn scratch_size(element_size: Size) -> Size {
 
 // Sets the polynomial `a` to `a * b`, modulo the node's polynomial, and overwrites `b`. The result
 // is multiplied by its number of elements, and divided by 2^halvings.
-pub fn convolve(
+fn convolve(edit a: [u8], edit b: [u8], node: Node, halvings: Size, edit scratch: [u8]) {
+  require a.size == b.size
+  claim never allocates
+
+  if a.size == node.element_size { return multiply(edit a, edit b, halvings, edit scratch) }
+  transform.level(:forward, edit a, node, edit scratch)
+  transform.level(:forward, edit b, node, edit scratch)
+  share = a.size / 2
+  for k in 0..2 {
+    convolve(edit a.chunk(k, share), edit b.chunk(k, share), node.child(k), halvings, edit scratch)
+  }
+
+  transform.level(:inverse, edit a, node, edit scratch)
+}
+
+// Does what `convolve` does. The workers share each level until they have a part each.
+pub fn parallel_convolve(
   edit a: [u8],
   edit b: [u8],
   node: Node,
@@ -60,39 +76,21 @@ pub fn convolve(
   workers: Workers,
   edit scratch: [u8],
 ) {
-  require a.size == b.size
-
-  if a.size == node.element_size { return multiply(edit a, edit b, halvings, edit scratch) }
-  transform.level(:forward, edit a, node, workers, edit scratch)
-  transform.level(:forward, edit b, node, workers, edit scratch)
-
-  (share, room) = (a.size / 2, scratch.size / 2)
-  if workers == 1 {
-    for k in 0..2 {
-      convolve(
-        edit a.chunk(k, share),
-        edit b.chunk(k, share),
-        node.child(k),
-        halvings,
-        1,
-        edit scratch,
-      )
-    }
-  } else {
-    parallel.each_index(
-      2,
-      k => convolve(
-        edit a.chunk(k, share),
-        edit b.chunk(k, share),
-        node.child(k),
-        halvings,
-        workers / 2,
-        edit scratch.chunk(k, room),
-      ),
-    )
+  if workers == 1 or a.size == node.element_size {
+    return convolve(edit a, edit b, node, halvings, edit scratch)
   }
 
-  transform.level(:inverse, edit a, node, workers, edit scratch)
+  transform.parallel_level(:forward, edit a, node, workers, edit scratch)
+  transform.parallel_level(:forward, edit b, node, workers, edit scratch)
+  (share, room) = (a.size / 2, scratch.size / 2)
+  parallel.each_index(2, k => {
+    edit x = a.chunk(k, share)
+    edit y = b.chunk(k, share)
+    edit own = scratch.chunk(k, room)
+    parallel_convolve(edit x, edit y, node.child(k), halvings, workers / 2, edit own)
+  })
+
+  transform.parallel_level(:inverse, edit a, node, workers, edit scratch)
 }
 
 // Sets the element `x` to `x * y / 2^halvings`, and overwrites `y`.
@@ -136,7 +134,6 @@ fn multiply_by_pieces(edit x: [u8], y: [u8], pieces: Pieces, edit scratch: [u8])
     edit scratch[strip..2 * strip],
     Node.negacyclic(pieces.element_size),
     pieces.levels,
-    1,
     edit scratch[2 * strip..],
   )
   join(edit x, edit scratch[..strip], pieces)

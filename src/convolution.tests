@@ -88,6 +88,6 @@ test "a convolution is the product of polynomials" (levels: Levels, kind: Kind, 
   }
 
   var scratch = List.filled(workers * scratch_size(element_size), u8(0))
-  convolve(edit a, edit b, Node.cyclic(element_size), levels, workers, edit scratch)
+  parallel_convolve(edit a, edit b, Node.cyclic(element_size), levels, workers, edit scratch)
   expect a.chunks(element_size).map(x => residue(x)) == expected
 }

@@ -12,6 +12,8 @@ import ./transform { Direction, Node }
 pub type Workspace { pub readonly plan: Plan, pub strips: List<u8>, scratch: List<u8> }
 
 pub fn Workspace.new(plan: Plan) -> Workspace {
+  claim result.size() == plan.memory()
+
   Workspace {
     plan,
     strips: List.filled(plan.layout.strips_size(), 0),
@@ -84,7 +86,14 @@ fn Workspace.transform_operand(edit self, edit operand: Operand, edit grid: Coun
   for number in 0..pass.strip_count() {
     strip = pass.strip(number)
     strip.each_run(edit buffer, (first, edit run) => operand.load(pass.cutting, first, edit run))
-    transform.columns(:forward, edit buffer, strip.node, pass.levels, @plan.workers, edit @scratch)
+    transform.parallel_columns(
+      :forward,
+      edit buffer,
+      strip.node,
+      pass.levels,
+      @plan.workers,
+      edit @scratch,
+    )
     write_strip(edit grid, strip, edit buffer)
   }
 
@@ -98,7 +107,14 @@ fn Workspace.transform_grid(edit self, direction: Direction, pass: Pass, edit gr
   for number in 0..pass.strip_count() {
     strip = pass.strip(number)
     read_strip(edit grid, strip, edit buffer)
-    transform.columns(direction, edit buffer, strip.node, pass.levels, @plan.workers, edit @scratch)
+    transform.parallel_columns(
+      direction,
+      edit buffer,
+      strip.node,
+      pass.levels,
+      @plan.workers,
+      edit @scratch,
+    )
     write_strip(edit grid, strip, edit buffer)
   }
 }
@@ -122,7 +138,7 @@ fn convolve_rows(plan: Plan, row: Int, edit rows: [u8], edit scratch: [u8]) {
   cutting = plan.layout.cutting
   node = Node.cyclic(cutting.element_size).descendant(cutting.levels - plan.layout.row_levels, row)
   size = rows.size / 2
-  convolution.convolve(
+  convolution.parallel_convolve(
     edit rows[..size],
     edit rows[size..],
     node,
@@ -150,7 +166,7 @@ fn Workspace.transform_back(
     for number in 0..pass.strip_count() {
       strip = pass.strip(number)
       read_strip(edit grid, strip, edit buffer)
-      transform.columns(
+      transform.parallel_columns(
         :inverse,
         edit buffer,
         strip.node,

@@ -13,6 +13,17 @@ pub type Levels = Int where 0 <= it <= 32
 pub data Cutting { levels: Levels, piece_size: Size, element_size: Size }
 
 pub fn Cutting.new(product_size: ProductSize, levels: Levels) -> Cutting {
+  claim result.levels == levels
+
+  // The pieces span the product, so none of it wraps around.
+  claim result.piece_size * (1 << levels) >= product_size
+
+  // A sum of 2^levels products of pieces is below the modulus.
+  claim 8 * (result.element_size - word) >= 16 * result.piece_size + levels
+
+  // 2 has order 2n in the ring, so some power of 2 is a root of unity of order 2^levels.
+  claim 16 * (result.element_size - word) % (1 << levels) == 0
+
   piece_size = max(product_size, 1).ceil_div(1 << levels).round_up(word)
   body_size = convolution.ring_size(2 * piece_size + word, max(levels - 1, 0))
   Cutting { levels, piece_size, element_size: body_size + word }
@@ -105,6 +116,16 @@ pub data TooLittleMemory { least: Int }
 // Returns the plan that moves the fewest bytes within `limit`. Among equals it takes the one that
 // leaves room for the most workers, and then the one with the fewest pieces and the longest rows.
 pub fn choose(product_size: ProductSize, limit: Int, cores: Int) -> Plan {
+  claim if succeeds { result.memory() <= limit }
+  claim if succeeds {
+    every other in layouts(product_size) {
+      if other.memory(1) <= limit { result.layout.traffic() <= other.traffic() }
+    }
+  }
+
+  claim fails == every other in layouts(product_size) { other.memory(1) > limit }
+  claim if succeeds { layouts(product_size).has(result.layout) }
+
   all = layouts(product_size)
   fitting = all.filter(layout => layout.memory(1) <= limit)
   best = fitting.min_by(layout => (layout.traffic(), -most_workers(layout, limit, cores))) else {
@@ -116,6 +137,8 @@ pub fn choose(product_size: ProductSize, limit: Int, cores: Int) -> Plan {
 }
 
 fn most_workers(layout: Layout, limit: Int, cores: Int) -> Workers {
+  claim result == 1 or layout.memory(result) <= limit
+
   var workers: Workers = 1
   while 2 * workers <= min(cores, 256) and layout.memory(2 * workers) <= limit { workers *= 2 }
   workers

@@ -40,7 +40,12 @@ pub type Workers = Int where 1 <= it <= 256 and it.is_power_of_two()
 pub type Direction = forward | inverse
 
 // Runs one level's butterflies, between the strip's halves.
-pub fn level(
+pub fn level(direction: Direction, edit strip: [u8], node: Node, edit scratch: [u8]) {
+  half = strip.size / 2
+  butterflies(direction, edit strip[..half], edit strip[half..], node, edit scratch)
+}
+
+pub fn parallel_level(
   direction: Direction,
   edit strip: [u8],
   node: Node,
@@ -49,22 +54,12 @@ pub fn level(
 ) {
   half = strip.size / 2
   threads = min(workers, half / node.element_size)
+  (share, room) = (half / threads, scratch.size / threads)
   strip.edit_split(half, (edit low, edit high) => {
-    if threads == 1 {
-      return butterflies(direction, edit low, edit high, node, edit scratch)
-    }
-
-    (share, room) = (half / threads, scratch.size / threads)
-    parallel.each_index(
-      threads,
-      k => butterflies(
-        direction,
-        edit low.chunk(k, share),
-        edit high.chunk(k, share),
-        node,
-        edit scratch.chunk(k, room),
-      ),
-    )
+    parallel.each_index(threads, k => {
+      edit own = scratch.chunk(k, room)
+      butterflies(direction, edit low.chunk(k, share), edit high.chunk(k, share), node, edit own)
+    })
   })
 }
 
@@ -75,6 +70,8 @@ fn butterflies(
   node: Node,
   edit scratch: [u8],
 ) {
+  claim never allocates
+
   (size, exponent) = (node.element_size, node.twist / 2)
   edit spare = scratch[..size]
   for i in 0..low.size / size {
@@ -91,7 +88,20 @@ fn butterflies(
 // inverse leaves every element multiplied by 2^levels.
 //
 // It goes depth first, so that the lower levels run in the processor's cache.
-pub fn columns(
+fn columns(direction: Direction, edit strip: [u8], node: Node, levels: Size, edit scratch: [u8]) {
+  claim never allocates
+
+  if levels == 0 { return }
+  if direction is :forward { level(direction, edit strip, node, edit scratch) }
+  for k in 0..2 {
+    columns(direction, edit strip.chunk(k, strip.size / 2), node.child(k), levels - 1, edit scratch)
+  }
+
+  if direction is :inverse { level(direction, edit strip, node, edit scratch) }
+}
+
+// Does what `columns` does. The workers share each level until they have a part each.
+pub fn parallel_columns(
   direction: Direction,
   edit strip: [u8],
   node: Node,
@@ -99,27 +109,22 @@ pub fn columns(
   workers: Workers,
   edit scratch: [u8],
 ) {
-  if levels == 0 { return }
-  if direction is :forward { level(direction, edit strip, node, workers, edit scratch) }
-
-  (share, room) = (strip.size / 2, scratch.size / 2)
-  if workers == 1 {
-    for k in 0..2 {
-      columns(direction, edit strip.chunk(k, share), node.child(k), levels - 1, 1, edit scratch)
-    }
-  } else {
-    parallel.each_index(
-      2,
-      k => columns(
-        direction,
-        edit strip.chunk(k, share),
-        node.child(k),
-        levels - 1,
-        workers / 2,
-        edit scratch.chunk(k, room),
-      ),
-    )
+  if workers == 1 or levels == 0 {
+    return columns(direction, edit strip, node, levels, edit scratch)
   }
 
-  if direction is :inverse { level(direction, edit strip, node, workers, edit scratch) }
+  if direction is :forward {
+    parallel_level(direction, edit strip, node, workers, edit scratch)
+  }
+
+  (share, room) = (strip.size / 2, scratch.size / 2)
+  parallel.each_index(2, k => {
+    edit half = strip.chunk(k, share)
+    edit own = scratch.chunk(k, room)
+    parallel_columns(direction, edit half, node.child(k), levels - 1, workers / 2, edit own)
+  })
+
+  if direction is :inverse {
+    parallel_level(direction, edit strip, node, workers, edit scratch)
+  }
 }

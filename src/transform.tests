@@ -30,7 +30,7 @@ test "a column becomes its polynomial's values at distinct roots" (
   count = 1 << levels
   var strip = strip_of(kind, count, seed), scratch = List.filled(element_size, u8(0))
   coefficients = residues(strip)
-  columns(:forward, edit strip, root, levels, 1, edit scratch)
+  columns(:forward, edit strip, root, levels, edit scratch)
 
   exponents = List.filled_by(count, i => root.descendant(levels, i).twist)
   expect Set.of(exponents).size == count
@@ -49,18 +49,18 @@ test "a wide strip is transformed a column at a time, and back, by any number of
   node = Node.cyclic(element_size).descendant(2, Int(seed) % 4)
   before = strip_of(kind, width << levels, seed)
   var strip = copy before, scratch = List.filled(workers * element_size, u8(0))
-  columns(:forward, edit strip, node, levels, workers, edit scratch)
+  parallel_columns(:forward, edit strip, node, levels, workers, edit scratch)
 
   for column in 0..width {
     var alone = List
       .filled_by(1 << levels, row => copy before.chunk(row * width + column, element_size))
       .flatten()
-    columns(:forward, edit alone, node, levels, 1, edit scratch)
+    columns(:forward, edit alone, node, levels, edit scratch)
     for row, expected in residues(alone) {
       expect residue(strip.chunk(row * width + column, element_size)) == expected
     }
   }
 
-  columns(:inverse, edit strip, node, levels, workers, edit scratch)
+  parallel_columns(:inverse, edit strip, node, levels, workers, edit scratch)
   expect residues(strip) == residues(before).map(x => reduced(x.shl(levels), size))
 }
