@@ -13,6 +13,30 @@ pub data Report { product_size: Size, plan: Plan, buffers: Int, moved: Moved, ch
 pub data FailedCheck {}
 
 pub fn run(request: Request) -> Report {
+  // The buffers are allocated once, and fit the limit.
+  claim Workspace.new.calls.size <= 1
+  claim before Workspace.new(fitted) { fitted.memory() <= request.limit }
+
+  // Nothing on the disk changes before a plan is found, so a refusal leaves no trace.
+  claim before io.create_new(_, _) { plan.choose returned _ }
+  claim before write_and_check(_, _, _, _, _) { plan.choose returned _ }
+  claim before io.remove(_, _) { plan.choose returned _ }
+  claim never uses files except [files.read, io.create_new, write_and_check, io.rename, io.remove]
+
+  // The product gets its name, and success is reported, only after the check has passed.
+  claim before io.rename(_, _, _) { last remainders.is_product returned true }
+  claim if succeeds {
+    last remainders.is_product returned true and io.rename returned _
+  }
+
+  // What's checked is the finished file: it's synced first, and isn't written afterward.
+  claim before remainders.is_product(_, _, _, _) {
+    Workspace.multiply returned _ and io.File.sync returned _
+  }
+
+  claim before io.File.write_at(_, _, _) { not io.File.sync called }
+  claim before io.File.resize(_, _) { not io.File.sync called }
+
   a = Operand.open(request.a)
   b = Operand.open(request.b)
   chosen = plan.choose(a.size + b.size, request.limit, request.cores)

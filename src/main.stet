@@ -56,6 +56,9 @@ fn describe(report: Report, limit: Int) -> Text {
 }
 
 fn multiply(request: Request) -> u8 {
+  claim before Console.print(_) { job.run returned _ }
+  claim if result == 0 { job.run returned _ }
+
   report = job.run(request) catch e {
     return match e {
       io.Error(failure) => io.report(1, "bigmul: {failure}")

@@ -12,18 +12,34 @@ type Offset = Int where 1 <= it <= 100
 // These give the three largest primes below 2^64.
 const offsets: [Offset; 3] = [59, 83, 95]
 
-// Returns the remainder of the number that has `words` at the bottom, lowest first, and above them
-// a number whose remainder is `above`.
+// The number that has `words` at the bottom, lowest first, and `above` on top of them.
+spec fn number(words: [u8], above: Int) -> Int {
+  if words.size < 8 { above } else { words.load_le64(0) + radix * number(words[8..], above) }
+}
+
+proof fn multiples_drop_out(quotient: Int, rest: Int, divisor: Int) {
+  require quotient >= 0, rest >= 0, divisor > 0
+  claim (quotient * divisor + rest) % divisor == rest % divisor
+}
+
+// Returns the remainder of `number(words, above)`.
 fn remainder(words: [u8], above: u64, offset: Offset) -> u64 {
   require words.size % 8 == 0
+  claim result == number(words, above) % (radix - offset)
 
   // 2^64 leaves the offset, so this keeps a number with the same remainder, without dividing.
   var low = above, high: u8 = 0
+  spec var quotient = 0
   for i in reverse 0..words.size / 8 {
+    invariant quotient >= 0
+    invariant number(words[8 * i..], above) == quotient * (radix - offset) + high * radix + low
+
+    spec quotient = quotient * radix + high * (radix + offset) + low
     next = i128(low) * offset + Int(high) * offset * offset + words.load_le64(8 * i)
     (low, high) = (u64.wrap(next), u8(next >> 64))
   }
 
+  proof multiples_drop_out(quotient, high * radix + low, radix - offset)
   u64((high * radix + low) % (radix - offset))
 }
 
@@ -46,8 +62,15 @@ fn remainders_of(edit source: CountedFile, edit buffer: [u8]) -> [u64; 3] {
 }
 
 fn agrees(a: u64, b: u64, product: u64, offset: Offset) -> Bool {
+  claim result == (product == a * b % (radix - offset))
+
   prime = u64(radix - offset)
-  (_, expected) = (a.mul_high(b) % prime).div_wide(a *% b, prime)
+  (high, low) = (a.mul_high(b), a *% b)
+  (_, expected) = (high % prime).div_wide(low, prime)
+  prove a * b == high * radix + low
+  prove expected == (high % prime * radix + low) % prime
+  prove a * b == high / prime * radix * prime + (high % prime * radix + low)
+  proof multiples_drop_out(high / prime * radix, high % prime * radix + low, prime)
   expected == product
 }
 
