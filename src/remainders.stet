@@ -17,11 +17,6 @@ spec fn number(words: [u8], above: Int) -> Int {
   if words.size < 8 { above } else { words.load_le64(0) + radix * number(words[8..], above) }
 }
 
-proof fn multiples_drop_out(quotient: Int, rest: Int, divisor: Int) {
-  require quotient >= 0, rest >= 0, divisor > 0
-  claim (quotient * divisor + rest) % divisor == rest % divisor
-}
-
 // Returns the remainder of `number(words, above)`.
 fn remainder(words: [u8], above: u64, offset: Offset) -> u64 {
   require words.size % 8 == 0
@@ -39,7 +34,6 @@ fn remainder(words: [u8], above: u64, offset: Offset) -> u64 {
     (low, high) = (u64.wrap(next), u8(next >> 64))
   }
 
-  proof multiples_drop_out(quotient, high * radix + low, radix - offset)
   u64((high * radix + low) % (radix - offset))
 }
 
@@ -69,8 +63,6 @@ fn agrees(a: u64, b: u64, product: u64, offset: Offset) -> Bool {
   (_, expected) = (high % prime).div_wide(low, prime)
   prove a * b == high * radix + low
   prove expected == (high % prime * radix + low) % prime
-  prove a * b == high / prime * radix * prime + (high % prime * radix + low)
-  proof multiples_drop_out(high / prime * radix, high % prime * radix + low, prime)
   expected == product
 }
 
