@@ -17,6 +17,14 @@ test "the bodies and tops next to 0 and -1 are normalized" {
   expect value(x) == expected
 }
 
+// A damaged scratch file can hold any top. That has to reach the remainder check, and not panic.
+test "the most extreme tops are normalized" {
+  var x = element(each(Kind.zeros, :ones), 2 * word, each(Int.min_value(), Int.max_value()), 0)
+  expected = residue(x)
+  normalize(edit x)
+  expect value(x) == expected
+}
+
 test "a shift multiplies by a power of two, for every exponent" (kind: Kind, top: i32, seed: u32) {
   size = 3 * word
   x = element(kind, size, top, seed)
