@@ -5,6 +5,11 @@
   number, lowest byte first, with no header. There are no signs and no decimal.
 - **What does the memory limit cover?** The spec says "working buffers". The program's own code and
   stacks, a few megabytes, and the system's file cache aren't counted.
+- **Least traffic among which layouts?** The planner tries five piece counts, the powers of two from
+  about the square root of the product's size in bytes, and every grid of each. Far fewer pieces
+  could save a few percent of padding, but would cost more arithmetic. It compares scratch traffic,
+  since the rest is the same for all, apart from the carries between rows. Those depend on the
+  digits, so they're reported but not planned. Squares and very short operands get no special layout.
 
 ## Rules that must always hold
 1. The product is exact, even when every bit of both operands is set.
@@ -14,4 +19,12 @@
    many were moved.
 5. I'm never told of success, and never find a product under the name that I gave, until the
    finished file has passed remainder checks that share nothing with the multiplication.
-6. A run that fails or is killed leaves my operands and any earlier product as they were.
+6. A run that fails or is killed leaves any earlier product as it was, or else the whole checked one.
+
+## Other rules
+- The product has no zero bytes at its top, so zero is an empty file. An operand may have them.
+- The operands have to be regular files. One that changes during the run fails it.
+- PRODUCT may be an operand, which is then replaced. If it's a symbolic link, the link is replaced.
+- If both transforms fit within the limit, there are no scratch files, and `--scratch` isn't used.
+- Memory goes to less traffic first, and then to more workers, whose number is a power of two.
+- Ctrl-C takes effect when the strip in hand is done. A second one ends the program at once.
