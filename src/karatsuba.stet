@@ -1,5 +1,4 @@
 // Products of short numbers, for the bottom of the Schönhage-Strassen recursion.
-import hint
 import ./words { add_words, block, word }
 
 // Below this size, in bytes, long multiplication is faster than splitting. It was measured.
@@ -84,8 +83,6 @@ fn multiply_by_bands(edit product: [u8], x: [u8], y: [u8]) {
 // stay in registers.
 fn add_band(edit sum: [u8], band: [u8], y: [u8]) {
   require band.size == block, sum.size == y.size + block
-
-  hint.no_inline()
 
   var total = [u64(0); 4]
   for j in 0..y.size / word {
