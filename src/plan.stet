@@ -87,7 +87,9 @@ pub fn Layout.memory(self, workers: Workers) -> Int {
 pub fn Layout.traffic(self) -> i128 { 6 * i128(@column_passes()) * @cutting.grid_size() }
 
 pub fn layouts(product_size: ProductSize) -> List<Layout> {
-  claim every layout in result { layout.cutting == Cutting(product_size, layout.cutting.levels) }
+  claim every layout in result {
+    layout.cutting == Cutting(product_size, layout.cutting.levels)
+  }
 
   var all = List<Layout>()
   fewest = fewest_levels(product_size)
