@@ -46,3 +46,17 @@ pub fn residue(element: [u8]) -> big.Integer {
 pub fn product_of(a: [u8], b: [u8]) -> List<u8> {
   value(a).mul(value(b)).magnitude.bytes().reversed()
 }
+
+// One of slots.stet's slots, whose body has `size` bytes.
+pub fn slot_of(kind: Kind, size: Size, twist: Int, seed: Int) -> List<u8> {
+  var slot = element(kind, size, seed % 3 - 1, seed)
+  slot.put_le64(u64(twist))
+  slot.grow_to(size + 64, 0)
+  slot
+}
+
+// The number from 0 to 2^n that a slot stands for.
+pub fn stands_for(slot: [u8]) -> big.Integer {
+  size = slot.size - 64
+  reduced(residue(slot[..size + 8]).shl(Int(slot.load_le64(size + 8)) % (16 * size)), size)
+}

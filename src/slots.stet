@@ -1,0 +1,116 @@
+// A strip whose elements are multiplied by powers of two without being touched.
+//
+// Each slot holds one of fermat.stet's elements and then its twist, and stands for the element
+// times 2^twist. A slot is a whole number of vectors, and goes to a scratch file as it is.
+import ./fermat
+import ./quartet { Quartet }
+import ./wide { vector }
+import ./words { word }
+
+// The integers modulo 2^n + 1, where n is `size` bytes.
+pub data Ring { size: Size } where size >= 2 * vector and size.is_power_of_two()
+
+// Returns n.
+pub fn Ring.bits(self) -> Int { 8 * @size }
+
+pub fn Ring.element_size(self) -> Size { @size + word }
+
+pub fn Ring.slot_size(self) -> Size { @size + vector }
+
+// 2 has order 2n.
+fn Ring.reduced(self, exponent: Int) -> Int { exponent & (2 * @bits() - 1) }
+
+pub fn element_in(strip: [u8], ring: Ring, slot: Int) -> edit [u8] {
+  start = slot * ring.slot_size()
+  strip[start..start + ring.element_size()]
+}
+
+pub fn Ring.twist(self, strip: [u8], slot: Int) -> Int {
+  @reduced(Int.wrap(strip.load_le64(slot * @slot_size() + @element_size())))
+}
+
+fn Ring.set_twist(self, edit strip: [u8], slot: Int, twist: Int) {
+  strip.store_le64(slot * @slot_size() + @element_size(), u64(@reduced(twist)))
+}
+
+// Multiplies a slot by 2^exponent.
+pub fn Ring.turn(self, edit strip: [u8], slot: Int, exponent: Int) {
+  @set_twist(edit strip, slot, @twist(strip, slot) + exponent)
+}
+
+// Sets the element `out` to what a slot stands for, times 2^exponent.
+pub fn Ring.get(self, edit out: [u8], strip: [u8], slot: Int, exponent: Int) {
+  fermat.shift(edit out, element_in(strip, self, slot), @reduced(@twist(strip, slot) + exponent))
+}
+
+pub fn Ring.duplicate(self, edit strip: [u8], from: Int, to: Int) {
+  strip.copy_items(from * @slot_size(), to * @slot_size(), @slot_size())
+}
+
+// In the rest, `spare` is an element to work in.
+
+// Adds one slot, times 2^exponent, to another.
+pub fn Ring.add(self, edit strip: [u8], to: Int, from: Int, exponent: Int, edit spare: [u8]) {
+  @get(edit spare, strip, from, exponent - @twist(strip, to))
+  _ = wide.add(edit element_in(edit strip, self, to), spare)
+}
+
+// Sets two slots to their sum and their difference.
+pub fn Ring.butterfly(self, edit strip: [u8], low: Int, high: Int, edit spare: [u8]) {
+  require low < high
+
+  twist = @twist(strip, low)
+  @get(edit spare, strip, high, -twist)
+  strip.edit_split(high * @slot_size(), (edit below, edit above) => {
+    wide.add_and_subtract(
+      edit element_in(edit below, self, low),
+      spare,
+      edit element_in(edit above, self, 0),
+    )
+  })
+
+  @set_twist(edit strip, high, twist)
+}
+
+// Multiplies a slot by the square root of 2, which is 2^(3n/4) - 2^(n/4).
+pub fn Ring.times_root_of_two(self, edit strip: [u8], slot: Int, edit spare: [u8]) {
+  @add(edit strip, slot, slot, @bits() / 2 + @bits(), edit spare)
+  @turn(edit strip, slot, @bits() / 4 + @bits())
+}
+
+// Shifts a slot's element, if need be, so that its twist is whole vectors. Returns it in bytes.
+fn Ring.align(self, edit strip: [u8], slot: Int, edit spare: [u8]) -> Size {
+  twist = @twist(strip, slot)
+  excess = twist % (8 * vector)
+  if excess != 0 {
+    edit element = element_in(edit strip, self, slot)
+    fermat.shift(edit spare, element, excess)
+    fermat.normalize(edit spare)
+    element.copy_from(spare)
+    @set_twist(edit strip, slot, twist - excess)
+  }
+
+  (twist - excess) / 8
+}
+
+// Sets four slots a, b, c and d to (a + c) ± (b + d) and (a - c) ± i(b - d), where i is 2^(n/2), or
+// its negative if `is_inverse`.
+pub fn Ring.double_butterfly(
+  self,
+  edit strip: [u8],
+  numbers: [Int; 4],
+  is_inverse: Bool,
+  edit spare: [u8],
+) {
+  var four = Quartet { size: @size, slots: [0; 4], turns: [0; 4] }
+  for k, slot in numbers {
+    four.slots[k] = slot * @slot_size()
+    four.turns[k] = @align(edit strip, slot, edit spare)
+  }
+
+  for k in reverse 0..4 {
+    four.turns[k] = (four.turns[k] - four.turns[0]) & (2 * @size - 1)
+  }
+
+  four.butterfly(edit strip, is_inverse, edit spare)
+}

@@ -1,0 +1,52 @@
+import big
+import ./samples { Kind, element, reduced, residue, slot_of, stands_for }
+
+const ring = Ring { size: 2 * vector }
+
+fn strip_of(kinds: [Kind], twists: [u16], seed: Int) -> List<u8> {
+  List.filled_by(kinds.size, k => slot_of(kinds[k], ring.size, twists[k], seed + k)).flatten()
+}
+
+fn values(strip: [u8]) -> List<big.Integer> {
+  strip.chunks(ring.slot_size()).map(x => stands_for(x))
+}
+
+fn all_reduced(numbers: [big.Integer]) -> List<big.Integer> {
+  numbers.map(x => reduced(x, ring.size))
+}
+
+test "two slots add and mix, whatever their twists" (
+  kinds: [Kind; 2],
+  twists: [u16; 2],
+  exponent: u16,
+  seed: u32,
+) {
+  var strip = strip_of(kinds, twists, seed), spare = element(:noise, ring.size, 0, 0)
+  [a, b] = values(strip) else panic("there are two")
+  ring.butterfly(edit strip, 0, 1, edit spare)
+  expect values(strip) == all_reduced([a.add(b), a.sub(b)])
+
+  ring.add(edit strip, 1, 0, exponent, edit spare)
+  expect values(strip) == all_reduced([a.add(b), a.sub(b).add(a.add(b).shl(exponent))])
+}
+
+test "four slots mix, whatever their twists" (kinds: [Kind; 4], twists: [u16; 4], seed: u32) {
+  var strip = strip_of(kinds, twists, seed), spare = element(:noise, ring.size, 0, 0)
+  [a, b, c, d] = values(strip) else panic("there are four")
+  turned = b.sub(d).shl(ring.bits() / 2)
+  ring.double_butterfly(edit strip, [0, 1, 2, 3], false, edit spare)
+  expect values(strip) == all_reduced([
+    a.add(c).add(b.add(d)),
+    a.add(c).sub(b.add(d)),
+    a.sub(c).add(turned),
+    a.sub(c).sub(turned),
+  ])
+}
+
+test "the square root of 2, twice over, doubles" (kind: Kind, twist: u16, seed: u32) {
+  var strip = strip_of([kind], [twist], seed), spare = element(:noise, ring.size, 0, 0)
+  doubled = reduced(stands_for(strip).shl(1), ring.size)
+  for _ in 0..2 { ring.times_root_of_two(edit strip, 0, edit spare) }
+  ring.get(edit spare, strip, 0, 0)
+  expect residue(spare) == doubled
+}
