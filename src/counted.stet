@@ -10,31 +10,38 @@ pub fn Traffic.plus(self, other: Traffic) -> Traffic {
 
 pub fn Traffic.total(self) -> Int { @read + @written }
 
+// Fills `into`. Callers know the file's size, so a short read means that someone has cut it.
+pub fn Traffic.read_from(edit self, file: io.File, at: Int, edit into: [u8]) {
+  if into.is_empty() { return }
+  if not tasks.yield_now() { fail file.error(:canceled) }
+
+  // `File.read_at` would let other tasks run, but to do that it reads whatever isn't cached twice,
+  // once into a buffer of its own.
+  match Disk.read_at(file.handle, at, edit into) {
+    :ok(count) if count == into.size => @read += count
+    :ok(_) => fail file.error(:changed)
+    :failed(reason) => fail file.error(reason)
+  }
+}
+
+pub fn Traffic.write_to(edit self, file: io.File, at: Int, bytes: [u8]) {
+  if bytes.is_empty() { return }
+  file.write_at(at, bytes)
+  @written += bytes.size
+}
+
+// A file that only one core uses. Cores that share one each keep a `Traffic` of their own.
 pub type CountedFile { pub readonly file: io.File, traffic: Traffic }
 
 pub fn CountedFile.new(take file: io.File) -> CountedFile {
   CountedFile { file, traffic: Traffic {} }
 }
 
-// Fills `into`. Callers know the file's size, so a short read means that someone has cut it.
 pub fn CountedFile.read(edit self, at: Int, edit into: [u8]) {
-  if into.is_empty() { return }
-  if not tasks.yield_now() { fail @file.error(:canceled) }
-
-  // `File.read_at` would let other tasks run, but to do that it reads whatever isn't cached twice,
-  // once into a buffer of its own.
-  match Disk.read_at(@file.handle, at, edit into) {
-    :ok(count) if count == into.size => @traffic.read += count
-    :ok(_) => fail @file.error(:changed)
-    :failed(reason) => fail @file.error(reason)
-  }
+  @traffic.read_from(@file, at, edit into)
 }
 
-pub fn CountedFile.write(edit self, at: Int, bytes: [u8]) {
-  if bytes.is_empty() { return }
-  @file.write_at(at, bytes)
-  @traffic.written += bytes.size
-}
+pub fn CountedFile.write(edit self, at: Int, bytes: [u8]) { @traffic.write_to(@file, at, bytes) }
 
 // Returns what has been moved since the last call.
 pub fn CountedFile.take_traffic(edit self) -> Traffic { replace(edit @traffic, Traffic {}) }

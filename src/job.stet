@@ -30,7 +30,7 @@ pub fn run(request: Request) -> Report {
   }
 
   // What's checked is the finished file: it's synced first, and isn't written afterward.
-  claim before remainders.is_product(_, _, _, _) {
+  claim before remainders.is_product(_, _, _, _, _) {
     Workspace.multiply returned _ and io.File.sync returned _
   }
 
@@ -67,14 +67,15 @@ fn write_and_check(
   moved = workspace.multiply(edit a, edit b, edit product, scratch_folder)
   product.file.sync()
 
+  size = workspace.size()
+  var buffers: List<List<u8>> = [replace(edit workspace.strips, [])], checks = Traffic {}
   is_right =
-    remainders.is_product(edit a.source, edit b.source, edit product, edit workspace.strips)
+    remainders.is_product(a.source.file, b.source.file, product.file, edit buffers, edit checks)
   a.fail_if_changed()
   b.fail_if_changed()
   if not is_right { fail FailedCheck {} }
 
-  checks = a.source.take_traffic().plus(b.source.take_traffic()).plus(product.take_traffic())
   product_size = product.file.size()
   product.close()
-  Report { product_size, plan: workspace.plan, buffers: workspace.size(), moved, checks }
+  Report { product_size, plan: workspace.plan, buffers: size, moved, checks }
 }

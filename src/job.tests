@@ -3,8 +3,18 @@ import ./samples { product_of, sample }
 
 with Fs, Disk, FileInfo, FileControl = FakeDisk.new()
 
+type Countdown { left: Int }
+
+// Returns true once, on the call that finds none left.
+fn Countdown.tick(edit self) -> Bool {
+  @left -= 1
+  @left == -1
+}
+
+locked port Writes = Countdown { tick }
+
 // Flips one bit of one write, and reports no error, as bad memory or a bad cable would.
-type DamagingDisk { writes_left: Int, bit: Size }
+type DamagingDisk { bit: Size }
 
 DamagingDisk is Disk {
   forward open, open_like, open_to_change, open_above, save_target, draft, draft_in_turn, draft_like
@@ -12,10 +22,9 @@ DamagingDisk is Disk {
   forward resize, reserve, truncate_and_reopen, size, stat_file, lock, is_locked, sync_parent
   forward unlink, keep_open, free_space, close, real_path
 
-  fn write_at(edit self, f: OpenFile, at: Int, data: [u8]) -> Disk.write_at {
+  fn write_at(self, f: OpenFile, at: Int, data: [u8]) -> Disk.write_at {
     var bytes = copy data
-    @writes_left -= 1
-    if @writes_left == -1 { bytes[@bit / 8 % bytes.size] ^= u8(1) << (@bit % 8) }
+    if Writes.tick() { bytes[@bit / 8 % bytes.size] ^= u8(1) << (@bit % 8) }
     Disk.write_at(f, at, bytes)
   }
 }
@@ -32,8 +41,8 @@ test "a bit that's flipped in any write fails the check, and no product appears"
   expect io.read("p") == product_of(a, b)
   io.remove("p")
 
-  with Disk = DamagingDisk { writes_left: each(0..writes), bit: each(0, 77) } {
-    expect run(request) fails FailedCheck {}
+  with Writes = Countdown { left: each(0..writes) } {
+    with Disk = DamagingDisk { bit: each(0, 77) } { expect run(request) fails FailedCheck {} }
   }
 
   expect io.list_names(".") == ["a", "b"]

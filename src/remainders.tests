@@ -5,18 +5,19 @@ import ./samples { Kind, product_of, sample, value }
 
 with Fs, Disk, FileInfo, FileControl = FakeDisk.new()
 
-type Length = Int where 0 <= it <= 100
-type BufferSize = Int where 8 <= it <= 50
+type Length = Int where 0 <= it <= 600
+type BufferSize = Int where 8 <= it <= 300
+type Cores = Int where 1 <= it <= 5
 
-fn file_of(name: Str, bytes: [u8]) -> CountedFile {
+fn file_of(name: Str, bytes: [u8]) -> io.File {
   io.save("./{name}", bytes)
-  CountedFile(io.open("./{name}"))
+  io.open("./{name}")
 }
 
 fn passes(a: [u8], b: [u8], product: [u8]) -> Bool {
-  var first = file_of("a", a), second = file_of("b", b), third = file_of("product", product)
-  var buffer = sample(:noise, 20, 0)
-  is_product(edit first, edit second, edit third, edit buffer)
+  (first, second, third) = (file_of("a", a), file_of("b", b), file_of("product", product))
+  var buffers: List<List<u8>> = [sample(:noise, 20, 0)], moved = Traffic {}
+  is_product(first, second, third, edit buffers, edit moved)
 }
 
 fn prime(i: Int) -> big.Integer { big.Integer.from_i128(radix - offsets[i]) }
@@ -24,16 +25,17 @@ fn prime(i: Int) -> big.Integer { big.Integer.from_i128(radix - offsets[i]) }
 test "a file's remainders are those of long division" (
   length: Length,
   buffer_size: BufferSize,
+  cores: Cores,
   kind: Kind,
   seed: u32,
 ) {
   bytes = sample(kind, length, seed)
-  var file = file_of("a", bytes), buffer = sample(:noise, buffer_size, 0)
-  for i, found in remainders_of(edit file, edit buffer) {
+  var buffers = List.filled(cores, sample(:noise, buffer_size, 0)), moved = Traffic {}
+  for i, found in remainders_of(file_of("a", bytes), edit buffers, edit moved) {
     expect value(bytes).div_rem_floor(prime(i))?.remainder == big.Integer.from_i128(found)
   }
 
-  expect file.take_traffic().read == length
+  expect moved.read == length and buffers.size == cores
 }
 
 test "a product passes, and fails with any bit flipped or a byte more or less" (
@@ -57,4 +59,13 @@ test "each prime catches an error that the other two miss" {
   (a, b) = (sample(:noise, 30, 1), sample(:noise, 30, 2))
   wrong = value(a).mul(value(b)).add(prime((skipped + 1) % 3).mul(prime((skipped + 2) % 3)))
   expect not passes(a, b, wrong.magnitude.bytes().reversed())
+}
+
+test "one file that's both operands is read once, and only its square passes" {
+  a = sample(:noise, 30, 1)
+  var buffers: List<List<u8>> = [sample(:noise, 20, 0)], moved = Traffic {}
+  (first, second) = (file_of("a", a), io.open("a"))
+  expect is_product(first, second, file_of("p", product_of(a, a)), edit buffers, edit moved)
+  expect moved.read == 30 + product_of(a, a).size
+  expect not is_product(first, second, file_of("p", a), edit buffers, edit moved)
 }

@@ -1,0 +1,25 @@
+// Runs a job on several cores, when each has buffers of its own and may use files.
+import cores
+
+// Calls `f` on every item, each on a core of its own if there are enough. The items move to those
+// cores and back without being copied. After a failure there are none left.
+pub inline fn each<T: Copy + Owned, E: Copy>(
+  edit items: List<T>,
+  f: concurrent fn(edit T) fails E,
+) {
+  if items.size == 1 { return f(edit items[0]) }
+  items.reverse()
+  (done, _) = cores.fold_stream(
+    replace(edit items, List()),
+    (edit waiting) => waiting.pop(),
+    :in_order,
+    List<T>(),
+    (take item) => {
+      f(edit item)
+      item
+    },
+    (edit all, take item) => { all.push(item) },
+  )
+
+  items = done
+}
