@@ -13,6 +13,8 @@ pub type Lanes = [F64; 8]
 // Eight complex numbers.
 pub data Points { re: Lanes, im: Lanes }
 
+pub const item_size = 128
+
 pub const zeros = Points { re: [0.0; 8], im: [0.0; 8] }
 
 // A root of unity, as cos * (1 + i * tan). A butterfly then takes six fused operations.

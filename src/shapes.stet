@@ -1,0 +1,162 @@
+// Layouts for the vector method, in which every worker has strips of its own.
+//
+// The ring's size is a power of two, for the sake of digits.stet, so it's the number of rows that's
+// fitted to the product.
+import ./digits
+import ./plan { ProductSize }
+import ./rows
+import ./slots { Ring }
+import ./spectra
+import ./truncated { slots_for, span_of }
+import ./words { word }
+
+// The operands' sizes, and whether they're one file.
+pub data Sizes { long: Size, short: Size, is_square: Bool } where short <= long
+
+pub fn Sizes.product(self) -> ProductSize { @long + @short }
+
+// Where the rows of the shorter operand's transform come from.
+pub type Second =
+  | same     // They're the other's, for a square.
+  | held     // It's kept in memory, and is so short that each row is made from it directly.
+  | gridded  // It has a grid of its own.
+
+// The grid has `rows` of `columns` elements. On the way back, each two rows are joined into one,
+// which halves a column and lets the product be written in longer runs.
+pub data Shape {
+  sizes: Sizes,
+  ring: Ring,
+  rows: Int,
+  columns: Int,
+  second: Second,
+  is_in_memory: Bool,
+}
+
+// A word is left over in each half of an element, for the sum of up to 2^64 products of pieces.
+fn piece_size_in(ring: Ring) -> Size { ring.size / 2 - word }
+
+pub fn Shape.piece_size(self) -> Size { piece_size_in(@ring) }
+
+pub fn Shape.grids(self) -> Int {
+  if @second is :gridded { 2 } else { 1 }
+}
+
+pub fn Shape.column_size(self) -> Int { @rows * @ring.slot_size() }
+
+pub fn Shape.grid_size(self) -> Int { @columns * @column_size() }
+
+// Each operand's grid is written and read, and so is the product's.
+pub fn Shape.traffic(self) -> Int {
+  if @is_in_memory { 0 } else { 2 * (@grids() + 1) * @grid_size() }
+}
+
+// The bytes in which a row of the product collects `pieces`, with what they carry into the next.
+pub fn Shape.run_size(self, pieces: Int) -> Int { @ring.size + (pieces - 1) * @piece_size() }
+
+// The part of a strip that a column of the product is transformed in.
+pub fn Shape.product_column_size(self) -> Int { slots_for(@rows / 2) * @ring.slot_size() }
+
+// Shorter runs make writing the product slower than all the rest of its pass.
+const least_run = 3
+
+// A worker's strip holds a column, or two rows of one operand and one of the other, or a column of
+// the product and a run for each of its rows.
+pub fn Shape.strip_size(self) -> Int {
+  row_slots = match @second {
+    :same => 2 * @columns
+    :held => 3 * @columns + 1
+    :gridded => 3 * @columns
+  }
+
+  product = @product_column_size() + @rows / 2 * @run_size(least_run)
+  max(max(slots_for(@rows), row_slots) * @ring.slot_size(), product)
+}
+
+// The size of all the working buffers together.
+pub fn Shape.memory(self, workers: Int) -> Int {
+  held = if @second is :held { @sizes.short } else { 0 }
+  grids = if @is_in_memory { @grids() * @grid_size() } else { 0 }
+  table = spectra.table_size(digits.items_for(@ring.size))
+  held + grids + table + workers * (@strip_size() + rows.scratch_size(@ring, @second is :same))
+}
+
+// Below this, plan.stet's layouts take a few milliseconds, and pad the product less.
+const least_product = 64 << 10
+
+// Making a row from more of a held operand's rows than this takes longer than a grid does.
+const most_held_rows = 8
+
+// The smallest ring that has enough roots of unity. The square root of 2 has order 4n.
+fn ring_for(product_size: ProductSize) -> Ring? {
+  rings = [8192, 16384, 32768].map(size => Ring { size })
+  copy try rings.first_where(ring => product_size.ceil_div(piece_size_in(ring)) <= 4 * ring.bits())
+}
+
+// The grid whose strips are smallest. Of two such, it's the one with the longer rows.
+fn shape_for(sizes: Sizes, ring: Ring, second: Second) -> Shape {
+  pieces = sizes.product().ceil_div(piece_size_in(ring))
+  all = List.filled_by(span_of(pieces).trailing_zeros() - 1, levels => {
+    columns = 2 << levels
+    Shape {
+      sizes,
+      ring,
+      rows: pieces.ceil_div(columns).round_up(2),
+      columns,
+      second,
+      is_in_memory: false,
+    }
+  })
+
+  all.min_by(shape => (shape.strip_size(), shape.rows)) else panic("there are at least four pieces")
+}
+
+pub fn shapes(sizes: Sizes) -> List<Shape> {
+  if sizes.product() < least_product { return [] }
+  ring = ring_for(sizes.product()) else return []
+  var all = List<Shape>()
+  if sizes.is_square {
+    all.push(shape_for(sizes, ring, :same))
+  } else {
+    held = shape_for(sizes, ring, :held)
+    if sizes.short <= most_held_rows * held.columns * held.piece_size() { all.push(held) }
+    all.push(shape_for(sizes, ring, :gridded))
+  }
+
+  all.map(shape => Shape { ..shape, is_in_memory: true }) + all
+}
+
+pub data Team { shape: Shape, workers: Int }
+
+pub fn Team.memory(self) -> Int { @shape.memory(@workers) }
+
+// Returns the shape that moves the fewest bytes within `limit`. Among equals it takes the one that
+// leaves room for the most workers.
+pub fn choose(sizes: Sizes, limit: Int, cores: Int) -> Team? {
+  tested claim if result is some(team) { team.memory() <= limit and shapes(sizes).has(team.shape) }
+  tested claim if result is some(team) {
+    every other in shapes(sizes) {
+      if other.memory(1) <= limit { team.shape.traffic() <= other.traffic() }
+    }
+  }
+
+  tested claim (result is none) == every other in shapes(sizes) { other.memory(1) > limit }
+
+  fitting = shapes(sizes).filter(shape => shape.memory(1) <= limit)
+  best = try fitting.min_by(shape => (shape.traffic(), -most_workers(shape, limit, cores)))
+  Team { shape: best, workers: most_workers(best, limit, cores) }
+}
+
+// Each worker has two scratch files open, and a process may have as few as 256.
+const workers_limit = 64
+
+fn most_workers(shape: Shape, limit: Int, cores: Int) -> Int {
+  tested claim result == 1 or shape.memory(result) <= limit
+
+  var workers = 1
+  while workers < min(min(cores, workers_limit), shape.columns)
+      and shape.memory(workers + 1) <= limit {
+    workers += 1
+  }
+
+  workers
+}

@@ -1,0 +1,45 @@
+type Exponent = Int where 16 <= it <= 35
+
+fn product_of(long: Size, short: Size) -> Sizes { Sizes { long, short, is_square: false } }
+
+test "every shape spans the product, has its roots of unity, and has room for its passes" (
+  exponent: Exponent,
+  fractions: (u16, u16),
+  is_square: Bool,
+) {
+  long = (1 << exponent) / 131072 * (65536 + Int(fractions.0))
+  sizes = Sizes {
+    long,
+    short: if is_square { long } else { long >> (fractions.1 % 20) },
+    is_square,
+  }
+
+  for shape in shapes(sizes) {
+    expect shape.rows * shape.columns * shape.piece_size() >= sizes.product()
+    expect (shape.rows - 2) * shape.columns * shape.piece_size() < sizes.product()
+    expect span_of(shape.rows) * shape.columns <= 4 * shape.ring.bits()
+    expect shape.rows % 2 == 0 and shape.columns >= 2 and shape.strip_size() >= shape.column_size()
+  }
+
+  _ = choose(sizes, 1 << (fractions.1 % 40), 1 + fractions.0 % 100)
+}
+
+fn outline(sizes: Sizes, limit: Int) -> Text {
+  team = choose(sizes, limit, 4) else return "none"
+  place = if team.shape.is_in_memory { "memory" } else { "files" }
+  "{team.shape.rows} x {team.shape.columns} {team.shape.second.name} in {place} by {team.workers}"
+}
+
+const mib = 1 << 20
+
+test outline {
+  product_of(256 * mib, 256 * mib), 32 * mib                             => "514 x 256 gridded in files by 4"
+  product_of(256 * mib, 256 * mib), 20 * mib                             => "514 x 256 gridded in files by 3"
+  product_of(256 * mib, 256 * mib), 4 * mib                              => "none"
+  product_of(256 * mib, 256 * mib), 3000 * mib                           => "514 x 256 gridded in memory by 4"
+  product_of(256 * mib, 4 * mib), 32 * mib                               => "262 x 256 held in files by 4"
+  product_of(256 * mib, 4 * mib), 8 * mib                                => "262 x 256 gridded in files by 1"
+  Sizes { long: 128 * mib, short: 128 * mib, is_square: true }, 32 * mib => "258 x 256 same in files by 4"
+  product_of(1000, 1000), 32 * mib                                       => "none"
+  product_of(1 << 40, 1 << 40), 1 << 50                                  => "none"
+}
