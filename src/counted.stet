@@ -31,7 +31,7 @@ pub fn Traffic.write_to(edit self, file: io.File, at: Int, bytes: [u8]) {
 }
 
 // A file that only one core uses. Cores that share one each keep a `Traffic` of their own.
-pub type CountedFile { pub readonly file: io.File, traffic: Traffic }
+pub type CountedFile { pub readonly file: io.File, pub traffic: Traffic }
 
 pub fn CountedFile.new(take file: io.File) -> CountedFile {
   CountedFile { file, traffic: Traffic {} }

@@ -24,7 +24,21 @@ pub fn Workspace.new(plan: Plan) -> Workspace {
 pub fn Workspace.size(self) -> Int { @strips.size + @scratch.size }
 
 // What a multiplication moved. `seams` is for the carries between rows, which depend on the data.
-pub data Moved { operands: Traffic, scratch: Traffic, product: Traffic, seams: Traffic }
+pub data Moved {
+  operands: Traffic = Traffic {},
+  scratch: Traffic = Traffic {},
+  product: Traffic = Traffic {},
+  seams: Traffic = Traffic {},
+}
+
+pub fn Moved.plus(self, other: Moved) -> Moved {
+  Moved {
+    operands: @operands.plus(other.operands),
+    scratch: @scratch.plus(other.scratch),
+    product: @product.plus(other.product),
+    seams: @seams.plus(other.seams),
+  }
+}
 
 // Writes `a * b` to an empty file. The scratch files have no names, so they go when the program
 // does.

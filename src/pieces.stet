@@ -25,6 +25,8 @@ pub fn Operand.fail_if_changed(self) {
   if now.size != @size or now.modified != @stat.modified { fail @source.file.error(:changed) }
 }
 
+pub fn Operand.is_same(self, other: Operand) -> Bool { @stat == other.stat and @size == other.size }
+
 // Fills `run` with the operand's pieces from number `first` on. Those past its end are zero.
 pub fn Operand.load(edit self, cutting: Cutting, first: Int, edit run: [u8]) {
   (piece, element) = (cutting.piece_size, cutting.element_size)
@@ -40,20 +42,63 @@ pub fn Operand.load(edit self, cutting: Cutting, first: Int, edit run: [u8]) {
   }
 }
 
+// The number in the product's file, as its parts are written.
+pub type Sum {
+  pub readonly room: Int,  // The product's largest size, in whole words. All that's above is zero.
+  length: Int = 0,         // The size of the number in the file, without zeros at its top.
+}
+
+pub fn Sum.new(product_size: Int) -> Sum { Sum { room: product_size.round_up(word) } }
+
+// The number in the file only grows, so its top is the highest nonzero byte that was ever written.
+pub fn Sum.write(edit self, product: io.File, at: Int, bytes: [u8], edit moved: Traffic) {
+  kept = bytes[..(@room - at).clamp(0, bytes.size)]
+  moved.write_to(product, at, kept)
+  if at + kept.size > @length and kept.find_last_where(byte => byte != 0) is some(last) {
+    @length = max(@length, at + last + 1)
+  }
+}
+
+// Takes account of what another core wrote to the same file.
+pub fn Sum.include(edit self, other: Sum) { @length = max(@length, other.length) }
+
+// Adds `carry` to what's been written from `seam` on. `spare` has to be as large as it is.
+pub fn Sum.add(
+  edit self,
+  product: io.File,
+  seam: Int,
+  carry: [u8],
+  edit spare: [u8],
+  edit moved: Traffic,
+) {
+  // A carry usually ends where it's added, but a stretch of set bits takes it on to their end.
+  var at = seam, left = 0
+  while at < @room and (at == seam or left != 0) {
+    edit part = spare[..min(carry.size, @room - at)]
+    moved.read_from(product, at, edit part)
+    left = if at == seam {
+      words.add(edit part, carry[..part.size])
+    } else {
+      words.add_small(edit part, left)
+    }
+
+    @write(product, at, part, edit moved)
+    at += part.size
+  }
+}
+
+// Cuts the file to the product's length.
+pub fn Sum.finish(self, product: io.File) { product.resize(@length) }
+
 // Adds up the product's coefficients, each a piece further up than the one before, into a file.
 //
 // The last pass yields a few columns at a time, so each row is summed from left to right with a
 // carry of its own. What the rows carry out is added at the end, at the seams between them. That
 // saves writing the whole grid once more and reading it back in order.
-pub type Assembly {
-  cutting: Cutting,
-  row_length: Int,
-  room: Int,        // The product's largest size, in whole words. All that's above is zero.
-  length: Int = 0,  // The size of the number in the file, without zeros at its top.
-}
+pub type Assembly { cutting: Cutting, row_length: Int, sum: Sum }
 
 pub fn Assembly.new(cutting: Cutting, rows: Int, product_size: Int) -> Assembly {
-  Assembly { cutting, row_length: cutting.count() / rows, room: product_size.round_up(word) }
+  Assembly { cutting, row_length: cutting.count() / rows, sum: Sum(product_size) }
 }
 
 // Writes the run of coefficients that starts at number `first`, and overwrites `run`. A row's runs
@@ -78,38 +123,16 @@ pub fn Assembly.add(
     run.copy_items(i * element, i * piece, piece)
   }
 
-  @write(edit product, first * piece, run[..(@room - first * piece).clamp(0, count * piece)])
+  @sum.write(product.file, first * piece, run[..count * piece], edit product.traffic)
 }
 
 // Adds each row's carry to the next row, and cuts the file to the product's length. `spare` has to
 // hold one carry.
 pub fn Assembly.finish(edit self, edit product: CountedFile, carries: [u8], edit spare: [u8]) {
-  step = @cutting.carry_size()
-  for row, row_carry in carries.chunks(step) {
-    // A carry usually ends where it's added, but a stretch of set bits takes it on to their end.
+  for row, carry in carries.chunks(@cutting.carry_size()) {
     seam = (row + 1) * @row_length * @cutting.piece_size
-    var at = seam, carry = 0
-    while at < @room and (at == seam or carry != 0) {
-      edit part = spare[..min(step, @room - at)]
-      product.read(at, edit part)
-      carry = if at == seam {
-        words.add(edit part, row_carry[..part.size])
-      } else {
-        words.add_small(edit part, carry)
-      }
-
-      @write(edit product, at, part)
-      at += part.size
-    }
+    @sum.add(product.file, seam, carry, edit spare, edit product.traffic)
   }
 
-  product.file.resize(@length)
-}
-
-// The number in the file only grows, so its top is the highest nonzero byte that was ever written.
-fn Assembly.write(edit self, edit product: CountedFile, at: Int, bytes: [u8]) {
-  product.write(at, bytes)
-  if at + bytes.size > @length and bytes.find_last_where(byte => byte != 0) is some(last) {
-    @length = max(@length, at + last + 1)
-  }
+  @sum.finish(product.file)
 }

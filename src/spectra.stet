@@ -32,8 +32,18 @@ data BlockRoots { across: [Root; 4], within: [Roots; 4], last: [Roots; 4] }
 // The roots that don't belong to a block are in `upper`, where node p of depth d is item 2^d + p.
 pub type Table { top: [Root; 4], upper: List<Root>, blocks: List<BlockRoots> }
 
+// The bytes in each kind of root.
+const root_size = 16
+const block_roots_size = (4 + 2 * 4 * 8) * root_size
+
 // The bytes in a table for a polynomial of this many items.
-pub fn table_size(items: Size) -> Int { 64 + items / block * (16 + 64 + 2 * 512) }
+pub fn table_size(items: Size) -> Int {
+  4 * root_size + items / block * (root_size + block_roots_size)
+}
+
+pub fn Table.size(self) -> Int {
+  (@top.size + @upper.size) * root_size + @blocks.size * block_roots_size
+}
 
 // The root that splits a node. Its angle is pi * (4r + 1) / 2^(depth + 2), where r is the node's
 // number with its bits reversed. It's reduced exactly to an eighth of a turn, for accuracy.

@@ -1,0 +1,69 @@
+import system { FakeDisk }
+import ./samples { Kind, product_of, sample }
+import ./shapes { Second, Sizes }
+import ./slots { Ring }
+
+with Fs, Disk, FileInfo, FileControl = FakeDisk.new()
+
+const ring = Ring { size: 8192 }
+const piece = 4088
+
+type Length = Int where 0 <= it <= 12 * piece
+type Doublings = Int where 0 <= it <= 2
+type Count = Int where 1 <= it <= 4
+
+fn operand_of(path: Path, bytes: [u8]) -> Operand {
+  io.save(path, bytes, durable: false)
+  Operand.open(path)
+}
+
+// Any grid that spans the product will do, and not only those that the planner lists.
+fn check(long: [u8], short: [u8], columns: Int, second: Second, is_in_memory: Bool, workers: Int) {
+  sizes = Sizes { long: long.size, short: short.size, is_square: second is :same }
+  count = sizes.product().ceil_div(columns * piece).round_up(2)
+  shape = Shape { sizes, ring, rows: count, columns, second, is_in_memory }
+  team = Team { shape, workers: min(workers, columns) }
+  var workspace = Workspace(team)
+  product = io.create_new("product", replacing: none)
+  moved = workspace.multiply(operand_of("a", long), operand_of("b", short), product, ".")
+
+  expect io.read("product") == product_of(long, short)
+  expect io.list_names(".") == ["a", "b", "product"]
+  expect moved.operands
+    == Traffic { read: if second is :same { long.size } else { sizes.product() } }
+  expect moved.scratch.total() == shape.traffic()
+  expect moved.product == Traffic { written: sizes.product().round_up(8) }
+  expect workspace.size() == team.memory()
+}
+
+test "any grid gives the exact product, and moves and holds what was planned" (
+  lengths: (Length, Length),
+  kinds: (Kind, Kind),
+  doublings: Doublings,
+  second: Second,
+  is_in_memory: Bool,
+  workers: Count,
+  seed: u32,
+) {
+  long = sample(kinds.0, max(max(lengths.0, lengths.1), 1), seed)
+  short = sample(kinds.1, min(lengths.0, lengths.1), Int(seed) + 1)
+  check(
+    long,
+    if second is :same { long } else { short },
+    2 << doublings,
+    second,
+    is_in_memory,
+    workers,
+  )
+}
+
+// These fill the grid, so the coefficients are as large as they get, and every seam carries far.
+test "every bit set" {
+  (size, second) = each((12 * piece, Second.gridded), (12 * piece, :same), (17 * piece + 1, :held))
+  check(sample(:ones, size, 0), sample(:ones, 24 * piece - size, 0), 4, second, false, each(1, 3))
+}
+
+test "rows that are written in several runs, by workers that run at once" {
+  (long, short) = (sample(:noise, 21 * piece + 5, 1), sample(:noise, 18 * piece - 3, 2))
+  check(long, short, 4, each(Second.gridded, :held), each(false, true), each(1, 2))
+}
