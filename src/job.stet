@@ -1,14 +1,15 @@
 // One whole run: plan, multiply, check, and only then give the product its name.
 import io
 import ./counted { CountedFile, Traffic }
-import ./passes { Moved, Workspace }
+import ./methods { Method, Workspace }
+import ./passes { Moved }
 import ./pieces { Operand }
-import ./plan { Plan }
 import ./remainders
+import ./shapes { Sizes }
 
 pub data Request { a: Path, b: Path, product: Path, scratch_folder: Path, limit: Int, cores: Int }
 
-pub data Report { product_size: Size, plan: Plan, buffers: Int, moved: Moved, checks: Traffic }
+pub data Report { product_size: Size, method: Method, buffers: Int, moved: Moved, checks: Traffic }
 
 pub data FailedCheck {}
 
@@ -18,9 +19,9 @@ pub fn run(request: Request) -> Report {
   claim before Workspace.new(fitted) { fitted.memory() <= request.limit }
 
   // Nothing on the disk changes before a plan is found, so a refusal leaves no trace.
-  claim before io.create_new(_, _) { plan.choose returned _ }
-  claim before write_and_check(_, _, _, _, _) { plan.choose returned _ }
-  claim before io.remove(_, _) { plan.choose returned _ }
+  claim before io.create_new(_, _) { methods.choose returned _ }
+  claim before write_and_check(_, _, _, _, _, _) { methods.choose returned _ }
+  claim before io.remove(_, _) { methods.choose returned _ }
   claim never uses files except [files.read, io.create_new, write_and_check, io.rename, io.remove]
 
   // The product gets its name, and success is reported, only after the check has passed.
@@ -37,17 +38,18 @@ pub fn run(request: Request) -> Report {
   claim before io.File.write_at(_, _, _) { not io.File.sync called }
   claim before io.File.resize(_, _) { not io.File.sync called }
 
-  a = Operand.open(request.a)
-  b = Operand.open(request.b)
-  chosen = plan.choose(a.size + b.size, request.limit, request.cores)
-  workspace = Workspace(chosen)
+  var long = Operand.open(request.a), short = Operand.open(request.b)
+  if long.size < short.size { swap(edit long, edit short) }
+  sizes = Sizes { long: long.size, short: short.size, is_square: long.is_same(short) }
+  method = methods.choose(sizes, request.limit, request.cores)
+  workspace = Workspace(method)
 
   // The draft is beside the product so that a rename can put it in place. Its number keeps it apart
   // from another run's.
   draft: Path = "{request.product}.{Random.below(1 << 32).hex(8)}.partial"
   file = io.create_new(draft, replacing: request.product)
   {
-    report = write_and_check(workspace, a, b, file, request.scratch_folder)
+    report = write_and_check(method, workspace, long, short, file, request.scratch_folder)
     io.rename(draft, request.product)
     report
   } catch failure {
@@ -57,6 +59,7 @@ pub fn run(request: Request) -> Report {
 }
 
 fn write_and_check(
+  method: Method,
   take workspace: Workspace,
   take a: Operand,
   take b: Operand,
@@ -68,7 +71,7 @@ fn write_and_check(
   product.file.sync()
 
   size = workspace.size()
-  var buffers: List<List<u8>> = [replace(edit workspace.strips, [])], checks = Traffic {}
+  var buffers = workspace.into_strips(), checks = Traffic {}
   is_right =
     remainders.is_product(a.source.file, b.source.file, product.file, edit buffers, edit checks)
   a.fail_if_changed()
@@ -77,5 +80,5 @@ fn write_and_check(
 
   product_size = product.file.size()
   product.close()
-  Report { product_size, plan: workspace.plan, buffers: size, moved, checks }
+  Report { product_size, method, buffers: size, moved, checks }
 }

@@ -36,7 +36,7 @@ test "a bit that's flipped in any write fails the check, and no product appears"
   io.save("a", a)
   io.save("b", b)
   earlier = Disk.write_at.calls.size
-  expect run(request).plan.layout.column_passes() == 1
+  expect run(request).method is :compact(chosen) and chosen.layout.column_passes() == 1
   writes = Disk.write_at.calls.size - earlier
   expect io.read("p") == product_of(a, b)
   io.remove("p")

@@ -6,7 +6,9 @@ import settings
 import sockets
 import ./counted { Traffic }
 import ./job { Report, Request }
+import ./methods { Method }
 import ./plan { Layout }
+import ./shapes { Team }
 
 // Multiplies the integers in the files A and B, and writes the result to PRODUCT.
 // Each file is an unsigned binary number, lowest byte first.
@@ -36,16 +38,45 @@ fn describe_layout(layout: Layout) -> Text {
   "{shape} grid, in 2 scratch files of {layout.cutting.grid_size()} bytes"
 }
 
+fn describe_team(team: Team) -> Text {
+  shape = team.shape
+  if shape.is_in_memory { return "in memory" }
+  files = (shape.grids() * team.workers).with_noun("scratch file", "scratch files")
+  "{shape.rows} x {shape.columns} grid, in {files} of {shape.grids() * shape.grid_size()} bytes in all"
+}
+
+// What the report says of either method.
+data Outline { pieces: Int, piece_size: Int, ring_bits: Int, layout: Text, workers: Int }
+
+fn outline_of(method: Method) -> Outline {
+  match method {
+    :compact(chosen) => Outline {
+      pieces: chosen.layout.cutting.count(),
+      piece_size: chosen.layout.cutting.piece_size,
+      ring_bits: chosen.layout.cutting.ring_bits(),
+      layout: describe_layout(chosen.layout),
+      workers: chosen.workers,
+    }
+    :vector(team) => Outline {
+      pieces: team.shape.rows * team.shape.columns,
+      piece_size: team.shape.piece_size(),
+      ring_bits: team.shape.ring.bits(),
+      layout: describe_team(team),
+      workers: team.workers,
+    }
+  }
+}
+
 fn describe_traffic(traffic: Traffic) -> Text { "{traffic.read} read, {traffic.written} written" }
 
 fn describe(report: Report, limit: Int) -> Text {
-  (cutting, moved) = (report.plan.layout.cutting, report.moved)
+  (outline, moved) = (outline_of(report.method), report.moved)
   all = moved.operands.plus(moved.scratch).plus(moved.product).plus(moved.seams).plus(report.checks)
   """
     product: {report.product_size} bytes, passed 3 remainder checks
-    pieces:  {cutting.count()} of {cutting.piece_size} bytes, modulo 2^{cutting.ring_bits()} + 1
-    layout:  {describe_layout(report.plan.layout)}
-    memory:  {report.buffers} of {limit} bytes, for {report.plan.workers.with_noun("worker", "workers")}
+    pieces:  {outline.pieces} of {outline.piece_size} bytes, modulo 2^{outline.ring_bits} + 1
+    layout:  {outline.layout}
+    memory:  {report.buffers} of {limit} bytes, for {outline.workers.with_noun("worker", "workers")}
     moved:   {all.total()} bytes ({describe_traffic(all)})
       operands: {describe_traffic(moved.operands)}
       scratch:  {describe_traffic(moved.scratch)}

@@ -51,6 +51,33 @@ test "the report" with scenarios {
   })
 }
 
+// These are just long enough for the vector method.
+const long_a = sample(:noise, 50_000, 3)
+const long_b = sample(:noise, 20_000, 4)
+
+test "the vector method's report" with scenarios {
+  with_tool(() => {
+    write_file("a", long_a)
+    write_file("b", long_b)
+    expected = """
+      product: 69999 bytes, passed 3 remainder checks
+      pieces:  24 of 4088 bytes, modulo 2^65536 + 1
+      layout:  6 x 4 grid, in 1 scratch file of 198144 bytes in all
+      memory:  209960 of 286720 bytes, for 1 worker
+      moved:   1088991 bytes (614495 read, 474496 written)
+        operands: 70000 read, 0 written
+        scratch:  396288 read, 396288 written
+        product:  0 read, 70000 written
+        carries:  8208 read, 8208 written
+        checks:   139999 read, 0 written
+
+      """
+    expect run_command("b a p -m 280K") == CommandResult { stdout: expected }
+    expect read_file_bytes("p") == product_of(long_a, long_b)
+    expect names() == ["a", "b", "old", "p"]
+  })
+}
+
 test "any operands multiply, in any memory from the least up" (
   lengths: (Length, Length),
   kinds: (Kind, Kind),
