@@ -47,3 +47,25 @@ test "a bit that's flipped in any write fails the check, and no product appears"
 
   expect io.list_names(".") == ["a", "b"]
 }
+
+// Bit 77 is in the first element's body, and the others are in its top and its twist. Some writes
+// hold bits that nothing reads, and flipping those does no harm.
+test "a bit that's flipped in the vector method's writes never gives a wrong product" {
+  set_time_limit(120s)
+  (a, b) = (sample(:noise, 50_000, 1), sample(:noise, 20_000, 2))
+  io.save("a", a)
+  io.save("b", b)
+  bit = each(77, 8 * 8192 + 63, 8 * 8200 + 3, 8 * 8200 + 63)
+  with Writes = Countdown { left: each(0..40) } {
+    with Disk = DamagingDisk { bit } {
+      report = run(Request { ..request, limit: 200 << 10 }) catch FailedCheck {} {
+        expect io.list_names(".") == ["a", "b"]
+        return
+      }
+
+      expect report.method is :vector(team) and team.shape.traffic() > 0
+    }
+  }
+
+  expect io.read("p") == product_of(a, b)
+}

@@ -211,3 +211,78 @@ test "an operand that changes at any point is never mixed into a product" with s
     }
   })
 }
+
+// The same faults, in a run of the vector method that has two grids in scratch files.
+const vector_run = "a b old -m 200K"
+
+// More than the number of file operations in it.
+const vector_operations = 180
+
+fn with_long_operands(scene: fn()) {
+  with_tool(() => {
+    write_file("a", long_a)
+    write_file("b", long_b)
+    scene()
+  })
+}
+
+test "the vector method leaves the old product or the new one, whatever fails" with scenarios {
+  set_time_limit(300s)
+  with_long_operands(() => {
+    expect run_command("a b p -m 200K").stdout.contains("6 x 4 grid, in 2 scratch files")
+    scenarios.check_all_or_nothing(vector_run)
+  })
+}
+
+test "the vector method reports a disk that fills up, and leaves nothing on it" with scenarios {
+  with_long_operands(() => {
+    free_bytes = each(0, 100_000, 390_000)
+    scenarios.main_host().edit_disk(disk => { disk.free_bytes = free_bytes })
+    outcome = run_command(vector_run)
+    expect outcome.exit_code == 1 and outcome.stdout == "" and outcome.stderr.contains("full")
+    expect names() == ["a", "b", "old"] and read_file_bytes("old") == "an earlier product".bytes
+  })
+}
+
+const long_product = product_of(long_a, long_b)
+
+test "Ctrl-C at any point of the vector method leaves no draft" with scenarios {
+  set_time_limit(120s)
+  with_long_operands(() => {
+    operation = each(1..=vector_operations)
+    process = start_command(vector_run)
+    (exit_code, sent) = sim.pause_at_file_operation(
+      operation,
+      1m,
+      () => process.wait_for_exit(1m),
+      _ => process.signal(:int),
+    )
+    if operation == vector_operations { expect sent is none }
+
+    expect exit_code == if sent is none { 0 } else { 130 }
+    expect names() == ["a", "b", "old"]
+    expect read_file_bytes("old") == long_product
+      or (read_file_bytes("old") == "an earlier product".bytes and process.stdout() == "")
+  })
+}
+
+test "an operand that changes at any point of the vector method fails the run" with scenarios {
+  set_time_limit(120s)
+  with_long_operands(() => {
+    changed = long_a[..20_000]
+    (outcome, _) = sim.pause_at_file_operation(
+      each(1..=vector_operations),
+      1m,
+      () => run_command(vector_run),
+      _ => write_file("b", changed),
+    )
+
+    product = read_file_bytes("old")
+    if outcome.exit_code == 0 {
+      expect product == long_product or product == product_of(long_a, changed)
+    } else {
+      expect outcome == refusal(1, "\"b\": it has changed since it was read")
+      expect product == "an earlier product".bytes
+    }
+  })
+}

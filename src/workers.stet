@@ -1,6 +1,8 @@
 // The vector method's three passes. Each worker takes its share of a pass's columns or rows, and
 // reads, transforms and writes them in a strip of its own, so the workers only meet between passes.
 import io
+import system
+import tasks
 import ./counted { Traffic }
 import ./crew
 import ./digits
@@ -84,7 +86,9 @@ pub fn Workspace.multiply(
     drop(other)  // This frees its disk space for the product.
 
     reserve(product, Sum(shape.sizes.product()).room)
-    crew.each(edit @workers, (edit worker) => worker.transform_back(grid, product))
+    while_flushing(product, () => {
+      crew.each(edit @workers, (edit worker) => worker.transform_back(grid, product))
+    })
   }
 
   var sum = Sum(shape.sizes.product())
@@ -103,6 +107,33 @@ fn reserve(file: io.File, size: Int) {
   if Disk.reserve(file.handle, 0, size) is :failed(reason) and reason is not :unsupported {
     fail file.error(reason)
   }
+}
+
+const flush_interval = 20ms
+
+// Keeps sending what `write` has written to the disk, which leaves little for the final sync to
+// wait for.
+inline fn while_flushing(file: io.File, write: fn() fails io.Error) {
+  (written, flushed) = tasks.race(
+    () => {
+      write() catch failure { return failure }
+      none
+    },
+    () => flush_until_canceled(file),
+  )
+
+  if written is some(failure) { fail failure }
+  if flushed is some(reason) { fail file.error(reason) }
+}
+
+// The system may report a failure only once, so a flush that has begun is waited for.
+fn flush_until_canceled(file: io.File) -> system.FsError? {
+  while tasks.sleep(flush_interval) is :woke {
+    outcome = tasks.uncanceled(forever, () => Disk.sync_yielding(file.handle, false))
+    if outcome is :failed(reason) { return reason }
+  }
+
+  none
 }
 
 // A worker's part of `count` things, which is from the first number up to the second.

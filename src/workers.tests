@@ -67,3 +67,31 @@ test "rows that are written in several runs, by workers that run at once" {
   (long, short) = (sample(:noise, 21 * piece + 5, 1), sample(:noise, 18 * piece - 3, 2))
   check(long, short, 4, each(Second.gridded, :held), each(false, true), each(1, 2))
 }
+
+test "a flush that fails, fails the pass, though the final sync might not hear of it" {
+  file = io.create_new("product", replacing: none)
+  while_flushing(file, () => { _ = tasks.sleep(3 * flush_interval) })
+  expect not Disk.sync_yielding.calls.is_empty()
+
+  Disk.sync_yielding.answer_next(:failed(:full))
+  expect while_flushing(file, () => { _ = tasks.sleep(3 * flush_interval) }) fails io.Error {
+    reason: :full,
+    ..,
+  }
+}
+
+test "workers that meet a failing disk report it, or else finish the product" {
+  set_time_limit(120s)
+  (long, short) = (sample(:noise, 3 * piece, 1), sample(:noise, 2 * piece + 1, 2))
+  sizes = Sizes { long: long.size, short: short.size, is_square: false }
+  shape = Shape { sizes, ring, rows: 4, columns: 2, second: :gridded, is_in_memory: false }
+  var workspace = Workspace(Team { shape, workers: 2 })
+  (a, b, product) =
+    (operand_of("a", long), operand_of("b", short), io.create_new("product", replacing: none))
+  is_done = simulate(() => {
+    _ = workspace.multiply(a, b, product, ".") catch _ { return false }
+    true
+  })
+
+  if is_done { expect io.read("product") == product_of(long, short) }
+}
