@@ -1,4 +1,4 @@
-import ./samples { Kind, element, reduced, residue, value }
+import ./samples { Kind, element, reduced, residue, sample, value }
 
 type Count = Int where 1 <= it <= 12
 
@@ -33,6 +33,28 @@ test "a shift multiplies by a power of two, for every exponent" (kind: Kind, top
     shift(edit out, x, exponent)
     expect residue(out) == reduced(residue(x).shl(exponent), size)
   }
+}
+
+test "a long element is shifted by vectors" (count: Count, kind: Kind, exponent: u16, seed: u32) {
+  size = 4 * word * count
+  x = element(kind, size, -1, seed)
+  var out = element(:noise, size, 7, 0)
+  shift(edit out, x, exponent % (16 * size))
+  expect residue(out) == reduced(residue(x).shl(exponent), size)
+}
+
+test "a number is added at any word" (
+  counts: (Count, Count),
+  kinds: (Kind, Kind),
+  place: u8,
+  seed: u32,
+) {
+  size = 3 * word * max(counts.0, counts.1)
+  number = sample(kinds.0, 3 * word * counts.0, seed)
+  var x = element(kinds.1, size, 1, Int(seed) + 1)
+  expected = reduced(residue(x).add(value(number).shl(64 * Int(place))), size)
+  add_placed(edit x, number, 64 * Int(place) % (16 * size))
+  expect residue(x) == expected
 }
 
 test "a butterfly is exact, and its inverse doubles" (count: Count, kind: Kind, seed: u32) {

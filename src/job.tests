@@ -58,7 +58,7 @@ test "a bit that's flipped in the vector method's writes never gives a wrong pro
   bit = each(77, 8 * 8192 + 63, 8 * 8200 + 3, 8 * 8200 + 63)
   with Writes = Countdown { left: each(0..40) } {
     with Disk = DamagingDisk { bit } {
-      report = run(Request { ..request, limit: 200 << 10 }) catch FailedCheck {} {
+      report = run(Request { ..request, limit: 190 << 10 }) catch FailedCheck {} {
         expect io.list_names(".") == ["a", "b"]
         return
       }

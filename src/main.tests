@@ -63,7 +63,7 @@ test "the vector method's report" with scenarios {
       product: 69999 bytes, passed 3 remainder checks
       pieces:  24 of 4088 bytes, modulo 2^65536 + 1
       layout:  6 x 4 grid, in 1 scratch file of 198144 bytes in all
-      memory:  209960 of 286720 bytes, for 1 worker
+      memory:  201704 of 286720 bytes, for 1 worker
       moved:   1088991 bytes (614495 read, 474496 written)
         operands: 70000 read, 0 written
         scratch:  396288 read, 396288 written
@@ -213,7 +213,7 @@ test "an operand that changes at any point is never mixed into a product" with s
 }
 
 // The same faults, in a run of the vector method that has two grids in scratch files.
-const vector_run = "a b old -m 200K"
+const vector_run = "a b old -m 190K"
 
 // More than the number of file operations in it.
 const vector_operations = 180
@@ -229,7 +229,7 @@ fn with_long_operands(scene: fn()) {
 test "the vector method leaves the old product or the new one, whatever fails" with scenarios {
   set_time_limit(300s)
   with_long_operands(() => {
-    expect run_command("a b p -m 200K").stdout.contains("6 x 4 grid, in 2 scratch files")
+    expect run_command("a b p -m 190K").stdout.contains("6 x 4 grid, in 2 scratch files")
     scenarios.check_all_or_nothing(vector_run)
   })
 }

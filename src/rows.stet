@@ -24,38 +24,35 @@ pub fn Scratch.new(ring: Ring, is_square: Bool) -> Scratch {
 
 pub fn Scratch.size(self) -> Int { @spare.size + spectra.item_size * @items.size }
 
-// Multiplies coefficient k by 2^(k * half_bits / 2).
-fn weight(edit strip: [u8], line: Line, length: Int, half_bits: Int, edit spare: [u8]) {
-  for k in 0..length {
-    line.ring.turn(edit strip, line.at(k), (k * half_bits) >> 1)
-    if (k * half_bits) & 1 == 1 {
-      line.ring.times_root_of_two(edit strip, line.at(k), edit spare)
-    }
+// A row is a polynomial modulo x^length - 2^twist. Giving each coefficient a weight makes that
+// x^length - 1. Each element is then really shifted only once, since all of a short cyclic
+// transform's roots are whole vectors.
+pub data Row { line: Line, length: Int, twist: Int }
+  where length.is_power_of_two() and 2 * twist % length == 0
+
+// Multiplies coefficient k by its weight to the power of `sign`.
+fn Row.scale(self, edit strip: [u8], k: Int, sign: Int, edit spare: [u8]) {
+  half_bits = sign * k * (2 * @twist / @length)
+  @line.ring.turn(edit strip, @line.at(k), half_bits >> 1)
+  if half_bits & 1 == 1 {
+    @line.ring.times_root_of_two(edit strip, @line.at(k), edit spare)
   }
 }
 
-// Sets the row `a` to `a * b` modulo x^length - 2^twist, and overwrites `b`, which is in later
-// slots. If they're one line, it squares it.
-//
-// Weighting the coefficients makes the product a cyclic one. Each element is then really shifted
-// only once, since all of a short cyclic transform's roots are whole vectors.
-pub fn multiply(
-  edit strip: [u8],
-  a: Line,
-  b: Line,
-  length: Int,
-  twist: Int,
-  table: Table,
-  edit scratch: Scratch,
-) {
-  require length.is_power_of_two(), 2 * twist % length == 0
+// Makes coefficient k ready for `multiply`. It's best done as soon as the coefficient is read.
+pub fn Row.weight(self, edit strip: [u8], k: Int, edit spare: [u8]) {
+  @scale(edit strip, k, 1, edit spare)
+  @line.ring.align(edit strip, @line.at(k))
+}
 
-  half_bits = 2 * twist / length
-  weight(edit strip, a, length, half_bits, edit scratch.spare)
-  if b != a { weight(edit strip, b, length, half_bits, edit scratch.spare) }
-  convolve(edit strip, a, b, length, 0, table, edit scratch)
-  weight(edit strip, a, length, -half_bits, edit scratch.spare)
-  for k in 0..length { a.ring.turn(edit strip, a.at(k), -length.trailing_zeros()) }
+// Sets a weighted row to its product with another, which then has no weights. It overwrites
+// `other`, which is in later slots, or for a square is the same line.
+pub fn Row.multiply(self, edit strip: [u8], other: Line, table: Table, edit scratch: Scratch) {
+  convolve(edit strip, @line, other, @length, 0, table, edit scratch)
+  for k in 0..@length {
+    @scale(edit strip, k, -1, edit scratch.spare)
+    @line.ring.turn(edit strip, @line.at(k), -@length.trailing_zeros())
+  }
 }
 
 // Leaves the product multiplied by `span`. It goes depth first, to stay in the processor's cache.

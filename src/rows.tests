@@ -22,7 +22,15 @@ test "rows multiply as polynomials, and square" {
 
   var scratch = Scratch(ring, is_square)
   expect scratch.size() == scratch_size(ring, is_square)
-  multiply(edit strip, a, b, length, twist, Table(digits.items_for(ring.size)), edit scratch)
+  row = Row { line: a, length, twist }
+  for k in 0..length {
+    row.weight(edit strip, k, edit scratch.spare)
+    if not is_square {
+      Row { ..row, line: b }.weight(edit strip, k, edit scratch.spare)
+    }
+  }
+
+  row.multiply(edit strip, b, Table(digits.items_for(ring.size)), edit scratch)
   for k in 0..length {
     expect stands_for(strip.chunk(a.at(k), ring.slot_size())) == reduced(expected[k], ring.size)
     expect stands_for(strip.chunk(2 * k, ring.slot_size())) == before[2 * k]

@@ -62,22 +62,23 @@ const least_run = 3
 // A worker's strip holds a column, or two rows of one operand and one of the other, or a column of
 // the product and a run for each of its rows.
 pub fn Shape.strip_size(self) -> Int {
-  row_slots = match @second {
-    :same => 2 * @columns
-    :held => 3 * @columns + 1
-    :gridded => 3 * @columns
-  }
-
+  row_slots = @columns * if @second is :same { 2 } else { 3 }
   product = @product_column_size() + @rows / 2 * @run_size(least_run)
   max(max(slots_for(@rows), row_slots) * @ring.slot_size(), product)
 }
 
+pub fn Shape.held_size(self) -> Int {
+  if @second is :held { @sizes.short.round_up(word) } else { 0 }
+}
+
 // The size of all the working buffers together.
 pub fn Shape.memory(self, workers: Int) -> Int {
-  held = if @second is :held { @sizes.short } else { 0 }
   grids = if @is_in_memory { @grids() * @grid_size() } else { 0 }
   table = spectra.table_size(digits.items_for(@ring.size))
-  held + grids + table + workers * (@strip_size() + rows.scratch_size(@ring, @second is :same))
+  @held_size()
+    + grids
+    + table
+    + workers * (@strip_size() + rows.scratch_size(@ring, @second is :same))
 }
 
 // Below this, plan.stet's layouts take a few milliseconds, and pad the product less.
@@ -110,6 +111,12 @@ fn shape_for(sizes: Sizes, ring: Ring, second: Second) -> Shape {
   all.min_by(shape => (shape.strip_size(), shape.rows)) else panic("there are at least four pieces")
 }
 
+// A held operand's pieces are added up with no shifts, so every row's twist has to be whole words.
+fn can_hold(shape: Shape) -> Bool {
+  shape.sizes.short <= most_held_rows * shape.columns * shape.piece_size()
+    and 64 * span_of(shape.rows) <= 2 * shape.ring.bits()
+}
+
 pub fn shapes(sizes: Sizes) -> List<Shape> {
   if sizes.product() < least_product { return [] }
   ring = ring_for(sizes.product()) else return []
@@ -118,7 +125,7 @@ pub fn shapes(sizes: Sizes) -> List<Shape> {
     all.push(shape_for(sizes, ring, :same))
   } else {
     held = shape_for(sizes, ring, :held)
-    if sizes.short <= most_held_rows * held.columns * held.piece_size() { all.push(held) }
+    if can_hold(held) { all.push(held) }
     all.push(shape_for(sizes, ring, :gridded))
   }
 

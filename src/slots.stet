@@ -47,12 +47,40 @@ pub fn Ring.duplicate(self, edit strip: [u8], from: Int, to: Int) {
   strip.copy_items(from * @slot_size(), to * @slot_size(), @slot_size())
 }
 
-// In the rest, `spare` is an element to work in.
+// Adds `number * 2^exponent` to a slot whose twist is 0. The exponent has to be whole words.
+pub fn Ring.add_number(self, edit strip: [u8], slot: Int, number: [u8], exponent: Int) {
+  fermat.add_placed(edit element_in(edit strip, self, slot), number, @reduced(exponent))
+}
 
-// Adds one slot, times 2^exponent, to another.
+// Adds one slot, times 2^exponent, to another. Here and below, `spare` is an element to work in.
 pub fn Ring.add(self, edit strip: [u8], to: Int, from: Int, exponent: Int, edit spare: [u8]) {
-  @get(edit spare, strip, from, exponent - @twist(strip, to))
-  _ = wide.add(edit element_in(edit strip, self, to), spare)
+  distance = @reduced(exponent + @twist(strip, from) - @twist(strip, to))
+  if distance % 64 != 0 or to == from {
+    fermat.shift(edit spare, element_in(strip, self, from), distance)
+    _ = wide.add(edit element_in(edit strip, self, to), spare)
+    return
+  }
+
+  strip.edit_split(max(to, from) * @slot_size(), (edit below, edit above) => {
+    edit low = element_in(edit below, self, min(to, from))
+    edit high = element_in(edit above, self, 0)
+    if to < from {
+      add_turned(edit low, high, distance)
+    } else {
+      add_turned(edit high, low, distance)
+    }
+  })
+}
+
+// Adds `y * 2^exponent` to `x` with no shift, for an exponent of whole words.
+fn add_turned(edit x: [u8], y: [u8], exponent: Int) {
+  size = y.size - word
+  fermat.add_placed(edit x, y[..size], exponent)
+  excess = i128(fermat.top(y))
+  _ = words.add_small(
+    edit x[exponent / 8 % size..],
+    if exponent < 8 * size { -excess } else { excess },
+  )
 }
 
 // Sets two slots to their sum and their difference.
@@ -78,19 +106,26 @@ pub fn Ring.times_root_of_two(self, edit strip: [u8], slot: Int, edit spare: [u8
   @turn(edit strip, slot, @bits() / 4 + @bits())
 }
 
-// Shifts a slot's element, if need be, so that its twist is whole vectors. Returns it in bytes.
-fn Ring.align(self, edit strip: [u8], slot: Int, edit spare: [u8]) -> Size {
+// Shifts a slot's element, if need be, so that its twist is whole vectors, as `double_butterfly`
+// needs. That does it too, but it's quicker while the slot is in the processor's cache.
+pub fn Ring.align(self, edit strip: [u8], slot: Int) {
   twist = @twist(strip, slot)
-  excess = twist % (8 * vector)
-  if excess != 0 {
-    edit element = element_in(edit strip, self, slot)
-    fermat.shift(edit spare, element, excess)
-    fermat.normalize(edit spare)
-    element.copy_from(spare)
-    @set_twist(edit strip, slot, twist - excess)
-  }
+  distance = -twist & (8 * vector - 1)
+  if distance == 0 { return }
 
-  (twist - excess) / 8
+  // The bits that leave the bottom come back at the top, negated. As in `fermat.shift`, they're
+  // inverted and then corrected.
+  edit bytes = strip.chunk(slot, @slot_size())
+  top = fermat.top(bytes[..@element_size()])
+  for at in 0..vector by word { bytes.store_le64(@size + at, ~bytes.load_le64(at)) }
+  wide.shift_down(edit bytes, distance)
+
+  edit element = bytes[..@element_size()]
+  fermat.set_top(edit element, 0)
+  place = @bits() - distance
+  _ = words.add_small(edit element[place / 64 * word..], (i128(top) + 1) << (place % 64))
+  _ = words.add_small(edit element, 1)
+  @set_twist(edit strip, slot, twist + distance)
 }
 
 // Sets four slots a, b, c and d to (a + c) ± (b + d) and (a - c) ± i(b - d), where i is 2^(n/2), or
@@ -105,7 +140,8 @@ pub fn Ring.double_butterfly(
   var four = Quartet { size: @size, slots: [0; 4], turns: [0; 4] }
   for k, slot in numbers {
     four.slots[k] = slot * @slot_size()
-    four.turns[k] = @align(edit strip, slot, edit spare)
+    @align(edit strip, slot)
+    four.turns[k] = @twist(strip, slot) / 8
   }
 
   for k in reverse 0..4 {

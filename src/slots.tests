@@ -30,6 +30,27 @@ test "two slots add and mix, whatever their twists" (
   expect values(strip) == all_reduced([a.add(b), a.sub(b).add(a.add(b).shl(exponent))])
 }
 
+test "a slot is added at any word, from either side" (kinds: [Kind; 2], place: u8, seed: u32) {
+  var strip = strip_of(kinds, [192, 64], seed), spare = element(:noise, ring.size, 0, 0)
+  to = each(0, 1)
+  before = values(strip)
+  ring.add(edit strip, to, 1 - to, 64 * Int(place), edit spare)
+  expect values(strip)[to]
+    == reduced(before[to].add(before[1 - to].shl(64 * Int(place))), ring.size)
+  expect values(strip)[1 - to] == before[1 - to]
+}
+
+test "aligning keeps the value, for every twist and the most extreme tops" (kind: Kind, seed: u32) {
+  top = each(0, -1, 1, Int.min_value(), Int.max_value())
+  for twist in 0..8 * vector {
+    var strip = strip_of([kind], [u16(twist)], seed)
+    fermat.set_top(edit element_in(edit strip, ring, 0), top)
+    before = stands_for(strip)
+    ring.align(edit strip, 0)
+    expect stands_for(strip) == before and ring.twist(strip, 0) % (8 * vector) == 0
+  }
+}
+
 test "four slots mix, whatever their twists" (kinds: [Kind; 4], twists: [u16; 4], seed: u32) {
   var strip = strip_of(kinds, twists, seed), spare = element(:noise, ring.size, 0, 0)
   [a, b, c, d] = values(strip) else panic("there are four")

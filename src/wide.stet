@@ -1,4 +1,4 @@
-// The sums and differences of words.stet, done eight words at a time.
+// Sums, differences and shifts of long numbers, eight words at a time.
 import ./words { word }
 
 // Eight words, which a processor with AVX-512 keeps in one register.
@@ -90,6 +90,21 @@ pub simd fn add(edit x: [u8], y: [u8]) -> Int {
   words.add(edit x[done..], y[done..]) + words.add_small(edit x[done..], carry)
 }
 
+// Sets `x` to `x - y`, and returns the borrow.
+pub simd fn subtract(edit x: [u8], y: [u8]) -> Int {
+  require x.size == y.size
+
+  var borrow: u32 = 0
+  for i in 0..x.size / vector {
+    (rest, next) = difference_of(load(x, vector * i), load(y, vector * i), borrow)
+    store(edit x, vector * i, rest)
+    borrow = next
+  }
+
+  done = x.size / vector * vector
+  words.subtract(edit x[done..], y[done..]) - words.add_small(edit x[done..], -i128(borrow))
+}
+
 // Sets `x` to `x + y` and `difference` to `x - y`. Both wrap, as numbers in two's complement do.
 pub simd fn add_and_subtract(edit x: [u8], y: [u8], edit difference: [u8]) {
   require x.size == y.size, difference.size == x.size
@@ -108,4 +123,50 @@ pub simd fn add_and_subtract(edit x: [u8], y: [u8], edit difference: [u8]) {
   words.add_and_subtract(edit x[done..], y[done..], edit difference[done..])
   _ = words.add_small(edit x[done..], carry)
   _ = words.add_small(edit difference[done..], -i128(borrow))
+}
+
+// The eight words that start `offset` bits into the nine at `at`.
+inline fn window(x: [u8], at: Int, offset: Int) -> Vector {
+  require 0 <= at <= x.size - vector - word, 0 < offset < 64
+
+  (low, high) = (load(x, at), load(x, at + word))
+  var joined = [u64(0); 8]
+  for k in 0..8 { joined[k] = (low[k] >> offset) | (high[k] <<% (64 - offset)) }
+  joined
+}
+
+// Shifts `x` right in place, by less than a vector. Its last vector is only read.
+pub simd fn shift_down(edit x: [u8], distance: Int) {
+  require 0 <= distance < 8 * vector
+
+  (skipped, offset) = (distance / 64 * word, distance % 64)
+  if offset == 0 {
+    for i in 0..x.size / vector - 1 { store(edit x, vector * i, load(x, vector * i + skipped)) }
+  } else {
+    for i in 0..x.size / vector - 1 {
+      store(edit x, vector * i, window(x, vector * i + skipped, offset))
+    }
+  }
+}
+
+inline fn store_flipped(edit x: [u8], at: Int, stored: Vector, mask: u64) {
+  require 0 <= at <= x.size - vector
+
+  for k in 0..8 { x.store_le64(at + word * k, stored[k] ^ mask) }
+}
+
+// Sets `out`, which is whole vectors, to all but the lowest word of `from` shifted left, and flips
+// the bits of `mask`.
+pub simd fn shift_up(edit out: [u8], from: [u8], offset: Int, mask: u64) {
+  require from.size == out.size + word, 0 <= offset < 64
+
+  if offset == 0 {
+    for i in 0..out.size / vector {
+      store_flipped(edit out, vector * i, load(from, vector * i + word), mask)
+    }
+  } else {
+    for i in 0..out.size / vector {
+      store_flipped(edit out, vector * i, window(from, vector * i, 64 - offset), mask)
+    }
+  }
 }

@@ -11,10 +11,13 @@ test "vectors give the sums and differences that words do" (
   (x, y) = (sample(kinds.0, size, seed), sample(kinds.1, size, Int(seed) + 1))
   var plain_sum = copy x, plain_difference = copy x
   carry = words.add(edit plain_sum, y)
-  _ = words.subtract(edit plain_difference, y)
+  borrow = words.subtract(edit plain_difference, y)
 
   var sum = copy x
   expect add(edit sum, y) == carry and sum == plain_sum
+
+  var rest = copy x
+  expect subtract(edit rest, y) == borrow and rest == plain_difference
 
   var more = copy x, less = sample(:noise, size, seed)
   add_and_subtract(edit more, y, edit less)

@@ -10,7 +10,7 @@ import ./fermat
 import ./grids { Grid, Shelf, Shelves }
 import ./passes { Moved }
 import ./pieces { Operand, Sum }
-import ./rows { Scratch }
+import ./rows { Row, Scratch }
 import ./shapes { Shape, Team }
 import ./slots { element_in }
 import ./spectra { Table }
@@ -45,7 +45,7 @@ pub fn Workspace.new(team: Team) -> Workspace {
       moved: Moved {},
     }),
     shelves: grids.shelves_for(shape),
-    held: List.filled(if shape.second is :held { shape.sizes.short } else { 0 }, 0),
+    held: List.filled(shape.held_size(), 0),
     table: Table(digits.items_for(shape.ring.size)),
   }
 }
@@ -75,7 +75,7 @@ pub fn Workspace.multiply(
   with Shelves = edit @shelves {
     grid = Grid(shape, 0, @team.workers, scratch_folder)
     other = Grid(shape, 1, (shape.grids() - 1) * @team.workers, scratch_folder)
-    moved.operands.read_from(short.source.file, 0, edit @held)
+    moved.operands.read_from(short.source.file, 0, edit @held[..min(@held.size, short.size)])
     crew.each(edit @workers, (edit worker) => {
       worker.transform_operand(long, grid)
       if shape.second is :gridded { worker.transform_operand(short, other) }
@@ -160,9 +160,15 @@ fn Worker.transform_operand(edit self, operand: Operand, grid: Grid) {
   }
 }
 
-// The twist of the node that the columns' transform leaves in a row.
-fn twist_of(shape: Shape, row: Int) -> Int {
-  Node.cyclic(shape.ring.element_size()).descendant(span_of(shape.rows).trailing_zeros(), row).twist
+// One of a pair of rows, with the twist that the columns' transform leaves it.
+fn row_of(shape: Shape, number: Int) -> Row {
+  node =
+    Node.cyclic(shape.ring.element_size()).descendant(span_of(shape.rows).trailing_zeros(), number)
+  Row {
+    line: Line { ring: shape.ring, first: number % 2, step: 2 },
+    length: shape.columns,
+    twist: node.twist,
+  }
 }
 
 // Takes the rows in pairs, whose elements alternate as they do in the grid's columns.
@@ -171,62 +177,51 @@ fn Worker.multiply_rows(edit self, grid: Grid, other: Grid, held: [u8], table: T
   (ring, columns, slot) = (shape.ring, shape.columns, shape.ring.slot_size())
   (first, end) = @share_of(shape.rows / 2)
   for pair in first..end {
+    both = [row_of(shape, 2 * pair), row_of(shape, 2 * pair + 1)]
     for column in 0..columns {
       grid.read(column, 2 * pair * slot, edit @strip.chunk(column, 2 * slot), edit @moved.scratch)
+      for row in both { row.weight(edit @strip, column, edit @scratch.spare) }
     }
 
-    for row in 2 * pair..2 * pair + 2 {
-      a = Line { ring, first: row % 2, step: 2 }
-      b = if shape.second is :same { a } else { Line { ring, first: 2 * columns, step: 1 } }
-      twist = twist_of(shape, row)
-      match shape.second {
-        :same => {}
-        :held => @fold_row(held, b, twist)
-        :gridded => for column in 0..columns {
-          other.read(column, row * slot, edit @strip.chunk(b.at(column), slot), edit @moved.scratch)
-        }
+    for k, row in both {
+      if shape.second is :same {
+        row.multiply(edit @strip, row.line, table, edit @scratch)
+        continue
       }
 
-      rows.multiply(edit @strip, a, b, columns, twist, table, edit @scratch)
+      second = Row { ..row, line: Line { ring, first: 2 * columns, step: 1 } }
+      for column in 0..columns {
+        edit into = @strip.chunk(second.line.at(column), slot)
+        if shape.second is :held {
+          fold_held(edit into, held, shape, column, row.twist)
+        } else {
+          other.read(column, (2 * pair + k) * slot, edit into, edit @moved.scratch)
+        }
+
+        second.weight(edit @strip, column, edit @scratch.spare)
+      }
+
+      row.multiply(edit @strip, second.line, table, edit @scratch)
     }
 
     // The columns' last level is undone here. The pair's two halves are then one row's.
-    root = twist_of(shape, 2 * pair)
     for column in 0..columns {
-      Line { ring, first: 2 * column, step: 1 }.inverse(
-        edit @strip,
-        2 * root,
-        2,
-        edit @scratch.spare,
-      )
+      line = Line { ring, first: 2 * column, step: 1 }
+      line.inverse(edit @strip, 2 * both[0].twist, 2, edit @scratch.spare)
       grid.write(column, 2 * pair * slot, @strip.chunk(column, 2 * slot), edit @moved.scratch)
     }
   }
 }
 
-// Sets `row` to the remainder of a held operand modulo x^columns - 2^twist. It works in the slot
-// after.
-fn Worker.fold_row(edit self, held: [u8], row: Line, twist: Int) {
-  shape = @team.shape
-  (ring, piece) = (shape.ring, shape.piece_size())
-  for column in 0..shape.columns {
-    for lap in 0..max((held.size - column * piece).ceil_div(shape.columns * piece), 1) {
-      at = min((lap * shape.columns + column) * piece, held.size)
-      present = min(held.size - at, piece)
-      edit slot =
-        @strip.chunk(row.at(if lap == 0 { column } else { shape.columns }), ring.slot_size())
-      slot[..present].copy_from(held[at..at + present])
-      slot[present..].fill(0)
-      if lap > 0 {
-        ring.add(
-          edit @strip,
-          row.at(column),
-          row.at(shape.columns),
-          lap * twist,
-          edit @scratch.spare,
-        )
-      }
-    }
+// Sets a slot to one coefficient of a held operand's remainder modulo x^columns - 2^twist.
+fn fold_held(edit slot: [u8], held: [u8], shape: Shape, column: Int, twist: Int) {
+  piece = shape.piece_size()
+  first = held[min(column * piece, held.size)..].first_items(piece)
+  slot[..first.size].copy_from(first)
+  slot[first.size..].fill(0)
+  for lap in 1..(held.size - column * piece).ceil_div(shape.columns * piece) {
+    next = held[(lap * shape.columns + column) * piece..].first_items(piece)
+    shape.ring.add_number(edit slot, 0, next, lap * twist)
   }
 }
 
@@ -254,6 +249,7 @@ fn Worker.transform_back(edit self, grid: Grid, product: io.File) {
     for row in 0..height {
       at = (2 * row + column / shape.columns) * slot
       grid.read(column % shape.columns, at, edit @strip.chunk(row, slot), edit @moved.scratch)
+      ring.align(edit @strip, row)
     }
 
     Line { ring, first: 0, step: 1 }.inverse(edit @strip, 0, height, edit @scratch.spare)
@@ -265,9 +261,10 @@ fn Worker.transform_back(edit self, grid: Grid, product: io.File) {
       fermat.normalize(edit coefficient)
 
       edit run = @strip[run_start(shape, row)..][..shape.run_size(collected + 1)]
-      carried = wide.add(edit coefficient[..carry], run[collected * piece..][..carry])
-      _ = words.add_small(edit coefficient[carry..], carried)
-      run[collected * piece..].copy_from(coefficient[..ring.size])
+      edit place = run[collected * piece..]
+      carried = wide.add(edit place[..carry], coefficient[..carry])
+      place[carry..].copy_from(coefficient[carry..ring.size])
+      _ = words.add_small(edit place[carry..], carried)
       if collected + 1 == length or column + 1 == end {
         at = (2 * row * shape.columns + column - collected) * piece
         @sum.write(product, at, run[..run.size - carry], edit @moved.product)
