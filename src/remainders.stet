@@ -39,36 +39,6 @@ fn plain_remainder(words: [u8], above: u64, offset: Offset) -> u64 {
   u64((high * radix + low) % (radix - offset))
 }
 
-// Does what `plain_remainder` does, eight words at a time, so that few products wait for another.
-fn remainder(words: [u8], above: u64, offset: Offset) -> u64 {
-  require words.size % 8 == 0
-  tested claim same as plain_remainder
-
-  // Word k of a group is worth the offset to the power of k. Even the ninth power fits in 60 bits.
-  var powers = [u64(1); 10]
-  for k in 1..10 { powers[k] = powers[k - 1] * u64(offset) }
-
-  whole = words.size / 64 * 64
-  var low = plain_remainder(words[whole..], above, offset), high: u64 = 0
-  for i in reverse 0..words.size / 64 {
-    var sum = (words.load_le64(64 * i), u64(0))
-    for k in 1..8 {
-      sum = plus_product(sum, words.load_le64(64 * i + 8 * k), powers[k])
-    }
-
-    (low, high) = plus_product(plus_product(sum, low, powers[8]), high, powers[9])
-  }
-
-  prime = u64(radix - offset)
-  (high % prime).div_wide(low, prime).1
-}
-
-// Adds to a number of two words, lowest first. The sums in `remainder` stay below 2^119.
-inline fn plus_product(sum: (u64, u64), a: u64, b: u64) -> (u64, u64) {
-  low = sum.0 +% a *% b
-  (low, sum.1 +% a.mul_high(b) +% u64(low < sum.0))
-}
-
 fn product_remainder(a: u64, b: u64, offset: Offset) -> u64 {
   claim result == a * b % (radix - offset)
 
@@ -80,6 +50,8 @@ fn product_remainder(a: u64, b: u64, offset: Offset) -> u64 {
   found
 }
 
+fn sum_remainder(a: u64, b: u64, offset: Offset) -> u64 { u64((i128(a) + b) % (radix - offset)) }
+
 // The remainder of `number` when it stands `words` words up.
 fn raised(number: u64, words: Size, offset: Offset) -> u64 {
   var found = number, square = u64(offset)
@@ -89,6 +61,78 @@ fn raised(number: u64, words: Size, offset: Offset) -> u64 {
   }
 
   found
+}
+
+// The words are taken in lines of eight, and this many lines make a group.
+const group = 512
+
+// What a line of a group is worth, cut into parts of 22 bits. A half word times a part then has 54
+// bits, and a group's sum of those fits in a word.
+type Worth = [u64; 3]
+
+fn worths_for(offset: Offset) -> List<Worth> {
+  List.filled_by(group, line => {
+    worth = raised(1, 8 * line, offset)
+    [worth & 0x3f_ffff, (worth >> 22) & 0x3f_ffff, worth >> 44]
+  })
+}
+
+const worths: List<List<Worth>> = offsets.map(offset => worths_for(offset))
+
+const group_worths: List<u64> = offsets.map(offset => raised(1, 8 * group, offset))
+
+// For each half of each word of a line, and each part of the worths, the sum of their products.
+simd fn group_sums(lines: [u8], worth_of: [Worth]) -> [[u64; 8]; 6] {
+  require lines.size / 64 <= worth_of.size
+
+  var low = [[u64(0); 8]; 3], high = [[u64(0); 8]; 3]
+  for i in 0..lines.size / 64 {
+    var line = [u64(0); 8]
+    for k in 0..8 { line[k] = lines.load_le64(64 * i + 8 * k) }
+    for part in 0..3 {
+      worth = [worth_of[i][part]; 8]
+      for k in 0..8 {
+        low[part][k] = low[part][k] +% (line[k] & 0xffff_ffff) * (worth[k] & 0xffff_ffff)
+      }
+
+      for k in 0..8 {
+        high[part][k] = high[part][k] +% (line[k] >> 32) * (worth[k] & 0xffff_ffff)
+      }
+    }
+  }
+
+  [low[0], low[1], low[2], high[0], high[1], high[2]]
+}
+
+// A shorter number with the same remainder, since 2^64 leaves the offset.
+fn folded(large: i128, offset: Offset) -> i128 { (large >> 64) * offset + u64.wrap(large) }
+
+// The remainder of a group's whole lines, by one of the primes.
+fn group_remainder(lines: [u8], prime: Int) -> u64 {
+  (sums, offset) = (group_sums(lines, worths[prime]), offsets[prime])
+  var total: i128 = 0
+  for k in reverse 0..8 {
+    var halves = [i128(0); 2]
+    for i in 0..6 { halves[i / 3] += i128(sums[i][k]) << (22 * (i % 3)) }
+    total = folded(total * offset + halves[0] + (folded(halves[1], offset) << 32), offset)
+  }
+
+  u64(total % (radix - offset))
+}
+
+// The remainder of a number that has at most a group of lines, and any words after them.
+fn remainder(words: [u8], prime: Int) -> u64 {
+  require words.size % 8 == 0, words.size <= 64 * group, 0 <= prime < 3
+  tested claim result == plain_remainder(words, 0, offsets[prime])
+
+  (whole, offset) = (words.size / 64 * 64, offsets[prime])
+  lower = group_remainder(words[..whole], prime)
+  if whole == words.size { return lower }
+  sum_remainder(
+    lower,
+    raised(plain_remainder(words[whole..], 0, offset), whole / 8, offset),
+    offset,
+  )
 }
 
 // The most that's read at once, so that it's still in the processor's cache for each prime.
@@ -112,16 +156,19 @@ fn Share.add_up(edit self, file: io.File) {
     edit words = @buffer[..size.round_up(8)]
     @moved.read_from(file, at, edit words[..size])
     words[size..].fill(0)
-    for i, offset in offsets {
-      @found[i] =
-        sum_remainder(@found[i], raised(remainder(words, 0, offset), at / 8, offset), offset)
+    for prime, offset in offsets {
+      var found: u64 = 0
+      for i in reverse 0..words.size.ceil_div(64 * group) {
+        next = remainder(words.chunk_up_to(i, 64 * group), prime)
+        found = sum_remainder(product_remainder(found, group_worths[prime], offset), next, offset)
+      }
+
+      @found[prime] = sum_remainder(@found[prime], raised(found, at / 8, offset), offset)
     }
 
     at += size
   }
 }
-
-fn sum_remainder(a: u64, b: u64, offset: Offset) -> u64 { u64((i128(a) + b) % (radix - offset)) }
 
 // Reads a file on as many cores as there are buffers, each of at least a word.
 fn remainders_of(file: io.File, edit buffers: List<List<u8>>, edit moved: Traffic) -> [u64; 3] {

@@ -38,6 +38,15 @@ test "a file's remainders are those of long division" (
   expect moved.read == length and buffers.size == cores
 }
 
+// With every bit set, a group's sums are as large as they get.
+test "a file of several blocks and groups" {
+  bytes = sample(each(Kind.noise, :ones), 2 * block_size + 64 * group + 77, 1)
+  var buffers = List.filled(each(1, 2), sample(:zeros, 2 * block_size, 0)), moved = Traffic {}
+  for i, found in remainders_of(file_of("a", bytes), edit buffers, edit moved) {
+    expect value(bytes).div_rem_floor(prime(i))?.remainder == big.Integer.from_i128(found)
+  }
+}
+
 test "a product passes, and fails with any bit flipped or a byte more or less" (
   lengths: (Length, Length),
   kind: Kind,
