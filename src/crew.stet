@@ -23,3 +23,30 @@ pub inline fn each<T: Copy + Owned, E: Copy>(
 
   items = done
 }
+
+type Counter { taken: Int }
+
+fn Counter.next(edit self) -> Int {
+  @taken += 1
+  @taken - 1
+}
+
+locked port Turns = Counter { next }
+
+// Calls `f` once for each number below `count`, with whichever item's core is free first. A core
+// that the system slows down then does fewer, and the others don't wait for it.
+pub inline fn deal<T: Copy + Owned, E: Copy>(
+  edit items: List<T>,
+  count: Int,
+  f: concurrent fn(edit T, Int) fails E,
+) {
+  with Turns = Counter { taken: 0 } {
+    each(edit items, (edit item) => {
+      loop {
+        number = Turns.next()
+        if number >= count { break }
+        f(edit item, number)
+      }
+    })
+  }
+}

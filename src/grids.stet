@@ -4,7 +4,7 @@ import file_changes
 import io
 import tasks
 import ./counted { Traffic }
-import ./shapes { Shape }
+import ./shapes { Shape, Team }
 
 // The columns of the grids that are in memory, each with a lock of its own.
 pub port Shelves {
@@ -38,11 +38,12 @@ pub fn shelves_for(shape: Shape) -> List<Shelf> {
 // With no files, the columns are on shelves.
 pub type Grid { files: List<io.File>, first_shelf: Int, column_size: Int }
 
-// Makes grid 0 or 1. Its files have no names, so they go when it does.
-pub fn Grid.new(shape: Shape, number: Int, file_count: Int, folder: Path) -> Grid {
+// Makes grid 0 or 1, if the shape has it. Its files have no names, so they go when it does.
+pub fn Grid.new(team: Team, number: Int, folder: Path) -> Grid {
+  shape = team.shape
   var files = List<io.File>()
-  if not shape.is_in_memory {
-    for _ in 0..file_count { files.push(file_changes.create_unnamed(folder)) }
+  if number < shape.grids() and not shape.is_in_memory {
+    for _ in 0..team.files_per_grid() { files.push(file_changes.create_unnamed(folder)) }
   }
 
   Grid { files, first_shelf: number * shape.columns, column_size: shape.column_size() }

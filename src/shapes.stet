@@ -136,6 +136,9 @@ pub data Team { shape: Shape, workers: Int }
 
 pub fn Team.memory(self) -> Int { @shape.memory(@workers) }
 
+// Enough that two workers seldom write to one at once, and well within a limit of 256 open files.
+pub fn Team.files_per_grid(self) -> Int { min(min(4 * @workers - 3, 64), @shape.columns) }
+
 // Returns the shape that moves the fewest bytes within `limit`. Among equals it takes the one that
 // leaves room for the most workers.
 pub fn choose(sizes: Sizes, limit: Int, cores: Int) -> Team? {
@@ -153,17 +156,11 @@ pub fn choose(sizes: Sizes, limit: Int, cores: Int) -> Team? {
   Team { shape: best, workers: most_workers(best, limit, cores) }
 }
 
-// Each worker has two scratch files open, and a process may have as few as 256.
-const workers_limit = 64
-
 fn most_workers(shape: Shape, limit: Int, cores: Int) -> Int {
   tested claim result == 1 or shape.memory(result) <= limit
 
   var workers = 1
-  while workers < min(min(cores, workers_limit), shape.columns)
-      and shape.memory(workers + 1) <= limit {
-    workers += 1
-  }
+  while workers < min(cores, shape.columns) and shape.memory(workers + 1) <= limit { workers += 1 }
 
   workers
 }

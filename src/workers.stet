@@ -73,16 +73,22 @@ pub fn Workspace.multiply(
   shape = @team.shape
   var moved = Moved {}
   with Shelves = edit @shelves {
-    grid = Grid(shape, 0, @team.workers, scratch_folder)
-    other = Grid(shape, 1, (shape.grids() - 1) * @team.workers, scratch_folder)
+    (grid, other) = (Grid(@team, 0, scratch_folder), Grid(@team, 1, scratch_folder))
     moved.operands.read_from(short.source.file, 0, edit @held[..min(@held.size, short.size)])
-    crew.each(edit @workers, (edit worker) => {
-      worker.transform_operand(long, grid)
-      if shape.second is :gridded { worker.transform_operand(short, other) }
+    crew.deal(edit @workers, shape.grids() * shape.columns, (edit worker, number) => {
+      if number < shape.columns {
+        worker.transform_column(long, grid, number)
+      } else {
+        worker.transform_column(short, other, number - shape.columns)
+      }
     })
 
     (held, table) = (@held, @table)
-    crew.each(edit @workers, (edit worker) => worker.multiply_rows(grid, other, held, table))
+    crew.deal(
+      edit @workers,
+      shape.rows / 2,
+      (edit worker, pair) => worker.multiply_rows(grid, other, held, table, pair),
+    )
     drop(other)  // This frees its disk space for the product.
 
     reserve(product, Sum(shape.sizes.product()).room)
@@ -136,28 +142,20 @@ fn flush_until_canceled(file: io.File) -> system.FsError? {
   none
 }
 
-// A worker's part of `count` things, which is from the first number up to the second.
-fn Worker.share_of(self, count: Int) -> (Int, Int) {
-  (count * @number / @team.workers, count * (@number + 1) / @team.workers)
-}
-
-fn Worker.transform_operand(edit self, operand: Operand, grid: Grid) {
+fn Worker.transform_column(edit self, operand: Operand, grid: Grid, column: Int) {
   shape = @team.shape
   (ring, piece) = (shape.ring, shape.piece_size())
-  for turn in 0..(shape.columns - @number).ceil_div(@team.workers) {
-    column = @number + turn * @team.workers
-    known = max((operand.size - column * piece).ceil_div(shape.columns * piece), 1)
-    for row in 0..known {
-      at = (row * shape.columns + column) * piece
-      present = (operand.size - at).clamp(0, piece)
-      edit slot = @strip.chunk(row, ring.slot_size())
-      @moved.operands.read_from(operand.source.file, at, edit slot[..present])
-      slot[present..].fill(0)
-    }
-
-    Line { ring, first: 0, step: 1 }.forward(edit @strip, 0, known, shape.rows, edit @scratch.spare)
-    grid.write(column, 0, @strip[..shape.column_size()], edit @moved.scratch)
+  known = max((operand.size - column * piece).ceil_div(shape.columns * piece), 1)
+  for row in 0..known {
+    at = (row * shape.columns + column) * piece
+    present = (operand.size - at).clamp(0, piece)
+    edit slot = @strip.chunk(row, ring.slot_size())
+    @moved.operands.read_from(operand.source.file, at, edit slot[..present])
+    slot[present..].fill(0)
   }
+
+  Line { ring, first: 0, step: 1 }.forward(edit @strip, 0, known, shape.rows, edit @scratch.spare)
+  grid.write(column, 0, @strip[..shape.column_size()], edit @moved.scratch)
 }
 
 // One of a pair of rows, with the twist that the columns' transform leaves it.
@@ -171,45 +169,42 @@ fn row_of(shape: Shape, number: Int) -> Row {
   }
 }
 
-// Takes the rows in pairs, whose elements alternate as they do in the grid's columns.
-fn Worker.multiply_rows(edit self, grid: Grid, other: Grid, held: [u8], table: Table) {
+// Takes a pair of rows, whose elements alternate as they do in the grid's columns.
+fn Worker.multiply_rows(edit self, grid: Grid, other: Grid, held: [u8], table: Table, pair: Int) {
   shape = @team.shape
   (ring, columns, slot) = (shape.ring, shape.columns, shape.ring.slot_size())
-  (first, end) = @share_of(shape.rows / 2)
-  for pair in first..end {
-    both = [row_of(shape, 2 * pair), row_of(shape, 2 * pair + 1)]
-    for column in 0..columns {
-      grid.read(column, 2 * pair * slot, edit @strip.chunk(column, 2 * slot), edit @moved.scratch)
-      for row in both { row.weight(edit @strip, column, edit @scratch.spare) }
+  both = [row_of(shape, 2 * pair), row_of(shape, 2 * pair + 1)]
+  for column in 0..columns {
+    grid.read(column, 2 * pair * slot, edit @strip.chunk(column, 2 * slot), edit @moved.scratch)
+    for row in both { row.weight(edit @strip, column, edit @scratch.spare) }
+  }
+
+  for k, row in both {
+    if shape.second is :same {
+      row.multiply(edit @strip, row.line, table, edit @scratch)
+      continue
     }
 
-    for k, row in both {
-      if shape.second is :same {
-        row.multiply(edit @strip, row.line, table, edit @scratch)
-        continue
+    second = Row { ..row, line: Line { ring, first: 2 * columns, step: 1 } }
+    for column in 0..columns {
+      edit into = @strip.chunk(second.line.at(column), slot)
+      if shape.second is :held {
+        fold_held(edit into, held, shape, column, row.twist)
+      } else {
+        other.read(column, (2 * pair + k) * slot, edit into, edit @moved.scratch)
       }
 
-      second = Row { ..row, line: Line { ring, first: 2 * columns, step: 1 } }
-      for column in 0..columns {
-        edit into = @strip.chunk(second.line.at(column), slot)
-        if shape.second is :held {
-          fold_held(edit into, held, shape, column, row.twist)
-        } else {
-          other.read(column, (2 * pair + k) * slot, edit into, edit @moved.scratch)
-        }
-
-        second.weight(edit @strip, column, edit @scratch.spare)
-      }
-
-      row.multiply(edit @strip, second.line, table, edit @scratch)
+      second.weight(edit @strip, column, edit @scratch.spare)
     }
 
-    // The columns' last level is undone here. The pair's two halves are then one row's.
-    for column in 0..columns {
-      line = Line { ring, first: 2 * column, step: 1 }
-      line.inverse(edit @strip, 2 * both[0].twist, 2, edit @scratch.spare)
-      grid.write(column, 2 * pair * slot, @strip.chunk(column, 2 * slot), edit @moved.scratch)
-    }
+    row.multiply(edit @strip, second.line, table, edit @scratch)
+  }
+
+  // The columns' last level is undone here. The pair's two halves are then one row's.
+  for column in 0..columns {
+    line = Line { ring, first: 2 * column, step: 1 }
+    line.inverse(edit @strip, 2 * both[0].twist, 2, edit @scratch.spare)
+    grid.write(column, 2 * pair * slot, @strip.chunk(column, 2 * slot), edit @moved.scratch)
   }
 }
 
@@ -236,6 +231,13 @@ fn run_start(shape: Shape, row: Int) -> Int {
   shape.product_column_size() + row * shape.run_size(run_length(shape))
 }
 
+// The product's columns that are this worker's, from the first number up to the second. They're
+// neighbors, so that carries only pass between workers at their ends.
+fn Worker.product_columns(self) -> (Int, Int) {
+  count = 2 * @team.shape.columns
+  (count * @number / @team.workers, count * (@number + 1) / @team.workers)
+}
+
 // Sums each of the product's rows from left to right, across this worker's columns. What they carry
 // out is left at the start of their runs.
 fn Worker.transform_back(edit self, grid: Grid, product: io.File) {
@@ -243,7 +245,7 @@ fn Worker.transform_back(edit self, grid: Grid, product: io.File) {
   (ring, piece, slot) = (shape.ring, shape.piece_size(), shape.ring.slot_size())
   (height, length, carry) =
     (shape.rows / 2, run_length(shape), shape.ring.size - shape.piece_size())
-  (first, end) = @share_of(2 * shape.columns)
+  (first, end) = @product_columns()
   for row in 0..height { @strip[run_start(shape, row)..][..carry].fill(0) }
   for column in first..end {
     for row in 0..height {
@@ -277,7 +279,7 @@ fn Worker.transform_back(edit self, grid: Grid, product: io.File) {
 // Adds what `transform_back` left to what the next worker, or the next row, wrote.
 fn Worker.add_carries(edit self, product: io.File) {
   shape = @team.shape
-  (_, end) = @share_of(2 * shape.columns)
+  (_, end) = @product_columns()
   for row in 0..shape.rows / 2 {
     seam = (2 * row * shape.columns + end) * shape.piece_size()
     carry = @strip[run_start(shape, row)..][..shape.ring.size - shape.piece_size()]
