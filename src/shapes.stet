@@ -50,21 +50,28 @@ pub fn Shape.traffic(self) -> Int {
   if @is_in_memory { 0 } else { 2 * (@grids() + 1) * @grid_size() }
 }
 
-// The bytes in which a row of the product collects `pieces`, with what they carry into the next.
-pub fn Shape.run_size(self, pieces: Int) -> Int { @ring.size + (pieces - 1) * @piece_size() }
+// What one of the product's coefficients carries into the next.
+pub fn Shape.carry_size(self) -> Size { @ring.size - @piece_size() }
 
 // The part of a strip that a column of the product is transformed in.
 pub fn Shape.product_column_size(self) -> Int { slots_for(@rows / 2) * @ring.slot_size() }
 
-// Shorter runs make writing the product slower than all the rest of its pass.
-const least_run = 3
+// The product is written in runs that start at multiples of their size, which is a power of two, so
+// that the system can cache each as one block. With shorter runs, the workers mostly wait to write.
+const least_run = 16 << 10
 
 // A worker's strip holds a column, or two rows of one operand and one of the other, or a column of
-// the product and a run for each of its rows.
+// the product and a carry and a run for each of its rows.
 pub fn Shape.strip_size(self) -> Int {
   row_slots = @columns * if @second is :same { 2 } else { 3 }
-  product = @product_column_size() + @rows / 2 * @run_size(least_run)
+  product = @product_column_size() + @rows / 2 * (@carry_size() + least_run)
   max(max(slots_for(@rows), row_slots) * @ring.slot_size(), product)
+}
+
+// The longest runs that a strip has room for.
+pub fn Shape.run_size(self) -> Size {
+  room = (@strip_size() - @product_column_size()) / (@rows / 2) - @carry_size()
+  1 << (room.bit_width() - 1)
 }
 
 pub fn Shape.held_size(self) -> Int {

@@ -34,7 +34,7 @@ const mib = 1 << 20
 
 test outline {
   product_of(256 * mib, 256 * mib), 32 * mib                             => "514 x 256 gridded in files by 4"
-  product_of(256 * mib, 256 * mib), 20 * mib                             => "514 x 256 gridded in files by 3"
+  product_of(256 * mib, 256 * mib), 24 * mib                             => "514 x 256 gridded in files by 3"
   product_of(256 * mib, 256 * mib), 4 * mib                              => "none"
   product_of(256 * mib, 256 * mib), 3000 * mib                           => "514 x 256 gridded in memory by 4"
   product_of(256 * mib, 4 * mib), 32 * mib                               => "262 x 256 held in files by 4"

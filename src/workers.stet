@@ -17,7 +17,7 @@ import ./spectra { Table }
 import ./transform { Node }
 import ./truncated { Line, span_of }
 import ./wide
-import ./words
+import ./words { word }
 
 type Worker { team: Team, number: Int, strip: List<u8>, scratch: Scratch, sum: Sum, moved: Moved }
 
@@ -220,17 +220,6 @@ fn fold_held(edit slot: [u8], held: [u8], shape: Shape, column: Int, twist: Int)
   }
 }
 
-// The most pieces that each of the product's rows has room to collect.
-fn run_length(shape: Shape) -> Int {
-  room = (shape.strip_size() - shape.product_column_size()) / (shape.rows / 2)
-  (room - shape.run_size(1)) / shape.piece_size() + 1
-}
-
-// Where a row's run starts in the strip.
-fn run_start(shape: Shape, row: Int) -> Int {
-  shape.product_column_size() + row * shape.run_size(run_length(shape))
-}
-
 // The product's columns that are this worker's, from the first number up to the second. They're
 // neighbors, so that carries only pass between workers at their ends.
 fn Worker.product_columns(self) -> (Int, Int) {
@@ -238,15 +227,19 @@ fn Worker.product_columns(self) -> (Int, Int) {
   (count * @number / @team.workers, count * (@number + 1) / @team.workers)
 }
 
-// Sums each of the product's rows from left to right, across this worker's columns. What they carry
-// out is left at the start of their runs.
+// In the last pass, a strip has a column, then a run for each row, and then a carry for each.
+fn carries_start(shape: Shape) -> Size {
+  shape.product_column_size() + shape.rows / 2 * shape.run_size()
+}
+
+// Sums each of the product's rows from left to right, across this worker's columns, and leaves what
+// they carry out.
 fn Worker.transform_back(edit self, grid: Grid, product: io.File) {
   shape = @team.shape
   (ring, piece, slot) = (shape.ring, shape.piece_size(), shape.ring.slot_size())
-  (height, length, carry) =
-    (shape.rows / 2, run_length(shape), shape.ring.size - shape.piece_size())
-  (first, end) = @product_columns()
-  for row in 0..height { @strip[run_start(shape, row)..][..carry].fill(0) }
+  (height, run_size, carries) = (shape.rows / 2, shape.run_size(), carries_start(shape))
+  (runs, (first, end)) = (shape.product_column_size(), @product_columns())
+  @strip[carries..].fill(0)
   for column in first..end {
     for row in 0..height {
       at = (2 * row + column / shape.columns) * slot
@@ -255,25 +248,34 @@ fn Worker.transform_back(edit self, grid: Grid, product: io.File) {
     }
 
     Line { ring, first: 0, step: 1 }.inverse(edit @strip, 0, height, edit @scratch.spare)
-
-    collected = (column - first) % length
     for row in 0..height {
-      edit coefficient = @scratch.spare[..]
-      ring.get(edit coefficient, @strip, row, 0)
-      fermat.normalize(edit coefficient)
+      ring.get(edit @scratch.spare, @strip, row, 0)
+      carry_over(edit @scratch.spare, edit @strip[carries..].chunk(row, shape.carry_size()))
 
-      edit run = @strip[run_start(shape, row)..][..shape.run_size(collected + 1)]
-      edit place = run[collected * piece..]
-      carried = wide.add(edit place[..carry], coefficient[..carry])
-      place[carry..].copy_from(coefficient[carry..ring.size])
-      _ = words.add_small(edit place[carry..], carried)
-      if collected + 1 == length or column + 1 == end {
-        at = (2 * row * shape.columns + column - collected) * piece
-        @sum.write(product, at, run[..run.size - carry], edit @moved.product)
-        run.copy_items(run.size - carry, 0, carry)
+      start = 2 * row * shape.columns * piece
+      edit run = @strip[runs..].chunk(row, run_size)
+      var at = start + column * piece, left = @scratch.spare[..piece]
+      while not left.is_empty() {
+        taken = min(left.size, run_size - at % run_size)
+        run[at % run_size..][..taken].copy_from(left[..taken])
+        from = max(at - at % run_size, start + first * piece)
+        (at, left) = (at + taken, left[taken..])
+        if at % run_size == 0 or at == start + end * piece {
+          @sum.write(product, from, run[from % run_size..][..at - from], edit @moved.product)
+        }
       }
     }
   }
+}
+
+// Adds a row's carry to its next coefficient, whose lowest piece is then finished, and carries the
+// rest.
+fn carry_over(edit coefficient: [u8], edit carry: [u8]) {
+  fermat.normalize(edit coefficient)
+  edit body = coefficient[..coefficient.size - word]
+  carried = wide.add(edit body[..carry.size], carry)
+  _ = words.add_small(edit body[carry.size..], carried)
+  carry.copy_from(body[body.size - carry.size..])
 }
 
 // Adds what `transform_back` left to what the next worker, or the next row, wrote.
@@ -282,7 +284,7 @@ fn Worker.add_carries(edit self, product: io.File) {
   (_, end) = @product_columns()
   for row in 0..shape.rows / 2 {
     seam = (2 * row * shape.columns + end) * shape.piece_size()
-    carry = @strip[run_start(shape, row)..][..shape.ring.size - shape.piece_size()]
+    carry = @strip[carries_start(shape)..].chunk(row, shape.carry_size())
     @sum.add(product, seam, carry, edit @scratch.spare, edit @moved.seams)
   }
 }
