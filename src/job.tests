@@ -52,7 +52,7 @@ test "a bit that's flipped in any write fails the check, and no product appears"
 // hold bits that nothing reads, and flipping those does no harm.
 test "a bit that's flipped in the vector method's writes never gives a wrong product" {
   set_time_limit(120s)
-  (a, b) = (sample(:noise, 50_000, 1), sample(:noise, 20_000, 2))
+  (a, b) = (sample(:noise, 70_000, 1), sample(:noise, 28_000, 2))
   io.save("a", a)
   io.save("b", b)
   bit = each(77, 8 * 8192 + 63, 8 * 8200 + 3, 8 * 8200 + 63)

@@ -51,25 +51,25 @@ test "the report" with scenarios {
   })
 }
 
-// These are just long enough for the vector method.
-const long_a = sample(:noise, 50_000, 3)
-const long_b = sample(:noise, 20_000, 4)
+// These are just long enough for the vector method, and fill its grid.
+const long_a = sample(:noise, 70_000, 3)
+const long_b = sample(:noise, 28_000, 4)
 
 test "the vector method's report" with scenarios {
   with_tool(() => {
     write_file("a", long_a)
     write_file("b", long_b)
     expected = """
-      product: 69999 bytes, passed 3 remainder checks
+      product: 98000 bytes, passed 3 remainder checks
       pieces:  24 of 4088 bytes, modulo 2^65536 + 1
       layout:  6 x 4 grid, in 1 scratch file of 198144 bytes in all
-      memory:  201704 of 286720 bytes, for 1 worker
-      moved:   1088991 bytes (614495 read, 474496 written)
-        operands: 70000 read, 0 written
+      memory:  209704 of 286720 bytes, for 1 worker
+      moved:   1200992 bytes (698496 read, 502496 written)
+        operands: 98000 read, 0 written
         scratch:  396288 read, 396288 written
-        product:  0 read, 70000 written
+        product:  0 read, 98000 written
         carries:  8208 read, 8208 written
-        checks:   139999 read, 0 written
+        checks:   196000 read, 0 written
 
       """
     expect run_command("b a p -m 280K") == CommandResult { stdout: expected }
@@ -269,7 +269,7 @@ test "Ctrl-C at any point of the vector method leaves no draft" with scenarios {
 test "an operand that changes at any point of the vector method fails the run" with scenarios {
   set_time_limit(120s)
   with_long_operands(() => {
-    changed = long_a[..20_000]
+    changed = long_a[..28_000]
     (outcome, _) = sim.pause_at_file_operation(
       each(1..=vector_operations),
       1m,

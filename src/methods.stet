@@ -19,17 +19,38 @@ pub fn Method.memory(self) -> Int {
   }
 }
 
-// When both methods use scratch files, the compact one could only save some padding. So it's used
-// if no shape fits, or if it alone needs no scratch files.
+// The bytes that go to and from the scratch files.
+pub fn Method.traffic(self) -> i128 {
+  match self {
+    :compact(chosen) => chosen.layout.traffic()
+    :vector(team) => team.shape.traffic()
+  }
+}
+
+// The vector method's grid often has a percent or two more padding. That isn't worth ten times the
+// arithmetic, so the compact method has to save more than a seventeenth of the traffic to be
+// chosen.
 pub fn choose(sizes: Sizes, limit: Int, cores: Int) -> Method {
   tested claim if succeeds { result.memory() <= limit }
+  tested claim fails == every other in plan.layouts(sizes.product()) { other.memory(1) > limit }
+  tested claim if succeeds {
+    every other in shapes.shapes(sizes) {
+      if other.memory(1) <= limit { result.traffic() <= other.traffic() }
+    }
+  }
+
+  tested claim if succeeds {
+    every other in plan.layouts(sizes.product()) {
+      if other.memory(1) <= limit { 16 * result.traffic() <= 17 * other.traffic() }
+    }
+  }
 
   compact = plan.choose(sizes.product(), limit, cores)
   team = shapes.choose(sizes, limit, cores) else return :compact(compact)
-  if compact.layout.traffic() == 0 and team.shape.traffic() > 0 {
-    :compact(compact)
-  } else {
+  if 16 * i128(team.shape.traffic()) <= 17 * compact.layout.traffic() {
     :vector(team)
+  } else {
+    :compact(compact)
   }
 }
 

@@ -1,6 +1,6 @@
 type Exponent = Int where 0 <= it <= 40
 
-test "the vector method never takes a layout with scratch files over one without, or refuses more" (
+test "the vector method never moves much more than the compact one, and no limit is newly refused" (
   exponents: (Exponent, Exponent, Exponent),
   fractions: (u8, u8),
   is_square: Bool,
@@ -16,6 +16,17 @@ test "the vector method never takes a layout with scratch files over one without
 
   match choose(sizes, limit, 4) {
     :compact(chosen) => expect chosen == compact
-    :vector(team) => expect 10 * team.shape.traffic() <= 13 * compact.layout.traffic()
+    :vector(team) => expect 16 * team.shape.traffic() <= 17 * compact.layout.traffic()
   }
+}
+
+type Mebibytes = Int where 16 <= it <= 256
+
+test "large products don't fall back on the compact method for the sake of padding" (
+  mebibytes: (Mebibytes, Mebibytes),
+  odd_bytes: u16,
+) {
+  (long, short) = (max(mebibytes.0, mebibytes.1) << 20, min(mebibytes.0, mebibytes.1) << 20)
+  expect choose(Sizes { long, short: short - odd_bytes, is_square: false }, 32 << 20, 4)
+    is :vector(_)
 }

@@ -94,12 +94,12 @@ pub fn Workspace.multiply(
     reserve(product, Sum(shape.sizes.product()).room)
     while_flushing(product, () => {
       crew.each(edit @workers, (edit worker) => worker.transform_back(grid, product))
+      for edit worker in @workers { worker.add_carries(product) }
     })
   }
 
   var sum = Sum(shape.sizes.product())
-  for edit worker in @workers {
-    worker.add_carries(product)
+  for worker in @workers {
     sum.include(worker.sum)
     moved = moved.plus(worker.moved)
   }
