@@ -4,9 +4,9 @@ import file_changes
 import io
 import tasks
 import ./counted { Traffic }
-import ./shapes { Shape, Team }
+import ./shapes { Team }
 
-// The columns of the grids that are in memory, each with a lock of its own.
+// The parts of the grids that are in memory, each with a lock of its own.
 pub port Shelves {
   get(shelf: Int, at: Size, edit into: [u8])
   put(shelf: Int, at: Size, bytes: [u8])
@@ -26,51 +26,93 @@ pub Shelf is Shelves {
   }
 }
 
-// A port needs a shelf to provide it, so grids in files get an empty one.
-pub fn shelves_for(shape: Shape) -> List<Shelf> {
-  if not shape.is_in_memory { return [Shelf { bytes: [] }] }
-  List.filled_by(shape.grids() * shape.columns, _ => Shelf {
-    bytes: List.filled(shape.column_size(), 0),
+// The runtime may round a larger list up to whole pages of 2 MiB, which would add up over many
+// shelves.
+const largest_shelf = 2_000_000
+
+fn shelf_size_for(team: Team) -> Size {
+  min((team.shape.grid_size() / team.parts_per_grid()).round_up(64), largest_shelf)
+}
+
+// The grids lie one after the other along the shelves. A port needs a shelf to provide it, so grids
+// in files get an empty one.
+pub fn shelves_for(team: Team) -> List<Shelf> {
+  if not team.shape.is_in_memory { return [Shelf { bytes: [] }] }
+  (total, size) = (team.shape.grids() * team.shape.grid_size(), shelf_size_for(team))
+  List.filled_by(total.ceil_div(size), number => Shelf {
+    bytes: List.filled(min(size, total - number * size), 0),
   })
 }
 
-// The system lets one core at a time write to a file, so the columns are dealt out among several.
-// With no files, the columns are on shelves.
-pub type Grid { files: List<io.File>, first_shelf: Int, column_size: Int }
+// Only one core at a time can write to a file, so the columns are dealt out among several.
+type Home = files(List<io.File>) | shelves(start: Int, shelf_size: Size)
+
+pub type Grid { home: Home, column_size: Int }
 
 // Makes grid 0 or 1, if the shape has it. Its files have no names, so they go when it does.
 pub fn Grid.new(team: Team, number: Int, folder: Path) -> Grid {
   shape = team.shape
-  var files = List<io.File>()
-  if number < shape.grids() and not shape.is_in_memory {
-    for _ in 0..team.files_per_grid() { files.push(file_changes.create_unnamed(folder)) }
+  if shape.is_in_memory {
+    return Grid {
+      home: :shelves(number * shape.grid_size(), shelf_size_for(team)),
+      column_size: shape.column_size(),
+    }
   }
 
-  Grid { files, first_shelf: number * shape.columns, column_size: shape.column_size() }
+  var files = List<io.File>()
+  if number < shape.grids() {
+    for _ in 0..team.parts_per_grid() { files.push(file_changes.create_unnamed(folder)) }
+  }
+
+  Grid { home: :files(files), column_size: shape.column_size() }
 }
 
 // Linux caches a new part of a file in blocks as large as the write that made it, and a later write
 // takes time for all of each block that it touches.
 const longest_write = 64 << 10
 
-fn Grid.start_of(self, column: Int) -> Int { column / @files.size * @column_size }
+// Cuts the `size` bytes from `start` at each multiple of `step`. It passes `f` where each part
+// starts, and its range among those bytes.
+inline fn each_part<E>(start: Int, size: Size, step: Size, f: fn(Int, Size, Size) fails E) {
+  var done = 0
+  while done < size {
+    end = min(size, (start + done + 1).round_up(step) - start)
+    f(start + done, done, end)
+    done = end
+  }
+}
 
 pub fn Grid.read(self, column: Int, at: Size, edit into: [u8], edit moved: Traffic) {
-  if @files.is_empty() {
-    if not tasks.yield_now() { fail io.error(".", :canceled) }
-    return Shelves.get(@first_shelf + column, at, edit into)
+  match @home {
+    :files(files) => moved.read_from(
+      files[column % files.size],
+      column / files.size * @column_size + at,
+      edit into,
+    )
+    :shelves(start, size) => {
+      if not tasks.yield_now() { fail io.error(".", :canceled) }
+      each_part(start + column * @column_size + at, into.size, size, (place, from, to) => {
+        Shelves.get(place / size, place % size, edit into[from..to])
+      })
+    }
   }
-
-  moved.read_from(@files[column % @files.size], @start_of(column) + at, edit into)
 }
 
 pub fn Grid.write(self, column: Int, at: Size, bytes: [u8], edit moved: Traffic) {
-  if @files.is_empty() { return Shelves.put(@first_shelf + column, at, bytes) }
-  start = @start_of(column) + at
-  var done = 0
-  while done < bytes.size {
-    end = min(bytes.size, (start + done + 1).round_up(longest_write) - start)
-    moved.write_to(@files[column % @files.size], start + done, bytes[done..end])
-    done = end
+  match @home {
+    :files(files) => each_part(
+      column / files.size * @column_size + at,
+      bytes.size,
+      longest_write,
+      (place, from, to) => {
+        moved.write_to(files[column % files.size], place, bytes[from..to])
+      },
+    )
+    :shelves(start, size) => each_part(
+      start + column * @column_size + at,
+      bytes.size,
+      size,
+      (place, from, to) => { Shelves.put(place / size, place % size, bytes[from..to]) },
+    )
   }
 }

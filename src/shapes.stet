@@ -143,8 +143,9 @@ pub data Team { shape: Shape, workers: Int }
 
 pub fn Team.memory(self) -> Int { @shape.memory(@workers) }
 
-// Enough that two workers seldom write to one at once, and well within a limit of 256 open files.
-pub fn Team.files_per_grid(self) -> Int { min(min(4 * @workers - 3, 64), @shape.columns) }
+// A grid is kept in this many files. That's enough that two workers seldom write to one at once,
+// and well within a limit of 256 open files.
+pub fn Team.parts_per_grid(self) -> Int { min(min(4 * @workers - 3, 64), @shape.columns) }
 
 // Returns the shape that moves the fewest bytes within `limit`. Among equals it takes the one that
 // leaves room for the most workers.

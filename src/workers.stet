@@ -44,7 +44,7 @@ pub fn Workspace.new(team: Team) -> Workspace {
       sum: Sum(shape.sizes.product()),
       moved: Moved {},
     }),
-    shelves: grids.shelves_for(shape),
+    shelves: grids.shelves_for(team),
     held: List.filled(shape.held_size(), 0),
     table: Table(digits.items_for(shape.ring.size)),
   }
