@@ -68,6 +68,29 @@ test "rows that are written in several runs, by workers that run at once" {
   check(long, short, 4, each(Second.gridded, :held), each(false, true), each(1, 2))
 }
 
+test "the larger rings, whose pieces are nearly as long as a run" {
+  (long, short) = (sample(:noise, 100_001, 1), sample(:noise, 90_003, 2))
+  sizes = Sizes { long: long.size, short: short.size, is_square: false }
+  (size, count) = each((16384, 12), (32768, 6))
+  shape = Shape {
+    sizes,
+    ring: Ring { size },
+    rows: count,
+    columns: 2,
+    second: :gridded,
+    is_in_memory: false,
+  }
+
+  var workspace = Workspace(Team { shape, workers: 1 })
+  _ = workspace.multiply(
+    operand_of("a", long),
+    operand_of("b", short),
+    io.create_new("product", replacing: none),
+    ".",
+  )
+  expect io.read("product") == product_of(long, short)
+}
+
 test "a flush that fails, fails the pass, though the final sync might not hear of it" {
   file = io.create_new("product", replacing: none)
   while_flushing(file, () => { _ = tasks.sleep(3 * flush_interval) })

@@ -25,8 +25,8 @@ def proc_numbers(pid, name):
 
 
 def multiply(a, b, limit):
-    """Returns the product's bytes and the number of sides that the grid had."""
-    for name, contents in [("a", a), ("b", b)]:
+    """Returns the product's bytes and the number of sides that the grid had. With no b, it squares."""
+    for name, contents in [("a", a), ("b", b or b"")]:
         with open(name, "wb") as file:
             file.write(contents)
             # Operands that are really too large for memory come from the disk, and not its cache.
@@ -34,7 +34,7 @@ def multiply(a, b, limit):
             os.fsync(file.fileno())
             os.posix_fadvise(file.fileno(), 0, 0, os.POSIX_FADV_DONTNEED)
 
-    command = [os.environ["PROGRAM"], "a", "b", "p", "--memory", str(limit)]
+    command = [os.environ["PROGRAM"], "a", "b" if b else "a", "p", "--memory", str(limit)]
     child = subprocess.Popen(command, stdout=subprocess.PIPE, text=True, env={"STET_CORES": "4"})
 
     # The peak in a child's resource usage would include this script's own memory, so watch it run.
@@ -93,3 +93,9 @@ del product, tight
 # It can multiply a long one by a short one.
 short = noise(101)
 assert number(multiply(short, a, SIZE // 4)[0]) == number(a) * number(short)
+
+# A square has a layout of its own, and so does an operand that's short enough to be held in memory.
+# The tighter limits get the compact method.
+assert multiply(a, None, SIZE // 2)[0] == multiply(a, a, 80 * int(SIZE**0.5))[0]
+short = noise(SIZE // 64 + 5)
+assert multiply(a, short, SIZE // 2)[0] == multiply(a, short, 40 * int(SIZE**0.5))[0]
