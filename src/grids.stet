@@ -37,11 +37,19 @@ fn shelf_size_for(team: Team) -> Size {
 // The grids lie one after the other along the shelves. A port needs a shelf to provide it, so grids
 // in files get an empty one.
 pub fn shelves_for(team: Team) -> List<Shelf> {
+  claim result.sum(shelf => shelf.size()) == team.shape.shelved_size()
+
   if not team.shape.is_in_memory { return [Shelf { bytes: [] }] }
-  (total, size) = (team.shape.grids() * team.shape.grid_size(), shelf_size_for(team))
-  List.filled_by(total.ceil_div(size), number => Shelf {
-    bytes: List.filled(min(size, total - number * size), 0),
-  })
+  (total, size) = (team.shape.shelved_size(), shelf_size_for(team))
+  var shelves = List<Shelf>(), left = total
+  while left > 0 {
+    invariant left >= 0 and shelves.sum(shelf => shelf.size()) == total - left
+
+    shelves.push(Shelf { bytes: List.filled(min(size, left), 0) })
+    left -= min(size, left)
+  }
+
+  shelves
 }
 
 // Only one core at a time can write to a file, so the columns are dealt out among several.

@@ -31,15 +31,15 @@ pub fn Method.traffic(self) -> i128 {
 // arithmetic, so the compact method has to save more than a seventeenth of the traffic to be
 // chosen.
 pub fn choose(sizes: Sizes, limit: Int, cores: Int) -> Method {
-  tested claim if succeeds { result.memory() <= limit }
-  tested claim fails == every other in plan.layouts(sizes.product()) { other.memory(1) > limit }
-  tested claim if succeeds {
+  claim if succeeds { result.memory() <= limit }
+  claim fails == every other in plan.layouts(sizes.product()) { other.memory(1) > limit }
+  claim if succeeds {
     every other in shapes.shapes(sizes) {
       if other.memory(1) <= limit { result.traffic() <= other.traffic() }
     }
   }
 
-  tested claim if succeeds {
+  claim if succeeds {
     every other in plan.layouts(sizes.product()) {
       if other.memory(1) <= limit { 16 * result.traffic() <= 17 * other.traffic() }
     }
@@ -57,6 +57,9 @@ pub fn choose(sizes: Sizes, limit: Int, cores: Int) -> Method {
 pub type Workspace = compact(passes.Workspace) | vector(workers.Workspace)
 
 pub fn Workspace.new(method: Method) -> Workspace {
+  claim before passes.Workspace.new(chosen) { method == :compact(chosen) }
+  claim before workers.Workspace.new(team) { method == :vector(team) }
+
   match method {
     :compact(chosen) => :compact(passes.Workspace(chosen))
     :vector(team) => :vector(workers.Workspace(team))

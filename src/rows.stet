@@ -16,6 +16,8 @@ pub fn scratch_size(ring: Ring, is_square: Bool) -> Int {
 }
 
 pub fn Scratch.new(ring: Ring, is_square: Bool) -> Scratch {
+  claim result.size() == scratch_size(ring, is_square)
+
   Scratch {
     spare: List.filled(ring.element_size(), 0),
     items: List.filled(items_in_scratch(ring, is_square), spectra.zeros),
@@ -48,6 +50,8 @@ pub fn Row.weight(self, edit strip: [u8], k: Int, edit spare: [u8]) {
 // Sets a weighted row to its product with another, which then has no weights. It overwrites
 // `other`, which is in later slots, or for a square is the same line.
 pub fn Row.multiply(self, edit strip: [u8], other: Line, table: Table, edit scratch: Scratch) {
+  claim never allocates
+
   convolve(edit strip, @line, other, @length, 0, table, edit scratch)
   for k in 0..@length {
     @scale(edit strip, k, -1, edit scratch.spare)

@@ -78,14 +78,17 @@ pub fn Shape.held_size(self) -> Int {
   if @second is :held { @sizes.short.round_up(word) } else { 0 }
 }
 
+pub fn Shape.shelved_size(self) -> Size {
+  if @is_in_memory { @grids() * @grid_size() } else { 0 }
+}
+
+// The buffers that each worker has to itself.
+pub fn Shape.worker_size(self) -> Int { @strip_size() + rows.scratch_size(@ring, @second is :same) }
+
 // The size of all the working buffers together.
 pub fn Shape.memory(self, workers: Int) -> Int {
-  grids = if @is_in_memory { @grids() * @grid_size() } else { 0 }
   table = spectra.table_size(digits.items_for(@ring.size))
-  @held_size()
-    + grids
-    + table
-    + workers * (@strip_size() + rows.scratch_size(@ring, @second is :same))
+  @held_size() + @shelved_size() + table + workers * @worker_size()
 }
 
 // Below this, plan.stet's layouts take a few milliseconds, and pad the product less.
@@ -100,21 +103,25 @@ fn ring_for(product_size: ProductSize) -> Ring? {
   copy try rings.first_where(ring => product_size.ceil_div(piece_size_in(ring)) <= 4 * ring.bits())
 }
 
+fn Shape.new(sizes: Sizes, ring: Ring, columns: Int, second: Second) -> Shape {
+  require columns >= 1
+
+  // The pieces span the product, so none of it wraps around.
+  claim result.rows * result.columns * result.piece_size() >= sizes.product()
+
+  pieces = sizes.product().ceil_div(piece_size_in(ring))
+  count = pieces.ceil_div(columns).round_up(2)
+  prove count * columns >= pieces
+  Shape { sizes, ring, rows: count, columns, second, is_in_memory: false }
+}
+
 // The grid whose strips are smallest. Of two such, it's the one with the longer rows.
 fn shape_for(sizes: Sizes, ring: Ring, second: Second) -> Shape {
   pieces = sizes.product().ceil_div(piece_size_in(ring))
-  all = List.filled_by(span_of(pieces).trailing_zeros() - 1, levels => {
-    columns = 2 << levels
-    Shape {
-      sizes,
-      ring,
-      rows: pieces.ceil_div(columns).round_up(2),
-      columns,
-      second,
-      is_in_memory: false,
-    }
-  })
-
+  all = List.filled_by(
+    span_of(pieces).trailing_zeros() - 1,
+    levels => Shape(sizes, ring, 2 << levels, second),
+  )
   all.min_by(shape => (shape.strip_size(), shape.rows)) else panic("there are at least four pieces")
 }
 
@@ -139,7 +146,7 @@ pub fn shapes(sizes: Sizes) -> List<Shape> {
   all.map(shape => Shape { ..shape, is_in_memory: true }) + all
 }
 
-pub data Team { shape: Shape, workers: Int }
+pub data Team { shape: Shape, workers: Int } where workers >= 1
 
 pub fn Team.memory(self) -> Int { @shape.memory(@workers) }
 
@@ -150,14 +157,14 @@ pub fn Team.parts_per_grid(self) -> Int { min(min(4 * @workers - 3, 64), @shape.
 // Returns the shape that moves the fewest bytes within `limit`. Among equals it takes the one that
 // leaves room for the most workers.
 pub fn choose(sizes: Sizes, limit: Int, cores: Int) -> Team? {
-  tested claim if result is some(team) { team.memory() <= limit and shapes(sizes).has(team.shape) }
-  tested claim if result is some(team) {
+  claim if result is some(team) { team.memory() <= limit and shapes(sizes).has(team.shape) }
+  claim if result is some(team) {
     every other in shapes(sizes) {
       if other.memory(1) <= limit { team.shape.traffic() <= other.traffic() }
     }
   }
 
-  tested claim (result is none) == every other in shapes(sizes) { other.memory(1) > limit }
+  claim (result is none) == every other in shapes(sizes) { other.memory(1) > limit }
 
   fitting = shapes(sizes).filter(shape => shape.memory(1) <= limit)
   best = try fitting.min_by(shape => (shape.traffic(), -most_workers(shape, limit, cores)))
@@ -165,7 +172,7 @@ pub fn choose(sizes: Sizes, limit: Int, cores: Int) -> Team? {
 }
 
 fn most_workers(shape: Shape, limit: Int, cores: Int) -> Int {
-  tested claim result == 1 or shape.memory(result) <= limit
+  claim result == 1 or shape.memory(result) <= limit
 
   var workers = 1
   while workers < min(cores, shape.columns) and shape.memory(workers + 1) <= limit { workers += 1 }

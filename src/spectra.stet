@@ -84,6 +84,7 @@ fn block_roots(depth: Size, node: Int) -> BlockRoots {
 
 pub fn Table.new(items: Size) -> Table {
   require items.is_power_of_two(), items >= 8 * block
+  claim result.size() == table_size(items)
 
   count = items / block
   Table {

@@ -86,6 +86,7 @@ fn Line.inverse_whole(self, edit strip: [u8], twist: Int, span: Int, edit spare:
 // as many. The coefficients above them are zero, whatever their slots hold.
 pub fn Line.forward(self, edit strip: [u8], twist: Int, known: Int, count: Int, edit spare: [u8]) {
   require 1 <= known, 1 <= count, known <= span_of(count)
+  claim never allocates
 
   span = span_of(count)
   if span == 1 { return }
@@ -119,6 +120,7 @@ pub fn Line.forward(self, edit strip: [u8], twist: Int, known: Int, count: Int, 
 // Turns the first `count` values of a polynomial that has `count` coefficients into those.
 pub fn Line.inverse(self, edit strip: [u8], twist: Int, count: Int, edit spare: [u8]) {
   require count >= 1
+  claim never allocates
 
   @inverse_below(edit strip, twist, count, false, edit spare)
 }

@@ -21,6 +21,8 @@ import ./words { word }
 
 type Worker { team: Team, number: Int, strip: List<u8>, scratch: Scratch, sum: Sum, moved: Moved }
 
+fn Worker.size(self) -> Int { @strip.size + @scratch.size() }
+
 // All of the working buffers. They're allocated once.
 pub type Workspace {
   team: Team,
@@ -31,19 +33,29 @@ pub type Workspace {
 }
 
 pub fn Workspace.new(team: Team) -> Workspace {
-  tested claim result.size() == team.memory()
+  claim if team.memory() returns planned {
+    if result.size() returns size { size == planned }
+  }
 
   shape = team.shape
-  Workspace {
-    team,
-    workers: List.filled_by(team.workers, number => Worker {
+  each_size = shape.worker_size()
+  var workers = List<Worker>()
+  for number in 0..team.workers {
+    invariant workers.sum(worker => worker.size()) == number * each_size
+
+    workers.push(Worker {
       team,
       number,
       strip: List.filled(shape.strip_size(), 0),
       scratch: Scratch(shape.ring, shape.second is :same),
       sum: Sum(shape.sizes.product()),
       moved: Moved {},
-    }),
+    })
+  }
+
+  Workspace {
+    team,
+    workers,
     shelves: grids.shelves_for(team),
     held: List.filled(shape.held_size(), 0),
     table: Table(digits.items_for(shape.ring.size)),
@@ -51,7 +63,7 @@ pub fn Workspace.new(team: Team) -> Workspace {
 }
 
 pub fn Workspace.size(self) -> Int {
-  own = @workers.sum(worker => worker.strip.size + worker.scratch.size())
+  own = @workers.sum(worker => worker.size())
   own + @shelves.sum(shelf => shelf.size()) + @held.size + @table.size()
 }
 
