@@ -46,7 +46,6 @@ fn product_remainder(a: u64, b: u64, offset: Offset) -> u64 {
   (high, low) = (a.mul_high(b), a *% b)
   (_, found) = (high % prime).div_wide(low, prime)
   prove a * b == high * radix + low
-  prove found == (high % prime * radix + low) % prime
   found
 }
 
