@@ -8,7 +8,6 @@
 // No carry is passed from word to word. The same sums are taken of the words' top 56 bits, which
 // says what each word carries, unless its sum is within a few hundred of wrapping. Those rare
 // mistakes are logged, and mended after the sweep.
-import hint
 import ./fermat
 import ./wide { Vector, vector }
 import ./words { word }
@@ -39,35 +38,33 @@ inline fn mixed<n>(z: [[u64; n]; 8]) -> [[u64; n]; 8] {
 // A stretch where no stream wraps. A negated stream has a mask of ones, and the first two never do.
 data Stretch { starts: [Size; 8], masks: [u64; 8], from: Size, length: Size }
 
-// Logs how far each word's true carry is from the one that `highs` gave.
-fn log_mistakes(edit entry: [u8], strip: [u8], stretch: Stretch, at: Size, highs: [Vector; 8]) {
-  hint.no_inline()
-
-  entry.store_le64(0, u64(stretch.from + at))
-  for s in 0..8 {
-    for k in 0..8 {
-      estimate = highs[s][k] <<% 8
-      exact = strip.load_le64(stretch.starts[s] + at + word * k) ^ stretch.masks[s]
-      is_above = Int.wrap(exact -% estimate) >= 0
-      entry[word + 8 * s + k] = u8(1 + Int(is_above) - Int(exact >= estimate))
+// Takes entries that hold the top byte of each word's estimate, and replaces each byte by 1 plus
+// the mistake in that word's carry. There's one wherever the word has wrapped past its estimate.
+fn find_mistakes(edit entries: [u8], strip: [u8], stretch: Stretch) {
+  for number in 0..entries.size / entry_size {
+    edit entry = entries.chunk(number, entry_size)
+    at = Int(entry.load_le64(0))
+    entry.store_le64(0, u64(stretch.from + at))
+    for i, edit byte in entry[word..] {
+      exact = strip.load_le64(stretch.starts[i / 8] + at + word * (i % 8)) ^ stretch.masks[i / 8]
+      byte = match (byte, exact >> 56) {
+        (0xff, 0) => 2
+        (0, 0xff) => 0
+        else => 1
+      }
     }
   }
 }
 
-// Mixes a stretch of the streams. Returns the log's new size.
-simd fn sweep(
-  edit strip: [u8],
-  stretch: Stretch,
-  edit carries: [Int; 8],
-  edit log: [u8],
-  logged: Size,
-) -> Size {
+// Mixes a stretch of the streams, and logs the vectors whose carries are in doubt. Returns the
+// bytes logged.
+simd fn sweep(edit strip: [u8], stretch: Stretch, edit carries: [Int; 8], edit log: [u8]) -> Size {
   (starts, masks, length) = (stretch.starts, stretch.masks, stretch.length)
   for s in 0..8 {
     if starts[s] > strip.size - length { panic("a stream is outside its strip") }
   }
 
-  var highs = [[u64(0); 8]; 8], log_size = logged
+  var highs = [[u64(0); 8]; 8], log_size: Size = 0
   for s in 0..8 { highs[s] = [u64.wrap(carries[s]) <<% 56; 8] }
   for i in 0..length / vector {
     at = vector * i
@@ -101,10 +98,12 @@ simd fn sweep(
     }
 
     if doubted != 0 {
-      hint.cold_path()
-      var seen = [[u64(0); 8]; 8]
-      for s in 0..8 { seen[s] = highs[s] }
-      log_mistakes(edit log[log_size..log_size + entry_size], strip, stretch, at, seen)
+      edit entry = log[log_size..log_size + entry_size]
+      entry.store_le64(0, u64(at))
+      for s in 0..8 {
+        for k in 0..8 { entry[word + 8 * s + k] = u8.wrap(highs[s][k] >> 48) }
+      }
+
       log_size += entry_size
     }
   }
@@ -148,7 +147,9 @@ pub fn Quartet.butterfly(self, edit strip: [u8], is_inverse: Bool, edit log: [u8
     // Inverting a stretch negates it, if 1 is added at its bottom and taken from above its top.
     ones = mixed(negated)
     for s in 0..8 { carries[s] += Int.wrap(ones[s][0] -% negated[s][0]) }
-    logged = sweep(edit strip, stretch, edit carries, edit log, logged)
+    added = sweep(edit strip, stretch, edit carries, edit log[logged..])
+    find_mistakes(edit log[logged..logged + added], strip, stretch)
+    logged += added
     for s in 0..8 { carries[s] -= Int.wrap(ones[s][0] -% negated[s][0]) }
     from += stretch.length
   }
