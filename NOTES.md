@@ -4,19 +4,29 @@
 - **How is an integer stored?** The spec doesn't say. A file is taken to be an unsigned binary
   number, lowest byte first, with no header. There are no signs and no decimal.
 - **What does the memory limit cover?** The spec says "working buffers". The program's own code and
-  stacks, a few megabytes, and the system's file cache aren't counted.
-- **Least traffic among which layouts?** The planner tries five piece counts, the powers of two from
-  about the square root of the product's size in bytes, and every grid of each. Far fewer pieces
-  could save a few percent of padding, but would cost more arithmetic. It compares scratch traffic,
-  since the rest is the same for all, apart from the carries between rows. Those depend on the
-  digits, so they're reported but not planned. Squares and very short operands get no special layout.
+  stacks, a few megabytes, and the system's file cache aren't counted. Nor is the runtime's rounding
+  of a large buffer up to whole pages, which can be a megabyte for each worker.
+- **Least traffic among which layouts?** The planner compares scratch traffic, since the rest is the
+  same for all, apart from the carries between rows. Those depend on the digits, so they're reported
+  but not planned.
+  - The compact method tries five piece counts, the powers of two from about the square root of the
+    product's size in bytes, and every grid of each. Far fewer pieces could save a few percent of
+    padding, but would cost more arithmetic.
+  - The vector method tries the one grid whose strips are smallest, in memory and in files. It drops
+    the second grid for a square, or for an operand of up to eight rows that fits in memory. It doesn't
+    try multiplying by a short operand a stretch at a time, which would need no scratch files but
+    about twice the arithmetic.
+- **Is a little more padding worth several times the speed?** It's taken to be. The vector method's
+  grid often has 1 or 2% more padding than the compact method's, so that one only counts as moving
+  less if the vector method would move over a sixteenth more. For strictly the least traffic, change
+  the one comparison in `methods.choose`. Most large products would then take about six times as long.
 
 ## Rules that must always hold
 1. The product is exact, even when every bit of both operands is set.
 2. The working buffers never take more memory than I allowed.
 3. If my limit is too small, I'm told before anything is written, and only if no layout fits.
-4. Of the layouts that fit, I get one that moves the fewest bytes, and the report says truly how
-   many were moved.
+4. Of the layouts that fit, I get one that moves the fewest bytes, give or take the sixteenth above,
+   and the report says truly how many were moved.
 5. I'm never told of success, and never find a product under the name that I gave, until the
    finished file has passed remainder checks that share nothing with the multiplication.
 6. A run that fails or is killed leaves any earlier product as it was, or else the whole checked one.
@@ -26,5 +36,8 @@
 - The operands have to be regular files. One that changes during the run fails it.
 - PRODUCT may be an operand, which is then replaced. If it's a symbolic link, the link is replaced.
 - If both transforms fit within the limit, there are no scratch files, and `--scratch` isn't used.
-- Memory goes to less traffic first, and then to more workers, whose number is a power of two.
+- Memory goes to less traffic first, and then to more workers. The compact method's number of them is
+  a power of two.
+- Two names for one file are a square, whose operand is read once to multiply and once to check. Two
+  files with equal contents aren't.
 - Ctrl-C takes effect when the strip in hand is done. A second one ends the program at once.

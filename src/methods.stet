@@ -1,6 +1,6 @@
 // Chooses between the two ways of multiplying, and runs the one that was chosen.
 //
-// The vector method is about ten times as fast. The compact one works in far less memory, and for a
+// The vector method is several times as fast. The compact one works in far less memory, and for a
 // product of any size.
 import ./counted { CountedFile }
 import ./passes { Moved }
@@ -27,8 +27,8 @@ pub fn Method.traffic(self) -> i128 {
   }
 }
 
-// The vector method's grid often has a percent or two more padding. That isn't worth ten times the
-// arithmetic, so the compact method has to save more than a seventeenth of the traffic to be
+// The vector method's grid often has a percent or two more padding. That isn't worth several times
+// the arithmetic, so the compact method has to save more than a seventeenth of the traffic to be
 // chosen.
 pub fn choose(sizes: Sizes, limit: Int, cores: Int) -> Method {
   claim if succeeds { result.memory() <= limit }
