@@ -5,8 +5,9 @@
 import io
 import ./counted { Traffic }
 import ./crew
+import ./numbers { is_congruent, radix }
 
-const radix: i128 = 1 << 64
+part proofs/remainders
 
 // Each prime is 2^64 less its offset.
 type Offset = Int where 1 <= it <= 100
@@ -53,8 +54,15 @@ fn sum_remainder(a: u64, b: u64, offset: Offset) -> u64 { u64((i128(a) + b) % (r
 
 // The remainder of `number` when it stands `words` words up.
 fn raised(number: u64, words: Size, offset: Offset) -> u64 {
+  claim is_congruent(result, number * pow256(8 * words), radix - offset)
+
   var found = number, square = u64(offset)
+  proof raising_starts(number, offset)
   for bit in 0..words.bit_width() {
+    invariant is_congruent(square, pow256(8 * (1 << bit)), radix - offset)
+    invariant is_congruent(found, number * pow256(8 * (words % (1 << bit))), radix - offset)
+
+    proof raising_goes_on(number, words, bit, found, square, radix - offset)
     if (words >> bit) & 1 == 1 { found = product_remainder(found, square, offset) }
     square = product_remainder(square, square, offset)
   }
@@ -69,23 +77,52 @@ const group = 512
 // bits, and a group's sum of those fits in a word.
 type Worth = [u64; 3]
 
-fn worths_for(offset: Offset) -> List<Worth> {
-  List.filled_by(group, line => {
-    worth = raised(1, 8 * line, offset)
-    [worth & 0x3f_ffff, (worth >> 22) & 0x3f_ffff, worth >> 44]
-  })
+fn worth_for(line: Size, offset: Offset) -> Worth {
+  claim has_short_parts(result)
+    and is_congruent(whole_worth(result), pow256(64 * line), radix - offset)
+
+  worth = raised(1, 8 * line, offset)
+  [worth & 0x3f_ffff, (worth >> 22) & 0x3f_ffff, worth >> 44]
 }
 
-const worths: List<List<Worth>> = offsets.map(offset => worths_for(offset))
+// A prime, with what each line of a group is worth modulo that, and what the next group is.
+type Prime { offset: Offset, worths: List<Worth>, group_worth: u64 }
+  claim are_worths(@worths, @offset)
+  claim is_congruent(@group_worth, pow256(64 * group), radix - @offset)
 
-const group_worths: List<u64> = offsets.map(offset => raised(1, 8 * group, offset))
+fn Prime.new(offset: Offset) -> Prime {
+  claim result.offset == offset
+
+  Prime {
+    offset,
+    worths: List.filled_by(group, line => worth_for(line, offset)),
+    group_worth: raised(1, 8 * group, offset),
+  }
+}
+
+const primes: [Prime; 3] = [Prime(offsets[0]), Prime(offsets[1]), Prime(offsets[2])]
 
 // For each half of each word of a line, and each part of the worths, the sum of their products.
 simd fn group_sums(lines: [u8], worth_of: [Worth]) -> [[u64; 8]; 6] {
   require lines.size / 64 <= worth_of.size
+  proved require worth_of.size <= group and every worth in worth_of { has_short_parts(worth) }
+  claim every k in 0..8 {
+    lane_total(result, k) == lane_sum(lines, worth_of, k, lines.size / 64)
+  }
 
   var low = [[u64(0); 8]; 3], high = [[u64(0); 8]; 3]
   for i in 0..lines.size / 64 {
+    invariant every part in 0..3 {
+      every k in 0..8 { low[part][k] <= i << 54 and high[part][k] <= i << 54 }
+    }
+
+    invariant every part in 0..3 {
+      every k in 0..8 {
+        low[part][k] == half_sum(lines, worth_of, k, 0, part, i)
+          and high[part][k] == half_sum(lines, worth_of, k, 1, part, i)
+      }
+    }
+
     var line = [u64(0); 8]
     for k in 0..8 { line[k] = lines.load_le64(64 * i + 8 * k) }
     for part in 0..3 {
@@ -100,38 +137,83 @@ simd fn group_sums(lines: [u8], worth_of: [Worth]) -> [[u64; 8]; 6] {
     }
   }
 
+  prove every k in 0..8 {
+    lane_total([low[0], low[1], low[2], high[0], high[1], high[2]], k)
+      == lane_sum(lines, worth_of, k, lines.size / 64)
+  } by {
+    halves_make_lane(lines, worth_of, k, lines.size / 64)
+  }
+
   [low[0], low[1], low[2], high[0], high[1], high[2]]
 }
 
 // A shorter number with the same remainder, since 2^64 leaves the offset.
-fn folded(large: i128, offset: Offset) -> i128 { (large >> 64) * offset + u64.wrap(large) }
+fn folded(large: i128, offset: Offset) -> i128 {
+  claim large == result + (large >> 64) * (radix - offset)
+  claim if large >= 0 { result >= 0 }
 
-// The remainder of a group's whole lines, by one of the primes.
-fn group_remainder(lines: [u8], prime: Int) -> u64 {
-  (sums, offset) = (group_sums(lines, worths[prime]), offsets[prime])
+  (large >> 64) * offset + u64.wrap(large)
+}
+
+fn joined(first: u64, second: u64, third: u64) -> i128 {
+  claim result == from_parts(first, second, third) and result >= 0
+
+  first + (i128(second) << 22) + (i128(third) << 44)
+}
+
+// Puts a lane, whose halves are `low` and `high`, a word below those `above` it.
+fn with_lane(above: i128, low: i128, high: i128, offset: Offset) -> i128 {
+  proved require above >= 0, low >= 0, high >= 0
+  claim result >= 0 and is_congruent(result, low + (high << 32) + radix * above, radix - offset)
+
+  sum = above * offset + low + (folded(high, offset) << 32)
+  proof numbers.differ_by(
+    folded(sum, offset),
+    low + (high << 32) + radix * above,
+    -above - ((high >> 64) << 32) - (sum >> 64),
+    radix - offset,
+  )
+  folded(sum, offset)
+}
+
+// The remainder of a group's whole lines.
+fn group_remainder(lines: [u8], prime: Prime) -> u64 {
+  proved require lines.size % 64 == 0, lines.size <= 64 * group
+  claim result == little_endian(lines) % (radix - prime.offset)
+
+  (sums, offset) = (group_sums(lines, prime.worths), prime.offset)
+  spec count = lines.size / 64
   var total: i128 = 0
+  proof no_lanes(lines, prime.worths, count, offset)
   for k in reverse 0..8 {
-    var halves = [i128(0); 2]
-    for i in 0..6 { halves[i / 3] += i128(sums[i][k]) << (22 * (i % 3)) }
-    total = folded(total * offset + halves[0] + (folded(halves[1], offset) << 32), offset)
+    invariant total >= 0
+      and is_congruent(total, lanes_from(lines, prime.worths, k, count), radix - offset)
+
+    low = joined(sums[0][k], sums[1][k], sums[2][k])
+    high = joined(sums[3][k], sums[4][k], sums[5][k])
+    prove low + (high << 32) == lane_total(sums, k)
+    spec above = total
+    total = with_lane(total, low, high, offset)
+    proof lane_is_added(lines, prime.worths, k, count, above, total, radix - offset)
   }
 
+  proof all_lanes(lines, prime.worths, total, offset)
   u64(total % (radix - offset))
 }
 
 // The remainder of a number that has at most a group of lines, and any words after them.
-fn remainder(words: [u8], prime: Int) -> u64 {
-  require words.size % 8 == 0, words.size <= 64 * group, 0 <= prime < 3
-  tested claim result == plain_remainder(words, 0, offsets[prime])
+fn remainder(words: [u8], prime: Prime) -> u64 {
+  require words.size % 8 == 0, words.size <= 64 * group
+  claim result == little_endian(words) % (radix - prime.offset)
 
-  (whole, offset) = (words.size / 64 * 64, offsets[prime])
+  (whole, offset) = (words.size / 64 * 64, prime.offset)
   lower = group_remainder(words[..whole], prime)
   if whole == words.size { return lower }
-  sum_remainder(
-    lower,
-    raised(plain_remainder(words[whole..], 0, offset), whole / 8, offset),
-    offset,
-  )
+  rest = plain_remainder(words[whole..], 0, offset)
+  upper = raised(rest, whole / 8, offset)
+  proof number_is_little_endian(words[whole..])
+  proof upper_part_is_added(words, whole, rest, upper, radix - offset)
+  sum_remainder(lower, upper, offset)
 }
 
 // The most that's read at once, so that it's still in the processor's cache for each prime.
@@ -155,14 +237,15 @@ fn Share.add_up(edit self, file: io.File) {
     edit words = @buffer[..size.round_up(8)]
     @moved.read_from(file, at, edit words[..size])
     words[size..].fill(0)
-    for prime, offset in offsets {
+    for k, prime in primes {
+      offset = prime.offset
       var found: u64 = 0
       for i in reverse 0..words.size.ceil_div(64 * group) {
         next = remainder(words.chunk_up_to(i, 64 * group), prime)
-        found = sum_remainder(product_remainder(found, group_worths[prime], offset), next, offset)
+        found = sum_remainder(product_remainder(found, prime.group_worth, offset), next, offset)
       }
 
-      @found[prime] = sum_remainder(@found[prime], raised(found, at / 8, offset), offset)
+      @found[k] = sum_remainder(@found[k], raised(found, at / 8, offset), offset)
     }
 
     at += size

@@ -1,0 +1,130 @@
+// Words and lemmas for claims about long numbers. Nothing here is ever run.
+//
+// A number is `little_endian(bytes)`, and a byte that stands `n` places up is worth `pow256(n)`.
+
+// The worth of a word's place.
+pub const radix: i128 = 1 << 64
+
+pub proof fn places_add(m: Int, n: Int) {
+  require m >= 0, n >= 0
+  decreases m
+  claim pow256(m + n) == pow256(m) * pow256(n)
+
+  if m > 0 { places_add(m - 1, n) }
+}
+
+pub proof fn next_word_place(at: Int) {
+  require at >= 0
+  claim pow256(at + 8) == radix * pow256(at)
+
+  places_add(at, 8)
+  prove pow256(8) == radix by { unfold pow256(8) 9 }
+}
+
+pub proof fn cut_at(bytes: [u8], at: Int) {
+  require 0 <= at <= bytes.size
+  decreases at
+  claim little_endian(bytes) == little_endian(bytes[..at]) + pow256(at) * little_endian(bytes[at..])
+
+  if at > 0 {
+    cut_at(bytes[1..], at - 1)
+    prove bytes[1..][..at - 1] == bytes[..at][1..] and bytes[1..][at - 1..] == bytes[at..]
+  }
+}
+
+// What the bytes from `from` to `to` add to those below them.
+pub proof fn extend(bytes: [u8], from: Int, to: Int) {
+  require 0 <= from <= to <= bytes.size
+  claim little_endian(bytes[..to])
+    == little_endian(bytes[..from]) + pow256(from) * little_endian(bytes[from..to])
+
+  cut_at(bytes[..to], from)
+  prove bytes[..to][..from] == bytes[..from] and bytes[..to][from..] == bytes[from..to]
+}
+
+pub proof fn lowest_word(bytes: [u8], from: Int, to: Int) {
+  require 0 <= from, from + 8 <= to <= bytes.size
+  claim little_endian(bytes[from..to])
+    == bytes.load_le64(from) + radix * little_endian(bytes[from + 8..to])
+
+  cut_at(bytes[from..to], 8)
+  loads_64(bytes, from)
+  next_word_place(0)
+  prove bytes[from..to][..8] == bytes[from..from + 8]
+    and bytes[from..to][8..] == bytes[from + 8..to]
+}
+
+// Whether two numbers differ by a multiple of the modulus.
+pub spec fn is_congruent(x: Int, y: Int, modulus: Int) -> Bool {
+  opaque
+  modulus > 0 and (x - y) % modulus == 0
+}
+
+pub proof fn differ_by(x: Int, y: Int, times: Int, modulus: Int) {
+  require modulus > 0, x == y + times * modulus
+  claim is_congruent(x, y, modulus)
+}
+
+// The multiple that two congruent numbers differ by.
+pub spec fn laps(x: Int, y: Int, modulus: Int) -> Int {
+  opaque
+
+  require is_congruent(x, y, modulus)
+  claim x == y + result * modulus and modulus > 0
+
+  (x - y) / modulus
+}
+
+pub proof fn remainder_is_congruent(x: Int, modulus: Int) {
+  require modulus > 0
+  claim is_congruent(x % modulus, x, modulus)
+
+  differ_by(x % modulus, x, -(x / modulus), modulus)
+}
+
+pub proof fn is_the_remainder(found: Int, x: Int, modulus: Int) {
+  require is_congruent(found, x, modulus), 0 <= found < modulus, x >= 0
+  claim found == x % modulus
+
+  division_is_unique(x, modulus, -laps(found, x, modulus), found)
+}
+
+pub proof fn chain(x: Int, y: Int, z: Int, modulus: Int) {
+  require is_congruent(x, y, modulus), is_congruent(y, z, modulus)
+  claim is_congruent(x, z, modulus)
+
+  differ_by(x, z, laps(x, y, modulus) + laps(y, z, modulus), modulus)
+}
+
+pub proof fn sums_agree(a: Int, x: Int, b: Int, y: Int, modulus: Int) {
+  require is_congruent(a, x, modulus), is_congruent(b, y, modulus)
+  claim is_congruent(a + b, x + y, modulus)
+
+  differ_by(a + b, x + y, laps(a, x, modulus) + laps(b, y, modulus), modulus)
+}
+
+pub proof fn products_agree(a: Int, x: Int, b: Int, y: Int, modulus: Int) {
+  require is_congruent(a, x, modulus), is_congruent(b, y, modulus)
+  claim is_congruent(a * b, x * y, modulus)
+
+  differ_by(a * b, x * y, laps(a, x, modulus) * b + x * laps(b, y, modulus), modulus)
+}
+
+// So remainders can be added and multiplied in place of the numbers.
+pub proof fn remainders_combine(x: Int, y: Int, modulus: Int) {
+  require x >= 0, y >= 0, modulus > 0
+  claim (x % modulus + y % modulus) % modulus == (x + y) % modulus
+  claim (x % modulus) * (y % modulus) % modulus == x * y % modulus
+
+  (a, b) = (x % modulus, y % modulus)
+  remainder_is_congruent(x, modulus)
+  remainder_is_congruent(y, modulus)
+  sums_agree(a, x, b, y, modulus)
+  remainder_is_congruent(a + b, modulus)
+  chain((a + b) % modulus, a + b, x + y, modulus)
+  is_the_remainder((a + b) % modulus, x + y, modulus)
+  products_agree(a, x, b, y, modulus)
+  remainder_is_congruent(a * b, modulus)
+  chain(a * b % modulus, a * b, x * y, modulus)
+  is_the_remainder(a * b % modulus, x * y, modulus)
+}

@@ -1,0 +1,250 @@
+// Why the remainders are the true ones.
+part of remainders
+
+proof fn number_is_little_endian(words: [u8]) {
+  require words.size % 8 == 0
+  decreases words.size
+  claim number(words, 0) == little_endian(words)
+
+  if words.size > 0 {
+    number_is_little_endian(words[8..])
+    numbers.lowest_word(words, 0, words.size)
+  }
+}
+
+proof fn raising_starts(number: Int, offset: Offset) {
+  claim is_congruent(offset, pow256(8), radix - offset)
+    and is_congruent(number, number, radix - offset)
+
+  numbers.next_word_place(0)
+  numbers.differ_by(offset, radix, -1, radix - offset)
+  numbers.differ_by(number, number, 0, radix - offset)
+}
+
+// One step of squaring and multiplying.
+proof fn raising_goes_on(number: Int, words: Size, bit: Int, found: Int, square: Int, prime: Int) {
+  require 0 <= bit < 62
+  require is_congruent(square, pow256(8 * (1 << bit)), prime)
+  require is_congruent(found, number * pow256(8 * (words % (1 << bit))), prime)
+  claim is_congruent(square * square % prime, pow256(8 * (1 << (bit + 1))), prime)
+  claim is_congruent(
+    if (words >> bit) & 1 == 1 { found * square % prime } else { found },
+    number * pow256(8 * (words % (1 << (bit + 1)))),
+    prime,
+  )
+
+  (step, done) = (8 * (1 << bit), 8 * (words % (1 << bit)))
+  prove 8 * (words % (1 << (bit + 1))) == done + if (words >> bit) & 1 == 1 { step } else { 0 } by {
+    cases bit
+  }
+
+  numbers.places_add(step, step)
+  numbers.places_add(done, step)
+  reduced_product(square, pow256(step), square, pow256(step), prime)
+  reduced_product(found, number * pow256(done), square, pow256(step), prime)
+}
+
+proof fn reduced_product(a: Int, x: Int, b: Int, y: Int, prime: Int) {
+  require is_congruent(a, x, prime), is_congruent(b, y, prime)
+  claim prime > 0 and is_congruent(a * b % prime, x * y, prime)
+
+  numbers.products_agree(a, x, b, y, prime)
+  numbers.remainder_is_congruent(a * b, prime)
+  numbers.chain(a * b % prime, a * b, x * y, prime)
+}
+
+spec fn whole_worth(worth: Worth) -> Int {
+  worth[0] + (Int(worth[1]) << 22) + (Int(worth[2]) << 44)
+}
+
+spec fn has_short_parts(worth: Worth) -> Bool {
+  every part in worth { part < 1 << 22 }
+}
+
+spec fn are_worths(worth_of: [Worth], offset: Offset) -> Bool {
+  worth_of.size == group and every line, worth in worth_of {
+    has_short_parts(worth) and is_congruent(whole_worth(worth), pow256(64 * line), radix - offset)
+  }
+}
+
+// Over the first `count` lines, the sum of one half of word `k` times one part of the line's worth.
+spec fn half_sum(lines: [u8], worth_of: [Worth], k: Int, half: Int, part: Int, count: Int) -> Int {
+  require 0 <= k < 8, 0 <= part < 3, 64 * count <= lines.size, count <= worth_of.size
+  decreases count
+
+  if count <= 0 { return 0 }
+  whole = lines.load_le64(64 * (count - 1) + 8 * k)
+  half_sum(lines, worth_of, k, half, part, count - 1)
+    + (if half == 0 { whole & 0xffff_ffff } else { whole >> 32 }) * worth_of[count - 1][part]
+}
+
+// The same for whole words and whole worths.
+spec fn lane_sum(lines: [u8], worth_of: [Worth], k: Int, count: Int) -> Int {
+  require 0 <= k < 8, 64 * count <= lines.size, count <= worth_of.size
+  decreases count
+
+  if count <= 0 { return 0 }
+  lane_sum(lines, worth_of, k, count - 1)
+    + lines.load_le64(64 * (count - 1) + 8 * k) * whole_worth(worth_of[count - 1])
+}
+
+spec fn from_parts(first: Int, second: Int, third: Int) -> Int {
+  first + (second << 22) + (third << 44)
+}
+
+// What one lane of `group_sums` stands for.
+spec fn lane_total(sums: [[u64; 8]; 6], k: Int) -> Int {
+  require 0 <= k < 8
+
+  from_parts(sums[0][k], sums[1][k], sums[2][k])
+    + (from_parts(sums[3][k], sums[4][k], sums[5][k]) << 32)
+}
+
+spec fn half_total(lines: [u8], worth_of: [Worth], k: Int, half: Int, count: Int) -> Int {
+  require 0 <= k < 8, 64 * count <= lines.size, count <= worth_of.size
+
+  from_parts(
+    half_sum(lines, worth_of, k, half, 0, count),
+    half_sum(lines, worth_of, k, half, 1, count),
+    half_sum(lines, worth_of, k, half, 2, count),
+  )
+}
+
+proof fn halves_make_lane(lines: [u8], worth_of: [Worth], k: Int, count: Int) {
+  require 0 <= k < 8, 64 * count <= lines.size, count <= worth_of.size
+  decreases count
+  claim lane_sum(lines, worth_of, k, count)
+    == half_total(lines, worth_of, k, 0, count) + (half_total(lines, worth_of, k, 1, count) << 32)
+
+  if count > 0 {
+    halves_make_lane(lines, worth_of, k, count - 1)
+    whole = lines.load_le64(64 * (count - 1) + 8 * k)
+    prove whole == (whole & 0xffff_ffff) + (Int(whole >> 32) << 32)
+    multiply_both_sides(
+      whole,
+      (whole & 0xffff_ffff) + (Int(whole >> 32) << 32),
+      whole_worth(worth_of[count - 1]),
+    )
+  }
+}
+
+// Over the first `count` lines, the sum of the number from word `k` up times the line's worth.
+spec fn lanes_from(lines: [u8], worth_of: [Worth], k: Int, count: Int) -> Int {
+  require 0 <= k <= 8, 64 * count <= lines.size, count <= worth_of.size
+  decreases count
+
+  if count <= 0 { return 0 }
+  lanes_from(lines, worth_of, k, count - 1)
+    + little_endian(lines[64 * (count - 1) + 8 * k..64 * count]) * whole_worth(worth_of[count - 1])
+}
+
+proof fn no_lanes(lines: [u8], worth_of: [Worth], count: Int, offset: Offset) {
+  require 64 * count <= lines.size, count <= worth_of.size
+  decreases count
+  claim lanes_from(lines, worth_of, 8, count) == 0 and is_congruent(0, 0, radix - offset)
+
+  if count > 0 { no_lanes(lines, worth_of, count - 1, offset) }
+}
+
+proof fn one_more_lane(lines: [u8], worth_of: [Worth], k: Int, count: Int) {
+  require 0 <= k < 8, 64 * count <= lines.size, count <= worth_of.size
+  decreases count
+  claim lanes_from(lines, worth_of, k, count)
+    == lane_sum(lines, worth_of, k, count) + radix * lanes_from(lines, worth_of, k + 1, count)
+
+  if count > 0 {
+    one_more_lane(lines, worth_of, k, count - 1)
+    numbers.lowest_word(lines, 64 * (count - 1) + 8 * k, 64 * count)
+  }
+}
+
+proof fn lane_is_added(
+  lines: [u8],
+  worth_of: [Worth],
+  k: Int,
+  count: Int,
+  above: Int,
+  total: Int,
+  prime: Int,
+) {
+  require 0 <= k < 8, 64 * count <= lines.size, count <= worth_of.size
+  require is_congruent(above, lanes_from(lines, worth_of, k + 1, count), prime)
+  require is_congruent(total, lane_sum(lines, worth_of, k, count) + radix * above, prime)
+  claim is_congruent(total, lanes_from(lines, worth_of, k, count), prime)
+
+  one_more_lane(lines, worth_of, k, count)
+  numbers.differ_by(
+    total,
+    lanes_from(lines, worth_of, k, count),
+    numbers.laps(total, lane_sum(lines, worth_of, k, count) + radix * above, prime)
+      + radix * numbers.laps(above, lanes_from(lines, worth_of, k + 1, count), prime),
+    prime,
+  )
+}
+
+proof fn lines_add_up(lines: [u8], worth_of: [Worth], count: Int, offset: Offset) {
+  require are_worths(worth_of, offset), 0 <= count <= group, 64 * count <= lines.size
+  decreases count
+  claim is_congruent(
+    lanes_from(lines, worth_of, 0, count),
+    little_endian(lines[..64 * count]),
+    radix - offset,
+  )
+
+  if count > 0 {
+    (at, prime) = (64 * (count - 1), radix - offset)
+    (line, worth) = (little_endian(lines[at..64 * count]), whole_worth(worth_of[count - 1]))
+    lines_add_up(lines, worth_of, count - 1, offset)
+    numbers.extend(lines, at, 64 * count)
+    numbers.differ_by(line, line, 0, prime)
+    numbers.products_agree(line, line, worth, pow256(at), prime)
+    numbers.sums_agree(
+      lanes_from(lines, worth_of, 0, count - 1),
+      little_endian(lines[..at]),
+      line * worth,
+      line * pow256(at),
+      prime,
+    )
+  }
+}
+
+proof fn all_lanes(lines: [u8], worth_of: [Worth], total: Int, offset: Offset) {
+  require are_worths(worth_of, offset), lines.size % 64 == 0, lines.size <= 64 * group, total >= 0
+  require is_congruent(total, lanes_from(lines, worth_of, 0, lines.size / 64), radix - offset)
+  claim total % (radix - offset) == little_endian(lines) % (radix - offset)
+
+  lines_add_up(lines, worth_of, lines.size / 64, offset)
+  numbers.chain(
+    total,
+    lanes_from(lines, worth_of, 0, lines.size / 64),
+    little_endian(lines),
+    radix - offset,
+  )
+  same_remainder(total, little_endian(lines), radix - offset)
+}
+
+proof fn same_remainder(x: Int, y: Int, prime: Int) {
+  require is_congruent(x, y, prime), x >= 0, y >= 0
+  claim prime > 0 and x % prime == y % prime
+
+  numbers.remainder_is_congruent(x, prime)
+  numbers.chain(x % prime, x, y, prime)
+  numbers.is_the_remainder(x % prime, y, prime)
+}
+
+// `rest` is the remainder of the bytes from `at` up, and `upper` is that in its place.
+proof fn upper_part_is_added(bytes: [u8], at: Int, rest: Int, upper: Int, prime: Int) {
+  require 0 <= at <= bytes.size, prime > 0, upper >= 0
+  require rest == little_endian(bytes[at..]) % prime, is_congruent(upper, rest * pow256(at), prime)
+  claim (little_endian(bytes[..at]) % prime + upper) % prime == little_endian(bytes) % prime
+
+  (low, high) = (little_endian(bytes[..at]), little_endian(bytes[at..]))
+  numbers.cut_at(bytes, at)
+  numbers.remainder_is_congruent(low, prime)
+  numbers.remainder_is_congruent(high, prime)
+  numbers.differ_by(pow256(at), pow256(at), 0, prime)
+  numbers.products_agree(rest, high, pow256(at), pow256(at), prime)
+  numbers.chain(upper, rest * pow256(at), high * pow256(at), prime)
+  numbers.sums_agree(low % prime, low, upper, high * pow256(at), prime)
+  same_remainder(low % prime + upper, little_endian(bytes), prime)
+}
