@@ -10,6 +10,16 @@ pub fn Traffic.plus(self, other: Traffic) -> Traffic {
 
 pub fn Traffic.total(self) -> Int { @read + @written }
 
+// Whether the size of the file with this name, and every read of it so far, has agreed with
+// `contents`. It's `io.holds` for the reads that are counted here.
+pub spec fn holds(name: Str, contents: [u8]) -> Bool {
+  (every io.File.size(file) returned size { file.name != name or size == contents.size })
+    and (every Traffic.read_from(_, file, at, into) returned _ {
+      file.name != name
+        or (0 <= at <= contents.size - into.size and into == contents[at..at + into.size])
+    })
+}
+
 // Fills `into`. Callers know the file's size, so a short read means that someone has cut it.
 pub fn Traffic.read_from(edit self, file: io.File, at: Int, edit into: [u8]) {
   if into.is_empty() { return }

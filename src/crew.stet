@@ -8,10 +8,9 @@ pub inline fn each<T: Copy + Owned, E: Copy>(
   f: concurrent fn(edit T) fails E,
 ) {
   if items.size == 1 { return f(edit items[0]) }
-  items.reverse()
   (done, _) = cores.fold_stream(
     replace(edit items, List()),
-    (edit waiting) => waiting.pop(),
+    (edit waiting) => if waiting.is_empty() { none } else { waiting.remove(0) },
     :in_order,
     List<T>(),
     (take item) => {

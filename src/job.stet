@@ -13,6 +13,10 @@ pub data Report { product_size: Size, method: Method, buffers: Int, moved: Moved
 
 pub data FailedCheck {}
 
+spec fn is_opened(name: Str, path: Path) -> Bool {
+  any Operand.open(opened) returned operand { opened == path and operand.source.file.name == name }
+}
+
 pub fn run(request: Request) -> Report {
   // The buffers are allocated once, and fit the limit.
   claim Workspace.new.calls.size <= 1
@@ -33,6 +37,18 @@ pub fn run(request: Request) -> Report {
   // What's checked is the finished file: it's synced first, and isn't written afterward.
   claim before remainders.is_product(_, _, _, _, _) {
     Workspace.multiply returned _ and io.File.sync returned _
+  }
+
+  // It's checked against the two operands that were named, and is the file that's renamed.
+  claim before remainders.is_product(a, b, _, _, _) {
+    (is_opened(a.name, request.a) and is_opened(b.name, request.b))
+      or (is_opened(a.name, request.b) and is_opened(b.name, request.a))
+  }
+
+  claim before io.rename(from, to, _) {
+    to == request.product and any remainders.is_product(_, _, product, _, _) returned true {
+      any io.create_new(path, _) returned draft { path == from and draft.name == product.name }
+    }
   }
 
   claim before io.File.write_at(_, _, _) { not io.File.sync called }

@@ -42,6 +42,17 @@ pub proof fn extend(bytes: [u8], from: Int, to: Int) {
   prove bytes[..to][..from] == bytes[..from] and bytes[..to][from..] == bytes[from..to]
 }
 
+pub proof fn zeros_on_top(bytes: [u8], size: Int) {
+  require 0 <= size <= bytes.size, every i in size..bytes.size { bytes[i] == 0 }
+  decreases bytes.size - size
+  claim little_endian(bytes) == little_endian(bytes[..size])
+
+  if size < bytes.size {
+    zeros_on_top(bytes, size + 1)
+    extend(bytes, size, size + 1)
+  }
+}
+
 pub proof fn lowest_word(bytes: [u8], from: Int, to: Int) {
   require 0 <= from, from + 8 <= to <= bytes.size
   claim little_endian(bytes[from..to])

@@ -55,6 +55,7 @@ fn sum_remainder(a: u64, b: u64, offset: Offset) -> u64 { u64((i128(a) + b) % (r
 // The remainder of `number` when it stands `words` words up.
 fn raised(number: u64, words: Size, offset: Offset) -> u64 {
   claim is_congruent(result, number * pow256(8 * words), radix - offset)
+  claim if number < radix - offset { result < radix - offset }
 
   var found = number, square = u64(offset)
   proof raising_starts(number, offset)
@@ -216,56 +217,189 @@ fn remainder(words: [u8], prime: Prime) -> u64 {
   sum_remainder(lower, upper, offset)
 }
 
+// The remainder of any number of words, a group at a time.
+fn block_remainder(words: [u8], prime: Prime) -> u64 {
+  require words.size % 8 == 0
+  claim result == little_endian(words) % (radix - prime.offset)
+
+  var found: u64 = 0
+  for i in reverse 0..words.size.ceil_div(64 * group) {
+    invariant found
+      == little_endian(words[min(64 * group * i, words.size)..]) % (radix - prime.offset)
+
+    next = remainder(words.chunk_up_to(i, 64 * group), prime)
+    above = product_remainder(found, prime.group_worth, prime.offset)
+    proof group_is_added(words, 64 * group * i, found, prime.group_worth, radix - prime.offset)
+    found = sum_remainder(above, next, prime.offset)
+  }
+
+  found
+}
+
+// A number's remainder by each of the primes.
+type Remainders = [u64; 3]
+
+spec fn are_remainders(found: Remainders, whole: Int) -> Bool {
+  opaque
+  whole >= 0 and every k in 0..3 { found[k] == whole % (radix - offsets[k]) }
+}
+
+// The remainders of `words` when they stand `at` bytes up.
+fn placed_remainders(words: [u8], at: Size) -> Remainders {
+  require words.size % 8 == 0, at % 8 == 0
+  claim are_remainders(result, pow256(at) * little_endian(words))
+
+  var found = [u64(0); 3]
+  for k, prime in primes {
+    invariant every j in 0..k {
+      found[j] == pow256(at) * little_endian(words) % (radix - offsets[j])
+    }
+
+    rest = block_remainder(words, prime)
+    found[k] = raised(rest, at / 8, prime.offset)
+    proof is_placed(little_endian(words), at, found[k], radix - prime.offset)
+  }
+
+  found
+}
+
+// The remainders of the sum of two numbers.
+fn plus(a: Remainders, b: Remainders) -> Remainders {
+  claim every k in 0..3 { result[k] == (a[k] + b[k]) % (radix - offsets[k]) }
+
+  var sum = [u64(0); 3]
+  for k in 0..3 { sum[k] = sum_remainder(a[k], b[k], offsets[k]) }
+  sum
+}
+
 // The most that's read at once, so that it's still in the processor's cache for each prime.
 const block_size = 128 << 10
 
 // One core's part of a file, which is from `start` to `end`.
-data Share {
+type Share {
   buffer: List<u8>,
-  start: Int,
-  end: Int,
-  found: [u64; 3] = [0; 3],
+  start: Size,
+  end: Size,
+  found: Remainders = [0; 3],
   moved: Traffic = Traffic {},
+}
+  claim @start <= @end and (@start % 8 == 0 or @start == @end)
+
+// What the bytes from `start` to `end` add to a file's number.
+spec fn part_of(contents: [u8], start: Int, end: Int) -> Int {
+  little_endian(contents[..end.clamp(0, contents.size)])
+    - little_endian(contents[..start.clamp(0, contents.size)])
 }
 
 // Reads the share from its bottom up, which is the order that a disk is quickest in.
 fn Share.add_up(edit self, file: io.File) {
+  claim @start == old @start and @end == old @end
+  claim every contents: List<u8> {
+    if succeeds and counted.holds(file.name, contents) {
+      are_remainders(@found, part_of(contents, @start, @end))
+    }
+  }
+
   step = min(@buffer.size, block_size) / 8 * 8
+  @found = [0; 3]
   var at = @start
   while at < @end {
+    invariant @start <= at <= @end and (at % 8 == 0 or at == @end)
+    invariant every contents: List<u8> {
+      if counted.holds(file.name, contents) {
+        are_remainders(@found, part_of(contents, @start, at))
+      }
+    }
+
     size = min(step, @end - at)
     edit words = @buffer[..size.round_up(8)]
     @moved.read_from(file, at, edit words[..size])
+    spec bytes = words[..size]
     words[size..].fill(0)
-    for k, prime in primes {
-      offset = prime.offset
-      var found: u64 = 0
-      for i in reverse 0..words.size.ceil_div(64 * group) {
-        next = remainder(words.chunk_up_to(i, 64 * group), prime)
-        found = sum_remainder(product_remainder(found, prime.group_worth, offset), next, offset)
+    prove words[..size] == bytes
+    proof numbers.zeros_on_top(words, size)
+    more = placed_remainders(words, at)
+    sum = plus(@found, more)
+    prove every contents: List<u8> {
+      if counted.holds(file.name, contents) {
+        are_remainders(sum, part_of(contents, @start, at + size))
       }
-
-      @found[k] = sum_remainder(@found[k], raised(found, at / 8, offset), offset)
+    } by {
+      prove at + size <= contents.size and bytes == contents[at..at + size]
+      numbers.extend(contents, at, at + size)
+      remainders_add(
+        @found,
+        part_of(contents, @start, at),
+        more,
+        pow256(at) * little_endian(words),
+        sum,
+      )
     }
 
+    @found = sum
     at += size
   }
 }
 
 // Reads a file on as many cores as there are buffers, each of at least a word.
-fn remainders_of(file: io.File, edit buffers: List<List<u8>>, edit moved: Traffic) -> [u64; 3] {
+fn remainders_of(file: io.File, edit buffers: List<List<u8>>, edit moved: Traffic) -> Remainders {
+  claim every contents: List<u8> {
+    if succeeds and counted.holds(file.name, contents) {
+      are_remainders(result, little_endian(contents))
+    }
+  }
+
   size = file.size()
   length = size.ceil_div(buffers.size).round_up(8)
   var shares = List<Share>()
+  spec count = buffers.size
   while buffers.pop() is some(buffer) {
+    invariant shares.size + buffers.size == count
+    invariant every i, share in shares {
+      share.start == min(i * length, size) and share.end == min((i + 1) * length, size)
+    }
+
     start = shares.size * length
-    shares.push(Share { buffer, start, end: min(start + length, size) })
+    shares.push(Share { buffer, start: min(start, size), end: min(start + length, size) })
   }
 
   crew.each(edit shares, (edit share) => share.add_up(file))
+  prove shares.size == count
+  prove every i, share in shares {
+    share.start == min(i * length, size) and share.end == min((i + 1) * length, size)
+  }
+
+  prove every contents: List<u8> {
+    if counted.holds(file.name, contents) {
+      every share in shares {
+        are_remainders(share.found, part_of(contents, share.start, share.end))
+      }
+    }
+  }
+
   var found = [u64(0); 3]
-  for share in take shares {
-    for i, offset in offsets { found[i] = sum_remainder(found[i], share.found[i], offset) }
+  spec all = shares
+  for i, share in take shares {
+    invariant every contents: List<u8> {
+      if counted.holds(file.name, contents) {
+        are_remainders(found, part_of(contents, 0, min(i * length, size)))
+      }
+    }
+
+    sum = plus(found, share.found)
+    prove every contents: List<u8> {
+      if counted.holds(file.name, contents) { are_remainders(sum, part_of(contents, 0, share.end)) }
+    } by {
+      remainders_add(
+        found,
+        part_of(contents, 0, share.start),
+        share.found,
+        part_of(contents, share.start, share.end),
+        sum,
+      )
+    }
+
+    found = sum
     moved = moved.plus(share.moved)
     buffers.push(share.buffer)
   }
@@ -273,10 +407,30 @@ fn remainders_of(file: io.File, edit buffers: List<List<u8>>, edit moved: Traffi
   found
 }
 
-fn agrees(a: u64, b: u64, product: u64, offset: Offset) -> Bool {
-  claim result == (product == a * b % (radix - offset))
+spec fn all_agree(a: Int, b: Int, product: Int) -> Bool {
+  product % (radix - 59) == a * b % (radix - 59)
+    and product % (radix - 83) == a * b % (radix - 83)
+    and product % (radix - 95) == a * b % (radix - 95)
+}
 
-  product == product_remainder(a, b, offset)
+fn agrees(a: Remainders, b: Remainders, product: Remainders) -> Bool {
+  claim result == every k in 0..3 { product[k] == a[k] * b[k] % (radix - offsets[k]) }
+
+  for k, offset in offsets {
+    if product[k] != product_remainder(a[k], b[k], offset) { return false }
+  }
+
+  true
+}
+
+// Whether the operands named `a` and `b` hold `x` and `y`. If the system says that they're one
+// file, those have to be equal.
+spec fn hold(a: Str, x: [u8], b: Str, y: [u8]) -> Bool {
+  counted.holds(a, x) and counted.holds(b, y) and every io.File.stat(first) returned one {
+    every io.File.stat(second) returned other {
+      first.name != a or second.name != b or not one.is_same_file(other) or x == y
+    }
+  }
 }
 
 // Reads all three files, and returns whether the product has the remainders that it should. If both
@@ -288,6 +442,18 @@ pub fn is_product(
   edit buffers: List<List<u8>>,
   edit moved: Traffic,
 ) -> Bool {
+  // Whatever the files hold, it's true just when all three remainders of the whole files agree.
+  claim never uses files except [files.read]
+  claim every x: List<u8> {
+    every y: List<u8> {
+      every z: List<u8> {
+        if succeeds and hold(a.name, x, b.name, y) and counted.holds(product.name, z) {
+          result == all_agree(little_endian(x), little_endian(y), little_endian(z))
+        }
+      }
+    }
+  }
+
   of_a = remainders_of(a, edit buffers, edit moved)
   of_b = if a.stat().is_same_file(b.stat()) {
     of_a
@@ -296,9 +462,18 @@ pub fn is_product(
   }
 
   of_product = remainders_of(product, edit buffers, edit moved)
-  for i in 0..3 {
-    if not agrees(of_a[i], of_b[i], of_product[i], offsets[i]) { return false }
+  is_right = agrees(of_a, of_b, of_product)
+  prove every x: List<u8> {
+    every y: List<u8> {
+      every z: List<u8> {
+        if hold(a.name, x, b.name, y) and counted.holds(product.name, z) {
+          is_right == all_agree(little_endian(x), little_endian(y), little_endian(z))
+        }
+      }
+    }
+  } by {
+    remainders_decide(of_a, little_endian(x), of_b, little_endian(y), of_product, little_endian(z))
   }
 
-  true
+  is_right
 }

@@ -248,3 +248,68 @@ proof fn upper_part_is_added(bytes: [u8], at: Int, rest: Int, upper: Int, prime:
   numbers.sums_agree(low % prime, low, upper, high * pow256(at), prime)
   same_remainder(low % prime + upper, little_endian(bytes), prime)
 }
+
+// `found` is the remainder of all that's above the group that starts at `at`.
+proof fn group_is_added(words: [u8], at: Int, found: Int, worth: Int, prime: Int) {
+  spec end = min(at + 64 * group, words.size)
+
+  require 0 <= at <= words.size,
+    prime > 0,
+    worth >= 0,
+    is_congruent(worth, pow256(64 * group), prime)
+  require found == little_endian(words[end..]) % prime
+
+  claim (found * worth % prime + little_endian(words[at..end]) % prime) % prime
+    == little_endian(words[at..]) % prime
+
+  (low, high) = (little_endian(words[at..end]), little_endian(words[end..]))
+  numbers.cut_at(words[at..], end - at)
+  prove words[at..][..end - at] == words[at..end] and words[at..][end - at..] == words[end..]
+  prove little_endian(words[at..]) == high * pow256(64 * group) + low by { cases end == words.size }
+  numbers.remainder_is_congruent(high, prime)
+  numbers.products_agree(found, high, worth, pow256(64 * group), prime)
+  same_remainder(found * worth, high * pow256(64 * group), prime)
+  numbers.remainders_combine(high * pow256(64 * group), low, prime)
+}
+
+proof fn is_placed(whole: Int, at: Int, found: Int, prime: Int) {
+  require whole >= 0, 0 <= found < prime, is_congruent(found, whole % prime * pow256(at), prime)
+  claim found == pow256(at) * whole % prime
+
+  numbers.remainder_is_congruent(whole, prime)
+  numbers.differ_by(pow256(at), pow256(at), 0, prime)
+  numbers.products_agree(whole % prime, whole, pow256(at), pow256(at), prime)
+  numbers.chain(found, whole % prime * pow256(at), whole * pow256(at), prime)
+  numbers.is_the_remainder(found, pow256(at) * whole, prime)
+}
+
+proof fn remainders_add(a: Remainders, x: Int, b: Remainders, y: Int, sum: Remainders) {
+  require are_remainders(a, x), are_remainders(b, y)
+  require every k in 0..3 { sum[k] == (a[k] + b[k]) % (radix - offsets[k]) }
+  claim are_remainders(sum, x + y)
+
+  prove every k in 0..3 { sum[k] == (x + y) % (radix - offsets[k]) } by {
+    numbers.remainders_combine(x, y, radix - offsets[k])
+  }
+}
+
+proof fn remainders_decide(
+  a: Remainders,
+  x: Int,
+  b: Remainders,
+  y: Int,
+  product: Remainders,
+  z: Int,
+) {
+  require are_remainders(a, x), are_remainders(b, y), are_remainders(product, z)
+  claim all_agree(x, y, z) == every k in 0..3 { product[k] == a[k] * b[k] % (radix - offsets[k]) }
+
+  numbers.remainders_combine(x, y, radix - 59)
+  numbers.remainders_combine(x, y, radix - 83)
+  numbers.remainders_combine(x, y, radix - 95)
+  prove every k in 0..3 {
+    a[k] * b[k] % (radix - offsets[k]) == x * y % (radix - offsets[k])
+  } by {
+    numbers.remainders_combine(x, y, radix - offsets[k])
+  }
+}
