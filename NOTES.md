@@ -5,7 +5,7 @@
   number, lowest byte first, with no header. There are no signs and no decimal.
 - **What does the memory limit cover?** The spec says "working buffers". The program's own code and
   stacks, a few megabytes, and the system's file cache aren't counted. Nor is the runtime's rounding
-  of a large buffer up to whole pages, which can be a megabyte for each worker.
+  of a large buffer up to whole pages.
 - **Least traffic among which layouts?** The planner compares scratch traffic, since the rest is the
   same for all, apart from the carries between rows. Those depend on the digits, so they're reported
   but not planned.
@@ -37,7 +37,8 @@
 - PRODUCT may be an operand, which is then replaced. If it's a symbolic link, the link is replaced.
 - If both transforms fit within the limit, there are no scratch files, and `--scratch` isn't used.
 - Memory goes to less traffic first, and then to more workers. The compact method's number of them is
-  a power of two.
+  a power of two. Each of the vector method's after the fourth needs 384 KiB besides its buffers, for
+  its core's stacks and heap, and no more cores are started than there are workers.
 - Two names for one file are a square, whose operand is read once to multiply and once to check. Two
   files with equal contents aren't.
 - Ctrl-C takes effect when the strip in hand is done. A second one ends the program at once.

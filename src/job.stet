@@ -1,4 +1,5 @@
 // One whole run: plan, multiply, check, and only then give the product its name.
+import cores
 import io
 import ./counted { CountedFile, Traffic }
 import ./methods { Method, Workspace }
@@ -58,6 +59,7 @@ pub fn run(request: Request) -> Report {
   if long.size < short.size { swap(edit long, edit short) }
   sizes = Sizes { long: long.size, short: short.size, is_square: long.is_same(short) }
   method = methods.choose(sizes, request.limit, request.cores)
+  cores.at_most(method.workers())  // An idle core would still take memory, for its stacks and heap.
   workspace = Workspace(method)
 
   // The draft is beside the product so that a rename can put it in place. Its number keeps it apart

@@ -19,6 +19,13 @@ pub fn Method.memory(self) -> Int {
   }
 }
 
+pub fn Method.workers(self) -> Int {
+  match self {
+    :compact(chosen) => chosen.workers
+    :vector(team) => team.workers
+  }
+}
+
 // The bytes that go to and from the scratch files.
 pub fn Method.traffic(self) -> i128 {
   match self {

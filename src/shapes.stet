@@ -171,11 +171,23 @@ pub fn choose(sizes: Sizes, limit: Int, cores: Int) -> Team? {
   Team { shape: best, workers: most_workers(best, limit, cores) }
 }
 
+// A core's stacks and heap aren't working buffers, but many cores' would take the process well past
+// the limit. So those after the first few need this much room as well. It was measured at 100 to
+// 250 KiB.
+const core_size = 384 << 10
+const uncounted_cores = 4
+
 fn most_workers(shape: Shape, limit: Int, cores: Int) -> Int {
   claim result == 1 or shape.memory(result) <= limit
 
   var workers = 1
-  while workers < min(cores, shape.columns) and shape.memory(workers + 1) <= limit { workers += 1 }
+  while workers < min(cores, shape.columns) {
+    if shape.memory(workers + 1) + core_size * max(workers + 1 - uncounted_cores, 0) > limit {
+      break
+    }
+
+    workers += 1
+  }
 
   workers
 }

@@ -43,3 +43,11 @@ test outline {
   product_of(1000, 1000), 32 * mib                                       => "none"
   product_of(1 << 40, 1 << 40), 1 << 50                                  => "none"
 }
+
+test "workers after the fourth leave room for their cores" {
+  sizes = product_of(128 * mib, 100 * mib)
+  shape = (choose(sizes, 256 * mib, 200) else panic("it fits")).shape
+  expect choose(sizes, shape.memory(4), 200)?.workers == 4
+  expect choose(sizes, shape.memory(6) + 2 * core_size - 1, 200)?.workers == 5
+  expect choose(sizes, shape.memory(6) + 2 * core_size, 200)?.workers == 6
+}

@@ -16,6 +16,7 @@ SIZE = int(sys.argv[1]) * MIB if len(sys.argv) > 1 else 16 * MIB
 
 # What the program takes besides its buffers, and reads as it starts.
 RUNTIME_MEMORY = 6 * MIB
+MANY_CORES_MEMORY = 8 * MIB
 RUNTIME_TRAFFIC = 1 << 16
 
 
@@ -24,7 +25,7 @@ def proc_numbers(pid, name):
         return {key: int(n) for key, n in re.findall(r"(\w+):\s+(\d+)", file.read())}
 
 
-def multiply(a, b, limit):
+def multiply(a, b, limit, cores=4):
     """Returns the product's bytes and the number of sides that the grid had. With no b, it squares."""
     for name, contents in [("a", a), ("b", b or b"")]:
         with open(name, "wb") as file:
@@ -35,7 +36,7 @@ def multiply(a, b, limit):
             os.posix_fadvise(file.fileno(), 0, 0, os.POSIX_FADV_DONTNEED)
 
     command = [os.environ["PROGRAM"], "a", "b" if b else "a", "p", "--memory", str(limit)]
-    child = subprocess.Popen(command, stdout=subprocess.PIPE, text=True, env={"STET_CORES": "4"})
+    child = subprocess.Popen(command, stdout=subprocess.PIPE, text=True, env={"STET_CORES": str(cores)})
 
     # The peak in a child's resource usage would include this script's own memory, so watch it run.
     peak = 0
@@ -46,7 +47,7 @@ def multiply(a, b, limit):
     report = child.stdout.read()
     print(f"{report}peak: {peak}\n", flush=True)
     assert child.wait() == 0
-    assert 0 < peak <= limit + RUNTIME_MEMORY
+    assert 0 < peak <= limit + (RUNTIME_MEMORY if cores <= 4 else MANY_CORES_MEMORY)
 
     read, written = map(int, re.search(r"\((\d+) read, (\d+) written\)", report).groups())
     assert 0 <= counted["rchar"] - read < RUNTIME_TRAFFIC, counted
@@ -86,6 +87,11 @@ assert sides == 1
 prime = 2**127 - 1
 assert number(product) % prime == (number(a) % prime) * (number(b) % prime) % prime
 assert multiply(a, b, SIZE // 4) == (product, 2)
+
+# Neither idle cores nor busy ones take the process far past its limit.
+for cores, limit in [(256, SIZE // 4), (16, SIZE), (64, 3 * SIZE), (256, 3 * SIZE), (256, 13 * SIZE)]:
+    assert multiply(a, b, limit, cores)[0] == product
+
 tight, sides = multiply(a, b, 80 * int(SIZE**0.5))
 assert tight == product and sides > 2
 del product, tight
