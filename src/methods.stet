@@ -39,6 +39,10 @@ pub fn Method.traffic(self) -> i128 {
 // chosen.
 pub fn choose(sizes: Sizes, limit: Int, cores: Int) -> Method {
   claim if succeeds { result.memory() <= limit }
+  claim if succeeds and result is :vector(team) {
+    team.shape.is_sound() and team.shape.sizes == sizes
+  }
+
   claim fails == every other in plan.layouts(sizes.product()) { other.memory(1) > limit }
   claim if succeeds {
     every other in shapes.shapes(sizes) {

@@ -4,6 +4,7 @@
 // fitted to the product.
 import ./digits
 import ./plan { ProductSize }
+import ./powers
 import ./rows
 import ./slots { Ring }
 import ./spectra
@@ -32,8 +33,56 @@ pub data Shape {
   is_in_memory: Bool,
 }
 
+// All that the passes take for granted about a shape.
+pub spec fn Shape.is_sound(self) -> Bool {
+  @has_grid() and @spans_product() and @has_roots() and @has_bits() and @suits_second()
+}
+
+pub spec fn Shape.has_grid(self) -> Bool {
+  8192 <= @ring.size <= 32768
+    and 2 <= @rows <= 1 << 20
+    and @rows % 2 == 0
+    and 2 <= @columns <= 1 << 20
+    and @columns.is_power_of_two()
+}
+
+// So none of the product wraps around.
+pub spec fn Shape.spans_product(self) -> Bool {
+  @rows * @columns * @piece_size() >= @sizes.long + @sizes.short
+}
+
+// The square root of 2 has order 4n, so some power of it is a root of unity for the whole grid.
+pub spec fn Shape.has_roots(self) -> Bool {
+  require @has_grid()
+
+  4 * @ring.bits() % (span_of(@rows) * @columns) == 0
+}
+
+// A coefficient is a sum of products of two pieces, at most one for each element. That's less than
+// the modulus, with a bit to spare for what the coefficient below carries into it.
+pub spec fn Shape.has_bits(self) -> Bool {
+  @ring.bits() >= 16 * @piece_size()
+    and 2 * @rows * @columns <= 1 << (@ring.bits() - 16 * @piece_size())
+}
+
+// Only one file is squared. A held operand's pieces are added up with no shifts, so every row's
+// twist has to be whole words.
+pub spec fn Shape.suits_second(self) -> Bool {
+  require @has_grid()
+
+  match @second {
+    :same => @sizes.is_square
+    :held => 2 * @ring.bits() % (64 * span_of(@rows)) == 0
+    :gridded => true
+  }
+}
+
 // A word is left over in each half of an element, for the sum of up to 2^64 products of pieces.
 fn piece_size_in(ring: Ring) -> Size { ring.size / 2 - word }
+
+fn pieces_in(product_size: ProductSize, ring: Ring) -> Int {
+  product_size.ceil_div(piece_size_in(ring))
+}
 
 pub fn Shape.piece_size(self) -> Size { piece_size_in(@ring) }
 
@@ -99,25 +148,37 @@ const most_held_rows = 8
 
 // The smallest ring that has enough roots of unity. The square root of 2 has order 4n.
 fn ring_for(product_size: ProductSize) -> Ring? {
+  claim if result is some(ring) {
+    8192 <= ring.size <= 32768 and pieces_in(product_size, ring) <= 4 * ring.bits()
+  }
+
   rings = [8192, 16384, 32768].map(size => Ring { size })
-  copy try rings.first_where(ring => product_size.ceil_div(piece_size_in(ring)) <= 4 * ring.bits())
+  copy try rings.first_where(ring => pieces_in(product_size, ring) <= 4 * ring.bits())
 }
 
 fn Shape.new(sizes: Sizes, ring: Ring, columns: Int, second: Second) -> Shape {
   require columns >= 1
+  proved require 8192 <= ring.size <= 32768,
+    3 <= pieces_in(sizes.product(), ring) <= 4 * ring.bits()
+  proved require columns.is_power_of_two(), 2 <= columns <= 2 * ring.bits()
+  claim result.sizes == sizes and result.ring == ring and result.second == second
+  claim result.has_grid() and result.spans_product() and result.has_roots() and result.has_bits()
 
-  // The pieces span the product, so none of it wraps around.
-  claim result.rows * result.columns * result.piece_size() >= sizes.product()
-
-  pieces = sizes.product().ceil_div(piece_size_in(ring))
+  pieces = pieces_in(sizes.product(), ring)
   count = pieces.ceil_div(columns).round_up(2)
   prove count * columns >= pieces
+  proof rows_have_roots(pieces, columns, count, 4 * ring.bits())
   Shape { sizes, ring, rows: count, columns, second, is_in_memory: false }
 }
 
 // The grid whose strips are smallest. Of two such, it's the one with the longer rows.
 fn shape_for(sizes: Sizes, ring: Ring, second: Second) -> Shape {
-  pieces = sizes.product().ceil_div(piece_size_in(ring))
+  proved require 8192 <= ring.size <= 32768,
+    3 <= pieces_in(sizes.product(), ring) <= 4 * ring.bits()
+  claim result.sizes == sizes and result.ring == ring and result.second == second
+  claim result.has_grid() and result.spans_product() and result.has_roots() and result.has_bits()
+
+  pieces = pieces_in(sizes.product(), ring)
   all = List.filled_by(
     span_of(pieces).trailing_zeros() - 1,
     levels => Shape(sizes, ring, 2 << levels, second),
@@ -125,13 +186,17 @@ fn shape_for(sizes: Sizes, ring: Ring, second: Second) -> Shape {
   all.min_by(shape => (shape.strip_size(), shape.rows)) else panic("there are at least four pieces")
 }
 
-// A held operand's pieces are added up with no shifts, so every row's twist has to be whole words.
 fn can_hold(shape: Shape) -> Bool {
+  proved require shape.has_grid()
+  claim if result { 2 * shape.ring.bits() % (64 * span_of(shape.rows)) == 0 }
+
   shape.sizes.short <= most_held_rows * shape.columns * shape.piece_size()
     and 64 * span_of(shape.rows) <= 2 * shape.ring.bits()
 }
 
 pub fn shapes(sizes: Sizes) -> List<Shape> {
+  claim every shape in result { shape.is_sound() and shape.sizes == sizes }
+
   if sizes.product() < least_product { return [] }
   ring = ring_for(sizes.product()) else return []
   var all = List<Shape>()
@@ -190,4 +255,22 @@ fn most_workers(shape: Shape, limit: Int, cores: Int) -> Int {
   }
 
   workers
+}
+
+proof fn rows_have_roots(pieces: Int, columns: Int, count: Int, order: Int) {
+  require order.is_power_of_two(), order <= 1 << 20, 1 <= pieces <= order
+  require columns.is_power_of_two(), 2 <= columns <= order / 2
+  require count == pieces.ceil_div(columns).round_up(2)
+  claim 2 <= count <= order / 2
+    and count * columns <= order
+    and order % (span_of(count) * columns) == 0
+
+  powers.divide(columns, order)
+  most = order / columns
+  prove most >= 2 and most % 2 == 0
+  prove pieces.ceil_div(columns) <= most
+  prove 2 <= count <= most
+  if span_of(count) > most { powers.divide(most, span_of(count)) }
+  powers.multiply(span_of(count), columns)
+  powers.divide(span_of(count) * columns, order)
 }

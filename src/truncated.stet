@@ -13,7 +13,11 @@ pub fn Line.at(self, k: Int) -> Int { @first + k * @step }
 fn Line.from(self, k: Int) -> Line { Line { ..self, first: @at(k) } }
 
 // The least power of two that's at least `count`.
-pub fn span_of(count: Int) -> Int { 1 << max(count - 1, 0).bit_width() }
+pub fn span_of(count: Int) -> Int {
+  claim result.is_power_of_two() and count <= result < 2 * max(count, 1)
+
+  1 << max(count - 1, 0).bit_width()
+}
 
 // The slots that a transform to or from `count` values works in.
 pub fn slots_for(count: Int) -> Int {
