@@ -34,6 +34,12 @@ pub fn Method.traffic(self) -> i128 {
   }
 }
 
+// Whether some layout of either method fits.
+spec fn is_enough(sizes: Sizes, limit: Int) -> Bool {
+  (any layout in plan.layouts(sizes.product()) { layout.memory(1) <= limit })
+    or (any shape in shapes.shapes(sizes) { shape.memory(1) <= limit })
+}
+
 // The vector method's grid often has a percent or two more padding. That isn't worth several times
 // the arithmetic, so the compact method has to save more than a seventeenth of the traffic to be
 // chosen.
@@ -43,7 +49,16 @@ pub fn choose(sizes: Sizes, limit: Int, cores: Int) -> Method {
     team.shape.is_sound() and team.shape.sizes == sizes
   }
 
-  claim fails == every other in plan.layouts(sizes.product()) { other.memory(1) > limit }
+  claim if succeeds and result is :compact(chosen) {
+    chosen.layout.cutting == plan.Cutting(sizes.product(), chosen.layout.cutting.levels)
+  }
+
+  // A limit is refused just when nothing fits, and the refusal names the least that would do.
+  claim fails == not is_enough(sizes, limit)
+  claim if fails plan.TooLittleMemory { least } {
+    is_enough(sizes, least) and not is_enough(sizes, least - 1)
+  }
+
   claim if succeeds {
     every other in shapes.shapes(sizes) {
       if other.memory(1) <= limit { result.traffic() <= other.traffic() }
@@ -56,8 +71,15 @@ pub fn choose(sizes: Sizes, limit: Int, cores: Int) -> Method {
     }
   }
 
-  compact = plan.choose(sizes.product(), limit, cores)
-  team = shapes.choose(sizes, limit, cores) else return :compact(compact)
+  vector = shapes.choose(sizes, limit, cores)
+  compact = plan.choose(sizes.product(), limit, cores) catch refusal {
+    // The compact method needs far less memory at every size, but the rule doesn't rest on that.
+    if vector is some(team) { return :vector(team) }
+    smallest = shapes.shapes(sizes).min_by(shape => shape.memory(1)) else fail refusal
+    fail plan.TooLittleMemory { least: min(refusal.least, smallest.memory(1)) }
+  }
+
+  team = vector else return :compact(compact)
   if 16 * i128(team.shape.traffic()) <= 17 * compact.layout.traffic() {
     :vector(team)
   } else {

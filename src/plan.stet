@@ -128,6 +128,11 @@ pub fn choose(product_size: ProductSize, limit: Int, cores: Int) -> Plan {
   }
 
   claim fails == every other in layouts(product_size) { other.memory(1) > limit }
+  claim if fails TooLittleMemory { least } {
+    (any other in layouts(product_size) { other.memory(1) == least })
+      and every other in layouts(product_size) { other.memory(1) >= least }
+  }
+
   claim if succeeds { layouts(product_size).has(result.layout) }
 
   all = layouts(product_size)
