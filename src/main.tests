@@ -234,6 +234,13 @@ test "the vector method leaves the old product or the new one, whatever fails" w
   })
 }
 
+test "two runs of the vector method at once don't mix" with scenarios {
+  with_long_operands(() => {
+    expect run_command("a a p -m 250K").stdout.contains("6 x 8 grid, in 1 scratch file")
+    scenarios.check_concurrent(vector_run, "a a old -m 250K")
+  })
+}
+
 test "the vector method reports a disk that fills up, and leaves nothing on it" with scenarios {
   with_long_operands(() => {
     free_bytes = each(0, 100_000, 390_000)

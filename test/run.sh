@@ -37,5 +37,23 @@ expect_exit 1 "$PROGRAM" a pipe product --memory 1K
 expect_exit 1 "$PROGRAM" a b pipe --memory 1K
 [ -p pipe ]
 
+# Two runs of the vector method, each with several workers, share a scratch folder and a product.
+head -c 3000000 /dev/urandom > x
+head -c 2000000 /dev/urandom > y
+export STET_CORES=3
+expect_exit 0 "$PROGRAM" x y first --memory 4M
+expect_text out '3 workers'
+expect_text out 'of 4088 bytes'
+expect_exit 0 "$PROGRAM" x x second --memory 4M
+mkdir together
+for _ in 1 2 3; do
+  "$PROGRAM" x y together/product --memory 4M > /dev/null &
+  other=$!
+  expect_exit 0 "$PROGRAM" x x together/product --memory 4M
+  wait "$other"
+  cmp -s together/product first || cmp together/product second
+  [ "$(ls together)" = product ]
+done
+
 expect_exit 0 "$PROGRAM" --help
 expect_text out usage
