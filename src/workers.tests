@@ -1,6 +1,7 @@
 import system { FakeDisk }
+import ./counted { Traffic }
 import ./samples { Kind, product_of, sample }
-import ./shapes { Second, Sizes }
+import ./shapes { Second, Shape, Sizes }
 import ./slots { Ring }
 
 with Fs, Disk, FileInfo, FileControl = FakeDisk.new()

@@ -1,0 +1,194 @@
+// What one of the vector method's workers does in each pass, in a strip of its own.
+import io
+import ./fermat
+import ./grids { Grid }
+import ./passes { Moved }
+import ./pieces { Operand, Sum }
+import ./rows { Row, Scratch }
+import ./shapes { Shape, Team }
+import ./spectra { Table }
+import ./transform { Node }
+import ./truncated { Line, span_of }
+import ./wide
+import ./words { word }
+
+pub type Worker {
+  team: Team,
+  number: Int,
+  strip: List<u8>,
+  scratch: Scratch,
+  pub readonly sum: Sum,
+  pub readonly moved: Moved,
+}
+
+pub fn Worker.new(team: Team, number: Int) -> Worker {
+  claim result.size() == team.shape.worker_size()
+
+  shape = team.shape
+  Worker {
+    team,
+    number,
+    strip: List.filled(shape.strip_size(), 0),
+    scratch: Scratch(shape.ring, shape.second is :same),
+    sum: Sum(shape.sizes.product()),
+    moved: Moved {},
+  }
+}
+
+pub fn Worker.size(self) -> Int { @strip.size + @scratch.size() }
+
+pub fn Worker.into_strip(take self) -> List<u8> { take @strip }
+
+pub fn Worker.transform_column(edit self, operand: Operand, grid: Grid, column: Int) {
+  shape = @team.shape
+  (ring, piece) = (shape.ring, shape.piece_size())
+  known = max((operand.size - column * piece).ceil_div(shape.columns * piece), 1)
+  for row in 0..known {
+    at = (row * shape.columns + column) * piece
+    present = (operand.size - at).clamp(0, piece)
+    edit slot = @strip.chunk(row, ring.slot_size())
+    @moved.operands.read_from(operand.source.file, at, edit slot[..present])
+    slot[present..].fill(0)
+  }
+
+  Line { ring, first: 0, step: 1 }.forward(edit @strip, 0, known, shape.rows, edit @scratch.spare)
+  grid.write(column, 0, @strip[..shape.column_size()], edit @moved.scratch)
+}
+
+// One of a pair of rows, with the twist that the columns' transform leaves it.
+fn row_of(shape: Shape, number: Int) -> Row {
+  node =
+    Node.cyclic(shape.ring.element_size()).descendant(span_of(shape.rows).trailing_zeros(), number)
+  Row {
+    line: Line { ring: shape.ring, first: number % 2, step: 2 },
+    length: shape.columns,
+    twist: node.twist,
+  }
+}
+
+// Takes a pair of rows, whose elements alternate as they do in the grid's columns.
+pub fn Worker.multiply_rows(
+  edit self,
+  grid: Grid,
+  other: Grid,
+  held: [u8],
+  table: Table,
+  pair: Int,
+) {
+  shape = @team.shape
+  (ring, columns, slot) = (shape.ring, shape.columns, shape.ring.slot_size())
+  both = [row_of(shape, 2 * pair), row_of(shape, 2 * pair + 1)]
+  for column in 0..columns {
+    grid.read(column, 2 * pair * slot, edit @strip.chunk(column, 2 * slot), edit @moved.scratch)
+    for row in both { row.weight(edit @strip, column, edit @scratch.spare) }
+  }
+
+  for k, row in both {
+    if shape.second is :same {
+      row.multiply(edit @strip, row.line, table, edit @scratch)
+      continue
+    }
+
+    second = Row { ..row, line: Line { ring, first: 2 * columns, step: 1 } }
+    for column in 0..columns {
+      edit into = @strip.chunk(second.line.at(column), slot)
+      if shape.second is :held {
+        fold_held(edit into, held, shape, column, row.twist)
+      } else {
+        other.read(column, (2 * pair + k) * slot, edit into, edit @moved.scratch)
+      }
+
+      second.weight(edit @strip, column, edit @scratch.spare)
+    }
+
+    row.multiply(edit @strip, second.line, table, edit @scratch)
+  }
+
+  // The columns' last level is undone here. The pair's two halves are then one row's.
+  for column in 0..columns {
+    line = Line { ring, first: 2 * column, step: 1 }
+    line.inverse(edit @strip, 2 * both[0].twist, 2, edit @scratch.spare)
+    grid.write(column, 2 * pair * slot, @strip.chunk(column, 2 * slot), edit @moved.scratch)
+  }
+}
+
+// Sets a slot to one coefficient of a held operand's remainder modulo x^columns - 2^twist.
+fn fold_held(edit slot: [u8], held: [u8], shape: Shape, column: Int, twist: Int) {
+  piece = shape.piece_size()
+  first = held[min(column * piece, held.size)..].first_items(piece)
+  slot[..first.size].copy_from(first)
+  slot[first.size..].fill(0)
+  for lap in 1..(held.size - column * piece).ceil_div(shape.columns * piece) {
+    next = held[(lap * shape.columns + column) * piece..].first_items(piece)
+    shape.ring.add_number(edit slot, 0, next, lap * twist)
+  }
+}
+
+// The product's columns that are this worker's, from the first number up to the second. They're
+// neighbors, so that carries only pass between workers at their ends.
+fn Worker.product_columns(self) -> (Int, Int) {
+  count = 2 * @team.shape.columns
+  (count * @number / @team.workers, count * (@number + 1) / @team.workers)
+}
+
+// In the last pass, a strip has a column, then a run for each row, and then a carry for each.
+fn carries_start(shape: Shape) -> Size {
+  shape.product_column_size() + shape.rows / 2 * shape.run_size()
+}
+
+// Sums each of the product's rows from left to right, across this worker's columns, and leaves what
+// they carry out.
+pub fn Worker.transform_back(edit self, grid: Grid, product: io.File) {
+  shape = @team.shape
+  (ring, piece, slot) = (shape.ring, shape.piece_size(), shape.ring.slot_size())
+  (height, run_size, carries) = (shape.rows / 2, shape.run_size(), carries_start(shape))
+  (runs, (first, end)) = (shape.product_column_size(), @product_columns())
+  @strip[carries..].fill(0)
+  for column in first..end {
+    for row in 0..height {
+      at = (2 * row + column / shape.columns) * slot
+      grid.read(column % shape.columns, at, edit @strip.chunk(row, slot), edit @moved.scratch)
+      ring.align(edit @strip, row)
+    }
+
+    Line { ring, first: 0, step: 1 }.inverse(edit @strip, 0, height, edit @scratch.spare)
+    for row in 0..height {
+      ring.get(edit @scratch.spare, @strip, row, 0)
+      carry_over(edit @scratch.spare, edit @strip[carries..].chunk(row, shape.carry_size()))
+
+      start = 2 * row * shape.columns * piece
+      edit run = @strip[runs..].chunk(row, run_size)
+      var at = start + column * piece, left = @scratch.spare[..piece]
+      while not left.is_empty() {
+        taken = min(left.size, run_size - at % run_size)
+        run[at % run_size..][..taken].copy_from(left[..taken])
+        from = max(at - at % run_size, start + first * piece)
+        (at, left) = (at + taken, left[taken..])
+        if at % run_size == 0 or at == start + end * piece {
+          @sum.write(product, from, run[from % run_size..][..at - from], edit @moved.product)
+        }
+      }
+    }
+  }
+}
+
+// Adds a row's carry to its next coefficient, whose lowest piece is then finished, and carries the
+// rest.
+fn carry_over(edit coefficient: [u8], edit carry: [u8]) {
+  fermat.normalize(edit coefficient)
+  edit body = coefficient[..coefficient.size - word]
+  carried = wide.add(edit body[..carry.size], carry)
+  _ = words.add_small(edit body[carry.size..], carried)
+  carry.copy_from(body[body.size - carry.size..])
+}
+
+// Adds what `transform_back` left to what the next worker, or the next row, wrote.
+pub fn Worker.add_carries(edit self, product: io.File) {
+  shape = @team.shape
+  (_, end) = @product_columns()
+  for row in 0..shape.rows / 2 {
+    seam = (2 * row * shape.columns + end) * shape.piece_size()
+    carry = @strip[carries_start(shape)..].chunk(row, shape.carry_size())
+    @sum.add(product, seam, carry, edit @scratch.spare, edit @moved.seams)
+  }
+}
