@@ -23,9 +23,9 @@ pub inline fn each<T: Copy + Owned, E: Copy>(
   items = done
 }
 
-type Counter { taken: Int }
+type Counter { taken: Size }
 
-fn Counter.next(edit self) -> Int {
+fn Counter.next(edit self) -> Size {
   @taken += 1
   @taken - 1
 }

@@ -128,6 +128,7 @@ simd fn carry_digits(edit body: [u8], items: [Points]) -> Int {
 
 // Sets the element `x` to `x * y`, and overwrites `y`. `items` has room for two polynomials.
 pub fn multiply(edit x: [u8], edit y: [u8], table: Table, edit items: [Points]) {
+  proved require y.size == x.size, items.size == 2 * ((x.size - word) / 32)
   claim never allocates
 
   count = items_for(x.size - word)
@@ -140,6 +141,8 @@ pub fn multiply(edit x: [u8], edit y: [u8], table: Table, edit items: [Points]) 
 
 // Sets the element `x` to `x * x`. `items` has room for one polynomial.
 pub fn square(edit x: [u8], table: Table, edit items: [Points]) {
+  proved require items.size == (x.size - word) / 32
+
   count = items_for(x.size - word)
   cut(edit items[..count], edit x, table)
   table.convolve(edit items[..count], edit items[count..count])

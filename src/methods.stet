@@ -46,7 +46,7 @@ spec fn is_enough(sizes: Sizes, limit: Int) -> Bool {
 pub fn choose(sizes: Sizes, limit: Int, cores: Int) -> Method {
   claim if succeeds { result.memory() <= limit }
   claim if succeeds and result is :vector(team) {
-    team.shape.is_sound() and team.shape.sizes == sizes
+    team.shape.is_sound() and team.shape.sizes == sizes and team.workers <= team.shape.columns
   }
 
   claim if succeeds and result is :compact(chosen) {
@@ -90,6 +90,10 @@ pub fn choose(sizes: Sizes, limit: Int, cores: Int) -> Method {
 pub type Workspace = compact(passes.Workspace) | vector(workers.Workspace)
 
 pub fn Workspace.new(method: Method) -> Workspace {
+  proved require if method is :vector(team) {
+    team.shape.is_sound() and team.workers <= team.shape.columns
+  }
+
   claim before passes.Workspace.new(chosen) { method == :compact(chosen) }
   claim before workers.Workspace.new(team) { method == :vector(team) }
 

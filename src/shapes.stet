@@ -123,6 +123,29 @@ pub fn Shape.run_size(self) -> Size {
   1 << (room.bit_width() - 1)
 }
 
+// Each pass has room in a strip.
+pub proof fn strips_have_room(shape: Shape) {
+  spec (room, height) = (shape.ring.slots_in(shape.strip_size()), shape.rows / 2)
+
+  require shape.has_grid()
+
+  claim slots_for(shape.rows) <= room
+    and shape.rows <= room
+    and shape.column_size() <= shape.strip_size()
+  claim shape.columns * (if shape.second is :same { 2 } else { 3 }) <= room
+  claim slots_for(height) <= room and 1 <= shape.run_size() <= 1 << 40
+  claim shape.product_column_size() + height * shape.run_size() + height * shape.carry_size()
+    <= shape.strip_size()
+
+  (ring, size) = (shape.ring, shape.strip_size())
+  slots.slot_is_inside(ring, size, slots_for(shape.rows) - 1)
+  slots.slot_is_inside(ring, size, shape.columns * (if shape.second is :same { 2 } else { 3 }) - 1)
+  slots.slot_is_inside(ring, size, slots_for(height) - 1)
+  left = size - shape.product_column_size()
+  quotient_bound(left, height, shape.carry_size() + least_run)
+  prove shape.run_size() + shape.carry_size() <= left / height
+}
+
 pub fn Shape.held_size(self) -> Int {
   if @second is :held { @sizes.short.round_up(word) } else { 0 }
 }
@@ -222,6 +245,7 @@ pub fn Team.parts_per_grid(self) -> Int { min(min(4 * @workers - 3, 64), @shape.
 // Returns the shape that moves the fewest bytes within `limit`. Among equals it takes the one that
 // leaves room for the most workers.
 pub fn choose(sizes: Sizes, limit: Int, cores: Int) -> Team? {
+  claim if result is some(team) { team.workers <= team.shape.columns }
   claim if result is some(team) { team.memory() <= limit and shapes(sizes).has(team.shape) }
   claim if result is some(team) {
     every other in shapes(sizes) {
@@ -231,10 +255,30 @@ pub fn choose(sizes: Sizes, limit: Int, cores: Int) -> Team? {
 
   claim (result is none) == every other in shapes(sizes) { other.memory(1) > limit }
 
-  fitting = shapes(sizes).filter(shape => shape.memory(1) <= limit)
-  best = try fitting.min_by(shape => (shape.traffic(), -most_workers(shape, limit, cores)))
-  Team { shape: best, workers: most_workers(best, limit, cores) }
+  all = shapes(sizes)
+  var best: Team? = none
+  for at, shape in all {
+    invariant if best is some(team) {
+      team.workers <= team.shape.columns
+        and team.memory() <= limit
+        and all.has(team.shape)
+        and team.shape.memory(1) <= limit
+    }
+
+    invariant every other in all[..at] {
+      other.memory(1) > limit or (best is some(team) and team.shape.traffic() <= other.traffic())
+    }
+
+    if shape.memory(1) > limit { continue }
+    next = Team { shape, workers: most_workers(shape, limit, cores) }
+    if best is some(team) and team.rank() <= next.rank() { continue }
+    best = next
+  }
+
+  best
 }
+
+fn Team.rank(self) -> (Int, Int) { (@shape.traffic(), -@workers) }
 
 // A core's stacks and heap aren't working buffers, but many cores' would take the process well past
 // the limit. So those after the first few need this much room as well. It was measured at 100 to
@@ -243,7 +287,7 @@ const core_size = 384 << 10
 const uncounted_cores = 4
 
 fn most_workers(shape: Shape, limit: Int, cores: Int) -> Int {
-  claim result == 1 or shape.memory(result) <= limit
+  claim result == 1 or (shape.memory(result) <= limit and result <= shape.columns)
 
   var workers = 1
   while workers < min(cores, shape.columns) {

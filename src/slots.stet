@@ -2,13 +2,15 @@
 //
 // Each slot holds one of fermat.stet's elements and then its twist, and stands for the element
 // times 2^twist. A slot is a whole number of vectors, and goes to a scratch file as it is.
+must only panic explicitly
+
 import ./fermat
 import ./quartet { Quartet }
 import ./wide { vector }
 import ./words { word }
 
 // The integers modulo 2^n + 1, where n is `size` bytes.
-pub data Ring { size: Size } where size >= 2 * vector and size.is_power_of_two()
+pub data Ring { size: Size } where 2 * vector <= size <= 32768 and size.is_power_of_two()
 
 // Returns n.
 pub fn Ring.bits(self) -> Int { 8 * @size }
@@ -17,43 +19,86 @@ pub fn Ring.element_size(self) -> Size { @size + word }
 
 pub fn Ring.slot_size(self) -> Size { @size + vector }
 
+// The number of slots in this many bytes.
+pub spec fn Ring.slots_in(self, size: Int) -> Int {
+  opaque
+  size / @slot_size()
+}
+
+// Whether a strip of this size has the slot.
+pub spec fn Ring.has(self, size: Int, slot: Int) -> Bool { 0 <= slot < @slots_in(size) }
+
+pub proof fn slot_is_inside(ring: Ring, size: Size, slot: Int) {
+  about ring.has(size, slot)
+  claim ring.has(size, slot) == (0 <= slot and slot * ring.slot_size() + ring.slot_size() <= size)
+
+  quotient_bound(size, ring.slot_size(), slot + 1)
+}
+
+// Far more than any twist, and small enough that a few can be added up.
+pub spec fn is_small(exponent: Int) -> Bool { -(1 << 60) <= exponent <= 1 << 60 }
+
 // 2 has order 2n.
-fn Ring.reduced(self, exponent: Int) -> Int { exponent & (2 * @bits() - 1) }
+fn Ring.reduced(self, exponent: Int) -> Int {
+  claim 0 <= result < 2 * @bits() and (result - exponent) % 64 == 0
+
+  exponent & (2 * @bits() - 1)
+}
 
 pub fn element_in(strip: [u8], ring: Ring, slot: Int) -> edit [u8] {
+  require 0 <= slot, slot * ring.slot_size() + ring.element_size() <= strip.size
+
   start = slot * ring.slot_size()
   strip[start..start + ring.element_size()]
 }
 
 pub fn Ring.twist(self, strip: [u8], slot: Int) -> Int {
+  proved require @has(strip.size, slot)
+  claim 0 <= result < 2 * @bits()
+
   @reduced(Int.wrap(strip.load_le64(slot * @slot_size() + @element_size())))
 }
 
 fn Ring.set_twist(self, edit strip: [u8], slot: Int, twist: Int) {
+  proved require @has(strip.size, slot)
+
   strip.store_le64(slot * @slot_size() + @element_size(), u64(@reduced(twist)))
 }
 
 // Multiplies a slot by 2^exponent.
 pub fn Ring.turn(self, edit strip: [u8], slot: Int, exponent: Int) {
+  proved require @has(strip.size, slot), is_small(exponent)
+
   @set_twist(edit strip, slot, @twist(strip, slot) + exponent)
 }
 
 // Sets the element `out` to what a slot stands for, times 2^exponent.
 pub fn Ring.get(self, edit out: [u8], strip: [u8], slot: Int, exponent: Int) {
+  proved require @has(strip.size, slot), is_small(exponent), out.size == @element_size()
+
   fermat.shift(edit out, element_in(strip, self, slot), @reduced(@twist(strip, slot) + exponent))
 }
 
 pub fn Ring.duplicate(self, edit strip: [u8], from: Int, to: Int) {
+  proved require @has(strip.size, from), @has(strip.size, to)
+
   strip.copy_items(from * @slot_size(), to * @slot_size(), @slot_size())
 }
 
 // Adds `number * 2^exponent` to a slot whose twist is 0. The exponent has to be whole words.
 pub fn Ring.add_number(self, edit strip: [u8], slot: Int, number: [u8], exponent: Int) {
+  proved require @has(strip.size, slot), number.size <= @size, exponent % 64 == 0
+
   fermat.add_placed(edit element_in(edit strip, self, slot), number, @reduced(exponent))
 }
 
 // Adds one slot, times 2^exponent, to another. Here and below, `spare` is an element to work in.
 pub fn Ring.add(self, edit strip: [u8], to: Int, from: Int, exponent: Int, edit spare: [u8]) {
+  proved require @has(strip.size, to),
+    @has(strip.size, from),
+    is_small(exponent),
+    spare.size == @element_size()
+
   distance = @reduced(exponent + @twist(strip, from) - @twist(strip, to))
   if distance % 64 != 0 or to == from {
     fermat.shift(edit spare, element_in(strip, self, from), distance)
@@ -74,6 +119,11 @@ pub fn Ring.add(self, edit strip: [u8], to: Int, from: Int, exponent: Int, edit 
 
 // Adds `y * 2^exponent` to `x` with no shift, for an exponent of whole words.
 fn add_turned(edit x: [u8], y: [u8], exponent: Int) {
+  proved require x.size == y.size,
+    word < y.size <= 1 << 20,
+    0 <= exponent < 16 * (y.size - word),
+    exponent % 64 == 0
+
   size = y.size - word
   fermat.add_placed(edit x, y[..size], exponent)
   excess = i128(fermat.top(y))
@@ -86,6 +136,7 @@ fn add_turned(edit x: [u8], y: [u8], exponent: Int) {
 // Sets two slots to their sum and their difference.
 pub fn Ring.butterfly(self, edit strip: [u8], low: Int, high: Int, edit spare: [u8]) {
   require low < high
+  proved require @has(strip.size, low), @has(strip.size, high), spare.size == @element_size()
 
   twist = @twist(strip, low)
   @get(edit spare, strip, high, -twist)
@@ -102,6 +153,8 @@ pub fn Ring.butterfly(self, edit strip: [u8], low: Int, high: Int, edit spare: [
 
 // Multiplies a slot by the square root of 2, which is 2^(3n/4) - 2^(n/4).
 pub fn Ring.times_root_of_two(self, edit strip: [u8], slot: Int, edit spare: [u8]) {
+  proved require @has(strip.size, slot), spare.size == @element_size()
+
   @add(edit strip, slot, slot, @bits() / 2 + @bits(), edit spare)
   @turn(edit strip, slot, @bits() / 4 + @bits())
 }
@@ -109,6 +162,8 @@ pub fn Ring.times_root_of_two(self, edit strip: [u8], slot: Int, edit spare: [u8
 // Shifts a slot's element, if need be, so that its twist is whole vectors, as `double_butterfly`
 // needs. That does it too, but it's quicker while the slot is in the processor's cache.
 pub fn Ring.align(self, edit strip: [u8], slot: Int) {
+  proved require @has(strip.size, slot)
+
   twist = @twist(strip, slot)
   distance = -twist & (8 * vector - 1)
   if distance == 0 { return }
@@ -137,6 +192,9 @@ pub fn Ring.double_butterfly(
   is_inverse: Bool,
   edit spare: [u8],
 ) {
+  proved require every slot in numbers { @has(strip.size, slot) }
+  proved require spare.size == @element_size()
+
   var four = Quartet { size: @size, slots: [0; 4], turns: [0; 4] }
   for k, slot in numbers {
     four.slots[k] = slot * @slot_size()

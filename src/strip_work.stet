@@ -1,16 +1,24 @@
 // What one of the vector method's workers does in each pass, in a strip of its own.
+must only panic explicitly
+
 import io
 import ./fermat
 import ./grids { Grid }
 import ./passes { Moved }
 import ./pieces { Operand, Sum }
+import ./powers
 import ./rows { Row, Scratch }
+import ./slots
 import ./shapes { Shape, Team }
+import ./slots
 import ./spectra { Table }
 import ./transform { Node }
-import ./truncated { Line, span_of }
+import ./truncated { Line, has_roots, span_of }
+
 import ./wide
 import ./words { word }
+
+part proofs/strip_work
 
 pub type Worker {
   team: Team,
@@ -20,11 +28,16 @@ pub type Worker {
   pub readonly sum: Sum,
   pub readonly moved: Moved,
 }
+  claim @team.shape.is_sound() and 0 <= @number < @team.workers <= @team.shape.columns
+  claim @strip.size == @team.shape.strip_size()
+    and @scratch.suits(@team.shape.ring, @team.shape.second is :same)
 
 pub fn Worker.new(team: Team, number: Int) -> Worker {
+  proved require team.shape.is_sound(), 0 <= number < team.workers <= team.shape.columns
   claim result.size() == team.shape.worker_size()
 
   shape = team.shape
+  proof shapes.strips_have_room(shape)
   Worker {
     team,
     number,
@@ -40,10 +53,16 @@ pub fn Worker.size(self) -> Int { @strip.size + @scratch.size() }
 pub fn Worker.into_strip(take self) -> List<u8> { take @strip }
 
 pub fn Worker.transform_column(edit self, operand: Operand, grid: Grid, column: Int) {
+  require operand.size <= @team.shape.sizes.long, 0 <= column < @team.shape.columns
+  claim @team == old @team
+
   shape = @team.shape
+  proof shapes.strips_have_room(shape)
+  proof columns_have_roots(shape)
   (ring, piece) = (shape.ring, shape.piece_size())
-  known = max((operand.size - column * piece).ceil_div(shape.columns * piece), 1)
+  known = pieces_in_column(shape, operand.size, column)
   for row in 0..known {
+    proof slots.slot_is_inside(ring, @strip.size, row)
     at = (row * shape.columns + column) * piece
     present = (operand.size - at).clamp(0, piece)
     edit slot = @strip.chunk(row, ring.slot_size())
@@ -55,10 +74,33 @@ pub fn Worker.transform_column(edit self, operand: Operand, grid: Grid, column: 
   grid.write(column, 0, @strip[..shape.column_size()], edit @moved.scratch)
 }
 
+// The number of an operand's pieces in a column, which has at least one, if only of zeros.
+fn pieces_in_column(shape: Shape, size: Size, column: Int) -> Int {
+  proved require shape.is_sound(), size <= shape.sizes.long, 0 <= column < shape.columns
+  claim 1 <= result <= shape.rows
+
+  (left, width) = (size - column * shape.piece_size(), shape.columns * shape.piece_size())
+  prove left <= shape.rows * width
+  prove (left.ceil_div(width) - 1) * width < shape.rows * width
+  max(left.ceil_div(width), 1)
+}
+
 // One of a pair of rows, with the twist that the columns' transform leaves it.
 fn row_of(shape: Shape, number: Int) -> Row {
+  proved require shape.is_sound(), 0 <= number < shape.rows
+  claim result.line == Line { ring: shape.ring, first: number % 2, step: 2 }
+  claim result.length == shape.columns and has_roots(shape.ring, 0, shape.columns)
+  claim result.twist <= 2 * shape.ring.bits()
+    and (number % 2 == 1 or result.twist <= shape.ring.bits())
+  claim if shape.second is :held { result.twist % 64 == 0 }
+
+  proof columns_have_roots(shape)
   node =
     Node.cyclic(shape.ring.element_size()).descendant(span_of(shape.rows).trailing_zeros(), number)
+  spec depth = span_of(shape.rows).trailing_zeros()
+  proof rows_divide_order(shape)
+  prove node.twist % ((2 * shape.ring.bits()) >> depth) == 0
+  proof rows_have_roots(shape, node.twist)
   Row {
     line: Line { ring: shape.ring, first: number % 2, step: 2 },
     length: shape.columns,
@@ -75,10 +117,15 @@ pub fn Worker.multiply_rows(
   table: Table,
   pair: Int,
 ) {
+  require 0 <= pair < @team.shape.rows / 2, held.size <= 1 << 40
+  claim @team == old @team
+
   shape = @team.shape
   (ring, columns, slot) = (shape.ring, shape.columns, shape.ring.slot_size())
+  proof shapes.strips_have_room(shape)
   both = [row_of(shape, 2 * pair), row_of(shape, 2 * pair + 1)]
   for column in 0..columns {
+    proof slots.slot_is_inside(ring, @strip.size, 2 * column + 1)
     grid.read(column, 2 * pair * slot, edit @strip.chunk(column, 2 * slot), edit @moved.scratch)
     for row in both { row.weight(edit @strip, column, edit @scratch.spare) }
   }
@@ -114,6 +161,9 @@ pub fn Worker.multiply_rows(
 
 // Sets a slot to one coefficient of a held operand's remainder modulo x^columns - 2^twist.
 fn fold_held(edit slot: [u8], held: [u8], shape: Shape, column: Int, twist: Int) {
+  proved require shape.is_sound(), slot.size == shape.ring.slot_size(), 0 <= column < shape.columns
+  proved require 0 <= twist <= 2 * shape.ring.bits(), twist % 64 == 0, held.size <= 1 << 40
+
   piece = shape.piece_size()
   first = held[min(column * piece, held.size)..].first_items(piece)
   slot[..first.size].copy_from(first)
@@ -127,20 +177,29 @@ fn fold_held(edit slot: [u8], held: [u8], shape: Shape, column: Int, twist: Int)
 // The product's columns that are this worker's, from the first number up to the second. They're
 // neighbors, so that carries only pass between workers at their ends.
 fn Worker.product_columns(self) -> (Int, Int) {
+  claim 0 <= result.0 <= result.1 <= 2 * @team.shape.columns
+
   count = 2 * @team.shape.columns
   (count * @number / @team.workers, count * (@number + 1) / @team.workers)
 }
 
 // In the last pass, a strip has a column, then a run for each row, and then a carry for each.
 fn carries_start(shape: Shape) -> Size {
+  proved require shape.has_grid()
+
+  proof shapes.strips_have_room(shape)
   shape.product_column_size() + shape.rows / 2 * shape.run_size()
 }
 
 // Sums each of the product's rows from left to right, across this worker's columns, and leaves what
 // they carry out.
 pub fn Worker.transform_back(edit self, grid: Grid, product: io.File) {
+  claim @team == old @team
+
   shape = @team.shape
   (ring, piece, slot) = (shape.ring, shape.piece_size(), shape.ring.slot_size())
+  proof shapes.strips_have_room(shape)
+  proof columns_have_roots(shape)
   (height, run_size, carries) = (shape.rows / 2, shape.run_size(), carries_start(shape))
   (runs, (first, end)) = (shape.product_column_size(), @product_columns())
   @strip[carries..].fill(0)
@@ -157,9 +216,13 @@ pub fn Worker.transform_back(edit self, grid: Grid, product: io.File) {
       carry_over(edit @scratch.spare, edit @strip[carries..].chunk(row, shape.carry_size()))
 
       start = 2 * row * shape.columns * piece
+      prove 0 <= start <= 1 << 56 and 0 <= first * piece <= column * piece <= 1 << 56
       edit run = @strip[runs..].chunk(row, run_size)
       var at = start + column * piece, left = @scratch.spare[..piece]
       while not left.is_empty() {
+        invariant start + column * piece <= at and at + left.size == start + column * piece + piece
+
+        proof run_has_room(at, max(at - at % run_size, start + first * piece), run_size)
         taken = min(left.size, run_size - at % run_size)
         run[at % run_size..][..taken].copy_from(left[..taken])
         from = max(at - at % run_size, start + first * piece)
@@ -175,6 +238,8 @@ pub fn Worker.transform_back(edit self, grid: Grid, product: io.File) {
 // Adds a row's carry to its next coefficient, whose lowest piece is then finished, and carries the
 // rest.
 fn carry_over(edit coefficient: [u8], edit carry: [u8]) {
+  proved require carry.size + word <= coefficient.size
+
   fermat.normalize(edit coefficient)
   edit body = coefficient[..coefficient.size - word]
   carried = wide.add(edit body[..carry.size], carry)
@@ -184,7 +249,10 @@ fn carry_over(edit coefficient: [u8], edit carry: [u8]) {
 
 // Adds what `transform_back` left to what the next worker, or the next row, wrote.
 pub fn Worker.add_carries(edit self, product: io.File) {
+  claim @team == old @team
+
   shape = @team.shape
+  proof shapes.strips_have_room(shape)
   (_, end) = @product_columns()
   for row in 0..shape.rows / 2 {
     seam = (2 * row * shape.columns + end) * shape.piece_size()

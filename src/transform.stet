@@ -28,9 +28,58 @@ pub fn Node.child(self, half: Int) -> Node {
 
 // The node of one of the 2^depth equal parts, counted from the lowest.
 pub fn Node.descendant(self, depth: Size, part: Int) -> Node {
+  spec order = 16 * (@element_size - word)
+
+  // Below a cyclic root, 2^twist is a root of unity of order 2^depth. An even part's is in the
+  // first half turn.
+  claim if @twist == 0 and depth <= 32 and order % (1 << depth) == 0 {
+    0 <= result.twist < order
+      and result.twist % (order >> depth) == 0
+      and (part & 1 == 1 or 2 * result.twist < order)
+  }
+
   var node = self
-  for level in reverse 0..depth { node = node.child((part >> level) & 1) }
+  for level in reverse 0..depth {
+    invariant node.element_size == @element_size
+    invariant if @twist == 0 and depth <= 32 and order % (1 << depth) == 0 {
+      0 <= node.twist < order
+        and node.twist % (order >> (depth - level)) == 0
+        and ((part >> level) & 1 == 1 or 2 * node.twist < order)
+    }
+
+    prove if @twist == 0 and depth <= 32 and order % (1 << depth) == 0 {
+      (node.twist / 2 + ((part >> level) & 1) * (order / 2)) % (order >> (depth - level)) == 0
+    } by {
+      child_is_a_root(order, depth, depth - level - 1, node.twist)
+    }
+
+    node = node.child((part >> level) & 1)
+  }
+
   node
+}
+
+proof fn child_is_a_root(order: Int, depth: Int, done: Int, twist: Int) {
+  spec step = order >> (done + 1)
+
+  require 0 <= done < depth <= 32,
+    0 < order <= 1 << 60,
+    order % (1 << depth) == 0,
+    twist >= 0,
+    twist % (order >> done) == 0
+
+  claim step > 0 and twist / 2 % step == 0 and (twist / 2 + order / 2) % step == 0
+
+  shift_of_sum(depth - done - 1, done + 1)
+  share = order / (1 << depth) * (1 << (depth - done - 1))
+  prove order == share * (1 << (done + 1))
+  prove step == share and order >> done == 2 * share and order / 2 == share * (1 << done) by {
+    cases done
+  }
+
+  laps = twist / (2 * share)
+  quotient_bound(twist / 2, share, laps)
+  quotient_bound(twist / 2 + order / 2, share, laps + (1 << done))
 }
 
 // The number of threads that share a strip. Each gets an equal part of the scratch space, which

@@ -22,6 +22,7 @@ pub type Workspace {
 }
 
 pub fn Workspace.new(team: Team) -> Workspace {
+  proved require team.shape.is_sound(), team.workers <= team.shape.columns
   claim if team.memory() returns planned {
     if result.size() returns size { size == planned }
   }
