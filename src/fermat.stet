@@ -19,6 +19,8 @@ pub fn set_top(edit element: [u8], top: Int) {
 // Reduces an element to the range 0 to 2^n. Its top is then 0, or else it's 1 and the element
 // is -1.
 pub fn normalize(edit element: [u8]) {
+  claim never allocates
+
   excess = top(element)
   edit body = element[..element.size - word]
   var carry = words.add_small(edit body, -excess)

@@ -247,6 +247,7 @@ spec fn are_remainders(found: Remainders, whole: Int) -> Bool {
 // The remainders of `words` when they stand `at` bytes up.
 fn placed_remainders(words: [u8], at: Size) -> Remainders {
   require words.size % 8 == 0, at % 8 == 0
+  claim never allocates
   claim are_remainders(result, pow256(at) * little_endian(words))
 
   var found = [u64(0); 3]

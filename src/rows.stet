@@ -78,6 +78,7 @@ fn Row.scale(self, edit strip: [u8], k: Int, sign: Int, edit spare: [u8]) {
 // Makes coefficient k ready for `multiply`. It's best done as soon as the coefficient is read.
 pub fn Row.weight(self, edit strip: [u8], k: Int, edit spare: [u8]) {
   proved require @fits(strip.size), 0 <= k < @length, spare.size == @line.ring.element_size()
+  claim never allocates
 
   @scale(edit strip, k, 1, edit spare)
   @line.ring.align(edit strip, @line.at(k))

@@ -75,6 +75,7 @@ pub fn Ring.turn(self, edit strip: [u8], slot: Int, exponent: Int) {
 // Sets the element `out` to what a slot stands for, times 2^exponent.
 pub fn Ring.get(self, edit out: [u8], strip: [u8], slot: Int, exponent: Int) {
   proved require @has(strip.size, slot), is_small(exponent), out.size == @element_size()
+  claim never allocates
 
   fermat.shift(edit out, element_in(strip, self, slot), @reduced(@twist(strip, slot) + exponent))
 }
@@ -163,6 +164,7 @@ pub fn Ring.times_root_of_two(self, edit strip: [u8], slot: Int, edit spare: [u8
 // needs. That does it too, but it's quicker while the slot is in the processor's cache.
 pub fn Ring.align(self, edit strip: [u8], slot: Int) {
   proved require @has(strip.size, slot)
+  claim never allocates
 
   twist = @twist(strip, slot)
   distance = -twist & (8 * vector - 1)

@@ -77,6 +77,7 @@ pub fn Worker.transform_column(edit self, operand: Operand, grid: Grid, column: 
 // The number of an operand's pieces in a column, which has at least one, if only of zeros.
 fn pieces_in_column(shape: Shape, size: Size, column: Int) -> Int {
   proved require shape.is_sound(), size <= shape.sizes.long, 0 <= column < shape.columns
+  claim never allocates
   claim 1 <= result <= shape.rows
 
   (left, width) = (size - column * shape.piece_size(), shape.columns * shape.piece_size())
@@ -88,6 +89,7 @@ fn pieces_in_column(shape: Shape, size: Size, column: Int) -> Int {
 // One of a pair of rows, with the twist that the columns' transform leaves it.
 fn row_of(shape: Shape, number: Int) -> Row {
   proved require shape.is_sound(), 0 <= number < shape.rows
+  claim never allocates
   claim result.line == Line { ring: shape.ring, first: number % 2, step: 2 }
   claim result.length == shape.columns and has_roots(shape.ring, 0, shape.columns)
   claim result.twist <= 2 * shape.ring.bits()
@@ -163,6 +165,7 @@ pub fn Worker.multiply_rows(
 fn fold_held(edit slot: [u8], held: [u8], shape: Shape, column: Int, twist: Int) {
   proved require shape.is_sound(), slot.size == shape.ring.slot_size(), 0 <= column < shape.columns
   proved require 0 <= twist <= 2 * shape.ring.bits(), twist % 64 == 0, held.size <= 1 << 40
+  claim never allocates
 
   piece = shape.piece_size()
   first = held[min(column * piece, held.size)..].first_items(piece)
@@ -239,6 +242,7 @@ pub fn Worker.transform_back(edit self, grid: Grid, product: io.File) {
 // rest.
 fn carry_over(edit coefficient: [u8], edit carry: [u8]) {
   proved require carry.size + word <= coefficient.size
+  claim never allocates
 
   fermat.normalize(edit coefficient)
   edit body = coefficient[..coefficient.size - word]

@@ -36,6 +36,8 @@ pub data Strip { node: Node, first: Int, row_length: Int, run_size: Int }
 
 // A part's strips are numbered from left to right.
 pub fn Pass.strip(self, number: Int) -> Strip {
+  claim never allocates
+
   part_length = @cutting.count() >> @depth
   row_length = part_length >> @levels
   (part, column) = (number * @width / row_length, number * @width % row_length)

@@ -113,6 +113,7 @@ pub fn add_small(edit x: [u8], amount: i128) -> Int {
 // Adds `y` to an `x` that may be longer, and returns the carry.
 pub fn add_shorter(edit x: [u8], y: [u8]) -> Int {
   require y.size <= x.size
+  claim never allocates
 
   carry = add(edit x[..y.size], y)
   add_small(edit x[y.size..], carry)

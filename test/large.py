@@ -17,6 +17,7 @@ SIZE = int(sys.argv[1]) * MIB if len(sys.argv) > 1 else 16 * MIB
 # What the program takes besides its buffers, and reads as it starts.
 RUNTIME_MEMORY = 6 * MIB
 MANY_CORES_MEMORY = 8 * MIB
+ONE_CORE_HEAP = 512 << 10
 RUNTIME_TRAFFIC = 1 << 16
 
 
@@ -39,15 +40,23 @@ def multiply(a, b, limit, cores=4):
     child = subprocess.Popen(command, stdout=subprocess.PIPE, text=True, env={"STET_CORES": str(cores)})
 
     # The peak in a child's resource usage would include this script's own memory, so watch it run.
-    peak = 0
+    peak = heap = 0
     while not os.waitid(os.P_PID, child.pid, os.WEXITED | os.WNOHANG | os.WNOWAIT):
-        peak = max(peak, 1024 * proc_numbers(child.pid, "status").get("VmHWM", 0))
-        time.sleep(0.01)
+        status = proc_numbers(child.pid, "status")
+        peak = max(peak, 1024 * status.get("VmHWM", 0))
+        heap = max(heap, 1024 * status.get("RssAnon", 0))
+        time.sleep(0.002)
     counted = proc_numbers(child.pid, "io")
     report = child.stdout.read()
-    print(f"{report}peak: {peak}\n", flush=True)
+    print(f"{report}peak: {peak}, of which heap and stacks: {heap}\n", flush=True)
     assert child.wait() == 0
     assert 0 < peak <= limit + (RUNTIME_MEMORY if cores <= 4 else MANY_CORES_MEMORY)
+
+    # No claim can say that a pass allocates nothing, since it uses files. With one core, the heap and
+    # stacks are so near the buffers' size that a copy of a row or a column shows. Each large list is
+    # rounded up a little.
+    buffers = int(re.search(r"memory: +(\d+)", report)[1])
+    assert cores > 1 or heap <= buffers + buffers // 256 + ONE_CORE_HEAP
 
     read, written = map(int, re.search(r"\((\d+) read, (\d+) written\)", report).groups())
     assert 0 <= counted["rchar"] - read < RUNTIME_TRAFFIC, counted
@@ -92,6 +101,10 @@ assert multiply(a, b, SIZE // 4) == (product, 2)
 for cores, limit in [(256, SIZE // 4), (16, SIZE), (64, 3 * SIZE), (256, 3 * SIZE), (256, 13 * SIZE)]:
     assert multiply(a, b, limit, cores)[0] == product
 
+# The passes allocate nothing, in either method, whether the grids are in files or in memory.
+for limit in [300 * int(SIZE**0.5), SIZE // 4, 9 * SIZE]:
+    assert multiply(a, b, limit, cores=1)[0] == product
+
 tight, sides = multiply(a, b, 80 * int(SIZE**0.5))
 assert tight == product and sides > 2
 del product, tight
@@ -102,6 +115,9 @@ assert number(multiply(short, a, SIZE // 4)[0]) == number(a) * number(short)
 
 # A square has a layout of its own, and so does an operand that's short enough to be held in memory.
 # The tighter limits get the compact method.
-assert multiply(a, None, SIZE // 2)[0] == multiply(a, a, 80 * int(SIZE**0.5))[0]
+square = multiply(a, a, 80 * int(SIZE**0.5))[0]
+assert all(multiply(a, None, SIZE // 2, cores)[0] == square for cores in [4, 1])
+del square
 short = noise(SIZE // 64 + 5)
-assert multiply(a, short, SIZE // 2)[0] == multiply(a, short, 40 * int(SIZE**0.5))[0]
+product = multiply(a, short, 40 * int(SIZE**0.5))[0]
+assert all(multiply(a, short, SIZE // 2, cores)[0] == product for cores in [4, 1])
