@@ -22,6 +22,13 @@ pub spec fn holds(name: Str, contents: [u8]) -> Bool {
 
 // Fills `into`. Callers know the file's size, so a short read means that someone has cut it.
 pub fn Traffic.read_from(edit self, file: io.File, at: Int, edit into: [u8]) {
+  claim if succeeds { @read == old @read + into.size and @written == old @written }
+  claim if succeeds and not into.is_empty() {
+    last Disk.read_at returned :ok(count) and count == into.size
+  }
+
+  claim Disk.read_at.calls.size <= 1
+
   if into.is_empty() { return }
   if not tasks.yield_now() { fail file.error(:canceled) }
 
@@ -35,6 +42,11 @@ pub fn Traffic.read_from(edit self, file: io.File, at: Int, edit into: [u8]) {
 }
 
 pub fn Traffic.write_to(edit self, file: io.File, at: Int, bytes: [u8]) {
+  claim if succeeds { @written == old @written + bytes.size and @read == old @read }
+  claim before io.File.write_at(_, _, written) { written == bytes }
+  claim io.File.write_at.calls.size <= 1
+  claim if succeeds and not bytes.is_empty() { io.File.write_at returned _ }
+
   if bytes.is_empty() { return }
   file.write_at(at, bytes)
   @written += bytes.size
@@ -46,6 +58,8 @@ pub type CountedFile { pub readonly file: io.File, pub traffic: Traffic }
 pub fn CountedFile.new(take file: io.File) -> CountedFile {
   CountedFile { file, traffic: Traffic {} }
 }
+
+pub spec fn CountedFile.moved(self) -> Int { @traffic.read + @traffic.written }
 
 pub fn CountedFile.read(edit self, at: Int, edit into: [u8]) {
   @traffic.read_from(@file, at, edit into)

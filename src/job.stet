@@ -29,6 +29,10 @@ pub fn run(request: Request) -> Report {
   claim before io.remove(_, _) { methods.choose returned _ }
   claim never uses files except [files.read, io.create_new, write_and_check, io.rename, io.remove]
 
+  // No bytes are moved without being counted.
+  claim never uses Disk.read_at except [Traffic.read_from]
+  claim never uses Disk.write_at except [Traffic.write_to]
+
   // The product gets its name, and success is reported, only after the check has passed.
   claim before io.rename(_, _, _) { last remainders.is_product returned true }
   claim if succeeds {
@@ -52,8 +56,9 @@ pub fn run(request: Request) -> Report {
     }
   }
 
-  claim before io.File.write_at(_, _, _) { not io.File.sync called }
-  claim before io.File.resize(_, _) { not io.File.sync called }
+  claim before Workspace.multiply(_, _, _, _, _) { not io.File.sync called }
+  claim never uses io.File.write_at except [Workspace.multiply]
+  claim never uses io.File.resize except [Workspace.multiply]
 
   var long = Operand.open(request.a), short = Operand.open(request.b)
   if long.size < short.size { swap(edit long, edit short) }

@@ -2,6 +2,7 @@
 //
 // The vector method is several times as fast. The compact one works in far less memory, and for a
 // product of any size.
+import io
 import ./counted { CountedFile }
 import ./passes { Moved }
 import ./pieces { Operand }
@@ -118,6 +119,8 @@ pub fn Workspace.multiply(
   edit product: CountedFile,
   scratch_folder: Path,
 ) -> Moved {
+  claim never uses io.File.sync
+
   match edit self {
     :compact(buffers) => buffers.multiply(edit long, edit short, edit product, scratch_folder)
     :vector(buffers) => buffers.multiply(long, short, product.file, scratch_folder)

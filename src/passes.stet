@@ -4,7 +4,7 @@ import file_changes
 import ./convolution
 import ./counted { CountedFile, Traffic }
 import ./pieces { Assembly, Operand }
-import ./plan { Plan }
+import ./plan { Layout, Plan }
 import ./strips { Pass, Strip }
 import ./transform { Direction, Node }
 
@@ -49,6 +49,12 @@ pub fn Workspace.multiply(
   edit product: CountedFile,
   scratch_folder: Path,
 ) -> Moved {
+  claim if succeeds and @plan.layout.traffic() returns planned {
+    result.scratch.read + result.scratch.written == planned
+  }
+
+  claim @plan == old @plan
+
   layout = @plan.layout
   var assembly = Assembly(layout.cutting, 1 << layout.outer_levels(), a.size + b.size)
   var scratch = Traffic {}
@@ -82,6 +88,8 @@ fn Workspace.multiply_in_memory(
   edit assembly: Assembly,
   edit product: CountedFile,
 ) {
+  claim @plan == old @plan
+
   cutting = @plan.layout.cutting
   @strips.edit_split(cutting.carry_size(), (edit carry, edit rows) => {
     size = cutting.grid_size()
@@ -94,10 +102,20 @@ fn Workspace.multiply_in_memory(
 }
 
 fn Workspace.transform_operand(edit self, edit operand: Operand, edit grid: CountedFile) {
+  proved require @plan.layout.column_passes() >= 1
+  claim @plan == old @plan
+  claim if succeeds {
+    grid.moved()
+      == (old grid).moved()
+        + (2 * @plan.layout.column_passes() - 1) * @plan.layout.cutting.grid_bytes()
+  }
+
   layout = @plan.layout
   pass = strips.outer_pass(layout)
   edit buffer = @strips[..pass.strip_size()]
   for number in 0..pass.strip_count() {
+    invariant grid.moved() == (old grid).moved() + number * buffer.size
+
     strip = pass.strip(number)
     strip.each_run(edit buffer, (first, edit run) => operand.load(pass.cutting, first, edit run))
     transform.parallel_columns(
@@ -112,13 +130,24 @@ fn Workspace.transform_operand(edit self, edit operand: Operand, edit grid: Coun
   }
 
   for number in 1..layout.column_passes() {
+    invariant @plan == old @plan
+      and grid.moved() == (old grid).moved() + (2 * number - 1) * layout.cutting.grid_bytes()
+
     @transform_grid(:forward, strips.inner_pass(layout, number), edit grid)
   }
 }
 
 fn Workspace.transform_grid(edit self, direction: Direction, pass: Pass, edit grid: CountedFile) {
+  proved require pass.width == 0 or pass.covers_grid()
+  claim @plan == old @plan
+  claim if succeeds {
+    grid.moved() == (old grid).moved() + 2 * pass.cutting.grid_bytes()
+  }
+
   edit buffer = @strips[..pass.strip_size()]
   for number in 0..pass.strip_count() {
+    invariant grid.moved() == (old grid).moved() + 2 * number * buffer.size
+
     strip = pass.strip(number)
     read_strip(edit grid, strip, edit buffer)
     transform.parallel_columns(
@@ -135,15 +164,33 @@ fn Workspace.transform_grid(edit self, direction: Direction, pass: Pass, edit gr
 
 // One visit to each row finishes both transforms, multiplies, and starts the inverse.
 fn Workspace.multiply_rows(edit self, edit grid: CountedFile, edit other: CountedFile) {
+  claim @plan == old @plan
+  claim if succeeds {
+    grid.moved() == (old grid).moved() + 2 * @plan.layout.cutting.grid_bytes()
+      and other.moved() == (old other).moved() + @plan.layout.cutting.grid_bytes()
+  }
+
   layout = @plan.layout
   size = layout.cutting.element_size << layout.row_levels
   edit rows = @strips[..2 * size]
+  proof rows_add_up(layout)
   for row in 0..layout.cutting.count() >> layout.row_levels {
+    invariant grid.moved() == (old grid).moved() + 2 * row * size
+      and other.moved() == (old other).moved() + row * size
+
     grid.read(row * size, edit rows[..size])
     other.read(row * size, edit rows[size..])
     convolve_rows(@plan, row, edit rows, edit @scratch)
     grid.write(row * size, rows[..size])
   }
+}
+
+proof fn rows_add_up(layout: Layout) {
+  spec (cutting, levels) = (layout.cutting, layout.row_levels)
+  claim (cutting.count() >> levels) * (cutting.element_size << levels) == cutting.grid_bytes()
+
+  shift_of_sum(cutting.levels - levels, levels)
+  quotient_bound(1 << cutting.levels, 1 << levels, 1 << (cutting.levels - levels))
 }
 
 // Multiplies the first of two rows by the second. This also divides out, ahead of time, all the
@@ -168,8 +215,20 @@ fn Workspace.transform_back(
   edit assembly: Assembly,
   edit product: CountedFile,
 ) {
+  proved require @plan.layout.column_passes() >= 1
+  claim @plan == old @plan
+  claim if succeeds {
+    grid.moved()
+      == (old grid).moved()
+        + (2 * @plan.layout.column_passes() - 1) * @plan.layout.cutting.grid_bytes()
+  }
+
   layout = @plan.layout
   for number in reverse 1..layout.column_passes() {
+    invariant @plan == old @plan
+      and grid.moved()
+        == (old grid).moved() + 2 * (layout.column_passes() - number) * layout.cutting.grid_bytes()
+
     @transform_grid(:inverse, strips.inner_pass(layout, number), edit grid)
   }
 
@@ -177,7 +236,11 @@ fn Workspace.transform_back(
   @strips.edit_split(layout.carries_size(), (edit carries, edit rest) => {
     carries.fill(0)
     edit buffer = rest[..pass.strip_size()]
+    spec before = grid.moved()
+    prove buffer.size == pass.strip_size() and pass.strip_count() >= 0
     for number in 0..pass.strip_count() {
+      invariant grid.moved() == before + number * buffer.size
+
       strip = pass.strip(number)
       read_strip(edit grid, strip, edit buffer)
       transform.parallel_columns(
@@ -197,12 +260,27 @@ fn Workspace.transform_back(
 }
 
 fn read_strip(edit grid: CountedFile, strip: Strip, edit buffer: [u8]) {
-  strip.each_run(
-    edit buffer,
-    (first, edit run) => grid.read(first * strip.node.element_size, edit run),
-  )
+  proved require strip.fills(buffer.size)
+  claim if succeeds { grid.moved() == (old grid).moved() + buffer.size }
+
+  spec var runs = 0
+  strip.each_run(edit buffer, (first, edit run) => {
+    invariant grid.moved() == (old grid).moved() + runs * strip.run_size
+
+    grid.read(first * strip.node.element_size, edit run)
+    spec runs += 1
+  })
 }
 
 fn write_strip(edit grid: CountedFile, strip: Strip, edit buffer: [u8]) {
-  strip.each_run(edit buffer, (first, edit run) => grid.write(first * strip.node.element_size, run))
+  proved require strip.fills(buffer.size)
+  claim if succeeds { grid.moved() == (old grid).moved() + buffer.size }
+
+  spec var runs = 0
+  strip.each_run(edit buffer, (first, edit run) => {
+    invariant grid.moved() == (old grid).moved() + runs * strip.run_size
+
+    grid.write(first * strip.node.element_size, run)
+    spec runs += 1
+  })
 }

@@ -37,6 +37,9 @@ pub fn Cutting.ring_bits(self) -> Int { 8 * (@element_size - word) }
 // The size of one operand's scratch file.
 pub fn Cutting.grid_size(self) -> Int { @element_size * @count() }
 
+// The same for claims, in which it can't overflow.
+pub spec fn Cutting.grid_bytes(self) -> Int { @element_size * (1 << @levels) }
+
 // The most that one coefficient carries into the next.
 pub fn Cutting.carry_size(self) -> Int { @piece_size + word }
 

@@ -7,21 +7,66 @@ import ./transform { Node }
 // `width` of its columns at a time.
 pub data Pass { cutting: Cutting, depth: Levels, levels: Levels, width: Int }
 
+// Whether its strips add up to the whole grid.
+pub spec fn Pass.covers_grid(self) -> Bool {
+  @width >= 1
+    and ((1 << @cutting.levels) >> @levels) / @width * ((@width * @cutting.element_size) << @levels)
+      == @cutting.grid_bytes()
+}
+
+proof fn width_divides(all: Levels, depth: Levels, levels: Levels, widest: Int, width: Int) {
+  require 0 <= widest <= 62, width >= 1, width == min(1 << widest, (1 << all) >> (depth + levels))
+  claim (1 << all) / (1 << levels) / width * (width << levels) == 1 << all
+
+  prove depth + levels <= all
+
+  used = min(widest, all - depth - levels)
+  shift_of_sum(all - depth - levels, depth + levels)
+  quotient_bound(1 << all, 1 << (depth + levels), 1 << (all - depth - levels))
+  prove width == 1 << used
+  shift_of_sum(all - levels, levels)
+  quotient_bound(1 << all, 1 << levels, 1 << (all - levels))
+  shift_of_sum(all - levels - used, used)
+  quotient_bound(1 << (all - levels), width, 1 << (all - levels - used))
+}
+
 // Returns the pass with the widest strips that fit in `room` bytes, since a wider strip is read and
 // written in longer runs.
 fn Pass.new(cutting: Cutting, depth: Levels, levels: Levels, room: Int) -> Pass {
+  claim result.cutting == cutting and result.depth == depth and result.levels == levels
+  claim result.width == 0 or result.covers_grid()
+
   fitting = room / (cutting.element_size << levels)
   width = min(1 << (fitting.bit_width() - 1), cutting.count() >> (depth + levels))
+  proof if width >= 1 {
+    width_divides(cutting.levels, depth, levels, fitting.bit_width() - 1, width)
+  }
+
+  prove if width >= 1 {
+    (cutting.count() >> levels) / width * (width << levels) * cutting.element_size
+      == cutting.grid_bytes()
+  } by {
+    multiply_both_sides(
+      (cutting.count() >> levels) / width * (width << levels),
+      cutting.count(),
+      cutting.element_size,
+    )
+  }
+
   Pass { cutting, depth, levels, width }
 }
 
 // The pass that reads an operand, and in the other direction writes the product.
 pub fn outer_pass(layout: Layout) -> Pass {
+  claim result.cutting == layout.cutting and (result.width == 0 or result.covers_grid())
+
   Pass(layout.cutting, 0, layout.outer_levels(), layout.strips_size() - layout.carries_size())
 }
 
 // The passes between the outer one and the rows, numbered from 1.
 pub fn inner_pass(layout: Layout, number: Int) -> Pass {
+  claim result.cutting == layout.cutting and (result.width == 0 or result.covers_grid())
+
   depth = layout.outer_levels() + (number - 1) * layout.column_levels
   Pass(layout.cutting, depth, layout.column_levels, layout.strips_size())
 }
@@ -34,8 +79,13 @@ pub fn Pass.strip_size(self) -> Int { (@width * @cutting.element_size) << @level
 // elements.
 pub data Strip { node: Node, first: Int, row_length: Int, run_size: Int }
 
+// Whether this many bytes are a whole number of its runs.
+pub spec fn Strip.fills(self, size: Int) -> Bool { @run_size >= 1 and size % @run_size == 0 }
+
 // A part's strips are numbered from left to right.
 pub fn Pass.strip(self, number: Int) -> Strip {
+  proved require @width >= 1
+  claim result.fills(@strip_size())
   claim never allocates
 
   part_length = @cutting.count() >> @depth
