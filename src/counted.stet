@@ -10,6 +10,9 @@ pub fn Traffic.plus(self, other: Traffic) -> Traffic {
 
 pub fn Traffic.total(self) -> Int { @read + @written }
 
+// The same for claims, in which it can't overflow.
+pub spec fn Traffic.bytes(self) -> Int { @read + @written }
+
 // Whether the size of the file with this name, and every read of it so far, has agreed with
 // `contents`. It's `io.holds` for the reads that are counted here.
 pub spec fn holds(name: Str, contents: [u8]) -> Bool {
@@ -59,7 +62,7 @@ pub fn CountedFile.new(take file: io.File) -> CountedFile {
   CountedFile { file, traffic: Traffic {} }
 }
 
-pub spec fn CountedFile.moved(self) -> Int { @traffic.read + @traffic.written }
+pub spec fn CountedFile.moved(self) -> Int { @traffic.bytes() }
 
 pub fn CountedFile.read(edit self, at: Int, edit into: [u8]) {
   @traffic.read_from(@file, at, edit into)

@@ -57,8 +57,17 @@ type Home = files(List<io.File>) | shelves(start: Int, shelf_size: Size)
 
 pub type Grid { home: Home, column_size: Int }
 
+// What it adds to the scratch traffic to read or write this many bytes.
+pub spec fn Grid.traffic_for(self, size: Int) -> Int {
+  if @home is :files(_) { size } else { 0 }
+}
+
 // Makes grid 0 or 1, if the shape has it. Its files have no names, so they go when it does.
 pub fn Grid.new(team: Team, number: Int, folder: Path) -> Grid {
+  claim if succeeds {
+    result.traffic_for(1) == if team.shape.is_in_memory { 0 } else { 1 }
+  }
+
   shape = team.shape
   if shape.is_in_memory {
     return Grid {
@@ -91,6 +100,10 @@ inline fn each_part<E>(start: Int, size: Size, step: Size, f: fn(Int, Size, Size
 }
 
 pub fn Grid.read(self, column: Int, at: Size, edit into: [u8], edit moved: Traffic) {
+  claim if succeeds {
+    moved.bytes() == (old moved).bytes() + @traffic_for(into.size)
+  }
+
   match @home {
     :files(files) => moved.read_from(
       files[column % files.size],
@@ -107,6 +120,10 @@ pub fn Grid.read(self, column: Int, at: Size, edit into: [u8], edit moved: Traff
 }
 
 pub fn Grid.write(self, column: Int, at: Size, bytes: [u8], edit moved: Traffic) {
+  claim if succeeds {
+    moved.bytes() == (old moved).bytes() + @traffic_for(bytes.size)
+  }
+
   match @home {
     :files(files) => each_part(
       column / files.size * @column_size + at,

@@ -49,9 +49,7 @@ pub fn Workspace.multiply(
   edit product: CountedFile,
   scratch_folder: Path,
 ) -> Moved {
-  claim if succeeds and @plan.layout.traffic() returns planned {
-    result.scratch.read + result.scratch.written == planned
-  }
+  claim if succeeds and @plan.layout.traffic() returns planned { result.scratch.bytes() == planned }
 
   claim @plan == old @plan
 

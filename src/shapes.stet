@@ -99,6 +99,27 @@ pub fn Shape.traffic(self) -> Int {
   if @is_in_memory { 0 } else { 2 * (@grids() + 1) * @grid_size() }
 }
 
+// What each step of the passes moves, if the grids are in files.
+pub spec fn Shape.column_traffic(self) -> Int { @rows * @ring.slot_size() }
+
+pub spec fn Shape.pair_traffic(self) -> Int { 2 * @columns * @ring.slot_size() }
+
+pub spec fn Shape.product_column_traffic(self) -> Int { @rows / 2 * @ring.slot_size() }
+
+// Each grid's columns are written. Each pair of rows is read from each grid, and written to the
+// first. Then the product's columns are read.
+pub proof fn steps_add_up(shape: Shape) {
+  require shape.has_grid(), not shape.is_in_memory
+  claim shape.traffic()
+    == shape.grids() * shape.columns * shape.column_traffic()
+      + shape.rows / 2 * (shape.grids() + 1) * shape.pair_traffic()
+      + 2 * shape.columns * shape.product_column_traffic()
+
+  prove shape.rows == 2 * (shape.rows / 2)
+
+  multiply_both_sides(shape.rows, 2 * (shape.rows / 2), shape.columns * shape.ring.slot_size())
+}
+
 // What one of the product's coefficients carries into the next.
 pub fn Shape.carry_size(self) -> Size { @ring.size - @piece_size() }
 

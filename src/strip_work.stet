@@ -55,6 +55,10 @@ pub fn Worker.into_strip(take self) -> List<u8> { take @strip }
 pub fn Worker.transform_column(edit self, operand: Operand, grid: Grid, column: Int) {
   require operand.size <= @team.shape.sizes.long, 0 <= column < @team.shape.columns
   claim @team == old @team
+  claim if succeeds {
+    @moved.scratch.bytes()
+      == (old @moved.scratch).bytes() + grid.traffic_for(@team.shape.column_traffic())
+  }
 
   shape = @team.shape
   proof shapes.strips_have_room(shape)
@@ -121,18 +125,36 @@ pub fn Worker.multiply_rows(
 ) {
   require 0 <= pair < @team.shape.rows / 2, held.size <= 1 << 40
   claim @team == old @team
+  claim if succeeds {
+    @moved.scratch.bytes()
+      == (old @moved.scratch).bytes()
+        + 2 * grid.traffic_for(@team.shape.pair_traffic())
+        + if @team.shape.second is :gridded {
+          other.traffic_for(@team.shape.pair_traffic())
+        } else {
+          0
+        }
+  }
 
   shape = @team.shape
   (ring, columns, slot) = (shape.ring, shape.columns, shape.ring.slot_size())
   proof shapes.strips_have_room(shape)
   both = [row_of(shape, 2 * pair), row_of(shape, 2 * pair + 1)]
   for column in 0..columns {
+    invariant @moved.scratch.bytes()
+      == (old @moved.scratch).bytes() + grid.traffic_for(2 * column * slot)
+
     proof slots.slot_is_inside(ring, @strip.size, 2 * column + 1)
     grid.read(column, 2 * pair * slot, edit @strip.chunk(column, 2 * slot), edit @moved.scratch)
     for row in both { row.weight(edit @strip, column, edit @scratch.spare) }
   }
 
+  spec after_reading = @moved.scratch.bytes()
   for k, row in both {
+    invariant @moved.scratch.bytes()
+      == after_reading
+        + if shape.second is :gridded { other.traffic_for(k * columns * slot) } else { 0 }
+
     if shape.second is :same {
       row.multiply(edit @strip, row.line, table, edit @scratch)
       continue
@@ -140,6 +162,14 @@ pub fn Worker.multiply_rows(
 
     second = Row { ..row, line: Line { ring, first: 2 * columns, step: 1 } }
     for column in 0..columns {
+      invariant @moved.scratch.bytes()
+        == after_reading
+          + if shape.second is :gridded {
+            other.traffic_for((k * columns + column) * slot)
+          } else {
+            0
+          }
+
       edit into = @strip.chunk(second.line.at(column), slot)
       if shape.second is :held {
         fold_held(edit into, held, shape, column, row.twist)
@@ -154,7 +184,10 @@ pub fn Worker.multiply_rows(
   }
 
   // The columns' last level is undone here. The pair's two halves are then one row's.
+  spec before_writing = @moved.scratch.bytes()
   for column in 0..columns {
+    invariant @moved.scratch.bytes() == before_writing + grid.traffic_for(2 * column * slot)
+
     line = Line { ring, first: 2 * column, step: 1 }
     line.inverse(edit @strip, 2 * both[0].twist, 2, edit @scratch.spare)
     grid.write(column, 2 * pair * slot, @strip.chunk(column, 2 * slot), edit @moved.scratch)
@@ -198,6 +231,12 @@ fn carries_start(shape: Shape) -> Size {
 // they carry out.
 pub fn Worker.transform_back(edit self, grid: Grid, product: io.File) {
   claim @team == old @team
+  claim if succeeds {
+    @moved.scratch.bytes()
+      == (old @moved.scratch).bytes() + grid.traffic_for(
+        (@product_columns().1 - @product_columns().0) * @team.shape.product_column_traffic()
+      )
+  }
 
   shape = @team.shape
   (ring, piece, slot) = (shape.ring, shape.piece_size(), shape.ring.slot_size())
@@ -207,7 +246,13 @@ pub fn Worker.transform_back(edit self, grid: Grid, product: io.File) {
   (runs, (first, end)) = (shape.product_column_size(), @product_columns())
   @strip[carries..].fill(0)
   for column in first..end {
+    invariant @moved.scratch.bytes()
+      == (old @moved.scratch).bytes() + grid.traffic_for((column - first) * height * slot)
+
     for row in 0..height {
+      invariant @moved.scratch.bytes()
+        == (old @moved.scratch).bytes() + grid.traffic_for(((column - first) * height + row) * slot)
+
       at = (2 * row + column / shape.columns) * slot
       grid.read(column % shape.columns, at, edit @strip.chunk(row, slot), edit @moved.scratch)
       ring.align(edit @strip, row)
@@ -254,6 +299,7 @@ fn carry_over(edit coefficient: [u8], edit carry: [u8]) {
 // Adds what `transform_back` left to what the next worker, or the next row, wrote.
 pub fn Worker.add_carries(edit self, product: io.File) {
   claim @team == old @team
+  claim @moved.scratch == old @moved.scratch
 
   shape = @team.shape
   proof shapes.strips_have_room(shape)
