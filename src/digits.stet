@@ -6,9 +6,8 @@
 // Rounding recovers every coefficient, whatever the elements are. The digits are made to lie within
 // 2^15 of zero, and there are at most 2^14, so the product of the two Euclidean norms is at most
 // 2^44. By Percival's bound (Math. Comp. 72, 2003), no coefficient is further off than that times
-// the sum of the relative errors on one path through all three transforms. In units of 2^-53, a
-// root is off by at most 3, so a split adds 5 and a join 6. With 12 levels and under 16 for the
-// rest, the sum is below 208, and the error is below 208 / 512.
+// the sum of the relative errors on one path through all three transforms. `rounding_is_exact` adds
+// those up, from the limits that spectra.stet's tests hold each step to.
 import ./fermat
 import ./spectra { Lanes, Points, Table, zeros }
 import ./wide { Vector, vector }
@@ -19,6 +18,16 @@ pub type BodySize = Int where 8192 <= it <= 32768 and it.is_power_of_two()
 
 // The number of `Points` in one element's polynomial.
 pub fn items_for(body_size: BodySize) -> Size { body_size / 32 }
+
+// The bound on a coefficient's error is under a half, at every size. At the largest it's 199 / 512.
+pub proof fn rounding_is_exact(size: BodySize) {
+  spec digits = size / 2
+  spec norms = digits * (1 << 15) * (1 << 15)
+  claim norms * spectra.path_error(size / 32) < (1 << 53) / 2
+
+  // No coefficient is larger than the product of the norms, so the bias keeps it positive.
+  claim norms < least_bias
+}
 
 // Adding this to a number, and taking 2^15 from each of the sum's digits, leaves its value alone.
 const half_digits: u64 = 0x8000_8000_8000_8000
@@ -88,7 +97,8 @@ fn cut(edit items: [Points], edit x: [u8], table: Table) {
 // Adding 2^52 rounds a coefficient to a whole number in the float's lowest bits, and 2^45 more
 // keeps it positive. A pair of digits then has `pair_bias` too much, which is made a multiple of
 // 2^32 - 1 so that all the pairs have a small multiple of 2^n - 1.
-const odd_bias: u64 = (1075 << 52) + (1 << 45)
+const least_bias = 1 << 45
+const odd_bias: u64 = (1075 << 52) + least_bias
 const least_pair_bias: u64 = odd_bias +% (odd_bias <<% 16)
 const pair_bias: u64 = least_pair_bias.round_up(0xffff_ffff)
 const even_bias: u64 = odd_bias + (pair_bias - least_pair_bias)

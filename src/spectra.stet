@@ -32,6 +32,21 @@ data BlockRoots { across: [Root; 4], within: [Roots; 4], last: [Roots; 4] }
 // The roots that don't belong to a block are in `upper`, where node p of depth d is item 2^d + p.
 pub type Table { top: [Root; 4], upper: List<Root>, blocks: List<BlockRoots> }
 
+// The most relative error that each step adds, in units of 2^-53. A split or a join has its root's
+// error as well.
+const root_error = 3
+const split_error = 2
+const join_error = 3
+const product_error = 2
+
+// The sum of the errors on one path through two forward transforms and an inverse. The polynomials
+// are split down to two coefficients, which are multiplied by products and one more split.
+pub spec fn path_error(items: Size) -> Int {
+  levels = (8 * items / 2).trailing_zeros()
+  splitting = root_error + split_error
+  levels * (2 * splitting + root_error + join_error) + product_error + splitting
+}
+
 // The bytes in each kind of root.
 const root_size = 16
 const block_roots_size = (4 + 2 * 4 * 8) * root_size
