@@ -1,11 +1,11 @@
 import big
 import ./samples { reduced, slot_of, stands_for }
 
-const ring = Ring { size: 8192 }
-
 // A twist that's an odd multiple of half the length needs the square root of 2.
 test "rows multiply as polynomials, and square" {
-  (length, is_square) = (each(1, 2, 8), each(false, true))
+  set_time_limit(120s)
+  (size, length) = each((8192, 1), (8192, 2), (8192, 8), (16384, 4), (32768, 4))
+  (ring, is_square) = (Ring { size }, each(false, true))
   twist = each(0, 12345 * length / 2)
   a = Line { ring, first: 1, step: 2 }
   b = if is_square { a } else { Line { ring, first: 2 * length, step: 1 } }

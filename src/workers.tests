@@ -19,10 +19,18 @@ fn operand_of(path: Path, bytes: [u8]) -> Operand {
 }
 
 // Any grid that spans the product will do, and not only those that the planner lists.
-fn check(long: [u8], short: [u8], columns: Int, second: Second, is_in_memory: Bool, workers: Int) {
+fn check(
+  long: [u8],
+  short: [u8],
+  columns: Int,
+  second: Second,
+  is_in_memory: Bool,
+  workers: Int,
+  size: Size = ring.size,
+) {
   sizes = Sizes { long: long.size, short: short.size, is_square: second is :same }
-  count = sizes.product().ceil_div(columns * piece).round_up(2)
-  shape = Shape { sizes, ring, rows: count, columns, second, is_in_memory }
+  count = sizes.product().ceil_div(columns * (size / 2 - 8)).round_up(2)
+  shape = Shape { sizes, ring: Ring { size }, rows: count, columns, second, is_in_memory }
   team = Team { shape, workers: min(workers, columns) }
   var workspace = Workspace(team)
   product = io.create_new("product", replacing: none)
@@ -90,6 +98,25 @@ test "the larger rings, whose pieces are nearly as long as a run" {
     ".",
   )
   expect io.read("product") == product_of(long, short)
+}
+
+// These fill the grid too, and the odd number of pairs of rows cuts the columns' transform short.
+test "the larger rings, with every bit set or long carries, and several workers" {
+  set_time_limit(120s)
+  size = each(16384, 32768)
+  (kind, second, is_in_memory, workers) = each<(Kind, Second, Bool, Int)>(
+    (:ones, :gridded, false, 3),
+    (:ones, :same, true, 2),
+    (:ones, Second.held, false, 4),
+    (:runs, :gridded, true, 2),
+    (:edges, :same, false, 3),
+  )
+
+  half = 12 * (size / 2 - 8)
+  extra = if second is :held { half / 2 + 1 } else { 0 }
+  long = sample(kind, half + extra, 1)
+  short = if second is :same { copy long } else { sample(kind, half - extra, 2) }
+  check(long, short, 4, second, is_in_memory, workers, size)
 }
 
 test "a flush that fails, fails the pass, though the final sync might not hear of it" {
