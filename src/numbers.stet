@@ -53,6 +53,40 @@ pub proof fn zeros_on_top(bytes: [u8], size: Int) {
   }
 }
 
+pub proof fn next_word(bytes: [u8], at: Int) {
+  require 0 <= at, at + 8 <= bytes.size
+  claim little_endian(bytes[..at + 8])
+    == little_endian(bytes[..at]) + pow256(at) * bytes.load_le64(at)
+
+  extend(bytes, at, at + 8)
+  loads_64(bytes, at)
+}
+
+// How a number's change follows from the changes below and above `at`.
+pub proof fn parts_are_changed(before: [u8], after: [u8], at: Int) {
+  require before.size == after.size, 0 <= at <= after.size
+  claim little_endian(after) - little_endian(before)
+    == little_endian(after[..at])
+      - little_endian(before[..at])
+      + pow256(at) * (little_endian(after[at..]) - little_endian(before[at..]))
+  claim pow256(after.size) == pow256(at) * pow256(after.size - at)
+
+  cut_at(before, at)
+  cut_at(after, at)
+  places_add(at, after.size - at)
+}
+
+pub proof fn word_is_replaced(before: [u8], after: [u8], at: Int) {
+  require before.size == after.size, 0 <= at, at + 8 <= after.size
+  require after[..at] == before[..at], after[at + 8..] == before[at + 8..]
+  claim little_endian(after)
+    == little_endian(before) + pow256(at) * (after.load_le64(at) - before.load_le64(at))
+
+  parts_are_changed(before, after, at + 8)
+  next_word(before, at)
+  next_word(after, at)
+}
+
 pub proof fn lowest_word(bytes: [u8], from: Int, to: Int) {
   require 0 <= from, from + 8 <= to <= bytes.size
   claim little_endian(bytes[from..to])
