@@ -200,7 +200,9 @@ pub fn add_and_subtract(edit x: [u8], y: [u8], edit difference: [u8]) {
 // Adds an amount of either sign, and returns what's carried out of the top, which is negative for
 // a borrow. It stops as soon as nothing is carried.
 pub fn add_small(edit x: [u8], amount: i128) -> Int {
-  claim if x.size % word == 0 { makes(x, result, little_endian(old x) + amount) }
+  claim if x.size % word == 0 {
+    makes(x, result, little_endian(old x) + amount) and wraps_to(x, little_endian(old x) + amount)
+  }
 
   var carry = amount
   for i in 0..x.size / word {
@@ -214,6 +216,10 @@ pub fn add_small(edit x: [u8], amount: i128) -> Int {
     proof numbers.next_word_place(word * i)
     proof multiply_both_sides(sum, u64.wrap(sum) + radix * (sum >> 64), pow256(word * i))
     carry = sum >> 64
+  }
+
+  proof if x.size % word == 0 {
+    numbers.differ_by(little_endian(x), little_endian(old x) + amount, -carry, pow256(x.size))
   }
 
   Int(carry)
