@@ -21,6 +21,17 @@ pub proof fn next_word_place(at: Int) {
   prove pow256(8) == radix by { unfold pow256(8) 9 }
 }
 
+pub proof fn place_is_shift(at: Int) {
+  require at >= 0
+  decreases at
+  claim pow256(at) == 1 << (8 * at)
+
+  if at > 0 {
+    place_is_shift(at - 1)
+    shift_of_sum(8 * (at - 1), 8)
+  }
+}
+
 pub proof fn cut_at(bytes: [u8], at: Int) {
   require 0 <= at <= bytes.size
   decreases at

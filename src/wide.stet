@@ -21,6 +21,7 @@ pub spec fn value(of: Vector) -> Int {
 
 pub inline fn load(x: [u8], at: Int) -> Vector {
   require 0 <= at <= x.size - vector
+  claim every k in 0..8 { result[k] == x.load_le64(at + word * k) }
   claim value(result) == little_endian(x[at..at + vector])
 
   var loaded = [u64(0); 8]
@@ -227,14 +228,46 @@ pub simd fn add_and_subtract(edit x: [u8], y: [u8], edit difference: [u8]) {
   }
 }
 
+// `high` shifted left, and filled from the top of `low`.
+pub spec fn joined(high: u64, low: u64, offset: Int) -> u64 {
+  require 0 <= offset < 64
+
+  if offset == 0 { high } else { (high <<% offset) | (low >> (64 - offset)) }
+}
+
+// Whether word `i` of `out` is the next word of `from` shifted left, with the bits of `mask`
+// flipped.
+pub spec fn is_shifted_at(out: [u8], from: [u8], offset: Int, mask: u64, i: Int) -> Bool {
+  0 <= offset < 64
+    and 0 <= i
+    and word * i + word <= out.size
+    and word * i + 2 * word <= from.size
+    and out.load_le64(word * i)
+      == joined(from.load_le64(word * i + word), from.load_le64(word * i), offset) ^ mask
+}
+
+pub spec fn is_shifted(
+  out: [u8],
+  from: [u8],
+  offset: Int,
+  mask: u64,
+  first: Int,
+  end: Int,
+) -> Bool {
+  every i in first..end { is_shifted_at(out, from, offset, mask, i) }
+}
+
 // The eight words that start `offset` bits into the nine at `at`.
 inline fn window(x: [u8], at: Int, offset: Int) -> Vector {
   require 0 <= at <= x.size - vector - word, 0 < offset < 64
+  claim every k in 0..8 {
+    result[k] == joined(x.load_le64(at + word * k + word), x.load_le64(at + word * k), 64 - offset)
+  }
 
   (low, high) = (load(x, at), load(x, at + word))
-  var joined = [u64(0); 8]
-  for k in 0..8 { joined[k] = (low[k] >> offset) | (high[k] <<% (64 - offset)) }
-  joined
+  var both = [u64(0); 8]
+  for k in 0..8 { both[k] = (low[k] >> offset) | (high[k] <<% (64 - offset)) }
+  both
 }
 
 // Shifts `x` right in place, by less than a vector. Its last vector is only read.
@@ -253,6 +286,8 @@ pub simd fn shift_down(edit x: [u8], distance: Int) {
 
 inline fn store_flipped(edit x: [u8], at: Int, stored: Vector, mask: u64) {
   require 0 <= at <= x.size - vector
+  claim every k in 0..8 { x.load_le64(at + word * k) == stored[k] ^ mask }
+  claim every below in 0..at - word + 1 { x.load_le64(below) == (old x).load_le64(below) }
 
   for k in 0..8 { x.store_le64(at + word * k, stored[k] ^ mask) }
 }
@@ -261,13 +296,18 @@ inline fn store_flipped(edit x: [u8], at: Int, stored: Vector, mask: u64) {
 // the bits of `mask`.
 pub simd fn shift_up(edit out: [u8], from: [u8], offset: Int, mask: u64) {
   require from.size == out.size + word, 0 <= offset < 64
+  claim is_shifted(out, from, offset, mask, 0, out.size / vector * 8)
 
   if offset == 0 {
     for i in 0..out.size / vector {
+      invariant is_shifted(out, from, offset, mask, 0, 8 * i)
+
       store_flipped(edit out, vector * i, load(from, vector * i + word), mask)
     }
   } else {
     for i in 0..out.size / vector {
+      invariant is_shifted(out, from, offset, mask, 0, 8 * i)
+
       store_flipped(edit out, vector * i, window(from, vector * i, 64 - offset), mask)
     }
   }
