@@ -13,6 +13,10 @@ pub const block = 4 * word
 
 // The compiler turns exactly this form, and the one in `subtract_words`, into one instruction.
 pub inline fn add_words(a: u64, b: u64, carry: u64) -> (u64, u64) {
+  claim if carry <= 1 {
+    result.1 <= 1 and result.0 + radix * result.1 == a + b + carry
+  }
+
   partial = a +% b
   sum = partial +% carry
   (sum, u64(partial < a) | u64(sum < partial))
