@@ -3,6 +3,7 @@
 import parallel
 import ./fermat
 import ./karatsuba
+import ./numbers
 import ./transform { Node, Workers }
 import ./words { block, word }
 
@@ -116,11 +117,30 @@ fn multiply(edit x: [u8], edit y: [u8], halvings: Size, edit scratch: [u8]) {
 
 // Sets `x` to `x * y`, for elements whose tops are 0.
 fn multiply_whole(edit x: [u8], y: [u8], edit scratch: [u8]) {
+  claim if fermat.is_element(x)
+      and y.size == x.size
+      and fermat.top_of(old x) == 0
+      and fermat.top_of(y) == 0 {
+    fermat.stands_for(x, fermat.held_in(old x) * fermat.held_in(y))
+  }
+
   size = x.size - word
   karatsuba.multiply(edit scratch[..2 * size], x[..size], y[..size], edit scratch[2 * size..])
   x[..size].copy_from(scratch[..size])
   borrow = words.subtract(edit x[..size], scratch[size..2 * size])
   fermat.set_top(edit x, -borrow)
+  proof if fermat.is_element(x)
+      and y.size == x.size
+      and fermat.top_of(old x) == 0
+      and fermat.top_of(y) == 0 {
+    numbers.extend(scratch, size, 2 * size)
+    numbers.differ_by(
+      fermat.held_in(x),
+      fermat.held_in(old x) * fermat.held_in(y),
+      -little_endian(scratch[size..2 * size]),
+      pow256(size) + 1,
+    )
+  }
 }
 
 // Sets `x` to `x * y`, for elements whose tops are 0. Their pieces wrap around with a change of

@@ -35,6 +35,16 @@ pub spec fn stands_for(x: [u8], number: Int) -> Bool {
   x.size >= word and is_congruent(held_in(x), number, place_of_top(x) + 1)
 }
 
+// The number from 0 to 2^n that an element stands for.
+pub spec fn least_of(x: [u8]) -> Int {
+  opaque
+
+  require x.size >= word
+  claim result >= 0
+
+  held_in(x).floor_mod(place_of_top(x) + 1)
+}
+
 // Whether its top has room for a few more sums. Only a damaged scratch file should give one that
 // hasn't.
 pub spec fn has_room(x: [u8]) -> Bool { is_element(x) and -(1 << 60) <= top_of(x) <= 1 << 60 }
@@ -54,11 +64,11 @@ pub fn set_top(edit element: [u8], top: Int) {
 // Reduces an element to the range 0 to 2^n. Its top is then 0, or else it's 1 and the element
 // is -1.
 pub fn normalize(edit element: [u8]) {
-  claim if is_element(element) {
-    stands_for(element, held_in(old element)) and 0 <= held_in(element) <= place_of_top(element)
-  }
-
   claim never allocates
+  claim if is_element(element) { held_in(element) == least_of(old element) }
+  claim if is_element(element) and held_in(element) < place_of_top(element) {
+    little_endian(element[..element.size - word]) == held_in(element)
+  }
 
   excess = top(element)
   edit body = element[..element.size - word]
@@ -81,12 +91,8 @@ pub fn normalize(edit element: [u8]) {
   prove if is_element(element) { 0 <= carry <= 1 and (carry == 0 or little_endian(body) == 0) }
   set_top(edit element, carry)
   proof if is_element(element) {
-    numbers.differ_by(
-      held_in(element),
-      held_in(old element),
-      -excess - first + (if first > 0 { -second } else { 0 }),
-      place_of_top(element) + 1,
-    )
+    laps = excess + first + if first > 0 { second } else { 0 }
+    is_least(old element, held_in(element), laps)
   }
 }
 

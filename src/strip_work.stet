@@ -4,6 +4,7 @@ must only panic explicitly
 import io
 import ./fermat
 import ./grids { Grid }
+import ./numbers
 import ./passes { Moved }
 import ./pieces { Operand, Sum }
 import ./powers
@@ -286,13 +287,37 @@ pub fn Worker.transform_back(edit self, grid: Grid, product: io.File) {
 // Adds a row's carry to its next coefficient, whose lowest piece is then finished, and carries the
 // rest.
 fn carry_over(edit coefficient: [u8], edit carry: [u8]) {
+  spec piece = coefficient.size - word - carry.size
+  spec sum = fermat.least_of(old coefficient) + little_endian(old carry)
   proved require carry.size + word <= coefficient.size
+
+  // `Shape.has_bits` is what keeps a true coefficient's sum in the ring.
+  claim if fermat.is_element(coefficient)
+      and carry.size % word == 0
+      and sum < fermat.place_of_top(coefficient) {
+    little_endian(coefficient[..piece]) + pow256(piece) * little_endian(carry) == sum
+  }
+
   claim never allocates
 
   fermat.normalize(edit coefficient)
   edit body = coefficient[..coefficient.size - word]
+  spec before = body
   carried = wide.add(edit body[..carry.size], carry)
-  _ = words.add_small(edit body[carry.size..], carried)
+  spec between = body
+  left = words.add_small(edit body[carry.size..], carried)
+  proof if body.size >= word
+      and body.size % word == 0
+      and carry.size % word == 0
+      and sum < pow256(body.size) {
+    prove body[..carry.size] == between[..carry.size]
+      and between[carry.size..] == before[carry.size..]
+    numbers.parts_are_changed(before, body, carry.size)
+    prove little_endian(body) + pow256(body.size) * left == sum
+    prove -1 < left < 1
+    numbers.cut_at(body, piece)
+  }
+
   carry.copy_from(body[body.size - carry.size..])
 }
 

@@ -395,3 +395,13 @@ proof fn number_is_placed(
     )
   }
 }
+
+proof fn is_least(x: [u8], least: Int, laps: Int) {
+  spec modulus = place_of_top(x) + 1
+
+  require x.size >= word, 0 <= least < modulus, held_in(x) == least + laps * modulus
+
+  claim least_of(x) == least
+
+  prove held_in(x).floor_div(modulus) == laps
+}
