@@ -113,10 +113,8 @@ pub fn shift(edit out: [u8], x: [u8], exponent: Int) {
 
   (first, last) = (x.load_le64(0), x.load_le64(size - word))
   shift_words(edit out[..at], x[size - at - word..size], offset, ~mask, 0)
-  spec lower = out[..at]
   out.store_le64(at, join(first, ~last, offset) ^ mask)
   shift_words(edit out[at + word..size], x[..size - at], offset, mask, (size - at - word) % vector)
-  prove out[..at] == lower and out.load_le64(at) == wide.joined(first, ~last, offset) ^ mask
   proof if is_element(x) { body_is_turned(out[..size], x[..size], at, offset, negates) }
 
   set_top(edit out, -1)
@@ -243,7 +241,6 @@ pub fn inverse_butterfly(edit x: [u8], edit y: [u8], exponent: Int, edit spare: 
   proof if has_room(old x) and has_room(y) {
     sum_is_exact(x, old x, y, 1)
     sum_is_exact(spare, old x, y, -1)
-    numbers.differ_by(held_in(spare), held_in(spare), 0, place_of_top(x) + 1)
   }
 
   if exponent == 0 { y.copy_from(spare) } else { shift(edit y, spare, 2 * bits(x) - exponent) }

@@ -42,8 +42,6 @@ pub fn multiply(edit product: [u8], x: [u8], y: [u8], edit scratch: [u8]) {
   spec parts = product
   spec (lows, highs) = (little_endian(product[..whole]), little_endian(product[whole..]))
   prove little_endian(middle) == x_gap * y_gap
-  prove lows == little_endian(x[..half]) * little_endian(y[..half])
-    and highs == little_endian(x[half..]) * little_endian(y[half..])
   var carry = if x_rises == y_rises {
     -words.subtract_from(edit middle, product[..whole])
   } else {
@@ -54,14 +52,8 @@ pub fn multiply(edit product: [u8], x: [u8], y: [u8], edit scratch: [u8]) {
   spec term = lows + highs + if x_rises == y_rises { -x_gap * y_gap } else { x_gap * y_gap }
   prove words.makes(middle, carry, term)
   carry += words.add(edit product[half..half + whole], middle)
-  spec between = product
-  prove little_endian(product[half..half + whole]) + pow256(whole) * carry
-    == little_endian(parts[half..half + whole]) + term
   left = words.add_small(edit product[half + whole..], carry)  // The product fits, so none is left.
   proof {
-    prove product[..half] == parts[..half]
-      and product[half..half + whole] == between[half..half + whole]
-      and between[half + whole..] == parts[half + whole..]
     middle_is_added(parts, product, half, term, carry, left)
     terms_make_product(parts, x, y, half, x_gap, y_gap, x_rises, y_rises)
     product_fits(product, x, y, left)
@@ -79,7 +71,6 @@ fn distance(edit out: [u8], low: [u8], high: [u8]) -> Bool {
   out[..high.size].copy_from(high)
   out[high.size..].fill(0)
   proof numbers.zeros_on_top(out, high.size)
-  prove little_endian(out) == little_endian(high)
   rises = is_less(low, out)
   borrow = if rises { words.subtract(edit out, low) } else { words.subtract_from(edit out, low) }
   prove if out.size % word == 0 { borrow == 0 }
@@ -114,6 +105,7 @@ fn multiply_by_bands(edit product: [u8], x: [u8], y: [u8]) {
   product[..y.size].fill(0)
   proof numbers.zeros_on_top(product[..y.size], 0)
   for i in 0..x.size / block {
+    // What's been written is the product of `y` and the bands so far.
     invariant if y.size % word == 0 {
       little_endian(product[..block * i + y.size])
         == little_endian(x[..block * i]) * little_endian(y)
@@ -181,8 +173,6 @@ fn add_band(edit sum: [u8], band: [u8], y: [u8]) {
 
     prove high + carry < radix
     total[3] = high +% carry
-    prove sum.load_le64(word * j) + radix * four_words(total)
-      == four_words(earlier) + little_endian(band) * factor + (old sum).load_le64(word * j)
     proof factor_is_added(
       before,
       sum,
@@ -199,15 +189,12 @@ fn add_band(edit sum: [u8], band: [u8], y: [u8]) {
   prove if y.size % word == 0 {
     little_endian(lower) + pow256(y.size) * four_words(total)
       == little_endian((old sum)[..y.size]) + little_endian(band) * little_endian(y)
-  } by {
-    prove y[..word * (y.size / word)] == y
   }
 
   for i in 0..4 { sum.store_le64(y.size + word * i, total[i]) }
   proof {
     prove sum[..y.size] == lower
     numbers.cut_at(sum, y.size)
-    prove every i in 0..4 { sum.load_le64(y.size + word * i) == total[i] }
     block_is_words(sum, y.size, total)
   }
 }

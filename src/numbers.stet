@@ -16,9 +16,6 @@ pub proof fn places_add(m: Int, n: Int) {
 pub proof fn next_word_place(at: Int) {
   require at >= 0
   claim pow256(at + 8) == radix * pow256(at)
-
-  places_add(at, 8)
-  prove pow256(8) == radix by { unfold pow256(8) 9 }
 }
 
 pub proof fn place_is_shift(at: Int) {
@@ -26,10 +23,7 @@ pub proof fn place_is_shift(at: Int) {
   decreases at
   claim pow256(at) == 1 << (8 * at)
 
-  if at > 0 {
-    place_is_shift(at - 1)
-    shift_of_sum(8 * (at - 1), 8)
-  }
+  if at > 0 { place_is_shift(at - 1) }
 }
 
 pub proof fn cut_at(bytes: [u8], at: Int) {
@@ -37,10 +31,7 @@ pub proof fn cut_at(bytes: [u8], at: Int) {
   decreases at
   claim little_endian(bytes) == little_endian(bytes[..at]) + pow256(at) * little_endian(bytes[at..])
 
-  if at > 0 {
-    cut_at(bytes[1..], at - 1)
-    prove bytes[1..][..at - 1] == bytes[..at][1..] and bytes[1..][at - 1..] == bytes[at..]
-  }
+  if at > 0 { cut_at(bytes[1..], at - 1) }
 }
 
 // What the bytes from `from` to `to` add to those below them.
@@ -48,9 +39,6 @@ pub proof fn extend(bytes: [u8], from: Int, to: Int) {
   require 0 <= from <= to <= bytes.size
   claim little_endian(bytes[..to])
     == little_endian(bytes[..from]) + pow256(from) * little_endian(bytes[from..to])
-
-  cut_at(bytes[..to], from)
-  prove bytes[..to][..from] == bytes[..from] and bytes[..to][from..] == bytes[from..to]
 }
 
 pub proof fn zeros_on_top(bytes: [u8], size: Int) {
@@ -68,9 +56,6 @@ pub proof fn next_word(bytes: [u8], at: Int) {
   require 0 <= at, at + 8 <= bytes.size
   claim little_endian(bytes[..at + 8])
     == little_endian(bytes[..at]) + pow256(at) * bytes.load_le64(at)
-
-  extend(bytes, at, at + 8)
-  loads_64(bytes, at)
 }
 
 // How a number's change follows from the changes below and above `at`.
@@ -83,7 +68,6 @@ pub proof fn parts_are_changed(before: [u8], after: [u8], at: Int) {
   claim pow256(after.size) == pow256(at) * pow256(after.size - at)
 
   cut_at(before, at)
-  cut_at(after, at)
   places_add(at, after.size - at)
 }
 
@@ -95,19 +79,12 @@ pub proof fn word_is_replaced(before: [u8], after: [u8], at: Int) {
 
   parts_are_changed(before, after, at + 8)
   next_word(before, at)
-  next_word(after, at)
 }
 
 pub proof fn lowest_word(bytes: [u8], from: Int, to: Int) {
   require 0 <= from, from + 8 <= to <= bytes.size
   claim little_endian(bytes[from..to])
     == bytes.load_le64(from) + radix * little_endian(bytes[from + 8..to])
-
-  cut_at(bytes[from..to], 8)
-  loads_64(bytes, from)
-  next_word_place(0)
-  prove bytes[from..to][..8] == bytes[from..from + 8]
-    and bytes[from..to][8..] == bytes[from + 8..to]
 }
 
 // Whether two numbers differ by a multiple of the modulus.
@@ -131,39 +108,9 @@ pub spec fn laps(x: Int, y: Int, modulus: Int) -> Int {
   (x - y) / modulus
 }
 
-pub proof fn remainder_is_congruent(x: Int, modulus: Int) {
-  require modulus > 0
-  claim is_congruent(x % modulus, x, modulus)
-
-  differ_by(x % modulus, x, -(x / modulus), modulus)
-}
-
-pub proof fn is_the_remainder(found: Int, x: Int, modulus: Int) {
-  require is_congruent(found, x, modulus), 0 <= found < modulus, x >= 0
-  claim found == x % modulus
-
-  division_is_unique(x, modulus, -laps(found, x, modulus), found)
-}
-
-pub proof fn chain(x: Int, y: Int, z: Int, modulus: Int) {
-  require is_congruent(x, y, modulus), is_congruent(y, z, modulus)
-  claim is_congruent(x, z, modulus)
-
-  differ_by(x, z, laps(x, y, modulus) + laps(y, z, modulus), modulus)
-}
-
-pub proof fn sums_agree(a: Int, x: Int, b: Int, y: Int, modulus: Int) {
-  require is_congruent(a, x, modulus), is_congruent(b, y, modulus)
-  claim is_congruent(a + b, x + y, modulus)
-
-  differ_by(a + b, x + y, laps(a, x, modulus) + laps(b, y, modulus), modulus)
-}
-
 pub proof fn products_agree(a: Int, x: Int, b: Int, y: Int, modulus: Int) {
   require is_congruent(a, x, modulus), is_congruent(b, y, modulus)
   claim is_congruent(a * b, x * y, modulus)
-
-  differ_by(a * b, x * y, laps(a, x, modulus) * b + x * laps(b, y, modulus), modulus)
 }
 
 // So remainders can be added and multiplied in place of the numbers.
@@ -171,16 +118,4 @@ pub proof fn remainders_combine(x: Int, y: Int, modulus: Int) {
   require x >= 0, y >= 0, modulus > 0
   claim (x % modulus + y % modulus) % modulus == (x + y) % modulus
   claim (x % modulus) * (y % modulus) % modulus == x * y % modulus
-
-  (a, b) = (x % modulus, y % modulus)
-  remainder_is_congruent(x, modulus)
-  remainder_is_congruent(y, modulus)
-  sums_agree(a, x, b, y, modulus)
-  remainder_is_congruent(a + b, modulus)
-  chain((a + b) % modulus, a + b, x + y, modulus)
-  is_the_remainder((a + b) % modulus, x + y, modulus)
-  products_agree(a, x, b, y, modulus)
-  remainder_is_congruent(a * b, modulus)
-  chain(a * b % modulus, a * b, x * y, modulus)
-  is_the_remainder(a * b % modulus, x * y, modulus)
 }

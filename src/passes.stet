@@ -171,7 +171,6 @@ fn Workspace.multiply_rows(edit self, edit grid: CountedFile, edit other: Counte
   layout = @plan.layout
   size = layout.cutting.element_size << layout.row_levels
   edit rows = @strips[..2 * size]
-  proof rows_add_up(layout)
   for row in 0..layout.cutting.count() >> layout.row_levels {
     invariant grid.moved() == (old grid).moved() + 2 * row * size
       and other.moved() == (old other).moved() + row * size
@@ -181,14 +180,6 @@ fn Workspace.multiply_rows(edit self, edit grid: CountedFile, edit other: Counte
     convolve_rows(@plan, row, edit rows, edit @scratch)
     grid.write(row * size, rows[..size])
   }
-}
-
-proof fn rows_add_up(layout: Layout) {
-  spec (cutting, levels) = (layout.cutting, layout.row_levels)
-  claim (cutting.count() >> levels) * (cutting.element_size << levels) == cutting.grid_bytes()
-
-  shift_of_sum(cutting.levels - levels, levels)
-  quotient_bound(1 << cutting.levels, 1 << levels, 1 << (cutting.levels - levels))
 }
 
 // Multiplies the first of two rows by the second. This also divides out, ahead of time, all the
@@ -235,7 +226,6 @@ fn Workspace.transform_back(
     carries.fill(0)
     edit buffer = rest[..pass.strip_size()]
     spec before = grid.moved()
-    prove buffer.size == pass.strip_size() and pass.strip_count() >= 0
     for number in 0..pass.strip_count() {
       invariant grid.moved() == before + number * buffer.size
 
@@ -263,8 +253,6 @@ fn read_strip(edit grid: CountedFile, strip: Strip, edit buffer: [u8]) {
 
   spec var runs = 0
   strip.each_run(edit buffer, (first, edit run) => {
-    invariant grid.moved() == (old grid).moved() + runs * strip.run_size
-
     grid.read(first * strip.node.element_size, edit run)
     spec runs += 1
   })
@@ -276,8 +264,6 @@ fn write_strip(edit grid: CountedFile, strip: Strip, edit buffer: [u8]) {
 
   spec var runs = 0
   strip.each_run(edit buffer, (first, edit run) => {
-    invariant grid.moved() == (old grid).moved() + runs * strip.run_size
-
     grid.write(first * strip.node.element_size, run)
     spec runs += 1
   })

@@ -7,7 +7,6 @@ pub proof fn multiply(a: Int, b: Int) {
   (m, n) = (a.trailing_zeros(), b.trailing_zeros())
   prove m <= 30 and n <= 30
   shift_of_sum(m, n)
-  shifts_are_powers(m + n)
 }
 
 proof fn shifts_are_powers(n: Int) {
@@ -21,7 +20,6 @@ pub proof fn divide(small: Int, large: Int) {
   claim small == large or 2 * small <= large
 
   (m, n) = (small.trailing_zeros(), large.trailing_zeros())
-  prove m <= n
   shift_of_sum(n - m, m)
   shifts_are_powers(n - m)
   quotient_bound(large, small, 1 << (n - m))

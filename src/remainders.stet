@@ -58,8 +58,8 @@ fn raised(number: u64, words: Size, offset: Offset) -> u64 {
   claim if number < radix - offset { result < radix - offset }
 
   var found = number, square = u64(offset)
-  proof raising_starts(number, offset)
   for bit in 0..words.bit_width() {
+    // `square` is the worth of 2^bit words, and `found` has been raised by the bits below that.
     invariant is_congruent(square, pow256(8 * (1 << bit)), radix - offset)
     invariant is_congruent(found, number * pow256(8 * (words % (1 << bit))), radix - offset)
 
@@ -168,12 +168,6 @@ fn with_lane(above: i128, low: i128, high: i128, offset: Offset) -> i128 {
   claim result >= 0 and is_congruent(result, low + (high << 32) + radix * above, radix - offset)
 
   sum = above * offset + low + (folded(high, offset) << 32)
-  proof numbers.differ_by(
-    folded(sum, offset),
-    low + (high << 32) + radix * above,
-    -above - ((high >> 64) << 32) - (sum >> 64),
-    radix - offset,
-  )
   folded(sum, offset)
 }
 
@@ -224,6 +218,7 @@ fn block_remainder(words: [u8], prime: Prime) -> u64 {
 
   var found: u64 = 0
   for i in reverse 0..words.size.ceil_div(64 * group) {
+    // `found` is the remainder of the groups above.
     invariant found
       == little_endian(words[min(64 * group * i, words.size)..]) % (radix - prime.offset)
 
@@ -252,10 +247,6 @@ fn placed_remainders(words: [u8], at: Size) -> Remainders {
 
   var found = [u64(0); 3]
   for k, prime in primes {
-    invariant every j in 0..k {
-      found[j] == pow256(at) * little_endian(words) % (radix - offsets[j])
-    }
-
     rest = block_remainder(words, prime)
     found[k] = raised(rest, at / 8, prime.offset)
     proof is_placed(little_endian(words), at, found[k], radix - prime.offset)

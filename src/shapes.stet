@@ -114,10 +114,6 @@ pub proof fn steps_add_up(shape: Shape) {
     == shape.grids() * shape.columns * shape.column_traffic()
       + shape.rows / 2 * (shape.grids() + 1) * shape.pair_traffic()
       + 2 * shape.columns * shape.product_column_traffic()
-
-  prove shape.rows == 2 * (shape.rows / 2)
-
-  multiply_both_sides(shape.rows, 2 * (shape.rows / 2), shape.columns * shape.ring.slot_size())
 }
 
 // What one of the product's coefficients carries into the next.
@@ -332,10 +328,7 @@ proof fn rows_have_roots(pieces: Int, columns: Int, count: Int, order: Int) {
 
   powers.divide(columns, order)
   most = order / columns
-  prove most >= 2 and most % 2 == 0
   prove pieces.ceil_div(columns) <= most
-  prove 2 <= count <= most
-  if span_of(count) > most { powers.divide(most, span_of(count)) }
   powers.multiply(span_of(count), columns)
   powers.divide(span_of(count) * columns, order)
 }

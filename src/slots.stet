@@ -31,8 +31,6 @@ pub spec fn Ring.has(self, size: Int, slot: Int) -> Bool { 0 <= slot < @slots_in
 pub proof fn slot_is_inside(ring: Ring, size: Size, slot: Int) {
   about ring.has(size, slot)
   claim ring.has(size, slot) == (0 <= slot and slot * ring.slot_size() + ring.slot_size() <= size)
-
-  quotient_bound(size, ring.slot_size(), slot + 1)
 }
 
 // Far more than any twist, and small enough that a few can be added up.

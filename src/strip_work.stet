@@ -38,7 +38,6 @@ pub fn Worker.new(team: Team, number: Int) -> Worker {
   claim result.size() == team.shape.worker_size()
 
   shape = team.shape
-  proof shapes.strips_have_room(shape)
   Worker {
     team,
     number,
@@ -67,7 +66,6 @@ pub fn Worker.transform_column(edit self, operand: Operand, grid: Grid, column: 
   (ring, piece) = (shape.ring, shape.piece_size())
   known = pieces_in_column(shape, operand.size, column)
   for row in 0..known {
-    proof slots.slot_is_inside(ring, @strip.size, row)
     at = (row * shape.columns + column) * piece
     present = (operand.size - at).clamp(0, piece)
     edit slot = @strip.chunk(row, ring.slot_size())
@@ -87,7 +85,6 @@ fn pieces_in_column(shape: Shape, size: Size, column: Int) -> Int {
 
   (left, width) = (size - column * shape.piece_size(), shape.columns * shape.piece_size())
   prove left <= shape.rows * width
-  prove (left.ceil_div(width) - 1) * width < shape.rows * width
   max(left.ceil_div(width), 1)
 }
 
@@ -145,7 +142,6 @@ pub fn Worker.multiply_rows(
     invariant @moved.scratch.bytes()
       == (old @moved.scratch).bytes() + grid.traffic_for(2 * column * slot)
 
-    proof slots.slot_is_inside(ring, @strip.size, 2 * column + 1)
     grid.read(column, 2 * pair * slot, edit @strip.chunk(column, 2 * slot), edit @moved.scratch)
     for row in both { row.weight(edit @strip, column, edit @scratch.spare) }
   }
@@ -261,6 +257,9 @@ pub fn Worker.transform_back(edit self, grid: Grid, product: io.File) {
 
     Line { ring, first: 0, step: 1 }.inverse(edit @strip, 0, height, edit @scratch.spare)
     for row in 0..height {
+      // The row's carry and its run are within those of all the rows.
+      prove (row + 1) * shape.carry_size() <= height * shape.carry_size()
+        and (row + 1) * run_size <= height * run_size
       ring.get(edit @scratch.spare, @strip, row, 0)
       carry_over(edit @scratch.spare, edit @strip[carries..].chunk(row, shape.carry_size()))
 
@@ -304,17 +303,13 @@ fn carry_over(edit coefficient: [u8], edit carry: [u8]) {
   edit body = coefficient[..coefficient.size - word]
   spec before = body
   carried = wide.add(edit body[..carry.size], carry)
-  spec between = body
   left = words.add_small(edit body[carry.size..], carried)
   proof if body.size >= word
       and body.size % word == 0
       and carry.size % word == 0
       and sum < pow256(body.size) {
-    prove body[..carry.size] == between[..carry.size]
-      and between[carry.size..] == before[carry.size..]
     numbers.parts_are_changed(before, body, carry.size)
     prove little_endian(body) + pow256(body.size) * left == sum
-    prove -1 < left < 1
     numbers.cut_at(body, piece)
   }
 
@@ -327,7 +322,6 @@ pub fn Worker.add_carries(edit self, product: io.File) {
   claim @moved.scratch == old @moved.scratch
 
   shape = @team.shape
-  proof shapes.strips_have_room(shape)
   (_, end) = @product_columns()
   for row in 0..shape.rows / 2 {
     seam = (2 * row * shape.columns + end) * shape.piece_size()

@@ -18,13 +18,9 @@ proof fn width_divides(all: Levels, depth: Levels, levels: Levels, widest: Int, 
   require 0 <= widest <= 62, width >= 1, width == min(1 << widest, (1 << all) >> (depth + levels))
   claim (1 << all) / (1 << levels) / width * (width << levels) == 1 << all
 
-  prove depth + levels <= all
-
   used = min(widest, all - depth - levels)
   shift_of_sum(all - depth - levels, depth + levels)
-  quotient_bound(1 << all, 1 << (depth + levels), 1 << (all - depth - levels))
   prove width == 1 << used
-  shift_of_sum(all - levels, levels)
   quotient_bound(1 << all, 1 << levels, 1 << (all - levels))
   shift_of_sum(all - levels - used, used)
   quotient_bound(1 << (all - levels), width, 1 << (all - levels - used))
@@ -40,17 +36,6 @@ fn Pass.new(cutting: Cutting, depth: Levels, levels: Levels, room: Int) -> Pass 
   width = min(1 << (fitting.bit_width() - 1), cutting.count() >> (depth + levels))
   proof if width >= 1 {
     width_divides(cutting.levels, depth, levels, fitting.bit_width() - 1, width)
-  }
-
-  prove if width >= 1 {
-    (cutting.count() >> levels) / width * (width << levels) * cutting.element_size
-      == cutting.grid_bytes()
-  } by {
-    multiply_both_sides(
-      (cutting.count() >> levels) / width * (width << levels),
-      cutting.count(),
-      cutting.element_size,
-    )
   }
 
   Pass { cutting, depth, levels, width }
@@ -85,7 +70,7 @@ pub spec fn Strip.fills(self, size: Int) -> Bool { @run_size >= 1 and size % @ru
 // A part's strips are numbered from left to right.
 pub fn Pass.strip(self, number: Int) -> Strip {
   proved require @width >= 1
-  claim result.fills(@strip_size())
+  claim result.fills((@width * @cutting.element_size) << @levels)
   claim never allocates
 
   part_length = @cutting.count() >> @depth

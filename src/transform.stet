@@ -40,7 +40,6 @@ pub fn Node.descendant(self, depth: Size, part: Int) -> Node {
 
   var node = self
   for level in reverse 0..depth {
-    invariant node.element_size == @element_size
     invariant if @twist == 0 and depth <= 32 and order % (1 << depth) == 0 {
       0 <= node.twist < order
         and node.twist % (order >> (depth - level)) == 0
@@ -76,10 +75,6 @@ proof fn child_is_a_root(order: Int, depth: Int, done: Int, twist: Int) {
   prove step == share and order >> done == 2 * share and order / 2 == share * (1 << done) by {
     cases done
   }
-
-  laps = twist / (2 * share)
-  quotient_bound(twist / 2, share, laps)
-  quotient_bound(twist / 2 + order / 2, share, laps + (1 << done))
 }
 
 // The number of threads that share a strip. Each gets an equal part of the scratch space, which

@@ -55,7 +55,6 @@ pub fn span_of(count: Size) -> Int {
 pub fn slots_for(count: Size) -> Int {
   claim if count >= 1 { count <= result <= span_of(count) }
 
-  proof if count >= 1 { halves_of(count) }
   half = span_of(count) / 2
   half + span_of(count - half)
 }
@@ -89,7 +88,6 @@ pub fn Line.split(self, edit strip: [u8], twist: Int, span: Int, edit spare: [u8
     @fits(strip.size, span),
     spare.size == @ring.element_size()
 
-  proof parts_have_roots(@ring, twist, span)
   (share, root) = (span / parts_of(span), twist / parts_of(span))
   for k in 0..share {
     for j in 1..parts_of(span) { @ring.turn(edit strip, @at(k + j * share), j * root) }
@@ -216,7 +214,6 @@ fn Line.inverse_below(
   proved require @fits(strip.size, if has_more { span_of(count) } else { slots_for(count) })
 
   span = span_of(count)
-  proof halves_of(count)
   if count == span {
     @inverse_whole(edit strip, twist, span, edit spare)
     for k in 0..span { @ring.turn(edit strip, @at(k), -span.trailing_zeros()) }

@@ -128,7 +128,6 @@ pub simd fn add(edit x: [u8], y: [u8]) -> Int {
   claim if x.size % word == 0 { makes(x, result, little_endian(old x) + little_endian(y)) }
 
   var carry: u32 = 0
-  proof words.nothing_is_done(x, y, :sum)
   for i in 0..x.size / vector {
     invariant carry <= 1
       and is_done(x, old x, y, :sum, carry, vector * i)
@@ -136,7 +135,6 @@ pub simd fn add(edit x: [u8], y: [u8]) -> Int {
 
     (sum, next) = sum_of(load(x, vector * i), load(y, vector * i), carry)
     spec before = x
-    prove x[vector * i..vector * i + vector] == (old x)[vector * i..vector * i + vector]
     store(edit x, vector * i, sum)
     proof vector_is_done(before, x, old x, y, :sum, carry, next, vector * i)
     carry = next
@@ -155,7 +153,6 @@ pub simd fn subtract(edit x: [u8], y: [u8]) -> Int {
   claim if x.size % word == 0 { makes(x, -result, little_endian(old x) - little_endian(y)) }
 
   var borrow: u32 = 0
-  proof words.nothing_is_done(x, y, :difference)
   for i in 0..x.size / vector {
     invariant borrow <= 1
       and is_done(x, old x, y, :difference, borrow, vector * i)
@@ -163,7 +160,6 @@ pub simd fn subtract(edit x: [u8], y: [u8]) -> Int {
 
     (rest, next) = difference_of(load(x, vector * i), load(y, vector * i), borrow)
     spec before = x
-    prove x[vector * i..vector * i + vector] == (old x)[vector * i..vector * i + vector]
     store(edit x, vector * i, rest)
     proof vector_is_done(before, x, old x, y, :difference, borrow, next, vector * i)
     borrow = next
@@ -188,7 +184,6 @@ pub simd fn add_and_subtract(edit x: [u8], y: [u8], edit difference: [u8]) {
   }
 
   var carry: u32 = 0, borrow: u32 = 0
-  proof words.nothing_is_done(x, y, :sum)
   for i in 0..x.size / vector {
     invariant carry <= 1
       and is_done(x, old x, y, :sum, carry, vector * i)
@@ -196,7 +191,6 @@ pub simd fn add_and_subtract(edit x: [u8], y: [u8], edit difference: [u8]) {
     invariant borrow <= 1 and is_done(difference, old x, y, :difference, borrow, vector * i)
 
     spec before = (x, difference)
-    prove x[vector * i..vector * i + vector] == (old x)[vector * i..vector * i + vector]
     (a, b) = (load(x, vector * i), load(y, vector * i))
     (sum, next_carry) = sum_of(a, b, carry)
     (rest, next_borrow) = difference_of(a, b, borrow)
@@ -300,14 +294,10 @@ pub simd fn shift_up(edit out: [u8], from: [u8], offset: Int, mask: u64) {
 
   if offset == 0 {
     for i in 0..out.size / vector {
-      invariant is_shifted(out, from, offset, mask, 0, 8 * i)
-
       store_flipped(edit out, vector * i, load(from, vector * i + word), mask)
     }
   } else {
     for i in 0..out.size / vector {
-      invariant is_shifted(out, from, offset, mask, 0, 8 * i)
-
       store_flipped(edit out, vector * i, window(from, vector * i, 64 - offset), mask)
     }
   }

@@ -55,12 +55,7 @@ inline fn combine(
   claim if x.size % word == 0 { is_done(x, old x, y, signs, result, x.size) }
 
   var carry: u64 = 0
-  proof nothing_is_done(x, y, signs)
   for i in 0..x.size / block {
-    invariant carry <= 1
-      and is_done(x, old x, y, signs, carry, block * i)
-      and x[block * i..] == (old x)[block * i..]
-
     for k in 0..4 {
       invariant carry <= 1
         and is_done(x, old x, y, signs, carry, block * i + word * k)
@@ -69,7 +64,6 @@ inline fn combine(
       at = block * i + word * k
       (value, next) = step(x.load_le64(at), y.load_le64(at), carry)
       spec before = x
-      prove x.load_le64(at) == (old x).load_le64(at)
       x.store_le64(at, value)
       proof word_is_done(before, x, old x, y, signs, carry, next, at)
       carry = next
@@ -83,7 +77,6 @@ inline fn combine(
 
     (value, next) = step(x.load_le64(word * i), y.load_le64(word * i), carry)
     spec before = x
-    prove x.load_le64(word * i) == (old x).load_le64(word * i)
     x.store_le64(word * i, value)
     proof word_is_done(before, x, old x, y, signs, carry, next, word * i)
     carry = next
@@ -129,7 +122,6 @@ pub fn add_and_subtract(edit x: [u8], y: [u8], edit difference: [u8]) {
   }
 
   var carry: u64 = 0, borrow: u64 = 0
-  proof nothing_is_done(x, y, :sum)
   for i in 0..x.size / block {
     invariant carry <= 1
       and is_done(x, old x, y, :sum, carry, block * i)
@@ -137,13 +129,9 @@ pub fn add_and_subtract(edit x: [u8], y: [u8], edit difference: [u8]) {
     invariant borrow <= 1 and is_done(difference, old x, y, :difference, borrow, block * i)
 
     for k in 0..4 {
-      invariant borrow <= 1
-        and is_done(difference, old x, y, :difference, borrow, block * i + word * k)
-
       at = block * i + word * k
       (value, next) = subtract_words(x.load_le64(at), y.load_le64(at), borrow)
       spec before = difference
-      prove x.load_le64(at) == (old x).load_le64(at)
       difference.store_le64(at, value)
       proof word_is_done(before, difference, old x, y, :difference, borrow, next, at)
       borrow = next
@@ -157,7 +145,6 @@ pub fn add_and_subtract(edit x: [u8], y: [u8], edit difference: [u8]) {
       at = block * i + word * k
       (value, next) = add_words(x.load_le64(at), y.load_le64(at), carry)
       spec before = x
-      prove x.load_le64(at) == (old x).load_le64(at)
       x.store_le64(at, value)
       proof word_is_done(before, x, old x, y, :sum, carry, next, at)
       carry = next
@@ -171,7 +158,6 @@ pub fn add_and_subtract(edit x: [u8], y: [u8], edit difference: [u8]) {
     invariant borrow <= 1 and is_done(difference, old x, y, :difference, borrow, word * i)
 
     (a, b) = (x.load_le64(word * i), y.load_le64(word * i))
-    prove a == (old x).load_le64(word * i)
     spec before = (x, difference)
     (less, next_borrow) = subtract_words(a, b, borrow)
     (more, next_carry) = add_words(a, b, carry)
@@ -217,13 +203,8 @@ pub fn add_small(edit x: [u8], amount: i128) -> Int {
     spec before = x
     x.store_le64(word * i, u64.wrap(sum))
     proof numbers.word_is_replaced(before, x, word * i)
-    proof numbers.next_word_place(word * i)
     proof multiply_both_sides(sum, u64.wrap(sum) + radix * (sum >> 64), pow256(word * i))
     carry = sum >> 64
-  }
-
-  proof if x.size % word == 0 {
-    numbers.differ_by(little_endian(x), little_endian(old x) + amount, -carry, pow256(x.size))
   }
 
   Int(carry)
@@ -239,9 +220,7 @@ pub fn add_shorter(edit x: [u8], y: [u8]) -> Int {
   claim never allocates
 
   carry = add(edit x[..y.size], y)
-  spec between = x
   left = add_small(edit x[y.size..], carry)
   proof numbers.parts_are_changed(old x, x, y.size)
-  prove x[..y.size] == between[..y.size] and between[y.size..] == (old x)[y.size..]
   left
 }

@@ -8,8 +8,6 @@ proof fn carry_is_small(before: Int, after: Int, amount: Int, carry: Int, size: 
     -radix < amount < radix
   require after + pow256(size) * carry == before + amount
   claim -1 <= carry <= 1
-
-  numbers.next_word_place(size - word)
 }
 
 // An element's bytes are its value in two's complement.
@@ -20,9 +18,6 @@ proof fn held_wraps(x: [u8]) {
   claim top_of(x) * place_of_top(x) <= held_in(x) < (top_of(x) + 1) * place_of_top(x)
 
   numbers.next_word(x, x.size - word)
-  numbers.next_word_place(x.size - word)
-  prove x.load_le64(x.size - word) == top_of(x) + if top_of(x) < 0 { radix } else { 0 }
-  cases top_of(x) < 0
 }
 
 // So a number whose top fits in a word is held exactly.
@@ -34,8 +29,6 @@ proof fn is_exact(x: [u8], number: Int) {
   held_wraps(x)
   laps = numbers.laps(little_endian(x), number, pow256(x.size)) - if top_of(x) < 0 { 1 } else { 0 }
   prove held_in(x) == number + laps * pow256(x.size)
-  prove -(1 << 63) * place_of_top(x) <= held_in(x) < (1 << 63) * place_of_top(x)
-  prove -1 < laps < 1
 }
 
 proof fn sum_is_exact(out: [u8], x: [u8], y: [u8], sign: Int) {
@@ -49,7 +42,6 @@ proof fn sum_is_exact(out: [u8], x: [u8], y: [u8], sign: Int) {
     numbers.laps(little_endian(out), little_endian(x) + sign * little_endian(y), pow256(x.size))
   more = (if top_of(x) < 0 { 1 } else { 0 }) + if top_of(y) < 0 { sign } else { 0 }
   numbers.differ_by(little_endian(out), held_in(x) + sign * held_in(y), laps + more, pow256(x.size))
-  prove -(1 << 61) * place_of_top(x) <= held_in(x) <= (1 << 61) * place_of_top(x)
   prove -(1 << 61) * place_of_top(x) <= held_in(y) <= (1 << 61) * place_of_top(x)
   is_exact(out, held_in(x) + sign * held_in(y))
 }
@@ -65,17 +57,6 @@ proof fn part_wraps(before: [u8], after: [u8], at: Int, amount: Int) {
 
   held_wraps(before)
   numbers.parts_are_changed(before, after, at)
-  laps = numbers.laps(
-    little_endian(after[at..]),
-    little_endian(before[at..]) + amount,
-    pow256(after.size - at),
-  )
-  numbers.differ_by(
-    little_endian(after),
-    held_in(before) + pow256(at) * amount,
-    laps + if top_of(before) < 0 { 1 } else { 0 },
-    pow256(after.size),
-  )
 }
 
 // The bits that a shift pushes out of a word.
@@ -90,8 +71,6 @@ proof fn word_is_joined(high: u64, low: u64, offset: Int) {
   claim wide.joined(high, low, offset)
     == high * (1 << offset) - radix * spilled(high, offset) + spilled(low, offset)
   claim spilled(~low, offset) == (1 << offset) - 1 - spilled(low, offset)
-
-  cases offset
 }
 
 spec fn mask_of(flips: Bool) -> u64 {
@@ -125,20 +104,8 @@ proof fn words_are_shifted(out: [u8], from: [u8], offset: Int, flips: Bool, coun
     numbers.next_word(out, at)
     numbers.next_word(from[word..], at)
     numbers.next_word_place(at)
-    prove from[word..][..size] == from[word..size + word] and from[word..][..at] == from[word..size]
     prove little_endian(from[word..size + word])
       == little_endian(from[word..size]) + pow256(at) * high
-    multiply_both_sides(
-      flipped(out.load_le64(at), radix, flips),
-      high * (1 << offset) - radix * spilled(high, offset) + spilled(low, offset),
-      pow256(at),
-    )
-    multiply_both_sides(
-      little_endian(from[word..size + word]),
-      little_endian(from[word..size]) + pow256(at) * high,
-      1 << offset,
-    )
-    cases flips
   }
 }
 
@@ -175,29 +142,22 @@ proof fn body_is_turned(out: [u8], x: [u8], at: Int, offset: Int, negates: Bool)
   words_are_shifted(out[at + word..], x[..size - at], offset, negates, rest / word)
   word_is_joined(first, ~last, offset)
   word_is_joined(first, last, offset)
-  prove out[..at][..at] == out[..at] and x[rest..][word..at + word] == x[size - at..]
   prove out[at + word..][..rest] == out[at + word..]
     and x[..size - at][word..rest + word] == x[word..size - at]
   lower = flipped(little_endian(out[..at]), pow256(at), negates)
   between = flipped(out.load_le64(at), radix, negates)
   upper = flipped(little_endian(out[at + word..]), pow256(rest), negates)
-  prove lower
-    == pow256(at) - 1 - (high * step + spilled(middle, offset) - pow256(at) * spilled(last, offset))
   prove between == first * step - radix * spilled(first, offset) + step - 1 - spilled(last, offset)
   prove upper == inner * step + spilled(first, offset) - pow256(rest) * spilled(middle, offset)
 
-  numbers.next_word_place(rest)
   numbers.places_add(at, size - at)
   prove flipped(little_endian(out), pow256(size), negates)
       == lower + pow256(at) * (between + radix * upper) by {
     numbers.cut_at(out, at)
-    numbers.lowest_word(out, at, size)
-    cases negates
   }
 
   prove little_endian(x) == first + radix * inner + radix * pow256(rest) * high by {
     numbers.cut_at(x, size - at)
-    numbers.lowest_word(x, 0, size - at)
   }
 
   parts_are_turned(
@@ -237,8 +197,6 @@ proof fn parts_are_turned(
   require lower == below - 1 - (high * step + middle - below * last)
   require upper == low * step - radix * above * middle + step - 1 - last
   claim is_congruent(out, x * (below * step) + below * step - 1, place + 1)
-
-  numbers.differ_by(out, x * (below * step) + below * step - 1, -middle - high * step, place + 1)
 }
 
 // `turned` is the body that `body_is_turned` describes, with a top of -1.
@@ -274,7 +232,6 @@ proof fn shift_is_done(
   (body, top) = (little_endian(x[..size]), top_of(x))
   factor_is_power(size, at, offset, negates, exponent)
   amount = (if negates { top + 1 } else { -top - 1 }) * factor
-  prove amount == pow256(at) * if negates { correction } else { -correction } by { cases negates }
   prove held_in(turned) == little_endian(turned[..size]) - place
   prove -(1 << 63) * factor <= amount <= (1 << 63) * factor
   is_exact(out, held_in(turned) + amount)
@@ -284,7 +241,6 @@ proof fn shift_is_done(
     body * factor + factor - 1,
     place + 1,
   )
-  prove held_in(x) == body + place * top
   if negates {
     numbers.differ_by(
       held_in(out),
@@ -296,11 +252,7 @@ proof fn shift_is_done(
     numbers.differ_by(held_in(out), held_in(x) * factor, laps - 1 - top * factor, place + 1)
   }
 
-  if has_room(x) {
-    held_wraps(out)
-    prove -((1 << 60) + 1) * factor <= amount <= ((1 << 60) + 1) * factor
-    prove -(1 << 60) * place <= held_in(out) <= (1 << 60) * place
-  }
+  if has_room(x) { held_wraps(out) }
 }
 
 proof fn factor_is_power(size: Int, at: Int, offset: Int, negates: Bool, exponent: Int) {
@@ -314,12 +266,8 @@ proof fn factor_is_power(size: Int, at: Int, offset: Int, negates: Bool, exponen
   claim 0 < 2 * factor <= pow256(size)
 
   numbers.place_is_shift(at)
-  numbers.place_is_shift(size)
   shift_of_sum(8 * at, offset)
   shift_of_sum(8 * at + offset, 8 * size)
-  numbers.next_word_place(at)
-  numbers.places_add(at + word, size - word - at)
-  prove 2 * (1 << offset) <= radix
 }
 
 // The part of `number` that fits was added from `at` up, which left `between`, and then the rest
@@ -354,18 +302,7 @@ proof fn number_is_placed(
   (low, high) = (little_endian(number[..fitting]), little_endian(number[fitting..]))
   sum = held_in(before) + pow256(at) * (sign * low)
   part_wraps(before, between, at, sign * low)
-  numbers.differ_by(
-    little_endian(after),
-    sum - sign * high,
-    numbers.laps(little_endian(between), sum, pow256(after.size)) + numbers.laps(
-      little_endian(after),
-      little_endian(between) - sign * high,
-      pow256(after.size),
-    ),
-    pow256(after.size),
-  )
 
-  held_wraps(before)
   numbers.places_add(at, fitting)
   numbers.places_add(at + fitting, size - at - fitting)
   numbers.places_add(number.size - fitting, size - number.size + fitting)
@@ -375,18 +312,9 @@ proof fn number_is_placed(
 
   numbers.cut_at(number, fitting)
   factor_is_power(size, at, 0, negates, exponent)
-  prove little_endian(number) * pow256(at) == pow256(at) * low + place * high by {
-    cases fitting == number.size
-  }
+  prove little_endian(number) * pow256(at) == pow256(at) * low + place * high
 
-  if negates {
-    numbers.differ_by(
-      held_in(after),
-      held_in(before) + little_endian(number) * pow256(at) * place,
-      -pow256(at) * low - high * (place - 1),
-      place + 1,
-    )
-  } else {
+  if negates {} else {
     numbers.differ_by(
       held_in(after),
       held_in(before) + little_endian(number) * pow256(at),
@@ -402,6 +330,4 @@ proof fn is_least(x: [u8], least: Int, laps: Int) {
   require x.size >= word, 0 <= least < modulus, held_in(x) == least + laps * modulus
 
   claim least_of(x) == least
-
-  prove held_in(x).floor_div(modulus) == laps
 }

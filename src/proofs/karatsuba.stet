@@ -10,9 +10,6 @@ proof fn block_is_words(x: [u8], at: Int, four: [u64; 4]) {
   claim little_endian(x[at..]) == four_words(four)
 
   numbers.lowest_word(x, at, x.size)
-  numbers.lowest_word(x, at + 8, x.size)
-  numbers.lowest_word(x, at + 16, x.size)
-  numbers.lowest_word(x, at + 24, x.size)
 }
 
 // The number that the lowest `count` of four words make.
@@ -68,8 +65,6 @@ proof fn row_grows(
     == lowest(i, before[0], before[1], before[2], before[3])
       + placed(carried, i)
       - band_part(band, factor, i)
-
-  cases i
 }
 
 proof fn band_times(band: [u8], factor: u64) {
@@ -83,11 +78,6 @@ proof fn band_times(band: [u8], factor: u64) {
     band.load_le64(16),
     band.load_le64(24),
   ])
-  prove every i in 0..4 {
-    halves_of(band.load_le64(word * i), factor) == band.load_le64(word * i) * factor
-  }
-
-  prove band[0..] == band and little_endian(band) < 1 << 256
 }
 
 proof fn factor_is_added(
@@ -116,7 +106,6 @@ proof fn factor_is_added(
   numbers.next_word(after, at)
   numbers.next_word(first, at)
   numbers.next_word(y, at)
-  numbers.next_word_place(at)
 }
 
 proof fn band_is_added(before: [u8], after: [u8], x: [u8], y: [u8], at: Int) {
@@ -198,11 +187,8 @@ proof fn terms_make_product(
         + if x_rises == y_rises { -x_gap * y_gap } else { x_gap * y_gap }
     )
 
-  numbers.cut_at(x, half)
-  numbers.cut_at(y, half)
   numbers.cut_at(parts, 2 * half)
   numbers.places_add(half, half)
-  cases x_rises, y_rises
 }
 
 proof fn product_fits(product: [u8], x: [u8], y: [u8], left: Int) {
@@ -211,6 +197,4 @@ proof fn product_fits(product: [u8], x: [u8], y: [u8], left: Int) {
   claim little_endian(product) == little_endian(x) * little_endian(y)
 
   numbers.places_add(x.size, y.size)
-  prove 0 <= little_endian(x) * little_endian(y) < pow256(product.size)
-  prove -1 < left < 1
 }

@@ -6,19 +6,7 @@ proof fn number_is_little_endian(words: [u8]) {
   decreases words.size
   claim number(words, 0) == little_endian(words)
 
-  if words.size > 0 {
-    number_is_little_endian(words[8..])
-    numbers.lowest_word(words, 0, words.size)
-  }
-}
-
-proof fn raising_starts(number: Int, offset: Offset) {
-  claim is_congruent(offset, pow256(8), radix - offset)
-    and is_congruent(number, number, radix - offset)
-
-  numbers.next_word_place(0)
-  numbers.differ_by(offset, radix, -1, radix - offset)
-  numbers.differ_by(number, number, 0, radix - offset)
+  if words.size > 0 { number_is_little_endian(words[8..]) }
 }
 
 // One step of squaring and multiplying.
@@ -34,23 +22,10 @@ proof fn raising_goes_on(number: Int, words: Size, bit: Int, found: Int, square:
   )
 
   (step, done) = (8 * (1 << bit), 8 * (words % (1 << bit)))
-  prove 8 * (words % (1 << (bit + 1))) == done + if (words >> bit) & 1 == 1 { step } else { 0 } by {
-    cases bit
-  }
+  prove 8 * (words % (1 << (bit + 1))) == done + if (words >> bit) & 1 == 1 { step } else { 0 }
 
   numbers.places_add(step, step)
   numbers.places_add(done, step)
-  reduced_product(square, pow256(step), square, pow256(step), prime)
-  reduced_product(found, number * pow256(done), square, pow256(step), prime)
-}
-
-proof fn reduced_product(a: Int, x: Int, b: Int, y: Int, prime: Int) {
-  require is_congruent(a, x, prime), is_congruent(b, y, prime)
-  claim prime > 0 and is_congruent(a * b % prime, x * y, prime)
-
-  numbers.products_agree(a, x, b, y, prime)
-  numbers.remainder_is_congruent(a * b, prime)
-  numbers.chain(a * b % prime, a * b, x * y, prime)
 }
 
 spec fn whole_worth(worth: Worth) -> Int {
@@ -116,16 +91,7 @@ proof fn halves_make_lane(lines: [u8], worth_of: [Worth], k: Int, count: Int) {
   claim lane_sum(lines, worth_of, k, count)
     == half_total(lines, worth_of, k, 0, count) + (half_total(lines, worth_of, k, 1, count) << 32)
 
-  if count > 0 {
-    halves_make_lane(lines, worth_of, k, count - 1)
-    whole = lines.load_le64(64 * (count - 1) + 8 * k)
-    prove whole == (whole & 0xffff_ffff) + (Int(whole >> 32) << 32)
-    multiply_both_sides(
-      whole,
-      (whole & 0xffff_ffff) + (Int(whole >> 32) << 32),
-      whole_worth(worth_of[count - 1]),
-    )
-  }
+  if count > 0 { halves_make_lane(lines, worth_of, k, count - 1) }
 }
 
 // Over the first `count` lines, the sum of the number from word `k` up times the line's worth.
@@ -173,13 +139,6 @@ proof fn lane_is_added(
   claim is_congruent(total, lanes_from(lines, worth_of, k, count), prime)
 
   one_more_lane(lines, worth_of, k, count)
-  numbers.differ_by(
-    total,
-    lanes_from(lines, worth_of, k, count),
-    numbers.laps(total, lane_sum(lines, worth_of, k, count) + radix * above, prime)
-      + radix * numbers.laps(above, lanes_from(lines, worth_of, k + 1, count), prime),
-    prime,
-  )
 }
 
 proof fn lines_add_up(lines: [u8], worth_of: [Worth], count: Int, offset: Offset) {
@@ -196,15 +155,7 @@ proof fn lines_add_up(lines: [u8], worth_of: [Worth], count: Int, offset: Offset
     (line, worth) = (little_endian(lines[at..64 * count]), whole_worth(worth_of[count - 1]))
     lines_add_up(lines, worth_of, count - 1, offset)
     numbers.extend(lines, at, 64 * count)
-    numbers.differ_by(line, line, 0, prime)
     numbers.products_agree(line, line, worth, pow256(at), prime)
-    numbers.sums_agree(
-      lanes_from(lines, worth_of, 0, count - 1),
-      little_endian(lines[..at]),
-      line * worth,
-      line * pow256(at),
-      prime,
-    )
   }
 }
 
@@ -214,22 +165,6 @@ proof fn all_lanes(lines: [u8], worth_of: [Worth], total: Int, offset: Offset) {
   claim total % (radix - offset) == little_endian(lines) % (radix - offset)
 
   lines_add_up(lines, worth_of, lines.size / 64, offset)
-  numbers.chain(
-    total,
-    lanes_from(lines, worth_of, 0, lines.size / 64),
-    little_endian(lines),
-    radix - offset,
-  )
-  same_remainder(total, little_endian(lines), radix - offset)
-}
-
-proof fn same_remainder(x: Int, y: Int, prime: Int) {
-  require is_congruent(x, y, prime), x >= 0, y >= 0
-  claim prime > 0 and x % prime == y % prime
-
-  numbers.remainder_is_congruent(x, prime)
-  numbers.chain(x % prime, x, y, prime)
-  numbers.is_the_remainder(x % prime, y, prime)
 }
 
 // `rest` is the remainder of the bytes from `at` up, and `upper` is that in its place.
@@ -238,15 +173,7 @@ proof fn upper_part_is_added(bytes: [u8], at: Int, rest: Int, upper: Int, prime:
   require rest == little_endian(bytes[at..]) % prime, is_congruent(upper, rest * pow256(at), prime)
   claim (little_endian(bytes[..at]) % prime + upper) % prime == little_endian(bytes) % prime
 
-  (low, high) = (little_endian(bytes[..at]), little_endian(bytes[at..]))
   numbers.cut_at(bytes, at)
-  numbers.remainder_is_congruent(low, prime)
-  numbers.remainder_is_congruent(high, prime)
-  numbers.differ_by(pow256(at), pow256(at), 0, prime)
-  numbers.products_agree(rest, high, pow256(at), pow256(at), prime)
-  numbers.chain(upper, rest * pow256(at), high * pow256(at), prime)
-  numbers.sums_agree(low % prime, low, upper, high * pow256(at), prime)
-  same_remainder(low % prime + upper, little_endian(bytes), prime)
 }
 
 // `found` is the remainder of all that's above the group that starts at `at`.
@@ -262,35 +189,18 @@ proof fn group_is_added(words: [u8], at: Int, found: Int, worth: Int, prime: Int
   claim (found * worth % prime + little_endian(words[at..end]) % prime) % prime
     == little_endian(words[at..]) % prime
 
-  (low, high) = (little_endian(words[at..end]), little_endian(words[end..]))
   numbers.cut_at(words[at..], end - at)
-  prove words[at..][..end - at] == words[at..end] and words[at..][end - at..] == words[end..]
-  prove little_endian(words[at..]) == high * pow256(64 * group) + low by { cases end == words.size }
-  numbers.remainder_is_congruent(high, prime)
-  numbers.products_agree(found, high, worth, pow256(64 * group), prime)
-  same_remainder(found * worth, high * pow256(64 * group), prime)
-  numbers.remainders_combine(high * pow256(64 * group), low, prime)
 }
 
 proof fn is_placed(whole: Int, at: Int, found: Int, prime: Int) {
   require whole >= 0, 0 <= found < prime, is_congruent(found, whole % prime * pow256(at), prime)
   claim found == pow256(at) * whole % prime
-
-  numbers.remainder_is_congruent(whole, prime)
-  numbers.differ_by(pow256(at), pow256(at), 0, prime)
-  numbers.products_agree(whole % prime, whole, pow256(at), pow256(at), prime)
-  numbers.chain(found, whole % prime * pow256(at), whole * pow256(at), prime)
-  numbers.is_the_remainder(found, pow256(at) * whole, prime)
 }
 
 proof fn remainders_add(a: Remainders, x: Int, b: Remainders, y: Int, sum: Remainders) {
   require are_remainders(a, x), are_remainders(b, y)
   require every k in 0..3 { sum[k] == (a[k] + b[k]) % (radix - offsets[k]) }
   claim are_remainders(sum, x + y)
-
-  prove every k in 0..3 { sum[k] == (x + y) % (radix - offsets[k]) } by {
-    numbers.remainders_combine(x, y, radix - offsets[k])
-  }
 }
 
 proof fn remainders_decide(
@@ -304,12 +214,9 @@ proof fn remainders_decide(
   require are_remainders(a, x), are_remainders(b, y), are_remainders(product, z)
   claim all_agree(x, y, z) == every k in 0..3 { product[k] == a[k] * b[k] % (radix - offsets[k]) }
 
-  numbers.remainders_combine(x, y, radix - 59)
   numbers.remainders_combine(x, y, radix - 83)
   numbers.remainders_combine(x, y, radix - 95)
   prove every k in 0..3 {
     a[k] * b[k] % (radix - offsets[k]) == x * y % (radix - offsets[k])
-  } by {
-    numbers.remainders_combine(x, y, radix - offsets[k])
   }
 }

@@ -18,7 +18,6 @@ proof fn rows_divide_order(shape: Shape) {
 
   columns_have_roots(shape)
   powers.multiply(16, shape.ring.size)
-  powers.divide(span, order)
 }
 
 proof fn rows_have_roots(shape: Shape, twist: Int) {
@@ -31,7 +30,6 @@ proof fn rows_have_roots(shape: Shape, twist: Int) {
 
   rows_divide_order(shape)
   (step, laps) = (order / span, twist / (order / span))
-  prove order == step * span and twist == laps * step
   is_multiple(2 * step, span, shape.columns, laps)
   if shape.second is :held { is_multiple(step, span, 64, laps) }
 }
@@ -42,14 +40,10 @@ proof fn is_multiple(step: Int, span: Int, factor: Int, laps: Int) {
 
   times = step * span / (span * factor)
   prove step * span == times * factor * span
-  prove step == times * factor
-  quotient_bound(laps * step, factor, laps * times)
 }
 
 // `from` is in the same run as `at`, and no later.
 proof fn run_has_room(at: Int, from: Int, run_size: Int) {
   require run_size >= 1, at >= 0, at - at % run_size <= from <= at
   claim from % run_size + at - from == at % run_size
-
-  division_is_unique(from, run_size, at / run_size, from - (at - at % run_size))
 }

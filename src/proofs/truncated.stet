@@ -1,32 +1,6 @@
 // Why each node of the transform has its roots.
 part of truncated
 
-pub proof fn power_is_its_span(count: Size) {
-  require count.is_power_of_two()
-  claim span_of(count) == count
-
-  powers.divide(count, span_of(count))
-}
-
-proof fn halves_of(count: Size) {
-  spec half = span_of(count) / 2
-
-  require count >= 1
-
-  claim half < count and span_of(count - half) <= span_of(count) - half
-  claim if count > 1 {
-    span_of(count) == 2 * half and half.is_power_of_two() and span_of(half) == half
-  }
-
-  claim if count == span_of(count) { half + span_of(count - half) == count }
-
-  if count > 1 {
-    powers.divide(2, span_of(count))
-    power_is_its_span(half)
-    if span_of(count - half) > half { powers.divide(half, span_of(count - half)) }
-  }
-}
-
 // Going down to a node of `span / times` coefficients divides the twist exactly.
 pub proof fn roots_below(ring: Ring, twist: Int, span: Int, times: Int) {
   require has_roots(ring, twist, span), 1 <= times <= span, times.is_power_of_two()
@@ -36,8 +10,6 @@ pub proof fn roots_below(ring: Ring, twist: Int, span: Int, times: Int) {
   powers.divide(times, span)
   (share, laps) = (span / times, twist / span)
   prove twist == laps * share * times
-  quotient_bound(twist, times, laps * share)
-  quotient_bound(twist / times, share, laps)
 }
 
 // Adding a multiple of `step`, which is a power of two, keeps the roots of any node no larger.
@@ -47,9 +19,6 @@ proof fn turned_roots(ring: Ring, twist: Int, span: Int, step: Int) {
     twist + step <= 2 * ring.bits(),
     step.is_power_of_two()
   claim has_roots(ring, twist + step, span)
-
-  powers.divide(span, step)
-  quotient_bound(twist + step, span, twist / span + step / span)
 }
 
 pub proof fn children_have_roots(ring: Ring, twist: Int, span: Int) {
@@ -58,7 +27,6 @@ pub proof fn children_have_roots(ring: Ring, twist: Int, span: Int) {
   claim has_roots(ring, twist / 2, span / 2) and has_roots(ring, twist / 2 + ring.bits(), span / 2)
 
   roots_below(ring, twist, span, 2)
-  powers.multiply(8, ring.size)
   turned_roots(ring, twist / 2, span / 2, ring.bits())
 }
 
@@ -76,10 +44,8 @@ pub proof fn parts_have_roots(ring: Ring, twist: Int, span: Int) {
 
   children_have_roots(ring, twist, span)
   if parts == 4 {
-    prove span != 2
     children_have_roots(ring, twist / 2, span / 2)
     children_have_roots(ring, twist / 2 + bits, span / 2)
-    prove (twist / 2 + bits) / 2 == root + bits / 2
   }
 }
 
@@ -95,10 +61,7 @@ proof fn halves_have_roots(ring: Ring, twist: Int, count: Size) {
   claim has_roots(ring, twist / 2, half)
     and has_roots(ring, (twist / 2 + ring.bits()) / (half / upper), upper)
 
-  halves_of(count)
-  halves_of(half)
   children_have_roots(ring, twist, span_of(count))
   powers.divide(upper, half)
   roots_below(ring, twist / 2 + ring.bits(), half, half / upper)
-  quotient_bound(half, half / upper, upper)
 }

@@ -11,11 +11,8 @@ proof fn lanes_are_bytes(lanes: Vector, x: [u8], at: Int) {
   require 0 <= at <= x.size - vector, every k in 0..8 { lanes[k] == x.load_le64(at + word * k) }
   claim value(lanes) == little_endian(x[at..at + vector])
 
-  numbers.lowest_word(x, at, at + vector)
   numbers.lowest_word(x, at + 8, at + vector)
   numbers.lowest_word(x, at + 16, at + vector)
-  numbers.lowest_word(x, at + 24, at + vector)
-  numbers.lowest_word(x, at + 32, at + vector)
   numbers.lowest_word(x, at + 40, at + vector)
   numbers.lowest_word(x, at + 48, at + vector)
   numbers.lowest_word(x, at + 56, at + vector)
@@ -65,7 +62,6 @@ proof fn part_is_done(
   numbers.extend(x, from, to)
   numbers.extend(y, from, to)
   numbers.places_add(from, to - from)
-  cases signs
 }
 
 proof fn vector_is_done(
@@ -86,13 +82,6 @@ proof fn vector_is_done(
   require is_done(before, x, y, signs, carry, at), after[..at] == before[..at]
   require is_part_done(after, x, y, signs, carry, next, at, at + vector, 1 << 512)
   claim is_done(after, x, y, signs, next, at + vector)
-
-  prove pow256(64) == 1 << 512 by {
-    numbers.next_word_place(0)
-    numbers.places_add(8, 8)
-    numbers.places_add(16, 16)
-    numbers.places_add(32, 32)
-  }
 
   part_is_done(before, after, x, y, signs, carry, next, at, at + vector)
 }
@@ -154,10 +143,4 @@ proof fn rest_wraps(
     place,
   ) + numbers.laps(little_endian(after[at..]), little_endian(between[at..]) + sign * carry, place)
   rest_is_done(before, after, x, y, signs, carry, -sign * laps, at)
-  numbers.differ_by(
-    little_endian(after),
-    little_endian(x) + sign * little_endian(y),
-    laps,
-    pow256(x.size),
-  )
 }

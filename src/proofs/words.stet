@@ -34,8 +34,6 @@ pub spec fn is_done(out: [u8], x: [u8], y: [u8], signs: Signs, carry: Int, size:
     )
 }
 
-pub proof fn nothing_is_done(x: [u8], y: [u8], signs: Signs) { claim is_done(x, x, y, signs, 0, 0) }
-
 proof fn word_is_done(
   before: [u8],
   after: [u8],
@@ -59,5 +57,4 @@ proof fn word_is_done(
   numbers.next_word(x, at)
   numbers.next_word(y, at)
   numbers.next_word_place(at)
-  cases signs
 }
