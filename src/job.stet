@@ -32,6 +32,8 @@ pub fn run(request: Request) -> Report {
   // No bytes are moved without being counted.
   claim never uses Disk.read_at except [Traffic.read_from]
   claim never uses Disk.write_at except [Traffic.write_to]
+  claim never uses Disk.read_at_yielding
+  claim never uses Disk.copy_range
 
   // The product gets its name, and success is reported, only after the check has passed.
   claim before io.rename(_, _, _) { last remainders.is_product returned true }
@@ -44,6 +46,10 @@ pub fn run(request: Request) -> Report {
     Workspace.multiply returned _ and io.File.sync returned _
   }
 
+  claim before Workspace.multiply(_, _, _, _, _) { not io.File.sync called }
+  claim never uses io.File.write_at except [Workspace.multiply]
+  claim never uses io.File.resize except [Workspace.multiply]
+
   // It's checked against the two operands that were named, and is the file that's renamed.
   claim before remainders.is_product(a, b, _, _, _) {
     (is_opened(a.name, request.a) and is_opened(b.name, request.b))
@@ -55,10 +61,6 @@ pub fn run(request: Request) -> Report {
       any io.create_new(path, _) returned draft { path == from and draft.name == product.name }
     }
   }
-
-  claim before Workspace.multiply(_, _, _, _, _) { not io.File.sync called }
-  claim never uses io.File.write_at except [Workspace.multiply]
-  claim never uses io.File.resize except [Workspace.multiply]
 
   var long = Operand.open(request.a), short = Operand.open(request.b)
   if long.size < short.size { swap(edit long, edit short) }

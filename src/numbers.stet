@@ -1,4 +1,4 @@
-// Words and lemmas for claims about long numbers. Nothing here is ever run.
+// Words and lemmas for claims about long numbers. There is no code here to run.
 //
 // A number is `little_endian(bytes)`, and a byte that stands `n` places up is worth `pow256(n)`.
 

@@ -78,3 +78,25 @@ test "one file that's both operands is read once, and only its square passes" {
   expect moved.read == 30 + product_of(a, a).size
   expect not is_product(first, second, file_of("p", a), edit buffers, edit moved)
 }
+
+const own_source: [u8] = embed "remainders.stet"
+const counted_source: [u8] = embed "counted.stet"
+const crew_source: [u8] = embed "crew.stet"
+const numbers_source: [u8] = embed "numbers.stet"
+
+// The project's own modules that a file imports.
+fn imports_of(source: [u8]) -> List<Text> {
+  lines = source.utf8_lossy().lines().map(line => copy line)
+  lines.filter_map(line => {
+    name = (try line.strip_prefix("import ")).cut(' ').0
+    if name.starts_with(".") or name.starts_with("/") { copy name } else { none }
+  })
+}
+
+// A slip in code that both used could give a wrong product and the same wrong remainders.
+test "the check imports none of the multiplication's arithmetic" {
+  expect imports_of(own_source) == ["./counted", "./crew", "./numbers"]
+  expect imports_of(counted_source).is_empty() and imports_of(crew_source).is_empty()
+  expect imports_of(numbers_source).is_empty()
+  expect not numbers_source.contains("\npub fn ") and not numbers_source.contains("inline fn ")
+}
