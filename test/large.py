@@ -59,7 +59,9 @@ def multiply(a, b, limit, cores=4):
     assert cores > 1 or heap <= buffers + buffers // 256 + ONE_CORE_HEAP
 
     read, written = map(int, re.search(r"\((\d+) read, (\d+) written\)", report).groups())
-    assert 0 <= counted["rchar"] - read < RUNTIME_TRAFFIC, counted
+    # On every core that it starts, the runtime keeps reading /proc/self/statm.
+    workers = int(re.search(r"for (\d+) worker", report)[1])
+    assert 0 <= counted["rchar"] - read < RUNTIME_TRAFFIC * max(workers // 4, 1), counted
     assert 0 <= counted["wchar"] - written < RUNTIME_TRAFFIC, counted
     assert sorted(os.listdir()) == ["a", "b", "p"]
     with open("p", "rb") as file:
