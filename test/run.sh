@@ -37,6 +37,12 @@ expect_exit 1 "$PROGRAM" a pipe product --memory 1K
 expect_exit 1 "$PROGRAM" a b pipe --memory 1K
 [ -p pipe ]
 
+# Nor must a regular file whose size is given as 0, though it has bytes.
+if [ -f /proc/version ]; then
+  expect_exit 1 "$PROGRAM" a /proc/version product --memory 1K
+  [ ! -e product ]
+fi
+
 # Two runs of the vector method, each with several workers, share a scratch folder and a product.
 head -c 3000000 /dev/urandom > x
 head -c 2000000 /dev/urandom > y
