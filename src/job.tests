@@ -69,3 +69,43 @@ test "a bit that's flipped in the vector method's writes never gives a wrong pro
 
   expect io.read("p") == product_of(a, b)
 }
+
+// Gives one file a size of its own choosing, as /proc does, and some mounted services.
+type MisleadingDisk { misstated: io.Stat }
+
+MisleadingDisk is Disk {
+  forward open, open_like, open_to_change, open_above, save_target, draft, draft_in_turn, draft_like
+  forward create_to_replace, publish, copy_range, read_at, read_at_yielding, sync, sync_yielding
+  forward resize, reserve, truncate_and_reopen, write_at, lock, is_locked, sync_parent
+  forward unlink, keep_open, free_space, close, real_path
+
+  fn stat_file(self, f: OpenFile) -> Disk.stat_file {
+    found = Disk.stat_file(f)
+    if found is :ok(stat) and stat.is_same_file(@misstated) { :ok(@misstated) } else { found }
+  }
+
+  fn size(self, f: OpenFile) -> Disk.size {
+    if @stat_file(f) is :ok(stat) { :ok(stat.size) } else { Disk.size(f) }
+  }
+}
+
+type Length = Int where 0 <= it <= 12
+
+test "whatever size an operand is said to have, a product is of all its bytes" (
+  length: Length,
+  said: Length,
+  is_first: Bool,
+) {
+  (a, b) = (sample(:ones, length, 1), sample(:noise, 6, 2))
+  io.save(if is_first { "a" } else { "b" }, a)
+  io.save(if is_first { "b" } else { "a" }, b)
+  stat = io.open(if is_first { "a" } else { "b" }).stat()
+  with Disk = MisleadingDisk { misstated: io.Stat { ..stat, size: said } } {
+    _ = run(request) catch io.Error { reason: :changed, .. } {
+      expect said != length and io.list_names(".") == ["a", "b"]
+      return
+    }
+  }
+
+  expect io.read("p") == product_of(a, b)
+}

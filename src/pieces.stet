@@ -10,6 +10,14 @@ import ./words { word }
 pub type Operand { pub source: CountedFile, pub readonly size: Size, stat: io.Stat }
 
 pub fn Operand.open(path: Path) -> Operand {
+  // The multiplication and the check both stop at the size, so a read has to show that the file
+  // does.
+  claim if succeeds {
+    any Disk.read_at(file, at, into) returned :ok(count) {
+      file == result.source.file.handle and at == result.size and count < into.size and count == 0
+    }
+  }
+
   // A pipe or a device has no size, and would be taken for zero.
   if io.stat(path) is some(found) and found.kind is not :file {
     fail io.error(path, if found.kind is :folder { :is_folder } else { :not_file })
