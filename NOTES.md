@@ -33,7 +33,9 @@
 
 ## Other rules
 - The product has no zero bytes at its top, so zero is an empty file. An operand may have them.
-- The operands have to be regular files. One that changes during the run fails it.
+- The operands have to be regular files, of the size that the system gives for them. One that's longer
+  or shorter, as in /proc or /sys, is said to have changed.
+- An operand that changes during the run fails it.
 - PRODUCT may be an operand, which is then replaced. If it's a symbolic link, the link is replaced.
 - If both transforms fit within the limit, there are no scratch files, and `--scratch` isn't used.
 - Memory goes to less traffic first, and then to more workers. The compact method's number of them is

@@ -44,6 +44,21 @@ pub fn Traffic.read_from(edit self, file: io.File, at: Int, edit into: [u8]) {
   }
 }
 
+// A regular file can have more bytes than its size says, as those in /proc do. If it hasn't, this
+// moves none, so there's nothing to count.
+pub fn fail_if_longer(file: io.File, size: Size) {
+  claim if succeeds {
+    every Disk.read_at returned answer { answer == :ok(0) }
+  }
+
+  var byte = [u8(0); 1]
+  match Disk.read_at(file.handle, size, edit byte) {
+    :ok(0) => {}
+    :ok(_) => fail file.error(:changed)
+    :failed(reason) => fail file.error(reason)
+  }
+}
+
 pub fn Traffic.write_to(edit self, file: io.File, at: Int, bytes: [u8]) {
   claim if succeeds { @written == old @written + bytes.size and @read == old @read }
   claim before io.File.write_at(_, _, written) { written == bytes }

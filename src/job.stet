@@ -30,7 +30,7 @@ pub fn run(request: Request) -> Report {
   claim never uses files except [files.read, io.create_new, write_and_check, io.rename, io.remove]
 
   // No bytes are moved without being counted.
-  claim never uses Disk.read_at except [Traffic.read_from]
+  claim never uses Disk.read_at except [Traffic.read_from, counted.fail_if_longer]
   claim never uses Disk.write_at except [Traffic.write_to]
   claim never uses Disk.read_at_yielding
   claim never uses Disk.copy_range

@@ -25,6 +25,7 @@ pub fn Operand.open(path: Path) -> Operand {
 
   file = io.open(path)
   (stat, size) = (file.stat(), file.size())
+  counted.fail_if_longer(file, size)
   Operand { source: CountedFile(file), size, stat }
 }
 
