@@ -109,3 +109,37 @@ test "whatever size an operand is said to have, a product is of all its bytes" (
 
   expect io.read("p") == product_of(a, b)
 }
+
+// Gives every file one inode and one time. Some mounted services have no true ones to give.
+type FeaturelessDisk {}
+
+FeaturelessDisk is Disk {
+  forward open, open_like, open_to_change, open_above, save_target, draft, draft_in_turn, draft_like
+  forward create_to_replace, publish, copy_range, read_at, read_at_yielding, sync, sync_yielding
+  forward resize, reserve, truncate_and_reopen, write_at, size, lock, is_locked, sync_parent
+  forward unlink, keep_open, free_space, close, real_path
+
+  fn stat_file(self, f: OpenFile) -> Disk.stat_file {
+    found = Disk.stat_file(f)
+    :ok(stat) = found else return found
+    :ok(io.Stat { ..stat, inode: 1, modified: system.FileTime.from_seconds(0) })
+  }
+}
+
+test "two files that the system can't tell apart don't pass for a square" {
+  io.save("a", sample(:noise, 49_000, 1))
+  io.save("b", sample(:noise, 49_000, 2))
+  with Disk = FeaturelessDisk {} {
+    expect run(Request { ..request, limit: 1 << 20 }) fails FailedCheck {}
+  }
+
+  expect io.list_names(".") == ["a", "b"]
+}
+
+test "two files with one inode and different sizes multiply" {
+  (a, b) = (sample(:noise, 40, 1), sample(:noise, 32, 2))
+  io.save("a", a)
+  io.save("b", b)
+  with Disk = FeaturelessDisk {} { _ = run(request) }
+  expect io.read("p") == product_of(a, b)
+}
