@@ -415,14 +415,9 @@ fn agrees(a: Remainders, b: Remainders, product: Remainders) -> Bool {
   true
 }
 
-// Whether the operands named `a` and `b` hold `x` and `y`. If the system says that they're one
-// file, those have to be equal.
+// Whether the files named `a` and `b` hold `x` and `y`.
 spec fn hold(a: Str, x: [u8], b: Str, y: [u8]) -> Bool {
-  counted.holds(a, x) and counted.holds(b, y) and every io.File.stat(first) returned one {
-    every io.File.stat(second) returned other {
-      first.name != a or second.name != b or not one.is_same_file(other) or x == y
-    }
-  }
+  counted.holds(a, x) and counted.holds(b, y)
 }
 
 // Reads all three files, and returns whether the product has the remainders that it should. If both
