@@ -415,13 +415,9 @@ fn agrees(a: Remainders, b: Remainders, product: Remainders) -> Bool {
   true
 }
 
-// Whether the files named `a` and `b` hold `x` and `y`.
-spec fn hold(a: Str, x: [u8], b: Str, y: [u8]) -> Bool {
-  counted.holds(a, x) and counted.holds(b, y)
-}
-
-// Reads all three files, and returns whether the product has the remainders that it should. If both
-// operands are one file, it's read once.
+// Reads all three files, and returns whether the product has the remainders that it should. If one
+// file was named twice, it's read once. Its inode alone won't do, since that's what the
+// multiplication goes by.
 pub fn is_product(
   a: io.File,
   b: io.File,
@@ -434,7 +430,10 @@ pub fn is_product(
   claim every x: List<u8> {
     every y: List<u8> {
       every z: List<u8> {
-        if succeeds and hold(a.name, x, b.name, y) and counted.holds(product.name, z) {
+        if succeeds
+            and counted.holds(a.name, x)
+            and counted.holds(b.name, y)
+            and counted.holds(product.name, z) {
           result == all_agree(little_endian(x), little_endian(y), little_endian(z))
         }
       }
@@ -442,7 +441,7 @@ pub fn is_product(
   }
 
   of_a = remainders_of(a, edit buffers, edit moved)
-  of_b = if a.stat().is_same_file(b.stat()) {
+  of_b = if a.name == b.name and a.stat().is_same_file(b.stat()) {
     of_a
   } else {
     remainders_of(b, edit buffers, edit moved)
@@ -453,7 +452,9 @@ pub fn is_product(
   prove every x: List<u8> {
     every y: List<u8> {
       every z: List<u8> {
-        if hold(a.name, x, b.name, y) and counted.holds(product.name, z) {
+        if counted.holds(a.name, x)
+            and counted.holds(b.name, y)
+            and counted.holds(product.name, z) {
           is_right == all_agree(little_endian(x), little_endian(y), little_endian(z))
         }
       }

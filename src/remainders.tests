@@ -70,13 +70,21 @@ test "each prime catches an error that the other two miss" {
   expect not passes(a, b, wrong.magnitude.bytes().reversed())
 }
 
-test "one file that's both operands is read once, and only its square passes" {
+test "one file that's named twice is read once, and only its square passes" {
+  a = sample(:noise, 30, 1)
+  var buffers: List<List<u8>> = [sample(:noise, 20, 0)], moved = Traffic {}
+  (first, second) = (file_of("a", a), io.open("./a"))
+  expect is_product(first, second, file_of("p", product_of(a, a)), edit buffers, edit moved)
+  expect moved.read == 30 + product_of(a, a).size
+  expect not is_product(first, second, file_of("p", a), edit buffers, edit moved)
+}
+
+test "one file under two names is read under each" {
   a = sample(:noise, 30, 1)
   var buffers: List<List<u8>> = [sample(:noise, 20, 0)], moved = Traffic {}
   (first, second) = (file_of("a", a), io.open("a"))
   expect is_product(first, second, file_of("p", product_of(a, a)), edit buffers, edit moved)
-  expect moved.read == 30 + product_of(a, a).size
-  expect not is_product(first, second, file_of("p", a), edit buffers, edit moved)
+  expect moved.read == 2 * 30 + product_of(a, a).size
 }
 
 const own_source: [u8] = embed "remainders.stet"
