@@ -110,6 +110,14 @@ test "the product may replace an operand" with scenarios {
   })
 }
 
+test "a square in little memory reads its operand once, and has one scratch file" with scenarios {
+  with_tool(() => {
+    report = run_command("a a p -m 1K").stdout
+    expect report.contains("operands: 500 read") and report.contains("in 1 scratch file of")
+    expect read_file_bytes("p") == product_of(a, a)
+  })
+}
+
 test "a limit that's a byte too small is refused, with no change to the disk" with scenarios {
   with_tool(() => {
     least = least_limit()
