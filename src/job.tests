@@ -143,3 +143,18 @@ test "two files with one inode and different sizes multiply" {
   with Disk = FeaturelessDisk {} { _ = run(request) }
   expect io.read("p") == product_of(a, b)
 }
+
+type SquareExponent = Int where 0 <= it <= 16
+type Doublings = Int where 0 <= it <= 10
+
+test "a square's operand is read once, by either method and in any memory" (
+  exponent: SquareExponent,
+  fraction: u8,
+  doublings: Doublings,
+) {
+  a = sample(:noise, (1 << exponent) * (256 + Int(fraction)) / 256, fraction)
+  io.save("a", a)
+  report = run(Request { ..request, b: "a", limit: (300 + a.size / 4) << doublings })
+  expect report.moved.operands == Traffic { read: a.size }
+  expect io.read("p") == product_of(a, a)
+}

@@ -30,3 +30,18 @@ test "large products don't fall back on the compact method for the sake of paddi
   expect choose(Sizes { long, short: short - odd_bytes, is_square: false }, 32 << 20, 4)
     is :vector(_)
 }
+
+type LargeExponent = Int where 24 <= it <= 45
+
+// A square has two transforms where a product has three, and either may be a sixteenth off the
+// least.
+test "in any memory, a square moves about two thirds of what a product of its size does" (
+  exponents: (LargeExponent, Exponent),
+  fractions: (u8, u8),
+) {
+  size = (1 << exponents.0) * (256 + Int(fractions.0)) / 256
+  limit = (1 << exponents.1) * (256 + Int(fractions.1)) / 256
+  product = choose(Sizes { long: size, short: size, is_square: false }, limit, 4) catch _ { return }
+  square = choose(Sizes { long: size, short: size, is_square: true }, limit, 4)
+  expect 3 * 16 * square.traffic() <= 2 * 17 * product.traffic()
+}
