@@ -35,7 +35,8 @@ fn describe_layout(layout: Layout) -> Text {
   sides.insert(0, 1 << layout.outer_levels())
   sides.push(1 << layout.row_levels)
   shape = sides.map(side => "{side}").join(" x ")
-  "{shape} grid, in 2 scratch files of {layout.cutting.grid_size()} bytes"
+  files = layout.grids().with_noun("scratch file", "scratch files")
+  "{shape} grid, in {files} of {layout.cutting.grid_size()} bytes"
 }
 
 fn describe_team(team: Team) -> Text {

@@ -244,8 +244,9 @@ test "the vector method leaves the old product or the new one, whatever fails" w
 
 test "two runs of the vector method at once don't mix" with scenarios {
   with_long_operands(() => {
-    expect run_command("a a p -m 250K").stdout.contains("6 x 8 grid, in 1 scratch file")
-    scenarios.check_concurrent(vector_run, "a a old -m 250K")
+    write_file("c", long_a[..49_000])  // Its square fills the grid.
+    expect run_command("c c p -m 190K").stdout.contains("6 x 4 grid, in 1 scratch file")
+    scenarios.check_concurrent(vector_run, "c c old -m 190K")
   })
 }
 

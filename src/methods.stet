@@ -37,7 +37,7 @@ pub fn Method.traffic(self) -> i128 {
 
 // Whether some layout of either method fits.
 spec fn is_enough(sizes: Sizes, limit: Int) -> Bool {
-  (any layout in plan.layouts(sizes.product()) { layout.memory(1) <= limit })
+  (any layout in plan.layouts(sizes.product(), sizes.is_square) { layout.memory(1) <= limit })
     or (any shape in shapes.shapes(sizes) { shape.memory(1) <= limit })
 }
 
@@ -52,6 +52,7 @@ pub fn choose(sizes: Sizes, limit: Int, cores: Int) -> Method {
 
   claim if succeeds and result is :compact(chosen) {
     chosen.layout.cutting == plan.Cutting(sizes.product(), chosen.layout.cutting.levels)
+      and chosen.layout.is_square == sizes.is_square
   }
 
   // A limit is refused just when nothing fits, and the refusal names the least that would do.
@@ -67,13 +68,13 @@ pub fn choose(sizes: Sizes, limit: Int, cores: Int) -> Method {
   }
 
   claim if succeeds {
-    every other in plan.layouts(sizes.product()) {
+    every other in plan.layouts(sizes.product(), sizes.is_square) {
       if other.memory(1) <= limit { 16 * result.traffic() <= 17 * other.traffic() }
     }
   }
 
   vector = shapes.choose(sizes, limit, cores)
-  compact = plan.choose(sizes.product(), limit, cores) catch refusal {
+  compact = plan.choose(sizes.product(), sizes.is_square, limit, cores) catch refusal {
     // The compact method needs far less memory at every size, but the rule doesn't rest on that.
     if vector is some(team) { return :vector(team) }
     smallest = shapes.shapes(sizes).min_by(shape => shape.memory(1)) else fail refusal

@@ -8,7 +8,7 @@ test "the vector method never moves much more than the compact one, and no limit
   long = (1 << exponents.0) * (256 + Int(fractions.0)) / 256
   sizes = Sizes { long, short: if is_square { long } else { long >> exponents.1 }, is_square }
   limit = (1 << exponents.2) * (256 + Int(fractions.1)) / 256
-  compact = plan.choose(sizes.product(), limit, 4) catch refusal {
+  compact = plan.choose(sizes.product(), is_square, limit, 4) catch refusal {
     expect choose(sizes, limit, 4) fails plan.TooLittleMemory { least: refusal.least }
     expect shapes.choose(sizes, limit, 4) is none
     return
@@ -29,6 +29,7 @@ test "large products don't fall back on the compact method for the sake of paddi
   (long, short) = (max(mebibytes.0, mebibytes.1) << 20, min(mebibytes.0, mebibytes.1) << 20)
   expect choose(Sizes { long, short: short - odd_bytes, is_square: false }, 32 << 20, 4)
     is :vector(_)
+  expect choose(Sizes { long, short: long, is_square: true }, 32 << 20, 4) is :vector(_)
 }
 
 type LargeExponent = Int where 24 <= it <= 45

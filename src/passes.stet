@@ -1,4 +1,4 @@
-// Carries a plan out: transforms both operands into scratch files, multiplies them a row at a time,
+// Carries a plan out: transforms each operand into a scratch file, multiplies them a row at a time,
 // and transforms the result back into the product's file.
 import file_changes
 import ./convolution
@@ -60,12 +60,16 @@ pub fn Workspace.multiply(
     @multiply_in_memory(edit a, edit b, edit assembly, edit product)
   } else {
     var grid = CountedFile(file_changes.create_unnamed(scratch_folder))
-    var other = CountedFile(file_changes.create_unnamed(scratch_folder))
     @transform_operand(edit a, edit grid)
-    @transform_operand(edit b, edit other)
-    @multiply_rows(edit grid, edit other)
-    scratch = other.take_traffic()
-    drop(other)  // This frees its disk space for the product.
+    if layout.is_square {
+      @square_rows(edit grid)
+    } else {
+      // This one is dropped here, which frees its disk space for the product.
+      var other = CountedFile(file_changes.create_unnamed(scratch_folder))
+      @transform_operand(edit b, edit other)
+      @multiply_rows(edit grid, edit other)
+      scratch = other.take_traffic()
+    }
 
     @transform_back(edit grid, edit assembly, edit product)
     scratch = scratch.plus(grid.take_traffic())
@@ -92,7 +96,12 @@ fn Workspace.multiply_in_memory(
   @strips.edit_split(cutting.carry_size(), (edit carry, edit rows) => {
     size = cutting.grid_size()
     a.load(cutting, 0, edit rows[..size])
-    b.load(cutting, 0, edit rows[size..2 * size])
+    if @plan.layout.is_square {
+      rows.copy_items(0, size, size)
+    } else {
+      b.load(cutting, 0, edit rows[size..2 * size])
+    }
+
     convolve_rows(@plan, 0, edit rows[..2 * size], edit @scratch)
     carry.fill(0)
     assembly.add(edit product, 0, edit rows[..size], edit carry)
@@ -177,6 +186,26 @@ fn Workspace.multiply_rows(edit self, edit grid: CountedFile, edit other: Counte
 
     grid.read(row * size, edit rows[..size])
     other.read(row * size, edit rows[size..])
+    convolve_rows(@plan, row, edit rows, edit @scratch)
+    grid.write(row * size, rows[..size])
+  }
+}
+
+// The same for a square, whose second row is a copy of the first.
+fn Workspace.square_rows(edit self, edit grid: CountedFile) {
+  claim @plan == old @plan
+  claim if succeeds {
+    grid.moved() == (old grid).moved() + 2 * @plan.layout.cutting.grid_bytes()
+  }
+
+  layout = @plan.layout
+  size = layout.cutting.element_size << layout.row_levels
+  edit rows = @strips[..2 * size]
+  for row in 0..layout.cutting.count() >> layout.row_levels {
+    invariant grid.moved() == (old grid).moved() + 2 * row * size
+
+    grid.read(row * size, edit rows[..size])
+    rows.copy_items(0, size, size)
     convolve_rows(@plan, row, edit rows, edit @scratch)
     grid.write(row * size, rows[..size])
   }

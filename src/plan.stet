@@ -54,8 +54,13 @@ const extra_levels = 4
 
 // The elements form a grid with rows of 2^row_levels. The columns are transformed in passes of up
 // to `column_levels` each. With no levels left for columns, all the work is done in memory.
-pub data Layout { cutting: Cutting, row_levels: Levels, column_levels: Levels }
+pub data Layout { cutting: Cutting, row_levels: Levels, column_levels: Levels, is_square: Bool }
   where row_levels <= cutting.levels and column_levels >= 1
+
+// The number of operands that are transformed, each in a grid of its own.
+pub fn Layout.grids(self) -> Int {
+  if @is_square { 1 } else { 2 }
+}
 
 // The number of passes over the columns, in each direction.
 pub fn Layout.column_passes(self) -> Int {
@@ -84,14 +89,15 @@ pub fn Layout.memory(self, workers: Workers) -> Int {
   @strips_size() + workers * convolution.scratch_size(@cutting.element_size)
 }
 
-// The bytes that go to and from the scratch files. Each pass over the columns writes both
-// operands' grids, which the next pass reads, and on the way back it reads the one that was
-// written.
-pub fn Layout.traffic(self) -> i128 { 6 * i128(@column_passes()) * @cutting.grid_size() }
+// The bytes that go to and from the scratch files. Each pass over the columns writes each
+// operand's grid, which the next pass reads, and on the way back it reads the one that was written.
+pub fn Layout.traffic(self) -> i128 {
+  2 * (@grids() + 1) * i128(@column_passes()) * @cutting.grid_size()
+}
 
-pub fn layouts(product_size: ProductSize) -> List<Layout> {
+pub fn layouts(product_size: ProductSize, is_square: Bool) -> List<Layout> {
   claim every layout in result {
-    layout.cutting == Cutting(product_size, layout.cutting.levels)
+    layout.cutting == Cutting(product_size, layout.cutting.levels) and layout.is_square == is_square
   }
 
   var all = List<Layout>()
@@ -100,7 +106,7 @@ pub fn layouts(product_size: ProductSize) -> List<Layout> {
     cutting = Cutting(product_size, levels)
     for row_levels in reverse 0..levels + 1 {
       for column_levels in reverse 1..max(levels - row_levels, 1) + 1 {
-        all.push(Layout { cutting, row_levels, column_levels })
+        all.push(Layout { cutting, row_levels, column_levels, is_square })
       }
     }
   }
@@ -122,23 +128,23 @@ pub data TooLittleMemory { least: Int }
 
 // Returns the plan that moves the fewest bytes within `limit`. Among equals it takes the one that
 // leaves room for the most workers, and then the one with the fewest pieces and the longest rows.
-pub fn choose(product_size: ProductSize, limit: Int, cores: Int) -> Plan {
+pub fn choose(product_size: ProductSize, is_square: Bool, limit: Int, cores: Int) -> Plan {
   claim if succeeds { result.memory() <= limit }
   claim if succeeds {
-    every other in layouts(product_size) {
+    every other in layouts(product_size, is_square) {
       if other.memory(1) <= limit { result.layout.traffic() <= other.traffic() }
     }
   }
 
-  claim fails == every other in layouts(product_size) { other.memory(1) > limit }
+  claim fails == every other in layouts(product_size, is_square) { other.memory(1) > limit }
   claim if fails TooLittleMemory { least } {
-    (any other in layouts(product_size) { other.memory(1) == least })
-      and every other in layouts(product_size) { other.memory(1) >= least }
+    (any other in layouts(product_size, is_square) { other.memory(1) == least })
+      and every other in layouts(product_size, is_square) { other.memory(1) >= least }
   }
 
-  claim if succeeds { layouts(product_size).has(result.layout) }
+  claim if succeeds { layouts(product_size, is_square).has(result.layout) }
 
-  all = layouts(product_size)
+  all = layouts(product_size, is_square)
   fitting = all.filter(layout => layout.memory(1) <= limit)
   best = fitting.min_by(layout => (layout.traffic(), -most_workers(layout, limit, cores))) else {
     smallest = all.min_by(layout => layout.memory(1)) else panic("every size has a layout")

@@ -1,5 +1,5 @@
 test "in every layout, the passes do each level once, on each element once, within their room" {
-  for layout in plan.layouts(each(3, 100)) {
+  for layout in plan.layouts(each(3, 100), false) {
     var depth = 0
     for number in 0..layout.column_passes() {
       pass = if number == 0 { outer_pass(layout) } else { inner_pass(layout, number) }

@@ -119,6 +119,7 @@ assert number(multiply(short, a, SIZE // 4)[0]) == number(a) * number(short)
 # The tighter limits get the compact method.
 square = multiply(a, a, 80 * int(SIZE**0.5))[0]
 assert all(multiply(a, None, SIZE // 2, cores)[0] == square for cores in [4, 1])
+assert multiply(a, None, 80 * int(SIZE**0.5))[0] == square
 del square
 short = noise(SIZE // 64 + 5)
 product = multiply(a, short, 40 * int(SIZE**0.5))[0]
