@@ -53,10 +53,9 @@ def multiply(a, b, limit, cores=4):
     assert 0 < peak <= limit + (RUNTIME_MEMORY if cores <= 4 else MANY_CORES_MEMORY)
 
     # No claim can say that a pass allocates nothing, since it uses files. With one core, the heap and
-    # stacks are so near the buffers' size that a copy of a row or a column shows. Each large list is
-    # rounded up a little.
+    # stacks are so near the buffers' size that a copy of a row or a column shows.
     buffers = int(re.search(r"memory: +(\d+)", report)[1])
-    assert cores > 1 or heap <= buffers + buffers // 256 + ONE_CORE_HEAP
+    assert cores > 1 or heap <= buffers + ONE_CORE_HEAP
 
     read, written = map(int, re.search(r"\((\d+) read, (\d+) written\)", report).groups())
     # On every core that it starts, the runtime keeps reading /proc/self/statm.
