@@ -4,8 +4,7 @@
 - **How is an integer stored?** The spec doesn't say. A file is taken to be an unsigned binary
   number, lowest byte first, with no header. There are no signs and no decimal.
 - **What does the memory limit cover?** The spec says "working buffers". The program's own code and
-  stacks, a few megabytes, and the system's file cache aren't counted. Nor is the runtime's rounding
-  of a large buffer up to whole pages, which is about 0.2% of a grid in memory.
+  stacks, a few megabytes, and the system's file cache aren't counted.
 - **Least traffic among which layouts?** The planner compares scratch traffic, since the rest is the
   same for all, apart from the carries between rows. Those depend on the digits, so they're reported
   but not planned.

@@ -4,7 +4,7 @@ import file_changes
 import io
 import tasks
 import ./counted { Traffic }
-import ./shapes { Team }
+import ./shapes { Team, largest_shelf }
 
 // The parts of the grids that are in memory, each with a lock of its own.
 pub port Shelves {
@@ -25,10 +25,6 @@ pub Shelf is Shelves {
     @bytes[at..at + bytes.size].copy_from(bytes)
   }
 }
-
-// The runtime may round a larger list up to whole pages of 2 MiB, which would add up over many
-// shelves.
-const largest_shelf = 2_000_000
 
 fn shelf_size_for(team: Team) -> Size {
   min((team.shape.grid_size() / team.parts_per_grid()).round_up(64), largest_shelf)

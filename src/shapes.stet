@@ -171,13 +171,22 @@ pub fn Shape.shelved_size(self) -> Size {
   if @is_in_memory { @grids() * @grid_size() } else { 0 }
 }
 
+const page = 4 << 10
+
+// Grids in memory are cut into shelves. The runtime may round a larger list than this up to whole
+// pages of 2 MiB, which would add up over many of them.
+pub const largest_shelf = 488 * page
+
+// The runtime takes a page more for each full shelf.
+pub fn Shape.shelf_headers_size(self) -> Int { @shelved_size() / largest_shelf * page }
+
 // The buffers that each worker has to itself.
 pub fn Shape.worker_size(self) -> Int { @strip_size() + rows.scratch_size(@ring, @second is :same) }
 
 // The size of all the working buffers together.
 pub fn Shape.memory(self, workers: Int) -> Int {
   table = spectra.table_size(digits.items_for(@ring.size))
-  @held_size() + @shelved_size() + table + workers * @worker_size()
+  @held_size() + @shelved_size() + @shelf_headers_size() + table + workers * @worker_size()
 }
 
 // Below this, plan.stet's layouts take a few milliseconds, and pad the product less.

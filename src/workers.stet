@@ -47,7 +47,8 @@ pub fn Workspace.new(team: Team) -> Workspace {
 
 pub fn Workspace.size(self) -> Int {
   own = @workers.sum(worker => worker.size())
-  own + @shelves.sum(shelf => shelf.size()) + @held.size + @table.size()
+  shelved = @shelves.sum(shelf => shelf.size()) + @team.shape.shelf_headers_size()
+  own + shelved + @held.size + @table.size()
 }
 
 // Gives up the strips, for the check to read into.
