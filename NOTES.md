@@ -39,7 +39,8 @@
 - If both transforms fit within the limit, there are no scratch files, and `--scratch` isn't used.
 - Memory goes to less traffic first, and then to more workers. The compact method's number of them is
   a power of two. Each of the vector method's after the fourth needs 384 KiB besides its buffers, for
-  its core's stacks and heap, and no more cores are started than there are workers.
+  its core's stacks and heap. If its strip is over 2 MB, it also needs an eighth of that, up to 2 MiB,
+  for the runtime's rounding. No more cores are started than there are workers.
 - Two names for one file are a square, whose operand is read once to multiply. The check reads it once
   under each different name. Two files with equal contents aren't a square.
 - Ctrl-C takes effect when the strip in hand is done. A second one ends the program at once.

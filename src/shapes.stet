@@ -312,15 +312,20 @@ fn Team.rank(self) -> (Int, Int) { (@shape.traffic(), -@workers) }
 const core_size = 384 << 10
 const uncounted_cores = 4
 
+// They also need room for the runtime to round their strips up to pages of 2 MiB. It was measured
+// to do that only where it adds under an eighth.
+fn room_for_core(shape: Shape) -> Int {
+  strip = shape.strip_size()
+  core_size + if strip <= largest_shelf { 0 } else { min(strip / 8, 2 << 20) }
+}
+
 fn most_workers(shape: Shape, limit: Int, cores: Int) -> Int {
   claim result == 1 or (shape.memory(result) <= limit and result <= shape.columns)
 
   var workers = 1
   while workers < min(cores, shape.columns) {
-    if shape.memory(workers + 1) + core_size * max(workers + 1 - uncounted_cores, 0) > limit {
-      break
-    }
-
+    room = room_for_core(shape) * max(workers + 1 - uncounted_cores, 0)
+    if shape.memory(workers + 1) + room > limit { break }
     workers += 1
   }
 
