@@ -1,5 +1,6 @@
 // These tests run the real main on a simulated machine.
 import sim
+import unix
 import server/scenarios { CommandResult, read_file_bytes, run_command, start_command, write_file }
 import ./samples { Kind, product_of, sample }
 
@@ -195,6 +196,22 @@ test "Ctrl-C at any point leaves no draft, and the old product or the new one" w
     is_new = read_file_bytes("old") == product_of(a[..40], b[..30])
     expect is_new
       or (read_file_bytes("old") == "an earlier product".bytes and process.stdout() == "")
+  })
+}
+
+test "a run that the system asks to stop leaves no draft" with scenarios {
+  with_small_operands(() => {
+    signal = each<unix.SignalKind>(:term, :hup, :xcpu)
+    process = start_command(small_run)
+    (exit_code, sent) = sim.pause_at_file_operation(
+      operations / 3,
+      1m,
+      () => process.wait_for_exit(1m),
+      _ => process.signal(signal),
+    )
+
+    expect sent is not none and exit_code == signal.exit_code()
+    expect names() == ["a", "b", "old"] and read_file_bytes("old") == "an earlier product".bytes
   })
 }
 
