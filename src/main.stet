@@ -131,7 +131,7 @@ fn main() -> u8 {
   // A signal cancels the work at its next read, so that the draft, which may be huge, is removed.
   // A second Ctrl-C ends it at once.
   (exit_code, received) =
-    sockets.until_signal([:int, :term, :hup], forever, () => multiply(request))
+    sockets.until_signal([:int, :term, :hup, :xcpu], forever, () => multiply(request))
   if received is some(signal) { Signals.exit_with_signal(signal) }
   exit_code
 }
