@@ -4,21 +4,28 @@
 - **How is an integer stored?** The spec doesn't say. A file is taken to be an unsigned binary
   number, lowest byte first, with no header. There are no signs and no decimal.
 - **What does the memory limit cover?** The spec says "working buffers". The program's own code and
-  stacks, a few megabytes, and the system's file cache aren't counted.
+  stacks, a few megabytes, and the system's file cache aren't counted. Nor is the runtime's rounding
+  of the first four workers' strips, of up to 2 MiB each, or a stack for each of the compact method's
+  workers.
 - **Least traffic among which layouts?** The planner compares scratch traffic, since the rest is the
   same for all, apart from the carries between rows. Those depend on the digits, so they're reported
   but not planned.
   - The compact method tries five piece counts, the powers of two from about the square root of the
     product's size in bytes, and every grid of each. Far fewer pieces could save a few percent of
-    padding, but would cost more arithmetic.
+    padding, but would cost more arithmetic. A square has one grid, but still needs room for two rows,
+    or for two grids to stay in memory. A short operand gets a whole grid.
   - The vector method tries the one grid whose strips are smallest, in memory and in files. It drops
     the second grid for a square, or for an operand of up to eight rows that fits in memory. It doesn't
     try multiplying by a short operand a stretch at a time, which would need no scratch files but
-    about twice the arithmetic.
+    about twice the arithmetic. So 256 MiB times one byte moves 3.3 GB in 32M, where 1.1 GB would do.
 - **Is a little more padding worth several times the speed?** It's taken to be. The vector method's
   grid often has 1 or 2% more padding than the compact method's, so that one only counts as moving
   less if the vector method would move over a sixteenth more. For strictly the least traffic, change
   the one comparison in `methods.choose`. Most large products would then take about six times as long.
+- **Should the program make sure of its disk space first?** It doesn't, so a full disk may only be
+  found late in a run. Nor does the planner weigh scratch space, which a tight limit can quadruple.
+- **Should the check read the product from the disk itself?** It reads it after a sync, but through the
+  system's cache, so damage on the way to the disk may go unseen.
 
 ## Rules that must always hold
 1. The product is exact, even when every bit of both operands is set.
@@ -34,7 +41,11 @@
 - The product has no zero bytes at its top, so zero is an empty file. An operand may have them.
 - The operands have to be regular files, of the size that the system gives for them. One that's longer
   or shorter, as in /proc or /sys, is said to have changed.
-- An operand that changes during the run fails it.
+- An operand whose size or time changes during the run fails it. A change that keeps both, as `touch -r`
+  can, either fails the check or gives the product of what the check read. If another file is renamed
+  over an operand, the run goes on with the one that it opened.
+- SIZE may have a fraction or a B, and is still in powers of 1,024: 1GB is 1G.
+- PRODUCT's own name has to be 17 bytes shorter than the system allows, to leave room for the draft's.
 - PRODUCT may be an operand, which is then replaced. If it's a symbolic link, the link is replaced.
 - If both transforms fit within the limit, there are no scratch files, and `--scratch` isn't used.
 - Memory goes to less traffic first, and then to more workers. The compact method's number of them is
