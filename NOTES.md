@@ -1,12 +1,6 @@
 # Notes
 
 ## Open questions about the spec
-- **How is an integer stored?** The spec doesn't say. A file is taken to be an unsigned binary
-  number, lowest byte first, with no header. There are no signs and no decimal.
-- **What does the memory limit cover?** The spec says "working buffers". The program's own code and
-  stacks, a few megabytes, and the system's file cache aren't counted. Nor is the runtime's rounding
-  of the first four workers' strips, of up to 2 MiB each, or a stack for each of the compact method's
-  workers.
 - **Least traffic among which layouts?** The planner compares scratch traffic, since the rest is the
   same for all, apart from the carries between rows. Those depend on the digits, so they're reported
   but not planned.
@@ -22,10 +16,6 @@
   grid often has 1 or 2% more padding than the compact method's, so that one only counts as moving
   less if the vector method would move over a sixteenth more. For strictly the least traffic, change
   the one comparison in `methods.choose`. Most large products would then take about six times as long.
-- **Should the program make sure of its disk space first?** It doesn't, so a full disk may only be
-  found late in a run. Nor does the planner weigh scratch space, which a tight limit can quadruple.
-- **Should the check read the product from the disk itself?** It reads it after a sync, but through the
-  system's cache, so damage on the way to the disk may go unseen.
 
 ## Rules that must always hold
 1. The product is exact, even when every bit of both operands is set.
@@ -36,8 +26,16 @@
 5. I'm never told of success, and never find a product under the name that I gave, until the
    finished file has passed remainder checks that share nothing with the multiplication.
 6. A run that fails or is killed leaves any earlier product as it was, or else the whole checked one.
+7. If the disk is too small from the start, I'm told before the work begins.
 
 ## Other rules
+- A file is an unsigned binary number, lowest byte first, with no header.
+- The limit covers the working buffers. README.md gives what the process adds, rounding included.
+- The check may read the product through the system's cache, and README.md says that it does.
+- Before it multiplies, a run makes sure of room for its scratch files and the product. Where they
+  share a disk, it needs the most that they hold at one time. If room is short, it exits with 1 and
+  names the folder and the bytes needed there. A limit that's too small is refused first. Where the
+  system can't tell the room, the run goes on. The planner doesn't weigh disk space.
 - The product has no zero bytes at its top, so zero is an empty file. An operand may have them.
 - The operands have to be regular files, of the size that the system gives for them. One that's longer
   or shorter, as in /proc or /sys, is said to have changed.
