@@ -46,3 +46,9 @@ test "in any memory, a square moves about two thirds of what a product of its si
   square = choose(Sizes { long: size, short: size, is_square: true }, limit, 4)
   expect 3 * 16 * square.traffic() <= 2 * 17 * product.traffic()
 }
+
+test "two operands of 127 MiB move no more in 32M than a compact layout that fits" {
+  sizes = Sizes { long: 127 << 20, short: 127 << 20, is_square: false }
+  expect choose(sizes, 32 << 20, 4).traffic() <= choose(sizes, 6 << 20, 4).traffic()
+  expect choose(sizes, 32 << 20, 4).traffic() <= 3_221_618_688
+}
