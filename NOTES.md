@@ -12,17 +12,13 @@
     the second grid for a square, or for an operand of up to eight rows that fits in memory. It doesn't
     try multiplying by a short operand a stretch at a time, which would need no scratch files but
     about twice the arithmetic. So 256 MiB times one byte moves 3.3 GB in 32M, where 1.1 GB would do.
-- **Is a little more padding worth several times the speed?** It's taken to be. The vector method's
-  grid often has 1 or 2% more padding than the compact method's, so that one only counts as moving
-  less if the vector method would move over a sixteenth more. For strictly the least traffic, change
-  the one comparison in `methods.choose`. Most large products would then take about six times as long.
 
 ## Rules that must always hold
 1. The product is exact, even when every bit of both operands is set.
 2. The working buffers never take more memory than I allowed.
 3. If my limit is too small, I'm told before anything is written, and only if no layout fits.
-4. Of the layouts that fit, I get one that moves the fewest bytes, give or take the sixteenth above,
-   and the report says truly how many were moved.
+4. Of the layouts that fit, I get one that moves the fewest scratch bytes, so more memory never moves
+   more. The report says truly how many were moved.
 5. I'm never told of success, and never find a product under the name that I gave, until the
    finished file has passed remainder checks that share nothing with the multiplication.
 6. A run that fails or is killed leaves any earlier product as it was, or else the whole checked one.

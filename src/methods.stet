@@ -69,7 +69,7 @@ pub fn choose(sizes: Sizes, limit: Int, cores: Int) -> Method {
 
   claim if succeeds {
     every other in plan.layouts(sizes.product(), sizes.is_square) {
-      if other.memory(1) <= limit { 16 * result.traffic() <= 17 * other.traffic() }
+      if other.memory(1) <= limit { result.traffic() <= other.traffic() }
     }
   }
 
@@ -87,6 +87,15 @@ pub fn choose(sizes: Sizes, limit: Int, cores: Int) -> Method {
   } else {
     :compact(compact)
   }
+}
+
+// On any numbers of cores, a higher limit isn't refused where a lower one works, and moves no more.
+pub fn more_memory_moves_no_more(sizes: Sizes, limits: (Int, Int), cores: (Int, Int)) -> Bool {
+  claim if limits.0 <= limits.1 { result }
+
+  tight = choose(sizes, limits.0, cores.0) catch _ { return true }
+  roomy = choose(sizes, limits.1, cores.1) catch _ { return false }
+  roomy.traffic() <= tight.traffic()
 }
 
 pub type Workspace = compact(passes.Workspace) | vector(workers.Workspace)

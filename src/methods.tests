@@ -1,6 +1,13 @@
 type Exponent = Int where 0 <= it <= 40
 
-test "the vector method never moves much more than the compact one, and no limit is newly refused" (
+// Every layout, with one worker.
+fn listed(sizes: Sizes) -> List<Method> {
+  layouts = plan.layouts(sizes.product(), sizes.is_square)
+  layouts.map(layout => Method.compact(Plan { layout, workers: 1 }))
+    + shapes.shapes(sizes).map(shape => Method.vector(Team { shape, workers: 1 }))
+}
+
+test "no layout that fits moves less than the one that's chosen, and only no fit is refused" (
   exponents: (Exponent, Exponent, Exponent),
   fractions: (u8, u8),
   is_square: Bool,
@@ -8,16 +15,14 @@ test "the vector method never moves much more than the compact one, and no limit
   long = (1 << exponents.0) * (256 + Int(fractions.0)) / 256
   sizes = Sizes { long, short: if is_square { long } else { long >> exponents.1 }, is_square }
   limit = (1 << exponents.2) * (256 + Int(fractions.1)) / 256
-  compact = plan.choose(sizes.product(), is_square, limit, 4) catch refusal {
-    expect choose(sizes, limit, 4) fails plan.TooLittleMemory { least: refusal.least }
-    expect shapes.choose(sizes, limit, 4) is none
+  all = listed(sizes)
+  chosen = choose(sizes, limit, 4) catch refusal {
+    expect limit < refusal.least and all.map(method => method.memory()).min() == refusal.least
     return
   }
 
-  match choose(sizes, limit, 4) {
-    :compact(chosen) => expect chosen == compact
-    :vector(team) => expect 16 * team.shape.traffic() <= 17 * compact.layout.traffic()
-  }
+  fitting = all.filter(method => method.memory() <= limit)
+  expect fitting.map(method => method.traffic()).min() == chosen.traffic()
 }
 
 type Mebibytes = Int where 16 <= it <= 256
@@ -34,8 +39,8 @@ test "large products don't fall back on the compact method for the sake of paddi
 
 type LargeExponent = Int where 24 <= it <= 45
 
-// A square has two transforms where a product has three, and either may be a sixteenth off the
-// least.
+// A square has two transforms where a product has three. The vector method may give it longer rows,
+// and then the last two can hold more padding.
 test "in any memory, a square moves about two thirds of what a product of its size does" (
   exponents: (LargeExponent, Exponent),
   fractions: (u8, u8),
@@ -43,8 +48,9 @@ test "in any memory, a square moves about two thirds of what a product of its si
   size = (1 << exponents.0) * (256 + Int(fractions.0)) / 256
   limit = (1 << exponents.1) * (256 + Int(fractions.1)) / 256
   product = choose(Sizes { long: size, short: size, is_square: false }, limit, 4) catch _ { return }
-  square = choose(Sizes { long: size, short: size, is_square: true }, limit, 4)
-  expect 3 * 16 * square.traffic() <= 2 * 17 * product.traffic()
+  sizes = Sizes { long: size, short: size, is_square: true }
+  two_rows = shapes.shapes(sizes).map(shape => 2 * shape.traffic() / shape.rows).max() else 0
+  expect 3 * (choose(sizes, limit, 4).traffic() - two_rows) <= 2 * product.traffic()
 }
 
 test "two operands of 127 MiB move no more in 32M than a compact layout that fits" {
