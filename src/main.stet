@@ -60,7 +60,7 @@ fn outline_of(method: Method) -> Outline {
     }
     :vector(team) => Outline {
       pieces: team.shape.rows * team.shape.columns,
-      piece_size: team.shape.piece_size(),
+      piece_size: team.shape.piece_size,
       ring_bits: team.shape.ring.bits(),
       layout: describe_team(team),
       workers: team.workers,

@@ -83,8 +83,10 @@ pub fn Sum.add(
   // A carry usually ends where it's added, but a stretch of set bits takes it on to their end.
   var at = seam, left = 0
   while at < @room and (at == seam or left != 0) {
-    edit part = spare[..min(carry.size, @room - at)]
-    moved.read_from(product, at, edit part)
+    present = min(carry.size, @room - at)
+    edit part = spare[..present.round_up(word)]
+    moved.read_from(product, at, edit part[..present])
+    part[present..].fill(0)
     left = if at == seam {
       words.add(edit part, carry[..part.size])
     } else {

@@ -12,7 +12,8 @@ import ./truncated { slots_for, span_of }
 import ./words { word }
 
 // The operands' sizes, and whether they're one file.
-pub data Sizes { long: Size, short: Size, is_square: Bool } where short <= long
+pub data Sizes { long: Size, short: Size, is_square: Bool }
+  where short <= long and (short == long or not is_square)
 
 pub fn Sizes.product(self) -> ProductSize { @long + @short }
 
@@ -27,6 +28,7 @@ pub type Second =
 pub data Shape {
   sizes: Sizes,
   ring: Ring,
+  piece_size: Size,
   rows: Int,
   columns: Int,
   second: Second,
@@ -40,15 +42,16 @@ pub spec fn Shape.is_sound(self) -> Bool {
 
 pub spec fn Shape.has_grid(self) -> Bool {
   8192 <= @ring.size <= 32768
+    and @ring.size / 2 - word <= @piece_size < @ring.size / 2
     and 2 <= @rows <= 1 << 20
     and @rows % 2 == 0
     and 2 <= @columns <= 1 << 20
     and @columns.is_power_of_two()
 }
 
-// So none of the product wraps around.
+// So none of the product wraps around, and its last word is written whole.
 pub spec fn Shape.spans_product(self) -> Bool {
-  @rows * @columns * @piece_size() >= @sizes.long + @sizes.short
+  @rows * @columns * @piece_size >= (@sizes.long + @sizes.short).round_up(word)
 }
 
 // The square root of 2 has order 4n, so some power of it is a root of unity for the whole grid.
@@ -58,33 +61,27 @@ pub spec fn Shape.has_roots(self) -> Bool {
   4 * @ring.bits() % (span_of(@rows) * @columns) == 0
 }
 
-// A coefficient is a sum of products of two pieces, at most one for each element. That's less than
-// the modulus, with a bit to spare for what the coefficient below carries into it.
 pub spec fn Shape.has_bits(self) -> Bool {
-  @ring.bits() >= 16 * @piece_size()
-    and 2 * @rows * @columns <= 1 << (@ring.bits() - 16 * @piece_size())
+  require @has_grid()
+
+  @ring.can_sum(@piece_size, @sizes.short)
 }
 
-// Only one file is squared. A held operand's pieces are added up with no shifts, so every row's
-// twist has to be whole words.
+// Only one file is squared. A held operand's pieces are added up with no shifts, so they and every
+// row's twist have to be whole words.
 pub spec fn Shape.suits_second(self) -> Bool {
   require @has_grid()
 
   match @second {
     :same => @sizes.is_square
-    :held => 2 * @ring.bits() % (64 * span_of(@rows)) == 0
+    :held => @piece_size % word == 0 and 2 * @ring.bits() % (64 * span_of(@rows)) == 0
     :gridded => true
   }
 }
 
-// A word is left over in each half of an element, for the sum of up to 2^64 products of pieces.
-fn piece_size_in(ring: Ring) -> Size { ring.size / 2 - word }
-
-fn pieces_in(product_size: ProductSize, ring: Ring) -> Int {
-  product_size.ceil_div(piece_size_in(ring))
+fn pieces_in(product_size: ProductSize, piece_size: Size) -> Int {
+  product_size.round_up(word).ceil_div(piece_size)
 }
-
-pub fn Shape.piece_size(self) -> Size { piece_size_in(@ring) }
 
 pub fn Shape.grids(self) -> Int {
   if @second is :gridded { 2 } else { 1 }
@@ -117,7 +114,7 @@ pub proof fn steps_add_up(shape: Shape) {
 }
 
 // What one of the product's coefficients carries into the next.
-pub fn Shape.carry_size(self) -> Size { @ring.size - @piece_size() }
+pub fn Shape.carry_size(self) -> Size { @ring.carry_size() }
 
 // The part of a strip that a column of the product is transformed in.
 pub fn Shape.product_column_size(self) -> Int { slots_for(@rows / 2) * @ring.slot_size() }
@@ -198,39 +195,47 @@ const most_held_rows = 8
 // The smallest ring that has enough roots of unity. The square root of 2 has order 4n.
 fn ring_for(product_size: ProductSize) -> Ring? {
   claim if result is some(ring) {
-    8192 <= ring.size <= 32768 and pieces_in(product_size, ring) <= 4 * ring.bits()
+    8192 <= ring.size <= 32768 and pieces_in(product_size, ring.piece_size()) <= 4 * ring.bits()
   }
 
   rings = [8192, 16384, 32768].map(size => Ring { size })
-  copy try rings.first_where(ring => pieces_in(product_size, ring) <= 4 * ring.bits())
+  copy try rings.first_where(ring => pieces_in(product_size, ring.piece_size()) <= 4 * ring.bits())
 }
 
-fn Shape.new(sizes: Sizes, ring: Ring, columns: Int, second: Second) -> Shape {
+// Whether the ring has the bits and the roots for pieces of this size.
+spec fn can_cut(sizes: Sizes, ring: Ring, piece_size: Size) -> Bool {
+  8192 <= ring.size <= 32768
+    and ring.size / 2 - word <= piece_size < ring.size / 2
+    and ring.can_sum(piece_size, sizes.short)
+    and 3 <= pieces_in(sizes.product(), piece_size) <= 4 * ring.bits()
+}
+
+fn Shape.new(sizes: Sizes, ring: Ring, piece_size: Size, columns: Int, second: Second) -> Shape {
   require columns >= 1
-  proved require 8192 <= ring.size <= 32768,
-    3 <= pieces_in(sizes.product(), ring) <= 4 * ring.bits()
+  proved require can_cut(sizes, ring, piece_size)
   proved require columns.is_power_of_two(), 2 <= columns <= 2 * ring.bits()
   claim result.sizes == sizes and result.ring == ring and result.second == second
+  claim result.piece_size == piece_size
   claim result.has_grid() and result.spans_product() and result.has_roots() and result.has_bits()
 
-  pieces = pieces_in(sizes.product(), ring)
+  pieces = pieces_in(sizes.product(), piece_size)
   count = pieces.ceil_div(columns).round_up(2)
   prove count * columns >= pieces
   proof rows_have_roots(pieces, columns, count, 4 * ring.bits())
-  Shape { sizes, ring, rows: count, columns, second, is_in_memory: false }
+  Shape { sizes, ring, piece_size, rows: count, columns, second, is_in_memory: false }
 }
 
 // The grid whose strips are smallest. Of two such, it's the one with the longer rows.
-fn shape_for(sizes: Sizes, ring: Ring, second: Second) -> Shape {
-  proved require 8192 <= ring.size <= 32768,
-    3 <= pieces_in(sizes.product(), ring) <= 4 * ring.bits()
+fn shape_for(sizes: Sizes, ring: Ring, piece_size: Size, second: Second) -> Shape {
+  proved require can_cut(sizes, ring, piece_size)
   claim result.sizes == sizes and result.ring == ring and result.second == second
+  claim result.piece_size == piece_size
   claim result.has_grid() and result.spans_product() and result.has_roots() and result.has_bits()
 
-  pieces = pieces_in(sizes.product(), ring)
+  pieces = pieces_in(sizes.product(), piece_size)
   all = List.filled_by(
     span_of(pieces).trailing_zeros() - 1,
-    levels => Shape(sizes, ring, 2 << levels, second),
+    levels => Shape(sizes, ring, piece_size, 2 << levels, second),
   )
   all.min_by(shape => (shape.strip_size(), shape.rows)) else panic("there are at least four pieces")
 }
@@ -239,7 +244,7 @@ fn can_hold(shape: Shape) -> Bool {
   proved require shape.has_grid()
   claim if result { 2 * shape.ring.bits() % (64 * span_of(shape.rows)) == 0 }
 
-  shape.sizes.short <= most_held_rows * shape.columns * shape.piece_size()
+  shape.sizes.short <= most_held_rows * shape.columns * shape.piece_size
     and 64 * span_of(shape.rows) <= 2 * shape.ring.bits()
 }
 
@@ -250,11 +255,11 @@ pub fn shapes(sizes: Sizes) -> List<Shape> {
   ring = ring_for(sizes.product()) else return []
   var all = List<Shape>()
   if sizes.is_square {
-    all.push(shape_for(sizes, ring, :same))
+    all.push(shape_for(sizes, ring, ring.piece_size(), :same))
   } else {
-    held = shape_for(sizes, ring, :held)
+    held = shape_for(sizes, ring, ring.piece_size(), :held)
     if can_hold(held) { all.push(held) }
-    all.push(shape_for(sizes, ring, :gridded))
+    all.push(shape_for(sizes, ring, ring.piece_size(), :gridded))
   }
 
   all.map(shape => Shape { ..shape, is_in_memory: true }) + all

@@ -15,8 +15,8 @@ test "every shape spans the product, has its roots of unity, and has room for it
   }
 
   for shape in shapes(sizes) {
-    expect shape.rows * shape.columns * shape.piece_size() >= sizes.product()
-    expect (shape.rows - 2) * shape.columns * shape.piece_size() < sizes.product()
+    expect shape.rows * shape.columns * shape.piece_size >= sizes.product()
+    expect (shape.rows - 2) * shape.columns * shape.piece_size < sizes.product()
     expect span_of(shape.rows) * shape.columns <= 4 * shape.ring.bits()
     expect shape.rows % 2 == 0 and shape.columns >= 2 and shape.strip_size() >= shape.column_size()
   }

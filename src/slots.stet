@@ -19,6 +19,28 @@ pub fn Ring.element_size(self) -> Size { @size + word }
 
 pub fn Ring.slot_size(self) -> Size { @size + vector }
 
+// The longest pieces that are whole words. A word is left over in each half of an element.
+pub fn Ring.piece_size(self) -> Size { @size / 2 - word }
+
+// Room for what one of a product's coefficients carries into the next, with those or longer pieces.
+pub fn Ring.carry_size(self) -> Size { @size / 2 + word }
+
+// Whether the ring holds a product's coefficients. Each is a sum of products of two pieces, at most
+// one for each piece of the shorter operand, and the bits that two pieces leave have to count
+// those.
+pub spec fn Ring.can_sum(self, piece_size: Size, short: Size) -> Bool {
+  @bits() >= 16 * piece_size and short <= piece_size << (@bits() - 16 * piece_size)
+}
+
+// That leaves room for what the coefficient below carries in, though there's no bit to spare.
+// Pieces are less than `base`, and `terms * base * base` is at most the ring's 2^n.
+pub proof fn carries_fit(base: Int, terms: Int, coefficient: Int, carry: Int) {
+  require base >= 1, terms >= 1
+  require 0 <= coefficient <= terms * (base - 1) * (base - 1), 0 <= carry <= terms * (base - 1)
+  claim coefficient + carry < terms * base * base
+  claim (coefficient + carry) / base <= terms * (base - 1)
+}
+
 // The number of slots in this many bytes.
 pub spec fn Ring.slots_in(self, size: Int) -> Int {
   opaque

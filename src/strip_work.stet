@@ -63,7 +63,7 @@ pub fn Worker.transform_column(edit self, operand: Operand, grid: Grid, column: 
   shape = @team.shape
   proof shapes.strips_have_room(shape)
   proof columns_have_roots(shape)
-  (ring, piece) = (shape.ring, shape.piece_size())
+  (ring, piece) = (shape.ring, shape.piece_size)
   known = pieces_in_column(shape, operand.size, column)
   for row in 0..known {
     at = (row * shape.columns + column) * piece
@@ -83,7 +83,7 @@ fn pieces_in_column(shape: Shape, size: Size, column: Int) -> Int {
   claim never allocates
   claim 1 <= result <= shape.rows
 
-  (left, width) = (size - column * shape.piece_size(), shape.columns * shape.piece_size())
+  (left, width) = (size - column * shape.piece_size, shape.columns * shape.piece_size)
   prove left <= shape.rows * width
   max(left.ceil_div(width), 1)
 }
@@ -197,7 +197,7 @@ fn fold_held(edit slot: [u8], held: [u8], shape: Shape, column: Int, twist: Int)
   proved require 0 <= twist <= 2 * shape.ring.bits(), twist % 64 == 0, held.size <= 1 << 40
   claim never allocates
 
-  piece = shape.piece_size()
+  piece = shape.piece_size
   first = held[min(column * piece, held.size)..].first_items(piece)
   slot[..first.size].copy_from(first)
   slot[first.size..].fill(0)
@@ -236,7 +236,7 @@ pub fn Worker.transform_back(edit self, grid: Grid, product: io.File) {
   }
 
   shape = @team.shape
-  (ring, piece, slot) = (shape.ring, shape.piece_size(), shape.ring.slot_size())
+  (ring, piece, slot) = (shape.ring, shape.piece_size, shape.ring.slot_size())
   proof shapes.strips_have_room(shape)
   proof columns_have_roots(shape)
   (height, run_size, carries) = (shape.rows / 2, shape.run_size(), carries_start(shape))
@@ -261,7 +261,7 @@ pub fn Worker.transform_back(edit self, grid: Grid, product: io.File) {
       prove (row + 1) * shape.carry_size() <= height * shape.carry_size()
         and (row + 1) * run_size <= height * run_size
       ring.get(edit @scratch.spare, @strip, row, 0)
-      carry_over(edit @scratch.spare, edit @strip[carries..].chunk(row, shape.carry_size()))
+      carry_over(edit @scratch.spare, edit @strip[carries..].chunk(row, shape.carry_size()), piece)
 
       start = 2 * row * shape.columns * piece
       prove 0 <= start <= 1 << 56 and 0 <= first * piece <= column * piece <= 1 << 56
@@ -285,10 +285,9 @@ pub fn Worker.transform_back(edit self, grid: Grid, product: io.File) {
 
 // Adds a row's carry to its next coefficient, whose lowest piece is then finished, and carries the
 // rest.
-fn carry_over(edit coefficient: [u8], edit carry: [u8]) {
-  spec piece = coefficient.size - word - carry.size
+fn carry_over(edit coefficient: [u8], edit carry: [u8], piece: Size) {
   spec sum = fermat.least_of(old coefficient) + little_endian(old carry)
-  proved require carry.size + word <= coefficient.size
+  proved require 0 <= coefficient.size - word - piece <= carry.size <= coefficient.size - word
 
   // `Shape.has_bits` is what keeps a true coefficient's sum in the ring.
   claim if fermat.is_element(coefficient)
@@ -313,7 +312,9 @@ fn carry_over(edit coefficient: [u8], edit carry: [u8]) {
     numbers.cut_at(body, piece)
   }
 
-  carry.copy_from(body[body.size - carry.size..])
+  rest = body[piece..]
+  carry[..rest.size].copy_from(rest)
+  carry[rest.size..].fill(0)
 }
 
 // Adds what `transform_back` left to what the next worker, or the next row, wrote.
@@ -324,7 +325,7 @@ pub fn Worker.add_carries(edit self, product: io.File) {
   shape = @team.shape
   (_, end) = @product_columns()
   for row in 0..shape.rows / 2 {
-    seam = (2 * row * shape.columns + end) * shape.piece_size()
+    seam = (2 * row * shape.columns + end) * shape.piece_size
     carry = @strip[carries_start(shape)..].chunk(row, shape.carry_size())
     @sum.add(product, seam, carry, edit @scratch.spare, edit @moved.seams)
   }

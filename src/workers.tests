@@ -11,6 +11,7 @@ const piece = 4088
 
 type Length = Int where 0 <= it <= 12 * piece
 type Doublings = Int where 0 <= it <= 2
+type Slack = Int where 1 <= it <= 8
 type Count = Int where 1 <= it <= 4
 
 fn operand_of(path: Path, bytes: [u8]) -> Operand {
@@ -27,10 +28,21 @@ fn check(
   is_in_memory: Bool,
   workers: Int,
   size: Size = ring.size,
+  slack: Size = 8,  // How much shorter a piece is than half the ring.
 ) {
   sizes = Sizes { long: long.size, short: short.size, is_square: second is :same }
-  count = sizes.product().ceil_div(columns * (size / 2 - 8)).round_up(2)
-  shape = Shape { sizes, ring: Ring { size }, rows: count, columns, second, is_in_memory }
+  piece_size = size / 2 - slack
+  count = sizes.product().round_up(8).ceil_div(columns * piece_size).round_up(2)
+  shape = Shape {
+    sizes,
+    ring: Ring { size },
+    piece_size,
+    rows: count,
+    columns,
+    second,
+    is_in_memory,
+  }
+
   team = Team { shape, workers: min(workers, columns) }
   var workspace = Workspace(team)
   product = io.create_new("product", replacing: none)
@@ -52,6 +64,7 @@ test "any grid gives the exact product, and moves and holds what was planned" (
   second: Second,
   is_in_memory: Bool,
   workers: Count,
+  slack: Slack,
   seed: u32,
 ) {
   long = sample(kinds.0, max(max(lengths.0, lengths.1), 1), seed)
@@ -63,6 +76,7 @@ test "any grid gives the exact product, and moves and holds what was planned" (
     second,
     is_in_memory,
     workers,
+    slack: if second is :held { 8 } else { slack },
   )
 }
 
@@ -70,6 +84,21 @@ test "any grid gives the exact product, and moves and holds what was planned" (
 test "every bit set" {
   (size, second) = each((12 * piece, Second.gridded), (12 * piece, :same), (17 * piece + 1, :held))
   check(sample(:ones, size, 0), sample(:ones, 24 * piece - size, 0), 4, second, false, each(1, 3))
+}
+
+// No seam is at a whole word, and the last carries run to the product's end.
+test "pieces that aren't whole words, up to the grid's last byte" {
+  (kind, slack, short_of) = (each(Kind.ones, :runs), each(1, 2), each(0, 5, 4100))
+  half = 10 * (ring.size / 2 - slack)
+  check(
+    sample(kind, half, 1),
+    sample(kind, half - short_of, 2),
+    2,
+    :gridded,
+    false,
+    2,
+    slack: slack,
+  )
 }
 
 test "rows that are written in several runs, by workers that run at once" {
@@ -84,6 +113,7 @@ test "the larger rings, whose pieces are nearly as long as a run" {
   shape = Shape {
     sizes,
     ring: Ring { size },
+    piece_size: size / 2 - 8,
     rows: count,
     columns: 2,
     second: :gridded,
@@ -135,7 +165,16 @@ test "workers that meet a failing disk report it, or else finish the product" {
   set_time_limit(120s)
   (long, short) = (sample(:noise, 3 * piece, 1), sample(:noise, 2 * piece + 1, 2))
   sizes = Sizes { long: long.size, short: short.size, is_square: false }
-  shape = Shape { sizes, ring, rows: 4, columns: 2, second: :gridded, is_in_memory: false }
+  shape = Shape {
+    sizes,
+    ring,
+    piece_size: piece,
+    rows: 4,
+    columns: 2,
+    second: :gridded,
+    is_in_memory: false,
+  }
+
   var workspace = Workspace(Team { shape, workers: 2 })
   (a, b, product) =
     (operand_of("a", long), operand_of("b", short), io.create_new("product", replacing: none))
