@@ -4,7 +4,7 @@ import file_changes
 import io
 import tasks
 import ./counted { Traffic }
-import ./shapes { Team, largest_shelf }
+import ./shapes { Shape, Team, largest_shelf }
 
 // The parts of the grids that are in memory, each with a lock of its own.
 pub port Shelves {
@@ -27,15 +27,15 @@ pub Shelf is Shelves {
 }
 
 fn shelf_size_for(team: Team) -> Size {
-  min((team.shape.grid_size() / team.parts_per_grid()).round_up(64), largest_shelf)
+  min((team.shape.shelved_grid_size() / team.parts_per_grid()).round_up(64), largest_shelf)
 }
 
 // The grids lie one after the other along the shelves. A port needs a shelf to provide it, so grids
-// in files get an empty one.
+// that are wholly in files get an empty one.
 pub fn shelves_for(team: Team) -> List<Shelf> {
   claim result.sum(shelf => shelf.size()) == team.shape.shelved_size()
 
-  if not team.shape.is_in_memory { return [Shelf { bytes: [] }] }
+  if team.shape.storage is :files { return [Shelf { bytes: [] }] }
   (total, size) = (team.shape.shelved_size(), shelf_size_for(team))
   var shelves = List<Shelf>(), left = total
   while left > 0 {
@@ -48,36 +48,26 @@ pub fn shelves_for(team: Team) -> List<Shelf> {
   shelves
 }
 
-// Only one core at a time can write to a file, so the columns are dealt out among several.
-type Home = files(List<io.File>) | shelves(start: Int, shelf_size: Size)
+// Only one core at a time can write to a file, so the columns are dealt out among several. Whatever
+// is in memory starts at `start` along the shelves.
+pub type Grid { pub readonly shape: Shape, files: List<io.File>, start: Int, shelf_size: Size }
 
-pub type Grid { home: Home, column_size: Int }
-
-// What it adds to the scratch traffic to read or write this many bytes.
-pub spec fn Grid.traffic_for(self, size: Int) -> Int {
-  if @home is :files(_) { size } else { 0 }
+// What it adds to the scratch traffic to read or write this many elements.
+pub spec fn Grid.traffic_for(self, count: Int) -> Int {
+  if @shape.storage is :memory { 0 } else { count * @shape.stored_size() }
 }
 
 // Makes grid 0 or 1, if the shape has it. Its files have no names, so they go when it does.
 pub fn Grid.new(team: Team, number: Int, folder: Path) -> Grid {
-  claim if succeeds {
-    result.traffic_for(1) == if team.shape.is_in_memory { 0 } else { 1 }
-  }
+  claim if succeeds { result.shape == team.shape }
 
   shape = team.shape
-  if shape.is_in_memory {
-    return Grid {
-      home: :shelves(number * shape.grid_size(), shelf_size_for(team)),
-      column_size: shape.column_size(),
-    }
-  }
-
   var files = List<io.File>()
-  if number < shape.grids() {
+  if shape.storage is not :memory and number < shape.grids() {
     for _ in 0..team.parts_per_grid() { files.push(file_changes.create_unnamed(folder)) }
   }
 
-  Grid { home: :files(files), column_size: shape.column_size() }
+  Grid { shape, files, start: number * shape.shelved_grid_size(), shelf_size: shelf_size_for(team) }
 }
 
 // Linux caches a new part of a file in blocks as large as the write that made it, and a later write
@@ -95,45 +85,76 @@ inline fn each_part<E>(start: Int, size: Size, step: Size, f: fn(Int, Size, Size
   }
 }
 
-pub fn Grid.read(self, column: Int, at: Size, edit into: [u8], edit moved: Traffic) {
+// Where an element is in its column's file.
+fn Grid.place_in_file(self, column: Int, row: Size) -> Int {
+  (column / @files.size * @shape.rows + row) * @shape.stored_size()
+}
+
+// Where an element is along the shelves, if each has `size` bytes there.
+fn Grid.place_on_shelves(self, column: Int, row: Size, size: Size) -> Int {
+  @start + (column * @shape.rows + row) * size
+}
+
+// Fills `slots` with a column's elements from `row` on.
+pub fn Grid.read(self, column: Int, row: Size, edit slots: [u8], edit moved: Traffic) {
   claim if succeeds {
-    moved.bytes() == (old moved).bytes() + @traffic_for(into.size)
+    moved.bytes() == (old moved).bytes() + @traffic_for(slots.size / @shape.ring.slot_size())
   }
 
-  match @home {
-    :files(files) => moved.read_from(
-      files[column % files.size],
-      column / files.size * @column_size + at,
-      edit into,
-    )
-    :shelves(start, size) => {
-      if not tasks.yield_now() { fail io.error(".", :canceled) }
-      each_part(start + column * @column_size + at, into.size, size, (place, from, to) => {
-        Shelves.get(place / size, place % size, edit into[from..to])
-      })
-    }
+  (ring, size) = (@shape.ring, @shelf_size)
+  if @shape.storage is :memory {
+    if not tasks.yield_now() { fail io.error(".", :canceled) }
+    start = @place_on_shelves(column, row, ring.slot_size())
+    return each_part(start, slots.size, size, (place, from, to) => {
+      Shelves.get(place / size, place % size, edit slots[from..to])
+    })
+  }
+
+  count = slots.size / ring.slot_size()
+  edit stored = slots[..count * @shape.stored_size()]
+  moved.read_from(@files[column % @files.size], @place_in_file(column, row), edit stored)
+  if @shape.storage is :files { return }
+  for slot in reverse 0..count {
+    place = @place_on_shelves(column, row + slot, 1)
+    var top = [u8(0); 1]
+    Shelves.get(place / size, place % size, edit top)
+    ring.unpack(edit slots, slot, top[0])
   }
 }
 
-pub fn Grid.write(self, column: Int, at: Size, bytes: [u8], edit moved: Traffic) {
+// Sets a column's elements from `row` on. It may overwrite `slots` and `spare`, which is an
+// element.
+pub fn Grid.write(
+  self,
+  column: Int,
+  row: Size,
+  edit slots: [u8],
+  edit spare: [u8],
+  edit moved: Traffic,
+) {
+  require spare.size == @shape.ring.element_size()
   claim if succeeds {
-    moved.bytes() == (old moved).bytes() + @traffic_for(bytes.size)
+    moved.bytes() == (old moved).bytes() + @traffic_for(slots.size / @shape.ring.slot_size())
   }
 
-  match @home {
-    :files(files) => each_part(
-      column / files.size * @column_size + at,
-      bytes.size,
-      longest_write,
-      (place, from, to) => {
-        moved.write_to(files[column % files.size], place, bytes[from..to])
-      },
-    )
-    :shelves(start, size) => each_part(
-      start + column * @column_size + at,
-      bytes.size,
-      size,
-      (place, from, to) => { Shelves.put(place / size, place % size, bytes[from..to]) },
-    )
+  (ring, size) = (@shape.ring, @shelf_size)
+  if @shape.storage is :memory {
+    start = @place_on_shelves(column, row, ring.slot_size())
+    return each_part(start, slots.size, size, (place, from, to) => {
+      Shelves.put(place / size, place % size, slots[from..to])
+    })
   }
+
+  count = slots.size / ring.slot_size()
+  if @shape.storage is :packed {
+    for slot in 0..count {
+      place = @place_on_shelves(column, row + slot, 1)
+      Shelves.put(place / size, place % size, [ring.pack(edit slots, slot, edit spare)])
+    }
+  }
+
+  stored = slots[..count * @shape.stored_size()]
+  each_part(@place_in_file(column, row), stored.size, longest_write, (place, from, to) => {
+    moved.write_to(@files[column % @files.size], place, stored[from..to])
+  })
 }

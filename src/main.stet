@@ -41,7 +41,7 @@ fn describe_layout(layout: Layout) -> Text {
 
 fn describe_team(team: Team) -> Text {
   shape = team.shape
-  if shape.is_in_memory { return "in memory" }
+  if shape.storage is :memory { return "in memory" }
   files = (shape.grids() * team.parts_per_grid()).with_noun("scratch file", "scratch files")
   "{shape.rows} x {shape.columns} grid, in {files} of {shape.grids() * shape.grid_size()} bytes in all"
 }

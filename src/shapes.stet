@@ -23,6 +23,12 @@ pub type Second =
   | held     // It's kept in memory, and is so short that each row is made from it directly.
   | gridded  // It has a grid of its own.
 
+// Where the grids are kept between passes.
+pub type Storage =
+  | memory
+  | files   // Slots go to the scratch files as they are.
+  | packed  // Only their elements' bodies do. Each one's top is a byte in memory.
+
 // The grid has `rows` of `columns` elements. On the way back, each two rows are joined into one,
 // which halves a column and lets the product be written in longer runs.
 pub data Shape {
@@ -32,7 +38,7 @@ pub data Shape {
   rows: Int,
   columns: Int,
   second: Second,
-  is_in_memory: Bool,
+  storage: Storage,
 }
 
 // All that the passes take for granted about a shape.
@@ -87,30 +93,37 @@ pub fn Shape.grids(self) -> Int {
   if @second is :gridded { 2 } else { 1 }
 }
 
-pub fn Shape.column_size(self) -> Int { @rows * @ring.slot_size() }
+// What one element takes in a grid.
+pub fn Shape.stored_size(self) -> Size {
+  if @storage is :packed { @ring.size } else { @ring.slot_size() }
+}
+
+pub fn Shape.column_size(self) -> Int { @rows * @stored_size() }
 
 pub fn Shape.grid_size(self) -> Int { @columns * @column_size() }
 
 // Each operand's grid is written and read, and so is the product's.
 pub fn Shape.traffic(self) -> Int {
-  if @is_in_memory { 0 } else { 2 * (@grids() + 1) * @grid_size() }
+  if @storage is :memory { 0 } else { 2 * (@grids() + 1) * @grid_size() }
 }
 
-// What each step of the passes moves, if the grids are in files.
-pub spec fn Shape.column_traffic(self) -> Int { @rows * @ring.slot_size() }
+// The number of elements that each step of the passes moves.
+pub spec fn Shape.column_length(self) -> Int { @rows }
 
-pub spec fn Shape.pair_traffic(self) -> Int { 2 * @columns * @ring.slot_size() }
+pub spec fn Shape.pair_length(self) -> Int { 2 * @columns }
 
-pub spec fn Shape.product_column_traffic(self) -> Int { @rows / 2 * @ring.slot_size() }
+pub spec fn Shape.product_column_length(self) -> Int { @rows / 2 }
 
 // Each grid's columns are written. Each pair of rows is read from each grid, and written to the
 // first. Then the product's columns are read.
 pub proof fn steps_add_up(shape: Shape) {
-  require shape.has_grid(), not shape.is_in_memory
-  claim shape.traffic()
-    == shape.grids() * shape.columns * shape.column_traffic()
-      + shape.rows / 2 * (shape.grids() + 1) * shape.pair_traffic()
-      + 2 * shape.columns * shape.product_column_traffic()
+  spec elements = shape.grids() * shape.columns * shape.column_length()
+    + shape.rows / 2 * (shape.grids() + 1) * shape.pair_length()
+    + 2 * shape.columns * shape.product_column_length()
+
+  require shape.has_grid(), shape.storage is not :memory
+
+  claim shape.traffic() == elements * shape.stored_size()
 }
 
 // What one of the product's coefficients carries into the next.
@@ -145,7 +158,7 @@ pub proof fn strips_have_room(shape: Shape) {
 
   claim slots_for(shape.rows) <= room
     and shape.rows <= room
-    and shape.column_size() <= shape.strip_size()
+    and shape.rows * shape.ring.slot_size() <= shape.strip_size()
   claim shape.columns * (if shape.second is :same { 2 } else { 3 }) <= room
   claim slots_for(height) <= room and 1 <= shape.run_size() <= 1 << 40
   claim shape.product_column_size() + height * shape.run_size() + height * shape.carry_size()
@@ -164,9 +177,16 @@ pub fn Shape.held_size(self) -> Int {
   if @second is :held { @sizes.short.round_up(word) } else { 0 }
 }
 
-pub fn Shape.shelved_size(self) -> Size {
-  if @is_in_memory { @grids() * @grid_size() } else { 0 }
+// What's kept in memory of one grid.
+pub fn Shape.shelved_grid_size(self) -> Size {
+  match @storage {
+    :memory => @grid_size()
+    :files => 0
+    :packed => @rows * @columns
+  }
 }
+
+pub fn Shape.shelved_size(self) -> Size { @grids() * @shelved_grid_size() }
 
 const page = 4 << 10
 
@@ -222,7 +242,7 @@ fn Shape.new(sizes: Sizes, ring: Ring, piece_size: Size, columns: Int, second: S
   count = pieces.ceil_div(columns).round_up(2)
   prove count * columns >= pieces
   proof rows_have_roots(pieces, columns, count, 4 * ring.bits())
-  Shape { sizes, ring, piece_size, rows: count, columns, second, is_in_memory: false }
+  Shape { sizes, ring, piece_size, rows: count, columns, second, storage: :files }
 }
 
 // The grid whose strips are smallest. Of two such, it's the one with the longer rows.
@@ -262,7 +282,7 @@ pub fn shapes(sizes: Sizes) -> List<Shape> {
     all.push(shape_for(sizes, ring, ring.piece_size(), :gridded))
   }
 
-  all.map(shape => Shape { ..shape, is_in_memory: true }) + all
+  all.map(shape => Shape { ..shape, storage: :memory }) + all
 }
 
 pub data Team { shape: Shape, workers: Int } where workers >= 1

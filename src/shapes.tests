@@ -26,8 +26,7 @@ test "every shape spans the product, has its roots of unity, and has room for it
 
 fn outline(sizes: Sizes, limit: Int) -> Text {
   team = choose(sizes, limit, 4) else return "none"
-  place = if team.shape.is_in_memory { "memory" } else { "files" }
-  "{team.shape.rows} x {team.shape.columns} {team.shape.second.name} in {place} by {team.workers}"
+  "{team.shape.rows} x {team.shape.columns} {team.shape.second.name} in {team.shape.storage.name} by {team.workers}"
 }
 
 const mib = 1 << 20

@@ -1,7 +1,7 @@
 // A strip whose elements are multiplied by powers of two without being touched.
 //
 // Each slot holds one of fermat.stet's elements and then its twist, and stands for the element
-// times 2^twist. A slot is a whole number of vectors, and goes to a scratch file as it is.
+// times 2^twist. A slot is a whole number of vectors.
 must only panic explicitly
 
 import ./fermat
@@ -98,6 +98,28 @@ pub fn Ring.get(self, edit out: [u8], strip: [u8], slot: Int, exponent: Int) {
   claim never allocates
 
   fermat.shift(edit out, element_in(strip, self, slot), @reduced(@twist(strip, slot) + exponent))
+}
+
+// Moves what a slot stands for down to body number `slot` of the strip, as if that held only
+// bodies, and returns its top, which is 0 or 1. It overwrites the ends of earlier slots.
+pub fn Ring.pack(self, edit strip: [u8], slot: Int, edit spare: [u8]) -> u8 {
+  proved require @has(strip.size, slot), spare.size == @element_size()
+  claim never allocates
+
+  @get(edit spare, strip, slot, 0)
+  fermat.normalize(edit spare)
+  strip.chunk(slot, @size).copy_from(spare[..@size])
+  spare[@size]
+}
+
+// Undoes `pack`. It overwrites later bodies.
+pub fn Ring.unpack(self, edit strip: [u8], slot: Int, top: u8) {
+  proved require @has(strip.size, slot)
+  claim never allocates
+
+  if slot > 0 { strip.copy_items(slot * @size, slot * @slot_size(), @size) }
+  fermat.set_top(edit element_in(edit strip, self, slot), top)
+  @set_twist(edit strip, slot, 0)
 }
 
 pub fn Ring.duplicate(self, edit strip: [u8], from: Int, to: Int) {

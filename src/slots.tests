@@ -71,3 +71,22 @@ test "the square root of 2, twice over, doubles" (kind: Kind, twist: u16, seed: 
   ring.get(edit spare, strip, 0, 0)
   expect residue(spare) == doubled
 }
+
+test "slots are packed into their bodies and a bit, and come back" (
+  kinds: [Kind; 3],
+  twists: [u16; 3],
+  seed: u32,
+) {
+  var strip = strip_of(kinds, twists, seed), spare = element(:noise, ring.size, 0, 0)
+  before = values(strip)
+  var tops = List<u8>()
+  for slot in 0..3 { tops.push(ring.pack(edit strip, slot, edit spare)) }
+  strip[3 * ring.size..].fill(0xa5)
+  for slot in reverse 0..3 { ring.unpack(edit strip, slot, tops[slot]) }
+  expect values(strip) == before and tops.all(top => top <= 1)
+}
+
+test "-1 is the one value that has a top when it's packed" {
+  var strip = strip_of([:zeros], [0], 2), spare = element(:noise, ring.size, 0, 0)
+  expect ring.pack(edit strip, 0, edit spare) == 1 and strip[..ring.size].all(byte => byte == 0)
+}

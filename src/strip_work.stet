@@ -54,10 +54,11 @@ pub fn Worker.into_strip(take self) -> List<u8> { take @strip }
 
 pub fn Worker.transform_column(edit self, operand: Operand, grid: Grid, column: Int) {
   require operand.size <= @team.shape.sizes.long, 0 <= column < @team.shape.columns
+  require grid.shape == @team.shape
   claim @team == old @team
   claim if succeeds {
     @moved.scratch.bytes()
-      == (old @moved.scratch).bytes() + grid.traffic_for(@team.shape.column_traffic())
+      == (old @moved.scratch).bytes() + grid.traffic_for(@team.shape.column_length())
   }
 
   shape = @team.shape
@@ -74,7 +75,8 @@ pub fn Worker.transform_column(edit self, operand: Operand, grid: Grid, column: 
   }
 
   Line { ring, first: 0, step: 1 }.forward(edit @strip, 0, known, shape.rows, edit @scratch.spare)
-  grid.write(column, 0, @strip[..shape.column_size()], edit @moved.scratch)
+  edit values = @strip[..shape.rows * ring.slot_size()]
+  grid.write(column, 0, edit values, edit @scratch.spare, edit @moved.scratch)
 }
 
 // The number of an operand's pieces in a column, which has at least one, if only of zeros.
@@ -122,13 +124,14 @@ pub fn Worker.multiply_rows(
   pair: Int,
 ) {
   require 0 <= pair < @team.shape.rows / 2, held.size <= 1 << 40
+  require grid.shape == @team.shape, other.shape == @team.shape
   claim @team == old @team
   claim if succeeds {
     @moved.scratch.bytes()
       == (old @moved.scratch).bytes()
-        + 2 * grid.traffic_for(@team.shape.pair_traffic())
+        + 2 * grid.traffic_for(@team.shape.pair_length())
         + if @team.shape.second is :gridded {
-          other.traffic_for(@team.shape.pair_traffic())
+          other.traffic_for(@team.shape.pair_length())
         } else {
           0
         }
@@ -139,18 +142,16 @@ pub fn Worker.multiply_rows(
   proof shapes.strips_have_room(shape)
   both = [row_of(shape, 2 * pair), row_of(shape, 2 * pair + 1)]
   for column in 0..columns {
-    invariant @moved.scratch.bytes()
-      == (old @moved.scratch).bytes() + grid.traffic_for(2 * column * slot)
+    invariant @moved.scratch.bytes() == (old @moved.scratch).bytes() + grid.traffic_for(2 * column)
 
-    grid.read(column, 2 * pair * slot, edit @strip.chunk(column, 2 * slot), edit @moved.scratch)
+    grid.read(column, 2 * pair, edit @strip.chunk(column, 2 * slot), edit @moved.scratch)
     for row in both { row.weight(edit @strip, column, edit @scratch.spare) }
   }
 
   spec after_reading = @moved.scratch.bytes()
   for k, row in both {
     invariant @moved.scratch.bytes()
-      == after_reading
-        + if shape.second is :gridded { other.traffic_for(k * columns * slot) } else { 0 }
+      == after_reading + if shape.second is :gridded { other.traffic_for(k * columns) } else { 0 }
 
     if shape.second is :same {
       row.multiply(edit @strip, row.line, table, edit @scratch)
@@ -161,17 +162,13 @@ pub fn Worker.multiply_rows(
     for column in 0..columns {
       invariant @moved.scratch.bytes()
         == after_reading
-          + if shape.second is :gridded {
-            other.traffic_for((k * columns + column) * slot)
-          } else {
-            0
-          }
+          + if shape.second is :gridded { other.traffic_for(k * columns + column) } else { 0 }
 
       edit into = @strip.chunk(second.line.at(column), slot)
       if shape.second is :held {
         fold_held(edit into, held, shape, column, row.twist)
       } else {
-        other.read(column, (2 * pair + k) * slot, edit into, edit @moved.scratch)
+        other.read(column, 2 * pair + k, edit into, edit @moved.scratch)
       }
 
       second.weight(edit @strip, column, edit @scratch.spare)
@@ -183,11 +180,12 @@ pub fn Worker.multiply_rows(
   // The columns' last level is undone here. The pair's two halves are then one row's.
   spec before_writing = @moved.scratch.bytes()
   for column in 0..columns {
-    invariant @moved.scratch.bytes() == before_writing + grid.traffic_for(2 * column * slot)
+    invariant @moved.scratch.bytes() == before_writing + grid.traffic_for(2 * column)
 
     line = Line { ring, first: 2 * column, step: 1 }
     line.inverse(edit @strip, 2 * both[0].twist, 2, edit @scratch.spare)
-    grid.write(column, 2 * pair * slot, @strip.chunk(column, 2 * slot), edit @moved.scratch)
+    edit halves = @strip.chunk(column, 2 * slot)
+    grid.write(column, 2 * pair, edit halves, edit @scratch.spare, edit @moved.scratch)
   }
 }
 
@@ -227,11 +225,12 @@ fn carries_start(shape: Shape) -> Size {
 // Sums each of the product's rows from left to right, across this worker's columns, and leaves what
 // they carry out.
 pub fn Worker.transform_back(edit self, grid: Grid, product: io.File) {
+  require grid.shape == @team.shape
   claim @team == old @team
   claim if succeeds {
     @moved.scratch.bytes()
       == (old @moved.scratch).bytes() + grid.traffic_for(
-        (@product_columns().1 - @product_columns().0) * @team.shape.product_column_traffic()
+        (@product_columns().1 - @product_columns().0) * @team.shape.product_column_length()
       )
   }
 
@@ -244,13 +243,13 @@ pub fn Worker.transform_back(edit self, grid: Grid, product: io.File) {
   @strip[carries..].fill(0)
   for column in first..end {
     invariant @moved.scratch.bytes()
-      == (old @moved.scratch).bytes() + grid.traffic_for((column - first) * height * slot)
+      == (old @moved.scratch).bytes() + grid.traffic_for((column - first) * height)
 
     for row in 0..height {
       invariant @moved.scratch.bytes()
-        == (old @moved.scratch).bytes() + grid.traffic_for(((column - first) * height + row) * slot)
+        == (old @moved.scratch).bytes() + grid.traffic_for((column - first) * height + row)
 
-      at = (2 * row + column / shape.columns) * slot
+      at = 2 * row + column / shape.columns
       grid.read(column % shape.columns, at, edit @strip.chunk(row, slot), edit @moved.scratch)
       ring.align(edit @strip, row)
     }

@@ -1,7 +1,7 @@
 import system { FakeDisk }
 import ./counted { Traffic }
 import ./samples { Kind, product_of, sample }
-import ./shapes { Second, Shape, Sizes }
+import ./shapes { Second, Shape, Sizes, Storage }
 import ./slots { Ring }
 
 with Fs, Disk, FileInfo, FileControl = FakeDisk.new()
@@ -25,7 +25,7 @@ fn check(
   short: [u8],
   columns: Int,
   second: Second,
-  is_in_memory: Bool,
+  storage: Storage,
   workers: Int,
   size: Size = ring.size,
   slack: Size = 8,  // How much shorter a piece is than half the ring.
@@ -33,15 +33,7 @@ fn check(
   sizes = Sizes { long: long.size, short: short.size, is_square: second is :same }
   piece_size = size / 2 - slack
   count = sizes.product().round_up(8).ceil_div(columns * piece_size).round_up(2)
-  shape = Shape {
-    sizes,
-    ring: Ring { size },
-    piece_size,
-    rows: count,
-    columns,
-    second,
-    is_in_memory,
-  }
+  shape = Shape { sizes, ring: Ring { size }, piece_size, rows: count, columns, second, storage }
 
   team = Team { shape, workers: min(workers, columns) }
   var workspace = Workspace(team)
@@ -62,7 +54,7 @@ test "any grid gives the exact product, and moves and holds what was planned" (
   kinds: (Kind, Kind),
   doublings: Doublings,
   second: Second,
-  is_in_memory: Bool,
+  storage: Storage,
   workers: Count,
   slack: Slack,
   seed: u32,
@@ -74,7 +66,7 @@ test "any grid gives the exact product, and moves and holds what was planned" (
     if second is :same { long } else { short },
     2 << doublings,
     second,
-    is_in_memory,
+    storage,
     workers,
     slack: if second is :held { 8 } else { slack },
   )
@@ -83,7 +75,14 @@ test "any grid gives the exact product, and moves and holds what was planned" (
 // These fill the grid, so the coefficients are as large as they get, and every seam carries far.
 test "every bit set" {
   (size, second) = each((12 * piece, Second.gridded), (12 * piece, :same), (17 * piece + 1, :held))
-  check(sample(:ones, size, 0), sample(:ones, 24 * piece - size, 0), 4, second, false, each(1, 3))
+  check(
+    sample(:ones, size, 0),
+    sample(:ones, 24 * piece - size, 0),
+    4,
+    second,
+    each(Storage.files, :packed),
+    each(1, 3),
+  )
 }
 
 // No seam is at a whole word, and the last carries run to the product's end.
@@ -95,15 +94,23 @@ test "pieces that aren't whole words, up to the grid's last byte" {
     sample(kind, half - short_of, 2),
     2,
     :gridded,
-    false,
+    :packed,
     2,
     slack: slack,
   )
 }
 
+// A column that starts with the pieces 0 and 1 has -1 for its second value.
+// row.
+test "a packed grid keeps the one value that doesn't fit in a body" {
+  var long = sample(:zeros, 4 * piece, 0), short = sample(:zeros, 3 * piece, 0)
+  (long[2 * piece], long[3 * piece], short[2 * piece]) = (1, 1, 1)
+  check(long, short, 2, :gridded, :packed, each(1, 2))
+}
+
 test "rows that are written in several runs, by workers that run at once" {
   (long, short) = (sample(:noise, 21 * piece + 5, 1), sample(:noise, 18 * piece - 3, 2))
-  check(long, short, 4, each(Second.gridded, :held), each(false, true), each(1, 2))
+  check(long, short, 4, each(Second.gridded, :held), each(Storage.all), each(1, 2))
 }
 
 test "the larger rings, whose pieces are nearly as long as a run" {
@@ -117,7 +124,7 @@ test "the larger rings, whose pieces are nearly as long as a run" {
     rows: count,
     columns: 2,
     second: :gridded,
-    is_in_memory: false,
+    storage: :files,
   }
 
   var workspace = Workspace(Team { shape, workers: 1 })
@@ -134,19 +141,21 @@ test "the larger rings, whose pieces are nearly as long as a run" {
 test "the larger rings, with every bit set or long carries, and several workers" {
   set_time_limit(120s)
   size = each(16384, 32768)
-  (kind, second, is_in_memory, workers) = each<(Kind, Second, Bool, Int)>(
-    (:ones, :gridded, false, 3),
-    (:ones, :same, true, 2),
-    (:ones, Second.held, false, 4),
-    (:runs, :gridded, true, 2),
-    (:edges, :same, false, 3),
+  (kind, second, storage, workers) = each<(Kind, Second, Storage, Int)>(
+    (:ones, :gridded, :files, 3),
+    (:ones, :same, :memory, 2),
+    (:ones, Second.held, :files, 4),
+    (:runs, :gridded, :memory, 2),
+    (:edges, :same, :files, 3),
+    (:ones, :gridded, :packed, 2),
+    (:one_bit, :same, :packed, 3),
   )
 
   half = 12 * (size / 2 - 8)
   extra = if second is :held { half / 2 + 1 } else { 0 }
   long = sample(kind, half + extra, 1)
   short = if second is :same { copy long } else { sample(kind, half - extra, 2) }
-  check(long, short, 4, second, is_in_memory, workers, size)
+  check(long, short, 4, second, storage, workers, size)
 }
 
 test "a flush that fails, fails the pass, though the final sync might not hear of it" {
@@ -172,7 +181,7 @@ test "workers that meet a failing disk report it, or else finish the product" {
     rows: 4,
     columns: 2,
     second: :gridded,
-    is_in_memory: false,
+    storage: :files,
   }
 
   var workspace = Workspace(Team { shape, workers: 2 })
