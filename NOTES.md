@@ -8,7 +8,7 @@
     product's size in bytes, and every grid of each. Far fewer pieces could save a few percent of
     padding, but would cost more arithmetic. A square has one grid, but still needs room for two rows,
     or for two grids to stay in memory. A short operand gets a whole grid.
-  - The vector method tries the one grid whose strips are smallest, in memory and in files. It drops
+  - The vector method tries the one grid whose strips are smallest, in memory, in files and packed. It drops
     the second grid for a square, or for an operand of up to eight rows that fits in memory. It doesn't
     try multiplying by a short operand a stretch at a time, which would need no scratch files but
     about twice the arithmetic. So 256 MiB times one byte moves 3.3 GB in 32M, where 1.1 GB would do.

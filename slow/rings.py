@@ -66,6 +66,10 @@ with tempfile.TemporaryDirectory() as folder:
     subprocess.check_call(["stet", "build", "-o", f"{folder}/bigmul"])
     os.chdir(folder)
 
+    # The most of the longest pieces, whose coefficients leave the ring no bit to spare.
+    check_every_bit(4095 << 16, 65536)
+    check_every_bit(8191 << 16, 131072)
+
     # The smallest ring's largest square, and then one byte more.
     check_every_bit(4088 << 17, 65536)
     check_every_bit((4088 << 17) + 1, 131072)

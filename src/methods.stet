@@ -41,9 +41,8 @@ spec fn is_enough(sizes: Sizes, limit: Int) -> Bool {
     or (any shape in shapes.shapes(sizes) { shape.memory(1) <= limit })
 }
 
-// The vector method's grid often has a percent or two more padding. That isn't worth several times
-// the arithmetic, so the compact method has to save more than a seventeenth of the traffic to be
-// chosen.
+// Returns a layout that moves the fewest scratch bytes within `limit`. If both methods have one,
+// it's the vector method's.
 pub fn choose(sizes: Sizes, limit: Int, cores: Int) -> Method {
   claim if succeeds { result.memory() <= limit }
   claim if succeeds and result is :vector(team) {
@@ -82,11 +81,7 @@ pub fn choose(sizes: Sizes, limit: Int, cores: Int) -> Method {
   }
 
   team = vector else return :compact(compact)
-  if 16 * i128(team.shape.traffic()) <= 17 * compact.layout.traffic() {
-    :vector(team)
-  } else {
-    :compact(compact)
-  }
+  if team.shape.traffic() <= compact.layout.traffic() { :vector(team) } else { :compact(compact) }
 }
 
 // On any numbers of cores, a higher limit isn't refused where a lower one works, and moves no more.

@@ -58,3 +58,17 @@ test "two operands of 127 MiB move no more in 32M than a compact layout that fit
   expect choose(sizes, 32 << 20, 4).traffic() <= choose(sizes, 6 << 20, 4).traffic()
   expect choose(sizes, 32 << 20, 4).traffic() <= 3_221_618_688
 }
+
+// Both methods' traffic rises in steps. Each of the compact method's ends a word for each piece
+// short of a whole MiB, and that's where the vector method is hardest pressed.
+test "in 32M, no operands of 16 to 256 MiB fall back on the compact method" {
+  set_time_limit(120s)
+  is_square = each(false, true)
+  for size in (32 << 20)..=(512 << 20) by 1 << 20 {
+    for gap in [0, 32 << 10, 64 << 10, 128 << 10] {
+      half = max((size - gap) / 2, 16 << 20)
+      expect choose(Sizes { long: half, short: half, is_square }, 32 << 20, 4) is :vector(team)
+        and team.workers == 4
+    }
+  }
+}

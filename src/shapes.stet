@@ -268,6 +268,14 @@ fn can_hold(shape: Shape) -> Bool {
     and 64 * span_of(shape.rows) <= 2 * shape.ring.bits()
 }
 
+// Each byte that a piece is short of half the ring leaves 16 bits to count its products with.
+fn longest_piece(ring: Ring, short: Size) -> Size {
+  longest = ring.size / 2 - 1
+  if short <= longest << 16 { longest } else { longest - 1 }
+}
+
+// The last one is packed, and has the longest pieces. It needs a little more memory, but moves a
+// percent less, which is what it takes to move no more than the compact method.
 pub fn shapes(sizes: Sizes) -> List<Shape> {
   claim every shape in result { shape.is_sound() and shape.sizes == sizes }
 
@@ -282,7 +290,9 @@ pub fn shapes(sizes: Sizes) -> List<Shape> {
     all.push(shape_for(sizes, ring, ring.piece_size(), :gridded))
   }
 
-  all.map(shape => Shape { ..shape, storage: :memory }) + all
+  second: Second = if sizes.is_square { :same } else { :gridded }
+  lean = shape_for(sizes, ring, longest_piece(ring, sizes.short), second)
+  all.map(shape => Shape { ..shape, storage: :memory }) + all + [Shape { ..lean, storage: :packed }]
 }
 
 pub data Team { shape: Shape, workers: Int } where workers >= 1

@@ -26,19 +26,21 @@ test "every shape spans the product, has its roots of unity, and has room for it
 
 fn outline(sizes: Sizes, limit: Int) -> Text {
   team = choose(sizes, limit, 4) else return "none"
-  "{team.shape.rows} x {team.shape.columns} {team.shape.second.name} in {team.shape.storage.name} by {team.workers}"
+  shape = team.shape
+  "{shape.rows} x {shape.columns} {shape.second.name}, {shape.storage.name}, by {team.workers}"
 }
 
 const mib = 1 << 20
 
 test outline {
-  product_of(256 * mib, 256 * mib), 32 * mib                             => "514 x 256 gridded in files by 4"
-  product_of(256 * mib, 256 * mib), 24 * mib                             => "514 x 256 gridded in files by 3"
+  product_of(256 * mib, 256 * mib), 32 * mib                             => "514 x 256 gridded, packed, by 4"
+  product_of(256 * mib, 256 * mib), 24 * mib                             => "514 x 256 gridded, packed, by 3"
+  product_of(256 * mib, 256 * mib), 7400 << 10                           => "514 x 256 gridded, files, by 1"
   product_of(256 * mib, 256 * mib), 4 * mib                              => "none"
-  product_of(256 * mib, 256 * mib), 3000 * mib                           => "514 x 256 gridded in memory by 4"
-  product_of(256 * mib, 4 * mib), 32 * mib                               => "262 x 256 held in files by 4"
-  product_of(256 * mib, 4 * mib), 8 * mib                                => "262 x 256 gridded in files by 1"
-  Sizes { long: 128 * mib, short: 128 * mib, is_square: true }, 32 * mib => "258 x 256 same in files by 4"
+  product_of(256 * mib, 256 * mib), 3000 * mib                           => "514 x 256 gridded, memory, by 4"
+  product_of(256 * mib, 4 * mib), 32 * mib                               => "262 x 256 held, files, by 4"
+  product_of(256 * mib, 4 * mib), 8 * mib                                => "262 x 256 gridded, packed, by 1"
+  Sizes { long: 128 * mib, short: 128 * mib, is_square: true }, 32 * mib => "258 x 256 same, packed, by 4"
   product_of(1000, 1000), 32 * mib                                       => "none"
   product_of(1 << 40, 1 << 40), 1 << 50                                  => "none"
 }
@@ -50,4 +52,11 @@ test "workers after the fourth leave room for their cores, and for rounding thei
   expect choose(sizes, shape.memory(4), 200)?.workers == 4
   expect choose(sizes, shape.memory(6) + 2 * room - 1, 200)?.workers == 5
   expect choose(sizes, shape.memory(6) + 2 * room, 200)?.workers == 6
+}
+
+test "the longest pieces are for a short operand of up to 2^16 of them" {
+  most = 4095 << 16
+  expect [most, most + 1].map(
+    short => choose(product_of(most + 1, short), 32 * mib, 4)?.shape.piece_size
+  ) == [4095, 4094]
 }
