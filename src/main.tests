@@ -119,6 +119,60 @@ test "a square in little memory reads its operand once, and has one scratch file
   })
 }
 
+fn repeated(pattern: Str, size: Size) -> List<u8> { copy pattern.repeat(size).bytes[..size] }
+
+const long_text = repeated("$.>Tp8`4hH.tf^/`jz6RtBpJ*jVH@>BL/r4V$R,fL8*'z", 3000)
+const short_text = repeated("&2Hh8lP>68DZzJ$bPHJVl2/6tbZ/h$DnH,tlnz6V&Z>,$", 256)
+
+test "a short operand needs no scratch folder" with scenarios {
+  (x, y, product, limit) = each<(List<u8>, List<u8>, Text, Text)>(
+    (long_text, [3], "p", "8K"),
+    (short_text, long_text, "p", "8K"),
+    (long_text, [], "p", "4K"),
+    (repeated("\u{7f}", 3001), repeated("\u{7f}", 255), "a", "8K"),
+  )
+
+  with_tool(() => {
+    write_file("a", x)
+    write_file("b", y)
+    outcome = run_command("a b {product} --memory {limit} --scratch missing")
+    expect outcome.stderr == "" and outcome.exit_code == 0
+    expect read_file_bytes(product) == product_of(x, y)
+  })
+}
+
+test "two long operands still need the scratch folder" with scenarios {
+  with_tool(() => {
+    write_file("a", long_text)
+    write_file("b", repeated(",>fJDTz/Tb,f/h0h/f,bT/zTDJf>,0Jzfh&T>>T&hfzJ0", 3000))
+    expect run_command("a b p --memory 8K --scratch missing")
+      == refusal(1, "\"missing\": no such file or folder")
+  })
+}
+
+test "under a lower limit there's still a grid, or a refusal that comes first" with scenarios {
+  with_tool(() => {
+    write_file("a", repeated(".Bp^f.jf'RBLpTRjB4@fLLf@4BjRTpLBR'fj.f^pB.4T4", 600))
+    write_file("b", repeated("2J*,P<Jzr2nr>,<nh*hn<,>rn2rzJ<P,*J2<h/rPPr/h<", 500))
+    refused = run_command("a b p --memory 1 --scratch missing")
+    expect refused.exit_code == 2 and refused.stdout == "" and refused.stderr.contains("need")
+    expected = """
+      product: 1100 bytes, passed 3 remainder checks
+      pieces:  32 of 40 bytes, modulo 2^768 + 1
+      layout:  8 x 4 grid, in 2 scratch files of 3328 bytes
+      memory:  1408 of 1408 bytes, for 1 worker
+      moved:   24948 bytes (13572 read, 11376 written)
+        operands: 1100 read, 0 written
+        scratch:  9984 read, 9984 written
+        product:  0 read, 1104 written
+        carries:  288 read, 288 written
+        checks:   2200 read, 0 written
+
+      """
+    expect run_command("a b p --memory 1408") == CommandResult { stdout: expected }
+  })
+}
+
 test "a limit that's a byte too small is refused, with no change to the disk" with scenarios {
   with_tool(() => {
     least = least_limit()
