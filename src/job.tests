@@ -1,5 +1,5 @@
 import system { FakeDisk, OpenFile }
-import ./samples { product_of, sample }
+import ./samples { Kind, product_of, sample }
 
 with Fs, Disk, FileInfo, FileControl = FakeDisk.new()
 
@@ -157,4 +157,26 @@ test "a square's operand is read once, by either method and in any memory" (
   report = run(Request { ..request, b: "a", limit: (300 + a.size / 4) << doublings })
   expect report.moved.operands == Traffic { read: a.size }
   expect io.read("p") == product_of(a, a)
+}
+
+type ShortExponent = Int where 0 <= it <= 15
+type Times = Int where 1 <= it <= 12
+
+test "with a short operand, each is read once and the product is written once, with no scratch" (
+  exponent: ShortExponent,
+  fraction: u8,
+  times: Times,
+  kinds: (Kind, Kind),
+  is_first: Bool,
+) {
+  size = (1 << exponent) * (256 + Int(fraction)) / 256 - 1
+  (short, long) = (sample(kinds.0, size, 1), sample(kinds.1, times * (size + 1001), 2))
+  io.save(if is_first { "a" } else { "b" }, short)
+  io.save(if is_first { "b" } else { "a" }, long)
+  limit = 16 * size + 4096
+  report = run(Request { ..request, scratch_folder: "missing", limit, cores: 2 })
+  expect io.read("p") == product_of(long, short) and report.buffers <= limit
+  expect report.moved.operands == Traffic { read: long.size + size }
+  expect report.moved.product == Traffic { written: (long.size + size).round_up(8) }
+  expect report.moved.scratch == Traffic {}
 }

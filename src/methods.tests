@@ -72,3 +72,20 @@ test "in 32M, no operands of 16 to 256 MiB fall back on the compact method" {
     }
   }
 }
+
+type SizeExponent = Int where 0 <= it <= 55
+
+fn size_near(exponent: SizeExponent, fraction: u16) -> Size {
+  Int((i128(1) << exponent) * (65536 + Int(fraction)) / 65536)
+}
+
+test "4K and sixteen times the shorter operand is memory enough to need no scratch files" (
+  exponents: (SizeExponent, SizeExponent),
+  fractions: (u16, u16),
+  spare: u32,
+  is_square: Bool,
+) {
+  (x, y) = (size_near(exponents.0, fractions.0) - 1, size_near(exponents.1, fractions.1) - 1)
+  sizes = Sizes { long: max(x, y), short: if is_square { max(x, y) } else { min(x, y) }, is_square }
+  expect choose(sizes, 16 * sizes.short + 4096 + each(0, spare), 4).traffic() == 0
+}
