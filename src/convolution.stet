@@ -53,7 +53,7 @@ pub fn scratch_size(element_size: Size) -> Size {
 
 // Sets the polynomial `a` to `a * b`, modulo the node's polynomial, and overwrites `b`. The result
 // is multiplied by its number of elements, and divided by 2^halvings.
-fn convolve(edit a: [u8], edit b: [u8], node: Node, halvings: Size, edit scratch: [u8]) {
+pub fn convolve(edit a: [u8], edit b: [u8], node: Node, halvings: Size, edit scratch: [u8]) {
   require a.size == b.size
   claim never allocates
 

@@ -42,12 +42,31 @@ pub fn Operand.load(edit self, cutting: Cutting, first: Int, edit run: [u8]) {
   count = run.size / element
   present = (@size - first * piece).clamp(0, count * piece)
   @source.read(first * piece, edit run[..present])
+  spread(edit run, present, piece, element)
+}
 
-  // Spreading them from the last one down overwrites none that has yet to move.
-  for i in reverse 0..count {
+// Cuts the first `present` bytes of `run` into pieces, and pads each with zeros to make an element.
+pub fn spread(edit run: [u8], present: Size, piece: Size, element: Size) {
+  // Going from the last one down overwrites none that has yet to move.
+  for i in reverse 0..run.size / element {
     filled = (present - i * piece).clamp(0, piece)
     run.copy_items(i * piece, i * element, filled)
     run[i * element + filled..(i + 1) * element].fill(0)
+  }
+}
+
+// Adds `carry` and a run of coefficients, each a piece further up than the one before. It leaves a
+// piece of the sum for each at the start of `run`, and the rest in `carry`.
+pub fn gather(edit run: [u8], cutting: Cutting, edit carry: [u8]) {
+  (piece, element) = (cutting.piece_size, cutting.element_size)
+  for i in 0..run.size / element {
+    fermat.normalize(edit run.chunk(i, element))
+
+    // A coefficient is at most 2^32 products of pieces, so its last word has room for the carry.
+    edit coefficient = run.chunk(i, element)[..piece + carry.size]
+    _ = words.add_shorter(edit coefficient, carry)
+    carry.copy_from(coefficient[piece..])
+    run.copy_items(i * element, i * piece, piece)
   }
 }
 
@@ -121,19 +140,8 @@ pub fn Assembly.add(
   edit run: [u8],
   edit carries: [u8],
 ) {
-  (piece, element) = (@cutting.piece_size, @cutting.element_size)
-  edit carry = carries.chunk(first / @row_length, @cutting.carry_size())
-  count = run.size / element
-  for i in 0..count {
-    fermat.normalize(edit run.chunk(i, element))
-
-    // A coefficient is at most 2^32 products of pieces, so its last word has room for the carry.
-    edit coefficient = run.chunk(i, element)[..piece + carry.size]
-    _ = words.add_shorter(edit coefficient, carry)
-    carry.copy_from(coefficient[piece..])
-    run.copy_items(i * element, i * piece, piece)
-  }
-
+  gather(edit run, @cutting, edit carries.chunk(first / @row_length, @cutting.carry_size()))
+  (piece, count) = (@cutting.piece_size, run.size / @cutting.element_size)
   @sum.write(product.file, first * piece, run[..count * piece], edit product.traffic)
 }
 

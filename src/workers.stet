@@ -105,7 +105,8 @@ pub fn Workspace.multiply(
 }
 
 // Finding the disk space at once makes scattered writes much quicker.
-fn reserve(file: io.File, size: Int) {
+pub fn reserve(file: io.File, size: Int) {
+  if size == 0 { return }
   if Disk.reserve(file.handle, 0, size) is :failed(reason) and reason is not :unsupported {
     fail file.error(reason)
   }
@@ -115,7 +116,7 @@ const flush_interval = 20ms
 
 // Keeps sending what `write` has written to the disk, which leaves little for the final sync to
 // wait for.
-inline fn while_flushing(file: io.File, write: fn() fails io.Error) {
+pub inline fn while_flushing(file: io.File, write: fn() fails io.Error) {
   (written, flushed) = tasks.race(
     () => {
       write() catch failure { return failure }

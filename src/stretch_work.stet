@@ -1,0 +1,137 @@
+// Multiplies by a short operand a stretch at a time. In each round, the workers' stretches are
+// read, multiplied all at once, and written in order, so no carry ever has to be added in the file.
+import io
+import ./convolution
+import ./passes { Moved }
+import ./pieces { Operand, Sum }
+import ./stretches { Relay, Stretch }
+import ./transform { Node }
+import ./wide
+import ./words
+import ./workers
+
+type Worker { strip: List<u8>, scratch: List<u8> }
+
+fn Worker.new(stretch: Stretch) -> Worker {
+  claim result.size() == stretch.worker_size()
+
+  Worker {
+    strip: List.filled(stretch.strip_size(), 0),
+    scratch: List.filled(convolution.scratch_size(stretch.cutting.element_size), 0),
+  }
+}
+
+fn Worker.size(self) -> Int { @strip.size + @scratch.size }
+
+// Takes the short operand from the start of the strip.
+fn Worker.make_factor(edit self, stretch: Stretch, edit factor: [u8]) {
+  claim never allocates
+
+  factor.copy_from(@strip[..stretch.sizes.short])
+}
+
+// Replaces the `present` bytes at the start of the strip by a span that holds their product.
+fn Worker.multiply(edit self, stretch: Stretch, present: Size, factor: [u8]) {
+  claim never allocates
+
+  cutting = stretch.cutting
+  (piece, element) = (cutting.piece_size, cutting.element_size)
+  @strip.edit_split(cutting.grid_size(), (edit own, edit other) => {
+    other[..factor.size].copy_from(factor)
+    pieces.spread(edit other, factor.size, piece, element)
+    pieces.spread(edit own, present, piece, element)
+    convolution.convolve(edit own, edit other, Node.cyclic(element), cutting.levels, edit @scratch)
+
+    edit carry = other[..cutting.carry_size()]
+    carry.fill(0)
+    pieces.gather(edit own, cutting, edit carry)
+  })
+}
+
+// All of the working buffers. They're allocated once.
+pub type Workspace { stretch: Stretch, workers: List<Worker>, factor: List<u8>, overlap: List<u8> }
+
+pub fn Workspace.new(relay: Relay) -> Workspace {
+  claim if relay.memory() returns planned {
+    if result.size() returns size { size == planned }
+  }
+
+  stretch = relay.stretch
+  each_size = stretch.worker_size()
+  var all = List<Worker>()
+  for number in 0..relay.workers {
+    invariant all.sum(worker => worker.size()) == number * each_size
+
+    all.push(Worker(stretch))
+  }
+
+  Workspace {
+    stretch,
+    workers: all,
+    factor: List.filled(stretch.factor_size(), 0),
+    overlap: List.filled(stretch.overlap_size(), 0),
+  }
+}
+
+pub fn Workspace.size(self) -> Int {
+  @workers.sum(worker => worker.size()) + @factor.size + @overlap.size
+}
+
+// Gives up the strips, for the check to read into.
+pub fn Workspace.into_strips(take self) -> List<List<u8>> {
+  var strips = List<List<u8>>()
+  for worker in take @workers { strips.push(take worker.strip) }
+  strips
+}
+
+// Writes `long * short` to an empty file.
+pub fn Workspace.multiply(edit self, long: Operand, short: Operand, product: io.File) -> Moved {
+  claim if succeeds { result.scratch.bytes() == 0 }
+
+  stretch = @stretch
+  var moved = Moved {}, sum = Sum(stretch.sizes.product())
+  moved.operands.read_from(short.source.file, 0, edit @workers[0].strip[..short.size])
+  @workers[0].make_factor(stretch, edit @factor)
+
+  workers.reserve(product, sum.room)
+  workers.while_flushing(product, () => {
+    var first = 0
+    while first < stretch.count() {
+      edit busy = @workers[..min(@workers.size, stretch.count() - first)]
+      for i, edit worker in busy {
+        edit into = worker.strip[..stretch.size_of(first + i)]
+        moved.operands.read_from(long.source.file, (first + i) * stretch.size(), edit into)
+      }
+
+      factor = @factor[..]
+      busy.parallel_each(
+        (i, edit worker) => worker.multiply(stretch, stretch.size_of(first + i), factor)
+      )
+
+      for edit worker in busy {
+        add_overlap(edit worker.strip[..stretch.span()], edit @overlap)
+        sum.write(
+          product,
+          first * stretch.size(),
+          worker.strip[..stretch.size()],
+          edit moved.product,
+        )
+        first += 1
+      }
+    }
+  })
+
+  sum.write(product, stretch.count() * stretch.size(), @overlap, edit moved.product)
+  sum.finish(product)
+  moved
+}
+
+// Adds what the stretches below have carried to this one's product, and carries that product's top.
+// The overlap is less than the short operand, so the sum still fits.
+fn add_overlap(edit span: [u8], edit overlap: [u8]) {
+  claim never allocates
+
+  carried = wide.add(edit span[..overlap.size], overlap)
+  _ = words.add_small(edit span[overlap.size..], carried)
+  overlap.copy_from(span[span.size - overlap.size..])
+}
