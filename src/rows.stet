@@ -131,7 +131,8 @@ fn convolve(
   a.join(edit strip, twist, span, edit scratch.spare)
 }
 
-fn multiply_slots(
+// Sets slot `a` to its product with `b`, which it overwrites.
+pub fn multiply_slots(
   edit strip: [u8],
   ring: Ring,
   a: Int,

@@ -2,50 +2,121 @@
 // read, multiplied all at once, and written in order, so no carry ever has to be added in the file.
 import io
 import ./convolution
+import ./digits
 import ./passes { Moved }
 import ./pieces { Operand, Sum }
+import ./plan { Cutting }
+import ./rows { Scratch }
+import ./slots { Ring }
+import ./spectra { Table }
 import ./stretches { Relay, Stretch }
+import ./strip_work
 import ./transform { Node }
+import ./truncated { Line, slots_for }
 import ./wide
 import ./words
 import ./workers
 
-type Worker { strip: List<u8>, scratch: List<u8> }
+// What a worker needs besides its strip, for each method's arithmetic.
+type Tools = compact(CompactTools) | vector(VectorTools)
+
+type CompactTools { cutting: Cutting, scratch: List<u8> }
+
+// Like the vector method's, this replaces the `present` bytes at the start of the strip by a span
+// that holds their product.
+fn CompactTools.multiply(edit self, edit strip: [u8], present: Size, factor: [u8]) {
+  claim never allocates
+
+  (piece, element) = (@cutting.piece_size, @cutting.element_size)
+  strip.edit_split(@cutting.grid_size(), (edit own, edit other) => {
+    other[..factor.size].copy_from(factor)
+    pieces.spread(edit other, factor.size, piece, element)
+    pieces.spread(edit own, present, piece, element)
+    convolution.convolve(edit own, edit other, Node.cyclic(element), @cutting.levels, edit @scratch)
+
+    edit carry = other[..@cutting.carry_size()]
+    carry.fill(0)
+    pieces.gather(edit own, @cutting, edit carry)
+  })
+}
+
+type VectorTools { ring: Ring, count: Size, scratch: Scratch, table: Table }
+
+fn VectorTools.line(self) -> Line { Line { ring: @ring, first: 0, step: 1 } }
+
+// Replaces the `present` bytes at the start of the strip by their transform.
+fn VectorTools.transform(edit self, edit strip: [u8], present: Size) {
+  claim never allocates
+
+  (piece, slot) = (@ring.piece_size(), @ring.slot_size())
+  known = max(present.ceil_div(piece), 1)
+  pieces.spread(edit strip[..known * slot], present, piece, slot)
+  @line().forward(edit strip, 0, known, @count, edit @scratch.spare)
+}
+
+fn VectorTools.multiply(edit self, edit strip: [u8], present: Size, factor: [u8]) {
+  claim never allocates
+
+  (ring, last) = (@ring, slots_for(@count))
+  (piece, slot) = (ring.piece_size(), ring.slot_size())
+  @transform(edit strip, present)
+  for k in 0..@count {
+    strip.chunk(last, slot).copy_from(factor.chunk(k, slot))
+    rows.multiply_slots(edit strip, ring, k, last, @table, edit @scratch.items)
+  }
+
+  @line().inverse(edit strip, 0, @count, edit @scratch.spare)
+  strip[last * slot..].fill(0)
+  for k in 0..@count {
+    ring.get(edit @scratch.spare, strip, k, 0)
+    strip_work.carry_over(
+      edit @scratch.spare,
+      edit strip[last * slot..][..ring.carry_size()],
+      piece,
+    )
+    strip.chunk(k, piece).copy_from(@scratch.spare[..piece])
+  }
+}
+
+type Worker { strip: List<u8>, tools: Tools }
 
 fn Worker.new(stretch: Stretch) -> Worker {
   claim result.size() == stretch.worker_size()
 
-  Worker {
-    strip: List.filled(stretch.strip_size(), 0),
-    scratch: List.filled(convolution.scratch_size(stretch.cutting.element_size), 0),
+  tools: Tools = match stretch.elements {
+    :compact(cutting) => :compact(CompactTools {
+      cutting,
+      scratch: List.filled(convolution.scratch_size(cutting.element_size), 0),
+    })
+    :vector(ring, count) => :vector(VectorTools {
+      ring,
+      count,
+      scratch: Scratch(ring, false),
+      table: Table(digits.items_for(ring.size)),
+    })
+  }
+
+  Worker { strip: List.filled(stretch.strip_size(), 0), tools }
+}
+
+fn Worker.size(self) -> Int {
+  @strip.size + match @tools {
+    :compact(tools) => tools.scratch.size
+    :vector(tools) => tools.scratch.size() + tools.table.size()
   }
 }
 
-fn Worker.size(self) -> Int { @strip.size + @scratch.size }
-
-// Takes the short operand from the start of the strip.
-fn Worker.make_factor(edit self, stretch: Stretch, edit factor: [u8]) {
-  claim never allocates
-
-  factor.copy_from(@strip[..stretch.sizes.short])
+// Takes the short operand, of this size, from the start of the strip.
+fn Worker.make_factor(edit self, size: Size, edit factor: [u8]) {
+  if edit @tools is :vector(tools) { tools.transform(edit @strip, size) }
+  factor.copy_from(@strip[..factor.size])
 }
 
-// Replaces the `present` bytes at the start of the strip by a span that holds their product.
-fn Worker.multiply(edit self, stretch: Stretch, present: Size, factor: [u8]) {
-  claim never allocates
-
-  cutting = stretch.cutting
-  (piece, element) = (cutting.piece_size, cutting.element_size)
-  @strip.edit_split(cutting.grid_size(), (edit own, edit other) => {
-    other[..factor.size].copy_from(factor)
-    pieces.spread(edit other, factor.size, piece, element)
-    pieces.spread(edit own, present, piece, element)
-    convolution.convolve(edit own, edit other, Node.cyclic(element), cutting.levels, edit @scratch)
-
-    edit carry = other[..cutting.carry_size()]
-    carry.fill(0)
-    pieces.gather(edit own, cutting, edit carry)
-  })
+fn Worker.multiply(edit self, present: Size, factor: [u8]) {
+  match edit @tools {
+    :compact(tools) => tools.multiply(edit @strip, present, factor)
+    :vector(tools) => tools.multiply(edit @strip, present, factor)
+  }
 }
 
 // All of the working buffers. They're allocated once.
@@ -91,7 +162,7 @@ pub fn Workspace.multiply(edit self, long: Operand, short: Operand, product: io.
   stretch = @stretch
   var moved = Moved {}, sum = Sum(stretch.sizes.product())
   moved.operands.read_from(short.source.file, 0, edit @workers[0].strip[..short.size])
-  @workers[0].make_factor(stretch, edit @factor)
+  @workers[0].make_factor(short.size, edit @factor)
 
   workers.reserve(product, sum.room)
   workers.while_flushing(product, () => {
@@ -104,9 +175,7 @@ pub fn Workspace.multiply(edit self, long: Operand, short: Operand, product: io.
       }
 
       factor = @factor[..]
-      busy.parallel_each(
-        (i, edit worker) => worker.multiply(stretch, stretch.size_of(first + i), factor)
-      )
+      busy.parallel_each((i, edit worker) => worker.multiply(stretch.size_of(first + i), factor))
 
       for edit worker in busy {
         add_overlap(edit worker.strip[..stretch.span()], edit @overlap)

@@ -284,7 +284,7 @@ pub fn Worker.transform_back(edit self, grid: Grid, product: io.File) {
 
 // Adds a row's carry to its next coefficient, whose lowest piece is then finished, and carries the
 // rest.
-fn carry_over(edit coefficient: [u8], edit carry: [u8], piece: Size) {
+pub fn carry_over(edit coefficient: [u8], edit carry: [u8], piece: Size) {
   spec sum = fermat.least_of(old coefficient) + little_endian(old carry)
   proved require 0 <= coefficient.size - word - piece <= carry.size <= coefficient.size - word
 
