@@ -7,11 +7,11 @@
   - The compact method tries five piece counts, the powers of two from about the square root of the
     product's size in bytes, and every grid of each. Far fewer pieces could save a few percent of
     padding, but would cost more arithmetic. A square has one grid, but still needs room for two rows,
-    or for two grids to stay in memory. A short operand gets a whole grid.
-  - The vector method tries the one grid whose strips are smallest, in memory, in files and packed. It drops
-    the second grid for a square, or for an operand of up to eight rows that fits in memory. It doesn't
-    try multiplying by a short operand a stretch at a time, which would need no scratch files but
-    about twice the arithmetic. So 256 MiB times one byte moves 3.3 GB in 32M, where 1.1 GB would do.
+    or for two grids to stay in memory.
+  - The vector method tries the one grid whose strips are smallest, in memory, in files and packed. It
+    drops the second grid for a square, or for an operand of up to eight rows that fits in memory.
+  - Stretches are at least as long as the short operand. Shorter ones would fit in less memory, but
+    would cost ever more arithmetic.
 
 ## Rules that must always hold
 1. The product is exact, even when every bit of both operands is set.
@@ -42,8 +42,12 @@
 - PRODUCT's own name has to be 17 bytes shorter than the system allows, to leave room for the draft's.
 - PRODUCT may be an operand, which is then replaced. If it's a symbolic link, the link is replaced.
 - If both transforms fit within the limit, there are no scratch files, and `--scratch` isn't used.
+- The same goes whenever the limit is at least 4K more than sixteen times the shorter operand's size,
+  and under a lower one if stretches fit. Each operand is then read once to multiply. The `layout:`
+  line gives the stretches, and the `pieces:` line is for one of them. If the whole product fits, it
+  still says "in memory".
 - Memory goes to less traffic first, and then to more workers. The compact method's number of them is
-  a power of two. Each of the vector method's after the fourth needs 384 KiB besides its buffers, for
+  a power of two. With the vector method or stretches, each after the fourth needs 384 KiB besides its buffers, for
   its core's stacks and heap. If its strip is over 2 MB, it also needs an eighth of that, up to 2 MiB,
   for the runtime's rounding. No more cores are started than there are workers.
 - Two names for one file are a square, whose operand is read once to multiply. The check reads it once

@@ -9,6 +9,7 @@ import ./job { Report, Request }
 import ./methods { Method }
 import ./plan { Layout }
 import ./shapes { Team }
+import ./stretches { Stretch }
 
 // Multiplies the integers in the files A and B, and writes the result to PRODUCT.
 // Each file is an unsigned binary number, lowest byte first.
@@ -46,7 +47,12 @@ fn describe_team(team: Team) -> Text {
   "{shape.rows} x {shape.columns} grid, in {files} of {shape.grids() * shape.grid_size()} bytes in all"
 }
 
-// What the report says of either method.
+fn describe_stretches(stretch: Stretch) -> Text {
+  count = stretch.count().with_noun("stretch", "stretches")
+  "{count} of up to {stretch.size()} bytes, each times the short operand"
+}
+
+// What the report says of any layout.
 data Outline { pieces: Int, piece_size: Int, ring_bits: Int, layout: Text, workers: Int }
 
 fn outline_of(method: Method) -> Outline {
@@ -64,6 +70,13 @@ fn outline_of(method: Method) -> Outline {
       ring_bits: team.shape.ring.bits(),
       layout: describe_team(team),
       workers: team.workers,
+    }
+    :stretches(relay) => Outline {
+      pieces: relay.stretch.pieces(),
+      piece_size: relay.stretch.piece_size(),
+      ring_bits: relay.stretch.ring_bits(),
+      layout: describe_stretches(relay.stretch),
+      workers: relay.workers,
     }
   }
 }

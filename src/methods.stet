@@ -1,22 +1,26 @@
 // Chooses between the two ways of multiplying, and runs the one that was chosen.
 //
 // The vector method is several times as fast. The compact one works in far less memory, and for a
-// product of any size.
+// product of any size. Each works on a grid, unless an operand is so short that the other can be
+// taken in stretches.
 import io
 import ./counted { CountedFile }
 import ./passes { Moved }
 import ./pieces { Operand }
 import ./plan { Plan }
 import ./shapes { Sizes, Team }
+import ./stretch_work
+import ./stretches { Relay }
 import ./workers
 
-pub type Method = compact(Plan) | vector(Team)
+pub type Method = compact(Plan) | vector(Team) | stretches(Relay)
 
 // The size of all the working buffers together.
 pub fn Method.memory(self) -> Int {
   match self {
     :compact(chosen) => chosen.memory()
     :vector(team) => team.memory()
+    :stretches(relay) => relay.memory()
   }
 }
 
@@ -24,6 +28,7 @@ pub fn Method.workers(self) -> Int {
   match self {
     :compact(chosen) => chosen.workers
     :vector(team) => team.workers
+    :stretches(relay) => relay.workers
   }
 }
 
@@ -32,27 +37,45 @@ pub fn Method.traffic(self) -> i128 {
   match self {
     :compact(chosen) => chosen.layout.traffic()
     :vector(team) => team.shape.traffic()
+    :stretches(_) => 0
   }
 }
 
-// Whether some layout of either method fits.
-spec fn is_enough(sizes: Sizes, limit: Int) -> Bool {
+// Whether some grid of either method fits.
+spec fn fits_grid(sizes: Sizes, limit: Int) -> Bool {
   (any layout in plan.layouts(sizes.product(), sizes.is_square) { layout.memory(1) <= limit })
     or (any shape in shapes.shapes(sizes) { shape.memory(1) <= limit })
 }
 
-// Returns a layout that moves the fewest scratch bytes within `limit`. If both methods have one,
-// it's the vector method's.
-pub fn choose(sizes: Sizes, limit: Int, cores: Int) -> Method {
-  claim if succeeds { result.memory() <= limit }
-  claim if succeeds and result is :vector(team) {
-    team.shape.is_sound() and team.shape.sizes == sizes and team.workers <= team.shape.columns
-  }
+// Whether any layout does.
+spec fn is_enough(sizes: Sizes, limit: Int) -> Bool {
+  fits_grid(sizes, limit) or any stretch in stretches.layouts(sizes) { stretch.memory(1) <= limit }
+}
 
-  claim if succeeds and result is :compact(chosen) {
-    chosen.layout.cutting == plan.Cutting(sizes.product(), chosen.layout.cutting.levels)
+// Whether it's a layout for these operands.
+spec fn Method.suits(self, sizes: Sizes) -> Bool {
+  match self {
+    :compact(chosen) => chosen.layout.cutting
+        == plan.Cutting(sizes.product(), chosen.layout.cutting.levels)
       and chosen.layout.is_square == sizes.is_square
+    :vector(team) =>
+      team.shape.is_sound() and team.shape.sizes == sizes and team.workers <= team.shape.columns
+    :stretches(relay) => relay.stretch.sizes == sizes
   }
+}
+
+// Whether no grid that fits moves fewer scratch bytes than this.
+spec fn beats_grids(traffic: Int, sizes: Sizes, limit: Int) -> Bool {
+  (every other in shapes.shapes(sizes) { other.memory(1) > limit or traffic <= other.traffic() })
+    and every other in plan.layouts(sizes.product(), sizes.is_square) {
+      other.memory(1) > limit or traffic <= other.traffic()
+    }
+}
+
+// Returns a layout that moves the fewest scratch bytes within `limit`. Among equals, a grid comes
+// before stretches, which take more arithmetic.
+pub fn choose(sizes: Sizes, limit: Int, cores: Int) -> Method {
+  claim if succeeds { result.memory() <= limit and result.suits(sizes) }
 
   // A limit is refused just when nothing fits, and the refusal names the least that would do.
   claim fails == not is_enough(sizes, limit)
@@ -60,16 +83,28 @@ pub fn choose(sizes: Sizes, limit: Int, cores: Int) -> Method {
     is_enough(sizes, least) and not is_enough(sizes, least - 1)
   }
 
+  claim if succeeds { beats_grids(result.traffic(), sizes, limit) }
   claim if succeeds {
-    every other in shapes.shapes(sizes) {
-      if other.memory(1) <= limit { result.traffic() <= other.traffic() }
-    }
+    every other in stretches.layouts(sizes) { other.memory(1) > limit or result.traffic() == 0 }
   }
 
-  claim if succeeds {
-    every other in plan.layouts(sizes.product(), sizes.is_square) {
-      if other.memory(1) <= limit { result.traffic() <= other.traffic() }
-    }
+  found = stretches.choose(sizes, limit, cores)
+  grid = choose_grid(sizes, limit, cores) catch refusal {
+    if found is some(relay) { return :stretches(relay) }
+    smallest = stretches.layouts(sizes).min_by(stretch => stretch.memory(1)) else fail refusal
+    fail plan.TooLittleMemory { least: min(refusal.least, smallest.memory(1)) }
+  }
+
+  if found is some(relay) and grid.traffic() > 0 { :stretches(relay) } else { grid }
+}
+
+// The same among grids. If both methods' move as little, it takes the vector method's.
+fn choose_grid(sizes: Sizes, limit: Int, cores: Int) -> Method {
+  claim if succeeds { result.memory() <= limit and result.suits(sizes) }
+  claim if succeeds { beats_grids(result.traffic(), sizes, limit) }
+  claim fails == not fits_grid(sizes, limit)
+  claim if fails plan.TooLittleMemory { least } {
+    fits_grid(sizes, least) and not fits_grid(sizes, least - 1)
   }
 
   vector = shapes.choose(sizes, limit, cores)
@@ -93,7 +128,10 @@ pub fn more_memory_moves_no_more(sizes: Sizes, limits: (Int, Int), cores: (Int, 
   roomy.traffic() <= tight.traffic()
 }
 
-pub type Workspace = compact(passes.Workspace) | vector(workers.Workspace)
+pub type Workspace =
+  | compact(passes.Workspace)
+  | vector(workers.Workspace)
+  | stretches(stretch_work.Workspace)
 
 pub fn Workspace.new(method: Method) -> Workspace {
   proved require if method is :vector(team) {
@@ -102,10 +140,12 @@ pub fn Workspace.new(method: Method) -> Workspace {
 
   claim before passes.Workspace.new(chosen) { method == :compact(chosen) }
   claim before workers.Workspace.new(team) { method == :vector(team) }
+  claim before stretch_work.Workspace.new(relay) { method == :stretches(relay) }
 
   match method {
     :compact(chosen) => :compact(passes.Workspace(chosen))
     :vector(team) => :vector(workers.Workspace(team))
+    :stretches(relay) => :stretches(stretch_work.Workspace(relay))
   }
 }
 
@@ -113,6 +153,7 @@ pub fn Workspace.size(self) -> Int {
   match self {
     :compact(buffers) => buffers.size()
     :vector(buffers) => buffers.size()
+    :stretches(buffers) => buffers.size()
   }
 }
 
@@ -129,6 +170,7 @@ pub fn Workspace.multiply(
   match edit self {
     :compact(buffers) => buffers.multiply(edit long, edit short, edit product, scratch_folder)
     :vector(buffers) => buffers.multiply(long, short, product.file, scratch_folder)
+    :stretches(buffers) => buffers.multiply(long, short, product.file)
   }
 }
 
@@ -137,5 +179,6 @@ pub fn Workspace.into_strips(take self) -> List<List<u8>> {
   match take self {
     :compact(buffers) => [buffers.strips]
     :vector(buffers) => buffers.into_strips()
+    :stretches(buffers) => buffers.into_strips()
   }
 }

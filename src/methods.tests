@@ -5,6 +5,7 @@ fn listed(sizes: Sizes) -> List<Method> {
   layouts = plan.layouts(sizes.product(), sizes.is_square)
   layouts.map(layout => Method.compact(Plan { layout, workers: 1 }))
     + shapes.shapes(sizes).map(shape => Method.vector(Team { shape, workers: 1 }))
+    + stretches.layouts(sizes).map(stretch => Method.stretches(Relay { stretch, workers: 1 }))
 }
 
 test "no layout that fits moves less than the one that's chosen, and only no fit is refused" (

@@ -349,9 +349,11 @@ const uncounted_cores = 4
 
 // They also need room for the runtime to round their strips up to pages of 2 MiB. It was measured
 // to do that only where it adds under an eighth.
-fn room_for_core(shape: Shape) -> Int {
-  strip = shape.strip_size()
-  core_size + if strip <= largest_shelf { 0 } else { min(strip / 8, 2 << 20) }
+pub fn room_for_cores(workers: Int, strip_size: Int) -> Int {
+  claim result >= 0
+
+  rounding = if strip_size <= largest_shelf { 0 } else { min(strip_size / 8, 2 << 20) }
+  (core_size + rounding) * max(workers - uncounted_cores, 0)
 }
 
 fn most_workers(shape: Shape, limit: Int, cores: Int) -> Int {
@@ -359,7 +361,7 @@ fn most_workers(shape: Shape, limit: Int, cores: Int) -> Int {
 
   var workers = 1
   while workers < min(cores, shape.columns) {
-    room = room_for_core(shape) * max(workers + 1 - uncounted_cores, 0)
+    room = room_for_cores(workers + 1, shape.strip_size())
     if shape.memory(workers + 1) + room > limit { break }
     workers += 1
   }

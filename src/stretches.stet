@@ -2,7 +2,7 @@
 // stretch at a time, so there are no scratch files, and each byte is read or written just once.
 import ./convolution
 import ./digits
-import ./plan { Cutting }
+import ./plan { Cutting, ProductSize }
 import ./rows
 import ./shapes { Sizes }
 import ./slots { Ring }
@@ -37,7 +37,7 @@ pub fn Stretch.ring_bits(self) -> Int {
 }
 
 // The size of one stretch's product.
-pub fn Stretch.span(self) -> Size { @pieces() * @piece_size() }
+pub fn Stretch.span(self) -> Int { @pieces() * @piece_size() }
 
 // How far that reaches into the next stretch's.
 pub fn Stretch.overlap_size(self) -> Size { @sizes.short.round_up(word) }
@@ -71,7 +71,8 @@ pub fn Stretch.strip_size(self) -> Int {
 pub fn Stretch.worker_size(self) -> Int {
   @strip_size() + match @elements {
     :compact(cutting) => convolution.scratch_size(cutting.element_size)
-    :vector(ring, _) => rows.scratch_size(ring, false) + spectra.table_size(digits.items_for(ring.size))
+    :vector(ring, _) =>
+      rows.scratch_size(ring, false) + spectra.table_size(digits.items_for(ring.size))
   }
 }
 
@@ -80,7 +81,88 @@ pub fn Stretch.memory(self, workers: Int) -> Int {
   @factor_size() + @overlap_size() + workers * @worker_size()
 }
 
+// With less room for a stretch than this, the time would go to calling the system.
+const least_size = 512
+
+// A stretch is at least as long as the short operand, so at least half of the work is new.
+fn least_span(sizes: Sizes) -> ProductSize {
+  overlap = sizes.short.round_up(word)
+  overlap + max(overlap, least_size)
+}
+
+// Past sixteen times the short operand, more pieces save little, unless there are still this few.
+const enough_pieces = 64
+
+// These use the smallest ring that has the roots of unity. After the first, none has idle slots.
+fn vector_stretches(sizes: Sizes) -> List<Stretch> {
+  span = least_span(sizes)
+  rings = [8192, 16384, 32768].map(size => Ring { size })
+  ring = rings.first_where(ring => span <= 2 * ring.bits() * ring.piece_size()) else return []
+  var all = List<Stretch>(), count = span.ceil_div(ring.piece_size())
+  most = min(max(8 * count, enough_pieces), 2 * ring.bits())
+  while count <= most {
+    all.push(Stretch { sizes, elements: :vector(ring, count) })
+    count = slots_for(count + 1)
+  }
+
+  all
+}
+
+fn compact_stretches(sizes: Sizes) -> List<Stretch> {
+  List.filled_by(6, doublings => {
+    span = Int(min(i128(least_span(sizes)) << doublings, 1 << 57))
+    Stretch { sizes, elements: :compact(Cutting(span, plan.fewest_levels(span))) }
+  })
+}
+
+// The memory in which a product never needs scratch files.
+fn promised_limit(sizes: Sizes) -> Int { 16 * sizes.short + (4 << 10) }
+
+// The compact method's are slow, so they're only listed where the vector method's can't keep that
+// promise, which is for the shortest operands and the very longest. A square has none, since it
+// would be read twice, and its whole grid fits in less.
+pub fn layouts(sizes: Sizes) -> List<Stretch> {
+  claim every stretch in result { stretch.sizes == sizes }
+
+  if sizes.is_square { return [] }
+  fast = vector_stretches(sizes)
+  if fast.any(stretch => stretch.memory(1) <= promised_limit(sizes)) { return fast }
+  fast + compact_stretches(sizes)
+}
+
 // The workers take a stretch each, round after round.
 pub data Relay { stretch: Stretch, workers: Int } where workers >= 1
 
 pub fn Relay.memory(self) -> Int { @stretch.memory(@workers) }
+
+// A round costs about as much as multiplying this many more bytes would.
+const round_cost = 4 << 10
+
+// Roughly how fast it gets through the long operand. Only comparisons mean anything.
+fn Relay.speed(self) -> F64 {
+  arithmetic = if @stretch.elements is :vector(_, _) { 5.0 } else { 1.0 }
+  arithmetic * F64(@workers) * F64(@stretch.size()) / F64(@stretch.span() + round_cost)
+}
+
+// They all move the same bytes, so this returns the fastest that fits.
+pub fn choose(sizes: Sizes, limit: Int, cores: Int) -> Relay? {
+  claim if result is some(relay) { relay.memory() <= limit and relay.stretch.sizes == sizes }
+  claim (result is none) == every other in layouts(sizes) { other.memory(1) > limit }
+
+  fitting = layouts(sizes).filter(stretch => stretch.memory(1) <= limit)
+  best = try fitting.max_by(stretch => relay_for(stretch, limit, cores).speed())
+  relay_for(best, limit, cores)
+}
+
+fn relay_for(stretch: Stretch, limit: Int, cores: Int) -> Relay {
+  claim result.stretch == stretch and (result.workers == 1 or result.memory() <= limit)
+
+  var workers = 1
+  while workers < min(cores, stretch.count()) {
+    room = shapes.room_for_cores(workers + 1, stretch.strip_size())
+    if stretch.memory(workers + 1) + room > limit { break }
+    workers += 1
+  }
+
+  Relay { stretch, workers }
+}

@@ -1,0 +1,45 @@
+type Exponent = Int where 0 <= it <= 56
+
+fn product_of(long: Size, short: Size) -> Sizes { Sizes { long, short, is_square: false } }
+
+fn keeps_promise(short: Size) -> Bool {
+  layouts(product_of(1 << 56, short)).any(stretch => stretch.memory(1) <= 16 * short + 4096)
+}
+
+// Rounding matters most here. The memory is the same for each size up to the next word, apart from
+// the operand's own bytes, so the first is the tightest.
+test "every short operand of up to 128K has stretches in 4K more than sixteen times its size" {
+  expect keeps_promise(0)
+  for short in 1..128 << 10 by word { expect keeps_promise(short) }
+}
+
+test "so do those at the end of each ring's range, and the longest" {
+  expect keeps_promise(each(4088 << 16, 8184 << 17, 16376 << 18, (1 << 56) - 1) + each(0, 1))
+}
+
+test "every stretch is at least as long as the short operand, and has its roots of unity" (
+  exponent: Exponent,
+  fraction: u16,
+) {
+  short = Int((i128(1) << exponent) * (65536 - Int(fraction) / 2) / 65536)
+  for stretch in layouts(product_of(1 << 56, short)) {
+    expect stretch.size() >= short and stretch.size() % word == 0
+    expect 2 * stretch.ring_bits() % truncated.span_of(stretch.pieces()) == 0
+  }
+}
+
+fn outline(short: Size, limit: Int, cores: Int) -> Text {
+  relay = choose(product_of(256 * mib, short), limit, cores) else return "none"
+  "{relay.stretch.pieces()} of {relay.stretch.piece_size()} by {relay.workers}"
+}
+
+const mib = 1 << 20
+
+test outline {
+  0, 4 << 10, 4        => "16 of 32 by 1"
+  1, 32 * mib, 4       => "64 of 4088 by 4"
+  mib, 32 * mib, 4     => "768 of 4088 by 4"
+  mib, 32 * mib, 1     => "1536 of 4088 by 1"
+  mib, 17 * mib, 4     => "640 of 4088 by 2"
+  4 * mib, 32 * mib, 4 => "none"
+}
