@@ -32,16 +32,16 @@ def remainder(name):
     return total % PRIME
 
 
-def multiply(a, b, ring_bits):
-    report = subprocess.check_output(["./bigmul", a, b, "p", "--memory", "512M"], text=True)
+def multiply(a, b, ring_bits, memory="512M", layout="grid"):
+    report = subprocess.check_output(["./bigmul", a, b, "p", "--memory", memory], text=True)
     print(report, flush=True)
-    assert f"modulo 2^{ring_bits} + 1" in report
+    assert f"modulo 2^{ring_bits} + 1" in report and layout in report
 
 
-def check_noise(long, short, ring_bits):
+def check_noise(long, short, ring_bits, **options):
     write("a", long, random.randbytes)
     write("b", short, random.randbytes)
-    multiply("a", "b", ring_bits)
+    multiply("a", "b", ring_bits, **options)
     assert remainder("p") == remainder("a") * remainder("b") % PRIME
     for name in "abp":
         os.remove(name)
@@ -76,9 +76,13 @@ with tempfile.TemporaryDirectory() as folder:
 
     # Two grids, and an operand that's held in memory.
     check_noise(600 * MIB + 3, 500 * MIB - 5, 131072)
-    check_noise(1100 * MIB + 1, 3 * MIB + 7, 131072)
+    check_noise(1100 * MIB + 1, 15 * MIB + 7, 131072, memory="120M", layout="13 scratch files")
     check_noise(2200 * MIB + 3, 2000 * MIB - 5, 262144)
-    check_noise(4200 * MIB + 1, 9 * MIB + 7, 262144)
+    check_noise(4200 * MIB + 1, 41 * MIB + 7, 262144, memory="320M", layout="13 scratch files")
+
+    # Stretches, for the longest operand that the smallest ring takes, and then in the next ring.
+    check_noise(1500 * MIB + 1, 4088 << 16, 65536, memory="2500M", layout="stretches")
+    check_noise(1500 * MIB + 1, (4088 << 16) + 1, 131072, memory="3000M", layout="stretches")
 
     # The upper half of each ring's range needs the square root of 2 among its roots of unity.
     check_every_bit(8184 << 18, 131072)

@@ -70,6 +70,18 @@ test "a bit that's flipped in the vector method's writes never gives a wrong pro
   expect io.read("p") == product_of(a, b)
 }
 
+test "a bit that's flipped in any stretch fails the check" {
+  io.save("a", sample(:noise, 1500, 1))
+  io.save("b", sample(:noise, 30, 2))
+  with Writes = Countdown { left: each(0..3) } {
+    with Disk = DamagingDisk { bit: each(0, 77) } {
+      expect run(Request { ..request, scratch_folder: "missing", limit: 4600 }) fails FailedCheck {}
+    }
+  }
+
+  expect io.list_names(".") == ["a", "b"]
+}
+
 // Gives one file a size of its own choosing, as /proc does, and some mounted services.
 type MisleadingDisk { misstated: io.Stat }
 

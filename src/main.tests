@@ -373,3 +373,66 @@ test "an operand that changes at any point of the vector method fails the run" w
     }
   })
 }
+
+// The same faults, in a run that takes three stretches on two workers.
+const stretch_run = "a b old -m 7200"
+
+// More than the number of file operations in it.
+const stretch_operations = 60
+
+fn with_short_operand(scene: fn()) {
+  with_tool(() => {
+    write_file("a", long_text[..1500])
+    write_file("b", b[..30])
+    scene()
+  })
+}
+
+test "the report of a run in stretches" with scenarios {
+  with_short_operand(() => {
+    expected = """
+      product: 1530 bytes, passed 3 remainder checks
+      pieces:  16 of 40 bytes, modulo 2^768 + 1
+      layout:  3 stretches of up to 608 bytes, each times the short operand
+      memory:  7102 of 7200 bytes, for 2 workers
+      moved:   6126 bytes (4590 read, 1536 written)
+        operands: 1530 read, 0 written
+        scratch:  0 read, 0 written
+        product:  0 read, 1536 written
+        carries:  0 read, 0 written
+        checks:   3060 read, 0 written
+
+      """
+    expect run_command(stretch_run) == CommandResult { stdout: expected }
+  })
+}
+
+test "stretches leave the old product or the new one, whatever fails" with scenarios {
+  with_short_operand(() => scenarios.check_all_or_nothing(stretch_run))
+}
+
+test "two runs in stretches at once don't mix" with scenarios {
+  with_short_operand(() => {
+    write_file("c", [u8(3)])
+    scenarios.check_concurrent(stretch_run, "c a old -m 4200")
+  })
+}
+
+test "Ctrl-C at any point of a run in stretches leaves no draft" with scenarios {
+  with_short_operand(() => {
+    operation = each(1..=stretch_operations)
+    process = start_command(stretch_run)
+    (exit_code, sent) = sim.pause_at_file_operation(
+      operation,
+      1m,
+      () => process.wait_for_exit(1m),
+      _ => process.signal(:int),
+    )
+    if operation == stretch_operations { expect sent is none }
+
+    expect exit_code == if sent is none { 0 } else { 130 }
+    expect names() == ["a", "b", "old"]
+    expect read_file_bytes("old") == product_of(long_text[..1500], b[..30])
+      or (read_file_bytes("old") == "an earlier product".bytes and process.stdout() == "")
+  })
+}

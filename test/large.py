@@ -28,6 +28,7 @@ def proc_numbers(pid, name):
 
 def multiply(a, b, limit, cores=4):
     """Returns the product's bytes and the number of sides that the grid had. With no b, it squares."""
+    global report
     for name, contents in [("a", a), ("b", b or b"")]:
         with open(name, "wb") as file:
             file.write(contents)
@@ -65,6 +66,11 @@ def multiply(a, b, limit, cores=4):
     assert sorted(os.listdir()) == ["a", "b", "p"]
     with open("p", "rb") as file:
         return file.read(), report.count(" x ") + 1
+
+
+def moved():
+    """The bytes that the last run moved."""
+    return int(re.search(r"moved: +(\d+)", report)[1])
 
 
 def number(contents):
@@ -110,9 +116,20 @@ tight, sides = multiply(a, b, 80 * int(SIZE**0.5))
 assert tight == product and sides > 2
 del product, tight
 
-# It can multiply a long one by a short one.
+# It can multiply a long one by a short one, a stretch at a time.
 short = noise(101)
 assert number(multiply(short, a, SIZE // 4)[0]) == number(a) * number(short)
+for size in [1, 5000, 20_001, SIZE // 64 + 5]:
+    short = noise(size - 1) + b"\x03"
+    for limit, cores in [(16 * size + 4096, 1), (16 * size + 4096, 4), (SIZE, 4), (SIZE, 64)]:
+        product = multiply(short, a, limit, cores)[0]
+        assert "stretches" in report and moved() < 4 * (len(a) + size) + 8
+        assert number(product) % prime == (number(a) % prime) * number(short) % prime
+
+# With every bit set, (2^n - 1)(2^m - 1) is 2^(n+m) - 2^n - 2^m + 1.
+size = SIZE // 64
+product = multiply(b"\xff" * SIZE, b"\xff" * size, 16 * size + 4096)[0]
+assert product == b"\x01" + bytes(size - 1) + b"\xff" * (SIZE - size) + b"\xfe" + b"\xff" * (size - 1)
 
 # A square has a layout of its own, and so does an operand that's short enough to be held in memory.
 # The tighter limits get the compact method.
@@ -120,6 +137,8 @@ square = multiply(a, a, 80 * int(SIZE**0.5))[0]
 assert all(multiply(a, None, SIZE // 2, cores)[0] == square for cores in [4, 1])
 assert multiply(a, None, 80 * int(SIZE**0.5))[0] == square
 del square
-short = noise(SIZE // 64 + 5)
+short = noise(400 * int(SIZE**0.5) + 5)
 product = multiply(a, short, 40 * int(SIZE**0.5))[0]
-assert all(multiply(a, short, SIZE // 2, cores)[0] == product for cores in [4, 1])
+for cores in [4, 1]:
+    assert multiply(a, short, 8 * len(short), cores) == (product, 2)
+    assert moved() < 13 * len(product)  # Two grids would take 16.

@@ -49,7 +49,7 @@ head -c 2000000 /dev/urandom > y
 export STET_CORES=3
 expect_exit 0 "$PROGRAM" x y first --memory 4M
 expect_text out '3 workers'
-expect_text out 'of 4088 bytes'
+expect_text out 'of 4095 bytes'
 expect_exit 0 "$PROGRAM" x x second --memory 4M
 mkdir together
 for _ in 1 2 3; do
