@@ -1,4 +1,5 @@
-// One whole run: plan, multiply, check, and only then give the product its name.
+// One whole run: plan, make sure of the disk space, multiply, check, and only then give the product
+// its name.
 import cores
 import io
 import ./counted { CountedFile, Traffic }
@@ -6,6 +7,7 @@ import ./methods { Method, Workspace }
 import ./passes { Moved }
 import ./pieces { Operand }
 import ./remainders
+import ./room
 import ./shapes { Sizes }
 
 pub data Request { a: Path, b: Path, product: Path, scratch_folder: Path, limit: Int, cores: Int }
@@ -28,6 +30,9 @@ pub fn run(request: Request) -> Report {
   claim before write_and_check(_, _, _, _, _, _) { methods.choose returned _ }
   claim before io.remove(_, _) { methods.choose returned _ }
   claim never uses files except [files.read, io.create_new, write_and_check, io.rename, io.remove]
+
+  // Nothing is multiplied until there's known to be room, if the system can tell.
+  claim before Workspace.multiply(_, _, _, _, _) { room.make_sure returned _ }
 
   // No bytes are moved without being counted.
   claim never uses Disk.read_at except [Traffic.read_from, counted.fail_if_longer]
@@ -91,6 +96,7 @@ fn write_and_check(
   take draft: io.File,
   scratch_folder: Path,
 ) -> Report {
+  room.make_sure(method.files(a.size + b.size), draft, scratch_folder)
   var product = CountedFile(draft)
   moved = workspace.multiply(edit a, edit b, edit product, scratch_folder)
   product.file.sync()

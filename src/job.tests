@@ -82,6 +82,72 @@ test "a bit that's flipped in any stretch fails the check" {
   expect io.list_names(".") == ["a", "b"]
 }
 
+// Won't say how much room it has, as ramfs doesn't.
+type SilentDisk {}
+
+SilentDisk is Disk {
+  forward open, open_like, open_to_change, open_above, save_target, draft, draft_in_turn, draft_like
+  forward create_to_replace, publish, copy_range, read_at, read_at_yielding, sync, sync_yielding
+  forward resize, reserve, truncate_and_reopen, write_at, size, stat_file, lock, is_locked
+  forward sync_parent, unlink, keep_open, close, real_path
+
+  fn free_space(self, _f: OpenFile) -> Disk.free_space { :failed(:unsupported) }
+}
+
+// A run of each kind, by its operands' sizes, its limit and its cores. With no second, it's a
+// square.
+const runs: List<(Size, Size?, Int, Int)> = [
+  (9000, 8000, 8 << 10, 1),
+  (9000, none, 8 << 10, 1),
+  (9000, 8000, 1 << 20, 1),
+  (9000, 30, 8 << 10, 2),
+  (70_000, 28_000, 190 << 10, 1),
+  (70_000, 28_000, 280 << 10, 1),
+  (150_000, 140_000, 800 << 10, 2),
+  (145_000, none, 600 << 10, 2),
+]
+
+test "a run needs just the room that it asks for, and without it nothing is read or written" {
+  set_time_limit(120s)
+  (long, short, limit, cores) = each(runs)
+  io.save("a", sample(:noise, long, 1))
+  io.save("b", sample(:noise, short else 0, 2))
+  asked = Request { ..request, b: if short is none { "a" } else { "b" }, limit, cores }
+
+  earlier_writes = Disk.write_at.calls.size
+  Fs.free_bytes = 0
+  needed = room_needed(asked)
+  Fs.free_bytes = needed - 1
+  expect room_needed(asked) == needed and io.list_names(".") == ["a", "b"]
+  expect Disk.write_at.calls.size == earlier_writes
+  expect Disk.read_at.calls.all(call => call.result == :ok(0))
+
+  Fs.free_bytes = needed
+  report = run(asked)
+  io.remove("p")
+
+  // The fake disk doesn't round its files up to blocks, so it can do with a little less.
+  files = report.method.files(long + (short else long))
+  with Disk = SilentDisk {} {
+    Fs.free_bytes = needed
+    _ = run(asked)
+    io.remove("p")
+    Fs.free_bytes = needed - rounding_of(files) - 1
+    expect run(asked) fails io.Error { reason: :full, .. }
+  }
+}
+
+fn room_needed(asked: Request) -> Int {
+  _ = run(asked) catch room.TooLittleRoom(shortage) { return shortage.needed }
+  panic("the run was to be refused")
+}
+
+// The most that whole blocks can add.
+fn rounding_of(files: room.Files) -> Int {
+  padding = files.per_grid.sum(size => (-size).floor_mod(4096))
+  padding + max(padding, (-files.product).floor_mod(4096))
+}
+
 // Gives one file a size of its own choosing, as /proc does, and some mounted services.
 type MisleadingDisk { misstated: io.Stat }
 

@@ -8,6 +8,7 @@ import ./counted { Traffic }
 import ./job { Report, Request }
 import ./methods { Method }
 import ./plan { Layout }
+import ./room { TooLittleRoom }
 import ./shapes { Team }
 import ./stretches { Stretch }
 
@@ -100,7 +101,16 @@ fn describe(report: Report, limit: Int) -> Text {
     """
 }
 
-fn multiply(request: Request) -> u8 {
+fn describe_shortage(shortage: TooLittleRoom, scratch: Path, home: Path) -> LogLine {
+  bytes: LogLine = "{shortage.needed} bytes, and {shortage.free} are free"
+  match shortage.purpose {
+    :scratch => "the scratch files in '{scratch}' need {bytes}"
+    :product => "the product in '{home}' needs {bytes}"
+    :both => "the scratch files in '{scratch}' and the product in '{home}' need {bytes}"
+  }
+}
+
+fn multiply(request: Request, product_folder: Path) -> u8 {
   claim before Console.print(_) { job.run returned _ }
   claim if result == 0 { job.run returned _ }
 
@@ -110,6 +120,10 @@ fn multiply(request: Request) -> u8 {
       plan.TooLittleMemory(needs) => io.report(
         2,
         "bigmul: the memory limit of {request.limit} bytes is too small: these operands need {needs.least}",
+      )
+      TooLittleRoom(shortage) => io.report(
+        1,
+        "bigmul: the disk is too full: {describe_shortage(shortage, request.scratch_folder, product_folder)}",
       )
       job.FailedCheck(_) =>
         io.report(3, "bigmul: the product failed a remainder check, and wasn't kept")
@@ -126,12 +140,8 @@ fn main() -> u8 {
     cli.invalid("bigmul", "--memory takes a size, such as 65536, 512M or 2G")
   )
 
-  scratch_folder: Path = if options.scratch is some(folder) {
-    folder.path()
-  } else {
-    "{options.product.setting().parent_folder()}"
-  }
-
+  product_folder: Path = "{options.product.setting().parent_folder()}"
+  scratch_folder = if options.scratch is some(folder) { folder.path() } else { product_folder }
   request = Request {
     a: options.a.path(),
     b: options.b.path(),
@@ -143,8 +153,11 @@ fn main() -> u8 {
 
   // A signal cancels the work at its next read, so that the draft, which may be huge, is removed.
   // A second Ctrl-C ends it at once.
-  (exit_code, received) =
-    sockets.until_signal([:int, :term, :hup, :xcpu], forever, () => multiply(request))
+  (exit_code, received) = sockets.until_signal(
+    [:int, :term, :hup, :xcpu],
+    forever,
+    () => multiply(request, product_folder),
+  )
   if received is some(signal) { Signals.exit_with_signal(signal) }
   exit_code
 }

@@ -220,13 +220,65 @@ test "two runs at once, with one scratch folder and one product, don't mix" with
   with_small_operands(() => scenarios.check_concurrent(small_run, "b b old -m 700"))
 }
 
+fn set_free_bytes(bytes: Int) {
+  scenarios.main_host().edit_disk(disk => { disk.free_bytes = bytes })
+}
+
+fn expect_nothing_new() {
+  expect names() == ["a", "b", "old"] and read_file_bytes("old") == "an earlier product".bytes
+}
+
+// Something else takes all but `free_bytes`, just after the run has made sure of its room.
+fn check_disk_that_fills_up(command: Str, free_bytes: Int) {
+  (outcome, _) = sim.pause_at_file_operation(
+    operations_before_work,
+    1m,
+    () => run_command(command),
+    _ => set_free_bytes(free_bytes),
+  )
+
+  expect outcome.exit_code == 1 and outcome.stdout == ""
+  expect outcome.stderr.contains("the disk is full")
+  expect_nothing_new()
+}
+
+const operations_before_work = 24
+
 test "a disk that fills up is reported, and nothing is left on it" with scenarios {
+  with_tool(() => check_disk_that_fills_up("a b old -m 1K", each(0, 1000, 3000, 4300)))
+}
+
+test "a disk that's too small is refused with the bytes needed, but after a small limit"
+    with scenarios {
   with_tool(() => {
-    free_bytes = each(0, 1000, 3000, 4300)
-    scenarios.main_host().edit_disk(disk => { disk.free_bytes = free_bytes })
-    outcome = run_command("a b old -m 1K")
-    expect outcome.exit_code == 1 and outcome.stdout == "" and outcome.stderr.contains("full")
-    expect names() == ["a", "b", "old"] and read_file_bytes("old") == "an earlier product".bytes
+    free = each(0, 1000, 3000, 4300, 8191)
+    set_free_bytes(free)
+    expect run_command("a b old -m 1K") == refusal(
+      1,
+      "the disk is too full: the scratch files in '.' and the product in '.' need 8192 bytes, and {free} are free",
+    )
+    expect run_command("a b old -m 1").exit_code == 2
+    expect_nothing_new()
+
+    set_free_bytes(8192)
+    expect run_command("a b old -m 1K").exit_code == 0
+  })
+}
+
+test "of two disks, the folder on the one that's too small is named" with scenarios {
+  with_tool(() => {
+    set_free_bytes(5000)
+    expect run_command("a b old -m 1K --scratch /tmp") == refusal(
+      1,
+      "the disk is too full: the scratch files in '/tmp' need 8192 bytes, and 5000 are free",
+    )
+
+    set_free_bytes(4000)
+    expect run_command("a b /tmp/p -m 1M --scratch missing") == refusal(
+      1,
+      "the disk is too full: the product in '/tmp' needs 4096 bytes, and 4000 are free",
+    )
+    expect_nothing_new()
   })
 }
 
@@ -322,13 +374,7 @@ test "two runs of the vector method at once don't mix" with scenarios {
 }
 
 test "the vector method reports a disk that fills up, and leaves nothing on it" with scenarios {
-  with_long_operands(() => {
-    free_bytes = each(0, 100_000, 390_000)
-    scenarios.main_host().edit_disk(disk => { disk.free_bytes = free_bytes })
-    outcome = run_command(vector_run)
-    expect outcome.exit_code == 1 and outcome.stdout == "" and outcome.stderr.contains("full")
-    expect names() == ["a", "b", "old"] and read_file_bytes("old") == "an earlier product".bytes
-  })
+  with_long_operands(() => check_disk_that_fills_up(vector_run, each(0, 100_000, 390_000)))
 }
 
 const long_product = product_of(long_a, long_b)

@@ -6,8 +6,9 @@
 import io
 import ./counted { CountedFile }
 import ./passes { Moved }
-import ./pieces { Operand }
+import ./pieces { Operand, Sum }
 import ./plan { Plan }
+import ./room { Files }
 import ./shapes { Sizes, Team }
 import ./stretch_work
 import ./stretches { Relay }
@@ -38,6 +39,24 @@ pub fn Method.traffic(self) -> i128 {
     :compact(chosen) => chosen.layout.traffic()
     :vector(team) => team.shape.traffic()
     :stretches(_) => 0
+  }
+}
+
+// The files that it writes, for operands whose sizes add up to this.
+pub fn Method.files(self, product_size: Int) -> Files {
+  product = Sum(product_size).room
+  match self {
+    :compact(chosen) if @traffic() > 0 => Files {
+      grids: chosen.layout.grids(),
+      per_grid: [chosen.layout.cutting.grid_size()],
+      product,
+    }
+    :vector(team) if @traffic() > 0 => Files {
+      grids: team.shape.grids(),
+      per_grid: team.part_sizes(),
+      product,
+    }
+    else => Files { grids: 1, per_grid: [], product }
   }
 }
 

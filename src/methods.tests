@@ -90,3 +90,9 @@ test "4K and sixteen times the shorter operand is memory enough to need no scrat
   sizes = Sizes { long: max(x, y), short: if is_square { max(x, y) } else { min(x, y) }, is_square }
   expect choose(sizes, 16 * sizes.short + 4096 + each(0, spare), 4).traffic() == 0
 }
+
+test "two operands of 256 MiB in 32M fit on a disk of 2100 MiB" {
+  files = choose(Sizes { long: 256 << 20, short: 256 << 20, is_square: false }, 32 << 20, 4)
+    .files(512 << 20)
+  expect files.grids == 2 and files.product <= files.per_grid.sum() <= 1050 << 20
+}

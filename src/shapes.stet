@@ -303,6 +303,12 @@ pub fn Team.memory(self) -> Int { @shape.memory(@workers) }
 // and well within a limit of 256 open files.
 pub fn Team.parts_per_grid(self) -> Int { min(min(4 * @workers - 3, 64), @shape.columns) }
 
+// The columns are dealt out among those files in turn.
+pub fn Team.part_sizes(self) -> List<Int> {
+  parts = @parts_per_grid()
+  List.filled_by(parts, part => (@shape.columns - part).ceil_div(parts) * @shape.column_size())
+}
+
 // Returns the shape that moves the fewest bytes within `limit`. Among equals it takes the one that
 // leaves room for the most workers.
 pub fn choose(sizes: Sizes, limit: Int, cores: Int) -> Team? {

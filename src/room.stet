@@ -1,0 +1,66 @@
+// Makes sure of a run's disk space before the work begins.
+import file_changes
+import file_details
+import io
+
+// The sizes of the files that a run writes. Each of its grids has the same ones.
+pub data Files { grids: Int, per_grid: List<Int>, product: Int } where 1 <= grids <= 2
+
+// `free` is none if the system can't tell.
+data Space { device: Int, free: Int?, block_size: Int }
+
+fn space_for(file: io.File) -> Space {
+  details = file_details.metadata_of(file)
+  free = if Disk.free_space(file.handle) is :ok(bytes) { bytes } else { none }
+  Space { device: details.device, free, block_size: max(details.block_size, 1) }
+}
+
+// A file takes whole blocks.
+fn Space.taken_by(self, sizes: [Int]) -> Int { sizes.sum(size => size.round_up(@block_size)) }
+
+spec fn Space.holds(self, bytes: Int) -> Bool {
+  if @free is some(free) { bytes <= free } else { true }
+}
+
+// What a disk is too small for.
+pub type Purpose = scratch | product | both
+
+pub data TooLittleRoom { purpose: Purpose, needed: Int, free: Int }
+
+fn Space.fail_if_short(self, purpose: Purpose, needed: Int) {
+  if @free is some(free) and free < needed { fail TooLittleRoom { purpose, needed, free } }
+}
+
+// Whether the disks hold this many bytes of scratch files and of product at one time.
+spec fn can_hold(disks: (Space, Space), scratch: Int, product: Int) -> Bool {
+  if disks.0.device == disks.1.device {
+    disks.0.holds(scratch + product)
+  } else {
+    disks.0.holds(scratch) and disks.1.holds(product)
+  }
+}
+
+// A run has all its grids until their rows are multiplied, and then one grid and the product.
+fn compare(disks: (Space, Space), grids: Int, grid: Int, product: Int) {
+  proved require 1 <= grids <= 2
+  require grid >= 0, product >= 0
+  claim succeeds == (can_hold(disks, grids * grid, 0) and can_hold(disks, grid, product))
+
+  if disks.0.device == disks.1.device {
+    return disks.0.fail_if_short(:both, max(grids * grid, grid + product))
+  }
+
+  disks.0.fail_if_short(:scratch, grids * grid)
+  disks.1.fail_if_short(:product, product)
+}
+
+// `draft` is the product's empty file. A run with no scratch files doesn't use their folder.
+pub fn make_sure(files: Files, draft: io.File, scratch_folder: Path) {
+  claim if files.per_grid.is_empty() { file_changes.create_unnamed never called }
+
+  home = space_for(draft)
+  product = home.taken_by([files.product])
+  if files.per_grid.is_empty() { return home.fail_if_short(:product, product) }
+  scratch = space_for(file_changes.create_unnamed(scratch_folder))
+  compare((scratch, home), files.grids, scratch.taken_by(files.per_grid), product)
+}
