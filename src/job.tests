@@ -104,7 +104,8 @@ const runs: List<(Size, Size?, Int, Int)> = [
   (70_000, 28_000, 190 << 10, 1),
   (70_000, 28_000, 280 << 10, 1),
   (150_000, 140_000, 800 << 10, 2),
-  (145_000, none, 600 << 10, 2),
+  (327_000, 326_000, 1000 << 10, 2),
+  (262_000, none, 700 << 10, 2),
 ]
 
 test "a run needs just the room that it asks for, and without it nothing is read or written" {

@@ -4,6 +4,7 @@ import cores
 import io
 import settings
 import sockets
+import system
 import ./counted { Traffic }
 import ./job { Report, Request }
 import ./methods { Method }
@@ -102,12 +103,13 @@ fn describe(report: Report, limit: Int) -> Text {
 }
 
 fn describe_shortage(shortage: TooLittleRoom, scratch: Path, home: Path) -> LogLine {
-  bytes: LogLine = "{shortage.needed} bytes, and {shortage.free} are free"
-  match shortage.purpose {
-    :scratch => "the scratch files in '{scratch}' need {bytes}"
-    :product => "the product in '{home}' needs {bytes}"
-    :both => "the scratch files in '{scratch}' and the product in '{home}' need {bytes}"
+  needs: Text = match shortage.purpose {
+    :scratch => "the scratch files in \"{scratch}\" need"
+    :product => "the product in \"{home}\" needs"
+    :both => "the scratch files in \"{scratch}\" and the product in \"{home}\" need"
   }
+
+  "{system.unquoted_line(needs)} {shortage.needed} bytes, and {shortage.free} are free"
 }
 
 fn multiply(request: Request, product_folder: Path) -> u8 {

@@ -255,7 +255,7 @@ test "a disk that's too small is refused with the bytes needed, but after a smal
     set_free_bytes(free)
     expect run_command("a b old -m 1K") == refusal(
       1,
-      "the disk is too full: the scratch files in '.' and the product in '.' need 8192 bytes, and {free} are free",
+      "the disk is too full: the scratch files in \".\" and the product in \".\" need 8192 bytes, and {free} are free",
     )
     expect run_command("a b old -m 1").exit_code == 2
     expect_nothing_new()
@@ -270,13 +270,13 @@ test "of two disks, the folder on the one that's too small is named" with scenar
     set_free_bytes(5000)
     expect run_command("a b old -m 1K --scratch /tmp") == refusal(
       1,
-      "the disk is too full: the scratch files in '/tmp' need 8192 bytes, and 5000 are free",
+      "the disk is too full: the scratch files in \"/tmp\" need 8192 bytes, and 5000 are free",
     )
 
     set_free_bytes(4000)
     expect run_command("a b /tmp/p -m 1M --scratch missing") == refusal(
       1,
-      "the disk is too full: the product in '/tmp' needs 4096 bytes, and 4000 are free",
+      "the disk is too full: the product in \"/tmp\" needs 4096 bytes, and 4000 are free",
     )
     expect_nothing_new()
   })
