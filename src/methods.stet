@@ -68,7 +68,7 @@ spec fn fits_grid(sizes: Sizes, limit: Int) -> Bool {
 
 // Whether any layout does.
 spec fn is_enough(sizes: Sizes, limit: Int) -> Bool {
-  fits_grid(sizes, limit) or any stretch in stretches.layouts(sizes) { stretch.memory(1) <= limit }
+  fits_grid(sizes, limit) or fits_stretches(sizes, limit)
 }
 
 // Whether it's a layout for these operands.
@@ -79,8 +79,22 @@ spec fn Method.suits(self, sizes: Sizes) -> Bool {
       and chosen.layout.is_square == sizes.is_square
     :vector(team) =>
       team.shape.is_sound() and team.shape.sizes == sizes and team.workers <= team.shape.columns
-    :stretches(relay) => relay.stretch.sizes == sizes
+    :stretches(relay) => relay.stretch.is_sound() and relay.stretch.sizes == sizes
   }
+}
+
+// Whether it's one of the listed layouts, and so would be found again under a higher limit.
+spec fn Method.is_listed(self, sizes: Sizes, limit: Int) -> Bool {
+  match self {
+    :compact(chosen) => plan.layouts(sizes.product(), sizes.is_square).has(chosen.layout)
+      and chosen.layout.memory(1) <= limit
+    :vector(team) => shapes.shapes(sizes).has(team.shape) and team.shape.memory(1) <= limit
+    :stretches(_) => fits_stretches(sizes, limit)
+  }
+}
+
+spec fn fits_stretches(sizes: Sizes, limit: Int) -> Bool {
+  any stretch in stretches.layouts(sizes) { stretch.memory(1) <= limit }
 }
 
 // Whether no grid that fits moves fewer scratch bytes than this.
@@ -103,9 +117,8 @@ pub fn choose(sizes: Sizes, limit: Int, cores: Int) -> Method {
   }
 
   claim if succeeds { beats_grids(result.traffic(), sizes, limit) }
-  claim if succeeds {
-    every other in stretches.layouts(sizes) { other.memory(1) > limit or result.traffic() == 0 }
-  }
+  claim if succeeds and fits_stretches(sizes, limit) { result.traffic() == 0 }
+  claim if succeeds { result.is_listed(sizes, limit) }
 
   found = stretches.choose(sizes, limit, cores)
   grid = choose_grid(sizes, limit, cores) catch refusal {
@@ -114,6 +127,7 @@ pub fn choose(sizes: Sizes, limit: Int, cores: Int) -> Method {
     fail plan.TooLittleMemory { least: min(refusal.least, smallest.memory(1)) }
   }
 
+  prove (found is not none) == fits_stretches(sizes, limit)
   if found is some(relay) and grid.traffic() > 0 { :stretches(relay) } else { grid }
 }
 
@@ -121,6 +135,7 @@ pub fn choose(sizes: Sizes, limit: Int, cores: Int) -> Method {
 fn choose_grid(sizes: Sizes, limit: Int, cores: Int) -> Method {
   claim if succeeds { result.memory() <= limit and result.suits(sizes) }
   claim if succeeds { beats_grids(result.traffic(), sizes, limit) }
+  claim if succeeds { result.is_listed(sizes, limit) }
   claim fails == not fits_grid(sizes, limit)
   claim if fails plan.TooLittleMemory { least } {
     fits_grid(sizes, least) and not fits_grid(sizes, least - 1)
@@ -156,6 +171,8 @@ pub fn Workspace.new(method: Method) -> Workspace {
   proved require if method is :vector(team) {
     team.shape.is_sound() and team.workers <= team.shape.columns
   }
+
+  proved require if method is :stretches(relay) { relay.stretch.is_sound() }
 
   claim before passes.Workspace.new(chosen) { method == :compact(chosen) }
   claim before workers.Workspace.new(team) { method == :vector(team) }

@@ -74,6 +74,16 @@ test "in 32M, no operands of 16 to 256 MiB fall back on the compact method" {
   }
 }
 
+test "more memory never moves more" (
+  exponents: (Exponent, Exponent, Exponent),
+  fractions: [u8; 3],
+) {
+  long = (1 << exponents.0) * (256 + Int(fractions[0])) / 256
+  sizes = Sizes { long, short: long >> (exponents.1 / 4), is_square: false }
+  limit = (1 << exponents.2) * (256 + Int(fractions[1])) / 256
+  expect more_memory_moves_no_more(sizes, (limit, limit + limit * fractions[2] / 16), (4, 1))
+}
+
 type SizeExponent = Int where 0 <= it <= 55
 
 fn size_near(exponent: SizeExponent, fraction: u16) -> Size {

@@ -142,7 +142,9 @@ pub fn choose(product_size: ProductSize, is_square: Bool, limit: Int, cores: Int
       and every other in layouts(product_size, is_square) { other.memory(1) >= least }
   }
 
-  claim if succeeds { layouts(product_size, is_square).has(result.layout) }
+  claim if succeeds {
+    layouts(product_size, is_square).has(result.layout) and result.layout.memory(1) <= limit
+  }
 
   all = layouts(product_size, is_square)
   fitting = all.filter(layout => layout.memory(1) <= limit)

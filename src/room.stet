@@ -4,7 +4,8 @@ import file_details
 import io
 
 // The sizes of the files that a run writes. Each of its grids has the same ones.
-pub data Files { grids: Int, per_grid: List<Int>, product: Int } where 1 <= grids <= 2
+pub data Files { grids: Int, per_grid: List<Int>, product: Int }
+  where 1 <= grids <= 2 and product >= 0
 
 // `free` is none if the system can't tell.
 data Space { device: Int, free: Int?, block_size: Int }
@@ -33,11 +34,8 @@ fn Space.fail_if_short(self, purpose: Purpose, needed: Int) {
 
 // Whether the disks hold this many bytes of scratch files and of product at one time.
 spec fn can_hold(disks: (Space, Space), scratch: Int, product: Int) -> Bool {
-  if disks.0.device == disks.1.device {
-    disks.0.holds(scratch + product)
-  } else {
-    disks.0.holds(scratch) and disks.1.holds(product)
-  }
+  disks.0.holds(if disks.0.device == disks.1.device { scratch + product } else { scratch })
+    and disks.1.holds(product)
 }
 
 // A run has all its grids until their rows are multiplied, and then one grid and the product.
@@ -47,16 +45,25 @@ fn compare(disks: (Space, Space), grids: Int, grid: Int, product: Int) {
   claim succeeds == (can_hold(disks, grids * grid, 0) and can_hold(disks, grid, product))
 
   if disks.0.device == disks.1.device {
-    return disks.0.fail_if_short(:both, max(grids * grid, grid + product))
+    disks.0.fail_if_short(:both, max(grids * grid, grid + product))
+  } else {
+    disks.0.fail_if_short(:scratch, grids * grid)
   }
 
-  disks.0.fail_if_short(:scratch, grids * grid)
   disks.1.fail_if_short(:product, product)
 }
 
 // `draft` is the product's empty file. A run with no scratch files doesn't use their folder.
 pub fn make_sure(files: Files, draft: io.File, scratch_folder: Path) {
   claim if files.per_grid.is_empty() { file_changes.create_unnamed never called }
+  claim if succeeds and not files.per_grid.is_empty() { compare returned _ }
+
+  // The run never goes on once the system has said that the product alone wouldn't fit.
+  claim if succeeds {
+    any Disk.free_space(file) returned answer {
+      file == draft.handle and if answer is :ok(free) { free >= files.product } else { true }
+    }
+  }
 
   home = space_for(draft)
   product = home.taken_by([files.product])

@@ -312,7 +312,10 @@ pub fn Team.part_sizes(self) -> List<Int> {
 // Returns the shape that moves the fewest bytes within `limit`. Among equals it takes the one that
 // leaves room for the most workers.
 pub fn choose(sizes: Sizes, limit: Int, cores: Int) -> Team? {
-  claim if result is some(team) { team.workers <= team.shape.columns }
+  claim if result is some(team) {
+    team.workers <= team.shape.columns and team.shape.memory(1) <= limit
+  }
+
   claim if result is some(team) { team.memory() <= limit and shapes(sizes).has(team.shape) }
   claim if result is some(team) {
     every other in shapes(sizes) {

@@ -5,6 +5,7 @@
 must only panic explicitly
 
 import ./fermat
+import ./powers
 import ./quartet { Quartet }
 import ./wide { vector }
 import ./words { word }
@@ -20,7 +21,12 @@ pub fn Ring.element_size(self) -> Size { @size + word }
 pub fn Ring.slot_size(self) -> Size { @size + vector }
 
 // The longest pieces that are whole words. A word is left over in each half of an element.
-pub fn Ring.piece_size(self) -> Size { @size / 2 - word }
+pub fn Ring.piece_size(self) -> Size {
+  claim result == @size / 2 - word and result % word == 0
+
+  proof powers.divide(2 * word, @size)
+  @size / 2 - word
+}
 
 // Room for what one of a product's coefficients carries into the next, with those or longer pieces.
 pub fn Ring.carry_size(self) -> Size { @size / 2 + word }

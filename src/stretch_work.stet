@@ -12,7 +12,7 @@ import ./spectra { Table }
 import ./stretches { Relay, Stretch }
 import ./strip_work
 import ./transform { Node }
-import ./truncated { Line, slots_for }
+import ./truncated { Line, has_roots, slots_for, span_of }
 import ./wide
 import ./words
 import ./workers
@@ -41,20 +41,31 @@ fn CompactTools.multiply(edit self, edit strip: [u8], present: Size, factor: [u8
 }
 
 type VectorTools { ring: Ring, count: Size, scratch: Scratch, table: Table }
+  claim @scratch.suits(@ring, false) and 1 <= @count <= 2 * @ring.bits()
 
 fn VectorTools.line(self) -> Line { Line { ring: @ring, first: 0, step: 1 } }
 
+proof fn line_has_roots(ring: Ring, count: Size) {
+  require 1 <= count <= 2 * ring.bits()
+  claim has_roots(ring, 0, span_of(count))
+}
+
 // Replaces the `present` bytes at the start of the strip by their transform.
 fn VectorTools.transform(edit self, edit strip: [u8], present: Size) {
+  require strip.size == (slots_for(@count) + 1) * @ring.slot_size(),
+    present <= @count * @ring.piece_size()
+  claim @ring == old @ring and @count == old @count
   claim never allocates
 
   (piece, slot) = (@ring.piece_size(), @ring.slot_size())
   known = max(present.ceil_div(piece), 1)
   pieces.spread(edit strip[..known * slot], present, piece, slot)
+  proof line_has_roots(@ring, @count)
   @line().forward(edit strip, 0, known, @count, edit @scratch.spare)
 }
 
 fn VectorTools.multiply(edit self, edit strip: [u8], present: Size, factor: [u8]) {
+  require strip.size == (slots_for(@count) + 1) * @ring.slot_size()
   claim never allocates
 
   (ring, last) = (@ring, slots_for(@count))
@@ -65,6 +76,7 @@ fn VectorTools.multiply(edit self, edit strip: [u8], present: Size, factor: [u8]
     rows.multiply_slots(edit strip, ring, k, last, @table, edit @scratch.items)
   }
 
+  proof line_has_roots(ring, @count)
   @line().inverse(edit strip, 0, @count, edit @scratch.spare)
   strip[last * slot..].fill(0)
   for k in 0..@count {
@@ -81,6 +93,7 @@ fn VectorTools.multiply(edit self, edit strip: [u8], present: Size, factor: [u8]
 type Worker { strip: List<u8>, tools: Tools }
 
 fn Worker.new(stretch: Stretch) -> Worker {
+  proved require stretch.is_sound()
   claim result.size() == stretch.worker_size()
 
   tools: Tools = match stretch.elements {
@@ -123,6 +136,7 @@ fn Worker.multiply(edit self, present: Size, factor: [u8]) {
 pub type Workspace { stretch: Stretch, workers: List<Worker>, factor: List<u8>, overlap: List<u8> }
 
 pub fn Workspace.new(relay: Relay) -> Workspace {
+  proved require relay.stretch.is_sound()
   claim if relay.memory() returns planned {
     if result.size() returns size { size == planned }
   }

@@ -15,6 +15,17 @@ pub type Elements = compact(Cutting) | vector(ring: Ring, count: Size)
 
 pub data Stretch { sizes: Sizes, elements: Elements }
 
+// There's room for some of the long operand beside the overlap, and the ring has the roots of
+// unity. A `Cutting` has those by itself.
+pub spec fn Stretch.is_sound(self) -> Bool {
+  match @elements {
+    :compact(cutting) => cutting.piece_size * (1 << cutting.levels) > @overlap_size()
+    :vector(ring, count) => ring.size >= 8192
+      and 1 <= count <= 2 * ring.bits()
+      and count * ring.piece_size() > @overlap_size()
+  }
+}
+
 pub fn Stretch.pieces(self) -> Int {
   match @elements {
     :compact(cutting) => cutting.count()
@@ -40,7 +51,7 @@ pub fn Stretch.ring_bits(self) -> Int {
 pub fn Stretch.span(self) -> Int { @pieces() * @piece_size() }
 
 // How far that reaches into the next stretch's.
-pub fn Stretch.overlap_size(self) -> Size { @sizes.short.round_up(word) }
+pub fn Stretch.overlap_size(self) -> Int { @sizes.short.round_up(word) }
 
 // The bytes of the long operand in each stretch but the last.
 pub fn Stretch.size(self) -> Int { @span() - @overlap_size() }
@@ -95,12 +106,17 @@ const enough_pieces = 64
 
 // These use the smallest ring that has the roots of unity. After the first, none has idle slots.
 fn vector_stretches(sizes: Sizes) -> List<Stretch> {
+  claim every stretch in result { stretch.is_sound() and stretch.sizes == sizes }
+
   span = least_span(sizes)
   rings = [8192, 16384, 32768].map(size => Ring { size })
   ring = rings.first_where(ring => span <= 2 * ring.bits() * ring.piece_size()) else return []
   var all = List<Stretch>(), count = span.ceil_div(ring.piece_size())
   most = min(max(8 * count, enough_pieces), 2 * ring.bits())
   while count <= most {
+    invariant count >= 1 and count * ring.piece_size() >= span
+    invariant every stretch in all { stretch.is_sound() and stretch.sizes == sizes }
+
     all.push(Stretch { sizes, elements: :vector(ring, count) })
     count = slots_for(count + 1)
   }
@@ -109,6 +125,8 @@ fn vector_stretches(sizes: Sizes) -> List<Stretch> {
 }
 
 fn compact_stretches(sizes: Sizes) -> List<Stretch> {
+  claim every stretch in result { stretch.is_sound() and stretch.sizes == sizes }
+
   List.filled_by(6, doublings => {
     span = Int(min(i128(least_span(sizes)) << doublings, 1 << 57))
     Stretch { sizes, elements: :compact(Cutting(span, plan.fewest_levels(span))) }
@@ -122,7 +140,7 @@ fn promised_limit(sizes: Sizes) -> Int { 16 * sizes.short + (4 << 10) }
 // promise, which is for the shortest operands and the very longest. A square has none, since it
 // would be read twice, and its whole grid fits in less.
 pub fn layouts(sizes: Sizes) -> List<Stretch> {
-  claim every stretch in result { stretch.sizes == sizes }
+  claim every stretch in result { stretch.is_sound() and stretch.sizes == sizes }
 
   if sizes.is_square { return [] }
   fast = vector_stretches(sizes)
@@ -146,7 +164,10 @@ fn Relay.speed(self) -> F64 {
 
 // They all move the same bytes, so this returns the fastest that fits.
 pub fn choose(sizes: Sizes, limit: Int, cores: Int) -> Relay? {
-  claim if result is some(relay) { relay.memory() <= limit and relay.stretch.sizes == sizes }
+  claim if result is some(relay) {
+    relay.memory() <= limit and layouts(sizes).has(relay.stretch)
+  }
+
   claim (result is none) == every other in layouts(sizes) { other.memory(1) > limit }
 
   fitting = layouts(sizes).filter(stretch => stretch.memory(1) <= limit)

@@ -144,6 +144,7 @@ pub fn Worker.multiply_rows(
   for column in 0..columns {
     invariant @moved.scratch.bytes() == (old @moved.scratch).bytes() + grid.traffic_for(2 * column)
 
+    proof slots.slot_is_inside(ring, @strip.size, 2 * column + 1)
     grid.read(column, 2 * pair, edit @strip.chunk(column, 2 * slot), edit @moved.scratch)
     for row in both { row.weight(edit @strip, column, edit @scratch.spare) }
   }
@@ -314,6 +315,8 @@ pub fn carry_over(edit coefficient: [u8], edit carry: [u8], piece: Size) {
   rest = body[piece..]
   carry[..rest.size].copy_from(rest)
   carry[rest.size..].fill(0)
+  prove carry[..rest.size] == rest
+  proof numbers.zeros_on_top(carry, rest.size)
 }
 
 // Adds what `transform_back` left to what the next worker, or the next row, wrote.
