@@ -30,11 +30,11 @@ def peak_and_buffers(limit, cores):
     return peak, int(re.search(r"memory: +(\d+)", report)[1])
 
 
-def is_within(size, limit, cores):
+def is_within(size, limit, cores, short=None):
     """Tries the limit, and then just the memory that the buffers took under it."""
-    for name in "ab":
+    for name, length in [("a", size), ("b", short or size)]:
         with open(name, "wb") as file:
-            file.truncate(size)
+            file.truncate(length)
 
     peak, buffers = peak_and_buffers(limit, cores)
     over = max(peak - limit, peak_and_buffers(buffers, cores)[0] - buffers)
@@ -48,4 +48,6 @@ with tempfile.TemporaryDirectory() as folder:
     sizes = [mebibytes * MIB for mebibytes in [70, 100, 170, 270, 340, 400, 560, 700, 900, 1100]]
     runs = [(size, size, cores) for size in sizes for cores in [4, 64]]
     runs += [(size, 9 * size, 4) for size in sizes[:6]]  # These have their grids in memory.
+    shorts = [kibibytes << 10 for kibibytes in [100, 300, 700, 1024, 1700, 2500, 6000]]
+    runs += [(600 * MIB, times * short, cores, short) for short in shorts for times in [32, 70] for cores in [4, 64]]
     assert all([is_within(*run) for run in runs])

@@ -78,7 +78,7 @@ with tempfile.TemporaryDirectory() as folder:
     check_noise(600 * MIB + 3, 500 * MIB - 5, 131072)
     check_noise(1100 * MIB + 1, 15 * MIB + 7, 131072, memory="120M", layout="13 scratch files")
     check_noise(2200 * MIB + 3, 2000 * MIB - 5, 262144)
-    check_noise(4200 * MIB + 1, 41 * MIB + 7, 262144, memory="320M", layout="13 scratch files")
+    check_noise(4200 * MIB + 1, 30 * MIB + 7, 262144, memory="240M", layout="13 scratch files")
 
     # Stretches, for the longest operand that the smallest ring takes, and then in the next ring.
     check_noise(1500 * MIB + 1, 4088 << 16, 65536, memory="2500M", layout="stretches")

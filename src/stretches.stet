@@ -162,7 +162,29 @@ fn Relay.speed(self) -> F64 {
   arithmetic * F64(@workers) * F64(@stretch.size()) / F64(@stretch.span() + round_cost)
 }
 
-// They all move the same bytes, so this returns the fastest that fits.
+const large_page = 2 << 20
+
+// The runtime was measured to round a list up to large pages where that adds under an eighth.
+fn rounding_of(size: Int) -> Int {
+  claim result >= 0
+
+  added = (-size).floor_mod(large_page)
+  if added <= size / 8 { added } else { 0 }
+}
+
+// Whether the limit also has room for what the runtime adds to these buffers, and
+// for the further cores.
+fn Relay.has_room(self, limit: Int) -> Bool {
+  claim if result { @memory() <= limit }
+
+  strip = @stretch.strip_size()
+  shared = rounding_of(@stretch.factor_size()) + rounding_of(@stretch.overlap_size())
+  own = @workers * rounding_of(strip) + shapes.room_for_cores(@workers, strip)
+  @memory() + shared + own <= limit
+}
+
+// They all move the same bytes. Of those that fit, this returns the fastest that has that room, if
+// any has.
 pub fn choose(sizes: Sizes, limit: Int, cores: Int) -> Relay? {
   claim if result is some(relay) {
     relay.memory() <= limit and layouts(sizes).has(relay.stretch)
@@ -171,7 +193,11 @@ pub fn choose(sizes: Sizes, limit: Int, cores: Int) -> Relay? {
   claim (result is none) == every other in layouts(sizes) { other.memory(1) > limit }
 
   fitting = layouts(sizes).filter(stretch => stretch.memory(1) <= limit)
-  best = try fitting.max_by(stretch => relay_for(stretch, limit, cores).speed())
+  best = try fitting.max_by(stretch => {
+    relay = relay_for(stretch, limit, cores)
+    (relay.has_room(limit), relay.speed())
+  })
+
   relay_for(best, limit, cores)
 }
 
@@ -180,8 +206,8 @@ fn relay_for(stretch: Stretch, limit: Int, cores: Int) -> Relay {
 
   var workers = 1
   while workers < min(cores, stretch.count()) {
-    room = shapes.room_for_cores(workers + 1, stretch.strip_size())
-    if stretch.memory(workers + 1) + room > limit { break }
+    next = Relay { stretch, workers: workers + 1 }
+    if not next.has_room(limit) { break }
     workers += 1
   }
 

@@ -43,3 +43,10 @@ test outline {
   mib, 17 * mib, 4     => "640 of 4088 by 2"
   4 * mib, 32 * mib, 4 => "none"
 }
+
+// Five lists of 1,152 slots would each be rounded up from 9.1 MiB to 10.
+test "stretches leave room for the runtime to round their lists up" {
+  expect outline(700 << 10, 47 * mib, 4) == "1088 of 4088 by 4"
+  sizes = product_of(256 * mib, 700 << 10)
+  expect Stretch { sizes, elements: :vector(Ring { size: 8192 }, 1152) }.memory(4) <= 47 * mib
+}
