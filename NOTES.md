@@ -32,6 +32,9 @@
   share a disk, it needs the most that they hold at one time. If room is short, it exits with 1 and
   names the folder and the bytes needed there. A limit that's too small is refused first. Where the
   system can't tell the room, the run goes on. The planner doesn't weigh disk space.
+- Each file counts as whole blocks, and the product as both operands' sizes together, whatever its
+  value. An earlier product's space isn't counted as free. Two folders share a disk if the system gives
+  them one device number, so volumes that draw on one pool count as separate.
 - The product has no zero bytes at its top, so zero is an empty file. An operand may have them.
 - The operands have to be regular files, of the size that the system gives for them. One that's longer
   or shorter, as in /proc or /sys, is said to have changed.
@@ -47,9 +50,10 @@
   line gives the stretches, and the `pieces:` line is for one of them. If the whole product fits, it
   still says "in memory".
 - Memory goes to less traffic first, and then to more workers. The compact method's number of them is
-  a power of two. With the vector method or stretches, each after the fourth needs 384 KiB besides its buffers, for
-  its core's stacks and heap. If its strip is over 2 MB, it also needs an eighth of that, up to 2 MiB,
-  for the runtime's rounding. No more cores are started than there are workers.
+  a power of two. With the vector method or stretches, each after the fourth needs 384 KiB besides its
+  buffers, for its core's stacks and heap. If its strip is over 2 MB, it also needs an eighth of that,
+  up to 2 MiB, for the runtime's rounding. Stretches leave room for all of their rounding if they can.
+  No more cores are started than there are workers.
 - Two names for one file are a square, whose operand is read once to multiply. The check reads it once
   under each different name. Two files with equal contents aren't a square.
 - Ctrl-C takes effect when the strip in hand is done. A second one ends the program at once.
