@@ -157,9 +157,10 @@ pub fn Relay.memory(self) -> Int { @stretch.memory(@workers) }
 const round_cost = 4 << 10
 
 // Roughly how fast it gets through the long operand. Only comparisons mean anything.
-fn Relay.speed(self) -> F64 {
-  arithmetic = if @stretch.elements is :vector(_, _) { 5.0 } else { 1.0 }
-  arithmetic * F64(@workers) * F64(@stretch.size()) / F64(@stretch.span() + round_cost)
+fn Relay.speed(self) -> i128 {
+  arithmetic = if @stretch.elements is :vector(_, _) { 5 } else { 1 }
+  new_share = (i128(@stretch.size()) << 20) / (@stretch.span() + round_cost)
+  new_share * arithmetic * @workers
 }
 
 const large_page = 2 << 20
