@@ -5,7 +5,6 @@
 must only panic explicitly
 
 import ./fermat
-import ./powers
 import ./quartet { Quartet }
 import ./wide { vector }
 import ./words { word }
@@ -24,7 +23,6 @@ pub fn Ring.slot_size(self) -> Size { @size + vector }
 pub fn Ring.piece_size(self) -> Size {
   claim result == @size / 2 - word and result % word == 0
 
-  proof powers.divide(2 * word, @size)
   @size / 2 - word
 }
 
