@@ -1,30 +1,41 @@
 # Notes
 
 ## Open questions about the spec
-- **Least traffic among which layouts?** The planner compares scratch traffic, since the rest is the
-  same for all, apart from the carries between rows. Those depend on the digits, so they're reported
-  but not planned.
-  - The compact method tries five piece counts, the powers of two from about the square root of the
-    product's size in bytes, and every grid of each. Far fewer pieces could save a few percent of
-    padding, but would cost more arithmetic. A square has one grid, but still needs room for two rows,
-    or for two grids to stay in memory.
-  - The vector method tries the one grid whose strips are smallest, in memory, in files and packed. It
-    drops the second grid for a square, or for an operand of up to eight rows that fits in memory.
-  - Stretches are at least as long as the short operand. Shorter ones would fit in less memory, but
-    would cost ever more arithmetic.
+- **What does "a strip" cost?** I take it as all that's read and written to do one strip and save it,
+  which is up to twice the strip's size. Going on also reads the record of progress again, of a few
+  hundred bytes, and a short operand that's held in memory. Those count within the tenth, but come on
+  top of the strip where that's the larger.
+- **A `kill -9` or a power cut in a run's last moment,** after the product has its name and the record
+  is gone, can't be told from a success. The same command then starts a new job. If PRODUCT is one of
+  the operands, that multiplies it again.
 
 ## Rules that must always hold
 1. The product is exact, even when every bit of both operands is set.
 2. The working buffers never take more memory than I allowed.
 3. If my limit is too small, I'm told before anything is written, and only if no layout fits.
 4. Of the layouts that fit, I get one that moves the fewest scratch bytes, so more memory never moves
-   more. The report says truly how many were moved.
+   more. The one exception is a run that goes on, which keeps its saved layout. The report says truly
+   how many were moved.
 5. I'm never told of success, and never find a product under the name that I gave, until the
    finished file has passed remainder checks that share nothing with the multiplication.
 6. A run that fails or is killed leaves any earlier product as it was, or else the whole checked one.
 7. If the disk is too small from the start, I'm told before the work begins.
+8. Wherever and however often a run with `--resume` is stopped, the same command finishes with the exact
+   product. Each stop costs at most a tenth of an unbroken run's bytes, or a strip for each worker if
+   that's more. The check is apart, and is done whole by the run that names the product.
+9. Saved work that's stale, damaged or another job's never gives me a wrong product, or costs me an
+   earlier one. No refusal harms the saved work, and my other files in its folder are never touched.
+10. A run that goes on keeps within the memory limit that it was given.
 
 ## Other rules
+- "Least" and "fewest" mean among these layouts. The planner compares scratch traffic, since the rest is
+  the same for all, apart from the carries between rows, which are reported but not planned.
+  - The compact method tries five piece counts, the powers of two from about the square root of the
+    product's size in bytes, and every grid of each. A square has one grid, but still needs room for two
+    rows, or for two grids to stay in memory.
+  - The vector method tries the one grid whose strips are smallest, in memory, in files and packed. It
+    drops the second grid for a square, or for an operand of up to eight rows that fits in memory.
+  - Stretches are at least as long as the short operand.
 - A file is an unsigned binary number, lowest byte first, with no header.
 - The limit covers the working buffers. README.md gives what the process adds, rounding included.
 - The check may read the product through the system's cache, and README.md says that it does.
@@ -57,3 +68,18 @@
 - Two names for one file are a square, whose operand is read once to multiply. The check reads it once
   under each different name. Two files with equal contents aren't a square.
 - Ctrl-C takes effect when the strip in hand is done. A second one ends the program at once.
+
+### With `--resume`
+- The folder has to exist, and is locked and looked in, even for a product that's worked out in memory.
+- A job is its operands' full paths with links resolved, their sizes and times, and PRODUCT's full path.
+  A and B may change places, and the folder may be moved.
+- The refusals come in this order: a folder in use, another job's work, the limit, missing files, room.
+- A job that was stopped before its first save starts afresh, but still keeps other jobs out.
+- The draft is part of the saved work, so if it's missing, the rest is discarded. Damage to bytes that
+  are never read again goes unnoticed, and does no harm.
+- A signal doesn't save anything more. One that comes when only the record is left to remove is ignored.
+- A run that was stopped just after it named the product is finished by the same command, which checks
+  the product again, unless that replaced an operand. Then it goes by the file's size, time and inode.
+- `--stop-after` stops at the last save too, which leaves only the check. The percentage is of the
+  passes' planned bytes, and stays at 99 for the carries and the check.
+- `resumed: after N bytes` leaves out any check that an earlier run made.
