@@ -1,0 +1,164 @@
+// A job as a list of stages, for a run that saves its progress. Each stage reads files that earlier
+// ones wrote and writes others, never in place, so steps that weren't saved can be done again.
+import ./methods { Method }
+import ./pieces { Sum }
+import ./plan { Layout }
+import ./shapes { Shape, Sizes }
+import ./stretches { Stretch }
+import ./strips
+import ./transform { Direction }
+
+pub type Work =
+  | operand(is_short: Bool)        // Transforms an operand's columns into a grid.
+  | columns(Direction, pass: Int)  // One of the compact method's inner passes.
+  | rows
+  | product  // Transforms the columns back, into the draft.
+  | stretches
+
+pub data Stage {
+  work: Work,
+  steps: Int,
+  step_bytes: Int,          // The most that one step moves.
+  inputs: List<Int> = [],   // The stages whose files it reads.
+  outputs: List<Int> = [],  // The sizes of the files that it writes, besides the draft.
+  overhead: Int = 0,        // What it moves besides its steps, to go on after a stop and to save.
+}
+
+pub data Course {
+  stages: List<Stage>,
+  total: Int,        // What any unbroken run moves, before the carries, the saves and the check.
+  at_once: Int = 1,  // The number of steps that the workers do at one time.
+  kept: Int = 0,     // The bytes that the steps leave in memory, which each save has to hold.
+}
+
+// `parts` has the sizes of one grid's files.
+pub fn Course.new(method: Method, sizes: Sizes, parts: List<Int>) -> Course {
+  operands = if sizes.is_square { sizes.long } else { sizes.product() }
+  total = Int(method.traffic()) + operands + Sum(sizes.product()).room
+  match method {
+    :compact(chosen) => Course { stages: compact_stages(chosen.layout, parts), total }
+    :vector(team) => Course {
+      stages: vector_stages(team.shape, parts),
+      total,
+      at_once: team.workers,
+      kept: team.shape.shelved_size(),
+    }
+    :stretches(relay) => Course {
+      stages: [stretch_stage(relay.stretch)],
+      total,
+      at_once: relay.workers,
+      kept: relay.stretch.overlap_size(),
+    }
+  }
+}
+
+// A piece is at most half of an element, so this covers elements and the pieces that they go with.
+fn with_pieces(size: Int) -> Int { size + size / 2 }
+
+fn compact_stages(layout: Layout, parts: List<Int>) -> List<Stage> {
+  outer = strips.outer_pass(layout)
+  (steps, step_bytes) = (outer.strip_count(), with_pieces(outer.strip_size()))
+  var stages = List<Stage>(), grids = List<Int>()
+  for grid in 0..layout.grids() {
+    stages.push(Stage { work: :operand(grid == 1), steps, step_bytes, outputs: parts })
+    for pass in 1..layout.column_passes() { add_inner(edit stages, layout, :forward, pass, parts) }
+    grids.push(stages.size - 1)
+  }
+
+  stages.push(Stage {
+    work: :rows,
+    steps: layout.cutting.count() >> layout.row_levels,
+    step_bytes: (layout.grids() + 1) * (layout.cutting.element_size << layout.row_levels),
+    inputs: grids,
+    outputs: parts,
+  })
+
+  for pass in reverse 1..layout.column_passes() {
+    add_inner(edit stages, layout, :inverse, pass, parts)
+  }
+
+  stages.push(Stage { work: :product, steps, step_bytes, inputs: [stages.size - 1] })
+  stages
+}
+
+fn add_inner(
+  edit stages: List<Stage>,
+  layout: Layout,
+  direction: Direction,
+  number: Int,
+  parts: List<Int>,
+) {
+  pass = strips.inner_pass(layout, number)
+  stages.push(Stage {
+    work: :columns(direction, number),
+    steps: pass.strip_count(),
+    step_bytes: 2 * pass.strip_size(),
+    inputs: [stages.size - 1],
+    outputs: parts,
+  })
+}
+
+fn vector_stages(shape: Shape, parts: List<Int>) -> List<Stage> {
+  var stages = List.filled_by(shape.grids(), grid => Stage {
+    work: :operand(grid == 1),
+    steps: shape.columns,
+    step_bytes: with_pieces(shape.column_size()),
+    outputs: parts,
+  })
+
+  stages.push(Stage {
+    work: :rows,
+    steps: shape.rows / 2,
+    step_bytes: (shape.grids() + 1) * 2 * shape.columns * shape.stored_size(),
+    inputs: List.filled_by(shape.grids(), grid => grid),
+    outputs: parts,
+    overhead: shape.held_size(),
+  })
+
+  stages.push(Stage {
+    work: :product,
+    steps: 2 * shape.columns,
+    step_bytes: with_pieces(shape.column_size() / 2),
+    inputs: [shape.grids()],
+  })
+
+  stages
+}
+
+fn stretch_stage(stretch: Stretch) -> Stage {
+  Stage {
+    work: :stretches,
+    steps: stretch.count(),
+    step_bytes: 2 * stretch.size(),
+    overhead: stretch.sizes.short,
+  }
+}
+
+// The most that a stop costs, if the stage does this many steps between saves. It may come just
+// before a save is whole, and the save before that is read again.
+pub spec fn Course.cost_of_stop(self, stage: Stage, steps: Int, record_size: Int) -> Int {
+  steps * stage.step_bytes + stage.overhead + 2 * (@kept + record_size)
+}
+
+// The number of steps between saves. A sixteenth leaves a margin, for a few more saves.
+pub fn Course.batch_size(self, stage: Stage, record_size: Int) -> Int {
+  require @at_once >= 1, stage.step_bytes >= 1
+  claim result >= @at_once
+  claim result == @at_once or 10 * @cost_of_stop(stage, result, record_size) <= @total
+
+  allowance = min(@total / 16, @total / 10 - stage.overhead - 2 * (@kept + record_size))
+  max(allowance / (@at_once * stage.step_bytes), 1) * @at_once
+}
+
+// The stages whose files are still to be read when this one begins.
+pub fn Course.waiting_at(self, stage: Int) -> List<Int> {
+  @stages[stage..].flat_map(later => later.inputs.filter(input => input < stage))
+}
+
+// The last percent is left for what follows the passes.
+pub fn Course.percent_done(self, stage: Int, step: Int) -> Int {
+  all = @stages.sum(each => each.steps * each.step_bytes)
+  var done = @stages[..stage].sum(each => each.steps * each.step_bytes)
+  if @stages.get(stage) is some(current) { done += step * current.step_bytes }
+  if done == all { 99 } else { Int(99 * i128(done) / all) }
+}
