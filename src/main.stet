@@ -87,7 +87,7 @@ fn describe_traffic(traffic: Traffic) -> Text { "{traffic.read} read, {traffic.w
 
 fn describe(report: Report, limit: Int) -> Text {
   (outline, moved) = (outline_of(report.method), report.moved)
-  all = moved.operands.plus(moved.scratch).plus(moved.product).plus(moved.seams).plus(report.checks)
+  all = moved.all().plus(report.checks)
   """
     product: {report.product_size} bytes, passed 3 remainder checks
     pieces:  {outline.pieces} of {outline.piece_size} bytes, modulo 2^{outline.ring_bits} + 1

@@ -24,11 +24,13 @@ pub fn Workspace.new(plan: Plan) -> Workspace {
 pub fn Workspace.size(self) -> Int { @strips.size + @scratch.size }
 
 // What a multiplication moved. `seams` is for the carries between rows, which depend on the data.
+// `saves` is for the bookkeeping of a run that saves its progress.
 pub data Moved {
   operands: Traffic = Traffic {},
   scratch: Traffic = Traffic {},
   product: Traffic = Traffic {},
   seams: Traffic = Traffic {},
+  saves: Traffic = Traffic {},
 }
 
 pub fn Moved.plus(self, other: Moved) -> Moved {
@@ -37,7 +39,12 @@ pub fn Moved.plus(self, other: Moved) -> Moved {
     scratch: @scratch.plus(other.scratch),
     product: @product.plus(other.product),
     seams: @seams.plus(other.seams),
+    saves: @saves.plus(other.saves),
   }
+}
+
+pub fn Moved.all(self) -> Traffic {
+  @operands.plus(@scratch).plus(@product).plus(@seams).plus(@saves)
 }
 
 // Writes `a * b` to an empty file. The scratch files have no names, so they go when the program
