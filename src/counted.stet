@@ -77,13 +77,9 @@ pub fn CountedFile.new(take file: io.File) -> CountedFile {
   CountedFile { file, traffic: Traffic {} }
 }
 
-pub spec fn CountedFile.moved(self) -> Int { @traffic.bytes() }
-
 pub fn CountedFile.read(edit self, at: Int, edit into: [u8]) {
   @traffic.read_from(@file, at, edit into)
 }
-
-pub fn CountedFile.write(edit self, at: Int, bytes: [u8]) { @traffic.write_to(@file, at, bytes) }
 
 // Returns what has been moved since the last call.
 pub fn CountedFile.take_traffic(edit self) -> Traffic { replace(edit @traffic, Traffic {}) }

@@ -50,23 +50,28 @@ pub fn shelves_for(team: Team) -> List<Shelf> {
 
 // Only one core at a time can write to a file, so the columns are dealt out among several. Whatever
 // is in memory starts at `start` along the shelves.
-pub type Grid { pub readonly shape: Shape, files: List<io.File>, start: Int, shelf_size: Size }
+pub type Grid { pub readonly shape: Shape, files: [io.File], start: Int, shelf_size: Size }
 
 // What it adds to the scratch traffic to read or write this many elements.
 pub spec fn Grid.traffic_for(self, count: Int) -> Int {
   if @shape.storage is :memory { 0 } else { count * @shape.stored_size() }
 }
 
-// Makes grid 0 or 1, if the shape has it. Its files have no names, so they go when it does.
-pub fn Grid.new(team: Team, number: Int, folder: Path) -> Grid {
-  claim if succeeds { result.shape == team.shape }
-
-  shape = team.shape
+// The files for grid 0 or 1, if the shape has it. They have no names, so they go when they're
+// dropped.
+pub fn unnamed_files(team: Team, number: Int, folder: Path) -> List<io.File> {
   var files = List<io.File>()
-  if shape.storage is not :memory and number < shape.grids() {
+  if team.shape.storage is not :memory and number < team.shape.grids() {
     for _ in 0..team.parts_per_grid() { files.push(file_changes.create_unnamed(folder)) }
   }
 
+  files
+}
+
+pub fn Grid.new(team: Team, number: Int, files: [io.File]) -> Grid {
+  claim result.shape == team.shape
+
+  shape = team.shape
   Grid { shape, files, start: number * shape.shelved_grid_size(), shelf_size: shelf_size_for(team) }
 }
 

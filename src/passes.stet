@@ -1,6 +1,7 @@
 // Carries a plan out: transforms each operand into a scratch file, multiplies them a row at a time,
 // and transforms the result back into the product's file.
 import file_changes
+import io
 import ./convolution
 import ./counted { CountedFile, Traffic }
 import ./pieces { Assembly, Operand }
@@ -66,20 +67,18 @@ pub fn Workspace.multiply(
   if layout.column_passes() == 0 {
     @multiply_in_memory(edit a, edit b, edit assembly, edit product)
   } else {
-    var grid = CountedFile(file_changes.create_unnamed(scratch_folder))
-    @transform_operand(edit a, edit grid)
+    grid = file_changes.create_unnamed(scratch_folder)
+    @transform_operand(edit a, grid, edit scratch)
     if layout.is_square {
-      @square_rows(edit grid)
+      @multiply_rows(grid, grid, edit scratch)
     } else {
       // This one is dropped here, which frees its disk space for the product.
-      var other = CountedFile(file_changes.create_unnamed(scratch_folder))
-      @transform_operand(edit b, edit other)
-      @multiply_rows(edit grid, edit other)
-      scratch = other.take_traffic()
+      other = file_changes.create_unnamed(scratch_folder)
+      @transform_operand(edit b, other, edit scratch)
+      @multiply_rows(grid, other, edit scratch)
     }
 
-    @transform_back(edit grid, edit assembly, edit product)
-    scratch = scratch.plus(grid.take_traffic())
+    @transform_back(grid, edit assembly, edit product, edit scratch)
   }
 
   written = product.take_traffic()
@@ -115,107 +114,162 @@ fn Workspace.multiply_in_memory(
   })
 }
 
-fn Workspace.transform_operand(edit self, edit operand: Operand, edit grid: CountedFile) {
+fn Workspace.transform_operand(
+  edit self,
+  edit operand: Operand,
+  grid: io.File,
+  edit moved: Traffic,
+) {
   proved require @plan.layout.column_passes() >= 1
   claim @plan == old @plan
   claim if succeeds {
-    grid.moved()
-      == (old grid).moved()
+    moved.bytes()
+      == (old moved).bytes()
         + (2 * @plan.layout.column_passes() - 1) * @plan.layout.cutting.grid_bytes()
   }
 
   layout = @plan.layout
   pass = strips.outer_pass(layout)
-  edit buffer = @strips[..pass.strip_size()]
   for number in 0..pass.strip_count() {
-    invariant grid.moved() == (old grid).moved() + number * buffer.size
+    invariant @plan == old @plan
+      and moved.bytes() == (old moved).bytes() + number * pass.strip_bytes()
 
-    strip = pass.strip(number)
-    strip.each_run(edit buffer, (first, edit run) => operand.load(pass.cutting, first, edit run))
-    transform.parallel_columns(
-      :forward,
-      edit buffer,
-      strip.node,
-      pass.levels,
-      @plan.workers,
-      edit @scratch,
-    )
-    write_strip(edit grid, strip, edit buffer)
+    @load_strip(pass, number, edit operand, grid, edit moved)
   }
 
   for number in 1..layout.column_passes() {
     invariant @plan == old @plan
-      and grid.moved() == (old grid).moved() + (2 * number - 1) * layout.cutting.grid_bytes()
+      and moved.bytes() == (old moved).bytes() + (2 * number - 1) * layout.cutting.grid_bytes()
 
-    @transform_grid(:forward, strips.inner_pass(layout, number), edit grid)
+    @transform_grid(:forward, strips.inner_pass(layout, number), grid, edit moved)
   }
 }
 
-fn Workspace.transform_grid(edit self, direction: Direction, pass: Pass, edit grid: CountedFile) {
+fn Workspace.load_strip(
+  edit self,
+  pass: Pass,
+  number: Int,
+  edit operand: Operand,
+  grid: io.File,
+  edit moved: Traffic,
+) {
+  require pass.width >= 1
+  claim @plan == old @plan
+  claim if succeeds { moved.bytes() == (old moved).bytes() + pass.strip_bytes() }
+
+  strip = pass.strip(number)
+  edit buffer = @strips[..pass.strip_size()]
+  strip.each_run(edit buffer, (first, edit run) => operand.load(pass.cutting, first, edit run))
+  transform.parallel_columns(
+    :forward,
+    edit buffer,
+    strip.node,
+    pass.levels,
+    @plan.workers,
+    edit @scratch,
+  )
+  write_strip(grid, strip, edit buffer, edit moved)
+}
+
+fn Workspace.transform_grid(
+  edit self,
+  direction: Direction,
+  pass: Pass,
+  grid: io.File,
+  edit moved: Traffic,
+) {
   proved require pass.width == 0 or pass.covers_grid()
   claim @plan == old @plan
   claim if succeeds {
-    grid.moved() == (old grid).moved() + 2 * pass.cutting.grid_bytes()
+    moved.bytes() == (old moved).bytes() + 2 * pass.cutting.grid_bytes()
   }
 
-  edit buffer = @strips[..pass.strip_size()]
   for number in 0..pass.strip_count() {
-    invariant grid.moved() == (old grid).moved() + 2 * number * buffer.size
+    invariant @plan == old @plan
+      and moved.bytes() == (old moved).bytes() + 2 * number * pass.strip_bytes()
 
-    strip = pass.strip(number)
-    read_strip(edit grid, strip, edit buffer)
-    transform.parallel_columns(
-      direction,
-      edit buffer,
-      strip.node,
-      pass.levels,
-      @plan.workers,
-      edit @scratch,
-    )
-    write_strip(edit grid, strip, edit buffer)
+    @transform_strip(direction, pass, number, grid, grid, edit moved)
   }
 }
 
-// One visit to each row finishes both transforms, multiplies, and starts the inverse.
-fn Workspace.multiply_rows(edit self, edit grid: CountedFile, edit other: CountedFile) {
+// Here and for a row, `to` may be the file that's read.
+fn Workspace.transform_strip(
+  edit self,
+  direction: Direction,
+  pass: Pass,
+  number: Int,
+  from: io.File,
+  to: io.File,
+  edit moved: Traffic,
+) {
+  require pass.width >= 1
   claim @plan == old @plan
   claim if succeeds {
-    grid.moved() == (old grid).moved() + 2 * @plan.layout.cutting.grid_bytes()
-      and other.moved() == (old other).moved() + @plan.layout.cutting.grid_bytes()
+    moved.bytes() == (old moved).bytes() + 2 * pass.strip_bytes()
+  }
+
+  strip = pass.strip(number)
+  edit buffer = @strips[..pass.strip_size()]
+  read_strip(from, strip, edit buffer, edit moved)
+  transform.parallel_columns(
+    direction,
+    edit buffer,
+    strip.node,
+    pass.levels,
+    @plan.workers,
+    edit @scratch,
+  )
+  write_strip(to, strip, edit buffer, edit moved)
+}
+
+fn Workspace.multiply_rows(edit self, grid: io.File, other: io.File, edit moved: Traffic) {
+  claim @plan == old @plan
+  claim if succeeds {
+    moved.bytes()
+      == (old moved).bytes() + (@plan.layout.grids() + 1) * @plan.layout.cutting.grid_bytes()
+  }
+
+  layout = @plan.layout
+  for row in 0..layout.cutting.count() >> layout.row_levels {
+    invariant @plan == old @plan
+      and moved.bytes()
+        == (old moved).bytes()
+          + (layout.grids() + 1) * row * (layout.cutting.element_size << layout.row_levels)
+
+    @multiply_row(row, grid, other, grid, edit moved)
+  }
+}
+
+// One visit to each row finishes both transforms, multiplies, and starts the inverse. A square's
+// second row is a copy of the first.
+fn Workspace.multiply_row(
+  edit self,
+  row: Int,
+  grid: io.File,
+  other: io.File,
+  to: io.File,
+  edit moved: Traffic,
+) {
+  claim @plan == old @plan
+  claim if succeeds {
+    moved.bytes()
+      == (old moved).bytes()
+        + (@plan.layout.grids() + 1)
+          * (@plan.layout.cutting.element_size << @plan.layout.row_levels)
   }
 
   layout = @plan.layout
   size = layout.cutting.element_size << layout.row_levels
   edit rows = @strips[..2 * size]
-  for row in 0..layout.cutting.count() >> layout.row_levels {
-    invariant grid.moved() == (old grid).moved() + 2 * row * size
-      and other.moved() == (old other).moved() + row * size
-
-    grid.read(row * size, edit rows[..size])
-    other.read(row * size, edit rows[size..])
-    convolve_rows(@plan, row, edit rows, edit @scratch)
-    grid.write(row * size, rows[..size])
-  }
-}
-
-// The same for a square, whose second row is a copy of the first.
-fn Workspace.square_rows(edit self, edit grid: CountedFile) {
-  claim @plan == old @plan
-  claim if succeeds {
-    grid.moved() == (old grid).moved() + 2 * @plan.layout.cutting.grid_bytes()
-  }
-
-  layout = @plan.layout
-  size = layout.cutting.element_size << layout.row_levels
-  edit rows = @strips[..2 * size]
-  for row in 0..layout.cutting.count() >> layout.row_levels {
-    invariant grid.moved() == (old grid).moved() + 2 * row * size
-
-    grid.read(row * size, edit rows[..size])
+  moved.read_from(grid, row * size, edit rows[..size])
+  if layout.is_square {
     rows.copy_items(0, size, size)
-    convolve_rows(@plan, row, edit rows, edit @scratch)
-    grid.write(row * size, rows[..size])
+  } else {
+    moved.read_from(other, row * size, edit rows[size..])
   }
+
+  convolve_rows(@plan, row, edit rows, edit @scratch)
+  moved.write_to(to, row * size, rows[..size])
 }
 
 // Multiplies the first of two rows by the second. This also divides out, ahead of time, all the
@@ -236,71 +290,89 @@ fn convolve_rows(plan: Plan, row: Int, edit rows: [u8], edit scratch: [u8]) {
 
 fn Workspace.transform_back(
   edit self,
-  edit grid: CountedFile,
+  grid: io.File,
   edit assembly: Assembly,
   edit product: CountedFile,
+  edit moved: Traffic,
 ) {
   proved require @plan.layout.column_passes() >= 1
   claim @plan == old @plan
   claim if succeeds {
-    grid.moved()
-      == (old grid).moved()
+    moved.bytes()
+      == (old moved).bytes()
         + (2 * @plan.layout.column_passes() - 1) * @plan.layout.cutting.grid_bytes()
   }
 
   layout = @plan.layout
   for number in reverse 1..layout.column_passes() {
     invariant @plan == old @plan
-      and grid.moved()
-        == (old grid).moved() + 2 * (layout.column_passes() - number) * layout.cutting.grid_bytes()
+      and moved.bytes()
+        == (old moved).bytes() + 2 * (layout.column_passes() - number) * layout.cutting.grid_bytes()
 
-    @transform_grid(:inverse, strips.inner_pass(layout, number), edit grid)
+    @transform_grid(:inverse, strips.inner_pass(layout, number), grid, edit moved)
   }
 
   pass = strips.outer_pass(layout)
-  @strips.edit_split(layout.carries_size(), (edit carries, edit rest) => {
-    carries.fill(0)
-    edit buffer = rest[..pass.strip_size()]
-    spec before = grid.moved()
-    for number in 0..pass.strip_count() {
-      invariant grid.moved() == before + number * buffer.size
+  @strips[..layout.carries_size()].fill(0)
+  spec before = moved.bytes()
+  for number in 0..pass.strip_count() {
+    invariant @plan == old @plan and moved.bytes() == before + number * pass.strip_bytes()
 
-      strip = pass.strip(number)
-      read_strip(edit grid, strip, edit buffer)
-      transform.parallel_columns(
-        :inverse,
-        edit buffer,
-        strip.node,
-        pass.levels,
-        @plan.workers,
-        edit @scratch,
-      )
-      strip.each_run(
-        edit buffer,
-        (first, edit run) => assembly.add(edit product, first, edit run, edit carries),
-      )
-    }
+    @assemble_strip(pass, number, grid, edit assembly, edit product, edit moved)
+  }
+}
+
+// The rows' carries are at the start of `strips`.
+fn Workspace.assemble_strip(
+  edit self,
+  pass: Pass,
+  number: Int,
+  grid: io.File,
+  edit assembly: Assembly,
+  edit product: CountedFile,
+  edit moved: Traffic,
+) {
+  require pass.width >= 1
+  claim @plan == old @plan
+  claim if succeeds { moved.bytes() == (old moved).bytes() + pass.strip_bytes() }
+
+  strip = pass.strip(number)
+  @strips.edit_split(@plan.layout.carries_size(), (edit carries, edit rest) => {
+    edit buffer = rest[..pass.strip_size()]
+    read_strip(grid, strip, edit buffer, edit moved)
+    transform.parallel_columns(
+      :inverse,
+      edit buffer,
+      strip.node,
+      pass.levels,
+      @plan.workers,
+      edit @scratch,
+    )
+    strip.each_run(
+      edit buffer,
+      (first, edit run) => assembly.add(edit product, first, edit run, edit carries),
+    )
   })
 }
 
-fn read_strip(edit grid: CountedFile, strip: Strip, edit buffer: [u8]) {
+fn read_strip(grid: io.File, strip: Strip, edit buffer: [u8], edit moved: Traffic) {
   proved require strip.fills(buffer.size)
-  claim if succeeds { grid.moved() == (old grid).moved() + buffer.size }
+  claim if succeeds { moved.bytes() == (old moved).bytes() + buffer.size }
 
   spec var runs = 0
   strip.each_run(edit buffer, (first, edit run) => {
-    grid.read(first * strip.node.element_size, edit run)
+    moved.read_from(grid, first * strip.node.element_size, edit run)
     spec runs += 1
   })
 }
 
-fn write_strip(edit grid: CountedFile, strip: Strip, edit buffer: [u8]) {
+fn write_strip(grid: io.File, strip: Strip, edit buffer: [u8], edit moved: Traffic) {
   proved require strip.fills(buffer.size)
-  claim if succeeds { grid.moved() == (old grid).moved() + buffer.size }
+  claim if succeeds { moved.bytes() == (old moved).bytes() + buffer.size }
 
   spec var runs = 0
   strip.each_run(edit buffer, (first, edit run) => {
-    grid.write(first * strip.node.element_size, run)
+    moved.write_to(grid, first * strip.node.element_size, run)
     spec runs += 1
   })
 }

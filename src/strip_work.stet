@@ -114,17 +114,19 @@ fn row_of(shape: Shape, number: Int) -> Row {
   }
 }
 
-// Takes a pair of rows, whose elements alternate as they do in the grid's columns.
+// Takes a pair of rows, whose elements alternate as they do in the grid's columns. `to` may be
+// `grid`.
 pub fn Worker.multiply_rows(
   edit self,
   grid: Grid,
   other: Grid,
+  to: Grid,
   held: [u8],
   table: Table,
   pair: Int,
 ) {
   require 0 <= pair < @team.shape.rows / 2, held.size <= 1 << 40
-  require grid.shape == @team.shape, other.shape == @team.shape
+  require grid.shape == @team.shape, other.shape == @team.shape, to.shape == @team.shape
   claim @team == old @team
   claim if succeeds {
     @moved.scratch.bytes()
@@ -186,7 +188,7 @@ pub fn Worker.multiply_rows(
     line = Line { ring, first: 2 * column, step: 1 }
     line.inverse(edit @strip, 2 * both[0].twist, 2, edit @scratch.spare)
     edit halves = @strip.chunk(column, 2 * slot)
-    grid.write(column, 2 * pair, edit halves, edit @scratch.spare, edit @moved.scratch)
+    to.write(column, 2 * pair, edit halves, edit @scratch.spare, edit @moved.scratch)
   }
 }
 
@@ -235,13 +237,28 @@ pub fn Worker.transform_back(edit self, grid: Grid, product: io.File) {
       )
   }
 
+  (first, end) = @product_columns()
+  proof shapes.strips_have_room(@team.shape)
+  @strip[carries_start(@team.shape)..].fill(0)
+  @sum_columns(grid, product, first, end)
+}
+
+// The same for any of the product's columns, starting from the carries that are in the strip.
+fn Worker.sum_columns(edit self, grid: Grid, product: io.File, first: Int, end: Int) {
+  require grid.shape == @team.shape, 0 <= first <= end <= 2 * @team.shape.columns
+  claim @team == old @team
+  claim if succeeds {
+    @moved.scratch.bytes()
+      == (old @moved.scratch).bytes()
+        + grid.traffic_for((end - first) * @team.shape.product_column_length())
+  }
+
   shape = @team.shape
   (ring, piece, slot) = (shape.ring, shape.piece_size, shape.ring.slot_size())
   proof shapes.strips_have_room(shape)
   proof columns_have_roots(shape)
   (height, run_size, carries) = (shape.rows / 2, shape.run_size(), carries_start(shape))
-  (runs, (first, end)) = (shape.product_column_size(), @product_columns())
-  @strip[carries..].fill(0)
+  runs = shape.product_column_size()
   for column in first..end {
     invariant @moved.scratch.bytes()
       == (old @moved.scratch).bytes() + grid.traffic_for((column - first) * height)

@@ -60,6 +60,9 @@ pub fn Pass.strip_count(self) -> Int { (@cutting.count() >> @levels) / @width }
 
 pub fn Pass.strip_size(self) -> Int { (@width * @cutting.element_size) << @levels }
 
+// The same for claims, in which it can't overflow.
+pub spec fn Pass.strip_bytes(self) -> Int { (@width * @cutting.element_size) << @levels }
+
 // A strip is one run of neighboring elements from each row. `first` and `row_length` count
 // elements.
 pub data Strip { node: Node, first: Int, row_length: Int, run_size: Int }

@@ -69,7 +69,9 @@ pub fn Workspace.multiply(
   shape = @team.shape
   var moved = Moved {}
   with Shelves = edit @shelves {
-    (grid, other) = (Grid(@team, 0, scratch_folder), Grid(@team, 1, scratch_folder))
+    files = grids.unnamed_files(@team, 0, scratch_folder)
+    other_files = grids.unnamed_files(@team, 1, scratch_folder)
+    (grid, other) = (Grid(@team, 0, files), Grid(@team, 1, other_files))
     moved.operands.read_from(short.source.file, 0, edit @held[..min(@held.size, short.size)])
     crew.deal(edit @workers, shape.grids() * shape.columns, (edit worker, number) => {
       if number < shape.columns {
@@ -83,9 +85,9 @@ pub fn Workspace.multiply(
     crew.deal(
       edit @workers,
       shape.rows / 2,
-      (edit worker, pair) => worker.multiply_rows(grid, other, held, table, pair),
+      (edit worker, pair) => worker.multiply_rows(grid, other, grid, held, table, pair),
     )
-    drop(other)  // This frees its disk space for the product.
+    drop(other_files)  // This frees its disk space for the product.
 
     reserve(product, Sum(shape.sizes.product()).room)
     while_flushing(product, () => {
