@@ -3,6 +3,7 @@
 import ./methods { Method }
 import ./pieces { Sum }
 import ./plan { Layout }
+import ./seams { Lanes }
 import ./shapes { Shape, Sizes }
 import ./stretches { Stretch }
 import ./strips
@@ -12,42 +13,43 @@ pub type Work =
   | operand(is_short: Bool)        // Transforms an operand's columns into a grid.
   | columns(Direction, pass: Int)  // One of the compact method's inner passes.
   | rows
-  | product  // Transforms the columns back, into the draft.
+  | product(Lanes)   // Transforms the columns back, into the draft.
+  | patching(Lanes)  // Works out what the rows' carries change in the draft.
+  | mending(Lanes)   // Makes those changes.
   | stretches
 
 pub data Stage {
   work: Work,
-  steps: Int,
-  step_bytes: Int,          // The most that one step moves.
-  inputs: List<Int> = [],   // The stages whose files it reads.
+  steps: Int,  // It's 0 where that depends on the digits.
+  step_bytes: Int,  // The most that one step moves.
+  inputs: List<Int> = [],  // The stages whose files it reads.
   outputs: List<Int> = [],  // The sizes of the files that it writes, besides the draft.
-  overhead: Int = 0,        // What it moves besides its steps, to go on after a stop and to save.
+  overhead: Int = 0,  // What it moves besides its steps, to go on after a stop and to save.
+  kept: Int = 0,  // The bytes that the steps leave in memory, which each save has to hold.
 }
 
 pub data Course {
   stages: List<Stage>,
   total: Int,        // What any unbroken run moves, before the carries, the saves and the check.
   at_once: Int = 1,  // The number of steps that the workers do at one time.
-  kept: Int = 0,     // The bytes that the steps leave in memory, which each save has to hold.
 }
 
-// `parts` has the sizes of one grid's files.
-pub fn Course.new(method: Method, sizes: Sizes, parts: List<Int>) -> Course {
+// `parts` has the sizes of one grid's files. The vector method's last pass has this many lanes.
+pub fn Course.new(method: Method, sizes: Sizes, parts: List<Int>, lanes: Int) -> Course {
   operands = if sizes.is_square { sizes.long } else { sizes.product() }
-  total = Int(method.traffic()) + operands + Sum(sizes.product()).room
+  room = Sum(sizes.product()).room
+  total = Int(method.traffic()) + operands + room
   match method {
-    :compact(chosen) => Course { stages: compact_stages(chosen.layout, parts), total }
+    :compact(chosen) => Course { stages: compact_stages(chosen.layout, parts, room), total }
     :vector(team) => Course {
-      stages: vector_stages(team.shape, parts),
+      stages: vector_stages(team.shape, parts, lanes, room),
       total,
       at_once: team.workers,
-      kept: team.shape.shelved_size(),
     }
     :stretches(relay) => Course {
       stages: [stretch_stage(relay.stretch)],
       total,
       at_once: relay.workers,
-      kept: relay.stretch.overlap_size(),
     }
   }
 }
@@ -55,7 +57,7 @@ pub fn Course.new(method: Method, sizes: Sizes, parts: List<Int>) -> Course {
 // A piece is at most half of an element, so this covers elements and the pieces that they go with.
 fn with_pieces(size: Int) -> Int { size + size / 2 }
 
-fn compact_stages(layout: Layout, parts: List<Int>) -> List<Stage> {
+fn compact_stages(layout: Layout, parts: List<Int>, room: Int) -> List<Stage> {
   outer = strips.outer_pass(layout)
   (steps, step_bytes) = (outer.strip_count(), with_pieces(outer.strip_size()))
   var stages = List<Stage>(), grids = List<Int>()
@@ -77,8 +79,33 @@ fn compact_stages(layout: Layout, parts: List<Int>) -> List<Stage> {
     add_inner(edit stages, layout, :inverse, pass, parts)
   }
 
-  stages.push(Stage { work: :product, steps, step_bytes, inputs: [stages.size - 1] })
+  lanes = Lanes {
+    rows: 1 << outer.levels,
+    steps,
+    step_size: outer.width * layout.cutting.piece_size,
+    carry_size: layout.cutting.carry_size(),
+    count: 1,
+  }
+
+  add_product(edit stages, lanes, step_bytes, 0, room)
   stages
+}
+
+fn add_product(edit stages: List<Stage>, lanes: Lanes, step_bytes: Int, kept: Int, room: Int) {
+  stages.push(Stage {
+    work: :product(lanes),
+    steps: lanes.steps,
+    step_bytes,
+    inputs: [stages.size - 1],
+    outputs: [lanes.file_size()],
+    overhead: lanes.file_size(),
+    kept,
+  })
+
+  patches = Stage { work: :mending(lanes), steps: 0, step_bytes: lanes.patch_bytes() }
+  outputs: List<Int> = [lanes.patches_size(room)]
+  stages.push(Stage { ..patches, work: :patching(lanes), inputs: [stages.size - 1], outputs })
+  stages.push(Stage { ..patches, inputs: [stages.size - 1] })
 }
 
 fn add_inner(
@@ -98,12 +125,14 @@ fn add_inner(
   })
 }
 
-fn vector_stages(shape: Shape, parts: List<Int>) -> List<Stage> {
+fn vector_stages(shape: Shape, parts: List<Int>, count: Int, room: Int) -> List<Stage> {
+  kept = shape.shelved_size()
   var stages = List.filled_by(shape.grids(), grid => Stage {
     work: :operand(grid == 1),
     steps: shape.columns,
     step_bytes: with_pieces(shape.column_size()),
     outputs: parts,
+    kept,
   })
 
   stages.push(Stage {
@@ -113,15 +142,18 @@ fn vector_stages(shape: Shape, parts: List<Int>) -> List<Stage> {
     inputs: List.filled_by(shape.grids(), grid => grid),
     outputs: parts,
     overhead: shape.held_size(),
+    kept,
   })
 
-  stages.push(Stage {
-    work: :product,
+  lanes = Lanes {
+    rows: shape.rows / 2,
     steps: 2 * shape.columns,
-    step_bytes: with_pieces(shape.column_size() / 2),
-    inputs: [shape.grids()],
-  })
+    step_size: shape.piece_size,
+    carry_size: shape.carry_size(),
+    count,
+  }
 
+  add_product(edit stages, lanes, with_pieces(shape.column_size() / 2), kept, room)
   stages
 }
 
@@ -131,22 +163,23 @@ fn stretch_stage(stretch: Stretch) -> Stage {
     steps: stretch.count(),
     step_bytes: 2 * stretch.size(),
     overhead: stretch.sizes.short,
+    kept: stretch.overlap_size(),
   }
 }
 
 // The most that a stop costs, if the stage does this many steps between saves. It may come just
 // before a save is whole, and the save before that is read again.
-pub spec fn Course.cost_of_stop(self, stage: Stage, steps: Int, record_size: Int) -> Int {
-  steps * stage.step_bytes + stage.overhead + 2 * (@kept + record_size)
+spec fn cost_of_stop(stage: Stage, steps: Int, record_size: Int) -> Int {
+  steps * stage.step_bytes + stage.overhead + 2 * (stage.kept + record_size)
 }
 
 // The number of steps between saves. A sixteenth leaves a margin, for a few more saves.
 pub fn Course.batch_size(self, stage: Stage, record_size: Int) -> Int {
   require @at_once >= 1, stage.step_bytes >= 1
   claim result >= @at_once
-  claim result == @at_once or 10 * @cost_of_stop(stage, result, record_size) <= @total
+  claim result == @at_once or 10 * cost_of_stop(stage, result, record_size) <= @total
 
-  allowance = min(@total / 16, @total / 10 - stage.overhead - 2 * (@kept + record_size))
+  allowance = min(@total / 16, @total / 10 - stage.overhead - 2 * (stage.kept + record_size))
   max(allowance / (@at_once * stage.step_bytes), 1) * @at_once
 }
 
@@ -159,6 +192,6 @@ pub fn Course.waiting_at(self, stage: Int) -> List<Int> {
 pub fn Course.percent_done(self, stage: Int, step: Int) -> Int {
   all = @stages.sum(each => each.steps * each.step_bytes)
   var done = @stages[..stage].sum(each => each.steps * each.step_bytes)
-  if @stages.get(stage) is some(current) { done += step * current.step_bytes }
+  if @stages.get(stage) is some(current) { done += min(step, current.steps) * current.step_bytes }
   if done == all { 99 } else { Int(99 * i128(done) / all) }
 }

@@ -3,7 +3,7 @@ type Exponent = Int where 0 <= it <= 40
 fn course_for(sizes: Sizes, limit: Int) -> Course? {
   method = methods.choose(sizes, limit, 4) catch _ { return none }
   if method.traffic() == 0 and method is not :stretches(_) { return none }
-  Course(method, sizes, method.files(sizes.product()).per_grid)
+  Course(method, sizes, method.files(sizes.product()).per_grid, method.workers())
 }
 
 test "the stages cover the traffic, read each grid once, and have at most one grid more" (
@@ -33,6 +33,6 @@ test "a large job saves about twenty times, and counts up to 99%" {
   sizes = Sizes { long: 2 << 30, short: 2 << 30, is_square: false }
   course = course_for(sizes, 64 << 20) else panic("it needs scratch files")
   expect course.stages.map(stage => stage.steps.ceil_div(course.batch_size(stage, 500)))
-    == [4, 4, 7, 4]
+    == [4, 4, 7, 4, 0, 0]
   expect List.filled_by(5, stage => course.percent_done(stage, 0)) == [0, 19, 39, 79, 99]
 }

@@ -4,6 +4,7 @@
 // product of any size. Each works on a grid, unless an operand is so short that the other can be
 // taken in stretches.
 import io
+import ./batches { Batch }
 import ./counted { CountedFile }
 import ./passes { Moved }
 import ./pieces { Operand, Sum }
@@ -207,6 +208,29 @@ pub fn Workspace.multiply(
     :compact(buffers) => buffers.multiply(edit long, edit short, edit product, scratch_folder)
     :vector(buffers) => buffers.multiply(long, short, product.file, scratch_folder)
     :stretches(buffers) => buffers.multiply(long, short, product.file)
+  }
+}
+
+// Does some of a pass, in a run that saves its progress.
+pub fn Workspace.advance(
+  edit self,
+  batch: Batch,
+  edit long: Operand,
+  edit short: Operand,
+  edit product: CountedFile,
+  edit sum: Sum,
+) -> Moved {
+  match edit self {
+    :compact(buffers) => buffers.advance(batch, edit long, edit short, edit product, edit sum)
+    :vector(_) | :stretches(_) => panic("only the compact method works in batches")
+  }
+}
+
+// Passes `f` a buffer of at least two of a grid's elements.
+pub fn Workspace.lend_strip<E>(edit self, f: fn(edit [u8]) fails E) {
+  match edit self {
+    :compact(buffers) => f(edit buffers.strips)
+    :vector(_) | :stretches(_) => panic("only the compact method works in batches")
   }
 }
 

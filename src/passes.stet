@@ -2,9 +2,10 @@
 // and transforms the result back into the product's file.
 import file_changes
 import io
+import ./batches { Batch }
 import ./convolution
 import ./counted { CountedFile, Traffic }
-import ./pieces { Assembly, Operand }
+import ./pieces { Assembly, Operand, Sum }
 import ./plan { Layout, Plan }
 import ./strips { Pass, Strip }
 import ./transform { Direction, Node }
@@ -86,6 +87,52 @@ pub fn Workspace.multiply(
   assembly.finish(edit product, @strips[..carries], edit @strips[carries..])
   operands = a.source.take_traffic().plus(b.source.take_traffic())
   Moved { operands, scratch, product: written, seams: product.take_traffic() }
+}
+
+// Does some of a stage's steps, in a run that saves its progress.
+pub fn Workspace.advance(
+  edit self,
+  batch: Batch,
+  edit long: Operand,
+  edit short: Operand,
+  edit product: CountedFile,
+  edit sum: Sum,
+) -> Moved {
+  layout = @plan.layout
+  (outer, to) = (strips.outer_pass(layout), batch.outputs[0])
+  var moved = Moved {}
+  match batch.work {
+    :operand(is_short) => {
+      edit operand = if is_short { short } else { long }
+      for number in batch.first..batch.end {
+        @load_strip(outer, number, edit operand, to, edit moved.scratch)
+      }
+
+      moved.operands = operand.source.take_traffic()
+    }
+    :columns(direction, pass) => for number in batch.first..batch.end {
+      inner = strips.inner_pass(layout, pass)
+      @transform_strip(direction, inner, number, batch.inputs[0][0], to, edit moved.scratch)
+    }
+    :rows => for row in batch.first..batch.end {
+      (grid, other) = (batch.inputs[0][0], batch.inputs[layout.grids() - 1][0])
+      @multiply_row(row, grid, other, to, edit moved.scratch)
+    }
+    :product(lanes) => for share in batch.shares {
+      grid = batch.inputs[0][0]
+      var assembly = Assembly(layout.cutting, lanes.rows, sum.room)
+      share.load_carries(to, edit @strips[..layout.carries_size()], edit moved)
+      for number in share.first..share.end {
+        @assemble_strip(outer, number, grid, edit assembly, edit product, edit moved.scratch)
+      }
+
+      share.store_carries(to, @strips[..layout.carries_size()], edit moved)
+      sum.include(assembly.sum)
+    }
+    :patching(_) | :mending(_) | :stretches => panic("the compact method has no such pass")
+  }
+
+  Moved { ..moved, product: product.take_traffic() }
 }
 
 // The whole grid is one row. Like `transform_back`, this leaves its carry at the start of `strips`.

@@ -73,10 +73,12 @@ pub fn gather(edit run: [u8], cutting: Cutting, edit carry: [u8]) {
 // The number in the product's file, as its parts are written.
 pub type Sum {
   pub readonly room: Int,  // The product's largest size, in whole words. All that's above is zero.
-  length: Int = 0,         // The size of the number in the file, without zeros at its top.
+  pub readonly length: Int,  // The size of the number in the file, without zeros at its top.
 }
 
-pub fn Sum.new(product_size: Int) -> Sum { Sum { room: product_size.round_up(word) } }
+pub fn Sum.new(product_size: Int, length: Int = 0) -> Sum {
+  Sum { room: product_size.round_up(word), length }
+}
 
 // The number in the file only grows, so its top is the highest nonzero byte that was ever written.
 pub fn Sum.write(edit self, product: io.File, at: Int, bytes: [u8], edit moved: Traffic) {
@@ -125,7 +127,7 @@ pub fn Sum.finish(self, product: io.File) { product.resize(@length) }
 // The last pass yields a few columns at a time, so each row is summed from left to right with a
 // carry of its own. What the rows carry out is added at the end, at the seams between them. That
 // saves writing the whole grid once more and reading it back in order.
-pub type Assembly { cutting: Cutting, row_length: Int, sum: Sum }
+pub type Assembly { cutting: Cutting, row_length: Int, pub readonly sum: Sum }
 
 pub fn Assembly.new(cutting: Cutting, rows: Int, product_size: Int) -> Assembly {
   Assembly { cutting, row_length: cutting.count() / rows, sum: Sum(product_size) }

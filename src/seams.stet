@@ -8,40 +8,37 @@ import ./pieces { Sum }
 import ./words { word }
 
 // The last pass has `steps`, each of which gives every row `step_size` more bytes. They're shared
-// among lanes of neighbors, which take their steps in turn. Each lane has a carry for each row.
+// among `count` lanes of neighbors, which take their steps in turn. A lane has a carry for each
+// row.
 //
 // A file has two places for each lane's carries, so that the saved ones are never overwritten.
-// `sides` says for each lane whether those are in the second.
-pub data Lanes { rows: Int, steps: Int, step_size: Int, carry_size: Size, sides: List<Bool> }
+// Below, `sides` says for each lane whether those are in the second.
+pub data Lanes { rows: Int, steps: Int, step_size: Int, carry_size: Size, count: Int }
 
 // A lane's steps from `first` up to `end`, and where its carries are before and after them.
 pub data Share { first: Int, end: Int, from: Int?, to: Int }
 
 fn Lanes.carries_size(self) -> Int { @rows * @carry_size }
 
-pub fn Lanes.file_size(self) -> Int { 2 * @sides.size * @carries_size() }
+pub fn Lanes.file_size(self) -> Int { 2 * @count * @carries_size() }
 
-// What it takes to read and write every lane's carries.
-pub fn Lanes.overhead(self) -> Int { @file_size() }
+fn Lanes.start(self, lane: Int) -> Int { lane * (@steps / @count) + min(lane, @steps % @count) }
 
-fn Lanes.start(self, lane: Int) -> Int {
-  lane * (@steps / @sides.size) + min(lane, @steps % @sides.size)
+fn Lanes.place(self, sides: [Bool], lane: Int) -> Int {
+  (2 * lane + Int(sides[lane])) * @carries_size()
 }
-
-fn Lanes.place(self, lane: Int) -> Int { (2 * lane + Int(@sides[lane])) * @carries_size() }
 
 // Returns each lane's share of the turns from `first` up to `end`, if it has one, and changes its
 // side.
-pub fn Lanes.take_turns(edit self, first: Int, end: Int) -> List<Share> {
-  count = @sides.size
+pub fn Lanes.take_turns(self, edit sides: [Bool], first: Int, end: Int) -> List<Share> {
   var shares = List<Share>()
-  for lane in 0..count {
-    (done, wanted) = ((first + count - 1 - lane) / count, (end + count - 1 - lane) / count)
+  for lane in 0..@count {
+    (done, wanted) = ((first + @count - 1 - lane) / @count, (end + @count - 1 - lane) / @count)
     if done == wanted { continue }
-    from = if done == 0 { none } else { @place(lane) }
-    @sides[lane] = not @sides[lane]
+    from = if done == 0 { none } else { @place(sides, lane) }
+    sides[lane] = not sides[lane]
     start = @start(lane)
-    shares.push(Share { first: start + done, end: start + wanted, from, to: @place(lane) })
+    shares.push(Share { first: start + done, end: start + wanted, from, to: @place(sides, lane) })
   }
 
   shares
@@ -57,7 +54,7 @@ pub fn Share.store_carries(self, file: io.File, carries: [u8], edit moved: Moved
 
 // Where a lane ends in a row. The seams are numbered from the product's bottom up.
 fn Lanes.seam(self, number: Int) -> Int {
-  (number / @sides.size * @steps + @start(number % @sides.size + 1)) * @step_size
+  (number / @count * @steps + @start(number % @count + 1)) * @step_size
 }
 
 // A patch starts with its place in the product and its size.
@@ -65,7 +62,7 @@ const header_size = 2 * word
 
 // The most that the patches can take, which is when the carries run through the whole product.
 pub fn Lanes.patches_size(self, room: Int) -> Int {
-  room + header_size * (room / @carry_size + @rows * @sides.size)
+  room + header_size * (room / @carry_size + @rows * @count)
 }
 
 // The most that it takes to make one patch, or to copy it.
@@ -80,6 +77,7 @@ pub data PatchFiles { carries: read io.File, draft: read io.File, patches: read 
 pub fn Lanes.make_patches(
   self,
   files: PatchFiles,
+  sides: [Bool],
   room: Int,
   count: Int,
   edit done: Patched,
@@ -96,7 +94,7 @@ pub fn Lanes.make_patches(
 
       carry.fill(0)
       if done.at == @seam(next) {
-        at = @place(next % @sides.size) + next / @sides.size * @carry_size
+        at = @place(sides, next % @count) + next / @count * @carry_size
         moved.saves.read_from(files.carries, at, edit carry)
         next += 1
       }

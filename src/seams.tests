@@ -1,4 +1,3 @@
-import big
 import system { FakeDisk }
 import ./samples { Kind, sample, value }
 
@@ -12,18 +11,12 @@ test "the lanes take each step once, and each share starts from the carries of t
   batches: [Count; 3],
 ) {
   steps = count + extra_steps % 20
-  var lanes = Lanes {
-    rows: 2,
-    steps,
-    step_size: 8,
-    carry_size: 16,
-    sides: List.filled(count, false),
-  }
-
+  lanes = Lanes { rows: 2, steps, step_size: 8, carry_size: 16, count }
+  var sides = List.filled(count, false)
   var shares = List<Share>(), first = 0
   while first < steps {
     end = min(first + batches[shares.size % 3], steps)
-    more = lanes.take_turns(first, end)
+    more = lanes.take_turns(edit sides, first, end)
     expect more.sum(share => share.end - share.first) == end - first
     shares.append(more)
     first = end
@@ -54,14 +47,14 @@ test "the patches add every carry to the draft, though each batch is done twice"
   piece = if is_odd { 15 } else { 16 }
   sides = List.filled_by(counts[0], lane => (seed >> lane) & 1 == 1)
   steps = sides.size + counts[1] - 1
-  lanes = Lanes { rows: counts[2], steps, step_size: piece, carry_size: 24, sides }
+  lanes = Lanes { rows: counts[2], steps, step_size: piece, carry_size: 24, count: sides.size }
   var sum = Sum(lanes.rows * steps * piece / 8 * 8)
 
   var carries = List.filled(lanes.file_size(), u8(0))
   var expected = value(sample(kinds.0, sum.room, seed))
   for number in 0..lanes.rows * sides.size {
     carry = sample(kinds.1, piece + 4, seed + number)
-    at = lanes.place(number % sides.size) + number / sides.size * 24
+    at = lanes.place(sides, number % sides.size) + number / sides.size * 24
     carries[at..at + carry.size].copy_from(carry)
     expected = expected.add(value(carry).shl(8 * lanes.seam(number)))
   }
@@ -73,9 +66,9 @@ test "the patches add every carry to the draft, though each batch is done twice"
   var done = Patched {}, buffer = sample(:noise, 72, 0), moved = Moved {}
   while done.at < sum.room {
     var lost = copy done
-    lanes.make_patches(files, sum.room, counts[3] + 1, edit lost, edit buffer, edit moved)
+    lanes.make_patches(files, sides, sum.room, counts[3] + 1, edit lost, edit buffer, edit moved)
     moved = Moved {}
-    lanes.make_patches(files, sum.room, counts[3], edit done, edit buffer, edit moved)
+    lanes.make_patches(files, sides, sum.room, counts[3], edit done, edit buffer, edit moved)
     expect moved.saves.total() + moved.seams.total() <= counts[3] * lanes.patch_bytes()
   }
 
@@ -91,7 +84,7 @@ test "the patches add every carry to the draft, though each batch is done twice"
 
 test "a patch that's empty, too long or outside the product is refused" {
   (place, size) = each<(u64, u64)>((0, 0), (0, 17), (57, 8), (u64.max_value(), 8))
-  lanes = Lanes { rows: 2, steps: 4, step_size: 8, carry_size: 16, sides: [false] }
+  lanes = Lanes { rows: 2, steps: 4, step_size: 8, carry_size: 16, count: 1 }
   patches = file_of("patches", concat([place.le_bytes(), size.le_bytes(), sample(:noise, 32, 0)]))
   var sum = Sum(64), buffer = sample(:zeros, 56, 0), moved = Moved {}
   expect lanes.copy_patch(
