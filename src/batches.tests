@@ -3,7 +3,8 @@ import ./course { Course }
 import ./methods { Method }
 import ./plan { Plan }
 import ./samples { Kind, product_of, sample }
-import ./shapes { Sizes }
+import ./shapes { Second, Shape, Sizes, Team }
+import ./slots { Ring }
 
 with Fs, Disk, FileInfo, FileControl = FakeDisk.new()
 
@@ -21,7 +22,7 @@ fn check(long: [u8], short: [u8], is_square: Bool, methods: [Method], counts: [I
   sizes = Sizes { long: long.size, short: short.size, is_square }
   parts = methods[0].files(sizes.product()).per_grid
   stages = Course(methods[0], sizes, parts, methods[0].workers()).stages
-  var progress = Progress {}, all = Moved {}, turn = 0
+  var progress = Progress {}, kept = List<u8>(), all = Moved {}, turn = 0
   while stages.get(progress.stage) is some(stage) {
     files = StageFiles {
       inputs: stage.inputs.map(input => files_of(stages[input], input)),
@@ -37,13 +38,23 @@ fn check(long: [u8], short: [u8], is_square: Bool, methods: [Method], counts: [I
         draft: CountedFile(io.open_to_write("draft", durable: false)),
       }
 
+      var at = 0
+      if not kept.is_empty() {
+        bench.workspace.lend_kept((edit part) => {
+          part.copy_from(kept[at..at + part.size])
+          at += part.size
+        })
+      }
+
       var next = copy progress
       count = counts[turn / 2 % counts.size] + Int(is_lost)
       moved = bench.advance(stage, files, count, edit next)
       expect moved.all().total() <= count * stage.step_bytes + stage.overhead + stage.kept
       if is_lost { continue }
 
-      (progress, all) = (next, all.plus(moved))
+      (progress, all, kept) = (next, all.plus(moved), [])
+      bench.workspace.lend_kept((edit part) => kept.extend(part))
+      if stage.kept > 0 { expect kept.size == stage.kept }
     }
 
     for part, file in files.outputs { expect file.size() <= stage.outputs[part] }
@@ -81,4 +92,69 @@ test "every bit set, in every compact layout of up to 32 pieces" {
   layout = each(all.filter(layout => layout.cutting.levels <= 5 and layout.column_passes() > 0))
   ones = sample(:ones, 128, 0)
   check(ones, ones, false, [:compact(Plan { layout, workers: 1 })], [3])
+}
+
+fn check_vector(
+  long: [u8],
+  short: [u8],
+  second: Second,
+  is_packed: Bool,
+  workers: [Int],
+  counts: [Int],
+) {
+  sizes = Sizes { long: long.size, short: short.size, is_square: second is :same }
+  piece_size = if is_packed and second is not :held { 4095 } else { 4088 }
+  shape = Shape {
+    sizes,
+    ring: Ring { size: 8192 },
+    piece_size,
+    rows: sizes.product().round_up(8).ceil_div(4 * piece_size).round_up(2),
+    columns: 4,
+    second,
+    storage: if is_packed { :packed } else { :files },
+  }
+
+  teams = workers.map(count => Method.vector(Team { shape, workers: count }))
+  check(long, short, sizes.is_square, teams, counts)
+}
+
+type LongLength = Int where 1 <= it <= 40_000
+
+test "so does any vector grid, though the number of workers changes" (
+  lengths: (LongLength, LongLength),
+  kinds: (Kind, Kind),
+  second: Second,
+  is_packed: Bool,
+  workers: [Count; 2],
+  counts: [Count; 2],
+  seed: u32,
+) {
+  long = sample(kinds.0, max(lengths.0, lengths.1), seed)
+  short = if second is :same {
+    copy long
+  } else {
+    sample(kinds.1, min(lengths.0, lengths.1), Int(seed) + 1)
+  }
+
+  check_vector(
+    long,
+    short,
+    second,
+    is_packed,
+    workers.map(count => Int(count)),
+    counts.map(count => Int(count)),
+  )
+}
+
+test "every bit set, in a vector grid that's full" {
+  is_packed = each(false, true)
+  ones = sample(:ones, 8 * if is_packed { 4095 } else { 4088 }, 0)
+  check_vector(ones, ones, each(Second.same, :gridded), is_packed, [3, 1], [2, 5])
+}
+
+// A column that starts with the pieces 0 and 1 has -1 for its second value.
+test "a packed grid's tops are kept from one batch to the next" {
+  var long = sample(:zeros, 8 * 4095, 0), short = sample(:zeros, 6 * 4095, 0)
+  (long[4 * 4095], long[7 * 4095], short[5 * 4095]) = (1, 1, 1)
+  check_vector(long, short, :gridded, true, [1, 2], [1])
 }

@@ -16,6 +16,8 @@ pub locked type Shelf { bytes: List<u8> }
 
 pub fn Shelf.size(self) -> Size { @bytes.size }
 
+pub fn Shelf.lend<E>(edit self, f: fn(edit [u8]) fails E) fails E { f(edit @bytes) }
+
 pub Shelf is Shelves {
   fn get(self, _shelf: Int, at: Size, edit into: [u8]) {
     into.copy_from(@bytes[at..at + into.size])

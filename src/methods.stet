@@ -222,7 +222,17 @@ pub fn Workspace.advance(
 ) -> Moved {
   match edit self {
     :compact(buffers) => buffers.advance(batch, edit long, edit short, edit product, edit sum)
-    :vector(_) | :stretches(_) => panic("only the compact method works in batches")
+    :vector(buffers) => buffers.advance(batch, long, short, product.file, edit sum)
+    :stretches(_) => panic("only grids work in batches")
+  }
+}
+
+// Passes `f` each part of what one batch leaves in memory for the next.
+pub fn Workspace.lend_kept<E>(edit self, f: fn(edit [u8]) fails E) {
+  match edit self {
+    :compact(_) => {}
+    :vector(buffers) => buffers.lend_shelves(f)
+    :stretches(_) => panic("only grids work in batches")
   }
 }
 
@@ -230,7 +240,8 @@ pub fn Workspace.advance(
 pub fn Workspace.lend_strip<E>(edit self, f: fn(edit [u8]) fails E) {
   match edit self {
     :compact(buffers) => f(edit buffers.strips)
-    :vector(_) | :stretches(_) => panic("only the compact method works in batches")
+    :vector(buffers) => buffers.lend_strip(f)
+    :stretches(_) => panic("stretches have no grid")
   }
 }
 

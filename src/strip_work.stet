@@ -9,7 +9,7 @@ import ./passes { Moved }
 import ./pieces { Operand, Sum }
 import ./powers
 import ./rows { Row, Scratch }
-import ./slots
+import ./seams { Share }
 import ./shapes { Shape, Team }
 import ./slots
 import ./spectra { Table }
@@ -49,6 +49,12 @@ pub fn Worker.new(team: Team, number: Int) -> Worker {
 }
 
 pub fn Worker.size(self) -> Int { @strip.size + @scratch.size() }
+
+// The strip is free between batches.
+pub fn Worker.lend_strip<E>(edit self, f: fn(edit [u8]) fails E) { f(edit @strip) }
+
+// Returns what has been moved since the last call.
+pub fn Worker.take_moved(edit self) -> Moved { replace(edit @moved, Moved {}) }
 
 pub fn Worker.into_strip(take self) -> List<u8> { take @strip }
 
@@ -241,6 +247,24 @@ pub fn Worker.transform_back(edit self, grid: Grid, product: io.File) {
   proof shapes.strips_have_room(@team.shape)
   @strip[carries_start(@team.shape)..].fill(0)
   @sum_columns(grid, product, first, end)
+}
+
+// The same for a lane's share of a batch, whose carries are kept in a file.
+pub fn Worker.transform_share(
+  edit self,
+  grid: Grid,
+  product: io.File,
+  share: Share,
+  carries: io.File,
+) {
+  require grid.shape == @team.shape, 0 <= share.first <= share.end <= 2 * @team.shape.columns
+
+  shape = @team.shape
+  proof shapes.strips_have_room(shape)
+  (start, size) = (carries_start(shape), shape.rows / 2 * shape.carry_size())
+  share.load_carries(carries, edit @strip[start..][..size], edit @moved)
+  @sum_columns(grid, product, share.first, share.end)
+  share.store_carries(carries, @strip[start..][..size], edit @moved)
 }
 
 // The same for any of the product's columns, starting from the carries that are in the strip.

@@ -3,6 +3,7 @@
 import io
 import system
 import tasks
+import ./batches { Batch }
 import ./crew
 import ./digits
 import ./grids { Grid, Shelf, Shelves }
@@ -18,6 +19,7 @@ pub type Workspace {
   workers: List<Worker>,
   shelves: List<Shelf>,
   held: List<u8>,
+  has_read_held: Bool = false,
   table: Table,
 }
 
@@ -72,7 +74,7 @@ pub fn Workspace.multiply(
     files = grids.unnamed_files(@team, 0, scratch_folder)
     other_files = grids.unnamed_files(@team, 1, scratch_folder)
     (grid, other) = (Grid(@team, 0, files), Grid(@team, 1, other_files))
-    moved.operands.read_from(short.source.file, 0, edit @held[..min(@held.size, short.size)])
+    read_held(edit @held, short, edit moved)
     crew.deal(edit @workers, shape.grids() * shape.columns, (edit worker, number) => {
       if number < shape.columns {
         worker.transform_column(long, grid, number)
@@ -104,6 +106,66 @@ pub fn Workspace.multiply(
 
   sum.finish(product)
   moved
+}
+
+fn read_held(edit held: [u8], short: Operand, edit moved: Moved) {
+  moved.operands.read_from(short.source.file, 0, edit held[..min(held.size, short.size)])
+}
+
+// Does some of a stage's steps, in a run that saves its progress. A packed grid's tops are replaced
+// on the shelves, so each save needs a copy of those.
+pub fn Workspace.advance(
+  edit self,
+  batch: Batch,
+  long: Operand,
+  short: Operand,
+  product: io.File,
+  edit sum: Sum,
+) -> Moved {
+  var moved = Moved {}
+  with Shelves = edit @shelves {
+    match batch.work {
+      :operand(is_short) => {
+        operand: read Operand = if is_short { short } else { long }
+        grid = Grid(@team, Int(is_short), batch.outputs)
+        crew.deal(edit @workers, batch.end - batch.first, (edit worker, number) => {
+          worker.transform_column(operand, grid, batch.first + number)
+        })
+      }
+      :rows => {
+        if not @has_read_held { read_held(edit @held, short, edit moved) }
+        @has_read_held = true
+        last = batch.inputs.size - 1
+        (grid, other) = (Grid(@team, 0, batch.inputs[0]), Grid(@team, last, batch.inputs[last]))
+        to = Grid(@team, 0, batch.outputs)
+        (held, table) = (@held, @table)
+        crew.deal(edit @workers, batch.end - batch.first, (edit worker, number) => {
+          worker.multiply_rows(grid, other, to, held, table, batch.first + number)
+        })
+      }
+      :product(_) => {
+        grid = Grid(@team, 0, batch.inputs[0])
+        crew.deal(edit @workers, batch.shares.size, (edit worker, number) => {
+          worker.transform_share(grid, product, batch.shares[number], batch.outputs[0])
+        })
+      }
+      :columns(_, _) | :patching(_) | :mending(_) | :stretches =>
+        panic("the vector method has no such pass")
+    }
+  }
+
+  for edit worker in @workers {
+    sum.include(worker.sum)
+    moved = moved.plus(worker.take_moved())
+  }
+
+  moved
+}
+
+pub fn Workspace.lend_strip<E>(edit self, f: fn(edit [u8]) fails E) { @workers[0].lend_strip(f) }
+
+pub fn Workspace.lend_shelves<E>(edit self, f: fn(edit [u8]) fails E) {
+  for edit shelf in @shelves { shelf.lend(f) }
 }
 
 // Finding the disk space at once makes scattered writes much quicker.
