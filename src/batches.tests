@@ -1,10 +1,11 @@
 import system { FakeDisk }
 import ./course { Course }
 import ./methods { Method }
-import ./plan { Plan }
+import ./plan { Cutting, Plan }
 import ./samples { Kind, product_of, sample }
 import ./shapes { Second, Shape, Sizes, Team }
 import ./slots { Ring }
+import ./stretches { Elements, Relay, Stretch }
 
 with Fs, Disk, FileInfo, FileControl = FakeDisk.new()
 
@@ -157,4 +158,30 @@ test "a packed grid's tops are kept from one batch to the next" {
   var long = sample(:zeros, 8 * 4095, 0), short = sample(:zeros, 6 * 4095, 0)
   (long[4 * 4095], long[7 * 4095], short[5 * 4095]) = (1, 1, 1)
   check_vector(long, short, :gridded, true, [1, 2], [1])
+}
+
+test "and so do stretches" (
+  lengths: (Length, Length),
+  kinds: (Kind, Kind),
+  is_vector: Bool,
+  workers: [Count; 2],
+  counts: [Count; 2],
+  seed: u32,
+) {
+  scale = if is_vector { 100 } else { 1 }
+  long = sample(kinds.0, scale * max(lengths.0, lengths.1), seed)
+  short = sample(kinds.1, scale * min(lengths.0, lengths.1) / 8, Int(seed) + 1)
+  elements: Elements = if is_vector {
+    :vector(Ring { size: 8192 }, 3)
+  } else {
+    :compact(Cutting(short.size + 40, 2))
+  }
+
+  stretch = Stretch {
+    sizes: Sizes { long: long.size, short: short.size, is_square: false },
+    elements,
+  }
+
+  relays = workers.map(count => Method.stretches(Relay { stretch, workers: count }))
+  check(long, short, false, relays, counts.map(count => Int(count)))
 }

@@ -223,7 +223,7 @@ pub fn Workspace.advance(
   match edit self {
     :compact(buffers) => buffers.advance(batch, edit long, edit short, edit product, edit sum)
     :vector(buffers) => buffers.advance(batch, long, short, product.file, edit sum)
-    :stretches(_) => panic("only grids work in batches")
+    :stretches(buffers) => buffers.advance(batch, long, short, product.file, edit sum)
   }
 }
 
@@ -232,7 +232,7 @@ pub fn Workspace.lend_kept<E>(edit self, f: fn(edit [u8]) fails E) {
   match edit self {
     :compact(_) => {}
     :vector(buffers) => buffers.lend_shelves(f)
-    :stretches(_) => panic("only grids work in batches")
+    :stretches(buffers) => buffers.lend_overlap(f)
   }
 }
 

@@ -1,6 +1,7 @@
 // Multiplies by a short operand a stretch at a time. In each round, the workers' stretches are
 // read, multiplied all at once, and written in order, so no carry ever has to be added in the file.
 import io
+import ./batches { Batch }
 import ./convolution
 import ./digits
 import ./passes { Moved }
@@ -133,7 +134,13 @@ fn Worker.multiply(edit self, present: Size, factor: [u8]) {
 }
 
 // All of the working buffers. They're allocated once.
-pub type Workspace { stretch: Stretch, workers: List<Worker>, factor: List<u8>, overlap: List<u8> }
+pub type Workspace {
+  stretch: Stretch,
+  workers: List<Worker>,
+  factor: List<u8>,
+  has_factor: Bool = false,
+  overlap: List<u8>,
+}
 
 pub fn Workspace.new(relay: Relay) -> Workspace {
   proved require relay.stretch.is_sound()
@@ -173,40 +180,75 @@ pub fn Workspace.into_strips(take self) -> List<List<u8>> {
 pub fn Workspace.multiply(edit self, long: Operand, short: Operand, product: io.File) -> Moved {
   claim if succeeds { result.scratch.bytes() == 0 }
 
-  stretch = @stretch
-  var moved = Moved {}, sum = Sum(stretch.sizes.product())
-  moved.operands.read_from(short.source.file, 0, edit @workers[0].strip[..short.size])
-  @workers[0].make_factor(short.size, edit @factor)
-
+  var moved = Moved {}, sum = Sum(@stretch.sizes.product())
+  @read_factor(short, edit moved)
   workers.reserve(product, sum.room)
   workers.while_flushing(product, () => {
-    var first = 0
-    while first < stretch.count() {
-      edit busy = @workers[..min(@workers.size, stretch.count() - first)]
-      for i, edit worker in busy {
-        edit into = worker.strip[..stretch.size_of(first + i)]
-        moved.operands.read_from(long.source.file, (first + i) * stretch.size(), edit into)
-      }
-
-      factor = @factor[..]
-      busy.parallel_each((i, edit worker) => worker.multiply(stretch.size_of(first + i), factor))
-
-      for edit worker in busy {
-        add_overlap(edit worker.strip[..stretch.span()], edit @overlap)
-        sum.write(
-          product,
-          first * stretch.size(),
-          worker.strip[..stretch.size()],
-          edit moved.product,
-        )
-        first += 1
-      }
-    }
+    @take_stretches(long, product, 0, @stretch.count(), edit sum, edit moved)
   })
 
-  sum.write(product, stretch.count() * stretch.size(), @overlap, edit moved.product)
   sum.finish(product)
   moved
+}
+
+// Does some of the stretches, in a run that saves its progress. Each save needs a copy of the
+// overlap.
+pub fn Workspace.advance(
+  edit self,
+  batch: Batch,
+  long: Operand,
+  short: Operand,
+  product: io.File,
+  edit sum: Sum,
+) -> Moved {
+  var moved = Moved {}
+  if not @has_factor { @read_factor(short, edit moved) }
+  @take_stretches(long, product, batch.first, batch.end, edit sum, edit moved)
+  moved
+}
+
+pub fn Workspace.lend_overlap<E>(edit self, f: fn(edit [u8]) fails E) { f(edit @overlap) }
+
+fn Workspace.read_factor(edit self, short: Operand, edit moved: Moved) {
+  moved.operands.read_from(short.source.file, 0, edit @workers[0].strip[..short.size])
+  @workers[0].make_factor(short.size, edit @factor)
+  @has_factor = true
+}
+
+// After the very last stretch, this writes the overlap too.
+fn Workspace.take_stretches(
+  edit self,
+  long: Operand,
+  product: io.File,
+  start: Int,
+  end: Int,
+  edit sum: Sum,
+  edit moved: Moved,
+) {
+  claim moved.scratch == old moved.scratch
+
+  stretch = @stretch
+  var first = start
+  while first < end {
+    edit busy = @workers[..min(@workers.size, end - first)]
+    for i, edit worker in busy {
+      edit into = worker.strip[..stretch.size_of(first + i)]
+      moved.operands.read_from(long.source.file, (first + i) * stretch.size(), edit into)
+    }
+
+    factor = @factor[..]
+    busy.parallel_each((i, edit worker) => worker.multiply(stretch.size_of(first + i), factor))
+
+    for edit worker in busy {
+      add_overlap(edit worker.strip[..stretch.span()], edit @overlap)
+      sum.write(product, first * stretch.size(), worker.strip[..stretch.size()], edit moved.product)
+      first += 1
+    }
+  }
+
+  if end == stretch.count() {
+    sum.write(product, end * stretch.size(), @overlap, edit moved.product)
+  }
 }
 
 // Adds what the stretches below have carried to this one's product, and carries that product's top.
