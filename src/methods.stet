@@ -8,11 +8,11 @@ import ./batches { Batch }
 import ./counted { CountedFile }
 import ./passes { Moved }
 import ./pieces { Operand, Sum }
-import ./plan { Plan }
+import ./plan { Layout, Plan }
 import ./room { Files }
-import ./shapes { Sizes, Team }
+import ./shapes { Shape, Sizes, Team }
 import ./stretch_work
-import ./stretches { Relay }
+import ./stretches { Relay, Stretch }
 import ./workers
 
 pub type Method = compact(Plan) | vector(Team) | stretches(Relay)
@@ -161,6 +161,54 @@ pub fn more_memory_moves_no_more(sizes: Sizes, limits: (Int, Int), cores: (Int, 
   tight = choose(sizes, limits.0, cores.0) catch _ { return true }
   roomy = choose(sizes, limits.1, cores.1) catch _ { return false }
   roomy.traffic() <= tight.traffic()
+}
+
+// A method without its workers, which is all that saved work depends on.
+pub type Scheme = compact(Layout) | vector(Shape) | stretches(Stretch)
+
+pub fn Method.scheme(self) -> Scheme {
+  match self {
+    :compact(chosen) => :compact(chosen.layout)
+    :vector(team) => :vector(team.shape)
+    :stretches(relay) => :stretches(relay.stretch)
+  }
+}
+
+fn Scheme.is_listed(self, sizes: Sizes) -> Bool {
+  match self {
+    :compact(layout) => plan.layouts(sizes.product(), sizes.is_square).has(layout)
+    :vector(shape) => shapes.shapes(sizes).has(shape)
+    :stretches(stretch) => stretches.layouts(sizes).has(stretch)
+  }
+}
+
+fn Scheme.least_memory(self) -> Int {
+  match self {
+    :compact(layout) => layout.memory(1)
+    :vector(shape) => shape.memory(1)
+    :stretches(stretch) => stretch.memory(1)
+  }
+}
+
+// Gives a saved layout as many workers as `limit` has room for. It returns none for one that isn't
+// listed for these sizes.
+pub fn keep(scheme: Scheme, sizes: Sizes, limit: Int, cores: Int) -> Method? {
+  claim if succeeds and result is some(method) {
+    method.scheme() == scheme and method.memory() <= limit and method.suits(sizes)
+  }
+
+  claim if succeeds { (result is none) == not scheme.is_listed(sizes) }
+  claim fails == (scheme.is_listed(sizes) and scheme.least_memory() > limit)
+  claim if fails plan.TooLittleMemory { least } { least == scheme.least_memory() }
+
+  if not scheme.is_listed(sizes) { return none }
+  least = scheme.least_memory()
+  if least > limit { fail plan.TooLittleMemory { least } }
+  match scheme {
+    :compact(layout) => :compact(Plan { layout, workers: plan.most_workers(layout, limit, cores) })
+    :vector(shape) => :vector(Team { shape, workers: shapes.most_workers(shape, limit, cores) })
+    :stretches(stretch) => :stretches(stretches.relay_for(stretch, limit, cores))
+  }
 }
 
 pub type Workspace =

@@ -106,3 +106,20 @@ test "two operands of 256 MiB in 32M fit on a disk of 2100 MiB" {
     .files(512 << 20)
   expect files.grids == 2 and files.product <= files.per_grid.sum() <= 1050 << 20
 }
+
+test "a saved layout is kept under any limit that it fits, and only for its own sizes" (
+  exponents: (Exponent, Exponent, Exponent),
+  fraction: u8,
+) {
+  long = (1 << exponents.0) * (256 + Int(fraction)) / 256
+  sizes = Sizes { long, short: long >> (exponents.1 / 4), is_square: false }
+  limit = 1 << exponents.2
+  chosen = choose(sizes, limit, 4) catch _ { return }
+  (scheme, least) = (chosen.scheme(), chosen.scheme().least_memory())
+
+  expect keep(scheme, sizes, limit, 4) == chosen
+  expect keep(scheme, sizes, least, 4) is some(tight) and tight.memory() == least
+  expect keep(scheme, sizes, 1 << 50, 2) is some(roomy) and roomy.scheme() == scheme
+  expect keep(scheme, sizes, least - 1, 4) fails plan.TooLittleMemory { .. }
+  expect keep(scheme, Sizes { ..sizes, long: 4 * long + 1000 }, 1 << 50, 4) is none
+}

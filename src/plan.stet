@@ -156,7 +156,7 @@ pub fn choose(product_size: ProductSize, is_square: Bool, limit: Int, cores: Int
   Plan { layout: best, workers: most_workers(best, limit, cores) }
 }
 
-fn most_workers(layout: Layout, limit: Int, cores: Int) -> Workers {
+pub fn most_workers(layout: Layout, limit: Int, cores: Int) -> Workers {
   claim result == 1 or layout.memory(result) <= limit
 
   var workers: Workers = 1

@@ -365,7 +365,7 @@ pub fn room_for_cores(workers: Int, strip_size: Int) -> Int {
   (core_size + rounding) * max(workers - uncounted_cores, 0)
 }
 
-fn most_workers(shape: Shape, limit: Int, cores: Int) -> Int {
+pub fn most_workers(shape: Shape, limit: Int, cores: Int) -> Int {
   claim result == 1 or (shape.memory(result) <= limit and result <= shape.columns)
 
   var workers = 1

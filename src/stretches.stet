@@ -202,7 +202,7 @@ pub fn choose(sizes: Sizes, limit: Int, cores: Int) -> Relay? {
   relay_for(best, limit, cores)
 }
 
-fn relay_for(stretch: Stretch, limit: Int, cores: Int) -> Relay {
+pub fn relay_for(stretch: Stretch, limit: Int, cores: Int) -> Relay {
   claim result.stretch == stretch and (result.workers == 1 or result.memory() <= limit)
 
   var workers = 1
