@@ -1,0 +1,190 @@
+// The folder that holds a job's saved work: a record of its progress, and its stages' files.
+import bytes { Bytes }
+import crc
+import file_details
+import io
+import system { FileTime }
+import ./batches { Progress }
+import ./counted { Traffic }
+import ./methods { Scheme }
+import ./shapes { Sizes }
+import ./workers
+
+// An operand, by its full path. An inode wouldn't do, since a reboot or a backup can change that.
+pub data Stamp { path: Text, size: Size, modified: FileTime }
+
+// The operands are in the order of their paths.
+pub data Job { operands: List<Stamp>, sizes: Sizes, product: Text }
+
+// The draft as it was when it passed the check. A rename keeps all three.
+pub data Checked { size: Int, modified: FileTime, inode: Int }
+
+pub fn Checked.new(stat: io.Stat) -> Checked {
+  Checked { size: stat.size, modified: stat.modified, inode: stat.inode }
+}
+
+pub data Record {
+  job: Job,
+  draft: u32,  // The number in the draft's name.
+  scheme: Scheme,
+  parts: List<Int>,  // The sizes of a grid's files.
+  progress: Progress = Progress {},
+  moved: Int = 0,  // What all the runs had moved before this record was written.
+  checked: Checked? = none,
+}
+
+pub Record is Bytes { is_saved = true }
+
+pub data InUse {}
+pub data Damaged {}
+
+const prefix = "bigmul-saved."
+const record_name = "bigmul-saved.progress"
+const next_record_name = "bigmul-saved.next"
+
+// One of a stage's files.
+pub data Part { stage: Int, number: Int, size: Int }
+
+fn name_of(stage: Int, number: Int) -> Text { "{prefix}{stage}-{number}" }
+
+fn Part.name(self) -> Text { name_of(@stage, @number) }
+
+fn is_part(name: Str) -> Bool {
+  (stage, some(number)) = name.trim_prefix(prefix).cut('-') else return false
+  (some(first), some(second)) = (stage.parse_digits(10), number.parse_digits(10)) else return false
+  name == name_of(first, second)
+}
+
+fn is_ours(name: Str) -> Bool {
+  name == record_name or name == next_record_name or is_part(name)
+}
+
+// No other run can use the folder while this one has it.
+pub type Store {
+  folder: io.Folder,
+  lock: io.Lock,
+  pub readonly moved: Traffic,
+  pub readonly record_size: Int,  // That of the latest record, without what follows it.
+}
+
+pub fn Store.open(path: Path) -> Store {
+  folder = io.Folder.open_to_edit(path)
+  lock = folder.lock(0s) catch io.Error { reason: :busy, .. } { fail InUse {} }
+  Store { folder, lock, moved: Traffic {}, record_size: 0 }
+}
+
+// The record's file has its size, its checksum, the record, and then what was kept from memory.
+const header_size = 6
+
+// Returns the record and the size of its file, or none if nothing is saved.
+pub fn Store.load(edit self) -> (Record, Int)? {
+  claim never uses files except [files.read]
+
+  stat = @folder.stat(record_name) else {
+    if @folder.list_names().any(name => is_part(name)) { fail Damaged {} }
+    return none
+  }
+
+  if stat.kind is not :file or stat.size < header_size { fail Damaged {} }
+  file = @folder.open(record_name)
+  var header = [u8(0); header_size]
+  @moved.read_from(file, 0, edit header)
+  (some(size), some(checksum)) = (header.le16(0), header.le32(2)) else panic("it has six bytes")
+  if stat.size - header_size < size { fail Damaged {} }
+
+  var encoded = List.filled(size, u8(0))
+  @moved.read_from(file, header_size, edit encoded)
+  if crc.crc32c(0, encoded) != checksum { fail Damaged {} }
+  @record_size = header_size + encoded.size
+  (bytes.try_decode<Record>(encoded) else fail Damaged {}, stat.size)
+}
+
+// What follows the record in its file, as that's read or written from its start.
+pub type Kept { file: io.File, at: Int, moved: Traffic }
+
+pub fn Kept.read(edit self, edit into: [u8]) {
+  @moved.read_from(@file, @at, edit into)
+  @at += into.size
+}
+
+pub fn Kept.write(edit self, part: [u8]) {
+  @moved.write_to(@file, @at, part)
+  @at += part.size
+}
+
+// `f` has to read this many bytes.
+pub fn Store.load_kept(edit self, size: Int, f: fn(edit Kept) fails io.Error) {
+  var kept = Kept { file: @folder.open(record_name), at: @record_size, moved: Traffic {} }
+  if kept.file.size() != @record_size + size { fail Damaged {} }
+  if size > 0 { f(edit kept) }
+  @moved = @moved.plus(kept.moved)
+}
+
+// Replaces the record, all at once. The caller has synced the files that the new one stands for.
+pub fn Store.save(edit self, record: Record, add_kept: fn(edit Kept) fails io.Error) {
+  encoded = bytes.encode(record)
+  head = concat([u16(encoded.size).le_bytes(), crc.crc32c(0, encoded).le_bytes(), encoded])
+  var kept = Kept { file: @create_file(next_record_name), at: 0, moved: Traffic {} }
+  kept.write(head)
+  add_kept(edit kept)
+  kept.file.sync()
+  (@moved, @record_size) = (@moved.plus(kept.moved), head.size)
+  (take kept.file).close()
+  @folder.rename(next_record_name, record_name)
+}
+
+// Like an unnamed scratch file, it's private.
+fn Store.create_file(self, name: Str) -> io.File {
+  @folder.remove(name, durable: false)
+  @folder.create_new(name, replacing: none, mode: 0o600)
+}
+
+// Each has its full size from the start, so one that has been cut short is noticed.
+pub fn Store.create(self, parts: [Part]) {
+  if parts.is_empty() { return }
+  for part in parts { make_room(@create_file(part.name()), part.size) }
+  @folder.sync()
+}
+
+pub fn make_room(file: io.File, size: Int) {
+  workers.reserve(file, size)
+  file.resize(size)
+}
+
+pub fn Store.open_parts(self, parts: [Part]) -> List<io.File> {
+  parts.map(part => @folder.open_to_write(part.name(), create: false))
+}
+
+pub fn Store.fail_if_missing(self, parts: [Part]) {
+  for part in parts {
+    stat = @folder.stat(part.name()) else fail Damaged {}
+    if stat.kind is not :file or stat.size != part.size { fail Damaged {} }
+  }
+}
+
+// Removes all of this program's files but the record and these.
+pub fn Store.keep_only(self, parts: [Part]) {
+  claim before io.Folder.remove(_, name, _) { is_ours(name) }
+
+  // A run that was killed may have left a record whose name isn't durable yet.
+  @folder.sync()
+  wanted = parts.map(part => part.name())
+  for name in @folder.list_names() {
+    if is_ours(name) and name != record_name and not wanted.has(name) {
+      @folder.remove(name, durable: false)
+    }
+  }
+}
+
+// The record goes last, since any other file without it would be taken for damage.
+pub fn Store.clear(self) {
+  @keep_only([])
+  @folder.sync()
+  @folder.remove(record_name)
+}
+
+// A number for the name of a new job's draft. It's the same for each run in this folder, so that a
+// draft which was left with no record is still found.
+pub fn Store.draft_number(self, path: Path) -> u32 {
+  crc.crc32c(0, "{io.real_path(path)} {file_details.metadata_of(@folder).inode}")
+}
