@@ -2,6 +2,7 @@
 import file_changes
 import file_details
 import io
+import system
 
 // The sizes of the files that a run writes. Each of its grids has the same ones.
 pub data Files { grids: Int, per_grid: List<Int>, product: Int }
@@ -10,9 +11,9 @@ pub data Files { grids: Int, per_grid: List<Int>, product: Int }
 // `free` is none if the system can't tell.
 data Space { device: Int, free: Int?, block_size: Int }
 
-fn space_for(file: io.File) -> Space {
+fn space_for(file: system.OpenFile) -> Space {
   details = file_details.metadata_of(file)
-  free = if Disk.free_space(file.handle) is :ok(bytes) { bytes } else { none }
+  free = if Disk.free_space(file) is :ok(bytes) { bytes } else { none }
   Space { device: details.device, free, block_size: max(details.block_size, 1) }
 }
 
@@ -65,9 +66,43 @@ pub fn make_sure(files: Files, draft: io.File, scratch_folder: Path) {
     }
   }
 
-  home = space_for(draft)
+  home = space_for(draft.handle)
   product = home.taken_by([files.product])
   if files.per_grid.is_empty() { return home.fail_if_short(:product, product) }
-  scratch = space_for(file_changes.create_unnamed(scratch_folder))
+  scratch = space_for(file_changes.create_unnamed(scratch_folder).handle)
   compare((scratch, home), files.grids, scratch.taken_by(files.per_grid), product)
+}
+
+// What's left of a job that saves its progress. Each list has the sizes of the scratch files at one
+// moment, before the product takes any room or while it does. `held` is what they take already.
+pub data Remaining { early: List<List<Int>>, late: List<List<Int>>, product: Int, held: Int }
+
+// The room that a file has been given, which is less than its size if it has holes.
+pub fn held_by(file: io.File) -> Int { 512 * file_details.metadata_of(file).blocks }
+
+// These are all beyond what's held. `late` is below zero if files will be freed before then.
+fn compare_remaining(disks: (Space, Space), early: Int, late: Int, product: Int) {
+  claim succeeds
+    == if disks.0.device == disks.1.device {
+      disks.0.holds(early) and disks.0.holds(late + product)
+    } else {
+      disks.0.holds(early) and disks.0.holds(late) and disks.1.holds(product)
+    }
+
+  if disks.0.device == disks.1.device {
+    return disks.0.fail_if_short(:both, max(early, late + product))
+  }
+
+  disks.0.fail_if_short(:scratch, max(early, late))
+  disks.1.fail_if_short(:product, product)
+}
+
+pub fn make_sure_of_remaining(remaining: Remaining, draft: io.File, folder: io.Folder) {
+  claim if succeeds { compare_remaining returned _ }
+
+  (scratch, home) = (space_for(folder.handle), space_for(draft.handle))
+  early = remaining.early.map(sizes => scratch.taken_by(sizes)).max() else 0
+  late = remaining.late.map(sizes => scratch.taken_by(sizes)).max() else 0
+  product = max(home.taken_by([remaining.product]) - held_by(draft), 0)
+  compare_remaining((scratch, home), early - remaining.held, late - remaining.held, product)
 }

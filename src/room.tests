@@ -23,3 +23,23 @@ test verdict {
 test "each file takes whole blocks" {
   expect Space { device: 1, free: none, block_size: 4096 }.taken_by([0, 1, 4096, 4097]) == 4 * 4096
 }
+
+fn verdict_on_remaining(scratch: (Int, Int), free: (Int, Int), product_device: Int) -> Text {
+  folder = Space { device: 1, free: free.0, block_size: 1 }
+  home = Space { device: product_device, free: free.1, block_size: 1 }
+  compare_remaining((folder, home), scratch.0, scratch.1, 40) catch e {
+    return "{e.purpose.name} {e.needed}"
+  }
+
+  "room"
+}
+
+test verdict_on_remaining {
+  (100, 0), (100, 100), 1 => "room"
+  (100, 0), (99, 99), 1   => "both 100"
+  (0, -200), (0, 0), 1    => "room"
+  (0, -30), (9, 9), 1     => "both 10"
+  (0, -200), (0, 39), 2   => "product 40"
+  (10, 20), (19, 40), 2   => "scratch 20"
+  (10, 20), (20, 40), 2   => "room"
+}

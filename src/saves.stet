@@ -7,6 +7,7 @@ import system { FileTime }
 import ./batches { Progress }
 import ./counted { Traffic }
 import ./methods { Scheme }
+import ./room
 import ./shapes { Sizes }
 import ./workers
 
@@ -61,7 +62,7 @@ fn is_ours(name: Str) -> Bool {
 
 // No other run can use the folder while this one has it.
 pub type Store {
-  folder: io.Folder,
+  pub readonly folder: io.Folder,
   lock: io.Lock,
   pub readonly moved: Traffic,
   pub readonly record_size: Int,  // That of the latest record, without what follows it.
@@ -160,6 +161,16 @@ pub fn Store.fail_if_missing(self, parts: [Part]) {
     stat = @folder.stat(part.name()) else fail Damaged {}
     if stat.kind is not :file or stat.size != part.size { fail Damaged {} }
   }
+}
+
+// The room that these files and the record have been given.
+pub fn Store.held_with(self, parts: [Part]) -> Int {
+  var held = 0
+  for name in parts.map(part => part.name()) + [record_name] {
+    if @folder.exists(name) { held += room.held_by(@folder.open(name)) }
+  }
+
+  held
 }
 
 // Removes all of this program's files but the record and these.
