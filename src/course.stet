@@ -183,6 +183,12 @@ pub fn Course.batch_size(self, stage: Stage, record_size: Int) -> Int {
   max(allowance / (@at_once * stage.step_bytes), 1) * @at_once
 }
 
+// The first stage that writes to the draft.
+pub fn Course.draft_stage(self) -> Int {
+  @stages.find_where(stage => stage.work is :product(_) | :stretches)
+    else panic("every course has one")
+}
+
 // The stages whose files are still to be read when this one begins.
 pub fn Course.waiting_at(self, stage: Int) -> List<Int> {
   @stages[stage..].flat_map(later => later.inputs.filter(input => input < stage))

@@ -2,7 +2,7 @@ type Exponent = Int where 0 <= it <= 40
 
 fn course_for(sizes: Sizes, limit: Int) -> Course? {
   method = methods.choose(sizes, limit, 4) catch _ { return none }
-  if method.traffic() == 0 and method is not :stretches(_) { return none }
+  if method.is_in_memory() { return none }
   Course(method, sizes, method.files(sizes.product()).per_grid, method.workers())
 }
 

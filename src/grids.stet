@@ -16,7 +16,8 @@ pub locked type Shelf { bytes: List<u8> }
 
 pub fn Shelf.size(self) -> Size { @bytes.size }
 
-pub fn Shelf.lend<E>(edit self, f: fn(edit [u8]) fails E) fails E { f(edit @bytes) }
+// It isn't a method, since `f` may wait.
+pub fn lend<E>(edit shelf: Shelf, f: fn(edit [u8]) fails E) { f(edit shelf.bytes) }
 
 pub Shelf is Shelves {
   fn get(self, _shelf: Int, at: Size, edit into: [u8]) {

@@ -12,11 +12,19 @@ import ./shapes { Sizes }
 
 pub data Request { a: Path, b: Path, product: Path, scratch_folder: Path, limit: Int, cores: Int }
 
-pub data Report { product_size: Size, method: Method, buffers: Int, moved: Moved, checks: Traffic }
+pub data Report {
+  product_size: Size,
+  method: Method,
+  files_per_grid: Int,
+  buffers: Int,
+  moved: Moved,
+  checks: Traffic,
+  earlier: Int? = none,  // What was moved by the runs that this one went on from.
+}
 
 pub data FailedCheck {}
 
-spec fn is_opened(name: Str, path: Path) -> Bool {
+pub spec fn is_opened(name: Str, path: Path) -> Bool {
   any Operand.open(opened) returned operand { opened == path and operand.source.file.name == name }
 }
 
@@ -69,23 +77,44 @@ pub fn run(request: Request) -> Report {
 
   var long = Operand.open(request.a), short = Operand.open(request.b)
   if long.size < short.size { swap(edit long, edit short) }
-  sizes = Sizes { long: long.size, short: short.size, is_square: long.is_same(short) }
-  method = methods.choose(sizes, request.limit, request.cores)
+  method = methods.choose(sizes_of(long, short), request.limit, request.cores)
+  run_unsaved(request, method, long, short, draft_path(request, u32(Random.below(1 << 32))))
+}
+
+pub fn sizes_of(long: Operand, short: Operand) -> Sizes {
+  Sizes { long: long.size, short: short.size, is_square: long.is_same(short) }
+}
+
+// The draft is beside the product so that a rename can put it in place. Its number keeps it apart
+// from another run's.
+pub fn draft_path(request: Request, number: u32) -> Path {
+  "{request.product}.{Int(number).hex(8)}.partial"
+}
+
+pub fn run_unsaved(
+  request: Request,
+  method: Method,
+  take long: Operand,
+  take short: Operand,
+  draft: Path,
+) -> Report {
+  proved require method.is_sound()
+
   cores.at_most(method.workers())  // An idle core would still take memory, for its stacks and heap.
   workspace = Workspace(method)
-
-  // The draft is beside the product so that a rename can put it in place. Its number keeps it apart
-  // from another run's.
-  draft: Path = "{request.product}.{Random.below(1 << 32).hex(8)}.partial"
   file = io.create_new(draft, replacing: request.product)
   {
     report = write_and_check(method, workspace, long, short, file, request.scratch_folder)
     io.rename(draft, request.product)
     report
   } catch failure {
-    as_cleanup(() => io.remove(draft)) catch e { Log.line("bigmul: can't remove {e}") }
+    remove_draft(draft)
     fail failure
   }
+}
+
+pub fn remove_draft(draft: Path) {
+  as_cleanup(() => io.remove(draft)) catch e { Log.line("bigmul: can't remove {e}") }
 }
 
 fn write_and_check(
@@ -96,20 +125,25 @@ fn write_and_check(
   take draft: io.File,
   scratch_folder: Path,
 ) -> Report {
-  room.make_sure(method.files(a.size + b.size), draft, scratch_folder)
+  files = method.files(a.size + b.size)
+  room.make_sure(files, draft, scratch_folder)
   var product = CountedFile(draft)
   moved = workspace.multiply(edit a, edit b, edit product, scratch_folder)
   product.file.sync()
 
-  size = workspace.size()
+  buffers = workspace.size()
+  checks = check(workspace, a, b, product.file)
+  product_size = product.file.size()
+  product.close()
+  Report { product_size, method, files_per_grid: files.per_grid.size, buffers, moved, checks }
+}
+
+// Returns what the check read, if the product passes.
+pub fn check(take workspace: Workspace, a: Operand, b: Operand, product: io.File) -> Traffic {
   var buffers = workspace.into_strips(), checks = Traffic {}
-  is_right =
-    remainders.is_product(a.source.file, b.source.file, product.file, edit buffers, edit checks)
+  is_right = remainders.is_product(a.source.file, b.source.file, product, edit buffers, edit checks)
   a.fail_if_changed()
   b.fail_if_changed()
   if not is_right { fail FailedCheck {} }
-
-  product_size = product.file.size()
-  product.close()
-  Report { product_size, method, buffers: size, moved, checks }
+  checks
 }

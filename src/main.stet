@@ -1,4 +1,4 @@
-// bigmul A B PRODUCT --memory SIZE [--scratch FOLDER]
+// bigmul A B PRODUCT --memory SIZE [--scratch FOLDER | --resume FOLDER]
 import cli
 import cores
 import io
@@ -9,7 +9,9 @@ import ./counted { Traffic }
 import ./job { Report, Request }
 import ./methods { Method }
 import ./plan { Layout }
+import ./resume { OtherJob, Resume }
 import ./room { TooLittleRoom }
+import ./saves
 import ./shapes { Team }
 import ./stretches { Stretch }
 
@@ -21,14 +23,18 @@ data Options {
   product: cli.File,
   memory: Text,        // the most for working buffers, in bytes or as 64K, 512M or 2G
   scratch: cli.File?,  // where scratch files go (default: PRODUCT's folder)
+  resume: cli.File?,   // where the work is saved, so that the same command can go on after a stop
 }
+  where scratch is none or resume is none,
+    "--resume keeps the scratch files, so it can't go with --scratch"
 
 Options is cli.Cli {
   a as "A",
   b as "B",
   product as "PRODUCT",
   memory as "-m --memory SIZE",
-  scratch as "-s --scratch FOLDER"
+  scratch as "-s --scratch FOLDER",
+  resume as "--resume FOLDER"
 }
 
 fn describe_layout(layout: Layout) -> Text {
@@ -42,10 +48,10 @@ fn describe_layout(layout: Layout) -> Text {
   "{shape} grid, in {files} of {layout.cutting.grid_size()} bytes"
 }
 
-fn describe_team(team: Team) -> Text {
+fn describe_team(team: Team, files_per_grid: Int) -> Text {
   shape = team.shape
   if shape.storage is :memory { return "in memory" }
-  files = (shape.grids() * team.parts_per_grid()).with_noun("scratch file", "scratch files")
+  files = (shape.grids() * files_per_grid).with_noun("scratch file", "scratch files")
   "{shape.rows} x {shape.columns} grid, in {files} of {shape.grids() * shape.grid_size()} bytes in all"
 }
 
@@ -57,8 +63,8 @@ fn describe_stretches(stretch: Stretch) -> Text {
 // What the report says of any layout.
 data Outline { pieces: Int, piece_size: Int, ring_bits: Int, layout: Text, workers: Int }
 
-fn outline_of(method: Method) -> Outline {
-  match method {
+fn outline_of(report: Report) -> Outline {
+  match report.method {
     :compact(chosen) => Outline {
       pieces: chosen.layout.cutting.count(),
       piece_size: chosen.layout.cutting.piece_size,
@@ -70,7 +76,7 @@ fn outline_of(method: Method) -> Outline {
       pieces: team.shape.rows * team.shape.columns,
       piece_size: team.shape.piece_size,
       ring_bits: team.shape.ring.bits(),
-      layout: describe_team(team),
+      layout: describe_team(team, report.files_per_grid),
       workers: team.workers,
     }
     :stretches(relay) => Outline {
@@ -85,9 +91,11 @@ fn outline_of(method: Method) -> Outline {
 
 fn describe_traffic(traffic: Traffic) -> Text { "{traffic.read} read, {traffic.written} written" }
 
-fn describe(report: Report, limit: Int) -> Text {
-  (outline, moved) = (outline_of(report.method), report.moved)
+fn describe(report: Report, limit: Int, is_saving: Bool) -> Text {
+  (outline, moved) = (outline_of(report), report.moved)
   all = moved.all().plus(report.checks)
+  saves = if is_saving { "\n  saves:    {describe_traffic(moved.saves)}" } else { "" }
+  resumed = if report.earlier is some(bytes) { "\nresumed: after {bytes} bytes" } else { "" }
   """
     product: {report.product_size} bytes, passed 3 remainder checks
     pieces:  {outline.pieces} of {outline.piece_size} bytes, modulo 2^{outline.ring_bits} + 1
@@ -97,8 +105,8 @@ fn describe(report: Report, limit: Int) -> Text {
       operands: {describe_traffic(moved.operands)}
       scratch:  {describe_traffic(moved.scratch)}
       product:  {describe_traffic(moved.product)}
-      carries:  {describe_traffic(moved.seams)}
-      checks:   {describe_traffic(report.checks)}
+      carries:  {describe_traffic(moved.seams)}{saves}
+      checks:   {describe_traffic(report.checks)}{resumed}
     """
 }
 
@@ -112,11 +120,20 @@ fn describe_shortage(shortage: TooLittleRoom, scratch: Path, home: Path) -> LogL
   "{system.unquoted_line(needs)} {shortage.needed} bytes, and {shortage.free} are free"
 }
 
-fn multiply(request: Request, product_folder: Path) -> u8 {
-  claim before Console.print(_) { job.run returned _ }
-  claim if result == 0 { job.run returned _ }
+table describe_other(job: OtherJob) -> LogLine {
+  :operands        => "other operands"
+  :product         => "another PRODUCT"
+  :changed_operand => "an operand whose size or time has since changed"
+}
 
-  report = job.run(request) catch e {
+fn multiply(request: Request, product_folder: Path, saving: Resume?) -> u8 {
+  claim before Console.print(_) { job.run returned _ or resume.run returned _ }
+  claim if result == 0 { job.run returned _ or resume.run returned _ }
+
+  folder = system.unquoted_line("\"{request.scratch_folder}\"")
+  report = {
+    if saving is some(options) { resume.run(request, options) } else { job.run(request) }
+  } catch e {
     return match e {
       io.Error(failure) => io.report(1, "bigmul: {failure}")
       plan.TooLittleMemory(needs) => io.report(
@@ -129,10 +146,17 @@ fn multiply(request: Request, product_folder: Path) -> u8 {
       )
       job.FailedCheck(_) =>
         io.report(3, "bigmul: the product failed a remainder check, and wasn't kept")
+      saves.InUse(_) => io.report(1, "bigmul: another run is using the work in {folder}")
+      OtherJob(other) =>
+        io.report(1, "bigmul: the work in {folder} was saved for {describe_other(other)}")
+      saves.Damaged(_) => io.report(
+        1,
+        "bigmul: the work in {folder} is damaged or partly missing, so it was discarded",
+      )
     }
   }
 
-  Console.print(describe(report, request.limit))
+  Console.print(describe(report, request.limit, saving is not none))
   0
 }
 
@@ -143,7 +167,12 @@ fn main() -> u8 {
   )
 
   product_folder: Path = "{options.product.setting().parent_folder()}"
-  scratch_folder = if options.scratch is some(folder) { folder.path() } else { product_folder }
+  scratch_folder = if (options.resume else options.scratch) is some(folder) {
+    folder.path()
+  } else {
+    product_folder
+  }
+
   request = Request {
     a: options.a.path(),
     b: options.b.path(),
@@ -153,13 +182,19 @@ fn main() -> u8 {
     cores: cores.count(),
   }
 
-  // A signal cancels the work at its next read, so that the draft, which may be huge, is removed.
-  // A second Ctrl-C ends it at once.
+  (before, after) = options.product.setting().path_text().cut_last('/')
+  saving = options.resume.map(_ => Resume { home: product_folder, name: after else before })
+
+  // A signal cancels the work at its next read, so that the draft, which may be huge, is removed
+  // unless the work is saved. A second Ctrl-C ends it at once.
   (exit_code, received) = sockets.until_signal(
     [:int, :term, :hup, :xcpu],
     forever,
-    () => multiply(request, product_folder),
+    () => multiply(request, product_folder, saving),
   )
+
+  // A job that's finished mustn't look stopped, or it would be given again.
+  if saving is not none and exit_code == 0 { return 0 }
   if received is some(signal) { Signals.exit_with_signal(signal) }
   exit_code
 }

@@ -43,6 +43,8 @@ pub fn Method.traffic(self) -> i128 {
   }
 }
 
+pub fn Method.is_in_memory(self) -> Bool { @traffic() == 0 and self is not :stretches(_) }
+
 // The files that it writes, for operands whose sizes add up to this.
 pub fn Method.files(self, product_size: Int) -> Files {
   product = Sum(product_size).room
@@ -70,6 +72,15 @@ spec fn fits_grid(sizes: Sizes, limit: Int) -> Bool {
 // Whether any layout does.
 spec fn is_enough(sizes: Sizes, limit: Int) -> Bool {
   fits_grid(sizes, limit) or fits_stretches(sizes, limit)
+}
+
+// All that its buffers take for granted.
+pub spec fn Method.is_sound(self) -> Bool {
+  match self {
+    :compact(_) => true
+    :vector(team) => team.shape.is_sound() and team.workers <= team.shape.columns
+    :stretches(relay) => relay.stretch.is_sound()
+  }
 }
 
 // Whether it's a layout for these operands.
@@ -217,12 +228,7 @@ pub type Workspace =
   | stretches(stretch_work.Workspace)
 
 pub fn Workspace.new(method: Method) -> Workspace {
-  proved require if method is :vector(team) {
-    team.shape.is_sound() and team.workers <= team.shape.columns
-  }
-
-  proved require if method is :stretches(relay) { relay.stretch.is_sound() }
-
+  proved require method.is_sound()
   claim before passes.Workspace.new(chosen) { method == :compact(chosen) }
   claim before workers.Workspace.new(team) { method == :vector(team) }
   claim before stretch_work.Workspace.new(relay) { method == :stretches(relay) }

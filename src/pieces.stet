@@ -7,7 +7,7 @@ import ./plan { Cutting }
 import ./words { word }
 
 // The size, which the plan is made for, and the stat are from when the file was opened.
-pub type Operand { pub source: CountedFile, pub readonly size: Size, stat: io.Stat }
+pub type Operand { pub source: CountedFile, pub readonly size: Size, pub readonly stat: io.Stat }
 
 pub fn Operand.open(path: Path) -> Operand {
   // The multiplication and the check both stop at the size, so a read has to show that the file

@@ -165,7 +165,7 @@ pub fn Workspace.advance(
 pub fn Workspace.lend_strip<E>(edit self, f: fn(edit [u8]) fails E) { @workers[0].lend_strip(f) }
 
 pub fn Workspace.lend_shelves<E>(edit self, f: fn(edit [u8]) fails E) {
-  for edit shelf in @shelves { shelf.lend(f) }
+  for edit shelf in @shelves { grids.lend(edit shelf, f) }
 }
 
 // Finding the disk space at once makes scattered writes much quicker.

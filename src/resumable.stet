@@ -1,0 +1,159 @@
+// Takes a job through its stages, and saves its progress after each batch.
+import bytes
+import io
+import ./batches { Bench, StageFiles }
+import ./course { Course }
+import ./methods { Method }
+import ./passes { Moved }
+import ./pieces { Sum }
+import ./room { Remaining }
+import ./saves { Damaged, Part, Record, Store }
+import ./seams { BadPatch }
+
+// One run's hold on a job. `record` is always the one that was last saved, or is to be the first.
+pub type Run {
+  course: Course,
+  pub readonly record: Record,
+  earlier: Int,  // What the runs before this one moved, up to their last saves.
+  moved: Moved,
+}
+
+pub fn Run.new(method: Method, take record: Record, earlier: Int) -> Run {
+  // The last pass keeps the lanes that it began with.
+  lanes = if record.progress.sides.is_empty() {
+    method.workers()
+  } else {
+    record.progress.sides.size
+  }
+
+  Run {
+    course: Course(method, record.job.sizes, record.parts, lanes),
+    record,
+    earlier,
+    moved: Moved {},
+  }
+}
+
+pub fn Run.moved(self, store: Store) -> Moved { @moved.plus(Moved { saves: store.moved }) }
+
+fn Run.parts_of(self, stage: Int) -> List<Part> {
+  sizes = @course.stages[stage].outputs
+  List.filled_by(sizes.size, number => Part { stage, number, size: sizes[number] })
+}
+
+fn Run.waiting_parts(self, stage: Int) -> List<Part> {
+  @course.waiting_at(stage).flat_map(earlier => @parts_of(earlier))
+}
+
+// The files that the saved work is in, besides the record and the draft.
+fn Run.saved_parts(self) -> List<Part> {
+  stage = @record.progress.stage
+  @waiting_parts(stage) + if @record.progress.step > 0 { @parts_of(stage) } else { [] }
+}
+
+fn Run.is_written(self) -> Bool { @record.progress.stage == @course.stages.size }
+
+fn Run.kept_size(self) -> Int {
+  if @is_written() { 0 } else { @course.stages[@record.progress.stage].kept }
+}
+
+fn Run.product_room(self) -> Int { Sum(@record.job.sizes.product()).room }
+
+fn Run.least_draft_size(self) -> Int {
+  progress = @record.progress
+  if @is_written() { return progress.length }
+  if (progress.stage, progress.step) > (@course.draft_stage(), 0) { @product_room() } else { 0 }
+}
+
+// Makes sure that the saved work is all there, and puts back what it kept from memory.
+pub fn Run.load(self, edit store: Store, edit bench: Bench) {
+  claim never uses files except [files.read]
+
+  store.fail_if_missing(@saved_parts())
+  if bench.draft.file.size() < @least_draft_size() { fail Damaged {} }
+  store.load_kept(@kept_size(), (edit kept) => {
+    bench.workspace.lend_kept((edit part) => kept.read(edit part))
+  })
+}
+
+// A record grows by less than this, as its numbers do. It also gains a byte for each lane.
+const record_growth = 128
+
+fn Run.largest_record(self) -> Int { bytes.encode(@record).size + record_growth + @course.at_once }
+
+// Removes whatever an earlier run made after its last save, and then asks about the disk space.
+pub fn Run.make_sure_of_room(self, store: Store, draft: io.File) {
+  claim if succeeds { room.make_sure_of_remaining returned _ }
+
+  store.keep_only(@saved_parts())
+
+  // A save needs room for two records, and so does the one after the check.
+  record_size = @largest_record()
+  var remaining = Remaining {
+    early: [],
+    late: [[record_size, record_size]],
+    product: if @is_written() { 0 } else { @product_room() },
+    held: store.held_with(@saved_parts()),
+  }
+
+  for stage in @record.progress.stage..@course.stages.size {
+    parts = @waiting_parts(stage) + @parts_of(stage)
+    sizes = parts.map(part => part.size) + List.filled(2, record_size + @course.stages[stage].kept)
+    if stage < @course.draft_stage() {
+      remaining.early.push(sizes)
+    } else {
+      remaining.late.push(sizes)
+    }
+  }
+
+  room.make_sure_of_remaining(remaining, draft, store.folder)
+}
+
+// Saves a record that has nothing from memory with it.
+pub fn Run.note(edit self, edit store: Store, checked: saves.Checked?) {
+  @record.checked = checked
+  @record.moved = @earlier + @moved(store).all().total()
+  store.save(@record, (edit _kept) => {})
+}
+
+// Does all that's left of the multiplication.
+pub fn Run.carry_on(edit self, edit store: Store, edit bench: Bench) {
+  while not @is_written() { @do_batch(edit store, edit bench) }
+  if bench.draft.file.size() != @record.progress.length {
+    bench.draft.file.resize(@record.progress.length)
+  }
+}
+
+fn Run.do_batch(edit self, edit store: Store, edit bench: Bench) {
+  (number, is_new) = (@record.progress.stage, @record.progress.step == 0)
+  stage = @course.stages[number]
+  if is_new { store.create(@parts_of(number)) }
+  if is_new and number == @course.draft_stage() {
+    saves.make_room(bench.draft.file, @product_room())
+  }
+
+  files = StageFiles {
+    inputs: stage.inputs.map(input => store.open_parts(@parts_of(input))),
+    outputs: store.open_parts(@parts_of(number)),
+  }
+
+  count = @course.batch_size(stage, @largest_record())
+  moved = bench.advance(stage, files, count, edit @record.progress) catch BadPatch {} {
+    fail Damaged {}
+  }
+
+  @moved = @moved.plus(moved)
+  for file in files.outputs { file.sync() }
+  if number >= @course.draft_stage() { bench.draft.file.sync() }
+  drop(files)
+
+  // Work that was done on an operand as it changed isn't worth saving.
+  bench.long.fail_if_changed()
+  bench.short.fail_if_changed()
+  @record.moved = @earlier + @moved(store).all().total()
+  store.save(@record, (edit kept) => {
+    if @kept_size() > 0 { bench.workspace.lend_kept((edit part) => kept.write(part)) }
+  })
+
+  if @record.progress.step == 0 { store.keep_only(@saved_parts()) }
+}

@@ -1,0 +1,182 @@
+import system { FakeDisk }
+import ./samples { Kind, product_of, sample }
+
+with Fs, Disk, FileInfo, FileControl = FakeDisk.new()
+
+// With no short operand, it's a square.
+data Case { long: Size, short: Size?, limit: Int, cores: Int = 1, kind: Kind = :noise }
+
+const tiny = Case { long: 40, short: 30, limit: 900 }
+const compact = Case { long: 3000, short: 2500, limit: 1500 }
+const stretches = Case { long: 40_000, short: 30, limit: 8 << 10, cores: 2 }
+const vector = Case { long: 70_000, short: 28_000, limit: 181_720 }
+const held = Case { ..vector, limit: 280 << 10 }
+const packed = Case { ..vector, limit: 190 << 10 }
+const square = Case { long: 262_000, short: none, limit: 700 << 10, cores: 2 }
+
+const cases: List<Case> = [
+  tiny,
+  compact,
+  Case { ..compact, short: none, kind: :ones },
+  stretches,
+  vector,
+  held,
+  packed,
+  square,
+]
+
+const options = Resume { home: ".", name: "p" }
+
+// Returns the request, and the product that it should give.
+fn set_up(case: Case) -> (Request, List<u8>) {
+  a = sample(case.kind, case.long, 1)
+  b = if case.short is some(size) { sample(case.kind, size, 2) } else { copy a }
+  io.make_folders("work")
+  io.save("a", a)
+  io.save("b", b)
+  io.save("p", "an earlier product")
+  io.save("work/mine", "not the program's")
+  request = Request {
+    a: "a",
+    b: if case.short is none { "a" } else { "b" },
+    product: "p",
+    scratch_folder: "work",
+    limit: case.limit,
+    cores: case.cores,
+  }
+
+  (request, product_of(a, b))
+}
+
+fn expect_nothing_left() {
+  expect io.list_names(".") == ["a", "b", "p", "work"] and io.list_names("work") == ["mine"]
+  expect io.read("work/mine") == "not the program's".bytes
+}
+
+// By the disk's own count.
+fn bytes_moved() -> Int {
+  Disk.read_at.calls.sum(call => if call.result is :ok(count) { count } else { 0 })
+    + Disk.write_at.calls.sum(call => if call.result is :done { call.args.data.size } else { 0 })
+}
+
+test "a fresh run has the layout and scratch traffic of one that doesn't save, and counts truly" {
+  (request, product) = set_up(each(cases))
+  plain = job.run(request)
+  io.remove("p")
+  before = bytes_moved()
+  report = run(request, options)
+  expect bytes_moved() - before == report.moved.all().total() + report.checks.total()
+  expect report.method == plain.method and report.buffers == plain.buffers
+  expect report.moved.scratch == plain.moved.scratch and report.earlier is none
+  expect report.moved.operands == plain.moved.operands and report.checks == plain.checks
+  expect io.read("p") == product
+  expect_nothing_left()
+}
+
+test "the cases have every kind of layout" {
+  methods =
+    [compact, stretches, vector, held, packed, square].map(case => job.run(set_up(case).0).method)
+  expect methods[0] is :compact(chosen) and chosen.layout.column_passes() > 1
+  expect methods[1] is :stretches(relay) and relay.workers == 2
+  expect methods[2] is :vector(team)
+    and team.shape.second is :gridded
+    and team.shape.storage is :files
+  expect methods[3] is :vector(team) and team.shape.second is :held and team.shape.storage is :files
+  expect methods[4] is :vector(team) and team.shape.storage is :packed
+  expect methods[5] is :vector(team) and team.shape.storage is :packed and team.workers == 2
+}
+
+// Returns an unbroken run's report, and the number of changes that it makes to the disk.
+fn unbroken_run(request: Request) -> (Report, Int) {
+  before = Disk.changes_tried
+  report = run(request, options)
+  changes = Disk.changes_tried - before
+  io.save("p", "an earlier product")
+  (report, changes)
+}
+
+// Returns whether the run got to its end first.
+fn cut_power(request: Request, changes: Int, seed: Int) -> Bool {
+  Disk.power_loss_after = changes
+  is_done = {
+    _ = run(request, options)
+    true
+  } catch io.Error(_) {
+    false
+  }
+
+  Disk.restart(seed)
+  is_done
+}
+
+fn check_one_stop(case: Case, changes_of: fn(Int) -> Int, seed: Int) {
+  (request, product) = set_up(case)
+  (unbroken, changes) = unbroken_run(request)
+  before = bytes_moved()
+  _ = cut_power(request, changes_of(changes), seed)
+  first = bytes_moved() - before
+  earlier = io.read("p")
+  expect earlier == product or earlier == "an earlier product".bytes
+  was_over = earlier == product and io.list_names("work") == ["mine"]
+
+  report = run(request, options)
+  expect io.read("p") == product and report.checks == unbroken.checks
+  expect_nothing_left()
+  if was_over { return }
+
+  // If the second run has only the check to do, the first may have done some or all of it too.
+  (total, second) = (unbroken.moved.all().total(), report.moved.all().total())
+  check = if report.moved.all() == report.moved.saves { unbroken.checks.total() } else { 0 }
+  records = if case == tiny { 600 } else { 0 }
+  expect first + second - check - total <= max(total / 10, 2 * unbroken.buffers + records)
+  expect (report.earlier else 0) <= first
+}
+
+test "after a power cut at any change, a tiny job is finished by the same request" {
+  set_time_limit(120s)
+  at = each(0..220)
+  check_one_stop(tiny, changes => {
+    expect changes < 220
+    at
+  }, each(0, 1, 2))
+}
+
+test "a power cut anywhere in any kind of job costs at most a tenth, or the workers' strips" (
+  place: u16,
+  seed: u8,
+) {
+  set_time_limit(120s)
+  check_one_stop(cases[place % cases.size], changes => place / cases.size * 7919 % changes, seed)
+}
+
+test "power cuts one after another, with other limits and cores, still end in the product" (
+  which: u8,
+  cuts: [u16; 6],
+) {
+  set_time_limit(120s)
+  case = cases[which % cases.size]
+  (request, product) = set_up(case)
+  (_, changes) = unbroken_run(request)
+  for i, cut in cuts {
+    _ = cut_power(Request { ..request, cores: 1 + i % 3 }, Int(cut) * 7919 % (changes / 2), cut)
+    expect io.read("p") == product or io.read("p") == "an earlier product".bytes
+  }
+
+  report = run(Request { ..request, limit: 4 * case.limit, cores: 3 }, options)
+  expect io.read("p") == product and report.buffers <= 4 * case.limit
+  expect_nothing_left()
+}
+
+test "a product that replaces an operand is made once, wherever the power is cut" {
+  set_time_limit(120s)
+  (usual, product) = set_up(tiny)
+  (_, changes) = unbroken_run(usual)
+  (request, own) = (Request { ..usual, product: "a" }, Resume { ..options, name: "a" })
+  Disk.power_loss_after = changes - each(0..30)
+  _ = run(request, own) catch io.Error(_) {}
+  Disk.restart(each(0..4))
+
+  if io.read("a") != product or io.list_names("work") != ["mine"] { _ = run(request, own) }
+  expect io.read("a") == product
+  expect_nothing_left()
+}
