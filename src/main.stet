@@ -1,4 +1,4 @@
-// bigmul A B PRODUCT --memory SIZE [--scratch FOLDER | --resume FOLDER]
+// bigmul A B PRODUCT --memory SIZE [--scratch FOLDER | --resume FOLDER [--stop-after SIZE]]
 import cli
 import cores
 import io
@@ -9,6 +9,7 @@ import ./counted { Traffic }
 import ./job { Report, Request }
 import ./methods { Method }
 import ./plan { Layout }
+import ./resumable
 import ./resume { OtherJob, Resume }
 import ./room { TooLittleRoom }
 import ./saves
@@ -24,9 +25,11 @@ data Options {
   memory: Text,        // the most for working buffers, in bytes or as 64K, 512M or 2G
   scratch: cli.File?,  // where scratch files go (default: PRODUCT's folder)
   resume: cli.File?,   // where the work is saved, so that the same command can go on after a stop
+  stop_after: Text?,   // with --resume, stop at the first save after moving this many bytes
 }
   where scratch is none or resume is none,
-    "--resume keeps the scratch files, so it can't go with --scratch"
+    "--resume keeps the scratch files, so it can't go with --scratch",
+    stop_after is none or resume is not none, "--stop-after needs --resume"
 
 Options is cli.Cli {
   a as "A",
@@ -34,7 +37,8 @@ Options is cli.Cli {
   product as "PRODUCT",
   memory as "-m --memory SIZE",
   scratch as "-s --scratch FOLDER",
-  resume as "--resume FOLDER"
+  resume as "--resume FOLDER",
+  stop_after as "--stop-after SIZE"
 }
 
 fn describe_layout(layout: Layout) -> Text {
@@ -140,12 +144,18 @@ fn multiply(request: Request, product_folder: Path, saving: Resume?) -> u8 {
         2,
         "bigmul: the memory limit of {request.limit} bytes is too small: these operands need {needs.least}",
       )
+      resume.SavedLayoutNeeds(needs) => io.report(
+        2,
+        "bigmul: the memory limit of {request.limit} bytes is too small: the saved work needs {needs.least}",
+      )
       TooLittleRoom(shortage) => io.report(
         1,
         "bigmul: the disk is too full: {describe_shortage(shortage, request.scratch_folder, product_folder)}",
       )
       job.FailedCheck(_) =>
         io.report(3, "bigmul: the product failed a remainder check, and wasn't kept")
+      resumable.Stopped(stop) =>
+        io.report(4, "bigmul: the work is saved in {folder}, and is {stop.percent_done}% done")
       saves.InUse(_) => io.report(1, "bigmul: another run is using the work in {folder}")
       OtherJob(other) =>
         io.report(1, "bigmul: the work in {folder} was saved for {describe_other(other)}")
@@ -166,6 +176,13 @@ fn main() -> u8 {
     cli.invalid("bigmul", "--memory takes a size, such as 65536, 512M or 2G")
   )
 
+  var stop_after: Int? = none
+  if options.stop_after is some(size) {
+    stop_after = settings.SizeBase.binary.parse_size(size) else return cli.report(
+      cli.invalid("bigmul", "--stop-after takes a size, such as 65536, 512M or 2G")
+    )
+  }
+
   product_folder: Path = "{options.product.setting().parent_folder()}"
   scratch_folder = if (options.resume else options.scratch) is some(folder) {
     folder.path()
@@ -183,7 +200,8 @@ fn main() -> u8 {
   }
 
   (before, after) = options.product.setting().path_text().cut_last('/')
-  saving = options.resume.map(_ => Resume { home: product_folder, name: after else before })
+  saving =
+    options.resume.map(_ => Resume { home: product_folder, name: after else before, stop_after })
 
   // A signal cancels the work at its next read, so that the draft, which may be huge, is removed
   // unless the work is saved. A second Ctrl-C ends it at once.

@@ -482,3 +482,79 @@ test "Ctrl-C at any point of a run in stretches leaves no draft" with scenarios 
       or (read_file_bytes("old") == "an earlier product".bytes and process.stdout() == "")
   })
 }
+
+const saving = "--resume work"
+
+fn with_work_folder(scene: fn()) {
+  with_tool(() => {
+    write_file("work/mine", "not the program's\n")
+    scene()
+  })
+}
+
+test "a job is stopped, refuses other operands and a small limit, and goes on" with scenarios {
+  (x, y) = (sample(:noise, 6000, 1), sample(:noise, 5000, 2))
+  with_work_folder(() => {
+    write_file("a", x)
+    write_file("b", y)
+    write_file("c", sample(:noise, 5000, 3))
+    expect run_command("a b p --memory 8K {saving} --stop-after 1")
+      == refusal(4, "the work is saved in \"work\", and is 4% done")
+    expect run_command("a c p --memory 8K {saving}")
+      == refusal(1, "the work in \"work\" was saved for other operands")
+    expect run_command("a b p --memory 2K {saving}")
+      == refusal(2, "the memory limit of 2048 bytes is too small: the saved work needs 7424")
+
+    expected = """
+      product: 11000 bytes, passed 3 remainder checks
+      pieces:  64 of 176 bytes, modulo 2^3072 + 1
+      layout:  8 x 8 grid, in 2 scratch files of 25088 bytes
+      memory:  7424 of 1048576 bytes, for 1 worker
+      moved:   207470 bytes (115067 read, 92403 written)
+        operands: 9240 read, 0 written
+        scratch:  75264 read, 68992 written
+        product:  0 read, 11000 written
+        carries:  1288 read, 1288 written
+        saves:    7275 read, 11123 written
+        checks:   22000 read, 0 written
+      resumed: after 8372 bytes
+
+      """
+    expect run_command("a b p --memory 1M {saving}") == CommandResult { stdout: expected }
+    expect read_file_bytes("p") == product_of(x, y)
+
+    // A product that's worked out in memory has nothing to save.
+    whole = run_command("p work/mine q --memory 1M {saving} --stop-after 1")
+    expect whole.exit_code == 0 and whole.stdout.contains("saves:    0 read, 0 written")
+    expect read_file_bytes("q") == product_of(product_of(x, y), "not the program's\n")
+    expect names() == ["a", "b", "c", "old", "p", "q", "work/mine"]
+  })
+}
+
+test "stretches are stopped and go on" with scenarios {
+  long = sample(:noise, 40_000, 1)
+  with_work_folder(() => {
+    write_file("a", long)
+    write_file("b", "abc")
+    expect run_command("a b p --memory 8K {saving} --stop-after 20K")
+      == refusal(4, "the work is saved in \"work\", and is 24% done")
+    expect run_command("a b p --memory 8K {saving}").exit_code == 0
+    expect read_file_bytes("p") == product_of(long, "abc")
+    expect names() == ["a", "b", "old", "p", "work/mine"]
+  })
+}
+
+test "mistakes in a command that saves" with scenarios {
+  with_work_folder(() => {
+    (options, message) = each(
+      ("--stop-after 1", "--stop-after needs --resume"),
+      ("{saving} --scratch work", "can't go with --scratch"),
+      ("{saving} --stop-after soon", "--stop-after takes a size"),
+    )
+
+    wrong = run_command("a b p --memory 8K {options}")
+    expect wrong.exit_code == 2 and wrong.stdout == "" and wrong.stderr.contains(message)
+    expect run_command("a b p -m 1M --resume x") == refusal(1, "\"x\": no such file or folder")
+    expect names() == ["a", "b", "old", "work/mine"]
+  })
+}

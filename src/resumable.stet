@@ -116,9 +116,22 @@ pub fn Run.note(edit self, edit store: Store, checked: saves.Checked?) {
   store.save(@record, (edit _kept) => {})
 }
 
-// Does all that's left of the multiplication.
-pub fn Run.carry_on(edit self, edit store: Store, edit bench: Bench) {
-  while not @is_written() { @do_batch(edit store, edit bench) }
+pub data Stopped { percent_done: Int }
+
+// Does what's left of the multiplication, or stops at the first save after it has moved
+// `stop_after` bytes.
+pub fn Run.carry_on(edit self, edit store: Store, edit bench: Bench, stop_after: Int?) {
+  claim if fails Stopped { .. } { stop_after is not none and Store.save returned _ }
+
+  while not @is_written() {
+    @do_batch(edit store, edit bench)
+    if stop_after is some(enough) and @moved(store).all().total() >= enough {
+      fail Stopped {
+        percent_done: @course.percent_done(@record.progress.stage, @record.progress.step),
+      }
+    }
+  }
+
   if bench.draft.file.size() != @record.progress.length {
     bench.draft.file.resize(@record.progress.length)
   }

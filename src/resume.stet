@@ -11,11 +11,14 @@ import ./pieces { Operand }
 import ./resumable { Run }
 import ./saves { Checked, Damaged, InUse, Job, Record, Stamp, Store }
 
-// PRODUCT's folder, and its name there.
-pub data Resume { home: Path, name: Text }
+// `home` is PRODUCT's folder, and `name` is its name there.
+pub data Resume { home: Path, name: Text, stop_after: Int? = none }
 
 // How the saved work differs from what was asked for.
 pub type OtherJob = operands | product | changed_operand
+
+// `least` is the smallest limit that it fits.
+pub data SavedLayoutNeeds { least: Int }
 
 // The work is saved in the request's scratch folder.
 pub fn run(request: Request, options: Resume) -> Report {
@@ -61,8 +64,13 @@ fn start_or_go_on(
     is_named = has_named_product(request, record)
     if difference(record.job, asked, is_named) is some(other) { fail other }
     if record.progress != Progress {} {
-      method = methods.keep(record.scheme, record.job.sizes, request.limit, request.cores)
-        else fail Damaged {}
+      kept = methods.keep(
+        record.scheme, record.job.sizes, request.limit, request.cores,
+      ) catch refusal {
+        fail SavedLayoutNeeds { least: refusal.least }
+      }
+
+      method = kept else fail Damaged {}
       var run = Run(method, record, record.moved + size)
       report = if is_named {
         confirm(request, run, method, store, long, short, record.job == asked)
@@ -70,7 +78,7 @@ fn start_or_go_on(
         var bench = new_bench(method, long, short, reopen_draft(job.draft_path(request, number)))
         run.load(edit store, edit bench)
         run.make_sure_of_room(store, bench.draft.file)
-        finish(request, run, method, edit store, bench)
+        finish(request, options, run, method, edit store, bench)
       }
 
       // The product has its name, so a signal is too late to stop the job.
@@ -98,7 +106,7 @@ fn start_or_go_on(
     fail failure
   }
 
-  report = finish(request, run, method, edit store, bench)
+  report = finish(request, options, run, method, edit store, bench)
   tasks.uncanceled(forever, () => store.clear())
   report
 }
@@ -161,12 +169,13 @@ fn reopen_draft(path: Path) -> io.File {
 
 fn finish(
   request: Request,
+  options: Resume,
   take run: Run,
   method: Method,
   edit store: Store,
   take bench: Bench,
 ) -> Report {
-  run.carry_on(edit store, edit bench)
+  run.carry_on(edit store, edit bench, options.stop_after)
   Bench { workspace, long, short, draft } = take bench
   draft.file.sync()
 

@@ -1,4 +1,5 @@
 import system { FakeDisk }
+import ./resumable { Stopped }
 import ./samples { Kind, product_of, sample }
 
 with Fs, Disk, FileInfo, FileControl = FakeDisk.new()
@@ -178,5 +179,48 @@ test "a product that replaces an operand is made once, wherever the power is cut
 
   if io.read("a") != product or io.list_names("work") != ["mine"] { _ = run(request, own) }
   expect io.read("a") == product
+  expect_nothing_left()
+}
+
+// Returns the percentage that's done, or none if the run finished.
+fn run_slice(request: Request, stop_after: Int) -> Int? {
+  _ = run(request, Resume { ..options, stop_after }) catch Stopped { percent_done } {
+    return percent_done
+  }
+
+  none
+}
+
+test "every slice makes progress, stops soon after its size, and is counted by the last" {
+  set_time_limit(120s)
+  (request, product) = set_up(each(cases))
+  (unbroken, _) = unbroken_run(request)
+  total = unbroken.moved.all().total()
+  size = each(0, total / 3)
+  var percents = List<Int>(), earlier = 0
+  while percents.last() != 99 {
+    before = bytes_moved()
+    percents.push(run_slice(request, size) else break)
+    moved = bytes_moved() - before
+    expect size <= moved <= size + max(total / 10, 2 * unbroken.buffers + 600)
+    expect io.read("p") == "an earlier product".bytes and percents.size < 100
+    earlier += moved
+  }
+
+  expect percents.is_sorted() and percents.size >= 2
+  if io.read("p") != product { expect run(request, options).earlier == earlier }
+  expect io.read("p") == product
+  expect_nothing_left()
+}
+
+test "a slice with nothing more to save finishes" {
+  (request, product) = set_up(each(tiny, stretches))
+  var slices = 0
+  while run_slice(request, 1) is not none {
+    slices += 1
+    expect slices < 100
+  }
+
+  expect io.read("p") == product
   expect_nothing_left()
 }
