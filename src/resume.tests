@@ -1,6 +1,8 @@
 import system { FakeDisk }
+import ./course { Course }
 import ./resumable { Stopped }
 import ./samples { Kind, product_of, sample }
+import ./room
 
 with Fs, Disk, FileInfo, FileControl = FakeDisk.new()
 
@@ -222,5 +224,219 @@ test "a slice with nothing more to save finishes" {
   }
 
   expect io.read("p") == product
+  expect_nothing_left()
+}
+
+// Stops after this many saves, or at the last one if there are fewer.
+fn stop_after_saves(request: Request, count: Int) {
+  for _ in 0..count {
+    _ = run_slice(request, 1) else panic("the last save is a stop")
+    var store = Store.open("work")
+    (record, _) = store.load() else panic("it was saved")
+    method = methods.choose(record.job.sizes, request.limit, request.cores)
+    if record.progress.stage == Course(method, record.job.sizes, record.parts, 1).stages.size {
+      return
+    }
+  }
+}
+
+// The names of the record, the stages' files and the draft.
+fn saved_names() -> List<Text> {
+  Fs.files.keys()
+    .filter(name => name.contains("bigmul-saved.") or name.ends_with(".partial"))
+    .sorted()
+}
+
+fn saved_files() -> List<(Text, List<u8>)> { saved_names().map(name => (name, Fs.files[name])) }
+
+test "no refusal harms the saved work" {
+  (request, product) = set_up(each(compact, stretches, packed))
+  stop_after_saves(request, 3)
+  (saved, stat) = (saved_files(), io.open("b").stat())
+
+  io.copy_file("b", "work/c")
+  file_details.set_times("work/c", stat.modified, stat.modified)
+  expect run(Request { ..request, b: "work/c" }, options) fails OtherJob.operands
+  expect run(Request { ..request, b: "a", limit: 1 << 30 }, options) fails OtherJob.operands
+  io.remove("work/c")
+
+  expect run(
+    Request { ..request, product: "q" },
+    Resume { ..options, name: "q" },
+  ) fails OtherJob.product
+  expect run(
+    Request { ..request, product: "work/p" },
+    Resume { ..options, home: "work" },
+  ) fails OtherJob.product
+  expect run(Request { ..request, limit: 400 }, options) fails SavedLayoutNeeds { .. }
+
+  file_details.set_times("b", system.FileTime.from_seconds(1), stat.modified)
+  expect run(request, options) fails OtherJob.changed_operand
+  io.open_to_write("b").resize(stat.size + 1)
+  file_details.set_times("b", stat.modified, stat.modified)
+  expect run(request, options) fails OtherJob.changed_operand
+  io.open_to_write("b").resize(stat.size)
+  file_details.set_times("b", stat.modified, stat.modified)
+
+  other = Store.open("work")
+  expect run(request, options) fails InUse {}
+  drop(other)
+
+  expect saved_files() == saved and io.read("p") == "an earlier product".bytes
+  expect run(request, options).earlier is not none and io.read("p") == product
+  expect_nothing_left()
+}
+
+test "operands of one size may change places, and the folder may be moved" {
+  (request, product) = set_up(Case { ..compact, short: compact.long })
+  stop_after_saves(request, each(1, 6, 10))
+  io.rename("work", "moved")
+  expect run(Request { ..request, a: "./b", b: "a", scratch_folder: "moved" }, options).earlier
+    is not none
+  io.rename("moved", "work")
+  expect io.read("p") == product
+  expect_nothing_left()
+}
+
+test "a job that was stopped before its first save starts afresh, in the best layout" {
+  (request, product) = set_up(compact)
+  expect not cut_power(request, 40, 0) and not saved_names().is_empty()
+  expect run(Request { ..request, b: "a" }, options) fails OtherJob.operands
+  report = run(Request { ..request, limit: 1 << 20 }, options)
+  expect report.method.is_in_memory() and report.earlier is none and io.read("p") == product
+  expect_nothing_left()
+}
+
+test "a product in memory that's killed leaves no draft once it has succeeded" {
+  (request, product) = set_up(Case { ..tiny, limit: 1 << 20 })
+  _ = cut_power(request, each(0..16), each(0..4))
+  _ = run(request, options)
+  expect io.read("p") == product
+  expect_nothing_left()
+}
+
+test "an earlier product that's read-only is replaced, and keeps its mode" {
+  (request, product) = set_up(tiny)
+  file_details.chmod("p", 0o440)
+  stop_after_saves(request, 2)
+  _ = run(request, options)
+  expect io.read("p") == product and file_details.metadata("p", follow: false)?.mode == 0o440
+}
+
+// The next run either finds the damage and discards the work, or was never to read those bytes.
+fn check_damage(request: Request, product: [u8], is_sure: Bool) {
+  is_found = {
+    _ = run(request, options)
+    false
+  } catch failure {
+    expect failure is Damaged(_) | FailedCheck(_)
+    true
+  }
+
+  expect is_found or not is_sure
+  expect_nothing_left()
+  if is_found {
+    expect io.read("p") == "an earlier product".bytes
+    expect run(request, options).earlier is none
+  }
+
+  expect io.read("p") == product
+}
+
+type Damage = flip | overwrite(Kind) | extreme_words | cut_short | remove
+
+test "saved work that's damaged or partly missing never gives a wrong product" (
+  choices: [u8; 3],
+  damage: Damage,
+  place: u32,
+) {
+  set_time_limit(120s)
+  (request, product) = set_up(cases[choices[0] % cases.size])
+  stop_after_saves(request, 1 + choices[1] % 40)
+  names = saved_names()
+  name = names[choices[2] % names.size]
+  var contents = copy Fs.files[name]
+  at = Int(place) * 7919 % max(contents.size, 1)
+  match damage {
+    :flip => if at < contents.size { contents[at] ^= u8(1) << (place % 8) }
+    :overwrite(kind) => contents[at..].copy_from(sample(kind, contents.size - at, place))
+    :extreme_words => for i in 0..contents.size / 8 {
+      contents.store_le64(8 * i, (u64(1) << 63) - place % 2)
+    }
+    :cut_short | :remove => contents.truncate(at)
+  }
+
+  is_shorter = contents.size < Fs.files[name].size
+  Fs.files[name] = contents
+  if damage is :remove { io.remove(system.any_path(name)) }
+
+  // Stretches have only their record in the folder, and without that nothing is saved there.
+  is_afresh = damage is :remove and not saved_names().any(left => left.starts_with("work/"))
+  is_sure = if damage is :remove { not is_afresh } else { is_shorter and name.starts_with("work/") }
+  check_damage(request, product, is_sure)
+}
+
+test "an operand that changed but kept its size and time fails the check" {
+  (request, _) = set_up(compact)
+  stop_after_saves(request, 5)
+  (stat, changed) = (io.open("a").stat(), sample(:noise, compact.long, 9))
+  io.save("a", changed)
+  file_details.set_times("a", stat.modified, stat.modified)
+  check_damage(request, product_of(changed, io.read("b")), true)
+}
+
+test "a draft that has become a link to the earlier product isn't written through" {
+  (request, product) = set_up(stretches)
+  stop_after_saves(request, 1)
+  draft = system.any_path(saved_names()[0])
+  io.remove(draft)
+  file_details.make_symlink("p", draft)
+  check_damage(request, product, true)
+}
+
+fn room_needed(request: Request) -> Int {
+  _ = run(request, options) catch room.TooLittleRoom(shortage) { return shortage.needed }
+  panic("the run was to be refused")
+}
+
+test "a job asks for at most one grid more, and that's enough for all of its slices" {
+  set_time_limit(120s)
+  (request, product) = set_up(each(cases))
+  Fs.free_bytes = 0
+  plain = {
+    _ = job.run(request)
+    0
+  } catch room.TooLittleRoom(shortage) {
+    shortage.needed
+  }
+
+  needed = room_needed(request)
+  Fs.free_bytes = needed - 1
+  expect room_needed(request) == needed
+  expect_nothing_left()
+
+  // Besides the grid, two records take a block each.
+  sizes = job.sizes_of(Operand.open(request.a), Operand.open(request.b))
+  grid = methods.choose(sizes, request.limit, request.cores).files(sizes.product()).per_grid
+  expect needed <= plain + grid.sum(size => size.round_up(4096)) + 2 * 4096
+
+  Fs.free_bytes = needed
+  while run_slice(request, 1) is not none {}
+  expect io.read("p") == product
+}
+
+test "a full disk leaves the saved work, and going on needs only the room that isn't held" {
+  (request, product) = set_up(packed)
+  stop_after_saves(request, 2)
+
+  // Of three grids and two records it holds one of each. This disk gives a record 512 bytes.
+  (saved, rest) = (saved_files(), 2 * 24 * 8192 + 2 * 4096 - 512)
+  Fs.free_bytes = 0
+  expect room_needed(request) == rest and saved_files() == saved
+
+  Fs.free_bytes = rest
+  Disk.write_at.answer_next(:failed(:full))
+  expect run(request, options) fails io.Error { reason: :full, .. }
+  expect run(request, options).earlier is not none and io.read("p") == product
   expect_nothing_left()
 }
