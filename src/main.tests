@@ -558,3 +558,104 @@ test "mistakes in a command that saves" with scenarios {
     expect names() == ["a", "b", "old", "work/mine"]
   })
 }
+
+// More than the number of file operations in `small_run` when it saves.
+const saving_operations = 900
+
+test "after a signal, a kill or a power cut anywhere, the same command finishes" (
+  place: u16,
+  how: u8,
+) with scenarios {
+  set_time_limit(120s)
+  with_small_operands(() => {
+    write_file("work/mine", "")
+    command = "{small_run} {saving}"
+    process = start_command(command)
+    (exit_code, _) = sim.pause_at_file_operation(
+      1 + Int(place) * 7919 % saving_operations,
+      1m,
+      () => process.wait_for_exit(1m),
+      _ => match how % 4 {
+        0 => process.signal(:int)
+        1 => process.signal(:term)
+        2 => process.signal(:kill)
+        else => scenarios.power_loss()
+      },
+    )
+
+    product = product_of(a[..40], b[..30])
+    expect read_file_bytes("old") == product or read_file_bytes("old") == "an earlier product".bytes
+    if exit_code != 0 { expect run_command(command).exit_code == 0 }
+    expect read_file_bytes("old") == product and names() == ["a", "b", "old", "work/mine"]
+  })
+}
+
+test "Ctrl-C near the end never makes a finished job look stopped" with scenarios {
+  set_time_limit(120s)
+  with_small_operands(() => {
+    write_file("work/mine", "")
+    before = sim.file_operations()
+    expect run_command("{small_run} {saving}").exit_code == 0
+    count = sim.file_operations() - before
+    expect count < saving_operations
+
+    command = "a b a -m 900 {saving}"
+    process = start_command(command)
+    (exit_code, _) = sim.pause_at_file_operation(
+      count - each(0..40),
+      1m,
+      () => process.wait_for_exit(1m),
+      _ => process.signal(:int),
+    )
+
+    if exit_code != 0 {
+      expect exit_code == 130 and run_command(command).exit_code == 0
+    }
+
+    expect read_file_bytes("a") == product_of(a[..40], b[..30])
+    expect names() == ["a", "b", "old", "work/mine"]
+  })
+}
+
+test "a second run is refused while the first has the folder, and does it no harm" with scenarios {
+  with_small_operands(() => {
+    write_file("work/mine", "")
+    (first, second) = sim.pause_at_file_operation(
+      each(20, 100, 300),
+      1m,
+      () => run_command("{small_run} {saving}"),
+      _ => start_command(each("{small_run} {saving}", "b b p -m 1M {saving}")),
+    )
+
+    other = second else panic("the first run is longer than that")
+    expect other.wait_for_exit(1m) == 1
+    expect other.stderr() == "bigmul: another run is using the work in \"work\"\n"
+    expect first.exit_code == 0 and read_file_bytes("old") == product_of(a[..40], b[..30])
+    expect names() == ["a", "b", "old", "work/mine"]
+  })
+}
+
+test "damage is reported with 1, or with 3 by the check, and the next run starts afresh"
+    with scenarios {
+  with_work_folder(() => {
+    command = "a b old -m 1K {saving}"
+    expect run_command("{command} --stop-after 5K").exit_code == 4
+    name =
+      names().first_where(name => name.starts_with("work/bigmul-saved.")) else panic("it's saved")
+    size = read_file_bytes(name)?.size else 0
+    is_short = each(false, true)
+    write_file(name, sample(:noise, size - Int(is_short), 5))
+
+    expect run_command(command)
+      == if is_short {
+        refusal(1, "the work in \"work\" is damaged or partly missing, so it was discarded")
+      } else {
+        refusal(3, "the product failed a remainder check, and wasn't kept")
+      }
+
+    expect names() == ["a", "b", "old", "work/mine"]
+    expect read_file_bytes("old") == "an earlier product".bytes
+    afresh = run_command(command)
+    expect afresh.exit_code == 0 and not afresh.stdout.contains("resumed")
+  })
+}
