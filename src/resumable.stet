@@ -12,13 +12,14 @@ import ./seams { BadPatch }
 
 // One run's hold on a job. `record` is always the one that was last saved, or is to be the first.
 pub type Run {
+  pub readonly method: Method,
   course: Course,
   pub readonly record: Record,
-  earlier: Int,  // What the runs before this one moved, up to their last saves.
+  pub readonly earlier: Int?,  // What the runs before this one moved, up to their last saves.
   moved: Moved,
 }
 
-pub fn Run.new(method: Method, take record: Record, earlier: Int) -> Run {
+pub fn Run.new(method: Method, take record: Record, earlier: Int?) -> Run {
   // The last pass keeps the lanes that it began with.
   lanes = if record.progress.sides.is_empty() {
     method.workers()
@@ -27,6 +28,7 @@ pub fn Run.new(method: Method, take record: Record, earlier: Int) -> Run {
   }
 
   Run {
+    method,
     course: Course(method, record.job.sizes, record.parts, lanes),
     record,
     earlier,
@@ -35,6 +37,8 @@ pub fn Run.new(method: Method, take record: Record, earlier: Int) -> Run {
 }
 
 pub fn Run.moved(self, store: Store) -> Moved { @moved.plus(Moved { saves: store.moved }) }
+
+fn Run.moved_by_all(self, store: Store) -> Int { (@earlier else 0) + @moved(store).all().total() }
 
 fn Run.parts_of(self, stage: Int) -> List<Part> {
   sizes = @course.stages[stage].outputs
@@ -112,7 +116,7 @@ pub fn Run.make_sure_of_room(self, store: Store, draft: io.File) {
 // Saves a record that has nothing from memory with it.
 pub fn Run.note(edit self, edit store: Store, checked: saves.Checked?) {
   @record.checked = checked
-  @record.moved = @earlier + @moved(store).all().total()
+  @record.moved = @moved_by_all(store)
   store.save(@record, (edit _kept) => {})
 }
 
@@ -163,7 +167,7 @@ fn Run.do_batch(edit self, edit store: Store, edit bench: Bench) {
   // Work that was done on an operand as it changed isn't worth saving.
   bench.long.fail_if_changed()
   bench.short.fail_if_changed()
-  @record.moved = @earlier + @moved(store).all().total()
+  @record.moved = @moved_by_all(store)
   store.save(@record, (edit kept) => {
     if @kept_size() > 0 { bench.workspace.lend_kept((edit part) => kept.write(part)) }
   })

@@ -8,8 +8,11 @@ import ./counted { CountedFile, Traffic }
 import ./job { FailedCheck, Report, Request }
 import ./methods { Method, Workspace }
 import ./pieces { Operand }
+import ./plan
+import ./remainders
 import ./resumable { Run }
-import ./saves { Checked, Damaged, InUse, Job, Record, Stamp, Store }
+import ./room
+import ./saves { Checked, Damaged, InUse, Job, Loaded, Record, Stamp, Store }
 
 // `home` is PRODUCT's folder, and `name` is its name there.
 pub data Resume { home: Path, name: Text, stop_after: Int? = none }
@@ -22,12 +25,45 @@ pub data SavedLayoutNeeds { least: Int }
 
 // The work is saved in the request's scratch folder.
 pub fn run(request: Request, options: Resume) -> Report {
+  // The buffers are allocated once, and fit this run's limit.
+  claim Workspace.new.calls.size <= 1
+  claim before Workspace.new(fitted) { fitted.memory() <= request.limit }
+
+  // Nothing is multiplied until there's known to be room, if the system can tell.
+  claim before Bench.advance(_, _, _, _, _) { room.make_sure_of_remaining returned _ }
+
+  // No bytes are moved without being counted.
+  claim never uses Disk.read_at except [Traffic.read_from, counted.fail_if_longer]
+  claim never uses Disk.write_at except [Traffic.write_to]
+  claim never uses Disk.read_at_yielding
+  claim never uses Disk.copy_range
+
+  // Whatever was saved, the product gets its name only once this run's own check has passed, and
+  // nothing is multiplied after that. Success needs the same, unless the product has its name.
+  claim before io.rename(_, to, _) {
+    to == request.product and last remainders.is_product returned true
+  }
+
+  claim before Bench.advance(_, _, _, _, _) { not remainders.is_product called }
+  claim if succeeds {
+    (last remainders.is_product returned true and io.rename returned _)
+      or has_named_product returned true
+  }
+
+  // Nothing is written or removed for another job, or under too small a limit.
+  claim if fails OtherJob(_) or fails SavedLayoutNeeds(_) or fails plan.TooLittleMemory(_) {
+    Store.keep_only never called
+      and io.remove never called
+      and Store.save never called
+      and Bench.advance never called
+  }
+
   var store = Store.open(request.scratch_folder)
   var number = store.draft_number(request.scratch_folder)
   {
     saved = store.load()
-    if saved is some((record, _)) { number = record.draft }
-    start_or_go_on(request, options, edit store, saved, number)
+    if saved is some(found) { number = found.record.draft }
+    begin_or_go_on(request, options, edit store, saved, number)
   } catch failure {
     if failure is Damaged(_) | FailedCheck(_) {
       job.remove_draft(job.draft_path(request, number))
@@ -38,63 +74,65 @@ pub fn run(request: Request, options: Resume) -> Report {
   }
 }
 
-fn stamp_of(path: Path, operand: Operand) -> Stamp {
-  Stamp { path: io.real_path(path), size: operand.size, modified: operand.stat.modified }
-}
+// The operands that were named, and the job that they make.
+data Asked { long: Operand, short: Operand, job: Job }
 
-fn start_or_go_on(
-  request: Request,
-  options: Resume,
-  edit store: Store,
-  saved: (Record, Int)?,
-  number: u32,
-) -> Report {
+fn Asked.open(request: Request, options: Resume) -> Asked {
   var long = Operand.open(request.a), short = Operand.open(request.b)
   (a, b) = (stamp_of(request.a, long), stamp_of(request.b, short))
 
   // Each has to get the same grid in every run, in whichever order they're named.
   if (a.size, a.path) < (b.size, b.path) { swap(edit long, edit short) }
-  asked = Job {
+  named = Job {
     operands: if a.path <= b.path { [a, b] } else { [b, a] },
     sizes: job.sizes_of(long, short),
     product: "{io.real_path(options.home).trim_suffix("/")}/{options.name}",
   }
 
-  if saved is some((record, size)) {
-    is_named = has_named_product(request, record)
-    if difference(record.job, asked, is_named) is some(other) { fail other }
-    if record.progress != Progress {} {
-      kept = methods.keep(
-        record.scheme, record.job.sizes, request.limit, request.cores,
-      ) catch refusal {
-        fail SavedLayoutNeeds { least: refusal.least }
-      }
+  Asked { long, short, job: named }
+}
 
-      method = kept else fail Damaged {}
-      var run = Run(method, record, record.moved + size)
-      report = if is_named {
-        confirm(request, run, method, store, long, short, record.job == asked)
-      } else {
-        var bench = new_bench(method, long, short, reopen_draft(job.draft_path(request, number)))
-        run.load(edit store, edit bench)
-        run.make_sure_of_room(store, bench.draft.file)
-        finish(request, options, run, method, edit store, bench)
-      }
+fn stamp_of(path: Path, operand: Operand) -> Stamp {
+  Stamp { path: io.real_path(path), size: operand.size, modified: operand.stat.modified }
+}
 
-      // The product has its name, so a signal is too late to stop the job.
-      tasks.uncanceled(forever, () => store.clear())
-      return Report { ..report, earlier: record.moved + size }
+fn begin_or_go_on(
+  request: Request,
+  options: Resume,
+  edit store: Store,
+  saved: Loaded?,
+  number: u32,
+) -> Report {
+  asked = Asked.open(request, options)
+  if saved is some(found) {
+    is_named = has_named_product(request, found.record)
+    if difference(found.record.job, asked.job, is_named) is some(other) { fail other }
+    if found.record.progress != Progress {} {
+      return go_on(request, options, edit store, found, asked, is_named)
     }
   }
 
-  method = methods.choose(asked.sizes, request.limit, request.cores)
+  begin(request, options, edit store, asked, number)
+}
+
+fn begin(
+  request: Request,
+  options: Resume,
+  edit store: Store,
+  take asked: Asked,
+  number: u32,
+) -> Report {
+  Asked { long, short, job: named } = take asked
+  method = methods.choose(named.sizes, request.limit, request.cores)
+
+  // A run that was killed before its first save may have left these.
   draft = job.draft_path(request, number)
   io.remove(draft)
   store.clear()
   if method.is_in_memory() { return job.run_unsaved(request, method, long, short, draft) }
 
-  parts = method.files(asked.sizes.product()).per_grid
-  var run = Run(method, Record { job: asked, draft: number, scheme: method.scheme(), parts }, 0)
+  parts = method.files(named.sizes.product()).per_grid
+  var run = Run(method, Record { job: named, draft: number, scheme: method.scheme(), parts }, none)
   bench = new_bench(method, long, short, io.create_new(draft, replacing: request.product))
   {
     bench.draft.file.lock(0s)
@@ -106,9 +144,39 @@ fn start_or_go_on(
     fail failure
   }
 
-  report = finish(request, options, run, method, edit store, bench)
-  tasks.uncanceled(forever, () => store.clear())
-  report
+  finish(request, options, run, edit store, bench)
+}
+
+fn go_on(
+  request: Request,
+  options: Resume,
+  edit store: Store,
+  saved: Loaded,
+  take asked: Asked,
+  is_named: Bool,
+) -> Report {
+  (record, is_same) = (saved.record, saved.record.job == asked.job)
+  Asked { long, short, .. } = take asked
+  kept = methods.keep(record.scheme, record.job.sizes, request.limit, request.cores) catch refusal {
+    fail SavedLayoutNeeds { least: refusal.least }
+  }
+
+  method = kept else fail Damaged {}
+  run = Run(method, record, record.moved + saved.size)
+  if is_named {
+    io.sync_parent(request.product)
+    return confirm(
+      run,
+      edit store,
+      new_bench(method, long, short, io.open(request.product)),
+      is_same,
+    )
+  }
+
+  var bench = new_bench(method, long, short, reopen_draft(job.draft_path(request, record.draft)))
+  run.load(edit store, edit bench)
+  run.make_sure_of_room(store, bench.draft.file)
+  finish(request, options, run, edit store, bench)
 }
 
 // Whether an earlier run was stopped just after it renamed the draft.
@@ -128,10 +196,9 @@ fn difference(saved: Job, asked: Job, is_named: Bool) -> OtherJob? {
 
   if saved.product != asked.product { return :product }
   if saved == asked { return none }
+  if not is_named { return :changed_operand }
   for i, stamp in asked.operands {
-    if not (is_named and (stamp == saved.operands[i] or stamp.path == asked.product)) {
-      return :changed_operand
-    }
+    if stamp != saved.operands[i] and stamp.path != asked.product { return :changed_operand }
   }
 
   none
@@ -171,7 +238,6 @@ fn finish(
   request: Request,
   options: Resume,
   take run: Run,
-  method: Method,
   edit store: Store,
   take bench: Bench,
 ) -> Report {
@@ -181,40 +247,33 @@ fn finish(
 
   buffers = workspace.size()
   checks = job.check(workspace, long, short, draft.file)
-  checked = Checked(draft.file.stat())
-  run.note(edit store, checked)
+  run.note(edit store, Checked(draft.file.stat()))
   draft.close()
+
+  // An operand that's replaced is then freed by the rename, and not after the record has gone.
+  drop((long, short))
   io.rename(job.draft_path(request, run.record.draft), request.product)
-  report_on(run, method, store, buffers, checks)
+  conclude(run, edit store, buffers, checks)
 }
 
-// Checks the product that an earlier run named, unless it has replaced an operand.
-fn confirm(
-  request: Request,
-  run: Run,
-  method: Method,
-  store: Store,
-  take long: Operand,
-  take short: Operand,
-  has_operands: Bool,
-) -> Report {
-  proved require method.is_sound()
-
-  io.sync_parent(request.product)
-  Bench { workspace, long: a, short: b, draft } =
-    new_bench(method, long, short, io.open(request.product))
+// Checks the product that an earlier run named, unless that has replaced an operand.
+fn confirm(run: Run, edit store: Store, take bench: Bench, has_operands: Bool) -> Report {
+  Bench { workspace, long, short, draft } = take bench
   buffers = workspace.size()
-  checks = if has_operands { job.check(workspace, a, b, draft.file) } else { Traffic {} }
-  report_on(run, method, store, buffers, checks)
+  checks = if has_operands { job.check(workspace, long, short, draft.file) } else { Traffic {} }
+  conclude(run, edit store, buffers, checks)
 }
 
-fn report_on(run: Run, method: Method, store: Store, buffers: Int, checks: Traffic) -> Report {
+fn conclude(run: Run, edit store: Store, buffers: Int, checks: Traffic) -> Report {
+  // The product has its name, so a signal is too late to stop the job.
+  tasks.uncanceled(forever, () => store.clear())
   Report {
     product_size: run.record.progress.length,
-    method,
+    method: run.method,
     files_per_grid: run.record.parts.size,
     buffers,
     moved: run.moved(store),
     checks,
+    earlier: run.earlier,
   }
 }

@@ -232,7 +232,7 @@ fn stop_after_saves(request: Request, count: Int) {
   for _ in 0..count {
     _ = run_slice(request, 1) else panic("the last save is a stop")
     var store = Store.open("work")
-    (record, _) = store.load() else panic("it was saved")
+    Loaded { record, .. } = store.load() else panic("it was saved")
     method = methods.choose(record.job.sizes, request.limit, request.cores)
     if record.progress.stage == Course(method, record.job.sizes, record.parts, 1).stages.size {
       return

@@ -77,8 +77,11 @@ pub fn Store.open(path: Path) -> Store {
 // The record's file has its size, its checksum, the record, and then what was kept from memory.
 const header_size = 6
 
-// Returns the record and the size of its file, or none if nothing is saved.
-pub fn Store.load(edit self) -> (Record, Int)? {
+// `size` is that of the record's file.
+pub data Loaded { record: Record, size: Int }
+
+// Returns none if nothing is saved.
+pub fn Store.load(edit self) -> Loaded? {
   claim never uses files except [files.read]
 
   stat = @folder.stat(record_name) else {
@@ -97,7 +100,7 @@ pub fn Store.load(edit self) -> (Record, Int)? {
   @moved.read_from(file, header_size, edit encoded)
   if crc.crc32c(0, encoded) != checksum { fail Damaged {} }
   @record_size = header_size + encoded.size
-  (bytes.try_decode<Record>(encoded) else fail Damaged {}, stat.size)
+  Loaded { record: bytes.try_decode<Record>(encoded) else fail Damaged {}, size: stat.size }
 }
 
 // What follows the record in its file, as that's read or written from its start.

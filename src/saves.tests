@@ -25,7 +25,7 @@ fn new_store() -> Store {
 }
 
 fn saved_step(edit store: Store) -> Int {
-  (record, _) = store.load() else panic("there's a record")
+  Loaded { record, .. } = store.load() else panic("there's a record")
   var byte = [u8(0); 1]
   store.load_kept(1, (edit kept) => kept.read(edit byte))
   expect record == record_at(byte[0])
