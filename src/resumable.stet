@@ -10,7 +10,7 @@ import ./room { Remaining }
 import ./saves { Damaged, Part, Record, Store }
 import ./seams { BadPatch }
 
-// One run's hold on a job. `record` is always the one that was last saved, or is to be the first.
+// One run's hold on a job. Between batches, `record` is the one that was last saved.
 pub type Run {
   pub readonly method: Method,
   course: Course,

@@ -188,12 +188,14 @@ pub fn Store.keep_only(self, parts: [Part]) {
       @folder.remove(name, durable: false)
     }
   }
+
+  // Some disks don't count the room as free until then.
+  @folder.sync()
 }
 
 // The record goes last, since any other file without it would be taken for damage.
 pub fn Store.clear(self) {
   @keep_only([])
-  @folder.sync()
   @folder.remove(record_name)
 }
 
