@@ -5,7 +5,7 @@ import io
 import tasks
 import ./batches { Bench, Progress }
 import ./counted { CountedFile, Traffic }
-import ./job { FailedCheck, Report, Request }
+import ./job { FailedCheck, Report, Request, is_opened }
 import ./methods { Method, Workspace }
 import ./pieces { Operand }
 import ./plan
@@ -29,8 +29,15 @@ pub fn run(request: Request, options: Resume) -> Report {
   claim Workspace.new.calls.size <= 1
   claim before Workspace.new(fitted) { fitted.memory() <= request.limit }
 
+  // The layout is the planner's, unless it's a saved one.
+  claim before Workspace.new(fitted) {
+    (any methods.choose returned chosen { chosen == fitted })
+      or any methods.keep returned kept { kept == fitted }
+  }
+
   // Nothing is multiplied until there's known to be room, if the system can tell.
   claim before Bench.advance(_, _, _, _, _) { room.make_sure_of_remaining returned _ }
+  claim before Workspace.multiply(_, _, _, _, _) { room.make_sure returned _ }
 
   // No bytes are moved without being counted.
   claim never uses Disk.read_at except [Traffic.read_from, counted.fail_if_longer]
@@ -49,6 +56,15 @@ pub fn run(request: Request, options: Resume) -> Report {
     (last remainders.is_product returned true and io.rename returned _)
       or has_named_product returned true
   }
+
+  // The check is against the two operands that were named.
+  claim before remainders.is_product(a, b, _, _, _) {
+    (is_opened(a.name, request.a) and is_opened(b.name, request.b))
+      or (is_opened(a.name, request.b) and is_opened(b.name, request.a))
+  }
+
+  // It only goes on with work that was saved for this job.
+  claim before methods.keep(_, _, _, _) { last difference returned none }
 
   // Nothing is written or removed for another job, or under too small a limit.
   claim if fails OtherJob(_) or fails SavedLayoutNeeds(_) or fails plan.TooLittleMemory(_) {
