@@ -78,6 +78,7 @@
 - The draft is part of the saved work, so if it's missing, the rest is discarded. Damage to bytes that
   are never read again goes unnoticed, and does no harm.
 - A signal doesn't save anything more. One that comes when only the record is left to remove is ignored.
+- The product gets the permissions that the earlier one had when the job began.
 - A run that was stopped just after it named the product is finished by the same command, which checks
   the product again, unless that replaced an operand. Then it goes by the file's size, time and inode.
 - `--stop-after` stops at the last save too, which leaves only the check. The percentage is of the
