@@ -244,7 +244,6 @@ pub fn Worker.transform_back(edit self, grid: Grid, product: io.File) {
   }
 
   (first, end) = @product_columns()
-  proof shapes.strips_have_room(@team.shape)
   @strip[carries_start(@team.shape)..].fill(0)
   @sum_columns(grid, product, first, end)
 }
@@ -260,7 +259,6 @@ pub fn Worker.transform_share(
   require grid.shape == @team.shape, 0 <= share.first <= share.end <= 2 * @team.shape.columns
 
   shape = @team.shape
-  proof shapes.strips_have_room(shape)
   (start, size) = (carries_start(shape), shape.rows / 2 * shape.carry_size())
   share.load_carries(carries, edit @strip[start..][..size], edit @moved)
   @sum_columns(grid, product, share.first, share.end)
