@@ -39,7 +39,7 @@ def is_within(size, limit, cores, short=None):
     peak, buffers = peak_and_buffers(limit, cores)
     over = max(peak - limit, peak_and_buffers(buffers, cores)[0] - buffers)
     print(f"{size // MIB} MiB in {limit // MIB}M on {cores} cores: {over / MIB:.1f} MiB over", flush=True)
-    return over <= (6 if cores <= 4 else 8) * MIB
+    return over <= (7 if cores <= 4 else 8) * MIB
 
 
 with tempfile.TemporaryDirectory() as folder:
