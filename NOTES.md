@@ -1,13 +1,7 @@
 # Notes
 
 ## Open questions about the spec
-- **What does "a strip" cost?** I take it as all that's read and written to do one strip and save it,
-  which is up to twice the strip's size. Going on also reads the record of progress again, of a few
-  hundred bytes, and a short operand that's held in memory. Those count within the tenth, but come on
-  top of the strip where that's the larger.
-- **A `kill -9` or a power cut in a run's last moment,** after the product has its name and the record
-  is gone, can't be told from a success. The same command then starts a new job. If PRODUCT is one of
-  the operands, that multiplies it again.
+None.
 
 ## Rules that must always hold
 1. The product is exact, even when every bit of both operands is set.
@@ -26,6 +20,8 @@
 9. Saved work that's stale, damaged or another job's never gives me a wrong product, or costs me an
    earlier one. No refusal harms the saved work, and my other files in its folder are never touched.
 10. A run that goes on keeps within the memory limit that it was given.
+11. With `--drop`, I get exactly the product's upper bytes, wherever the cut falls, even when a carry runs
+    up through all the dropped ones. It takes no more disk than the whole product, but for a few blocks.
 
 ## Other rules
 - "Least" and "fewest" mean among these layouts. The planner compares scratch traffic, since the rest is
@@ -37,7 +33,8 @@
     drops the second grid for a square, or for an operand of up to eight rows that fits in memory.
   - Stretches are at least as long as the short operand.
 - A file is an unsigned binary number, lowest byte first, with no header.
-- The limit covers the working buffers. README.md gives what the process adds, rounding included.
+- The limit covers the working buffers. On four cores, the whole process is at most 6 MiB over it.
+  README.md gives what the process adds, rounding included.
 - The check may read the product through the system's cache, and README.md says that it does.
 - Before it multiplies, a run makes sure of room for its scratch files and the product. Where they
   share a disk, it needs the most that they hold at one time. If room is short, it exits with 1 and
@@ -65,14 +62,35 @@
   buffers, for its core's stacks and heap. If its strip is over 2 MB, it also needs an eighth of that,
   up to 2 MiB, for the runtime's rounding. Stretches leave room for all of their rounding if they can.
   No more cores are started than there are workers.
+- Where there would be two to four workers, there are fewer if the runtime's rounding would take the
+  buffers more than 1 MiB past the limit. That changes neither the grid nor the stretches.
 - Two names for one file are a square, whose operand is read once to multiply. The check reads it once
   under each different name. Two files with equal contents aren't a square.
 - Ctrl-C takes effect when the strip in hand is done. A second one ends the program at once.
 
+### With `--drop`
+- PRODUCT is A times B divided by 256 to the power of SIZE, rounded down. Zero bytes at its bottom stay,
+  and a SIZE of the product's length or more leaves it empty.
+- SIZE is written as for `--memory`, and one that can't be read is a wrong command. `--drop 0` is the same
+  as leaving it out, so its report has no `dropped:` line.
+- The layout, the least limit and the room that's asked for are the whole product's.
+- `product:` gives the size of the file, and `dropped:` gives SIZE, even if the product was shorter. The
+  counts include writing the dropped bytes, and reading them once for the check.
+- The check is of the finished file, together with the remainders of the bytes that were cut from it.
+
 ### With `--resume`
+- The cost of "a strip" is all that's read and written to do one strip and save it, which is up to twice
+  the strip's size. Going on also reads the record of progress again, of a few hundred bytes, and a short
+  operand that's held in memory. Those count within the tenth, but come on top of the strip where that's
+  the larger.
+- A `kill -9` or a power cut in a run's last moment, after the product has its name and the record is
+  gone, can't be told from a success. The same command then starts a new job. If PRODUCT is one of the
+  operands, that multiplies it again. README.md warns of this.
 - The folder has to exist, and is locked and looked in, even for a product that's worked out in memory.
-- A job is its operands' full paths with links resolved, their sizes and times, and PRODUCT's full path.
-  A and B may change places, and the folder may be moved.
+- A job is its operands' full paths with links resolved, their sizes and times, PRODUCT's full path, and
+  the number of bytes to drop. A and B may change places, and the folder may be moved.
+- The dropped bytes' remainders are saved before those bytes are cut off, and are then part of the saved
+  work. A later run checks all of A, B and the finished file against them.
 - The refusals come in this order: a folder in use, another job's work, the limit, missing files, room.
 - A job that was stopped before its first save starts afresh, but still keeps other jobs out.
 - The draft is part of the saved work, so if it's missing, the rest is discarded. Damage to bytes that
