@@ -5,7 +5,7 @@ import io
 import ./counted { CountedFile, Traffic }
 import ./methods { Method, Workspace }
 import ./passes { Moved }
-import ./pieces { Operand }
+import ./pieces { Operand, Sum }
 import ./remainders
 import ./room
 import ./shapes { Sizes }
@@ -40,7 +40,7 @@ pub fn run(request: Request) -> Report {
   claim never uses files except [files.read, io.create_new, write_and_check, io.rename, io.remove]
 
   // Nothing is multiplied until there's known to be room, if the system can tell.
-  claim before Workspace.multiply(_, _, _, _, _) { room.make_sure returned _ }
+  claim before Workspace.multiply(_, _, _, _, _, _) { room.make_sure returned _ }
 
   // No bytes are moved without being counted.
   claim never uses Disk.read_at except [Traffic.read_from, counted.fail_if_longer]
@@ -56,12 +56,13 @@ pub fn run(request: Request) -> Report {
 
   // What's checked is the finished file: it's synced first, and isn't written afterward.
   claim before remainders.is_product(_, _, _, _, _) {
-    Workspace.multiply returned _ and io.File.sync returned _
+    Workspace.multiply returned _ and Sum.finish returned _ and io.File.sync returned _
   }
 
-  claim before Workspace.multiply(_, _, _, _, _) { not io.File.sync called }
+  claim before Workspace.multiply(_, _, _, _, _, _) { not io.File.sync called }
+  claim before Sum.finish(_, _) { not io.File.sync called }
   claim never uses io.File.write_at except [Workspace.multiply]
-  claim never uses io.File.resize except [Workspace.multiply]
+  claim never uses io.File.resize except [Sum.finish]
 
   // It's checked against the two operands that were named, and is the file that's renamed.
   claim before remainders.is_product(a, b, _, _, _) {
@@ -127,8 +128,9 @@ fn write_and_check(
 ) -> Report {
   files = method.files(a.size + b.size)
   room.make_sure(files, draft, scratch_folder)
-  var product = CountedFile(draft)
-  moved = workspace.multiply(edit a, edit b, edit product, scratch_folder)
+  var product = CountedFile(draft), sum = Sum(a.size + b.size)
+  moved = workspace.multiply(edit a, edit b, edit product, edit sum, scratch_folder)
+  sum.finish(product.file)
   product.file.sync()
 
   buffers = workspace.size()

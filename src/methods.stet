@@ -248,20 +248,22 @@ pub fn Workspace.size(self) -> Int {
   }
 }
 
-// Writes `long * short` to an empty file.
+// Writes `long * short` to an empty file, which `sum.finish` then has to cut to its length.
 pub fn Workspace.multiply(
   edit self,
   edit long: Operand,
   edit short: Operand,
   edit product: CountedFile,
+  edit sum: Sum,
   scratch_folder: Path,
 ) -> Moved {
   claim never uses io.File.sync
 
   match edit self {
-    :compact(buffers) => buffers.multiply(edit long, edit short, edit product, scratch_folder)
-    :vector(buffers) => buffers.multiply(long, short, product.file, scratch_folder)
-    :stretches(buffers) => buffers.multiply(long, short, product.file)
+    :compact(buffers) =>
+      buffers.multiply(edit long, edit short, edit product, edit sum, scratch_folder)
+    :vector(buffers) => buffers.multiply(long, short, product.file, edit sum, scratch_folder)
+    :stretches(buffers) => buffers.multiply(long, short, product.file, edit sum)
   }
 }
 

@@ -56,6 +56,7 @@ pub fn Workspace.multiply(
   edit a: Operand,
   edit b: Operand,
   edit product: CountedFile,
+  edit sum: Sum,
   scratch_folder: Path,
 ) -> Moved {
   claim if succeeds and @plan.layout.traffic() returns planned { result.scratch.bytes() == planned }
@@ -63,7 +64,7 @@ pub fn Workspace.multiply(
   claim @plan == old @plan
 
   layout = @plan.layout
-  var assembly = Assembly(layout.cutting, 1 << layout.outer_levels(), a.size + b.size)
+  var assembly = Assembly(layout.cutting, 1 << layout.outer_levels(), sum)
   var scratch = Traffic {}
   if layout.column_passes() == 0 {
     @multiply_in_memory(edit a, edit b, edit assembly, edit product)
@@ -85,6 +86,7 @@ pub fn Workspace.multiply(
   written = product.take_traffic()
   carries = layout.carries_size()
   assembly.finish(edit product, @strips[..carries], edit @strips[carries..])
+  sum.include(assembly.sum)
   operands = a.source.take_traffic().plus(b.source.take_traffic())
   Moved { operands, scratch, product: written, seams: product.take_traffic() }
 }
@@ -120,7 +122,7 @@ pub fn Workspace.advance(
     }
     :product(lanes) => for share in batch.shares {
       grid = batch.inputs[0][0]
-      var assembly = Assembly(layout.cutting, lanes.rows, sum.room)
+      var assembly = Assembly(layout.cutting, lanes.rows, sum)
       share.load_carries(to, edit @strips[..layout.carries_size()], edit moved)
       for number in share.first..share.end {
         @assemble_strip(outer, number, grid, edit assembly, edit product, edit moved.scratch)

@@ -15,8 +15,9 @@ fn operand_of(path: Path, bytes: [u8]) -> Operand {
 fn check_plan(chosen: Plan, a: [u8], b: [u8]) {
   var first = operand_of("a", a), second = operand_of("b", b)
   var product = CountedFile(io.create_new("product", replacing: none))
-  var workspace = Workspace(chosen)
-  moved = workspace.multiply(edit first, edit second, edit product, ".")
+  var workspace = Workspace(chosen), sum = Sum(a.size + b.size)
+  moved = workspace.multiply(edit first, edit second, edit product, edit sum, ".")
+  sum.finish(product.file)
 
   expect io.read("product") == product_of(a, b)
   expect io.list_names(".") == ["a", "b", "product"]

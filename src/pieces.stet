@@ -129,8 +129,8 @@ pub fn Sum.finish(self, product: io.File) { product.resize(@length) }
 // saves writing the whole grid once more and reading it back in order.
 pub type Assembly { cutting: Cutting, row_length: Int, pub readonly sum: Sum }
 
-pub fn Assembly.new(cutting: Cutting, rows: Int, product_size: Int) -> Assembly {
-  Assembly { cutting, row_length: cutting.count() / rows, sum: Sum(product_size) }
+pub fn Assembly.new(cutting: Cutting, rows: Int, sum: Sum) -> Assembly {
+  Assembly { cutting, row_length: cutting.count() / rows, sum }
 }
 
 // Writes the run of coefficients that starts at number `first`, and overwrites `run`. A row's runs
@@ -147,13 +147,10 @@ pub fn Assembly.add(
   @sum.write(product.file, first * piece, run[..count * piece], edit product.traffic)
 }
 
-// Adds each row's carry to the next row, and cuts the file to the product's length. `spare` has to
-// hold one carry.
+// Adds each row's carry to the next row. `spare` has to hold one carry.
 pub fn Assembly.finish(edit self, edit product: CountedFile, carries: [u8], edit spare: [u8]) {
   for row, carry in carries.chunks(@cutting.carry_size()) {
     seam = (row + 1) * @row_length * @cutting.piece_size
     @sum.add(product.file, seam, carry, edit spare, edit product.traffic)
   }
-
-  @sum.finish(product.file)
 }

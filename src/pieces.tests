@@ -48,7 +48,7 @@ fn check_sum(cutting: Cutting, coefficients: [List<u8>], rows: Int, width: Int) 
 
   var product = CountedFile(io.create_new("product", replacing: none))
   var assembly =
-    Assembly(cutting, rows, min(expected.size + 9, cutting.count() * cutting.piece_size))
+    Assembly(cutting, rows, Sum(min(expected.size + 9, cutting.count() * cutting.piece_size)))
   var carries = sample(:zeros, rows * cutting.carry_size(), 0)
   var spare = sample(:noise, cutting.carry_size(), 0)
   row_length = cutting.count() / rows
@@ -66,6 +66,7 @@ fn check_sum(cutting: Cutting, coefficients: [List<u8>], rows: Int, width: Int) 
   }
 
   assembly.finish(edit product, carries, edit spare)
+  assembly.sum.finish(product.file)
   expect io.read("product") == expected
 }
 

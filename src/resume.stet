@@ -37,7 +37,7 @@ pub fn run(request: Request, options: Resume) -> Report {
 
   // Nothing is multiplied until there's known to be room, if the system can tell.
   claim before Bench.advance(_, _, _, _, _) { room.make_sure_of_remaining returned _ }
-  claim before Workspace.multiply(_, _, _, _, _) { room.make_sure returned _ }
+  claim before Workspace.multiply(_, _, _, _, _, _) { room.make_sure returned _ }
 
   // No bytes are moved without being counted.
   claim never uses Disk.read_at except [Traffic.read_from, counted.fail_if_longer]

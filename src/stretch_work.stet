@@ -177,17 +177,22 @@ pub fn Workspace.into_strips(take self) -> List<List<u8>> {
 }
 
 // Writes `long * short` to an empty file.
-pub fn Workspace.multiply(edit self, long: Operand, short: Operand, product: io.File) -> Moved {
+pub fn Workspace.multiply(
+  edit self,
+  long: Operand,
+  short: Operand,
+  product: io.File,
+  edit sum: Sum,
+) -> Moved {
   claim if succeeds { result.scratch.bytes() == 0 }
 
-  var moved = Moved {}, sum = Sum(@stretch.sizes.product())
+  var moved = Moved {}
   @read_factor(short, edit moved)
   workers.reserve(product, sum.room)
   workers.while_flushing(product, () => {
     @take_stretches(long, product, 0, @stretch.count(), edit sum, edit moved)
   })
 
-  sum.finish(product)
   moved
 }
 

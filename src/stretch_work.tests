@@ -17,9 +17,10 @@ fn operand_of(path: Path, bytes: [u8]) -> Operand {
 fn check(long: [u8], short: [u8], elements: Elements, workers: Int) {
   sizes = Sizes { long: long.size, short: short.size, is_square: false }
   relay = Relay { stretch: Stretch { sizes, elements }, workers }
-  var workspace = Workspace(relay)
+  var workspace = Workspace(relay), sum = Sum(sizes.product())
   product = io.create_new("product", replacing: none)
-  moved = workspace.multiply(operand_of("a", long), operand_of("b", short), product)
+  moved = workspace.multiply(operand_of("a", long), operand_of("b", short), product, edit sum)
+  sum.finish(product)
 
   expect io.read("product") == product_of(long, short)
   expect moved == Moved {
@@ -87,11 +88,12 @@ test "workers that meet a failing disk report it, or else finish the product" {
   (long, short) = (sample(:noise, 300, 1), sample(:noise, 20, 2))
   sizes = Sizes { long: long.size, short: short.size, is_square: false }
   stretch = Stretch { sizes, elements: :compact(Cutting(128, 3)) }
-  var workspace = Workspace(Relay { stretch, workers: 2 })
+  var workspace = Workspace(Relay { stretch, workers: 2 }), sum = Sum(sizes.product())
   (a, b, product) =
     (operand_of("a", long), operand_of("b", short), io.create_new("product", replacing: none))
   is_done = simulate(() => {
-    _ = workspace.multiply(a, b, product) catch _ { return false }
+    _ = workspace.multiply(a, b, product, edit sum) catch _ { return false }
+    sum.finish(product) catch _ { return false }
     true
   })
 

@@ -50,6 +50,9 @@ pub fn Worker.new(team: Team, number: Int) -> Worker {
 
 pub fn Worker.size(self) -> Int { @strip.size + @scratch.size() }
 
+// Gives it a copy of the sum that it's to write its part of.
+pub fn Worker.join(edit self, sum: Sum) { @sum = sum }
+
 // The strip is free between batches.
 pub fn Worker.lend_strip<E>(edit self, f: fn(edit [u8]) fails E) { f(edit @strip) }
 

@@ -66,10 +66,12 @@ pub fn Workspace.multiply(
   long: Operand,
   short: Operand,
   product: io.File,
+  edit sum: Sum,
   scratch_folder: Path,
 ) -> Moved {
   shape = @team.shape
   var moved = Moved {}
+  for edit worker in @workers { worker.join(sum) }
   with Shelves = edit @shelves {
     files = grids.unnamed_files(@team, 0, scratch_folder)
     other_files = grids.unnamed_files(@team, 1, scratch_folder)
@@ -91,20 +93,18 @@ pub fn Workspace.multiply(
     )
     drop(other_files)  // This frees its disk space for the product.
 
-    reserve(product, Sum(shape.sizes.product()).room)
+    reserve(product, sum.room)
     while_flushing(product, () => {
       crew.each(edit @workers, (edit worker) => worker.transform_back(grid, product))
       for edit worker in @workers { worker.add_carries(product) }
     })
   }
 
-  var sum = Sum(shape.sizes.product())
   for worker in @workers {
     sum.include(worker.sum)
     moved = moved.plus(worker.moved)
   }
 
-  sum.finish(product)
   moved
 }
 
@@ -123,6 +123,7 @@ pub fn Workspace.advance(
   edit sum: Sum,
 ) -> Moved {
   var moved = Moved {}
+  for edit worker in @workers { worker.join(sum) }
   with Shelves = edit @shelves {
     match batch.work {
       :operand(is_short) => {

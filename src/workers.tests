@@ -36,9 +36,10 @@ fn check(
   shape = Shape { sizes, ring: Ring { size }, piece_size, rows: count, columns, second, storage }
 
   team = Team { shape, workers: min(workers, columns) }
-  var workspace = Workspace(team)
+  var workspace = Workspace(team), sum = Sum(sizes.product())
   product = io.create_new("product", replacing: none)
-  moved = workspace.multiply(operand_of("a", long), operand_of("b", short), product, ".")
+  moved = workspace.multiply(operand_of("a", long), operand_of("b", short), product, edit sum, ".")
+  sum.finish(product)
 
   expect io.read("product") == product_of(long, short)
   expect io.list_names(".") == ["a", "b", "product"]
@@ -127,13 +128,10 @@ test "the larger rings, whose pieces are nearly as long as a run" {
     storage: :files,
   }
 
-  var workspace = Workspace(Team { shape, workers: 1 })
-  _ = workspace.multiply(
-    operand_of("a", long),
-    operand_of("b", short),
-    io.create_new("product", replacing: none),
-    ".",
-  )
+  var workspace = Workspace(Team { shape, workers: 1 }), sum = Sum(sizes.product())
+  product = io.create_new("product", replacing: none)
+  _ = workspace.multiply(operand_of("a", long), operand_of("b", short), product, edit sum, ".")
+  sum.finish(product)
   expect io.read("product") == product_of(long, short)
 }
 
@@ -184,11 +182,12 @@ test "workers that meet a failing disk report it, or else finish the product" {
     storage: :files,
   }
 
-  var workspace = Workspace(Team { shape, workers: 2 })
+  var workspace = Workspace(Team { shape, workers: 2 }), sum = Sum(sizes.product())
   (a, b, product) =
     (operand_of("a", long), operand_of("b", short), io.create_new("product", replacing: none))
   is_done = simulate(() => {
-    _ = workspace.multiply(a, b, product, ".") catch _ { return false }
+    _ = workspace.multiply(a, b, product, edit sum, ".") catch _ { return false }
+    sum.finish(product) catch _ { return false }
     true
   })
 
