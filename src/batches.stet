@@ -30,8 +30,14 @@ pub data Batch {
   outputs: [io.File],
 }
 
-// What every stage works with.
-pub data Bench { workspace: Workspace, long: Operand, short: Operand, draft: CountedFile }
+// What every stage works with. `dropped` is how many of the product's lowest bytes aren't wanted.
+pub data Bench {
+  workspace: Workspace,
+  long: Operand,
+  short: Operand,
+  draft: CountedFile,
+  dropped: Int = 0,
+}
 
 // Does up to `count` more of the current stage's steps. What they write is no part of the work that
 // `progress` stood for.
@@ -48,7 +54,7 @@ pub fn Bench.advance(
       or (progress.stage == old progress.stage and progress.step > old progress.step)
   }
 
-  var moved = Moved {}, sum = Sum(@long.size + @short.size, progress.length)
+  var moved = Moved {}, sum = Sum(@long.size + @short.size, @dropped, progress.length)
   is_done = match stage.work {
     :patching(lanes) => {
       from = PatchFiles {
@@ -61,7 +67,7 @@ pub fn Bench.advance(
         lanes.make_patches(
           from,
           progress.sides,
-          sum.room,
+          sum,
           count,
           edit progress.patched,
           edit strip,

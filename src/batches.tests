@@ -2,7 +2,7 @@ import system { FakeDisk }
 import ./course { Course }
 import ./methods { Method }
 import ./plan { Cutting, Plan }
-import ./samples { Kind, product_of, sample }
+import ./samples { Kind, cut_for, draft_of, product_of, sample }
 import ./shapes { Second, Shape, Sizes, Team }
 import ./slots { Ring }
 import ./stretches { Elements, Relay, Stretch }
@@ -17,7 +17,14 @@ fn files_of(stage: Stage, number: Int) -> List<io.File> {
 
 // Every batch is done twice, first with a step more, as if a stop had come before its save. Each
 // time it has new buffers, and the next of `methods`, which differ only in their workers.
-fn check(long: [u8], short: [u8], is_square: Bool, methods: [Method], counts: [Int]) {
+fn check(
+  long: [u8],
+  short: [u8],
+  is_square: Bool,
+  methods: [Method],
+  counts: [Int],
+  dropped: Int = 0,
+) {
   io.save("a", long, durable: false)
   io.save("b", short, durable: false)
   sizes = Sizes { long: long.size, short: short.size, is_square }
@@ -37,6 +44,7 @@ fn check(long: [u8], short: [u8], is_square: Bool, methods: [Method], counts: [I
         long: Operand.open("a"),
         short: Operand.open("b"),
         draft: CountedFile(io.open_to_write("draft", durable: false)),
+        dropped,
       }
 
       var at = 0
@@ -61,7 +69,9 @@ fn check(long: [u8], short: [u8], is_square: Bool, methods: [Method], counts: [I
     for part, file in files.outputs { expect file.size() <= stage.outputs[part] }
   }
 
-  expect io.read("draft")[..progress.length] == product_of(long, short)
+  expect io.read("draft") == draft_of(long, short, dropped)
+  Sum(sizes.product(), dropped, progress.length).finish(io.open_to_write("draft", durable: false))
+  expect io.read("draft") == product_of(long, short, dropped)
   expect all.scratch.total() == methods[0].traffic()
 }
 
@@ -85,14 +95,21 @@ test "any compact layout gives the exact product, in batches of any size" (
   layouts = all.filter(layout => layout.cutting.levels <= 5 and layout.column_passes() > 0)
   layout = layouts[Int(seed) % layouts.size]
   methods = [Method.compact(Plan { layout, workers: 1 }), :compact(Plan { layout, workers: 2 })]
-  check(long, short, is_square, methods, counts.map(count => Int(count)))
+  check(
+    long,
+    short,
+    is_square,
+    methods,
+    counts.map(count => Int(count)),
+    cut_for(long.size + short.size, seed),
+  )
 }
 
 test "every bit set, in every compact layout of up to 32 pieces" {
   all = plan.layouts(256, false)
   layout = each(all.filter(layout => layout.cutting.levels <= 5 and layout.column_passes() > 0))
   ones = sample(:ones, 128, 0)
-  check(ones, ones, false, [:compact(Plan { layout, workers: 1 })], [3])
+  check(ones, ones, false, [:compact(Plan { layout, workers: 1 })], [3], each(0, 131))
 }
 
 fn check_vector(
@@ -102,6 +119,7 @@ fn check_vector(
   is_packed: Bool,
   workers: [Int],
   counts: [Int],
+  dropped: Int = 0,
 ) {
   sizes = Sizes { long: long.size, short: short.size, is_square: second is :same }
   piece_size = if is_packed and second is not :held { 4095 } else { 4088 }
@@ -116,7 +134,7 @@ fn check_vector(
   }
 
   teams = workers.map(count => Method.vector(Team { shape, workers: count }))
-  check(long, short, sizes.is_square, teams, counts)
+  check(long, short, sizes.is_square, teams, counts, dropped)
 }
 
 type LongLength = Int where 1 <= it <= 40_000
@@ -144,13 +162,22 @@ test "so does any vector grid, though the number of workers changes" (
     is_packed,
     workers.map(count => Int(count)),
     counts.map(count => Int(count)),
+    cut_for(long.size + short.size, seed),
   )
 }
 
 test "every bit set, in a vector grid that's full" {
   is_packed = each(false, true)
   ones = sample(:ones, 8 * if is_packed { 4095 } else { 4088 }, 0)
-  check_vector(ones, ones, each(Second.same, :gridded), is_packed, [3, 1], [2, 5])
+  check_vector(
+    ones,
+    ones,
+    each(Second.same, :gridded),
+    is_packed,
+    [3, 1],
+    [2, 5],
+    each(0, ones.size + 3),
+  )
 }
 
 // A column that starts with the pieces 0 and 1 has -1 for its second value.
@@ -183,5 +210,12 @@ test "and so do stretches" (
   }
 
   relays = workers.map(count => Method.stretches(Relay { stretch, workers: count }))
-  check(long, short, false, relays, counts.map(count => Int(count)))
+  check(
+    long,
+    short,
+    false,
+    relays,
+    counts.map(count => Int(count)),
+    cut_for(long.size + short.size, seed),
+  )
 }

@@ -1,7 +1,7 @@
 import io
 import system { FakeDisk }
 import ./plan { Cutting, Layout }
-import ./samples { Kind, product_of, sample }
+import ./samples { Kind, cut_for, draft_of, product_of, sample }
 
 with Fs, Disk, FileInfo, FileControl = FakeDisk.new()
 
@@ -12,14 +12,15 @@ fn operand_of(path: Path, bytes: [u8]) -> Operand {
   Operand.open(path)
 }
 
-fn check_plan(chosen: Plan, a: [u8], b: [u8]) {
+fn check_plan(chosen: Plan, a: [u8], b: [u8], dropped: Int = 0) {
   var first = operand_of("a", a), second = operand_of("b", b)
   var product = CountedFile(io.create_new("product", replacing: none))
-  var workspace = Workspace(chosen), sum = Sum(a.size + b.size)
+  var workspace = Workspace(chosen), sum = Sum(a.size + b.size, dropped)
   moved = workspace.multiply(edit first, edit second, edit product, edit sum, ".")
+  expect io.read("product") == draft_of(a, b, dropped)
   sum.finish(product.file)
 
-  expect io.read("product") == product_of(a, b)
+  expect io.read("product") == product_of(a, b, dropped)
   expect io.list_names(".") == ["a", "b", "product"]
   expect workspace.size() == chosen.memory()
   expect moved.operands
@@ -42,7 +43,8 @@ test "any layout gives the exact product, and moves what was planned" (
   // The layouts with the most pieces are slow here, and the next test has some.
   layouts = plan.layouts(a.size + b.size, is_square).filter(layout => layout.cutting.levels <= 6)
   layout = layouts[Int(seed) % layouts.size]
-  check_plan(Plan { layout, workers: if has_workers { 4 } else { 1 } }, a, b)
+  chosen = Plan { layout, workers: if has_workers { 4 } else { 1 } }
+  check_plan(chosen, a, b, cut_for(a.size + b.size, seed))
 }
 
 // With 256 bytes in all, the pieces fill the grid, so the coefficients are as large as they get.

@@ -71,20 +71,42 @@ pub fn gather(edit run: [u8], cutting: Cutting, edit carry: [u8]) {
 }
 
 // The number in the product's file, as its parts are written.
+//
+// The bytes that are to be dropped go after all the others. So those that are kept are in their
+// final places from the start, and cutting the file short is all that it takes to drop the rest.
 pub type Sum {
   pub readonly room: Int,  // The product's largest size, in whole words. All that's above is zero.
   pub readonly length: Int,  // The size of the number in the file, without zeros at its top.
+  cut: Int,  // How many of its lowest bytes are at the file's end.
 }
 
-pub fn Sum.new(product_size: Int, length: Int = 0) -> Sum {
-  Sum { room: product_size.round_up(word), length }
+pub fn Sum.new(product_size: Int, dropped: Int = 0, length: Int = 0) -> Sum {
+  room = product_size.round_up(word)
+  Sum { room, length, cut: min(dropped, room) }
+}
+
+// Where the number's byte `at` is in the file.
+fn Sum.place_of(self, at: Int) -> Int {
+  if at < @cut { @room - @cut + at } else { at - @cut }
+}
+
+// How many of the `size` bytes from `at` are to be dropped.
+fn Sum.below_cut(self, at: Int, size: Size) -> Size { (@cut - at).clamp(0, size) }
+
+// Fills `into` with the number's bytes from `at` on.
+pub fn Sum.read(self, product: io.File, at: Int, edit into: [u8], edit moved: Traffic) {
+  low = @below_cut(at, into.size)
+  moved.read_from(product, @place_of(at), edit into[..low])
+  moved.read_from(product, @place_of(at + low), edit into[low..])
 }
 
 // The number in the file only grows, so its top is the highest nonzero byte that was ever written.
 pub fn Sum.write(edit self, product: io.File, at: Int, bytes: [u8], edit moved: Traffic) {
-  kept = bytes[..(@room - at).clamp(0, bytes.size)]
-  moved.write_to(product, at, kept)
-  if at + kept.size > @length and kept.find_last_where(byte => byte != 0) is some(last) {
+  within = bytes[..(@room - at).clamp(0, bytes.size)]
+  low = @below_cut(at, within.size)
+  moved.write_to(product, @place_of(at), within[..low])
+  moved.write_to(product, @place_of(at + low), within[low..])
+  if at + within.size > @length and within.find_last_where(byte => byte != 0) is some(last) {
     @length = max(@length, at + last + 1)
   }
 }
@@ -106,7 +128,7 @@ pub fn Sum.add(
   while at < @room and (at == seam or left != 0) {
     present = min(carry.size, @room - at)
     edit part = spare[..present.round_up(word)]
-    moved.read_from(product, at, edit part[..present])
+    @read(product, at, edit part[..present], edit moved)
     part[present..].fill(0)
     left = if at == seam {
       words.add(edit part, carry[..part.size])
@@ -119,8 +141,11 @@ pub fn Sum.add(
   }
 }
 
-// Cuts the file to the product's length.
-pub fn Sum.finish(self, product: io.File) { product.resize(@length) }
+// The size of the finished file.
+pub fn Sum.kept_length(self) -> Int { max(@length - @cut, 0) }
+
+// Cuts off the zeros at the number's top, and with them the bytes that are dropped.
+pub fn Sum.finish(self, product: io.File) { product.resize(@kept_length()) }
 
 // Adds up the product's coefficients, each a piece further up than the one before, into a file.
 //

@@ -41,14 +41,17 @@ test "an operand that has shrunk is noticed" {
 }
 
 // Gives the coefficients to an Assembly a few columns at a time, and expects their sum in the file.
-fn check_sum(cutting: Cutting, coefficients: [List<u8>], rows: Int, width: Int) {
+fn check_sum(cutting: Cutting, coefficients: [List<u8>], rows: Int, width: Int, dropped: Int = 0) {
   var sum = big.Integer.from_int(0)
   for c in reverse coefficients { sum = sum.shl(8 * cutting.piece_size).add(value(c)) }
   expected = sum.magnitude.bytes().reversed()
 
   var product = CountedFile(io.create_new("product", replacing: none))
-  var assembly =
-    Assembly(cutting, rows, Sum(min(expected.size + 9, cutting.count() * cutting.piece_size)))
+  var assembly = Assembly(
+    cutting,
+    rows,
+    Sum(min(expected.size + 9, cutting.count() * cutting.piece_size), dropped),
+  )
   var carries = sample(:zeros, rows * cutting.carry_size(), 0)
   var spare = sample(:noise, cutting.carry_size(), 0)
   row_length = cutting.count() / rows
@@ -66,8 +69,16 @@ fn check_sum(cutting: Cutting, coefficients: [List<u8>], rows: Int, width: Int) 
   }
 
   assembly.finish(edit product, carries, edit spare)
+
+  // The file is no larger for what's to be dropped, which is at its end.
+  (whole, cut) = (
+    expected + sample(:zeros, assembly.sum.room - expected.size, 0),
+    min(dropped, assembly.sum.room),
+  )
+  expect io.read("product") == concat([whole[cut..], whole[..cut]])
   assembly.sum.finish(product.file)
-  expect io.read("product") == expected
+  expect io.read("product") == sum.magnitude.shr(8 * dropped).bytes().reversed()
+  io.remove("product", durable: false)
 }
 
 test "coefficients add up, in any shape of grid" (
@@ -87,9 +98,10 @@ test "coefficients add up, in any shape of grid" (
   check_sum(cutting, coefficients, 1 << levels.0, 1 << levels.1)
 }
 
-test "a carry runs through rows of set bits, and makes the product longer" {
+test "a carry runs through rows of set bits, and makes the product longer, wherever it's cut" {
   cutting = Cutting(16 * word, 4)
   var coefficients = List.filled_by(16, i => sample(:ones, if i < 13 { word } else { 0 }, 0))
   coefficients[each(0..4)].push(1)
-  check_sum(cutting, coefficients, each(1, 4, 16), 1)
+  rows = each(1, 4, 16)
+  for dropped in 0..=17 * word { check_sum(cutting, coefficients, rows, 1, dropped) }
 }

@@ -258,7 +258,7 @@ fn finish(
   take bench: Bench,
 ) -> Report {
   run.carry_on(edit store, edit bench, options.stop_after)
-  Bench { workspace, long, short, draft } = take bench
+  Bench { workspace, long, short, draft, dropped: _ } = take bench
   draft.file.sync()
 
   buffers = workspace.size()
@@ -274,7 +274,7 @@ fn finish(
 
 // Checks the product that an earlier run named, unless that has replaced an operand.
 fn confirm(run: Run, edit store: Store, take bench: Bench, has_operands: Bool) -> Report {
-  Bench { workspace, long, short, draft } = take bench
+  Bench { workspace, long, short, draft, dropped: _ } = take bench
   buffers = workspace.size()
   checks = if has_operands { job.check(workspace, long, short, draft.file) } else { Traffic {} }
   conclude(run, edit store, buffers, checks)

@@ -42,9 +42,24 @@ pub fn residue(element: [u8]) -> big.Integer {
   reduced(big.Integer.from_signed_bytes(element.reversed()), element.size - 8)
 }
 
-// The bytes of a product, as the program should write them.
-pub fn product_of(a: [u8], b: [u8]) -> List<u8> {
-  value(a).mul(value(b)).magnitude.bytes().reversed()
+// The bytes of a product over 256^dropped, rounded down, as the program should write them.
+pub fn product_of(a: [u8], b: [u8], dropped: Int = 0) -> List<u8> {
+  value(a).mul(value(b)).magnitude.shr(8 * dropped).bytes().reversed()
+}
+
+// All of a product's words, with the bytes that are to be dropped after the others.
+pub fn draft_of(a: [u8], b: [u8], dropped: Int) -> List<u8> {
+  var whole = product_of(a, b)
+  whole.grow_to((a.size + b.size).round_up(8), 0)
+  cut = min(dropped, whole.size)
+  concat([whole[cut..], whole[..cut]])
+}
+
+// A number of bytes to drop from a product of this size. It's none for a third of the seeds, and
+// otherwise anywhere up to a little past the top.
+pub fn cut_for(product_size: Int, seed: Int) -> Int {
+  var rng = random.new(seed)
+  if rng.below(3) == 0 { 0 } else { rng.below(product_size + 12) }
 }
 
 // One of slots.stet's slots, whose body has `size` bytes.

@@ -73,18 +73,19 @@ pub data Patched { at: Int = 0, size: Int = 0, spill: u64 = 0 }
 
 pub data PatchFiles { carries: read io.File, draft: read io.File, patches: read io.File }
 
-// Makes up to `count` more patches. They're all made once `done.at` has reached `room`.
+// Makes up to `count` more patches. They're all made once `done.at` has reached the sum's room.
 pub fn Lanes.make_patches(
   self,
   files: PatchFiles,
   sides: [Bool],
-  room: Int,
+  sum: Sum,
   count: Int,
   edit done: Patched,
   edit buffer: [u8],
   edit moved: Moved,
 ) {
   // No two patches overlap, so each is made from bytes that no other changes.
+  room = sum.room
   var next = 0, left = count
   while @seam(next) < done.at { next += 1 }
   buffer.edit_split(@carry_size, (edit carry, edit patch) => {
@@ -101,12 +102,12 @@ pub fn Lanes.make_patches(
 
       // Seams are at least a piece apart, and a carry has less than a word above that.
       size = min(@carry_size, min(@seam(next), room) - done.at)
-      edit sum = patch[header_size..][..@carry_size + word]
-      sum.fill(0)
-      moved.seams.read_from(files.draft, done.at, edit sum[..size])
-      _ = words.add_shorter(edit sum, carry)
-      _ = words.add_small(edit sum, done.spill)
-      spill = sum.load_le64(size)
+      edit part = patch[header_size..][..@carry_size + word]
+      part.fill(0)
+      sum.read(files.draft, done.at, edit part[..size], edit moved.seams)
+      _ = words.add_shorter(edit part, carry)
+      _ = words.add_small(edit part, done.spill)
+      spill = part.load_le64(size)
 
       patch.store_le64(0, u64(done.at))
       patch.store_le64(word, u64(size))

@@ -66,9 +66,9 @@ test "the patches add every carry to the draft, though each batch is done twice"
   var done = Patched {}, buffer = sample(:noise, 72, 0), moved = Moved {}
   while done.at < sum.room {
     var lost = copy done
-    lanes.make_patches(files, sides, sum.room, counts[3] + 1, edit lost, edit buffer, edit moved)
+    lanes.make_patches(files, sides, sum, counts[3] + 1, edit lost, edit buffer, edit moved)
     moved = Moved {}
-    lanes.make_patches(files, sides, sum.room, counts[3], edit done, edit buffer, edit moved)
+    lanes.make_patches(files, sides, sum, counts[3], edit done, edit buffer, edit moved)
     expect moved.saves.total() + moved.seams.total() <= counts[3] * lanes.patch_bytes()
   }
 

@@ -1,6 +1,6 @@
 import system { FakeDisk }
 import ./counted { Traffic }
-import ./samples { Kind, product_of, sample }
+import ./samples { Kind, cut_for, draft_of, product_of, sample }
 import ./shapes { Sizes }
 import ./stretches { Elements }
 
@@ -14,15 +14,16 @@ fn operand_of(path: Path, bytes: [u8]) -> Operand {
 }
 
 // Any span that's longer than the short operand will do, and not only those that the planner lists.
-fn check(long: [u8], short: [u8], elements: Elements, workers: Int) {
+fn check(long: [u8], short: [u8], elements: Elements, workers: Int, dropped: Int = 0) {
   sizes = Sizes { long: long.size, short: short.size, is_square: false }
   relay = Relay { stretch: Stretch { sizes, elements }, workers }
-  var workspace = Workspace(relay), sum = Sum(sizes.product())
+  var workspace = Workspace(relay), sum = Sum(sizes.product(), dropped)
   product = io.create_new("product", replacing: none)
   moved = workspace.multiply(operand_of("a", long), operand_of("b", short), product, edit sum)
+  expect io.read("product") == draft_of(long, short, dropped)
   sum.finish(product)
 
-  expect io.read("product") == product_of(long, short)
+  expect io.read("product") == product_of(long, short, dropped)
   expect moved == Moved {
     operands: Traffic { read: sizes.product() },
     product: Traffic { written: sizes.product().round_up(8) },
@@ -44,7 +45,8 @@ test "any stretches give the exact product, and move each byte once" (
 ) {
   short = sample(kinds.1, min(lengths.0, lengths.1) / 4, seed)
   long = sample(kinds.0, max(lengths.0, lengths.1), Int(seed) + 1)
-  check(long, short, :compact(Cutting(short.size + 8 + extra, levels)), workers)
+  elements = Elements.compact(Cutting(short.size + 8 + extra, levels))
+  check(long, short, elements, workers, cut_for(long.size + short.size, seed))
 }
 
 // The stretches are 128 bytes, and with the first short operand they fill the span.
@@ -56,7 +58,7 @@ test "every bit set, up to and past the end of a stretch" {
 // Three times 0x55…56 is 0x100…02.
 test "a carry runs from the first stretch through all the others" {
   long = concat([[u8(0x56)], List.filled(999, u8(0x55))])
-  check(long, [3], :compact(Cutting(64, 2)), each(1, 4))
+  check(long, [3], :compact(Cutting(64, 2)), each(1, 4), each(0, 1, 56, 999, 1000, 1001))
 }
 
 const piece = 4088

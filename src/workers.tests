@@ -1,6 +1,6 @@
 import system { FakeDisk }
 import ./counted { Traffic }
-import ./samples { Kind, product_of, sample }
+import ./samples { Kind, cut_for, draft_of, product_of, sample }
 import ./shapes { Second, Shape, Sizes, Storage }
 import ./slots { Ring }
 
@@ -29,6 +29,7 @@ fn check(
   workers: Int,
   size: Size = ring.size,
   slack: Size = 8,  // How much shorter a piece is than half the ring.
+  dropped: Int = 0,
 ) {
   sizes = Sizes { long: long.size, short: short.size, is_square: second is :same }
   piece_size = size / 2 - slack
@@ -36,12 +37,13 @@ fn check(
   shape = Shape { sizes, ring: Ring { size }, piece_size, rows: count, columns, second, storage }
 
   team = Team { shape, workers: min(workers, columns) }
-  var workspace = Workspace(team), sum = Sum(sizes.product())
+  var workspace = Workspace(team), sum = Sum(sizes.product(), dropped)
   product = io.create_new("product", replacing: none)
   moved = workspace.multiply(operand_of("a", long), operand_of("b", short), product, edit sum, ".")
+  expect io.read("product") == draft_of(long, short, dropped)
   sum.finish(product)
 
-  expect io.read("product") == product_of(long, short)
+  expect io.read("product") == product_of(long, short, dropped)
   expect io.list_names(".") == ["a", "b", "product"]
   expect moved.operands
     == Traffic { read: if second is :same { long.size } else { sizes.product() } }
@@ -70,6 +72,7 @@ test "any grid gives the exact product, and moves and holds what was planned" (
     storage,
     workers,
     slack: if second is :held { 8 } else { slack },
+    dropped: cut_for(long.size + short.size, seed),
   )
 }
 
@@ -84,6 +87,13 @@ test "every bit set" {
     each(Storage.files, :packed),
     each(1, 3),
   )
+}
+
+// With three workers, the first seam is two pieces up, and a row ends at eight. A run ends at 16K.
+test "every bit set, with the cut at or beside a seam, a run's end or the top" {
+  ones = sample(:ones, 12 * piece, 0)
+  dropped = each(1, 2 * piece, 16 << 10, 8 * piece, 12 * piece, 24 * piece) + each(-1, 0, 1)
+  check(ones, ones, 4, :same, :files, 3, dropped: dropped)
 }
 
 // No seam is at a whole word, and the last carries run to the product's end.
