@@ -55,7 +55,7 @@ pub fn run(request: Request) -> Report {
   }
 
   // What's checked is the finished file: it's synced first, and isn't written afterward.
-  claim before remainders.is_product(_, _, _, _, _) {
+  claim before remainders.is_product(_, _, _, _, _, _) {
     Workspace.multiply returned _ and Sum.finish returned _ and io.File.sync returned _
   }
 
@@ -65,13 +65,13 @@ pub fn run(request: Request) -> Report {
   claim never uses io.File.resize except [Sum.finish]
 
   // It's checked against the two operands that were named, and is the file that's renamed.
-  claim before remainders.is_product(a, b, _, _, _) {
+  claim before remainders.is_product(a, b, _, _, _, _) {
     (is_opened(a.name, request.a) and is_opened(b.name, request.b))
       or (is_opened(a.name, request.b) and is_opened(b.name, request.a))
   }
 
   claim before io.rename(from, to, _) {
-    to == request.product and any remainders.is_product(_, _, product, _, _) returned true {
+    to == request.product and any remainders.is_product(_, _, product, _, _, _) returned true {
       any io.create_new(path, _) returned draft { path == from and draft.name == product.name }
     }
   }
@@ -143,7 +143,14 @@ fn write_and_check(
 // Returns what the check read, if the product passes.
 pub fn check(take workspace: Workspace, a: Operand, b: Operand, product: io.File) -> Traffic {
   var buffers = workspace.into_strips(), checks = Traffic {}
-  is_right = remainders.is_product(a.source.file, b.source.file, product, edit buffers, edit checks)
+  is_right = remainders.is_product(
+    a.source.file,
+    b.source.file,
+    product,
+    remainders.Dropped {},
+    edit buffers,
+    edit checks,
+  )
   a.fail_if_changed()
   b.fail_if_changed()
   if not is_right { fail FailedCheck {} }

@@ -52,8 +52,11 @@ fn product_remainder(a: u64, b: u64, offset: Offset) -> u64 {
 
 fn sum_remainder(a: u64, b: u64, offset: Offset) -> u64 { u64((i128(a) + b) % (radix - offset)) }
 
+// An Int's worth of bytes has no more words than this.
+type Words = Int where 0 <= it <= 1 << 60
+
 // The remainder of `number` when it stands `words` words up.
-fn raised(number: u64, words: Size, offset: Offset) -> u64 {
+fn raised(number: u64, words: Words, offset: Offset) -> u64 {
   claim is_congruent(result, number * pow256(8 * words), radix - offset)
   claim if number < radix - offset { result < radix - offset }
 
@@ -232,7 +235,7 @@ fn block_remainder(words: [u8], prime: Prime) -> u64 {
 }
 
 // A number's remainder by each of the primes.
-type Remainders = [u64; 3]
+pub type Remainders = [u64; 3]
 
 spec fn are_remainders(found: Remainders, whole: Int) -> Bool {
   opaque
@@ -264,10 +267,23 @@ fn plus(a: Remainders, b: Remainders) -> Remainders {
   sum
 }
 
+// The remainders of a number when it stands `at` bytes up, which needn't be whole words.
+fn moved_up(found: Remainders, at: Int) -> Remainders {
+  require at >= 0
+  claim every k in 0..3 { result[k] == pow256(at) * found[k] % (radix - offsets[k]) }
+
+  var up = [u64(0); 3]
+  for k, offset in offsets {
+    up[k] = raised(product_remainder(found[k], u64(1) << (8 * (at % 8)), offset), at / 8, offset)
+  }
+
+  up
+}
+
 // The most that's read at once, so that it's still in the processor's cache for each prime.
 const block_size = 128 << 10
 
-// One core's part of a file, which is from `start` to `end`.
+// One core's part of a number, which is from `start` to `end`.
 type Share {
   buffer: List<u8>,
   start: Size,
@@ -283,12 +299,13 @@ spec fn part_of(contents: [u8], start: Int, end: Int) -> Int {
     - little_endian(contents[..start.clamp(0, contents.size)])
 }
 
-// Reads the share from its bottom up, which is the order that a disk is quickest in.
-fn Share.add_up(edit self, file: io.File) {
+// Reads the share from its bottom up, which is the order that a disk is quickest in. The number
+// begins at `base` in the file.
+fn Share.add_up(edit self, file: io.File, base: Size) {
   claim @start == old @start and @end == old @end
   claim every contents: List<u8> {
-    if succeeds and counted.holds(file.name, contents) {
-      are_remainders(@found, part_of(contents, @start, @end))
+    if succeeds and counted.holds(file.name, contents) and base <= contents.size {
+      are_remainders(@found, part_of(contents[base..], @start, @end))
     }
   }
 
@@ -298,14 +315,14 @@ fn Share.add_up(edit self, file: io.File) {
   while at < @end {
     invariant @start <= at <= @end and (at % 8 == 0 or at == @end)
     invariant every contents: List<u8> {
-      if counted.holds(file.name, contents) {
-        are_remainders(@found, part_of(contents, @start, at))
+      if counted.holds(file.name, contents) and base <= contents.size {
+        are_remainders(@found, part_of(contents[base..], @start, at))
       }
     }
 
     size = min(step, @end - at)
     edit words = @buffer[..size.round_up(8)]
-    @moved.read_from(file, at, edit words[..size])
+    @moved.read_from(file, base + at, edit words[..size])
     spec bytes = words[..size]
     words[size..].fill(0)
     prove words[..size] == bytes
@@ -313,15 +330,15 @@ fn Share.add_up(edit self, file: io.File) {
     more = placed_remainders(words, at)
     sum = plus(@found, more)
     prove every contents: List<u8> {
-      if counted.holds(file.name, contents) {
-        are_remainders(sum, part_of(contents, @start, at + size))
+      if counted.holds(file.name, contents) and base <= contents.size {
+        are_remainders(sum, part_of(contents[base..], @start, at + size))
       }
     } by {
-      prove at + size <= contents.size and bytes == contents[at..at + size]
-      numbers.extend(contents, at, at + size)
+      prove base + at + size <= contents.size and bytes == contents[base..][at..at + size]
+      numbers.extend(contents[base..], at, at + size)
       remainders_add(
         @found,
-        part_of(contents, @start, at),
+        part_of(contents[base..], @start, at),
         more,
         pow256(at) * little_endian(words),
         sum,
@@ -333,15 +350,24 @@ fn Share.add_up(edit self, file: io.File) {
   }
 }
 
-// Reads a file on as many cores as there are buffers, each of at least a word.
-fn remainders_of(file: io.File, edit buffers: List<List<u8>>, edit moved: Traffic) -> Remainders {
+// Reads a file, or just its last `most` bytes, on as many cores as there are buffers, each of at
+// least a word.
+fn remainders_of(
+  file: io.File,
+  edit buffers: List<List<u8>>,
+  edit moved: Traffic,
+  most: Int = Int.max_value(),
+) -> Remainders {
+  require most >= 0
   claim every contents: List<u8> {
     if succeeds and counted.holds(file.name, contents) {
-      are_remainders(result, little_endian(contents))
+      are_remainders(result, little_endian(contents[max(contents.size - most, 0)..]))
     }
   }
 
-  size = file.size()
+  whole = file.size()
+  size = min(whole, most)
+  base = whole - size
   length = size.ceil_div(buffers.size).round_up(8)
   var shares = List<Share>()
   spec count = buffers.size
@@ -355,7 +381,7 @@ fn remainders_of(file: io.File, edit buffers: List<List<u8>>, edit moved: Traffi
     shares.push(Share { buffer, start: min(start, size), end: min(start + length, size) })
   }
 
-  crew.each(edit shares, (edit share) => share.add_up(file))
+  crew.each(edit shares, (edit share) => share.add_up(file, base))
   prove shares.size == count
   prove every i, share in shares {
     share.start == min(i * length, size) and share.end == min((i + 1) * length, size)
@@ -364,7 +390,7 @@ fn remainders_of(file: io.File, edit buffers: List<List<u8>>, edit moved: Traffi
   prove every contents: List<u8> {
     if counted.holds(file.name, contents) {
       every share in shares {
-        are_remainders(share.found, part_of(contents, share.start, share.end))
+        are_remainders(share.found, part_of(contents[base..], share.start, share.end))
       }
     }
   }
@@ -374,19 +400,21 @@ fn remainders_of(file: io.File, edit buffers: List<List<u8>>, edit moved: Traffi
   for i, share in take shares {
     invariant every contents: List<u8> {
       if counted.holds(file.name, contents) {
-        are_remainders(found, part_of(contents, 0, min(i * length, size)))
+        are_remainders(found, part_of(contents[base..], 0, min(i * length, size)))
       }
     }
 
     sum = plus(found, share.found)
     prove every contents: List<u8> {
-      if counted.holds(file.name, contents) { are_remainders(sum, part_of(contents, 0, share.end)) }
+      if counted.holds(file.name, contents) {
+        are_remainders(sum, part_of(contents[base..], 0, share.end))
+      }
     } by {
       remainders_add(
         found,
-        part_of(contents, 0, share.start),
+        part_of(contents[base..], 0, share.start),
         share.found,
-        part_of(contents, share.start, share.end),
+        part_of(contents[base..], share.start, share.end),
         sum,
       )
     }
@@ -398,6 +426,28 @@ fn remainders_of(file: io.File, edit buffers: List<List<u8>>, edit moved: Traffi
 
   found
 }
+
+// The remainders of the bytes that are to be dropped, which are the last `count` of the draft, or
+// all of it if it has no more.
+pub fn of_dropped(
+  draft: io.File,
+  count: Int,
+  edit buffers: List<List<u8>>,
+  edit moved: Traffic,
+) -> Remainders {
+  require count >= 0
+  claim never uses files except [files.read]
+  claim every contents: List<u8> {
+    if succeeds and counted.holds(draft.name, contents) {
+      are_remainders(result, little_endian(contents[max(contents.size - count, 0)..]))
+    }
+  }
+
+  if count == 0 { [0; 3] } else { remainders_of(draft, edit buffers, edit moved, most: count) }
+}
+
+// What was cut from the bottom of a product.
+pub data Dropped { count: Int = 0, found: Remainders = [0; 3] } where count >= 0
 
 spec fn all_agree(a: Int, b: Int, product: Int) -> Bool {
   product % (radix - 59) == a * b % (radix - 59)
@@ -415,13 +465,14 @@ fn agrees(a: Remainders, b: Remainders, product: Remainders) -> Bool {
   true
 }
 
-// Reads all three files, and returns whether the product has the remainders that it should. If one
-// file was named twice, it's read once. Its inode alone won't do, since that's what the
-// multiplication goes by.
+// Reads all three files, and returns whether the product, on top of what was dropped, has the
+// remainders that it should. If one file was named twice, it's read once. Its inode alone won't do,
+// since that's what the multiplication goes by.
 pub fn is_product(
   a: io.File,
   b: io.File,
   product: io.File,
+  dropped: Dropped,
   edit buffers: List<List<u8>>,
   edit moved: Traffic,
 ) -> Bool {
@@ -430,11 +481,18 @@ pub fn is_product(
   claim every x: List<u8> {
     every y: List<u8> {
       every z: List<u8> {
-        if succeeds
-            and counted.holds(a.name, x)
-            and counted.holds(b.name, y)
-            and counted.holds(product.name, z) {
-          result == all_agree(little_endian(x), little_endian(y), little_endian(z))
+        every low: Int {
+          if succeeds
+              and counted.holds(a.name, x)
+              and counted.holds(b.name, y)
+              and counted.holds(product.name, z)
+              and are_remainders(dropped.found, low) {
+            result == all_agree(
+              little_endian(x),
+              little_endian(y),
+              low + pow256(dropped.count) * little_endian(z),
+            )
+          }
         }
       }
     }
@@ -448,19 +506,37 @@ pub fn is_product(
   }
 
   of_product = remainders_of(product, edit buffers, edit moved)
-  is_right = agrees(of_a, of_b, of_product)
+  above = moved_up(of_product, dropped.count)
+  of_whole = plus(dropped.found, above)
+  is_right = agrees(of_a, of_b, of_whole)
   prove every x: List<u8> {
     every y: List<u8> {
       every z: List<u8> {
-        if counted.holds(a.name, x)
-            and counted.holds(b.name, y)
-            and counted.holds(product.name, z) {
-          is_right == all_agree(little_endian(x), little_endian(y), little_endian(z))
+        every low: Int {
+          if counted.holds(a.name, x)
+              and counted.holds(b.name, y)
+              and counted.holds(product.name, z)
+              and are_remainders(dropped.found, low) {
+            is_right == all_agree(
+              little_endian(x),
+              little_endian(y),
+              low + pow256(dropped.count) * little_endian(z),
+            )
+          }
         }
       }
     }
   } by {
-    remainders_decide(of_a, little_endian(x), of_b, little_endian(y), of_product, little_endian(z))
+    remainders_move_up(of_product, little_endian(z), dropped.count, above)
+    remainders_add(dropped.found, low, above, pow256(dropped.count) * little_endian(z), of_whole)
+    remainders_decide(
+      of_a,
+      little_endian(x),
+      of_b,
+      little_endian(y),
+      of_whole,
+      low + pow256(dropped.count) * little_endian(z),
+    )
   }
 
   is_right

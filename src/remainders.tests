@@ -1,7 +1,7 @@
 import big
 import io
 import system { FakeDisk }
-import ./samples { Kind, product_of, sample, value }
+import ./samples { Kind, draft_of, product_of, sample, value }
 
 with Fs, Disk, FileInfo, FileControl = FakeDisk.new()
 
@@ -14,10 +14,10 @@ fn file_of(name: Str, bytes: [u8]) -> io.File {
   io.open("./{name}")
 }
 
-fn passes(a: [u8], b: [u8], product: [u8]) -> Bool {
+fn passes(a: [u8], b: [u8], product: [u8], dropped: Dropped = Dropped {}) -> Bool {
   (first, second, third) = (file_of("a", a), file_of("b", b), file_of("product", product))
   var buffers: List<List<u8>> = [sample(:noise, 20, 0)], moved = Traffic {}
-  is_product(first, second, third, edit buffers, edit moved)
+  is_product(first, second, third, dropped, edit buffers, edit moved)
 }
 
 fn prime(i: Int) -> big.Integer { big.Integer.from_i128(radix - offsets[i]) }
@@ -63,6 +63,45 @@ test "a product passes, and fails with any bit flipped or a byte more or less" (
   expect not passes(a, b, product)
 }
 
+fn dropped_from(draft: [u8], count: Int, cores: Int = 1) -> Dropped {
+  var buffers = List.filled(cores, sample(:noise, 20, 0)), moved = Traffic {}
+  found = of_dropped(file_of("draft", draft), count, edit buffers, edit moved)
+  expect moved.read == min(count, draft.size)
+  Dropped { count, found }
+}
+
+test "a product's upper bytes pass, and fail if they're off by one, or by a byte's place" (
+  lengths: (Length, Length),
+  count: Length,
+  cores: Cores,
+  kind: Kind,
+  seed: u32,
+) {
+  (a, b) = (sample(kind, lengths.0, seed), sample(kind, lengths.1, Int(seed) + 1))
+  (upper, dropped) = (product_of(a, b, count), dropped_from(draft_of(a, b, count), count, cores))
+  expect passes(a, b, upper, dropped)
+  expect not passes(a, b, value(upper).add_int(1).magnitude.bytes().reversed(), dropped)
+  if upper.is_empty() { return }
+
+  expect not passes(a, b, value(upper).add_int(-1).magnitude.bytes().reversed(), dropped)
+  expect not passes(a, b, upper[1..], dropped) and not passes(a, b, [0] + upper, dropped)
+  expect not passes(a, b, upper, Dropped { ..dropped, count: count + 1 })
+}
+
+// It might be the one that should have carried into those that are kept.
+test "a wrong bit among the dropped bytes fails the check" {
+  (a, b) = (sample(:noise, 20, 1), sample(:noise, 20, 2))
+  var draft = draft_of(a, b, 13)
+  draft[each(27..40)] ^= 1
+  expect not passes(a, b, product_of(a, b, 13), dropped_from(draft, 13))
+}
+
+test "only nothing passes for what's above the largest count" {
+  (a, b, count) = (sample(:noise, 20, 1), sample(:noise, 20, 2), Int.max_value())
+  dropped = dropped_from(draft_of(a, b, count), count)
+  expect passes(a, b, [], dropped) and not passes(a, b, [1], dropped)
+}
+
 test "each prime catches an error that the other two miss" {
   skipped = each(0..3)
   (a, b) = (sample(:noise, 30, 1), sample(:noise, 30, 2))
@@ -74,16 +113,30 @@ test "one file that's named twice is read once, and only its square passes" {
   a = sample(:noise, 30, 1)
   var buffers: List<List<u8>> = [sample(:noise, 20, 0)], moved = Traffic {}
   (first, second) = (file_of("a", a), io.open("./a"))
-  expect is_product(first, second, file_of("p", product_of(a, a)), edit buffers, edit moved)
+  expect is_product(
+    first,
+    second,
+    file_of("p", product_of(a, a)),
+    Dropped {},
+    edit buffers,
+    edit moved,
+  )
   expect moved.read == 30 + product_of(a, a).size
-  expect not is_product(first, second, file_of("p", a), edit buffers, edit moved)
+  expect not is_product(first, second, file_of("p", a), Dropped {}, edit buffers, edit moved)
 }
 
 test "one file under two names is read under each" {
   a = sample(:noise, 30, 1)
   var buffers: List<List<u8>> = [sample(:noise, 20, 0)], moved = Traffic {}
   (first, second) = (file_of("a", a), io.open("a"))
-  expect is_product(first, second, file_of("p", product_of(a, a)), edit buffers, edit moved)
+  expect is_product(
+    first,
+    second,
+    file_of("p", product_of(a, a)),
+    Dropped {},
+    edit buffers,
+    edit moved,
+  )
   expect moved.read == 2 * 30 + product_of(a, a).size
 }
 

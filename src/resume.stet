@@ -58,7 +58,7 @@ pub fn run(request: Request, options: Resume) -> Report {
   }
 
   // The check is against the two operands that were named.
-  claim before remainders.is_product(a, b, _, _, _) {
+  claim before remainders.is_product(a, b, _, _, _, _) {
     (is_opened(a.name, request.a) and is_opened(b.name, request.b))
       or (is_opened(a.name, request.b) and is_opened(b.name, request.a))
   }

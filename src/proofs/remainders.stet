@@ -10,7 +10,7 @@ proof fn number_is_little_endian(words: [u8]) {
 }
 
 // One step of squaring and multiplying.
-proof fn raising_goes_on(number: Int, words: Size, bit: Int, found: Int, square: Int, prime: Int) {
+proof fn raising_goes_on(number: Int, words: Words, bit: Int, found: Int, square: Int, prime: Int) {
   require 0 <= bit < 62
   require is_congruent(square, pow256(8 * (1 << bit)), prime)
   require is_congruent(found, number * pow256(8 * (words % (1 << bit))), prime)
@@ -201,6 +201,12 @@ proof fn remainders_add(a: Remainders, x: Int, b: Remainders, y: Int, sum: Remai
   require are_remainders(a, x), are_remainders(b, y)
   require every k in 0..3 { sum[k] == (a[k] + b[k]) % (radix - offsets[k]) }
   claim are_remainders(sum, x + y)
+}
+
+proof fn remainders_move_up(a: Remainders, x: Int, at: Int, up: Remainders) {
+  require are_remainders(a, x), at >= 0
+  require every k in 0..3 { up[k] == pow256(at) * a[k] % (radix - offsets[k]) }
+  claim are_remainders(up, pow256(at) * x)
 }
 
 proof fn remainders_decide(
