@@ -6,11 +6,19 @@ import ./counted { CountedFile, Traffic }
 import ./methods { Method, Workspace }
 import ./passes { Moved }
 import ./pieces { Operand, Sum }
-import ./remainders
+import ./remainders { Dropped }
 import ./room
 import ./shapes { Sizes }
 
-pub data Request { a: Path, b: Path, product: Path, scratch_folder: Path, limit: Int, cores: Int }
+pub data Request {
+  a: Path,
+  b: Path,
+  product: Path,
+  scratch_folder: Path,
+  limit: Int,
+  cores: Int,
+  dropped: Int = 0,  // How many of the product's lowest bytes to leave out.
+}
 
 pub data Report {
   product_size: Size,
@@ -64,6 +72,15 @@ pub fn run(request: Request) -> Report {
   claim never uses io.File.write_at except [Workspace.multiply]
   claim never uses io.File.resize except [Sum.finish]
 
+  // It's checked as standing just as many bytes up as were to be dropped, on no more than that
+  // many.
+  claim before remainders.is_product(_, _, product, dropped, _, _) {
+    dropped.count == request.dropped
+      and any remainders.of_dropped(draft, count, _, _) returned found {
+        draft.name == product.name and count == request.dropped and found == dropped.found
+      }
+  }
+
   // It's checked against the two operands that were named, and is the file that's renamed.
   claim before remainders.is_product(a, b, _, _, _, _) {
     (is_opened(a.name, request.a) and is_opened(b.name, request.b))
@@ -105,7 +122,7 @@ pub fn run_unsaved(
   workspace = Workspace(method)
   file = io.create_new(draft, replacing: request.product)
   {
-    report = write_and_check(method, workspace, long, short, file, request.scratch_folder)
+    report = write_and_check(method, workspace, long, short, file, request)
     io.rename(draft, request.product)
     report
   } catch failure {
@@ -124,35 +141,37 @@ fn write_and_check(
   take a: Operand,
   take b: Operand,
   take draft: io.File,
-  scratch_folder: Path,
+  request: Request,
 ) -> Report {
   files = method.files(a.size + b.size)
-  room.make_sure(files, draft, scratch_folder)
-  var product = CountedFile(draft), sum = Sum(a.size + b.size)
-  moved = workspace.multiply(edit a, edit b, edit product, edit sum, scratch_folder)
+  room.make_sure(files, draft, request.scratch_folder)
+  var product = CountedFile(draft), sum = Sum(a.size + b.size, request.dropped)
+  moved = workspace.multiply(edit a, edit b, edit product, edit sum, request.scratch_folder)
+
+  buffers = workspace.size()
+  var strips = workspace.into_strips(), checks = Traffic {}
+  found = remainders.of_dropped(product.file, request.dropped, edit strips, edit checks)
   sum.finish(product.file)
   product.file.sync()
 
-  buffers = workspace.size()
-  checks = check(workspace, a, b, product.file)
+  check(a, b, product.file, Dropped { count: request.dropped, found }, edit strips, edit checks)
   product_size = product.file.size()
   product.close()
   Report { product_size, method, files_per_grid: files.per_grid.size, buffers, moved, checks }
 }
 
-// Returns what the check read, if the product passes.
-pub fn check(take workspace: Workspace, a: Operand, b: Operand, product: io.File) -> Traffic {
-  var buffers = workspace.into_strips(), checks = Traffic {}
-  is_right = remainders.is_product(
-    a.source.file,
-    b.source.file,
-    product,
-    remainders.Dropped {},
-    edit buffers,
-    edit checks,
-  )
+// Fails unless the finished file passes.
+pub fn check(
+  a: Operand,
+  b: Operand,
+  product: io.File,
+  dropped: Dropped,
+  edit strips: List<List<u8>>,
+  edit checks: Traffic,
+) {
+  is_right =
+    remainders.is_product(a.source.file, b.source.file, product, dropped, edit strips, edit checks)
   a.fail_if_changed()
   b.fail_if_changed()
   if not is_right { fail FailedCheck {} }
-  checks
 }

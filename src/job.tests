@@ -1,5 +1,5 @@
 import system { FakeDisk, OpenFile }
-import ./samples { Kind, product_of, sample }
+import ./samples { Kind, cut_for, product_of, sample }
 
 with Fs, Disk, FileInfo, FileControl = FakeDisk.new()
 
@@ -35,14 +35,15 @@ test "a bit that's flipped in any write fails the check, and no product appears"
   (a, b) = (sample(:noise, 40, 1), sample(:noise, 32, 2))
   io.save("a", a)
   io.save("b", b)
+  asked = Request { ..request, dropped: each(0, 13, 100) }
   earlier = Disk.write_at.calls.size
-  expect run(request).method is :compact(chosen) and chosen.layout.column_passes() == 1
+  expect run(asked).method is :compact(chosen) and chosen.layout.column_passes() == 1
   writes = Disk.write_at.calls.size - earlier
-  expect io.read("p") == product_of(a, b)
+  expect io.read("p") == product_of(a, b, asked.dropped)
   io.remove("p")
 
   with Writes = Countdown { left: each(0..writes) } {
-    with Disk = DamagingDisk { bit: each(0, 77) } { expect run(request) fails FailedCheck {} }
+    with Disk = DamagingDisk { bit: each(0, 77) } { expect run(asked) fails FailedCheck {} }
   }
 
   expect io.list_names(".") == ["a", "b"]
@@ -136,6 +137,66 @@ test "a run needs just the room that it asks for, and without it nothing is read
     Fs.free_bytes = needed - rounding_of(files) - 1
     expect run(asked) fails io.Error { reason: :full, .. }
   }
+}
+
+test "dropping bytes changes neither the layout nor the room, and leaves the upper ones" (
+  which: u8,
+  kinds: (Kind, Kind),
+  seed: u32,
+) {
+  set_time_limit(120s)
+  (long, short, limit, cores) = runs[which % runs.size]
+  a = sample(kinds.0, long, seed)
+  b = if short is some(size) { sample(kinds.1, size, 2) } else { copy a }
+  io.save("a", a)
+  io.save("b", b)
+  whole = Request { ..request, b: if short is none { "a" } else { "b" }, limit, cores }
+  asked = Request { ..whole, dropped: 1 + cut_for(a.size + b.size, seed) }
+
+  Fs.free_bytes = 0
+  needed = room_needed(whole)
+  expect room_needed(asked) == needed
+  Fs.free_bytes = needed
+  plain = run(whole)
+  io.remove("p")
+  report = run(asked)
+  expect io.read("p") == product_of(a, b, asked.dropped)
+    and report.product_size == io.read("p").size
+  expect report.method == plain.method and report.moved == plain.moved
+  expect io.list_names(".") == ["a", "b", "p"]
+}
+
+// Three times 0x55…56 is 0x100…02, and three times 0x55…55 is 0xff…ff.
+test "a carry through all the dropped bytes is kept, and nothing is rounded up without one" {
+  (lowest, limit) = (each<u8>(0x56, 0x55), each(1500, 4200, 1 << 20))
+  io.save("a", concat([[lowest], List.filled(1999, u8(0x55))]))
+  io.save("b", [3])
+  for (dropped, carried, plain) in [(1999, "\u{0}\u{1}", 1), (2000, "\u{1}", 0), (2001, "", 0)] {
+    _ = run(Request { ..request, limit, dropped })
+    expect io.read("p") == if lowest == 0x56 { copy carried.bytes } else { sample(:ones, plain, 0) }
+  }
+}
+
+// Cuts a file a byte too short or too long, and reports no error.
+type MiscuttingDisk { error: Int }
+
+MiscuttingDisk is Disk {
+  forward open, open_like, open_to_change, open_above, save_target, draft, draft_in_turn, draft_like
+  forward create_to_replace, publish, copy_range, read_at, read_at_yielding, sync, sync_yielding
+  forward reserve, truncate_and_reopen, write_at, size, stat_file, lock, is_locked, sync_parent
+  forward unlink, keep_open, free_space, close, real_path
+
+  fn resize(self, f: OpenFile, size: Int) -> Disk.resize { Disk.resize(f, size + @error) }
+}
+
+test "what's checked is the file that's left when the dropped bytes are gone" {
+  io.save("a", sample(:ones, 40, 1))
+  io.save("b", sample(:ones, 32, 2))
+  with Disk = MiscuttingDisk { error: each(-1, 1) } {
+    expect run(Request { ..request, dropped: 13 }) fails FailedCheck {}
+  }
+
+  expect io.list_names(".") == ["a", "b"]
 }
 
 fn room_needed(asked: Request) -> Int {

@@ -9,7 +9,7 @@ import ./job { FailedCheck, Report, Request, is_opened }
 import ./methods { Method, Workspace }
 import ./pieces { Operand }
 import ./plan
-import ./remainders
+import ./remainders { Dropped }
 import ./resumable { Run }
 import ./room
 import ./saves { Checked, Damaged, InUse, Job, Loaded, Record, Stamp, Store }
@@ -262,7 +262,8 @@ fn finish(
   draft.file.sync()
 
   buffers = workspace.size()
-  checks = job.check(workspace, long, short, draft.file)
+  var strips = workspace.into_strips(), checks = Traffic {}
+  job.check(long, short, draft.file, Dropped {}, edit strips, edit checks)
   run.note(edit store, Checked(draft.file.stat()))
   draft.close()
 
@@ -276,7 +277,11 @@ fn finish(
 fn confirm(run: Run, edit store: Store, take bench: Bench, has_operands: Bool) -> Report {
   Bench { workspace, long, short, draft, dropped: _ } = take bench
   buffers = workspace.size()
-  checks = if has_operands { job.check(workspace, long, short, draft.file) } else { Traffic {} }
+  var strips = workspace.into_strips(), checks = Traffic {}
+  if has_operands {
+    job.check(long, short, draft.file, Dropped {}, edit strips, edit checks)
+  }
+
   conclude(run, edit store, buffers, checks)
 }
 
