@@ -127,6 +127,7 @@ fn describe_shortage(shortage: TooLittleRoom, scratch: Path, home: Path) -> LogL
 table describe_other(job: OtherJob) -> LogLine {
   :operands        => "other operands"
   :product         => "another PRODUCT"
+  :dropped(saved)  => "--drop {saved}"
   :changed_operand => "an operand whose size or time has since changed"
 }
 

@@ -1,11 +1,11 @@
 // Takes a job through its stages, and saves its progress after each batch.
-import bytes
 import io
 import ./batches { Bench, StageFiles }
 import ./course { Course }
 import ./methods { Method }
 import ./passes { Moved }
 import ./pieces { Sum }
+import ./remainders { Remainders }
 import ./room { Remaining }
 import ./saves { Damaged, Part, Record, Store }
 import ./seams { BadPatch }
@@ -61,11 +61,21 @@ fn Run.kept_size(self) -> Int {
   if @is_written() { 0 } else { @course.stages[@record.progress.stage].kept }
 }
 
-fn Run.product_room(self) -> Int { Sum(@record.job.sizes.product()).room }
+// The number in the draft.
+pub fn Run.sum(self) -> Sum {
+  Sum(@record.job.sizes.product(), @record.job.dropped, @record.progress.length)
+}
+
+fn Run.product_room(self) -> Int { @sum().room }
+
+// The remainders of the bytes to drop. While this is none, those bytes have to stay in the draft.
+pub fn Run.of_dropped(self) -> Remainders? {
+  if @record.job.dropped == 0 { [0; 3] } else { @record.of_dropped }
+}
 
 fn Run.least_draft_size(self) -> Int {
   progress = @record.progress
-  if @is_written() { return progress.length }
+  if @is_written() and @of_dropped() is not none { return @sum().kept_length() }
   if (progress.stage, progress.step) > (@course.draft_stage(), 0) { @product_room() } else { 0 }
 }
 
@@ -83,7 +93,10 @@ pub fn Run.load(self, edit store: Store, edit bench: Bench) {
 // A record grows by less than this, as its numbers do. It also gains a byte for each lane.
 const record_growth = 128
 
-fn Run.largest_record(self) -> Int { bytes.encode(@record).size + record_growth + @course.at_once }
+fn Run.largest_record(self) -> Int {
+  filled = Record { ..@record, of_dropped: [u64.max_value(); 3] }
+  filled.encode().size + record_growth + @course.at_once
+}
 
 // Removes whatever an earlier run made after its last save, and then asks about the disk space.
 pub fn Run.make_sure_of_room(self, store: Store, draft: io.File) {
@@ -120,6 +133,12 @@ pub fn Run.note(edit self, edit store: Store, checked: saves.Checked?) {
   store.save(@record, (edit _kept) => {})
 }
 
+// After this, the bytes to drop are never needed again.
+pub fn Run.note_dropped(edit self, edit store: Store, found: Remainders) {
+  @record.of_dropped = found
+  @note(edit store, none)
+}
+
 pub data Stopped { percent_done: Int }
 
 // Does what's left of the multiplication, or stops at the first save after it has moved
@@ -134,10 +153,6 @@ pub fn Run.carry_on(edit self, edit store: Store, edit bench: Bench, stop_after:
         percent_done: @course.percent_done(@record.progress.stage, @record.progress.step),
       }
     }
-  }
-
-  if bench.draft.file.size() != @record.progress.length {
-    bench.draft.file.resize(@record.progress.length)
   }
 }
 

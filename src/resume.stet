@@ -18,7 +18,7 @@ import ./saves { Checked, Damaged, InUse, Job, Loaded, Record, Stamp, Store }
 pub data Resume { home: Path, name: Text, stop_after: Int? = none }
 
 // How the saved work differs from what was asked for.
-pub type OtherJob = operands | product | changed_operand
+pub type OtherJob = operands | product | dropped(saved: Int) | changed_operand
 
 // `least` is the smallest limit that it fits.
 pub data SavedLayoutNeeds { least: Int }
@@ -63,6 +63,9 @@ pub fn run(request: Request, options: Resume) -> Report {
       or (is_opened(a.name, request.b) and is_opened(b.name, request.a))
   }
 
+  // The product is checked as standing just as many bytes up as this run was asked to drop.
+  claim before remainders.is_product(_, _, _, dropped, _, _) { dropped.count == request.dropped }
+
   // It only goes on with work that was saved for this job.
   claim before methods.keep(_, _, _, _) { last difference returned none }
 
@@ -103,6 +106,7 @@ fn Asked.open(request: Request, options: Resume) -> Asked {
     operands: if a.path <= b.path { [a, b] } else { [b, a] },
     sizes: job.sizes_of(long, short),
     product: "{io.real_path(options.home).trim_suffix("/")}/{options.name}",
+    dropped: request.dropped,
   }
 
   Asked { long, short, job: named }
@@ -149,7 +153,7 @@ fn begin(
 
   parts = method.files(named.sizes.product()).per_grid
   var run = Run(method, Record { job: named, draft: number, scheme: method.scheme(), parts }, none)
-  bench = new_bench(method, long, short, io.create_new(draft, replacing: request.product))
+  bench = new_bench(request, method, long, short, io.create_new(draft, replacing: request.product))
   {
     bench.draft.file.lock(0s)
     run.make_sure_of_room(store, bench.draft.file)
@@ -181,15 +185,12 @@ fn go_on(
   run = Run(method, record, record.moved + saved.size)
   if is_named {
     io.sync_parent(request.product)
-    return confirm(
-      run,
-      edit store,
-      new_bench(method, long, short, io.open(request.product)),
-      is_same,
-    )
+    named = new_bench(request, method, long, short, io.open(request.product))
+    return confirm(run, edit store, named, is_same)
   }
 
-  var bench = new_bench(method, long, short, reopen_draft(job.draft_path(request, record.draft)))
+  draft = reopen_draft(job.draft_path(request, record.draft))
+  var bench = new_bench(request, method, long, short, draft)
   run.load(edit store, edit bench)
   run.make_sure_of_room(store, bench.draft.file)
   finish(request, options, run, edit store, bench)
@@ -205,12 +206,14 @@ fn has_named_product(request: Request, record: Record) -> Bool {
 // Once the product has its name, it may have replaced an operand.
 fn difference(saved: Job, asked: Job, is_named: Bool) -> OtherJob? {
   claim if not is_named { (result is none) == (saved == asked) }
+  claim if result is none { saved.dropped == asked.dropped }
 
   if saved.operands.map(stamp => copy stamp.path) != asked.operands.map(stamp => copy stamp.path) {
     return :operands
   }
 
   if saved.product != asked.product { return :product }
+  if saved.dropped != asked.dropped { return :dropped(saved.dropped) }
   if saved == asked { return none }
   if not is_named { return :changed_operand }
   for i, stamp in asked.operands {
@@ -221,6 +224,7 @@ fn difference(saved: Job, asked: Job, is_named: Bool) -> OtherJob? {
 }
 
 fn new_bench(
+  request: Request,
   method: Method,
   take long: Operand,
   take short: Operand,
@@ -229,7 +233,13 @@ fn new_bench(
   proved require method.is_sound()
 
   cores.at_most(method.workers())
-  Bench { workspace: Workspace(method), long, short, draft: CountedFile(draft) }
+  Bench {
+    workspace: Workspace(method),
+    long,
+    short,
+    draft: CountedFile(draft),
+    dropped: request.dropped,
+  }
 }
 
 fn reopen_draft(path: Path) -> io.File {
@@ -259,11 +269,19 @@ fn finish(
 ) -> Report {
   run.carry_on(edit store, edit bench, options.stop_after)
   Bench { workspace, long, short, draft, dropped: _ } = take bench
-  draft.file.sync()
-
   buffers = workspace.size()
   var strips = workspace.into_strips(), checks = Traffic {}
-  job.check(long, short, draft.file, Dropped {}, edit strips, edit checks)
+  found = run.of_dropped() else {
+    fresh = remainders.of_dropped(draft.file, request.dropped, edit strips, edit checks)
+    run.note_dropped(edit store, fresh)
+    fresh
+  }
+
+  if draft.file.size() != run.sum().kept_length() { run.sum().finish(draft.file) }
+  draft.file.sync()
+
+  dropped = Dropped { count: request.dropped, found }
+  job.check(long, short, draft.file, dropped, edit strips, edit checks)
   run.note(edit store, Checked(draft.file.stat()))
   draft.close()
 
@@ -275,11 +293,12 @@ fn finish(
 
 // Checks the product that an earlier run named, unless that has replaced an operand.
 fn confirm(run: Run, edit store: Store, take bench: Bench, has_operands: Bool) -> Report {
-  Bench { workspace, long, short, draft, dropped: _ } = take bench
+  Bench { workspace, long, short, draft, dropped: count } = take bench
+  dropped = Dropped { count, found: run.of_dropped() else fail Damaged {} }
   buffers = workspace.size()
   var strips = workspace.into_strips(), checks = Traffic {}
   if has_operands {
-    job.check(long, short, draft.file, Dropped {}, edit strips, edit checks)
+    job.check(long, short, draft.file, dropped, edit strips, edit checks)
   }
 
   conclude(run, edit store, buffers, checks)
@@ -289,7 +308,7 @@ fn conclude(run: Run, edit store: Store, buffers: Int, checks: Traffic) -> Repor
   // The product has its name, so a signal is too late to stop the job.
   tasks.uncanceled(forever, () => store.clear())
   Report {
-    product_size: run.record.progress.length,
+    product_size: run.sum().kept_length(),
     method: run.method,
     files_per_grid: run.record.parts.size,
     buffers,

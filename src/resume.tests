@@ -7,7 +7,14 @@ import ./room
 with Fs, Disk, FileInfo, FileControl = FakeDisk.new()
 
 // With no short operand, it's a square.
-data Case { long: Size, short: Size?, limit: Int, cores: Int = 1, kind: Kind = :noise }
+data Case {
+  long: Size,
+  short: Size?,
+  limit: Int,
+  cores: Int = 1,
+  kind: Kind = :noise,
+  dropped: Int = 0,
+}
 
 const tiny = Case { long: 40, short: 30, limit: 900 }
 const compact = Case { long: 3000, short: 2500, limit: 1500 }
@@ -26,6 +33,11 @@ const cases: List<Case> = [
   held,
   packed,
   square,
+  Case { ..tiny, dropped: 33 },
+  Case { ..compact, short: none, kind: :ones, dropped: 3001 },
+  Case { ..stretches, dropped: 1 },
+  Case { ..packed, dropped: 49_003 },
+  Case { ..square, kind: :runs, dropped: 500_001 },
 ]
 
 const options = Resume { home: ".", name: "p" }
@@ -46,9 +58,10 @@ fn set_up(case: Case) -> (Request, List<u8>) {
     scratch_folder: "work",
     limit: case.limit,
     cores: case.cores,
+    dropped: case.dropped,
   }
 
-  (request, product_of(a, b))
+  (request, product_of(a, b, case.dropped))
 }
 
 fn expect_nothing_left() {
@@ -123,14 +136,20 @@ fn check_one_stop(case: Case, changes_of: fn(Int) -> Int, seed: Int) {
   was_over = earlier == product and io.list_names("work") == ["mine"]
 
   report = run(request, options)
-  expect io.read("p") == product and report.checks == unbroken.checks
+  expect io.read("p") == product and report.product_size == product.size
+
+  // The dropped bytes aren't read again once their remainders are saved, which is after the passes.
+  cut = min(case.dropped, (case.long + (case.short else case.long)).round_up(8))
+  expect report.checks == unbroken.checks
+    or (report.moved.all() == report.moved.saves
+      and report.checks == Traffic { read: unbroken.checks.read - cut })
   expect_nothing_left()
   if was_over { return }
 
   // If the second run has only the check to do, the first may have done some or all of it too.
   (total, second) = (unbroken.moved.all().total(), report.moved.all().total())
   check = if report.moved.all() == report.moved.saves { unbroken.checks.total() } else { 0 }
-  records = if case == tiny { 600 } else { 0 }
+  records = if case.long == tiny.long { 600 } else { 0 }
   expect first + second - check - total <= max(total / 10, 2 * unbroken.buffers + records)
   expect (report.earlier else 0) <= first
 }
@@ -142,6 +161,17 @@ test "after a power cut at any change, a tiny job is finished by the same reques
     expect changes < 220
     at
   }, each(0, 1, 2))
+}
+
+test "so is one that drops bytes, after a power cut at any change near its end" {
+  set_time_limit(120s)
+  back = each(0..50)
+  case = each(
+    Case { ..tiny, dropped: 1 },
+    Case { ..tiny, dropped: 99 },
+    Case { ..stretches, dropped: 30_001 },
+  )
+  check_one_stop(case, changes => changes - back, each(0, 1, 2))
 }
 
 test "a power cut anywhere in any kind of job costs at most a tenth, or the workers' strips" (
@@ -172,7 +202,7 @@ test "power cuts one after another, with other limits and cores, still end in th
 
 test "a product that replaces an operand is made once, wherever the power is cut" {
   set_time_limit(120s)
-  (usual, product) = set_up(tiny)
+  (usual, product) = set_up(Case { ..tiny, dropped: each(0, 33) })
   (_, changes) = unbroken_run(usual)
   (request, own) = (Request { ..usual, product: "a" }, Resume { ..options, name: "a" })
   Disk.power_loss_after = changes - each(0..30)
@@ -250,7 +280,7 @@ fn saved_names() -> List<Text> {
 fn saved_files() -> List<(Text, List<u8>)> { saved_names().map(name => (name, Fs.files[name])) }
 
 test "no refusal harms the saved work" {
-  (request, product) = set_up(each(compact, stretches, packed))
+  (request, product) = set_up(Case { ..each(compact, stretches, packed), dropped: each(0, 7) })
   stop_after_saves(request, 3)
   (saved, stat) = (saved_files(), io.open("b").stat())
 
@@ -268,6 +298,10 @@ test "no refusal harms the saved work" {
     Request { ..request, product: "work/p" },
     Resume { ..options, home: "work" },
   ) fails OtherJob.product
+  for dropped in [0, 7, 8].filter(count => count != request.dropped) {
+    expect run(Request { ..request, dropped }, options) fails OtherJob.dropped(request.dropped)
+  }
+
   expect run(Request { ..request, limit: 400 }, options) fails SavedLayoutNeeds { .. }
 
   file_details.set_times("b", system.FileTime.from_seconds(1), stat.modified)
@@ -374,6 +408,42 @@ test "saved work that's damaged or partly missing never gives a wrong product" (
   is_afresh = damage is :remove and not saved_names().any(left => left.starts_with("work/"))
   is_sure = if damage is :remove { not is_afresh } else { is_shorter and name.starts_with("work/") }
   check_damage(request, product, is_sure)
+}
+
+// Takes a job from its last save to where the draft has been cut short, and returns its name.
+fn stop_after_cut(request: Request, product: [u8]) -> Text {
+  draft = saved_names()[0]
+  for changes in 0..20 {
+    expect not cut_power(request, changes, 0)
+    if Fs.files[draft] == product { return draft }
+  }
+
+  panic("the draft was never cut")
+}
+
+test "a draft that's damaged before or after its dropped bytes are cut off is found out" {
+  (request, product) = set_up(Case { ..compact, dropped: 2001 })
+  stop_after_saves(request, 100)
+  draft = if each(false, true) { stop_after_cut(request, product) } else { saved_names()[0] }
+  how = each(0..3)
+  edit contents = Fs.files[draft]
+  match how {
+    0 => contents[0] ^= 1
+    1 => contents[contents.size - 1] ^= 1
+    else => contents.truncate(contents.size - 1)
+  }
+
+  check_damage(request, product, true)
+}
+
+test "another count is refused to the very end, even once the product has its name" {
+  (request, product) = set_up(Case { ..tiny, dropped: 33 })
+  (_, changes) = unbroken_run(request)
+  _ = cut_power(request, changes - each(0..30), 0)
+  if not io.exists("work/bigmul-saved.progress") { return }
+
+  expect run(Request { ..request, dropped: each(0, 32) }, options) fails OtherJob.dropped(33)
+  expect run(request, options).product_size == product.size and io.read("p") == product
 }
 
 test "an operand that changed but kept its size and time fails the check" {

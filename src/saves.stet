@@ -7,6 +7,7 @@ import system { FileTime }
 import ./batches { Progress }
 import ./counted { Traffic }
 import ./methods { Scheme }
+import ./remainders { Remainders }
 import ./room
 import ./shapes { Sizes }
 import ./workers
@@ -15,7 +16,9 @@ import ./workers
 pub data Stamp { path: Text, size: Size, modified: FileTime }
 
 // The operands are in the order of their paths.
-pub data Job { operands: List<Stamp>, sizes: Sizes, product: Text }
+pub data Job { operands: List<Stamp>, sizes: Sizes, product: Text, dropped: Int = 0 }
+
+pub Job is Bytes { skip dropped }
 
 // The draft as it was when it passed the check. A rename keeps all three.
 pub data Checked { size: Int, modified: FileTime, inode: Int }
@@ -32,9 +35,39 @@ pub data Record {
   progress: Progress = Progress {},
   moved: Int = 0,  // What all the runs had moved before this record was written.
   checked: Checked? = none,
+  of_dropped: Remainders? = none,  // Those of the bytes to drop, once they've been read.
 }
 
-pub Record is Bytes { is_saved = true }
+pub Record is Bytes {
+  is_saved = true
+  skip of_dropped
+}
+
+// The two skipped fields follow the record, and only if the job drops something. So no other job
+// moves a byte more for them.
+data Appendix { dropped: Int, of_dropped: Remainders? } where dropped > 0
+
+Appendix is Bytes { is_saved = true }
+
+pub fn Record.encode(self) -> List<u8> {
+  var encoded = bytes.encode(self)
+  if @job.dropped > 0 {
+    bytes.encode_to(Appendix { dropped: @job.dropped, of_dropped: @of_dropped }, edit encoded)
+  }
+
+  encoded
+}
+
+fn Record.decode(encoded: [u8]) -> Record? {
+  var at = 0
+  var record = try bytes.try_decode_at<Record>(encoded, edit at)
+  if at < encoded.size {
+    appendix = try bytes.try_decode<Appendix>(encoded[at..])
+    (record.job.dropped, record.of_dropped) = (appendix.dropped, appendix.of_dropped)
+  }
+
+  record
+}
 
 pub data InUse {}
 pub data Damaged {}
@@ -100,7 +133,7 @@ pub fn Store.load(edit self) -> Loaded? {
   @moved.read_from(file, header_size, edit encoded)
   if crc.crc32c(0, encoded) != checksum { fail Damaged {} }
   @record_size = header_size + encoded.size
-  Loaded { record: bytes.try_decode<Record>(encoded) else fail Damaged {}, size: stat.size }
+  Loaded { record: Record.decode(encoded) else fail Damaged {}, size: stat.size }
 }
 
 // What follows the record in its file, as that's read or written from its start.
@@ -126,7 +159,7 @@ pub fn Store.load_kept(edit self, size: Int, f: fn(edit Kept) fails io.Error) {
 
 // Replaces the record, all at once. The caller has synced the files that the new one stands for.
 pub fn Store.save(edit self, record: Record, add_kept: fn(edit Kept) fails io.Error) {
-  encoded = bytes.encode(record)
+  encoded = record.encode()
   head = concat([u16(encoded.size).le_bytes(), crc.crc32c(0, encoded).le_bytes(), encoded])
   var kept = Kept { file: @create_file(next_record_name), at: 0, moved: Traffic {} }
   kept.write(head)

@@ -65,6 +65,16 @@ test "a record with a flipped bit, or one that's cut short or too long, is damag
   }
 }
 
+test "a record keeps what its job drops, and has no more bytes for that if it drops nothing" {
+  var record = record_at(1)
+  expect record.encode() == bytes.encode(record)
+  record.job.dropped = each(1, Int.max_value())
+  record.of_dropped = each<Remainders?>(none, [0, 5, u64.max_value()])
+  var store = new_store()
+  store.save(record, (edit _kept) => {})
+  expect store.load()?.record == record
+}
+
 const part = Part { stage: 3, number: 12, size: 100 }
 
 test "a part that's missing or has another size is damage, and so is one with no record" {
