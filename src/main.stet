@@ -1,4 +1,5 @@
-// bigmul A B PRODUCT --memory SIZE [--scratch FOLDER | --resume FOLDER [--stop-after SIZE]]
+// bigmul A B PRODUCT --memory SIZE [--drop SIZE]
+//   [--scratch FOLDER | --resume FOLDER [--stop-after SIZE]]
 import cli
 import cores
 import io
@@ -23,6 +24,7 @@ data Options {
   b: cli.File,
   product: cli.File,
   memory: Text,        // the most for working buffers, in bytes or as 64K, 512M or 2G
+  dropped: Text?,      // leave out this many of the product's lowest bytes, which rounds it down
   scratch: cli.File?,  // where scratch files go (default: PRODUCT's folder)
   resume: cli.File?,   // where the work is saved, so that the same command can go on after a stop
   stop_after: Text?,   // with --resume, stop at the first save after moving this many bytes
@@ -36,6 +38,7 @@ Options is cli.Cli {
   b as "B",
   product as "PRODUCT",
   memory as "-m --memory SIZE",
+  dropped as "--drop SIZE",
   scratch as "-s --scratch FOLDER",
   resume as "--resume FOLDER",
   stop_after as "--stop-after SIZE"
@@ -95,16 +98,17 @@ fn outline_of(report: Report) -> Outline {
 
 fn describe_traffic(traffic: Traffic) -> Text { "{traffic.read} read, {traffic.written} written" }
 
-fn describe(report: Report, limit: Int, is_saving: Bool) -> Text {
+fn describe(report: Report, request: Request, is_saving: Bool) -> Text {
   (outline, moved) = (outline_of(report), report.moved)
   all = moved.all().plus(report.checks)
+  dropped = if request.dropped > 0 { "\ndropped: {request.dropped} bytes" } else { "" }
   saves = if is_saving { "\n  saves:    {describe_traffic(moved.saves)}" } else { "" }
   resumed = if report.earlier is some(bytes) { "\nresumed: after {bytes} bytes" } else { "" }
   """
-    product: {report.product_size} bytes, passed 3 remainder checks
+    product: {report.product_size} bytes, passed 3 remainder checks{dropped}
     pieces:  {outline.pieces} of {outline.piece_size} bytes, modulo 2^{outline.ring_bits} + 1
     layout:  {outline.layout}
-    memory:  {report.buffers} of {limit} bytes, for {outline.workers.with_noun("worker", "workers")}
+    memory:  {report.buffers} of {request.limit} bytes, for {outline.workers.with_noun("worker", "workers")}
     moved:   {all.total()} bytes ({describe_traffic(all)})
       operands: {describe_traffic(moved.operands)}
       scratch:  {describe_traffic(moved.scratch)}
@@ -167,7 +171,7 @@ fn multiply(request: Request, product_folder: Path, saving: Resume?) -> u8 {
     }
   }
 
-  Console.print(describe(report, request.limit, saving is not none))
+  Console.print(describe(report, request, saving is not none))
   0
 }
 
@@ -176,6 +180,9 @@ fn main() -> u8 {
   limit = settings.SizeBase.binary.parse_size(options.memory) else return cli.report(
     cli.invalid("bigmul", "--memory takes a size, such as 65536, 512M or 2G")
   )
+
+  dropped = settings.SizeBase.binary.parse_size(options.dropped else "0")
+    else return cli.report(cli.invalid("bigmul", "--drop takes a size, such as 65536, 512M or 2G"))
 
   var stop_after: Int? = none
   if options.stop_after is some(size) {
@@ -198,6 +205,7 @@ fn main() -> u8 {
     scratch_folder,
     limit,
     cores: cores.count(),
+    dropped,
   }
 
   (before, after) = options.product.setting().path_text().cut_last('/')

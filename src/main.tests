@@ -594,12 +594,13 @@ test "Ctrl-C near the end never makes a finished job look stopped" with scenario
   set_time_limit(120s)
   with_small_operands(() => {
     write_file("work/mine", "")
+    dropped = each(0, 33)
     before = sim.file_operations()
-    expect run_command("{small_run} {saving}").exit_code == 0
+    expect run_command("{small_run} {saving} --drop {dropped}").exit_code == 0
     count = sim.file_operations() - before
     expect count < saving_operations
 
-    command = "a b a -m 900 {saving}"
+    command = "a b a -m 900 {saving} --drop {dropped}"
     process = start_command(command)
     (exit_code, _) = sim.pause_at_file_operation(
       count - each(0..40),
@@ -612,7 +613,7 @@ test "Ctrl-C near the end never makes a finished job look stopped" with scenario
       expect exit_code == 130 and run_command(command).exit_code == 0
     }
 
-    expect read_file_bytes("a") == product_of(a[..40], b[..30])
+    expect read_file_bytes("a") == product_of(a[..40], b[..30], dropped)
     expect names() == ["a", "b", "old", "work/mine"]
   })
 }
@@ -657,5 +658,136 @@ test "damage is reported with 1, or with 3 by the check, and the next run starts
     expect read_file_bytes("old") == "an earlier product".bytes
     afresh = run_command(command)
     expect afresh.exit_code == 0 and not afresh.stdout.contains("resumed")
+  })
+}
+
+test "the report gives the size of the file, and then what was dropped" with scenarios {
+  with_tool(() => {
+    write_file("a", "/Qm*")
+    write_file("b", "c>'")
+    write_file("m", "'vb'")
+    outcome = run_command("a b p --memory 1M --drop 5")
+    expect outcome.exit_code == 0 and read_file_bytes("p") == product_of("/Qm*", "c>'", 5)
+    expect outcome.stdout.starts_with(
+      "product: 2 bytes, passed 3 remainder checks\ndropped: 5 bytes\npieces: "
+    )
+
+    expected = """
+      product: 5 bytes, passed 3 remainder checks
+      pieces:  2 of 8 bytes, modulo 2^256 + 1
+      layout:  in memory
+      memory:  240 of 240 bytes, for 1 worker
+      moved:   25 bytes (17 read, 8 written)
+        operands: 6 read, 0 written
+        scratch:  0 read, 0 written
+        product:  0 read, 8 written
+        carries:  0 read, 0 written
+        checks:   11 read, 0 written
+
+      """
+    expect run_command("p m q --memory 240") == CommandResult { stdout: expected }
+  })
+}
+
+test "bytes are dropped from a grid, and from stretches in place, and --drop 0 is no option"
+    with scenarios {
+  x = concat([repeated(".ZX+A.iY*k2?ssm*lmU)?(j4HX5h2lJjz:0mlt;R/i~+k", 2997), "m2b"])
+  y = concat([repeated("Ul6XFrp1S/]GPHPUfjoTuL#bS[I:gI5ZlSm@.MLpBL=Y$", 2497), "t=#"])
+  with_tool(() => {
+    write_file("a", x)
+    write_file("b", y)
+    write_file("three", [u8(3)])
+    expect run_command("a b p --memory 8K --drop 2501").exit_code == 0
+    upper = product_of(x, y, 2501)
+    expect read_file_bytes("p") == upper
+    expect run_command("p three p --memory 4200 --drop 2K").exit_code == 0
+    expect read_file_bytes("p") == product_of(upper, [3], 2048)
+
+    expected = """
+      product: 951 bytes, passed 3 remainder checks
+      pieces:  128 of 8 bytes, modulo 2^256 + 1
+      layout:  2 x 2 x 2 x 2 x 2 x 2 x 2 x 1 grid, in 2 scratch files of 5120 bytes
+      memory:  176 of 176 bytes, for 1 worker
+      moved:   218879 bytes (110391 read, 108488 written)
+        operands: 952 read, 0 written
+        scratch:  107520 read, 107520 written
+        product:  0 read, 952 written
+        carries:  16 read, 16 written
+        checks:   1903 read, 0 written
+
+      """
+    expect run_command("p three q --memory 176 --drop 0") == CommandResult { stdout: expected }
+  })
+}
+
+test "dropping the product's length or more leaves an empty file" with scenarios {
+  with_tool(() => {
+    (size, count) = each(("6", 6), ("1G", 1 << 30), ("8000000T", 8_000_000 << 40))
+    write_file("a", "abc")
+    outcome = run_command("a a old --memory 1M --drop {size}")
+    expect outcome.exit_code == 0 and read_file_bytes("old") == []
+    expect outcome.stdout.starts_with(
+      "product: 0 bytes, passed 3 remainder checks\ndropped: {count} bytes\n"
+    )
+
+    expected = """
+      product: 0 bytes, passed 3 remainder checks
+      pieces:  1 of 8 bytes, modulo 2^256 + 1
+      layout:  in memory
+      memory:  160 of 160 bytes, for 1 worker
+      moved:   14 bytes (6 read, 8 written)
+        operands: 3 read, 0 written
+        scratch:  0 read, 0 written
+        product:  0 read, 8 written
+        carries:  0 read, 0 written
+        checks:   3 read, 0 written
+
+      """
+    expect run_command("old a q --memory 160") == CommandResult { stdout: expected }
+  })
+}
+
+test "zeros at the bottom of what's kept stay, and those at its top go" with scenarios {
+  with_tool(() => {
+    write_file("a", [u8(255), 0, 0, 7, 0, 0])
+    write_file("b", [u8(1), 0])
+    expect run_command("a b p -m 1K --drop 1").exit_code == 0 and read_file_bytes("p") == [0, 0, 7]
+  })
+}
+
+test "a --drop that can't be read is a wrong command, and no other changes the least limit"
+    with scenarios {
+  with_tool(() => {
+    wrong = run_command("a b p --memory 1M --drop={each("half", "-1", "0.5", "", "9999999999T")}")
+    expect wrong.exit_code == 2 and wrong.stdout == "" and wrong.stderr.contains("--drop")
+    expect run_command("a b p --memory 0 --drop 700") == run_command("a b p --memory 0")
+    expect_nothing_new()
+  })
+}
+
+test "whatever fails, a run that drops bytes leaves the old product or the new one" with scenarios {
+  with_small_operands(() => scenarios.check_all_or_nothing("{small_run} --drop 33"))
+}
+
+test "two runs at once that drop different bytes don't mix" with scenarios {
+  with_small_operands(
+    () => scenarios.check_concurrent("{small_run} --drop 33", "{small_run} --drop 5")
+  )
+}
+
+test "a stopped job says what it drops if it's given another count, and goes on with its own"
+    with scenarios {
+  with_work_folder(() => {
+    command = "a b p -m 1K {saving}"
+    expect run_command("{command} --drop 0.5K --stop-after 5K").exit_code == 4
+    expect run_command("{command} {each("", "--drop 511")}")
+      == refusal(1, "the work in \"work\" was saved for --drop 512")
+
+    outcome = run_command("{command} --drop 512")
+    expect outcome.stdout.starts_with(
+      "product: 288 bytes, passed 3 remainder checks\ndropped: 512 bytes\n"
+    )
+    expect outcome.stdout.contains("resumed") and read_file_bytes("p") == product_of(a, b, 512)
+    expect names() == ["a", "b", "old", "p", "work/mine"]
   })
 }
