@@ -63,7 +63,7 @@ None.
   up to 2 MiB, for the runtime's rounding. Stretches leave room for all of their rounding if they can.
   No more cores are started than there are workers.
 - Where there would be two to four workers, there are fewer if the runtime's rounding would take the
-  buffers more than 1 MiB past the limit. That changes neither the grid nor the stretches.
+  buffers more than 768 KiB past the limit. That changes neither the grid nor the stretches.
 - Two names for one file are a square, whose operand is read once to multiply. The check reads it once
   under each different name. Two files with equal contents aren't a square.
 - Ctrl-C takes effect when the strip in hand is done. A second one ends the program at once.

@@ -10,6 +10,7 @@ import ./passes { Moved }
 import ./pieces { Operand, Sum }
 import ./plan { Layout, Plan }
 import ./room { Files }
+import ./rounding
 import ./shapes { Shape, Sizes, Team }
 import ./stretch_work
 import ./stretches { Relay, Stretch }
@@ -134,13 +135,14 @@ pub fn choose(sizes: Sizes, limit: Int, cores: Int) -> Method {
 
   found = stretches.choose(sizes, limit, cores)
   grid = choose_grid(sizes, limit, cores) catch refusal {
-    if found is some(relay) { return :stretches(relay) }
+    if found is some(relay) { return rounding.leave_room(:stretches(relay), limit) }
     smallest = stretches.layouts(sizes).min_by(stretch => stretch.memory(1)) else fail refusal
     fail plan.TooLittleMemory { least: min(refusal.least, smallest.memory(1)) }
   }
 
   prove (found is not none) == fits_stretches(sizes, limit)
-  if found is some(relay) and grid.traffic() > 0 { :stretches(relay) } else { grid }
+  best: Method = if found is some(relay) and grid.traffic() > 0 { :stretches(relay) } else { grid }
+  rounding.leave_room(best, limit)
 }
 
 // The same among grids. If both methods' move as little, it takes the vector method's.
@@ -215,11 +217,13 @@ pub fn keep(scheme: Scheme, sizes: Sizes, limit: Int, cores: Int) -> Method? {
   if not scheme.is_listed(sizes) { return none }
   least = scheme.least_memory()
   if least > limit { fail plan.TooLittleMemory { least } }
-  match scheme {
+  method: Method = match scheme {
     :compact(layout) => :compact(Plan { layout, workers: plan.most_workers(layout, limit, cores) })
     :vector(shape) => :vector(Team { shape, workers: shapes.most_workers(shape, limit, cores) })
     :stretches(stretch) => :stretches(stretches.relay_for(stretch, limit, cores))
   }
+
+  rounding.leave_room(method, limit)
 }
 
 pub type Workspace =

@@ -354,7 +354,7 @@ fn Team.rank(self) -> (Int, Int) { (@shape.traffic(), -@workers) }
 // the limit. So those after the first few need this much room as well. It was measured at 100 to
 // 250 KiB.
 const core_size = 384 << 10
-const uncounted_cores = 4
+pub const uncounted_cores = 4
 
 // They also need room for the runtime to round their strips up to pages of 2 MiB. It was measured
 // to do that only where it adds under an eighth.

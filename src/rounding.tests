@@ -1,0 +1,58 @@
+import ./shapes { Sizes }
+
+const mib = 1 << 20
+const kib = 1 << 10
+
+// These were measured, by filling a list and reading the process's size.
+test added_to {
+  3 * mib + 128 * kib  => 0
+  4 * mib              => 65_536
+  5 * mib + 56 * kib   => 0
+  5 * mib + 64 * kib   => mib
+  7 * mib + 512 * kib  => 589_824
+  14 * mib + 300 * kib => 0
+  31 * mib + 128 * kib => 983_040
+  33 * mib + 128 * kib => 0
+}
+
+fn operands_of(long: Size, short: Size) -> Sizes { Sizes { long, short, is_square: false } }
+
+// Each of their strips is rounded up by 0.6 MiB.
+test "two operands of 270 MiB get a worker fewer where the limit has no room for the rounding" {
+  sizes = operands_of(270 * mib, 270 * mib)
+  limit = each(2_327_262_400, 31_772_864)
+  (tight, roomy) = (methods.choose(sizes, limit, 4), methods.choose(sizes, limit + 2 * mib, 4))
+  expect tight.workers() == 3 and roomy.workers() == 4 and roomy.memory() == limit
+  expect tight.scheme() == roomy.scheme()
+  expect methods.keep(roomy.scheme(), sizes, limit, 4) == tight
+}
+
+type Kibibytes = Int where 1 <= it <= 4 << 20
+
+test "in the tightest limit, workers are taken away just as far as that helps" (
+  kibibytes: Kibibytes,
+  shift: u8,
+  times: u8,
+) {
+  sizes = operands_of(kibibytes * kib, (kibibytes * kib) >> (shift % 12))
+  roomy = methods.choose(sizes, mib + sizes.short / 8 * (1 + Int(times)), 4)
+  limit = roomy.memory()
+  for tight in [leave_room(roomy, limit), methods.choose(sizes, limit, 4)] {
+    is_least = tight.workers() == 1 or tight is :compact(_)
+    expect rounded_memory(tight) <= limit + if is_least { 2 * mib } else { 768 * kib }
+  }
+
+  expect leave_room(roomy, rounded_memory(roomy) - 768 * kib) == roomy
+}
+
+// A single worker's stacks take a MiB less, which is what makes room for this.
+test "stretches with one worker are never rounded up by more than 2 MiB" {
+  set_time_limit(120s)
+  for short in mib..33 * mib by 16 * kib {
+    sizes = operands_of(1 << 30, short)
+    for stretch in stretches.layouts(sizes) {
+      limit = stretch.memory(1)
+      expect rounded_memory(methods.choose(sizes, limit, 1)) <= limit + 2 * mib
+    }
+  }
+}
