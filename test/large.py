@@ -26,7 +26,7 @@ def proc_numbers(pid, name):
         return {key: int(n) for key, n in re.findall(r"(\w+):\s+(\d+)", file.read())}
 
 
-def multiply(a, b, limit, cores=4):
+def multiply(a, b, limit, cores=4, drop=0):
     """Returns the product's bytes and the number of sides that the grid had. With no b, it squares."""
     global report
     for name, contents in [("a", a), ("b", b or b"")]:
@@ -38,6 +38,7 @@ def multiply(a, b, limit, cores=4):
             os.posix_fadvise(file.fileno(), 0, 0, os.POSIX_FADV_DONTNEED)
 
     command = [os.environ["PROGRAM"], "a", "b" if b else "a", "p", "--memory", str(limit)]
+    command += ["--drop", str(drop)] if drop else []
     child = subprocess.Popen(command, stdout=subprocess.PIPE, text=True, env={"STET_CORES": str(cores)})
 
     # The peak in a child's resource usage would include this script's own memory, so watch it run.
@@ -93,6 +94,7 @@ os.chdir("files")
 # Every bit set: (2^n - 1)^2 is 2^2n - 2^(n+1) + 1.
 ones = b"\xff" * SIZE
 assert multiply(ones, ones, SIZE // 4)[0] == b"\x01" + bytes(SIZE - 1) + b"\xfe" + ones[1:]
+assert multiply(ones, ones, SIZE // 4, drop=SIZE - 1)[0] == b"\x00\xfe" + ones[1:]
 del ones
 
 # Python can't multiply two long numbers in good time, so each layout has to agree with the others,
@@ -114,6 +116,11 @@ for limit in [300 * int(SIZE**0.5), SIZE // 4, 9 * SIZE]:
 
 tight, sides = multiply(a, b, 80 * int(SIZE**0.5))
 assert tight == product and sides > 2
+
+# The cut may be anywhere, in any layout.
+for limit, drop in [(SIZE // 4, 1), (SIZE // 4, SIZE + 12345), (9 * SIZE, SIZE), (300 * int(SIZE**0.5), SIZE - 3)]:
+    assert multiply(a, b, limit, drop=drop)[0] == product[drop:]
+    assert report.startswith(f"product: {len(product) - drop} bytes, passed 3 remainder checks\ndropped: {drop} bytes\n")
 del product, tight
 
 # It can multiply a long one by a short one, a stretch at a time.
@@ -130,6 +137,7 @@ for size in [1, 5000, 20_001, SIZE // 64 + 5]:
 size = SIZE // 64
 product = multiply(b"\xff" * SIZE, b"\xff" * size, 16 * size + 4096)[0]
 assert product == b"\x01" + bytes(size - 1) + b"\xff" * (SIZE - size) + b"\xfe" + b"\xff" * (size - 1)
+assert multiply(b"\xff" * SIZE, b"\xff" * size, 16 * size + 4096, drop=size - 5)[0] == product[size - 5 :]
 
 # A square has a layout of its own, and so does an operand that's short enough to be held in memory.
 # The tighter limits get the compact method.

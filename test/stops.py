@@ -62,16 +62,22 @@ def number(name, report):
     return int(re.search(r"\d+", line(name, report))[0])
 
 
-def check(operands, limit):
-    saving = ["--resume", "work"]
-    code, plain, _ = run(operands, limit, [])
+def check(operands, limit, drop=0):
+    dropping = ["--drop", str(drop)] if drop else []
+    saving = ["--resume", "work", *dropping]
+    code, plain, _ = run(operands, limit, dropping)
     assert code == 0, plain
     os.rename("p", "expected")
 
     def expect_finished(code, report):
         if code != -signal.SIGKILL:
             assert code == 0, report
-            assert all(line(name, report) == line(name, plain) for name in ["layout", "checks"])
+            assert all(line(name, report) == line(name, plain) for name in ["product", "layout"])
+
+            # A run that has only the check to do may find the dropped bytes' remainders saved.
+            is_cut = drop and line("product", report.split("scratch:")[1]) == "0 read, 0 written"
+            checks = [line("checks", plain), f"{number('checks', plain) - drop} read, 0 written"]
+            assert line("checks", report) in checks[: 2 if is_cut else 1]
         assert filecmp.cmp("p", "expected", shallow=False)
         assert sorted(os.listdir()) == ["a", "b", "expected", "p", "work"] and os.listdir("work") == ["mine"]
         os.remove("p")
@@ -133,12 +139,14 @@ write("a", noise(SIZE + 3))
 write("b", noise(SIZE - 1001))
 check(["a", "b"], roomy)
 check(["a", "b"], tight)
+check(["a", "b"], roomy, drop=SIZE + 1)
 
 # A short operand that's held in memory, and a shorter one that's taken with stretches.
 write("b", noise(100 * int(SIZE**0.5)))
 check(["a", "b"], 700 * int(SIZE**0.5))
 write("b", noise(SIZE // 500))
 check(["a", "b"], roomy)
+check(["a", "b"], roomy, drop=3)
 
 # With every bit set, the carries between rows run through half of the product.
 write("a", b"\xff" * SIZE)
