@@ -135,14 +135,17 @@ pub fn choose(sizes: Sizes, limit: Int, cores: Int) -> Method {
 
   found = stretches.choose(sizes, limit, cores)
   grid = choose_grid(sizes, limit, cores) catch refusal {
-    if found is some(relay) { return rounding.leave_room(:stretches(relay), limit) }
+    if found is some(relay) { return :stretches(rounding.fit_relay(relay, limit)) }
     smallest = stretches.layouts(sizes).min_by(stretch => stretch.memory(1)) else fail refusal
     fail plan.TooLittleMemory { least: min(refusal.least, smallest.memory(1)) }
   }
 
   prove (found is not none) == fits_stretches(sizes, limit)
-  best: Method = if found is some(relay) and grid.traffic() > 0 { :stretches(relay) } else { grid }
-  rounding.leave_room(best, limit)
+  if found is some(relay) and grid.traffic() > 0 {
+    :stretches(rounding.fit_relay(relay, limit))
+  } else {
+    grid
+  }
 }
 
 // The same among grids. If both methods' move as little, it takes the vector method's.
@@ -158,13 +161,17 @@ fn choose_grid(sizes: Sizes, limit: Int, cores: Int) -> Method {
   vector = shapes.choose(sizes, limit, cores)
   compact = plan.choose(sizes.product(), sizes.is_square, limit, cores) catch refusal {
     // The compact method needs far less memory at every size, but the rule doesn't rest on that.
-    if vector is some(team) { return :vector(team) }
+    if vector is some(team) { return :vector(rounding.fit_team(team, limit)) }
     smallest = shapes.shapes(sizes).min_by(shape => shape.memory(1)) else fail refusal
     fail plan.TooLittleMemory { least: min(refusal.least, smallest.memory(1)) }
   }
 
   team = vector else return :compact(compact)
-  if team.shape.traffic() <= compact.layout.traffic() { :vector(team) } else { :compact(compact) }
+  if team.shape.traffic() <= compact.layout.traffic() {
+    :vector(rounding.fit_team(team, limit))
+  } else {
+    :compact(compact)
+  }
 }
 
 // On any numbers of cores, a higher limit isn't refused where a lower one works, and moves no more.
@@ -217,13 +224,15 @@ pub fn keep(scheme: Scheme, sizes: Sizes, limit: Int, cores: Int) -> Method? {
   if not scheme.is_listed(sizes) { return none }
   least = scheme.least_memory()
   if least > limit { fail plan.TooLittleMemory { least } }
-  method: Method = match scheme {
+  match scheme {
     :compact(layout) => :compact(Plan { layout, workers: plan.most_workers(layout, limit, cores) })
-    :vector(shape) => :vector(Team { shape, workers: shapes.most_workers(shape, limit, cores) })
-    :stretches(stretch) => :stretches(stretches.relay_for(stretch, limit, cores))
+    :vector(shape) => {
+      team = Team { shape, workers: shapes.most_workers(shape, limit, cores) }
+      :vector(rounding.fit_team(team, limit))
+    }
+    :stretches(stretch) =>
+      :stretches(rounding.fit_relay(stretches.relay_for(stretch, limit, cores), limit))
   }
-
-  rounding.leave_room(method, limit)
 }
 
 pub type Workspace =

@@ -79,8 +79,11 @@ pub type Sum {
   pub readonly length: Int,  // The size of the number in the file, without zeros at its top.
   cut: Int,  // How many of its lowest bytes are at the file's end.
 }
+  claim 0 <= @cut <= @room
 
 pub fn Sum.new(product_size: Int, dropped: Int = 0, length: Int = 0) -> Sum {
+  require product_size >= 0, dropped >= 0
+
   room = product_size.round_up(word)
   Sum { room, length, cut: min(dropped, room) }
 }
@@ -102,6 +105,13 @@ pub fn Sum.read(self, product: io.File, at: Int, edit into: [u8], edit moved: Tr
 
 // The number in the file only grows, so its top is the highest nonzero byte that was ever written.
 pub fn Sum.write(edit self, product: io.File, at: Int, bytes: [u8], edit moved: Traffic) {
+  require at >= 0
+
+  // Wherever the cut is, the file never grows past the whole product's room.
+  claim before Traffic.write_to(_, _, place, part) {
+    part.is_empty() or 0 <= place <= (old self).room - part.size
+  }
+
   within = bytes[..(@room - at).clamp(0, bytes.size)]
   low = @below_cut(at, within.size)
   moved.write_to(product, @place_of(at), within[..low])

@@ -1,7 +1,7 @@
 // Keeps the whole process near its limit, by counting what the runtime adds to long lists.
 //
-// This comes after the layout is chosen, so it only ever changes the number of workers.
-import ./methods { Method }
+// This comes after the layout is chosen, so it only ever changes the number of workers. The compact
+// method's workers share one list of strips, so it has nothing to gain here.
 import ./shapes { Team }
 import ./stretches { Relay }
 
@@ -18,35 +18,49 @@ fn added_to(size: Int) -> Int {
   if is_rounded { added } else { 0 }
 }
 
-// The size of all the working buffers, with what's added to them.
-fn rounded_memory(method: Method) -> Int {
-  method.memory() + match method {
-    :compact(chosen) => added_to(chosen.layout.strips_size())
-    :vector(team) =>
-      team.workers * added_to(team.shape.strip_size()) + added_to(team.shape.held_size())
-    :stretches(relay) => relay.workers * added_to(relay.stretch.strip_size())
-      + added_to(relay.stretch.factor_size())
-      + added_to(relay.stretch.overlap_size())
-  }
+fn added_to_team(team: Team) -> Int {
+  team.workers * added_to(team.shape.strip_size()) + added_to(team.shape.held_size())
+}
+
+fn added_to_relay(relay: Relay) -> Int {
+  shared = added_to(relay.stretch.factor_size()) + added_to(relay.stretch.overlap_size())
+  relay.workers * added_to(relay.stretch.strip_size()) + shared
 }
 
 // On four cores the process may be 6 MiB over its limit, and its code and stacks take nearly five.
 const allowance = 768 << 10
 
-// Takes workers away until the rounded buffers are within the allowance. More than four have left
-// room for their rounding already, and the compact method's share one list of strips.
-pub fn leave_room(method: Method, limit: Int) -> Method {
-  claim result.scheme() == method.scheme() and 1 <= result.workers() <= method.workers()
-  claim result == method or result.workers() < method.workers()
+// Whether a worker has to go, if the buffers leave `spare` bytes of the limit. More than four have
+// left room for their rounding already.
+fn is_crowded(workers: Int, added: Int, spare: Int) -> Bool {
+  1 < workers <= shapes.uncounted_cores and added - allowance > spare
+}
 
-  var fitted = method
-  while 1 < fitted.workers() <= shapes.uncounted_cores
-      and rounded_memory(fitted) - allowance > limit {
-    fitted = match fitted {
-      :compact(_) => break
-      :vector(team) => :vector(Team { ..team, workers: team.workers - 1 })
-      :stretches(relay) => :stretches(Relay { ..relay, workers: relay.workers - 1 })
-    }
+pub fn fit_team(team: Team, limit: Int) -> Team {
+  proved require team.shape.is_sound(), team.memory() <= limit
+  claim result.shape == team.shape and result.workers <= team.workers and result.memory() <= limit
+
+  var fitted = team
+  while is_crowded(fitted.workers, added_to_team(fitted), limit - fitted.memory()) {
+    invariant fitted.shape == team.shape
+      and fitted.workers <= team.workers
+      and fitted.memory() <= limit
+
+    fitted.workers -= 1
+  }
+
+  fitted
+}
+
+pub fn fit_relay(relay: Relay, limit: Int) -> Relay {
+  proved require relay.stretch.is_sound(), relay.memory() <= limit
+  claim result.stretch == relay.stretch and result.memory() <= limit
+
+  var fitted = relay
+  while is_crowded(fitted.workers, added_to_relay(fitted), limit - fitted.memory()) {
+    invariant fitted.stretch == relay.stretch and fitted.memory() <= limit
+
+    fitted.workers -= 1
   }
 
   fitted

@@ -1,3 +1,4 @@
+import ./methods { Method }
 import ./shapes { Sizes }
 
 const mib = 1 << 20
@@ -27,6 +28,22 @@ test "two operands of 270 MiB get a worker fewer where the limit has no room for
   expect methods.keep(roomy.scheme(), sizes, limit, 4) == tight
 }
 
+fn rounded_memory(method: Method) -> Int {
+  method.memory() + match method {
+    :compact(chosen) => added_to(chosen.layout.strips_size())
+    :vector(team) => added_to_team(team)
+    :stretches(relay) => added_to_relay(relay)
+  }
+}
+
+fn leave_room(method: Method, limit: Int) -> Method {
+  match method {
+    :compact(_) => method
+    :vector(team) => :vector(fit_team(team, limit))
+    :stretches(relay) => :stretches(fit_relay(relay, limit))
+  }
+}
+
 type Kibibytes = Int where 1 <= it <= 4 << 20
 
 test "in the tightest limit, workers are taken away just as far as that helps" (
@@ -42,7 +59,7 @@ test "in the tightest limit, workers are taken away just as far as that helps" (
     expect rounded_memory(tight) <= limit + if is_least { 2 * mib } else { 768 * kib }
   }
 
-  expect leave_room(roomy, rounded_memory(roomy) - 768 * kib) == roomy
+  expect leave_room(roomy, max(rounded_memory(roomy) - 768 * kib, limit)) == roomy
 }
 
 // A single worker's stacks take a MiB less, which is what makes room for this.

@@ -203,6 +203,26 @@ proof fn remainders_add(a: Remainders, x: Int, b: Remainders, y: Int, sum: Remai
   claim are_remainders(sum, x + y)
 }
 
+// `nudged` has been moved up by the bytes of `at` that aren't whole words, and `up` by the rest.
+proof fn is_moved_up(x: Int, at: Int, nudged: Int, up: Int, prime: Int) {
+  require x >= 0, at >= 0, 0 <= up < prime, nudged == x * (1 << (8 * (at % 8))) % prime
+  require is_congruent(up, nudged * pow256(8 * (at / 8)), prime)
+  claim up == pow256(at) * x % prime
+
+  numbers.place_is_shift(at % 8)
+  numbers.places_add(8 * (at / 8), at % 8)
+  is_placed(x * pow256(at % 8), 8 * (at / 8), up, prime)
+}
+
+// No more bytes are taken as dropped than were asked for. So if the number that the check goes by
+// is the product, what's kept is its quotient rounded down, and can't be one more or less.
+pub proof fn kept_is_rounded_down(low: [u8], count: Int, kept: Int) {
+  require low.size <= count, kept >= 0
+  claim (little_endian(low) + pow256(count) * kept) / pow256(count) == kept
+
+  numbers.places_add(low.size, count - low.size)
+}
+
 proof fn remainders_move_up(a: Remainders, x: Int, at: Int, up: Remainders) {
   require are_remainders(a, x), at >= 0
   require every k in 0..3 { up[k] == pow256(at) * a[k] % (radix - offsets[k]) }
