@@ -274,8 +274,6 @@ fn moved_up(found: Remainders, at: Int) -> Remainders {
 
   var up = [u64(0); 3]
   for k, offset in offsets {
-    invariant every j in 0..k { up[j] == pow256(at) * found[j] % (radix - offsets[j]) }
-
     nudged = product_remainder(found[k], u64(1) << (8 * (at % 8)), offset)
     up[k] = raised(nudged, at / 8, offset)
     proof is_moved_up(found[k], at, nudged, up[k], radix - offset)

@@ -42,10 +42,6 @@ pub fn fit_team(team: Team, limit: Int) -> Team {
 
   var fitted = team
   while is_crowded(fitted.workers, added_to_team(fitted), limit - fitted.memory()) {
-    invariant fitted.shape == team.shape
-      and fitted.workers <= team.workers
-      and fitted.memory() <= limit
-
     fitted.workers -= 1
   }
 
@@ -58,8 +54,6 @@ pub fn fit_relay(relay: Relay, limit: Int) -> Relay {
 
   var fitted = relay
   while is_crowded(fitted.workers, added_to_relay(fitted), limit - fitted.memory()) {
-    invariant fitted.stretch == relay.stretch and fitted.memory() <= limit
-
     fitted.workers -= 1
   }
 

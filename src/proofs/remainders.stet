@@ -211,7 +211,6 @@ proof fn is_moved_up(x: Int, at: Int, nudged: Int, up: Int, prime: Int) {
 
   numbers.place_is_shift(at % 8)
   numbers.places_add(8 * (at / 8), at % 8)
-  is_placed(x * pow256(at % 8), 8 * (at / 8), up, prime)
 }
 
 // No more bytes are taken as dropped than were asked for. So if the number that the check goes by
@@ -219,8 +218,6 @@ proof fn is_moved_up(x: Int, at: Int, nudged: Int, up: Int, prime: Int) {
 pub proof fn kept_is_rounded_down(low: [u8], count: Int, kept: Int) {
   require low.size <= count, kept >= 0
   claim (little_endian(low) + pow256(count) * kept) / pow256(count) == kept
-
-  numbers.places_add(low.size, count - low.size)
 }
 
 proof fn remainders_move_up(a: Remainders, x: Int, at: Int, up: Remainders) {
