@@ -68,3 +68,101 @@ These are as documented, or aren't ruled out, but could hurt.
   two runs, the new `p` was readable by all.
 - **Should `--resume` work within 256 open files?** With `ulimit -n 256` and `STET_CORES=32`, two 256 MiB
   operands in 2G stop partway with too many files open. They finish without `--resume`, or with 1,024.
+
+## 2027-01-09, of e6f311b
+This looked where the review above didn't: at the disk space really used, time, and stops in mid-job. No run
+that reported a product it had just worked out was wrong. There are five more bugs, numbered on from those.
+
+**Tried**
+- The room that's asked for against the disk's real use, in about 300 runs on ext4 and tmpfs.
+- About 11,000 small runs with an error, a kill or a `TERM` at one file call, from the first to the last.
+  None lost saved work, though a disk error can leave an empty `tmp-*` file or draft.
+- 664 jobs against GMP, with about 9,600 signals at random moments, changing the limit, the cores and the
+  build (AVX2 or AVX-512) at each. Work that was saved by the version before `--drop`.
+- Times for 24 patterns of bits in five layouts, the planner's choice near round limits, how soon a `kill`
+  takes effect, a 4 GiB product in memory, and the refusals for 1,500 sparse jobs of up to a petabyte.
+- Peak memory in 244 more tight runs, where the worst was 3.1 MiB over. File times in 1901 and 2400, names
+  that aren't UTF-8, closed standard streams, backups of a job, and one job's folder inside another's.
+- Not tried: a real power cut, a really full disk, a network disk, or a user other than root.
+
+### Bugs
+In 6 to 8, `a` is 8 MiB of random bytes, `b` is 7 MiB, and `work` starts empty.
+
+**4. Without `--resume`, a run can take a quarter more disk than it made sure of.** With two random 256 MiB
+operands, on a quiet disk:
+
+    used() { df -B1 --output=used . | tail -1; }; before=$(used)
+    bigmul a b p --memory 8M > report &
+    while kill -0 $! 2> /dev/null; do echo $(($(used) - before)); done | sort -n | tail -1
+
+- Right: at most 2,155,872,256 bytes, which is what it asks for when room is short. NOTES.md says that a run
+  makes sure of the most that its files hold at one time, and rule 7 that a small disk is refused up front.
+- Seen: 2.69 billion bytes in every run. For a moment, the disk holds both grids and the whole product.
+  `--memory 32M` did the same on one core, and on four it was up to 17% over. I didn't see it with
+  `--resume`, a square of one file, or the compact method.
+- So a disk with room between those two figures is accepted, and can fail after two of the three passes,
+  with nothing saved. I couldn't fill a real disk. Instead I had `fallocate` refuse whatever would take the
+  real use 5% past what was asked for. All 12 runs of those three kinds then ended with "the disk is full".
+
+**5. Some generous limits take five times as long, and save nothing by it.** With random operands:
+
+| Operands | `--memory` | Layout | Scratch bytes | Time |
+|-|-|-|-|-|
+| 3962 MiB x 100 MiB | 8G | stretches | 0 | 18 s |
+| | 16G | in memory | 0 | 93 s |
+| 970 MiB x 40 MiB | 2G or 3G | stretches | 0 | 5 s |
+| | 4G | in memory | 0 | 22 to 26 s |
+| | 5G | in memory | 0 | 5 to 6 s |
+
+- Right: about the time that the lower limit takes, whose layout still fits and moves no more. README.md
+  accepts a slower layout where it saves bytes, and lists where that happens. This is neither.
+- Seen: the times above, with the right products. It's for products just under a quarter of the limit: 1006
+  to 1015 MiB in 4G, and 249 to 251 MiB in 1G. In 4G, a `kill` also took 20 seconds to act, against one in 3G.
+- 505 MiB x 505 MiB takes 23 s in 4G and 5 s in 3G. That does save bytes, but isn't in README.md's list either.
+
+**6. Stale work from a hard-linked backup overwrites the finished product.** In a folder of its own:
+
+    bigmul a b p --memory 3M --resume work --stop-after 100M
+    cp -al . ../backup
+    bigmul a b p --memory 3M --resume work && cp p ../good
+    cp -aln ../backup/. .      # brings back the missing files, and replaces none
+    bigmul a b p --memory 3M --resume work --stop-after 75M
+    cmp p ../good
+
+- Right: `p` stays the checked product, as it does with `cp -a` for `cp -al`. Rule 9 says that stale work never
+  costs an earlier product, and rules 5 and 6 that an unchecked one is never found under its name.
+- Seen: the last run writes into `p` itself, and stops with the usual message and exit code 4. `p` has the
+  right size, but about 120,000 wrong bytes. Abandoning the job as README.md says leaves it so. Finishing the
+  job mends `p`, but leaves the draft beside it.
+
+**7. Other files in the `--resume` folder take the process past its memory bound.**
+
+    (cd work; seq -f term-%08g.bin 100000 | xargs touch)
+    /usr/bin/time -f %M bigmul a b p --memory 3M --resume work
+
+- Right: at most 9 MiB. README.md and NOTES.md allow 6 MiB over the limit on four cores, with any options, and
+  rule 9 lets the folder hold other files.
+- Seen: 16 MiB. It's 11 MiB with 50,000 files and 32 MiB with 300,000, against 5 MiB with none. The same
+  folder as `--scratch` costs nothing.
+
+**8. A product that fails its check can be kept, while the message says that it wasn't.** This needs a late kill,
+and then damage that keeps the file's time, as a bad disk's would.
+
+    strace -f -P bigmul-saved.progress -e inject=unlinkat:signal=KILL:when=2 \
+      bigmul a b p --memory 3M --resume work
+    touch -r p time; printf XXXX | dd of=p bs=1 seek=100 conv=notrunc; touch -r time p
+    bigmul a b p --memory 3M --resume work
+
+- Right: `p` is removed, or the message says that `p` is wrong.
+- Seen: exit code 3 and "the product failed a remainder check, and wasn't kept". The wrong `p` is still there,
+  and by that message would be taken for an earlier, good product.
+
+### For the owner to decide
+These are as documented, but could hurt.
+- **Should a run that checks nothing say "passed 3 remainder checks"?** Bug 8's steps with `a` as PRODUCT print
+  that for the damaged file, and exit with 0. Only `checks: 0 read` shows that the pass was an earlier run's.
+- **Should a PRODUCT that's a symbolic link be followed?** With `ln -s big/p p`, as to put the product on a
+  larger disk, it went beside the link and replaced it. `big/p` silently kept the old number. Only NOTES.md
+  says so.
+- **Should there be a way to go on when only an operand's time has changed?** After `cp a a2; mv a2 a`, a job at
+  75% was refused, and the message doesn't give the time to put back. The check would catch a real change.
