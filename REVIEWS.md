@@ -98,8 +98,8 @@ operands, on a quiet disk:
 - Right: at most 2,155,872,256 bytes, which is what it asks for when room is short. NOTES.md says that a run
   makes sure of the most that its files hold at one time, and rule 7 that a small disk is refused up front.
 - Seen: 2.69 billion bytes in every run. For a moment, the disk holds both grids and the whole product.
-  `--memory 32M` did the same on one core, and on four it was up to 17% over. I didn't see it with
-  `--resume`, a square of one file, or the compact method.
+  `--memory 32M` did the same on one core, and on four it was up to 17% over. On tmpfs, the compact method
+  went a few percent over too. I didn't see it with `--resume`, or for a square of one file.
 - So a disk with room between those two figures is accepted, and can fail after two of the three passes,
   with nothing saved. I couldn't fill a real disk. Instead I had `fallocate` refuse whatever would take the
   real use 5% past what was asked for. All 12 runs of those three kinds then ended with "the disk is full".
