@@ -510,3 +510,21 @@ test "a full disk leaves the saved work, and going on needs only the room that i
   expect run(request, options).earlier is not none and io.read("p") == product
   expect_nothing_left()
 }
+
+// As `mv work/bigmul-saved.* big` does. Returns the request that goes on there.
+fn move_work(request: Request) -> Request {
+  io.make_folders("big")
+  for name in io.list_names("work").filter(name => name != "mine") {
+    io.rename("work/{name}", "big/{name}")
+  }
+
+  Request { ..request, scratch_folder: "big" }
+}
+
+test "a job whose files were moved is finished after a new one has begun in their folder" {
+  (request, product) = set_up(compact)
+  stop_after_saves(request, 100)
+  moved = move_work(request)
+  expect run_slice(Request { ..request, a: "b" }, 1) is not none
+  expect run(moved, options).earlier is not none and io.read("p") == product
+}
