@@ -791,3 +791,17 @@ test "a stopped job says what it drops if it's given another count, and goes on 
     expect names() == ["a", "b", "old", "p", "work/mine"]
   })
 }
+
+test "a job that was moved and a new one in its old folder run at once" with scenarios {
+  set_time_limit(120s)
+  with_small_operands(() => {
+    write_file("work/mine", "")
+    expect run_command("{small_run} {saving} --stop-after 5K").exit_code == 4
+    for name in names().filter(name => name.starts_with("work/bigmul-saved.")) {
+      write_file(name.replace("work/", "big/"), read_file_bytes(name) else panic("it's listed"))
+      scenarios.remove_file(name)
+    }
+
+    scenarios.check_concurrent("{small_run} --resume big", "b b old -m 1M {saving}")
+  })
+}

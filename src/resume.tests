@@ -1,3 +1,4 @@
+import bytes
 import system { FakeDisk }
 import ./course { Course }
 import ./resumable { Stopped }
@@ -527,4 +528,79 @@ test "a job whose files were moved is finished after a new one has begun in thei
   moved = move_work(request)
   expect run_slice(Request { ..request, a: "b" }, 1) is not none
   expect run(moved, options).earlier is not none and io.read("p") == product
+}
+
+// Cuts the power at one of a job's changes, which `place` chooses, unless the job ends first.
+fn stop_somewhere(request: Request, place: Int, changes: Int) {
+  _ = cut_power(request, place * 7919 % changes, place) catch Damaged {} { Disk.restart(place) }
+}
+
+test "whatever is done in the folder that a job was moved from, its files stay and it finishes" (
+  choices: [u8; 3],
+  places: [u16; 4],
+) {
+  set_time_limit(120s)
+  (request, product) = set_up([tiny, stretches, Case { ..tiny, dropped: 33 }][choices[0] % 3])
+  (_, changes) = unbroken_run(request)
+  stop_somewhere(request, places[0], changes)
+  if not io.exists("work/bigmul-saved.progress") or io.read("p") == product { return }
+  moved = move_work(request)
+  saved = saved_files()
+
+  // The new job may be alike or in memory, and may find what looks like damaged work.
+  stray = ["mine", "bigmul-saved.0-0", "bigmul-saved.progress"][choices[1] % 3]
+  io.save("work/{stray}", "not the program's")
+  other = [request, Request { ..request, a: "b" }, Request { ..request, limit: 1 << 20 }]
+  for place in places[1..] { stop_somewhere(other[choices[2] % 3], place, changes + 20) }
+
+  expect saved.all(((name, contents)) => Fs.files.get(name) == contents)
+  _ = run(moved, options)
+  expect io.read("p") == product and io.list_names("big").is_empty()
+}
+
+// Makes another run whenever the job in "big" waits for the disk, once it has passed its check.
+type InterruptedDisk { other: Request }
+
+InterruptedDisk is Disk {
+  forward open, open_like, open_to_change, open_above, save_target, draft, draft_in_turn, draft_like
+  forward create_to_replace, publish, copy_range, read_at, read_at_yielding, sync, free_space
+  forward resize, reserve, truncate_and_reopen, write_at, size, stat_file, lock, is_locked
+  forward sync_parent, unlink, keep_open, close, real_path
+
+  fn sync_yielding(self, f: system.OpenFile, whole: Bool) -> Disk.sync_yielding {
+    if is_checked_in("big") {
+      _ = run_slice(@other, 1) catch _ { none }
+    }
+
+    Disk.sync_yielding(f, whole)
+  }
+}
+
+// Whether the record in this folder says that the draft has passed its check.
+fn is_checked_in(folder: Path) -> Bool {
+  saved = io.read("{folder}/bigmul-saved.progress") catch _ { return false }
+  bytes.try_decode<Record>(saved[6..])?.checked is not none
+}
+
+test "a job names its own checked product, whatever runs where it was moved or copied from" {
+  (request, product) = set_up(stretches)
+  stop_after_saves(request, 1)
+  moved = move_work(request)
+  if each(false, true) {
+    io.copy_file("big/bigmul-saved.progress", "work/bigmul-saved.progress")
+  }
+
+  other = each(request, Request { ..request, b: "a" })
+  with Disk = InterruptedDisk { other } { _ = run(moved, options) }
+  expect io.read("p") == product
+}
+
+test "a copy that was made before a job's first save is refused while the job has the draft" {
+  (request, _) = set_up(compact)
+  expect not cut_power(request, 40, 0)
+  (draft, copied) = (saved_names()[0], move_work(request))
+  running = io.open_to_write(system.any_path(draft), create: false)
+  running.lock(0s)
+  expect run(copied, options) fails InUse {}
+  expect Fs.files.has(draft)
 }
