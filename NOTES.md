@@ -1,7 +1,9 @@
 # Notes
 
 ## Open questions about the spec
-None.
+- Is a copy of a job's saved files another job? It's taken for the same one, since a copy can't be told from
+  work that was moved. So the two share one draft. A run on either is refused while the other has the draft,
+  but one that finishes or discards its copy, or starts it afresh, leaves the other without a draft.
 
 ## Rules that must always hold
 1. The product is exact, even when every bit of both operands is set.
@@ -22,6 +24,8 @@ None.
 10. A run that goes on keeps within the memory limit that it was given.
 11. With `--drop`, I get exactly the product's upper bytes, wherever the cut falls, even when a carry runs
     up through all the dropped ones. It takes no more disk than the whole product, but for a few blocks.
+12. No run harms another job's work, or changes the file under my PRODUCT's name except to replace it with
+    its own checked product.
 
 ## Other rules
 - "Least" and "fewest" mean among these layouts. The planner compares scratch traffic, since the rest is
@@ -95,6 +99,9 @@ None.
 - A job that was stopped before its first save starts afresh, but still keeps other jobs out.
 - The draft is part of the saved work, so if it's missing, the rest is discarded. Damage to bytes that
   are never read again goes unnoticed, and does no harm.
+- Every job has an empty tag file in the folder while it lasts, even one that's worked out in memory. If
+  there's no record that can be read, the tag leads to the draft that's to be removed, but only in the folder
+  where the job began. Otherwise that draft is left for me to delete.
 - A signal doesn't save anything more. One that comes when only the record is left to remove is ignored.
 - The product gets the permissions that the earlier one had when the job began.
 - A run that was stopped just after it named the product is finished by the same command, which checks

@@ -71,25 +71,34 @@ pub fn run(request: Request, options: Resume) -> Report {
 
   // Nothing is written or removed for another job, or under too small a limit.
   claim if fails OtherJob(_) or fails SavedLayoutNeeds(_) or fails plan.TooLittleMemory(_) {
-    Store.keep_only never called
+    Store.remove_unless never called
+      and Store.add_tag never called
       and io.remove never called
       and Store.save never called
       and Bench.advance never called
   }
 
   var store = Store.open(request.scratch_folder)
-  var number = store.draft_number(request.scratch_folder)
+  var number: u32? = none  // That of the draft of the job in this folder, once it's known.
   {
     saved = store.load()
     if saved is some(found) { number = found.record.draft }
-    begin_or_go_on(request, options, edit store, saved, number)
+    begin_or_go_on(request, options, edit store, saved, edit number)
   } catch failure {
-    if failure is Damaged(_) | FailedCheck(_) {
-      job.remove_draft(job.draft_path(request, number))
-      as_cleanup(() => store.clear()) catch e { Log.line("bigmul: can't discard {e}") }
+    if failure is Damaged(_) | FailedCheck(_) { discard(request, store, number) }
+    fail failure
+  }
+}
+
+fn discard(request: Request, store: Store, number: u32?) {
+  as_cleanup(() => {
+    if (number else store.tagged_draft()) is some(own) {
+      job.remove_draft(job.draft_path(request, own))
     }
 
-    fail failure
+    store.clear()
+  }) catch e {
+    Log.line("bigmul: can't discard {e}")
   }
 }
 
@@ -121,7 +130,7 @@ fn begin_or_go_on(
   options: Resume,
   edit store: Store,
   saved: Loaded?,
-  number: u32,
+  edit number: u32?,
 ) -> Report {
   asked = Asked.open(request, options)
   if saved is some(found) {
@@ -132,7 +141,29 @@ fn begin_or_go_on(
     }
   }
 
-  begin(request, options, edit store, asked, number)
+  method = methods.choose(asked.job.sizes, request.limit, request.cores)
+
+  // A run that was killed before its first save may have left these.
+  if (number else store.tagged_draft()) is some(earlier) {
+    remove_idle_draft(job.draft_path(request, earlier))
+  }
+
+  store.clear()
+  fresh = store.add_tag(drawn => io.exists(job.draft_path(request, drawn)))
+  number = fresh
+  begin(request, options, edit store, asked, method, fresh)
+}
+
+// A run that's using another copy of the record would have it locked.
+fn remove_idle_draft(path: Path) {
+  if io.stat_no_follow(path)?.kind is :file {
+    io.open(path).lock(0s, shared: true) catch e {
+      if e.reason is :busy { fail InUse {} }
+      if e.reason is not :denied { fail e }
+    }
+  }
+
+  io.remove(path)
 }
 
 fn begin(
@@ -140,27 +171,34 @@ fn begin(
   options: Resume,
   edit store: Store,
   take asked: Asked,
+  method: Method,
   number: u32,
 ) -> Report {
-  Asked { long, short, job: named } = take asked
-  method = methods.choose(named.sizes, request.limit, request.cores)
+  proved require method.is_sound()
 
-  // A run that was killed before its first save may have left these.
+  Asked { long, short, job: named } = take asked
   draft = job.draft_path(request, number)
-  io.remove(draft)
-  store.clear()
-  if method.is_in_memory() { return job.run_unsaved(request, method, long, short, draft) }
+  if method.is_in_memory() {
+    report = job.run_unsaved(request, method, long, short, draft) catch failure {
+      discard(request, store, number)
+      fail failure
+    }
+
+    tasks.uncanceled(forever, () => store.clear())
+    return report
+  }
 
   parts = method.files(named.sizes.product()).per_grid
   var run = Run(method, Record { job: named, draft: number, scheme: method.scheme(), parts }, none)
-  bench = new_bench(request, method, long, short, io.create_new(draft, replacing: request.product))
-  {
-    bench.draft.file.lock(0s)
-    run.make_sure_of_room(store, bench.draft.file)
+  bench = {
+    file = io.create_new(draft, replacing: request.product)
+    file.lock(0s)
+    run.make_sure_of_room(store, file)
     io.sync_parent(draft)
     run.note(edit store, none)
+    new_bench(request, method, long, short, file)
   } catch failure {
-    job.remove_draft(draft)
+    discard(request, store, number)
     fail failure
   }
 
@@ -283,11 +321,11 @@ fn finish(
   dropped = Dropped { count: request.dropped, found }
   job.check(long, short, draft.file, dropped, edit strips, edit checks)
   run.note(edit store, Checked(draft.file.stat()))
-  draft.close()
 
   // An operand that's replaced is then freed by the rename, and not after the record has gone.
   drop((long, short))
   io.rename(job.draft_path(request, run.record.draft), request.product)
+  drop(draft)  // Until now, its lock has kept out any run on a copy of the folder.
   conclude(run, edit store, buffers, checks)
 }
 

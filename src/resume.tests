@@ -271,7 +271,7 @@ fn stop_after_saves(request: Request, count: Int) {
   }
 }
 
-// The names of the record, the stages' files and the draft.
+// The names of the record, the tag, the stages' files and the draft.
 fn saved_names() -> List<Text> {
   Fs.files.keys()
     .filter(name => name.contains("bigmul-saved.") or name.ends_with(".partial"))
@@ -378,6 +378,9 @@ fn check_damage(request: Request, product: [u8], is_sure: Bool) {
   expect io.read("p") == product
 }
 
+// It holds no work, and is only needed if the record can't be read.
+fn is_tag(name: Str) -> Bool { name.starts_with("work/bigmul-saved.tag-") }
+
 type Damage = flip | overwrite(Kind) | extreme_words | cut_short | remove
 
 test "saved work that's damaged or partly missing never gives a wrong product" (
@@ -406,8 +409,13 @@ test "saved work that's damaged or partly missing never gives a wrong product" (
   if damage is :remove { io.remove(system.any_path(name)) }
 
   // Stretches have only their record in the folder, and without that nothing is saved there.
-  is_afresh = damage is :remove and not saved_names().any(left => left.starts_with("work/"))
-  is_sure = if damage is :remove { not is_afresh } else { is_shorter and name.starts_with("work/") }
+  is_afresh = not saved_names().any(left => left.starts_with("work/") and not is_tag(left))
+  is_sure = if damage is :remove {
+    not is_afresh and not is_tag(name)
+  } else {
+    is_shorter and name.starts_with("work/")
+  }
+
   check_damage(request, product, is_sure)
 }
 
@@ -603,4 +611,17 @@ test "a copy that was made before a job's first save is refused while the job ha
   running.lock(0s)
   expect run(copied, options) fails InUse {}
   expect Fs.files.has(draft)
+}
+
+test "a copy of the work whose record is damaged or missing doesn't take the draft with it" {
+  (request, product) = set_up(each(compact, stretches))
+  stop_after_saves(request, 3)
+  io.make_folders("copy")
+  for name in io.list_names("work").filter(name => name != "bigmul-saved.progress") {
+    io.copy_file("work/{name}", "copy/{name}")
+  }
+
+  if each(false, true) { io.save("copy/bigmul-saved.progress", "") }
+  _ = run(Request { ..request, scratch_folder: "copy" }, options) catch Damaged {} {}
+  expect run(request, options).earlier is not none and io.read("p") == product
 }

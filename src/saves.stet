@@ -75,6 +75,7 @@ pub data Damaged {}
 const prefix = "bigmul-saved."
 const record_name = "bigmul-saved.progress"
 const next_record_name = "bigmul-saved.next"
+const tag_prefix = "bigmul-saved.tag-"
 
 // One of a stage's files.
 pub data Part { stage: Int, number: Int, size: Int }
@@ -89,14 +90,22 @@ fn is_part(name: Str) -> Bool {
   name == name_of(first, second)
 }
 
+// A job's tag is an empty file with a random name, which it makes before its draft.
+fn tag_name(number: Int) -> Text { "{tag_prefix}{number}" }
+
+fn is_tag(name: Str) -> Bool {
+  name.trim_prefix(tag_prefix).parse_digits(10) is some(number) and name == tag_name(number)
+}
+
 fn is_ours(name: Str) -> Bool {
-  name == record_name or name == next_record_name or is_part(name)
+  name == record_name or name == next_record_name or is_part(name) or is_tag(name)
 }
 
 // No other run can use the folder while this one has it.
 pub type Store {
   pub readonly folder: io.Folder,
   lock: io.Lock,
+  place: Text,  // The folder's full path and its inode.
   pub readonly moved: Traffic,
   pub readonly record_size: Int,  // That of the latest record, without what follows it.
 }
@@ -104,7 +113,8 @@ pub type Store {
 pub fn Store.open(path: Path) -> Store {
   folder = io.Folder.open_to_edit(path)
   lock = folder.lock(0s) catch io.Error { reason: :busy, .. } { fail InUse {} }
-  Store { folder, lock, moved: Traffic {}, record_size: 0 }
+  place = "{io.real_path(path)} {file_details.metadata_of(folder).inode}"
+  Store { folder, lock, place, moved: Traffic {}, record_size: 0 }
 }
 
 // The record's file has its size, its checksum, the record, and then what was kept from memory.
@@ -209,15 +219,26 @@ pub fn Store.held_with(self, parts: [Part]) -> Int {
   held
 }
 
-// Removes all of this program's files but the record and these.
+// Removes all of this program's files but the record, the tag and these.
 pub fn Store.keep_only(self, parts: [Part]) {
+  wanted = parts.map(part => part.name())
+  @remove_unless(name => is_tag(name) or wanted.has(name))
+}
+
+// The record goes last, since a stage's file without it would be taken for damage.
+pub fn Store.clear(self) {
+  @remove_unless(_ => false)
+  @folder.remove(record_name)
+}
+
+// The record always stays.
+fn Store.remove_unless(self, is_wanted: fn(Str) -> Bool) {
   claim before io.Folder.remove(_, name, _) { is_ours(name) }
 
   // A run that was killed may have left a record whose name isn't durable yet.
   @folder.sync()
-  wanted = parts.map(part => part.name())
   for name in @folder.list_names() {
-    if is_ours(name) and name != record_name and not wanted.has(name) {
+    if is_ours(name) and name != record_name and not is_wanted(name) {
       @folder.remove(name, durable: false)
     }
   }
@@ -226,14 +247,21 @@ pub fn Store.keep_only(self, parts: [Part]) {
   @folder.sync()
 }
 
-// The record goes last, since any other file without it would be taken for damage.
-pub fn Store.clear(self) {
-  @keep_only([])
-  @folder.remove(record_name)
+// Tags a new job, and returns a number for its draft's name. It's drawn afresh for each job, since
+// an earlier one that was moved out of this folder still has its own.
+pub fn Store.add_tag(self, is_taken: fn(u32) -> Bool fails io.Error) -> u32 {
+  var drawn = Random.below(1 << 32)
+  while is_taken(@draft_number(tag_name(drawn))) { drawn += 1 }
+  _ = @create_file(tag_name(drawn))
+  @folder.sync()
+  @draft_number(tag_name(drawn))
 }
 
-// A number for the name of a new job's draft. It's the same for each run in this folder, so that a
-// draft which was left with no record is still found.
-pub fn Store.draft_number(self, path: Path) -> u32 {
-  crc.crc32c(0, "{io.real_path(path)} {file_details.metadata_of(@folder).inode}")
+// The number of the draft that was begun from this folder, for when there's no record to say.
+pub fn Store.tagged_draft(self) -> u32? {
+  [tag] = @folder.list_names().filter(name => is_tag(name)) else return none
+  @draft_number(tag)
 }
+
+// A tag that has been copied to another folder doesn't lead to the draft from there.
+fn Store.draft_number(self, tag: Str) -> u32 { crc.crc32c(0, "{@place} {tag}") }

@@ -90,12 +90,13 @@ test "clearing the folder leaves files whose names are only like the program's" 
   var store = new_store()
   mine: List<Text> = [
     "3-12", "bigmul-saved.", "bigmul-saved.03-12", "bigmul-saved.3-12.bak",
-    "bigmul-saved.progress~", "progress",
+    "bigmul-saved.progress~", "bigmul-saved.tag-", "bigmul-saved.tag-07", "progress",
   ]
   for name in mine { io.save("work/{name}", "mine") }
   expect store.load() is none
   store.save(record_at(1), (edit _kept) => {})
   store.create([part])
+  _ = store.add_tag(_ => false)
   store.clear()
   expect io.list_names("work") == mine
 }
