@@ -805,3 +805,26 @@ test "a job that was moved and a new one in its old folder run at once" with sce
     scenarios.check_concurrent("{small_run} --resume big", "b b old -m 1M {saving}")
   })
 }
+
+test "a job whose last sync fails says that it's finished, and isn't multiplied twice"
+    with scenarios {
+  with_small_operands(() => {
+    write_file("work/mine", "")
+    command = "a b a -m 900 {saving}"
+    before = changes_tried()
+    expect run_command("{small_run} {saving}").exit_code == 0
+    changes = changes_tried() - before
+
+    scenarios.main_host().edit_disk(disk => { disk.failing_changes = [changes - 1] })
+    outcome = run_command(command)
+    if outcome.exit_code != 0 { expect run_command(command).exit_code == 0 }
+    expect read_file_bytes("a") == product_of(a[..40], b[..30])
+    expect outcome.stderr.contains("the product is finished")
+  })
+}
+
+fn changes_tried() -> Int {
+  var count = 0
+  scenarios.main_host().edit_disk(disk => { count = disk.changes_tried })
+  count
+}

@@ -61,5 +61,14 @@ for _ in 1 2 3; do
   [ "$(ls together)" = product ]
 done
 
+# A job that can't write its report is finished, so it mustn't be given again.
+if [ -c /dev/full ]; then
+  mkdir work
+  cp x own
+  expect_exit 0 sh -c '"$PROGRAM" own y own --memory 4M --resume work > /dev/full'
+  expect_text err 'the product is finished'
+  cmp own first
+fi
+
 expect_exit 0 "$PROGRAM" --help
 expect_text out usage
