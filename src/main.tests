@@ -828,3 +828,63 @@ fn changes_tried() -> Int {
   scenarios.main_host().edit_disk(disk => { count = disk.changes_tried })
   count
 }
+
+// Each replaces `a`, from a grid or from memory.
+const own_runs: List<Text> = ["a b a -m 900", "a b a -m 900 --drop 33", "a b a -m 1M"]
+
+fn product_for(command: Str) -> List<u8> {
+  product_of(a[..40], b[..30], if command.contains("--drop") { 33 } else { 0 })
+}
+
+// Checks how a run ended that replaces `a`, and may have met an error.
+fn check_ending(command: Str, outcome: CommandResult) {
+  (product, is_saving) = (product_for(command), command.contains(saving))
+  if read_file_bytes("a") == product {
+    expect outcome.exit_code is 0 | 1
+    if outcome.exit_code == 1 or outcome.stdout == "" {
+      expect outcome.stderr.contains("the product is finished")
+    }
+  } else {
+    expect read_file_bytes("a") == a[..40] and outcome.exit_code == 1
+    expect outcome.stdout == "" and not outcome.stderr.contains("finished")
+  }
+
+  if not is_saving { return }
+  if outcome.exit_code != 0 { expect run_command(command).exit_code == 0 }
+  expect read_file_bytes("a") == product
+
+  // After a success, the same command is a new job, and isn't taken for the finished one.
+  expect not names().has("work/bigmul-saved.progress")
+}
+
+test "whatever fails near a run's end, its product is said to be finished, and is made once"
+    with scenarios {
+  set_time_limit(120s)
+  with_small_operands(() => {
+    write_file("work/mine", "")
+    command = "{each(own_runs)} {each("", saving)}"
+    before = changes_tried()
+    expect run_command(command).exit_code == 0
+    changes = changes_tried() - before
+    write_file("a", a[..40])
+
+    // One change fails, or two in a row, or all from there on.
+    first = max(changes - each(1..=12), 0)
+    failing = [first] + List.filled(each(0, 1, 50), 0)
+    scenarios.main_host().edit_disk(disk => { disk.failing_changes = failing })
+    outcome = run_command(command)
+    scenarios.main_host().edit_disk(disk => { disk.failing_changes = [] })
+    check_ending(command, outcome)
+  })
+}
+
+test "so it is if nobody reads the report" with scenarios {
+  with_small_operands(() => {
+    write_file("work/mine", "")
+    command = "{each(own_runs)} {each("", saving)}"
+    process = start_command(command)
+    process.close_output()
+    exit_code = process.wait_for_exit(1m) else panic("it doesn't wait for a reader")
+    check_ending(command, CommandResult { exit_code, stderr: process.stderr() })
+  })
+}

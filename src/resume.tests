@@ -625,3 +625,25 @@ test "a copy of the work whose record is damaged or missing doesn't take the dra
   _ = run(Request { ..request, scratch_folder: "copy" }, options) catch Damaged {} {}
   expect run(request, options).earlier is not none and io.read("p") == product
 }
+
+test "a product that replaces a link to an operand is made once, wherever the power is cut" {
+  set_time_limit(120s)
+  (usual, product) = set_up(tiny)
+  (_, changes) = unbroken_run(usual)
+  io.remove("p")
+  file_details.make_symlink("a", "p")
+  file_details.make_symlink("p", "link")
+  request = Request { ..usual, a: each<Path>("p", "link", "a") }
+  _ = cut_power(request, changes - each(0..20), each(0..2))
+
+  if io.read("p") != product or io.list_names("work") != ["mine"] { _ = run(request, options) }
+  expect io.read("p") == product and io.list_names("work") == ["mine"]
+}
+
+test "a job that multiplies the finished product isn't taken for the one that made it" {
+  (request, product) = set_up(tiny)
+  (_, changes) = unbroken_run(request)
+  _ = cut_power(request, changes - each(0..20), 0)
+  if io.read("p") != product or not io.exists("work/bigmul-saved.progress") { return }
+  expect run(Request { ..request, a: "p" }, options) fails OtherJob.operands
+}
