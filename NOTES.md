@@ -26,6 +26,7 @@
     up through all the dropped ones. It takes no more disk than the whole product, but for a few blocks.
 12. No run harms another job's work, or changes the file under my PRODUCT's name except to replace it with
     its own checked product.
+13. With `--resume`, repeating a command that reported a failure never multiplies twice.
 
 ## Other rules
 - "Least" and "fewest" mean among these layouts. The planner compares scratch traffic, since the rest is
@@ -90,6 +91,9 @@
 - A `kill -9` or a power cut in a run's last moment, after the product has its name and the record is
   gone, can't be told from a success. The same command then starts a new job. If PRODUCT is one of the
   operands, that multiplies it again. README.md warns of this.
+- After an error that comes once the product has its name, the exit code is 1 if the record is known to be
+  there still, and then there's no report. Otherwise it's 0, as it always is for a product that's worked out in
+  memory.
 - The folder has to exist, and is locked and looked in, even for a product that's worked out in memory.
 - A job is its operands' full paths with links resolved, their sizes and times, PRODUCT's full path, and
   the number of bytes to drop. A and B may change places, and the folder may be moved.
@@ -105,7 +109,8 @@
 - A signal doesn't save anything more. One that comes when only the record is left to remove is ignored.
 - The product gets the permissions that the earlier one had when the job began.
 - A run that was stopped just after it named the product is finished by the same command, which checks
-  the product again, unless that replaced an operand. Then it goes by the file's size, time and inode.
+  the product again, unless that replaced an operand. Then it goes by the file's size, time and inode. The
+  same goes if PRODUCT was a symbolic link by which an operand was named.
 - `--stop-after` stops at the last save too, which leaves only the check. The percentage is of the
   passes' planned bytes, and stays at 99 for the carries and the check.
 - `resumed: after N bytes` leaves out any check that an earlier run made.

@@ -2,6 +2,7 @@
 // its name.
 import cores
 import io
+import tasks
 import ./counted { CountedFile, Traffic }
 import ./methods { Method, Workspace }
 import ./passes { Moved }
@@ -27,7 +28,8 @@ pub data Report {
   buffers: Int,
   moved: Moved,
   checks: Traffic,
-  earlier: Int? = none,  // What was moved by the runs that this one went on from.
+  earlier: Int? = none,          // What was moved by the runs that this one went on from.
+  late_error: io.Error? = none,  // One that came after the product had its name.
 }
 
 pub data FailedCheck {}
@@ -45,7 +47,14 @@ pub fn run(request: Request) -> Report {
   claim before io.create_new(_, _) { methods.choose returned _ }
   claim before write_and_check(_, _, _, _, _, _) { methods.choose returned _ }
   claim before io.remove(_, _) { methods.choose returned _ }
-  claim never uses files except [files.read, io.create_new, write_and_check, io.rename, io.remove]
+  claim never uses files except [
+    files.read,
+    io.create_new,
+    write_and_check,
+    io.rename,
+    io.sync_parent,
+    io.remove,
+  ]
 
   // Nothing is multiplied until there's known to be room, if the system can tell.
   claim before Workspace.multiply(_, _, _, _, _, _) { room.make_sure returned _ }
@@ -61,6 +70,10 @@ pub fn run(request: Request) -> Report {
   claim if succeeds {
     last remainders.is_product returned true and io.rename returned _
   }
+
+  // A run that has named its product doesn't fail. A rename that syncs could fail after it had.
+  claim if fails { io.rename never returned _ }
+  claim before io.rename(_, _, durable) { not durable }
 
   // What's checked is the finished file: it's synced first, and isn't written afterward.
   claim before remainders.is_product(_, _, _, _, _, _) {
@@ -121,14 +134,17 @@ pub fn run_unsaved(
   cores.at_most(method.workers())  // An idle core would still take memory, for its stacks and heap.
   workspace = Workspace(method)
   file = io.create_new(draft, replacing: request.product)
-  {
-    report = write_and_check(method, workspace, long, short, file, request)
-    io.rename(draft, request.product)
-    report
+  var report = {
+    checked = write_and_check(method, workspace, long, short, file, request)
+    io.rename(draft, request.product, durable: false)
+    checked
   } catch failure {
     remove_draft(draft)
     fail failure
   }
+
+  tasks.uncanceled(forever, () => io.sync_parent(request.product)) catch e { report.late_error = e }
+  report
 }
 
 pub fn remove_draft(draft: Path) {

@@ -136,8 +136,12 @@ table describe_other(job: OtherJob) -> LogLine {
 }
 
 fn multiply(request: Request, product_folder: Path, saving: Resume?) -> u8 {
-  claim before Console.print(_) { job.run returned _ or resume.run returned _ }
+  claim before io.write_stdout(_) { job.run returned _ or resume.run returned _ }
   claim if result == 0 { job.run returned _ or resume.run returned _ }
+
+  // A job that's over isn't reported as failed. A print that's lost would change the exit code.
+  claim if resume.run returned _ { result == 0 }
+  claim never uses Console.print except [io.write_stdout]
 
   folder = system.unquoted_line("\"{request.scratch_folder}\"")
   report = {
@@ -161,6 +165,10 @@ fn multiply(request: Request, product_folder: Path, saving: Resume?) -> u8 {
         io.report(3, "bigmul: the product failed a remainder check, and wasn't kept")
       resumable.Stopped(stop) =>
         io.report(4, "bigmul: the work is saved in {folder}, and is {stop.percent_done}% done")
+      resume.NotCleared(left) => io.report(
+        1,
+        "bigmul: the product is finished, but the same command has yet to clear {folder}: {left.cause}",
+      )
       saves.InUse(_) => io.report(1, "bigmul: another run is using the work in {folder}")
       OtherJob(other) =>
         io.report(1, "bigmul: the work in {folder} was saved for {describe_other(other)}")
@@ -171,8 +179,15 @@ fn multiply(request: Request, product_folder: Path, saving: Resume?) -> u8 {
     }
   }
 
-  Console.print(describe(report, request, saving is not none))
-  0
+  var errors = List<io.Error>()
+  if report.late_error is some(late) { errors.push(late) }
+  text = describe(report, request, saving is not none)
+  as_cleanup(() => io.write_stdout("{text}\n")) catch lost { errors.push(lost) }
+  for late in errors {
+    Log.line("bigmul: the product is finished, but then came an error: {late}")
+  }
+
+  if errors.is_empty() or saving is not none { 0 } else { 1 }
 }
 
 fn main() -> u8 {

@@ -510,12 +510,12 @@ test "a job is stopped, refuses other operands and a small limit, and goes on" w
       pieces:  64 of 176 bytes, modulo 2^3072 + 1
       layout:  8 x 8 grid, in 2 scratch files of 25088 bytes
       memory:  7424 of 1048576 bytes, for 1 worker
-      moved:   207470 bytes (115067 read, 92403 written)
+      moved:   207473 bytes (115067 read, 92406 written)
         operands: 9240 read, 0 written
         scratch:  75264 read, 68992 written
         product:  0 read, 11000 written
         carries:  1288 read, 1288 written
-        saves:    7275 read, 11123 written
+        saves:    7275 read, 11126 written
         checks:   22000 read, 0 written
       resumed: after 8372 bytes
 
@@ -806,7 +806,7 @@ test "a job that was moved and a new one in its old folder run at once" with sce
   })
 }
 
-test "a job whose last sync fails says that it's finished, and isn't multiplied twice"
+test "a job whose last sync fails says that it's finished, and doesn't ask to be repeated"
     with scenarios {
   with_small_operands(() => {
     write_file("work/mine", "")
@@ -817,8 +817,7 @@ test "a job whose last sync fails says that it's finished, and isn't multiplied 
 
     scenarios.main_host().edit_disk(disk => { disk.failing_changes = [changes - 1] })
     outcome = run_command(command)
-    if outcome.exit_code != 0 { expect run_command(command).exit_code == 0 }
-    expect read_file_bytes("a") == product_of(a[..40], b[..30])
+    expect outcome.exit_code == 0 and read_file_bytes("a") == product_of(a[..40], b[..30])
     expect outcome.stderr.contains("the product is finished")
   })
 }

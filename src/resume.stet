@@ -23,6 +23,9 @@ pub type OtherJob = operands | product | dropped(saved: Int) | changed_operand
 // `least` is the smallest limit that it fits.
 pub data SavedLayoutNeeds { least: Int }
 
+// The product has its name, but the record is still there, so the same request only clears up.
+pub data NotCleared { cause: io.Error }
+
 // The work is saved in the request's scratch folder.
 pub fn run(request: Request, options: Resume) -> Report {
   // The buffers are allocated once, and fit this run's limit.
@@ -55,6 +58,15 @@ pub fn run(request: Request, options: Resume) -> Report {
   claim if succeeds {
     (last remainders.is_product returned true and io.rename returned _)
       or has_named_product returned true
+  }
+
+  // A run that has named its product only fails if it leaves the record, which tells the next run
+  // so.
+  claim before io.rename(_, _, durable) { not durable }
+  claim if fails {
+    after io.rename(_, _, _) returned _ {
+      fails NotCleared { .. } and last Store.is_known_to_have_record returned true
+    }
   }
 
   // The check is against the two operands that were named.
@@ -135,7 +147,8 @@ fn begin_or_go_on(
   asked = Asked.open(request, options)
   if saved is some(found) {
     is_named = has_named_product(request, found.record)
-    if difference(found.record.job, asked.job, is_named) is some(other) { fail other }
+    meant = if is_named { before_naming(asked.job, found.record) } else { copy asked.job }
+    if difference(found.record.job, meant, is_named) is some(other) { fail other }
     if found.record.progress != Progress {} {
       return go_on(request, options, edit store, found, asked, is_named)
     }
@@ -184,8 +197,7 @@ fn begin(
       fail failure
     }
 
-    tasks.uncanceled(forever, () => store.clear())
-    return report
+    return conclude(request, store, report)
   }
 
   parts = method.files(named.sizes.product()).per_grid
@@ -222,9 +234,8 @@ fn go_on(
   method = kept else fail Damaged {}
   run = Run(method, record, record.moved + saved.size)
   if is_named {
-    io.sync_parent(request.product)
     named = new_bench(request, method, long, short, io.open(request.product))
-    return confirm(run, edit store, named, is_same)
+    return confirm(request, run, store, named, is_same)
   }
 
   draft = reopen_draft(job.draft_path(request, record.draft))
@@ -238,7 +249,18 @@ fn go_on(
 fn has_named_product(request: Request, record: Record) -> Bool {
   checked = record.checked else return false
   stat = io.stat_no_follow(request.product) else return false
-  checked == Checked(stat) and not io.exists(job.draft_path(request, record.draft))
+  checked.is_of(stat) and not io.exists(job.draft_path(request, record.draft))
+}
+
+// If PRODUCT was a link to an operand, a name that led through it now leads to the product.
+fn before_naming(take asked: Job, record: Record) -> Job {
+  replaced = record.checked?.replaces else return asked
+  for edit stamp in asked.operands {
+    if stamp.path == record.job.product { stamp = record.job.operands[replaced] }
+  }
+
+  asked.operands.sort_by(stamp => stamp.path[..])
+  asked
 }
 
 // Once the product has its name, it may have replaced an operand.
@@ -320,17 +342,29 @@ fn finish(
 
   dropped = Dropped { count: request.dropped, found }
   job.check(long, short, draft.file, dropped, edit strips, edit checks)
-  run.note(edit store, Checked(draft.file.stat()))
+  run.note(edit store, checked_as(draft.file.stat(), request, run.record.job))
 
   // An operand that's replaced is then freed by the rename, and not after the record has gone.
   drop((long, short))
-  io.rename(job.draft_path(request, run.record.draft), request.product)
+  io.rename(job.draft_path(request, run.record.draft), request.product, durable: false)
   drop(draft)  // Until now, its lock has kept out any run on a copy of the folder.
-  conclude(run, edit store, buffers, checks)
+  conclude(request, store, report_of(run, store, buffers, checks))
+}
+
+fn checked_as(draft: io.Stat, request: Request, named: Job) -> Checked {
+  target: Text? = io.real_path(request.product) catch io.Error { reason: :missing, .. } { none }
+  replaces = named.operands.find_where(stamp => stamp.path == target)
+  Checked { size: draft.size, modified: draft.modified, inode: draft.inode, replaces }
 }
 
 // Checks the product that an earlier run named, unless that has replaced an operand.
-fn confirm(run: Run, edit store: Store, take bench: Bench, has_operands: Bool) -> Report {
+fn confirm(
+  request: Request,
+  run: Run,
+  store: Store,
+  take bench: Bench,
+  has_operands: Bool,
+) -> Report {
   Bench { workspace, long, short, draft, dropped: count } = take bench
   dropped = Dropped { count, found: run.of_dropped() else fail Damaged {} }
   buffers = workspace.size()
@@ -339,12 +373,10 @@ fn confirm(run: Run, edit store: Store, take bench: Bench, has_operands: Bool) -
     job.check(long, short, draft.file, dropped, edit strips, edit checks)
   }
 
-  conclude(run, edit store, buffers, checks)
+  conclude(request, store, report_of(run, store, buffers, checks))
 }
 
-fn conclude(run: Run, edit store: Store, buffers: Int, checks: Traffic) -> Report {
-  // The product has its name, so a signal is too late to stop the job.
-  tasks.uncanceled(forever, () => store.clear())
+fn report_of(run: Run, store: Store, buffers: Int, checks: Traffic) -> Report {
   Report {
     product_size: run.sum().kept_length(),
     method: run.method,
@@ -354,4 +386,18 @@ fn conclude(run: Run, edit store: Store, buffers: Int, checks: Traffic) -> Repor
     checks,
     earlier: run.earlier,
   }
+}
+
+// The product has its name, so a signal is too late to stop the job. Without a record, so is an
+// error, since the same request would then begin another job.
+fn conclude(request: Request, store: Store, take report: Report) -> Report {
+  tasks.uncanceled(forever, () => {
+    io.sync_parent(request.product)
+    store.clear()
+  }) catch cause {
+    if store.is_known_to_have_record() { fail NotCleared { cause } }
+    report.late_error = cause
+  }
+
+  report
 }

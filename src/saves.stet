@@ -20,11 +20,17 @@ pub data Job { operands: List<Stamp>, sizes: Sizes, product: Text, dropped: Int 
 
 pub Job is Bytes { skip dropped }
 
-// The draft as it was when it passed the check. A rename keeps all three.
-pub data Checked { size: Int, modified: FileTime, inode: Int }
+// The draft as it was when it passed the check.
+pub data Checked {
+  size: Int,
+  modified: FileTime,
+  inode: Int,
+  replaces: Int? = none,  // Which of the job's operands PRODUCT led to, if either.
+}
 
-pub fn Checked.new(stat: io.Stat) -> Checked {
-  Checked { size: stat.size, modified: stat.modified, inode: stat.inode }
+// A rename keeps all three.
+pub fn Checked.is_of(self, stat: io.Stat) -> Bool {
+  (@size, @modified, @inode) == (stat.size, stat.modified, stat.inode)
 }
 
 pub data Record {
@@ -144,6 +150,11 @@ pub fn Store.load(edit self) -> Loaded? {
   if crc.crc32c(0, encoded) != checksum { fail Damaged {} }
   @record_size = header_size + encoded.size
   Loaded { record: Record.decode(encoded) else fail Damaged {}, size: stat.size }
+}
+
+// It's false if the system can't tell.
+pub fn Store.is_known_to_have_record(self) -> Bool {
+  @folder.exists(record_name) catch _ { false }
 }
 
 // What follows the record in its file, as that's read or written from its start.

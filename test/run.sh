@@ -68,6 +68,9 @@ if [ -c /dev/full ]; then
   expect_exit 0 sh -c '"$PROGRAM" own y own --memory 4M --resume work > /dev/full'
   expect_text err 'the product is finished'
   cmp own first
+  expect_exit 1 sh -c '"$PROGRAM" x x own --memory 4M > /dev/full'
+  expect_text err 'the product is finished'
+  cmp own second
 fi
 
 expect_exit 0 "$PROGRAM" --help
