@@ -274,5 +274,6 @@ pub fn Store.tagged_draft(self) -> u32? {
   @draft_number(tag)
 }
 
-// A tag that has been copied to another folder doesn't lead to the draft from there.
-fn Store.draft_number(self, tag: Str) -> u32 { crc.crc32c(0, "{@place} {tag}") }
+// A tag that has been copied to another folder doesn't lead to the draft from there. With its top
+// bit set, every number takes as many bytes to save, so a report's counts don't vary by chance.
+fn Store.draft_number(self, tag: Str) -> u32 { crc.crc32c(0, "{@place} {tag}") | (1 << 31) }
