@@ -647,3 +647,34 @@ test "a job that multiplies the finished product isn't taken for the one that ma
   if io.read("p") != product or not io.exists("work/bigmul-saved.progress") { return }
   expect run(Request { ..request, a: "p" }, options) fails OtherJob.operands
 }
+
+// As `cp -al` does. Returns the names of the saved files, whose links are numbered in that order.
+fn back_up() -> List<Text> {
+  io.make_folders("backup")
+  names = saved_names()
+  for i, name in names {
+    file_details.make_hard_link(system.any_path(name), "backup/{i}")
+  }
+
+  names
+}
+
+// As `cp -aln` does.
+fn restore(names: [Text]) {
+  for i, name in names {
+    path = system.any_path(name)
+    if not io.exists(path) { file_details.make_hard_link("backup/{i}", path) }
+  }
+}
+
+test "stale work from a backup of hard links doesn't spoil the finished product" {
+  (request, product) = set_up(compact)
+  stop_after_saves(request, 3)
+  names = back_up()
+  expect run(request, options).earlier is not none
+  restore(names)
+  for _ in 0..20 {
+    _ = run_slice(request, 1) catch _ { none }
+    expect io.read("p") == product
+  }
+}
