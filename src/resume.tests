@@ -678,3 +678,41 @@ test "stale work from a backup of hard links doesn't spoil the finished product"
     expect io.read("p") == product
   }
 }
+
+type Sharing = product_is_link | product_is_symlink | saved_is_product | saved_is_operand
+
+test "whichever saved file is also PRODUCT or an operand, those are never written into" (
+  choices: [u8; 3],
+) {
+  set_time_limit(120s)
+  (request, product) = set_up([tiny, stretches, Case { ..tiny, dropped: 33 }][choices[0] % 3])
+  stop_after_saves(request, 1 + choices[1] % 20)
+  names = saved_names()
+  name = names[choices[2] % names.size]
+  (saved, sharing) = (system.any_path(name), each(Sharing.all))
+
+  // A save replaces the record, and a symbolic link would lead to each new one.
+  if sharing is :product_is_symlink and name.ends_with("progress") { return }
+  io.remove(if sharing is :product_is_link | :product_is_symlink { "p" } else { saved })
+  match sharing {
+    :product_is_link => file_details.make_hard_link(saved, "p")
+    :product_is_symlink => file_details.make_symlink(saved, "p")
+    :saved_is_product => file_details.make_hard_link("p", saved)
+    :saved_is_operand => file_details.make_hard_link("a", saved)
+  }
+
+  files = [io.open("a"), io.open("b"), io.open("p")]
+  before = files.map(file => file.read_all())
+  _ = run(request, options) catch _ {}
+  expect files.map(file => file.read_all()) == before
+  expect io.read("p") == before[2] or io.read("p") == product
+}
+
+test "a PRODUCT that's named like a saved file is left as it is" {
+  (request, _) = set_up(tiny)
+  name = each("bigmul-saved.progress", "bigmul-saved.next", "bigmul-saved.0-0")
+  io.save("work/{name}", "an earlier product")
+  inside = Request { ..request, product: "work/{name}" }
+  _ = run(inside, Resume { home: "work", name }) catch _ {}
+  expect io.read("work/{name}") == "an earlier product".bytes
+}
