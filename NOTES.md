@@ -25,7 +25,7 @@
 11. With `--drop`, I get exactly the product's upper bytes, wherever the cut falls, even when a carry runs
     up through all the dropped ones. It takes no more disk than the whole product, but for a few blocks.
 12. No run harms another job's work, or changes the file under my PRODUCT's name except to replace it with
-    its own checked product.
+    its own checked product. No run writes into an operand.
 13. With `--resume`, repeating a command that reported a failure never multiplies twice.
 
 ## Other rules
@@ -99,7 +99,9 @@
   the number of bytes to drop. A and B may change places, and the folder may be moved.
 - The dropped bytes' remainders are saved before those bytes are cut off, and are then part of the saved
   work. A later run checks all of A, B and the finished file against them.
-- The refusals come in this order: a folder in use, another job's work, the limit, missing files, room.
+- A PRODUCT in the folder can't have one of the saved files' names.
+- The refusals come in this order: a folder in use, such a PRODUCT, another job's work, the limit, files that
+  are missing or are also PRODUCT or an operand, room.
 - A job that was stopped before its first save starts afresh, but still keeps other jobs out.
 - The draft is part of the saved work, so if it's missing, the rest is discarded. Damage to bytes that
   are never read again goes unnoticed, and does no harm.

@@ -169,6 +169,10 @@ fn multiply(request: Request, product_folder: Path, saving: Resume?) -> u8 {
         1,
         "bigmul: the product is finished, but the same command has yet to clear {folder}: {left.cause}",
       )
+      resume.SharedFile(shared) => io.report(
+        1,
+        "bigmul: the work in {folder} can't go on, since its {shared.saved} is the same file as {shared.named}",
+      )
       saves.InUse(_) => io.report(1, "bigmul: another run is using the work in {folder}")
       OtherJob(other) =>
         io.report(1, "bigmul: the work in {folder} was saved for {describe_other(other)}")

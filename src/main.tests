@@ -887,3 +887,11 @@ test "so it is if nobody reads the report" with scenarios {
     check_ending(command, CommandResult { exit_code, stderr: process.stderr() })
   })
 }
+
+test "a PRODUCT that's one of the saved files is refused" with scenarios {
+  with_work_folder(() => {
+    name = "work/bigmul-saved.next"
+    expect run_command("a b {name} -m 1K {saving}")
+      == refusal(1, "the work in \"work\" can't go on, since its {name} is the same file as {name}")
+  })
+}

@@ -50,7 +50,7 @@ fn Run.waiting_parts(self, stage: Int) -> List<Part> {
 }
 
 // The files that the saved work is in, besides the record and the draft.
-fn Run.saved_parts(self) -> List<Part> {
+pub fn Run.saved_parts(self) -> List<Part> {
   stage = @record.progress.stage
   @waiting_parts(stage) + if @record.progress.step > 0 { @parts_of(stage) } else { [] }
 }

@@ -23,6 +23,9 @@ pub type OtherJob = operands | product | dropped(saved: Int) | changed_operand
 // `least` is the smallest limit that it fits.
 pub data SavedLayoutNeeds { least: Int }
 
+// PRODUCT or an operand is one of the files that the job would write.
+pub data SharedFile { named: Text, saved: Text }
+
 // The product has its name, but the record is still there, so the same request only clears up.
 pub data NotCleared { cause: io.Error }
 
@@ -81,8 +84,11 @@ pub fn run(request: Request, options: Resume) -> Report {
   // It only goes on with work that was saved for this job.
   claim before methods.keep(_, _, _, _) { last difference returned none }
 
-  // Nothing is written or removed for another job, or under too small a limit.
-  claim if fails OtherJob(_) or fails SavedLayoutNeeds(_) or fails plan.TooLittleMemory(_) {
+  // Nothing is written or removed for another job, under too small a limit, or if a file is shared.
+  claim if fails OtherJob(_)
+      or fails SavedLayoutNeeds(_)
+      or fails plan.TooLittleMemory(_)
+      or fails SharedFile(_) {
     Store.remove_unless never called
       and Store.add_tag never called
       and io.remove never called
@@ -91,6 +97,10 @@ pub fn run(request: Request, options: Resume) -> Report {
   }
 
   var store = Store.open(request.scratch_folder)
+  if saves.is_ours(options.name) and io.is_same_file(options.home, request.scratch_folder) {
+    fail SharedFile { named: "{request.product}", saved: store.folder.name_of(options.name) }
+  }
+
   var number: u32? = none  // That of the draft of the job in this folder, once it's known.
   {
     saved = store.load()
@@ -238,9 +248,10 @@ fn go_on(
     return confirm(request, run, store, named, is_same)
   }
 
-  draft = reopen_draft(job.draft_path(request, record.draft))
+  draft = reopen_draft(request, job.draft_path(request, record.draft))
   var bench = new_bench(request, method, long, short, draft)
   run.load(edit store, edit bench)
+  for file in store.open_parts(run.saved_parts()) { fail_if_named(request, file.name, file.stat()) }
   run.make_sure_of_room(store, bench.draft.file)
   finish(request, options, run, edit store, bench)
 }
@@ -302,13 +313,15 @@ fn new_bench(
   }
 }
 
-fn reopen_draft(path: Path) -> io.File {
+fn reopen_draft(request: Request, path: Path) -> io.File {
   // A link might lead to an earlier product.
-  details = file_details.metadata(path, follow: false) else fail Damaged {}
-  if details.kind is not :file { fail Damaged {} }
+  stat = io.stat_no_follow(path) else fail Damaged {}
+  if stat.kind is not :file { fail Damaged {} }
 
   // It has the mode of the product that it's to replace, which may be read-only.
   draft = io.open_to_write(path, create: false) catch io.Error { reason: :denied, .. } {
+    fail_if_named(request, "{path}", stat)
+    details = file_details.metadata(path, follow: false) else fail Damaged {}
     file_details.chmod(path, details.mode | 0o600)
     opened = io.open_to_write(path, create: false)
     file_details.chmod(path, details.mode)
@@ -317,7 +330,15 @@ fn reopen_draft(path: Path) -> io.File {
 
   // A copy of the folder would have the same draft.
   draft.lock(0s) catch io.Error { reason: :busy, .. } { fail InUse {} }
+  fail_if_named(request, draft.name, draft.stat())
   draft
+}
+
+// A backup of hard links can bring back the name of a draft that has since become the product.
+fn fail_if_named(request: Request, saved: Str, stat: io.Stat) {
+  for path in [request.product, request.a, request.b] {
+    if io.stat(path) == stat { fail SharedFile { named: "{path}", saved } }
+  }
 }
 
 fn finish(

@@ -677,6 +677,8 @@ test "stale work from a backup of hard links doesn't spoil the finished product"
     _ = run_slice(request, 1) catch _ { none }
     expect io.read("p") == product
   }
+
+  expect run(request, options) fails SharedFile { named: "p", .. }
 }
 
 type Sharing = product_is_link | product_is_symlink | saved_is_product | saved_is_operand

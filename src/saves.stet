@@ -103,7 +103,7 @@ fn is_tag(name: Str) -> Bool {
   name.trim_prefix(tag_prefix).parse_digits(10) is some(number) and name == tag_name(number)
 }
 
-fn is_ours(name: Str) -> Bool {
+pub fn is_ours(name: Str) -> Bool {
   name == record_name or name == next_record_name or is_part(name) or is_tag(name)
 }
 
