@@ -139,6 +139,30 @@ test "a run needs just the room that it asks for, and without it nothing is read
   }
 }
 
+// Never frees an unnamed file's room when it's dropped. A real one does so some time later.
+type HoardingDisk {}
+
+HoardingDisk is Disk {
+  forward open, open_like, open_to_change, open_above, save_target, draft, draft_in_turn, draft_like
+  forward create_to_replace, publish, copy_range, read_at, read_at_yielding, sync, sync_yielding
+  forward resize, reserve, truncate_and_reopen, write_at, size, stat_file, lock, is_locked
+  forward sync_parent, keep_open, free_space, close, real_path
+
+  fn unlink(self, _f: OpenFile) -> Disk.unlink { :done }
+}
+
+test "the room that a run asks for is enough, however late a dropped file is freed" {
+  set_time_limit(120s)
+  (long, short, limit, cores) = each(runs)
+  io.save("a", sample(:noise, long, 1))
+  io.save("b", sample(:noise, short else 0, 2))
+  asked = Request { ..request, b: if short is none { "a" } else { "b" }, limit, cores }
+  Fs.free_bytes = 0
+  needed = room_needed(asked)
+  Fs.free_bytes = needed
+  with Disk = HoardingDisk {} { expect run(asked).product_size > 0 }
+}
+
 test "dropping bytes changes neither the layout nor the room, and leaves the upper ones" (
   which: u8,
   kinds: (Kind, Kind),

@@ -718,3 +718,19 @@ test "a PRODUCT that's named like a saved file is left as it is" {
   _ = run(inside, Resume { home: "work", name }) catch _ {}
   expect io.read("work/{name}") == "an earlier product".bytes
 }
+
+test "the room that's asked for is enough, though a backup of hard links keeps the saved files" (
+  choices: [u8; 2],
+) {
+  set_time_limit(120s)
+  (request, product) = set_up(cases[choices[0] % cases.size])
+  stop_after_saves(request, 1 + choices[1] % 30)
+  _ = back_up()
+  Fs.free_bytes = 0
+  _ = run(request, options) catch room.TooLittleRoom(shortage) {
+    Fs.free_bytes = shortage.needed
+    run(request, options)
+  }
+
+  expect io.read("p") == product
+}
