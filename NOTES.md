@@ -15,7 +15,8 @@
 5. I'm never told of success, and never find a product under the name that I gave, until the
    finished file has passed remainder checks that share nothing with the multiplication.
 6. A run that fails or is killed leaves any earlier product as it was, or else the whole checked one.
-7. If the disk is too small from the start, I'm told before the work begins.
+7. If the disk is too small from the start, I'm told before the work begins. A disk that was accepted, and
+   that nothing else writes to, doesn't fill.
 8. Wherever and however often a run with `--resume` is stopped, the same command finishes with the exact
    product. Each stop costs at most a tenth of an unbroken run's bytes, or a strip for each worker if
    that's more. The check is apart, and is done whole by the run that names the product.

@@ -83,7 +83,8 @@ pub fn run(request: Request) -> Report {
   claim before Workspace.multiply(_, _, _, _, _, _) { not io.File.sync called }
   claim before Sum.finish(_, _) { not io.File.sync called }
   claim never uses io.File.write_at except [Workspace.multiply]
-  claim never uses io.File.resize except [Sum.finish]
+  claim before room.give_back(_) { not io.File.sync called }
+  claim never uses io.File.resize except [Sum.finish, room.give_back]
 
   // It's checked as standing just as many bytes up as were to be dropped, on no more than that
   // many.

@@ -201,7 +201,7 @@ test "a carry through all the dropped bytes is kept, and nothing is rounded up w
   }
 }
 
-// Cuts a file a byte too short or too long, and reports no error.
+// Cuts a file a byte too short or too long, unless it's emptied, and reports no error.
 type MiscuttingDisk { error: Int }
 
 MiscuttingDisk is Disk {
@@ -210,7 +210,9 @@ MiscuttingDisk is Disk {
   forward reserve, truncate_and_reopen, write_at, size, stat_file, lock, is_locked, sync_parent
   forward unlink, keep_open, free_space, close, real_path
 
-  fn resize(self, f: OpenFile, size: Int) -> Disk.resize { Disk.resize(f, size + @error) }
+  fn resize(self, f: OpenFile, size: Int) -> Disk.resize {
+    Disk.resize(f, if size == 0 { 0 } else { size + @error })
+  }
 }
 
 test "what's checked is the file that's left when the dropped bytes are gone" {

@@ -7,6 +7,7 @@ import ./convolution
 import ./counted { CountedFile, Traffic }
 import ./pieces { Assembly, Operand, Sum }
 import ./plan { Layout, Plan }
+import ./room
 import ./strips { Pass, Strip }
 import ./transform { Direction, Node }
 
@@ -74,10 +75,10 @@ pub fn Workspace.multiply(
     if layout.is_square {
       @multiply_rows(grid, grid, edit scratch)
     } else {
-      // This one is dropped here, which frees its disk space for the product.
       other = file_changes.create_unnamed(scratch_folder)
       @transform_operand(edit b, other, edit scratch)
       @multiply_rows(grid, other, edit scratch)
+      room.give_back(other)  // The product needs its disk space.
     }
 
     @transform_back(grid, edit assembly, edit product, edit scratch)

@@ -113,8 +113,11 @@ pub fn Run.make_sure_of_room(self, store: Store, draft: io.File) {
     held: store.held_with(@saved_parts()),
   }
 
+  // These keep their room to the end.
+  linked = store.linked_among(@saved_parts())
   for stage in @record.progress.stage..@course.stages.size {
-    parts = @waiting_parts(stage) + @parts_of(stage)
+    var parts = @waiting_parts(stage) + @parts_of(stage)
+    for part in linked { parts.push_unique(part) }
     sizes = parts.map(part => part.size) + List.filled(2, record_size + @course.stages[stage].kept)
     if stage < @course.draft_stage() {
       remaining.early.push(sizes)

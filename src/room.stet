@@ -73,6 +73,10 @@ pub fn make_sure(files: Files, draft: io.File, scratch_folder: Path) {
   compare((scratch, home), files.grids, scratch.taken_by(files.per_grid), product)
 }
 
+// Frees an unnamed file's room before it returns. Only dropping a large one would leave that to the
+// background, while the product took more.
+pub fn give_back(take scratch: io.File) { scratch.resize(0) }
+
 // What's left of a job that saves its progress. Each list has the sizes of the scratch files at one
 // moment, before the product takes any room or while it does. `held` is what they take already.
 pub data Remaining { early: List<List<Int>>, late: List<List<Int>>, product: Int, held: Int }

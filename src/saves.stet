@@ -220,10 +220,20 @@ pub fn Store.fail_if_missing(self, parts: [Part]) {
   }
 }
 
-// The room that these files and the record have been given.
+// Whether the file has another name, as from a backup, so that removing it would free nothing.
+fn Store.is_linked(self, name: Str) -> Bool {
+  file_details.metadata_in(@folder, name) is some(details) and details.links > 1
+}
+
+pub fn Store.linked_among(self, parts: [Part]) -> List<Part> {
+  parts.filter(part => @is_linked(part.name()))
+}
+
+// The room that these files have been given, and that the next save will get back from the record.
 pub fn Store.held_with(self, parts: [Part]) -> Int {
-  var held = 0
-  for name in parts.map(part => part.name()) + [record_name] {
+  var held = 0, names = parts.map(part => part.name())
+  if not @is_linked(record_name) { names.push(record_name) }
+  for name in names {
     if @folder.exists(name) { held += room.held_by(@folder.open(name)) }
   }
 

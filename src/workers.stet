@@ -9,6 +9,7 @@ import ./digits
 import ./grids { Grid, Shelf, Shelves }
 import ./passes { Moved }
 import ./pieces { Operand, Sum }
+import ./room
 import ./shapes { Team }
 import ./spectra { Table }
 import ./strip_work { Worker }
@@ -91,7 +92,7 @@ pub fn Workspace.multiply(
       shape.rows / 2,
       (edit worker, pair) => worker.multiply_rows(grid, other, grid, held, table, pair),
     )
-    drop(other_files)  // This frees its disk space for the product.
+    for file in take other_files { room.give_back(file) }  // The product needs their disk space.
 
     reserve(product, sum.room)
     while_flushing(product, () => {
