@@ -123,3 +123,9 @@ test "a saved layout is kept under any limit that it fits, and only for its own 
   expect keep(scheme, sizes, least - 1, 4) fails plan.TooLittleMemory { .. }
   expect keep(scheme, Sizes { ..sizes, long: 4 * long + 1000 }, 1 << 50, 4) is none
 }
+
+test "a product that only the compact method could hold whole keeps to stretches" {
+  (long, short, limit) = each((970, 40, 4 << 30), (240, 10, 1 << 30), (3962, 100, 16 << 30))
+  sizes = Sizes { long: long << 20, short: short << 20, is_square: false }
+  expect choose(sizes, limit, 4) is :stretches(_)
+}
