@@ -129,3 +129,55 @@ test "a product that only the compact method could hold whole keeps to stretches
   sizes = Sizes { long: long << 20, short: short << 20, is_square: false }
   expect choose(sizes, limit, 4) is :stretches(_)
 }
+
+// A rough model of a layout's time, if it has no scratch files: the bytes that its busiest worker
+// multiplies, at five times the cost for the compact method's arithmetic. Measured times put a
+// whole product's bytes at a little more than a stretch's, and the start of a round at 4K of those.
+fn cost_of(method: Method, sizes: Sizes) -> F64 {
+  share = 1.25 * F64(sizes.product()) / F64(method.workers())
+  match method {
+    :compact(_) => 5.0 * share
+    :vector(_) => share
+    :stretches(relay) => {
+      rounds = relay.stretch.count().ceil_div(relay.workers)
+      cost = F64(rounds) * F64(relay.stretch.span() + 4096)
+      if relay.stretch.elements is :compact(_) { 5.0 * cost } else { cost }
+    }
+  }
+}
+
+type Scale = Int where 16 <= it <= 36
+
+// The slow layouts fit only narrow ranges of limits, so each is tried just where it begins to.
+test "with no scratch files, more memory never costs half as much time again" (
+  exponents: (Scale, u8),
+  fractions: (u8, u8),
+  cores: u8,
+) {
+  set_time_limit(120s)
+  long = (1 << exponents.0) * (256 + Int(fractions.0)) / 256
+  short = (long >> (exponents.1 % 12)) * (512 - Int(fractions.1)) / 512
+  sizes = Sizes { long, short, is_square: false }
+  var least = F64.infinity()
+  for limit in limits_that_matter(sizes) {
+    chosen = choose(sizes, limit, 1 + cores % 4)
+    if chosen.traffic() > 0 { continue }
+    least = min(least, cost_of(chosen, sizes))
+    expect cost_of(chosen, sizes) <= 1.5 * least
+  }
+}
+
+fn limits_that_matter(sizes: Sizes) -> List<Int> {
+  var limits = List<Int>()
+  for method in listed(sizes).filter(method => method.traffic() == 0) {
+    for workers in 1..=4 {
+      limits.push(match method {
+        :compact(chosen) => chosen.layout.memory(1 << (workers / 2))
+        :vector(team) => team.shape.memory(workers)
+        :stretches(relay) => relay.stretch.memory(workers)
+      })
+    }
+  }
+
+  limits.sorted()
+}
