@@ -62,7 +62,9 @@
 - The same goes whenever the limit is at least 4K more than sixteen times the shorter operand's size,
   and under a lower one if stretches fit. Each operand is then read once to multiply. The `layout:`
   line gives the stretches, and the `pieces:` line is for one of them. If the whole product fits, it
-  still says "in memory".
+  still says "in memory", unless the next rule gives stretches.
+- From a product of 64 KiB up, a layout with no scratch files gives way to the quickest stretches that fit, if
+  it's reckoned to take over a quarter longer. With `--resume`, such a job saves like any other in stretches.
 - Memory goes to less traffic first, and then to more workers. The compact method's number of them is
   a power of two. With the vector method or stretches, each after the fourth needs 384 KiB besides its
   buffers, for its core's stacks and heap. If its strip is over 2 MB, it also needs an eighth of that,

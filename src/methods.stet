@@ -119,7 +119,7 @@ spec fn beats_grids(traffic: Int, sizes: Sizes, limit: Int) -> Bool {
 }
 
 // Returns a layout that moves the fewest scratch bytes within `limit`. Among equals, a grid comes
-// before stretches, which take more arithmetic.
+// before stretches, which take more arithmetic, unless those would be much quicker.
 pub fn choose(sizes: Sizes, limit: Int, cores: Int) -> Method {
   claim if succeeds { result.memory() <= limit and result.suits(sizes) }
 
@@ -141,11 +141,41 @@ pub fn choose(sizes: Sizes, limit: Int, cores: Int) -> Method {
   }
 
   prove (found is not none) == fits_stretches(sizes, limit)
-  if found is some(relay) and grid.traffic() > 0 {
-    :stretches(rounding.fit_relay(relay, limit))
-  } else {
-    grid
+  relay = found else return grid
+  usual = if grid.traffic() > 0 { :stretches(rounding.fit_relay(relay, limit)) } else { grid }
+  quicker_than(usual, sizes, limit, cores) else usual
+}
+
+// Roughly how long a layout takes that has no scratch files, as for `Relay.time`. A whole product's
+// bytes were measured to take about a quarter longer than a stretch's.
+fn Method.time(self, sizes: Sizes) -> i128 {
+  whole = 5 * i128(sizes.product()) / (4 * @workers())
+  match self {
+    :compact(_) => stretches.compact_cost * whole
+    :vector(_) => whole
+    :stretches(relay) => relay.time()
   }
+}
+
+// The quickest stretches that fit, if `usual` would take over a quarter longer. That's so where the
+// whole product only just fits, for the compact method or for fewer workers. The smallest products
+// take no time.
+fn quicker_than(usual: Method, sizes: Sizes, limit: Int, cores: Int) -> Method? {
+  claim if result is some(method) {
+    method is :stretches(_) and method.memory() <= limit and method.suits(sizes)
+  }
+
+  if sizes.product() < shapes.least_product { return none }
+  var quickest: Relay? = none
+  for stretch in stretches.layouts(sizes) {
+    if stretch.memory(1) > limit { continue }
+    relay = rounding.fit_relay(stretches.relay_for(stretch, limit, cores), limit)
+    if quickest is some(best) and best.time() <= relay.time() { continue }
+    quickest = relay
+  }
+
+  best = try quickest
+  if 4 * usual.time(sizes) > 5 * best.time() { :stretches(best) } else { none }
 }
 
 // The same among grids. If both methods' move as little, it takes the vector method's.

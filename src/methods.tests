@@ -133,6 +133,7 @@ test "a product that only the compact method could hold whole keeps to stretches
 // A rough model of a layout's time, if it has no scratch files: the bytes that its busiest worker
 // multiplies, at five times the cost for the compact method's arithmetic. Measured times put a
 // whole product's bytes at a little more than a stretch's, and the start of a round at 4K of those.
+// A short stretch of a long product costs less.
 fn cost_of(method: Method, sizes: Sizes) -> F64 {
   share = 1.25 * F64(sizes.product()) / F64(method.workers())
   match method {
@@ -140,7 +141,8 @@ fn cost_of(method: Method, sizes: Sizes) -> F64 {
     :vector(_) => share
     :stretches(relay) => {
       rounds = relay.stretch.count().ceil_div(relay.workers)
-      cost = F64(rounds) * F64(relay.stretch.span() + 4096)
+      var cost = F64(rounds) * F64(relay.stretch.span() + 4096)
+      if relay.stretch.span() <= 1 << 20 and sizes.product() >= 16 << 20 { cost *= 0.8 }
       if relay.stretch.elements is :compact(_) { 5.0 * cost } else { cost }
     }
   }
@@ -167,6 +169,13 @@ test "with no scratch files, more memory never costs half as much time again" (
   }
 }
 
+// Here the smallest stretches have room for two workers, until one is taken away for the rounding.
+test "nor does it where the runtime's rounding costs a worker" {
+  sizes = Sizes { long: 5_275_648, short: 1_316_336, is_square: false }
+  costs = limits_that_matter(sizes).map(limit => cost_of(choose(sizes, limit, 2), sizes))
+  for i, cost in costs { expect costs[..i].all(earlier => cost <= 1.5 * earlier) }
+}
+
 fn limits_that_matter(sizes: Sizes) -> List<Int> {
   var limits = List<Int>()
   for method in listed(sizes).filter(method => method.traffic() == 0) {
@@ -180,4 +189,24 @@ fn limits_that_matter(sizes: Sizes) -> List<Int> {
   }
 
   limits.sorted()
+}
+
+test "a product that fits whole for every core stays in memory, unless it's long and thin" (
+  exponents: (Scale, u8),
+  fraction: u8,
+) {
+  long = (1 << min(exponents.0, 32)) * (256 + Int(fraction)) / 256
+  sizes = Sizes { long, short: long >> (exponents.1 % 40), is_square: false }
+  expect choose(sizes, 20 * long + (16 << 20), each(1, 4)).is_in_memory()
+    or (sizes.product() >= 16 << 20 and sizes.short <= 256 << 10)
+}
+
+test "a long product with a tiny operand keeps to stretches in any memory" {
+  expect choose(Sizes { long: 256 << 20, short: 1, is_square: false }, 1 << 40, 4) is :stretches(_)
+}
+
+test "the smallest products stay in memory as soon as they fit" {
+  sizes = Sizes { long: (64 << 10) - 1001, short: 1000, is_square: false }
+  least = listed(sizes).filter(method => method.is_in_memory()).map(method => method.memory()).min()
+  expect choose(sizes, least else 0, 4) is :compact(chosen) and chosen.layout.traffic() == 0
 }

@@ -207,7 +207,7 @@ pub fn Shape.memory(self, workers: Int) -> Int {
 }
 
 // Below this, plan.stet's layouts take a few milliseconds, and pad the product less.
-const least_product = 64 << 10
+pub const least_product = 64 << 10
 
 // Making a row from more of a held operand's rows than this takes longer than a grid does.
 const most_held_rows = 8

@@ -156,11 +156,25 @@ pub fn Relay.memory(self) -> Int { @stretch.memory(@workers) }
 // A round costs about as much as multiplying this many more bytes would.
 const round_cost = 4 << 10
 
+// The compact method's arithmetic takes about this many times as long as the vector method's.
+pub const compact_cost = 5
+
 // Roughly how fast it gets through the long operand. Only comparisons mean anything.
 fn Relay.speed(self) -> i128 {
-  arithmetic = if @stretch.elements is :vector(_, _) { 5 } else { 1 }
+  arithmetic = if @stretch.elements is :vector(_, _) { compact_cost } else { 1 }
   new_share = (i128(@stretch.size()) << 20) / (@stretch.span() + round_cost)
   new_share * arithmetic * @workers
+}
+
+// Roughly how long it takes, in bytes of the vector method's arithmetic. Unlike the speed, this
+// counts all of a last round that has little left to do.
+pub fn Relay.time(self) -> i128 {
+  arithmetic = if @stretch.elements is :vector(_, _) { 1 } else { compact_cost }
+  work = i128(@stretch.count().ceil_div(@workers)) * (@stretch.span() + round_cost) * arithmetic
+
+  // Short stretches stay in the processor's caches, which tells once the product is far larger.
+  is_cached = @stretch.span() <= 1 << 20 and @stretch.sizes.product() >= 16 << 20
+  if is_cached { 4 * work / 5 } else { work }
 }
 
 const large_page = 2 << 20
