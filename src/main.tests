@@ -895,3 +895,72 @@ test "a PRODUCT that's one of the saved files is refused" with scenarios {
       == refusal(1, "the work in \"work\" can't go on, since its {name} is the same file as {name}")
   })
 }
+
+const first_factor = repeated("JewM2MsfG7wzAbcg2CPoZwfFv6MIA1UmCkoBYARYRKHmI", 3000)
+const second_factor = repeated("e5kD45XnbGWTrERF8umcW0MUlR2zFTyT1LOQSifRlLT0p", 2500)
+
+test "two stopped jobs for one PRODUCT each finish, and the product can then replace an operand"
+    with scenarios {
+  with_work_folder(() => {
+    write_file("a", first_factor)
+    write_file("b", second_factor)
+    write_file("p", "an earlier product")
+    write_file("three", [u8(3)])
+    write_file("other/mine", "mine too")
+    (first, second) = ("a b p --memory 8K {saving}", "b b p --memory 8K --resume other")
+    for command in [first, second] {
+      stopped = run_command("{command} --stop-after 1")
+      expect stopped.exit_code == 4 and stopped.stdout == "" and stopped.stderr.contains("saved")
+    }
+
+    expect_tripled("an earlier product", 400, """
+      product: 19 bytes, passed 3 remainder checks
+      pieces:  4 of 8 bytes, modulo 2^256 + 1
+      layout:  in memory
+      memory:  400 of 400 bytes, for 1 worker
+      moved:   81 bytes (57 read, 24 written)
+        operands: 19 read, 0 written
+        scratch:  0 read, 0 written
+        product:  0 read, 24 written
+        carries:  0 read, 0 written
+        checks:   38 read, 0 written
+
+      """)
+
+    expect run_command(first).exit_code == 0
+    expect_tripled(product_of(first_factor, second_factor), 26080, """
+      product: 5500 bytes, passed 3 remainder checks
+      pieces:  64 of 88 bytes, modulo 2^1536 + 1
+      layout:  in memory
+      memory:  26080 of 26080 bytes, for 1 worker
+      moved:   22006 bytes (16502 read, 5504 written)
+        operands: 5501 read, 0 written
+        scratch:  0 read, 0 written
+        product:  0 read, 5504 written
+        carries:  0 read, 0 written
+        checks:   11001 read, 0 written
+
+      """)
+
+    expect run_command(second).exit_code == 0
+    expect run_command("p a p --memory 8K {saving}").exit_code == 0
+    expect_tripled(product_of(product_of(second_factor, second_factor), first_factor), 38920, """
+      product: 8000 bytes, passed 3 remainder checks
+      pieces:  64 of 128 bytes, modulo 2^2304 + 1
+      layout:  in memory
+      memory:  38920 of 38920 bytes, for 1 worker
+      moved:   32010 bytes (24002 read, 8008 written)
+        operands: 8001 read, 0 written
+        scratch:  0 read, 0 written
+        product:  0 read, 8008 written
+        carries:  0 read, 0 written
+        checks:   16001 read, 0 written
+
+      """)
+  })
+}
+
+fn expect_tripled(product: [u8], limit: Int, report: Str) {
+  expect read_file_bytes("p") == product
+  expect run_command("p three q --memory {limit}") == CommandResult { stdout: report }
+}
