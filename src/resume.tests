@@ -734,3 +734,16 @@ test "the room that's asked for is enough, though a backup of hard links keeps t
 
   expect io.read("p") == product
 }
+
+test "a job is unharmed by whichever of its other files are left where its record was moved from" {
+  (request, product) = set_up(each(compact, stretches))
+  stop_after_saves(request, each(1, 100))
+  moved = move_work(request)
+  has_parts = each(false, true)
+  for name in io.list_names("big").filter(name => name != "bigmul-saved.progress") {
+    if has_parts or is_tag("work/{name}") { io.copy_file("big/{name}", "work/{name}") }
+  }
+
+  _ = run_slice(request, 1) catch Damaged {} { none }
+  expect run(moved, options).earlier is not none and io.read("p") == product
+}
