@@ -108,9 +108,9 @@
 - A job that was stopped before its first save starts afresh, but still keeps other jobs out.
 - The draft is part of the saved work, so if it's missing, the rest is discarded. Damage to bytes that
   are never read again goes unnoticed, and does no harm.
-- Every job has an empty tag file in the folder while it lasts, even one that's worked out in memory. If
-  there's no record that can be read, the tag leads to the draft that's to be removed, but only in the folder
-  where the job began. Otherwise that draft is left for me to delete.
+- Every job has an empty tag file in the folder while it lasts, even one that's worked out in memory. If the
+  record is damaged or was never saved, the tag leads to the draft that's to be removed, but only in the folder
+  where the job began. Otherwise a draft with no record is left for me to delete.
 - A signal doesn't save anything more. One that comes when only the record is left to remove is ignored.
 - The product gets the permissions that the earlier one had when the job began.
 - A run that was stopped just after it named the product is finished by the same command, which checks

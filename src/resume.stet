@@ -218,6 +218,7 @@ fn begin(
     run.make_sure_of_room(store, file)
     io.sync_parent(draft)
     run.note(edit store, none)
+    store.confirm_tag()
     new_bench(request, method, long, short, file)
   } catch failure {
     discard(request, store, number)

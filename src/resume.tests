@@ -408,10 +408,21 @@ test "saved work that's damaged or partly missing never gives a wrong product" (
   Fs.files[name] = contents
   if damage is :remove { io.remove(system.any_path(name)) }
 
-  // Stretches have only their record in the folder, and without that nothing is saved there.
-  is_afresh = not saved_names().any(left => left.starts_with("work/") and not is_tag(left))
+  // A record that's gone may have been moved, so its draft is left for the user to delete.
+  // Stretches have no other work in the folder, so then nothing is saved there.
+  if damage is :remove and name.ends_with("progress") {
+    if saved_names().any(left => left.starts_with("work/") and not is_tag(left)) {
+      expect run(request, options) fails Damaged {}
+      expect io.read("p") == "an earlier product".bytes and saved_names() == [names[0]]
+    }
+
+    expect run(request, options).earlier is none and io.read("p") == product
+    io.remove(system.any_path(names[0]))
+    return expect_nothing_left()
+  }
+
   is_sure = if damage is :remove {
-    not is_afresh and not is_tag(name)
+    not is_tag(name)
   } else {
     is_shorter and name.starts_with("work/")
   }

@@ -81,7 +81,6 @@ pub data Damaged {}
 const prefix = "bigmul-saved."
 const record_name = "bigmul-saved.progress"
 const next_record_name = "bigmul-saved.next"
-const tag_prefix = "bigmul-saved.tag-"
 
 // One of a stage's files.
 pub data Part { stage: Int, number: Int, size: Int }
@@ -96,12 +95,18 @@ fn is_part(name: Str) -> Bool {
   name == name_of(first, second)
 }
 
-// A job's tag is an empty file with a random name, which it makes before its draft.
-fn tag_name(number: Int) -> Text { "{tag_prefix}{number}" }
+// An empty file that a job makes before its draft. `is_new` until the job has a record.
+data Tag { number: Int, is_new: Bool }
 
-fn is_tag(name: Str) -> Bool {
-  name.trim_prefix(tag_prefix).parse_digits(10) is some(number) and name == tag_name(number)
+fn Tag.name(self) -> Text { "{prefix}{if @is_new { "new" } else { "tag" }}-{@number}" }
+
+fn tag_named(name: Str) -> Tag? {
+  (word, digits) = name.trim_prefix(prefix).cut('-')
+  tag = Tag { number: try (try digits).parse_digits(10), is_new: word == "new" }
+  if tag.name() == name { tag } else { none }
 }
+
+fn is_tag(name: Str) -> Bool { tag_named(name) is not none }
 
 pub fn is_ours(name: Str) -> Bool {
   name == record_name or name == next_record_name or is_part(name) or is_tag(name)
@@ -271,19 +276,32 @@ fn Store.remove_unless(self, is_wanted: fn(Str) -> Bool) {
 // Tags a new job, and returns a number for its draft's name. It's drawn afresh for each job, since
 // an earlier one that was moved out of this folder still has its own.
 pub fn Store.add_tag(self, is_taken: fn(u32) -> Bool fails io.Error) -> u32 {
-  var drawn = Random.below(1 << 32)
-  while is_taken(@draft_number(tag_name(drawn))) { drawn += 1 }
-  _ = @create_file(tag_name(drawn))
+  var tag = Tag { number: Random.below(1 << 32), is_new: true }
+  while is_taken(@draft_number(tag)) { tag.number += 1 }
+  _ = @create_file(tag.name())
   @folder.sync()
-  @draft_number(tag_name(drawn))
+  @draft_number(tag)
 }
 
-// The number of the draft that was begun from this folder, for when there's no record to say.
+fn Store.tag(self) -> Tag? {
+  [tag] = @folder.list_names().filter_map(name => tag_named(name)) else return none
+  tag
+}
+
+// Notes that the job has saved a record.
+pub fn Store.confirm_tag(self) {
+  if @tag() is some(tag) {
+    @folder.rename(tag.name(), Tag { ..tag, is_new: false }.name())
+  }
+}
+
+// The number of this folder's draft, for when no record can be read. If one was saved and is gone,
+// it may have been moved, and the draft is then left to it.
 pub fn Store.tagged_draft(self) -> u32? {
-  [tag] = @folder.list_names().filter(name => is_tag(name)) else return none
-  @draft_number(tag)
+  tag = try @tag()
+  if tag.is_new or @folder.exists(record_name) { @draft_number(tag) } else { none }
 }
 
 // A tag that has been copied to another folder doesn't lead to the draft from there. With its top
 // bit set, every number takes as many bytes to save, so a report's counts don't vary by chance.
-fn Store.draft_number(self, tag: Str) -> u32 { crc.crc32c(0, "{@place} {tag}") | (1 << 31) }
+fn Store.draft_number(self, tag: Tag) -> u32 { crc.crc32c(0, "{@place} {tag.number}") | (1 << 31) }

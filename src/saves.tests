@@ -89,8 +89,9 @@ test "a part that's missing or has another size is damage, and so is one with no
 test "clearing the folder leaves files whose names are only like the program's" {
   var store = new_store()
   mine: List<Text> = [
-    "3-12", "bigmul-saved.", "bigmul-saved.03-12", "bigmul-saved.3-12.bak",
-    "bigmul-saved.progress~", "bigmul-saved.tag-", "bigmul-saved.tag-07", "progress",
+    "3-12", "bigmul-saved.", "bigmul-saved.03-12", "bigmul-saved.3-12.bak", "bigmul-saved.new-",
+    "bigmul-saved.old-7", "bigmul-saved.progress~", "bigmul-saved.tag-", "bigmul-saved.tag-07",
+    "progress",
   ]
   for name in mine { io.save("work/{name}", "mine") }
   expect store.load() is none
