@@ -1,4 +1,6 @@
 # Reviews
+Of the bugs below, 3, 7 and 8 are still open. The others have been fixed, and so has the double multiplication
+after a lost report or a failed sync.
 
 ## 2027-01-09, of c2f6665
 The arithmetic held. There are three bugs, all with `--resume`.
