@@ -91,8 +91,8 @@
   the strip's size. Going on also reads the record of progress again, of a few hundred bytes, and a short
   operand that's held in memory. Those count within the tenth, but come on top of the strip where that's
   the larger.
-- A `kill -9` or a power cut in a run's last moment, after the product has its name and the record is
-  gone, can't be told from a success. The same command then starts a new job. If PRODUCT is one of the
+- A `kill -9`, a second Ctrl-C or a power cut in a run's last moment, after the product has its name and the
+  record is gone, can't be told from a success. The same command then starts a new job. If PRODUCT is one of the
   operands, that multiplies it again. README.md warns of this.
 - After an error that comes once the product has its name, the exit code is 1 if the record is known to be
   there still, and then there's no report. Otherwise it's 0, as it always is for a product that's worked out in
