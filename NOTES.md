@@ -1,33 +1,26 @@
 # Notes
 
-## Open questions about the spec
-- Is a copy of a job's saved files another job? It's taken for the same one, since a copy can't be told from
-  work that was moved. So the two share one draft. A run on either is refused while the other has the draft,
-  but one that finishes or discards its copy, or starts it afresh, leaves the other without a draft.
-
 ## Rules that must always hold
-1. The product is exact, even when every bit of both operands is set.
-2. The working buffers never take more memory than I allowed.
+1. The product is exact, even when every bit of both operands is set. With `--drop`, I get exactly its upper
+   bytes, wherever the cut falls, even when a carry runs up through all the dropped ones.
+2. The working buffers never take more memory than I allowed this run, even if it goes on with saved work.
 3. If my limit is too small, I'm told before anything is written, and only if no layout fits.
 4. Of the layouts that fit, I get one that moves the fewest scratch bytes, so more memory never moves
    more. The one exception is a run that goes on, which keeps its saved layout. The report says truly
    how many were moved.
-5. I'm never told of success, and never find a product under the name that I gave, until the
-   finished file has passed remainder checks that share nothing with the multiplication.
-6. A run that fails or is killed leaves any earlier product as it was, or else the whole checked one.
+5. The file under PRODUCT's name changes only by being replaced, all at once, with the run's own finished
+   product, after that has passed remainder checks that share nothing with the multiplication. I'm never told
+   of success before then. This holds however a run fails or is killed, and whatever saved work it finds,
+   whether that's stale, damaged or another job's.
+6. No run writes into an operand, harms another job's work, or touches my other files in the `--resume`
+   folder. No refusal harms the saved work.
 7. If the disk is too small from the start, I'm told before the work begins. A disk that was accepted, and
-   that nothing else writes to, doesn't fill.
+   that nothing else writes to, doesn't fill. `--drop` takes no more of it than the whole product, but for a
+   few blocks.
 8. Wherever and however often a run with `--resume` is stopped, the same command finishes with the exact
    product. Each stop costs at most a tenth of an unbroken run's bytes, or a strip for each worker if
    that's more. The check is apart, and is done whole by the run that names the product.
-9. Saved work that's stale, damaged or another job's never gives me a wrong product, or costs me an
-   earlier one. No refusal harms the saved work, and my other files in its folder are never touched.
-10. A run that goes on keeps within the memory limit that it was given.
-11. With `--drop`, I get exactly the product's upper bytes, wherever the cut falls, even when a carry runs
-    up through all the dropped ones. It takes no more disk than the whole product, but for a few blocks.
-12. No run harms another job's work, or changes the file under my PRODUCT's name except to replace it with
-    its own checked product. No run writes into an operand.
-13. With `--resume`, repeating a command that reported a failure never multiplies twice.
+9. With `--resume`, repeating a command that reported a failure never multiplies twice.
 
 ## Other rules
 - "Least" and "fewest" mean among these layouts. The planner compares scratch traffic, since the rest is
