@@ -964,3 +964,94 @@ fn expect_tripled(product: [u8], limit: Int, report: Str) {
   expect read_file_bytes("p") == product
   expect run_command("p three q --memory {limit}") == CommandResult { stdout: report }
 }
+
+const some_letters = repeated("ox9yimTcfipZGnzPbDFDyFKm51zfFoWbSrHAE56yUhQqg0e", 3000)
+const other_letters = repeated("yN1ygQdvpSfF5PH5nLZjMeI8cFSmj83LDUL4CsJw24BikWM", 2500)
+
+test "the report of a square in a compact grid" with scenarios {
+  with_tool(() => {
+    write_file("a", some_letters)
+    expected = """
+      product: 6000 bytes, passed 3 remainder checks
+      pieces:  64 of 96 bytes, modulo 2^1792 + 1
+      layout:  8 x 8 grid, in 1 scratch file of 14848 bytes
+      memory:  4160 of 4160 bytes, for 1 worker
+      moved:   78848 bytes (42424 read, 36424 written)
+        operands: 3000 read, 0 written
+        scratch:  29696 read, 29696 written
+        product:  0 read, 6000 written
+        carries:  728 read, 728 written
+        checks:   9000 read, 0 written
+
+      """
+    expect run_command("a a p --memory 4160") == CommandResult { stdout: expected }
+    expect read_file_bytes("p") == product_of(some_letters, some_letters)
+  })
+}
+
+test "the report of a square in a packed grid" with scenarios {
+  x = repeated("Qzhk7Q2bmXkthaYWyv1kKB5oiAKCAAfLesTgcfQgWHHxjZ7", 49_000)
+  with_tool(() => {
+    write_file("a", x)
+    expected = """
+      product: 98000 bytes, passed 3 remainder checks
+      pieces:  24 of 4095 bytes, modulo 2^65536 + 1
+      layout:  6 x 4 grid, in 1 scratch file of 196608 bytes in all
+      memory:  136120 of 194560 bytes, for 1 worker
+      moved:   1096848 bytes (597424 read, 499424 written)
+        operands: 49000 read, 0 written
+        scratch:  393216 read, 393216 written
+        product:  0 read, 98000 written
+        carries:  8208 read, 8208 written
+        checks:   147000 read, 0 written
+
+      """
+    expect run_command("a a p -m 190K") == CommandResult { stdout: expected }
+    expect read_file_bytes("p") == product_of(x, x)
+  })
+}
+
+test "the report of stretches whose short operand is named first" with scenarios {
+  short = "gISuSw8P1FGNmtjwHsGQeZ52G6SIow"
+  with_tool(() => {
+    write_file("short", short)
+    write_file("long", some_letters)
+    expected = """
+      product: 3030 bytes, passed 3 remainder checks
+      pieces:  16 of 40 bytes, modulo 2^768 + 1
+      layout:  5 stretches of up to 608 bytes, each times the short operand
+      memory:  3582 of 4608 bytes, for 1 worker
+      moved:   12122 bytes (9090 read, 3032 written)
+        operands: 3030 read, 0 written
+        scratch:  0 read, 0 written
+        product:  0 read, 3032 written
+        carries:  0 read, 0 written
+        checks:   6060 read, 0 written
+
+      """
+    expect run_command("short long p --memory 4.5KB") == CommandResult { stdout: expected }
+    expect read_file_bytes("p") == product_of(short, some_letters)
+  })
+}
+
+test "after a damaged record, a job that drops bytes begins, stops and goes on with B for A"
+    with scenarios {
+  with_work_folder(() => {
+    write_file("a", some_letters)
+    write_file("b", other_letters)
+    write_file("work/bigmul-saved.progress", "not a record")
+    command = "a b p --memory 8K {saving}"
+    expect run_command("{command} --drop 0.5K")
+      == refusal(1, "the work in \"work\" is damaged or partly missing, so it was discarded")
+    stopped = run_command("{command} --drop 0.5K --stop-after 1")
+    expect stopped.exit_code == 4 and stopped.stdout == "" and stopped.stderr.contains("saved")
+    expect run_command(command) == refusal(1, "the work in \"work\" was saved for --drop 512")
+
+    expect run_command("b a p --memory 1M {saving} --drop 512").exit_code == 0
+    expect read_file_bytes("p") == product_of(some_letters, other_letters, 512)
+    expect names() == ["a", "b", "old", "p", "work/mine"]
+
+    refused = run_command("a b work/bigmul-saved.next --memory 8K {saving}")
+    expect refused.exit_code == 1 and refused.stdout == "" and refused.stderr.contains("same file")
+  })
+}
