@@ -1,9 +1,8 @@
 // Does the steps that come between two saves.
 import io
-import ./counted { CountedFile }
+import ./counted { Moved }
 import ./course { Stage, Work }
 import ./methods { Workspace }
-import ./passes { Moved }
 import ./pieces { Operand, Sum }
 import ./seams { PatchFiles, Patched, Share }
 
@@ -35,7 +34,7 @@ pub data Bench {
   workspace: Workspace,
   long: Operand,
   short: Operand,
-  draft: CountedFile,
+  draft: io.File,
   dropped: Int = 0,
 }
 
@@ -57,11 +56,7 @@ pub fn Bench.advance(
   var moved = Moved {}, sum = Sum(@long.size + @short.size, @dropped, progress.length)
   is_done = match stage.work {
     :patching(lanes) => {
-      from = PatchFiles {
-        carries: files.inputs[0][0],
-        draft: @draft.file,
-        patches: files.outputs[0],
-      }
+      from = PatchFiles { carries: files.inputs[0][0], draft: @draft, patches: files.outputs[0] }
 
       @workspace.lend_strip((edit strip) => {
         lanes.make_patches(
@@ -84,7 +79,7 @@ pub fn Bench.advance(
           progress.mended = lanes.copy_patch(
             files.inputs[0][0],
             progress.mended,
-            @draft.file,
+            @draft,
             edit sum,
             edit strip,
             edit moved,
@@ -96,7 +91,7 @@ pub fn Bench.advance(
     }
     else => {
       batch = next_batch(stage, files, progress.step, count, edit progress.sides)
-      moved = @workspace.advance(batch, edit @long, edit @short, edit @draft, edit sum)
+      moved = @workspace.advance(batch, @long, @short, @draft, edit sum)
       batch.end == stage.steps
     }
   }

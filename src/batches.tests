@@ -43,7 +43,7 @@ fn check(
         workspace: Workspace(methods[turn / 3 % methods.size]),
         long: Operand.open("a"),
         short: Operand.open("b"),
-        draft: CountedFile(io.open_to_write("draft", durable: false)),
+        draft: io.open_to_write("draft", durable: false),
         dropped,
       }
 

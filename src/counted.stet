@@ -1,4 +1,4 @@
-// Files that count the bytes that they move.
+// Reads and writes that count the bytes that they move.
 import io
 import tasks
 
@@ -70,18 +70,26 @@ pub fn Traffic.write_to(edit self, file: io.File, at: Int, bytes: [u8]) {
   @written += bytes.size
 }
 
-// A file that only one core uses. Cores that share one each keep a `Traffic` of their own.
-pub type CountedFile { pub readonly file: io.File, pub traffic: Traffic }
-
-pub fn CountedFile.new(take file: io.File) -> CountedFile {
-  CountedFile { file, traffic: Traffic {} }
+// What a multiplication moved. `seams` is for the carries between rows, which depend on the data.
+// `saves` is for the bookkeeping of a run that saves its progress.
+pub data Moved {
+  operands: Traffic = Traffic {},
+  scratch: Traffic = Traffic {},
+  product: Traffic = Traffic {},
+  seams: Traffic = Traffic {},
+  saves: Traffic = Traffic {},
 }
 
-pub fn CountedFile.read(edit self, at: Int, edit into: [u8]) {
-  @traffic.read_from(@file, at, edit into)
+pub fn Moved.plus(self, other: Moved) -> Moved {
+  Moved {
+    operands: @operands.plus(other.operands),
+    scratch: @scratch.plus(other.scratch),
+    product: @product.plus(other.product),
+    seams: @seams.plus(other.seams),
+    saves: @saves.plus(other.saves),
+  }
 }
 
-// Returns what has been moved since the last call.
-pub fn CountedFile.take_traffic(edit self) -> Traffic { replace(edit @traffic, Traffic {}) }
-
-pub fn CountedFile.close(take self) { (take @file).close() }
+pub fn Moved.all(self) -> Traffic {
+  @operands.plus(@scratch).plus(@product).plus(@seams).plus(@saves)
+}

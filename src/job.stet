@@ -3,9 +3,8 @@
 import cores
 import io
 import tasks
-import ./counted { CountedFile, Traffic }
+import ./counted { Moved, Traffic }
 import ./methods { Method, Workspace }
-import ./passes { Moved }
 import ./pieces { Operand, Sum }
 import ./remainders { Dropped }
 import ./room
@@ -35,7 +34,7 @@ pub data Report {
 pub data FailedCheck {}
 
 pub spec fn is_opened(name: Str, path: Path) -> Bool {
-  any Operand.open(opened) returned operand { opened == path and operand.source.file.name == name }
+  any Operand.open(opened) returned operand { opened == path and operand.file.name == name }
 }
 
 pub fn run(request: Request) -> Report {
@@ -157,22 +156,22 @@ fn write_and_check(
   take workspace: Workspace,
   take a: Operand,
   take b: Operand,
-  take draft: io.File,
+  take product: io.File,
   request: Request,
 ) -> Report {
   files = method.files(a.size + b.size)
-  room.make_sure(files, draft, request.scratch_folder)
-  var product = CountedFile(draft), sum = Sum(a.size + b.size, request.dropped)
-  moved = workspace.multiply(edit a, edit b, edit product, edit sum, request.scratch_folder)
+  room.make_sure(files, product, request.scratch_folder)
+  var sum = Sum(a.size + b.size, request.dropped)
+  moved = workspace.multiply(a, b, product, edit sum, request.scratch_folder)
 
   buffers = workspace.size()
   var strips = workspace.into_strips(), checks = Traffic {}
-  found = remainders.of_dropped(product.file, request.dropped, edit strips, edit checks)
-  sum.finish(product.file)
-  product.file.sync()
+  found = remainders.of_dropped(product, request.dropped, edit strips, edit checks)
+  sum.finish(product)
+  product.sync()
 
-  check(a, b, product.file, Dropped { count: request.dropped, found }, edit strips, edit checks)
-  product_size = product.file.size()
+  check(a, b, product, Dropped { count: request.dropped, found }, edit strips, edit checks)
+  product_size = product.size()
   product.close()
   Report { product_size, method, files_per_grid: files.per_grid.size, buffers, moved, checks }
 }
@@ -186,8 +185,7 @@ pub fn check(
   edit strips: List<List<u8>>,
   edit checks: Traffic,
 ) {
-  is_right =
-    remainders.is_product(a.source.file, b.source.file, product, dropped, edit strips, edit checks)
+  is_right = remainders.is_product(a.file, b.file, product, dropped, edit strips, edit checks)
   a.fail_if_changed()
   b.fail_if_changed()
   if not is_right { fail FailedCheck {} }

@@ -5,8 +5,7 @@
 // taken in stretches.
 import io
 import ./batches { Batch }
-import ./counted { CountedFile }
-import ./passes { Moved }
+import ./counted { Moved }
 import ./pieces { Operand, Sum }
 import ./plan { Layout, Plan }
 import ./room { Files }
@@ -15,6 +14,7 @@ import ./shapes { Shape, Sizes, Team }
 import ./stretch_work
 import ./stretches { Relay, Stretch }
 import ./workers
+import ./passes
 
 pub type Method = compact(Plan) | vector(Team) | stretches(Relay)
 
@@ -294,19 +294,18 @@ pub fn Workspace.size(self) -> Int {
 // Writes `long * short` to an empty file, which `sum.finish` then has to cut to its length.
 pub fn Workspace.multiply(
   edit self,
-  edit long: Operand,
-  edit short: Operand,
-  edit product: CountedFile,
+  long: Operand,
+  short: Operand,
+  product: io.File,
   edit sum: Sum,
   scratch_folder: Path,
 ) -> Moved {
   claim never uses io.File.sync
 
   match edit self {
-    :compact(buffers) =>
-      buffers.multiply(edit long, edit short, edit product, edit sum, scratch_folder)
-    :vector(buffers) => buffers.multiply(long, short, product.file, edit sum, scratch_folder)
-    :stretches(buffers) => buffers.multiply(long, short, product.file, edit sum)
+    :compact(buffers) => buffers.multiply(long, short, product, edit sum, scratch_folder)
+    :vector(buffers) => buffers.multiply(long, short, product, edit sum, scratch_folder)
+    :stretches(buffers) => buffers.multiply(long, short, product, edit sum)
   }
 }
 
@@ -314,15 +313,15 @@ pub fn Workspace.multiply(
 pub fn Workspace.advance(
   edit self,
   batch: Batch,
-  edit long: Operand,
-  edit short: Operand,
-  edit product: CountedFile,
+  long: Operand,
+  short: Operand,
+  product: io.File,
   edit sum: Sum,
 ) -> Moved {
   match edit self {
-    :compact(buffers) => buffers.advance(batch, edit long, edit short, edit product, edit sum)
-    :vector(buffers) => buffers.advance(batch, long, short, product.file, edit sum)
-    :stretches(buffers) => buffers.advance(batch, long, short, product.file, edit sum)
+    :compact(buffers) => buffers.advance(batch, long, short, product, edit sum)
+    :vector(buffers) => buffers.advance(batch, long, short, product, edit sum)
+    :stretches(buffers) => buffers.advance(batch, long, short, product, edit sum)
   }
 }
 

@@ -4,7 +4,7 @@ import file_changes
 import io
 import ./batches { Batch }
 import ./convolution
-import ./counted { CountedFile, Traffic }
+import ./counted { Moved, Traffic }
 import ./pieces { Assembly, Operand, Sum }
 import ./plan { Layout, Plan }
 import ./room
@@ -26,37 +26,13 @@ pub fn Workspace.new(plan: Plan) -> Workspace {
 
 pub fn Workspace.size(self) -> Int { @strips.size + @scratch.size }
 
-// What a multiplication moved. `seams` is for the carries between rows, which depend on the data.
-// `saves` is for the bookkeeping of a run that saves its progress.
-pub data Moved {
-  operands: Traffic = Traffic {},
-  scratch: Traffic = Traffic {},
-  product: Traffic = Traffic {},
-  seams: Traffic = Traffic {},
-  saves: Traffic = Traffic {},
-}
-
-pub fn Moved.plus(self, other: Moved) -> Moved {
-  Moved {
-    operands: @operands.plus(other.operands),
-    scratch: @scratch.plus(other.scratch),
-    product: @product.plus(other.product),
-    seams: @seams.plus(other.seams),
-    saves: @saves.plus(other.saves),
-  }
-}
-
-pub fn Moved.all(self) -> Traffic {
-  @operands.plus(@scratch).plus(@product).plus(@seams).plus(@saves)
-}
-
 // Writes `a * b` to an empty file. The scratch files have no names, so they go when the program
 // does.
 pub fn Workspace.multiply(
   edit self,
-  edit a: Operand,
-  edit b: Operand,
-  edit product: CountedFile,
+  a: Operand,
+  b: Operand,
+  product: io.File,
   edit sum: Sum,
   scratch_folder: Path,
 ) -> Moved {
@@ -66,39 +42,37 @@ pub fn Workspace.multiply(
 
   layout = @plan.layout
   var assembly = Assembly(layout.cutting, 1 << layout.outer_levels(), sum)
-  var scratch = Traffic {}
+  var moved = Moved {}
   if layout.column_passes() == 0 {
-    @multiply_in_memory(edit a, edit b, edit assembly, edit product)
+    @multiply_in_memory(a, b, edit assembly, product, edit moved)
   } else {
     grid = file_changes.create_unnamed(scratch_folder)
-    @transform_operand(edit a, grid, edit scratch)
+    @transform_operand(a, grid, edit moved)
     if layout.is_square {
-      @multiply_rows(grid, grid, edit scratch)
+      @multiply_rows(grid, grid, edit moved.scratch)
     } else {
       other = file_changes.create_unnamed(scratch_folder)
-      @transform_operand(edit b, other, edit scratch)
-      @multiply_rows(grid, other, edit scratch)
+      @transform_operand(b, other, edit moved)
+      @multiply_rows(grid, other, edit moved.scratch)
       room.give_back(other)  // The product needs its disk space.
     }
 
-    @transform_back(grid, edit assembly, edit product, edit scratch)
+    @transform_back(grid, edit assembly, product, edit moved)
   }
 
-  written = product.take_traffic()
   carries = layout.carries_size()
-  assembly.finish(edit product, @strips[..carries], edit @strips[carries..])
+  assembly.finish(product, @strips[..carries], edit @strips[carries..], edit moved.seams)
   sum.include(assembly.sum)
-  operands = a.source.take_traffic().plus(b.source.take_traffic())
-  Moved { operands, scratch, product: written, seams: product.take_traffic() }
+  moved
 }
 
 // Does some of a stage's steps, in a run that saves its progress.
 pub fn Workspace.advance(
   edit self,
   batch: Batch,
-  edit long: Operand,
-  edit short: Operand,
-  edit product: CountedFile,
+  long: Operand,
+  short: Operand,
+  product: io.File,
   edit sum: Sum,
 ) -> Moved {
   layout = @plan.layout
@@ -106,12 +80,8 @@ pub fn Workspace.advance(
   var moved = Moved {}
   match batch.work {
     :operand(is_short) => {
-      edit operand = if is_short { short } else { long }
-      for number in batch.first..batch.end {
-        @load_strip(outer, number, edit operand, to, edit moved.scratch)
-      }
-
-      moved.operands = operand.source.take_traffic()
+      operand: read Operand = if is_short { short } else { long }
+      for number in batch.first..batch.end { @load_strip(outer, number, operand, to, edit moved) }
     }
     :columns(direction, pass) => for number in batch.first..batch.end {
       inner = strips.inner_pass(layout, pass)
@@ -126,7 +96,7 @@ pub fn Workspace.advance(
       var assembly = Assembly(layout.cutting, lanes.rows, sum)
       share.load_carries(to, edit @strips[..layout.carries_size()], edit moved)
       for number in share.first..share.end {
-        @assemble_strip(outer, number, grid, edit assembly, edit product, edit moved.scratch)
+        @assemble_strip(outer, number, grid, edit assembly, product, edit moved)
       }
 
       share.store_carries(to, @strips[..layout.carries_size()], edit moved)
@@ -135,46 +105,43 @@ pub fn Workspace.advance(
     :patching(_) | :mending(_) | :stretches => panic("the compact method has no such pass")
   }
 
-  Moved { ..moved, product: product.take_traffic() }
+  moved
 }
 
 // The whole grid is one row. Like `transform_back`, this leaves its carry at the start of `strips`.
 fn Workspace.multiply_in_memory(
   edit self,
-  edit a: Operand,
-  edit b: Operand,
+  a: Operand,
+  b: Operand,
   edit assembly: Assembly,
-  edit product: CountedFile,
+  product: io.File,
+  edit moved: Moved,
 ) {
   claim @plan == old @plan
+  claim moved.scratch == old moved.scratch
 
   cutting = @plan.layout.cutting
   @strips.edit_split(cutting.carry_size(), (edit carry, edit rows) => {
     size = cutting.grid_size()
-    a.load(cutting, 0, edit rows[..size])
+    a.load(cutting, 0, edit rows[..size], edit moved.operands)
     if @plan.layout.is_square {
       rows.copy_items(0, size, size)
     } else {
-      b.load(cutting, 0, edit rows[size..2 * size])
+      b.load(cutting, 0, edit rows[size..2 * size], edit moved.operands)
     }
 
     convolve_rows(@plan, 0, edit rows[..2 * size], edit @scratch)
     carry.fill(0)
-    assembly.add(edit product, 0, edit rows[..size], edit carry)
+    assembly.add(product, 0, edit rows[..size], edit carry, edit moved.product)
   })
 }
 
-fn Workspace.transform_operand(
-  edit self,
-  edit operand: Operand,
-  grid: io.File,
-  edit moved: Traffic,
-) {
+fn Workspace.transform_operand(edit self, operand: Operand, grid: io.File, edit moved: Moved) {
   proved require @plan.layout.column_passes() >= 1
   claim @plan == old @plan
   claim if succeeds {
-    moved.bytes()
-      == (old moved).bytes()
+    moved.scratch.bytes()
+      == (old moved.scratch).bytes()
         + (2 * @plan.layout.column_passes() - 1) * @plan.layout.cutting.grid_bytes()
   }
 
@@ -182,16 +149,17 @@ fn Workspace.transform_operand(
   pass = strips.outer_pass(layout)
   for number in 0..pass.strip_count() {
     invariant @plan == old @plan
-      and moved.bytes() == (old moved).bytes() + number * pass.strip_bytes()
+      and moved.scratch.bytes() == (old moved.scratch).bytes() + number * pass.strip_bytes()
 
-    @load_strip(pass, number, edit operand, grid, edit moved)
+    @load_strip(pass, number, operand, grid, edit moved)
   }
 
   for number in 1..layout.column_passes() {
     invariant @plan == old @plan
-      and moved.bytes() == (old moved).bytes() + (2 * number - 1) * layout.cutting.grid_bytes()
+      and moved.scratch.bytes()
+        == (old moved.scratch).bytes() + (2 * number - 1) * layout.cutting.grid_bytes()
 
-    @transform_grid(:forward, strips.inner_pass(layout, number), grid, edit moved)
+    @transform_grid(:forward, strips.inner_pass(layout, number), grid, edit moved.scratch)
   }
 }
 
@@ -199,17 +167,22 @@ fn Workspace.load_strip(
   edit self,
   pass: Pass,
   number: Int,
-  edit operand: Operand,
+  operand: Operand,
   grid: io.File,
-  edit moved: Traffic,
+  edit moved: Moved,
 ) {
   require pass.width >= 1
   claim @plan == old @plan
-  claim if succeeds { moved.bytes() == (old moved).bytes() + pass.strip_bytes() }
+  claim if succeeds {
+    moved.scratch.bytes() == (old moved.scratch).bytes() + pass.strip_bytes()
+  }
 
   strip = pass.strip(number)
   edit buffer = @strips[..pass.strip_size()]
-  strip.each_run(edit buffer, (first, edit run) => operand.load(pass.cutting, first, edit run))
+  strip.each_run(
+    edit buffer,
+    (first, edit run) => operand.load(pass.cutting, first, edit run, edit moved.operands),
+  )
   transform.parallel_columns(
     :forward,
     edit buffer,
@@ -218,7 +191,7 @@ fn Workspace.load_strip(
     @plan.workers,
     edit @scratch,
   )
-  write_strip(grid, strip, edit buffer, edit moved)
+  write_strip(grid, strip, edit buffer, edit moved.scratch)
 }
 
 fn Workspace.transform_grid(
@@ -342,33 +315,34 @@ fn Workspace.transform_back(
   edit self,
   grid: io.File,
   edit assembly: Assembly,
-  edit product: CountedFile,
-  edit moved: Traffic,
+  product: io.File,
+  edit moved: Moved,
 ) {
   proved require @plan.layout.column_passes() >= 1
   claim @plan == old @plan
   claim if succeeds {
-    moved.bytes()
-      == (old moved).bytes()
+    moved.scratch.bytes()
+      == (old moved.scratch).bytes()
         + (2 * @plan.layout.column_passes() - 1) * @plan.layout.cutting.grid_bytes()
   }
 
   layout = @plan.layout
   for number in reverse 1..layout.column_passes() {
     invariant @plan == old @plan
-      and moved.bytes()
-        == (old moved).bytes() + 2 * (layout.column_passes() - number) * layout.cutting.grid_bytes()
+      and moved.scratch.bytes()
+        == (old moved.scratch).bytes()
+          + 2 * (layout.column_passes() - number) * layout.cutting.grid_bytes()
 
-    @transform_grid(:inverse, strips.inner_pass(layout, number), grid, edit moved)
+    @transform_grid(:inverse, strips.inner_pass(layout, number), grid, edit moved.scratch)
   }
 
   pass = strips.outer_pass(layout)
   @strips[..layout.carries_size()].fill(0)
-  spec before = moved.bytes()
+  spec before = moved.scratch.bytes()
   for number in 0..pass.strip_count() {
-    invariant @plan == old @plan and moved.bytes() == before + number * pass.strip_bytes()
+    invariant @plan == old @plan and moved.scratch.bytes() == before + number * pass.strip_bytes()
 
-    @assemble_strip(pass, number, grid, edit assembly, edit product, edit moved)
+    @assemble_strip(pass, number, grid, edit assembly, product, edit moved)
   }
 }
 
@@ -379,17 +353,19 @@ fn Workspace.assemble_strip(
   number: Int,
   grid: io.File,
   edit assembly: Assembly,
-  edit product: CountedFile,
-  edit moved: Traffic,
+  product: io.File,
+  edit moved: Moved,
 ) {
   require pass.width >= 1
   claim @plan == old @plan
-  claim if succeeds { moved.bytes() == (old moved).bytes() + pass.strip_bytes() }
+  claim if succeeds {
+    moved.scratch.bytes() == (old moved.scratch).bytes() + pass.strip_bytes()
+  }
 
   strip = pass.strip(number)
   @strips.edit_split(@plan.layout.carries_size(), (edit carries, edit rest) => {
     edit buffer = rest[..pass.strip_size()]
-    read_strip(grid, strip, edit buffer, edit moved)
+    read_strip(grid, strip, edit buffer, edit moved.scratch)
     transform.parallel_columns(
       :inverse,
       edit buffer,
@@ -400,7 +376,7 @@ fn Workspace.assemble_strip(
     )
     strip.each_run(
       edit buffer,
-      (first, edit run) => assembly.add(edit product, first, edit run, edit carries),
+      (first, edit run) => assembly.add(product, first, edit run, edit carries, edit moved.product),
     )
   })
 }

@@ -13,12 +13,13 @@ fn operand_of(path: Path, bytes: [u8]) -> Operand {
 }
 
 fn check_plan(chosen: Plan, a: [u8], b: [u8], dropped: Int = 0) {
-  var first = operand_of("a", a), second = operand_of("b", b)
-  var product = CountedFile(io.create_new("product", replacing: none))
+  first = operand_of("a", a)
+  second = operand_of("b", b)
+  product = io.create_new("product", replacing: none)
   var workspace = Workspace(chosen), sum = Sum(a.size + b.size, dropped)
-  moved = workspace.multiply(edit first, edit second, edit product, edit sum, ".")
+  moved = workspace.multiply(first, second, product, edit sum, ".")
   expect io.read("product") == draft_of(a, b, dropped)
-  sum.finish(product.file)
+  sum.finish(product)
 
   expect io.read("product") == product_of(a, b, dropped)
   expect io.list_names(".") == ["a", "b", "product"]

@@ -1,20 +1,20 @@
 // The two ends of the multiplication: an operand's bytes become elements, and elements become the
 // product's bytes. Both work in place, on a run of neighboring elements.
 import io
-import ./counted { CountedFile, Traffic }
+import ./counted { Traffic }
 import ./fermat
 import ./plan { Cutting }
 import ./words { word }
 
 // The size, which the plan is made for, and the stat are from when the file was opened.
-pub type Operand { pub source: CountedFile, pub readonly size: Size, pub readonly stat: io.Stat }
+pub type Operand { pub readonly file: io.File, pub readonly size: Size, pub readonly stat: io.Stat }
 
 pub fn Operand.open(path: Path) -> Operand {
   // The multiplication and the check both stop at the size, so a read has to show that the file
   // does.
   claim if succeeds {
     any Disk.read_at(file, at, into) returned :ok(count) {
-      file == result.source.file.handle and at == result.size and count < into.size and count == 0
+      file == result.file.handle and at == result.size and count < into.size and count == 0
     }
   }
 
@@ -26,22 +26,22 @@ pub fn Operand.open(path: Path) -> Operand {
   file = io.open(path)
   (stat, size) = (file.stat(), file.size())
   counted.fail_if_longer(file, size)
-  Operand { source: CountedFile(file), size, stat }
+  Operand { file, size, stat }
 }
 
 pub fn Operand.fail_if_changed(self) {
-  now = @source.file.stat()
-  if now.size != @size or now.modified != @stat.modified { fail @source.file.error(:changed) }
+  now = @file.stat()
+  if now.size != @size or now.modified != @stat.modified { fail @file.error(:changed) }
 }
 
 pub fn Operand.is_same(self, other: Operand) -> Bool { @stat == other.stat and @size == other.size }
 
 // Fills `run` with the operand's pieces from number `first` on. Those past its end are zero.
-pub fn Operand.load(edit self, cutting: Cutting, first: Int, edit run: [u8]) {
+pub fn Operand.load(self, cutting: Cutting, first: Int, edit run: [u8], edit moved: Traffic) {
   (piece, element) = (cutting.piece_size, cutting.element_size)
   count = run.size / element
   present = (@size - first * piece).clamp(0, count * piece)
-  @source.read(first * piece, edit run[..present])
+  moved.read_from(@file, first * piece, edit run[..present])
   spread(edit run, present, piece, element)
 }
 
@@ -172,20 +172,27 @@ pub fn Assembly.new(cutting: Cutting, rows: Int, sum: Sum) -> Assembly {
 // have to come in order. `carries` has a carry for each row, and starts as zeros.
 pub fn Assembly.add(
   edit self,
-  edit product: CountedFile,
+  product: io.File,
   first: Int,
   edit run: [u8],
   edit carries: [u8],
+  edit moved: Traffic,
 ) {
   gather(edit run, @cutting, edit carries.chunk(first / @row_length, @cutting.carry_size()))
   (piece, count) = (@cutting.piece_size, run.size / @cutting.element_size)
-  @sum.write(product.file, first * piece, run[..count * piece], edit product.traffic)
+  @sum.write(product, first * piece, run[..count * piece], edit moved)
 }
 
 // Adds each row's carry to the next row. `spare` has to hold one carry.
-pub fn Assembly.finish(edit self, edit product: CountedFile, carries: [u8], edit spare: [u8]) {
+pub fn Assembly.finish(
+  edit self,
+  product: io.File,
+  carries: [u8],
+  edit spare: [u8],
+  edit moved: Traffic,
+) {
   for row, carry in carries.chunks(@cutting.carry_size()) {
     seam = (row + 1) * @row_length * @cutting.piece_size
-    @sum.add(product.file, seam, carry, edit spare, edit product.traffic)
+    @sum.add(product, seam, carry, edit spare, edit moved)
   }
 }

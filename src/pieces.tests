@@ -15,29 +15,29 @@ test "an operand is cut into padded pieces, and each byte is read once" (
 ) {
   bytes = sample(:noise, length, seed)
   io.save("a", bytes)
-  var operand = Operand.open("a")
+  operand = Operand.open("a")
   cutting = Cutting(length + 50, levels.0 + levels.1)
   width = 1 << levels.0
-  var run = sample(:ones, width * cutting.element_size, 0)
+  var run = sample(:ones, width * cutting.element_size, 0), moved = Traffic {}
   for first in 0..cutting.count() by width {
-    operand.load(cutting, first, edit run)
+    operand.load(cutting, first, edit run, edit moved)
     for i, element in run.chunks(cutting.element_size) {
       above = value(bytes).magnitude.shr(8 * cutting.piece_size * (first + i))
       expect value(element).magnitude == above.low_bits(8 * cutting.piece_size)
     }
   }
 
-  expect operand.source.take_traffic() == Traffic { read: length }
+  expect moved == Traffic { read: length }
 }
 
 test "an operand that has shrunk is noticed" {
   io.save("a", "123456")
-  var operand = Operand.open("a")
+  operand = Operand.open("a")
   io.open_to_write("a").resize(5)
   expect operand.fail_if_changed() fails io.Error { reason: :changed, .. }
   cutting = Cutting(6, 0)
-  var run = sample(:zeros, cutting.element_size, 0)
-  expect operand.load(cutting, 0, edit run) fails io.Error { reason: :changed, .. }
+  var run = sample(:zeros, cutting.element_size, 0), moved = Traffic {}
+  expect operand.load(cutting, 0, edit run, edit moved) fails io.Error { reason: :changed, .. }
 }
 
 // Gives the coefficients to an Assembly a few columns at a time, and expects their sum in the file.
@@ -46,14 +46,14 @@ fn check_sum(cutting: Cutting, coefficients: [List<u8>], rows: Int, width: Int, 
   for c in reverse coefficients { sum = sum.shl(8 * cutting.piece_size).add(value(c)) }
   expected = sum.magnitude.bytes().reversed()
 
-  var product = CountedFile(io.create_new("product", replacing: none))
+  product = io.create_new("product", replacing: none)
   var assembly = Assembly(
     cutting,
     rows,
     Sum(min(expected.size + 9, cutting.count() * cutting.piece_size), dropped),
   )
   var carries = sample(:zeros, rows * cutting.carry_size(), 0)
-  var spare = sample(:noise, cutting.carry_size(), 0)
+  var spare = sample(:noise, cutting.carry_size(), 0), moved = Traffic {}
   row_length = cutting.count() / rows
   for column in 0..row_length by width {
     for row in 0..rows {
@@ -64,11 +64,11 @@ fn check_sum(cutting: Cutting, coefficients: [List<u8>], rows: Int, width: Int, 
         run.grow_to((i + 1) * cutting.element_size, 0)
       }
 
-      assembly.add(edit product, first, edit run, edit carries)
+      assembly.add(product, first, edit run, edit carries, edit moved)
     }
   }
 
-  assembly.finish(edit product, carries, edit spare)
+  assembly.finish(product, carries, edit spare, edit moved)
 
   // The file is no larger for what's to be dropped, which is at its end.
   (whole, cut) = (
@@ -76,7 +76,7 @@ fn check_sum(cutting: Cutting, coefficients: [List<u8>], rows: Int, width: Int, 
     min(dropped, assembly.sum.room),
   )
   expect io.read("product") == concat([whole[cut..], whole[..cut]])
-  assembly.sum.finish(product.file)
+  assembly.sum.finish(product)
   expect io.read("product") == sum.magnitude.shr(8 * dropped).bytes().reversed()
   io.remove("product", durable: false)
 }

@@ -1,9 +1,9 @@
 // Takes a job through its stages, and saves its progress after each batch.
 import io
 import ./batches { Bench, StageFiles }
+import ./counted { Moved }
 import ./course { Course }
 import ./methods { Method }
-import ./passes { Moved }
 import ./pieces { Sum }
 import ./remainders { Remainders }
 import ./room { Remaining }
@@ -84,7 +84,7 @@ pub fn Run.load(self, edit store: Store, edit bench: Bench) {
   claim never uses files except [files.read]
 
   store.fail_if_missing(@saved_parts())
-  if bench.draft.file.size() < @least_draft_size() { fail Damaged {} }
+  if bench.draft.size() < @least_draft_size() { fail Damaged {} }
   store.load_kept(@kept_size(), (edit kept) => {
     bench.workspace.lend_kept((edit part) => kept.read(edit part))
   })
@@ -163,9 +163,7 @@ fn Run.do_batch(edit self, edit store: Store, edit bench: Bench) {
   (number, is_new) = (@record.progress.stage, @record.progress.step == 0)
   stage = @course.stages[number]
   if is_new { store.create(@parts_of(number)) }
-  if is_new and number == @course.draft_stage() {
-    saves.make_room(bench.draft.file, @product_room())
-  }
+  if is_new and number == @course.draft_stage() { saves.make_room(bench.draft, @product_room()) }
 
   files = StageFiles {
     inputs: stage.inputs.map(input => store.open_parts(@parts_of(input))),
@@ -179,7 +177,7 @@ fn Run.do_batch(edit self, edit store: Store, edit bench: Bench) {
 
   @moved = @moved.plus(moved)
   for file in files.outputs { file.sync() }
-  if number >= @course.draft_stage() { bench.draft.file.sync() }
+  if number >= @course.draft_stage() { bench.draft.sync() }
   drop(files)
 
   // Work that was done on an operand as it changed isn't worth saving.

@@ -4,7 +4,7 @@ import file_details
 import io
 import tasks
 import ./batches { Bench, Progress }
-import ./counted { CountedFile, Traffic }
+import ./counted { Traffic }
 import ./job { FailedCheck, Report, Request, is_opened }
 import ./methods { Method, Workspace }
 import ./pieces { Operand }
@@ -253,7 +253,7 @@ fn go_on(
   var bench = new_bench(request, method, long, short, draft)
   run.load(edit store, edit bench)
   for file in store.open_parts(run.saved_parts()) { fail_if_named(request, file.name, file.stat()) }
-  run.make_sure_of_room(store, bench.draft.file)
+  run.make_sure_of_room(store, bench.draft)
   finish(request, options, run, edit store, bench)
 }
 
@@ -305,13 +305,7 @@ fn new_bench(
   proved require method.is_sound()
 
   cores.at_most(method.workers())
-  Bench {
-    workspace: Workspace(method),
-    long,
-    short,
-    draft: CountedFile(draft),
-    dropped: request.dropped,
-  }
+  Bench { workspace: Workspace(method), long, short, draft, dropped: request.dropped }
 }
 
 fn reopen_draft(request: Request, path: Path) -> io.File {
@@ -354,17 +348,17 @@ fn finish(
   buffers = workspace.size()
   var strips = workspace.into_strips(), checks = Traffic {}
   found = run.of_dropped() else {
-    fresh = remainders.of_dropped(draft.file, request.dropped, edit strips, edit checks)
+    fresh = remainders.of_dropped(draft, request.dropped, edit strips, edit checks)
     run.note_dropped(edit store, fresh)
     fresh
   }
 
-  if draft.file.size() != run.sum().kept_length() { run.sum().finish(draft.file) }
-  draft.file.sync()
+  if draft.size() != run.sum().kept_length() { run.sum().finish(draft) }
+  draft.sync()
 
   dropped = Dropped { count: request.dropped, found }
-  job.check(long, short, draft.file, dropped, edit strips, edit checks)
-  run.note(edit store, checked_as(draft.file.stat(), request, run.record.job))
+  job.check(long, short, draft, dropped, edit strips, edit checks)
+  run.note(edit store, checked_as(draft.stat(), request, run.record.job))
 
   // An operand that's replaced is then freed by the rename, and not after the record has gone.
   drop((long, short))
@@ -392,7 +386,7 @@ fn confirm(
   buffers = workspace.size()
   var strips = workspace.into_strips(), checks = Traffic {}
   if has_operands {
-    job.check(long, short, draft.file, dropped, edit strips, edit checks)
+    job.check(long, short, draft, dropped, edit strips, edit checks)
   }
 
   conclude(request, store, report_of(run, store, buffers, checks))

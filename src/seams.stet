@@ -3,7 +3,7 @@
 // Adding a carry in the draft can't be done twice, so a stop in the middle would ruin it. Here the
 // sums are first written to a file of patches, and only then copied into the draft.
 import io
-import ./passes { Moved }
+import ./counted { Moved }
 import ./pieces { Sum }
 import ./words { word }
 

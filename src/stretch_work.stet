@@ -3,8 +3,8 @@
 import io
 import ./batches { Batch }
 import ./convolution
+import ./counted { Moved }
 import ./digits
-import ./passes { Moved }
 import ./pieces { Operand, Sum }
 import ./plan { Cutting }
 import ./rows { Scratch }
@@ -215,7 +215,7 @@ pub fn Workspace.advance(
 pub fn Workspace.lend_overlap<E>(edit self, f: fn(edit [u8]) fails E) { f(edit @overlap) }
 
 fn Workspace.read_factor(edit self, short: Operand, edit moved: Moved) {
-  moved.operands.read_from(short.source.file, 0, edit @workers[0].strip[..short.size])
+  moved.operands.read_from(short.file, 0, edit @workers[0].strip[..short.size])
   @workers[0].make_factor(short.size, edit @factor)
   @has_factor = true
 }
@@ -238,7 +238,7 @@ fn Workspace.take_stretches(
     edit busy = @workers[..min(@workers.size, end - first)]
     for i, edit worker in busy {
       edit into = worker.strip[..stretch.size_of(first + i)]
-      moved.operands.read_from(long.source.file, (first + i) * stretch.size(), edit into)
+      moved.operands.read_from(long.file, (first + i) * stretch.size(), edit into)
     }
 
     factor = @factor[..]

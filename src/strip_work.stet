@@ -2,10 +2,10 @@
 must only panic explicitly
 
 import io
+import ./counted { Moved }
 import ./fermat
 import ./grids { Grid }
 import ./numbers
-import ./passes { Moved }
 import ./pieces { Operand, Sum }
 import ./powers
 import ./rows { Row, Scratch }
@@ -79,7 +79,7 @@ pub fn Worker.transform_column(edit self, operand: Operand, grid: Grid, column: 
     at = (row * shape.columns + column) * piece
     present = (operand.size - at).clamp(0, piece)
     edit slot = @strip.chunk(row, ring.slot_size())
-    @moved.operands.read_from(operand.source.file, at, edit slot[..present])
+    @moved.operands.read_from(operand.file, at, edit slot[..present])
     slot[present..].fill(0)
   }
 

@@ -4,10 +4,10 @@ import io
 import system
 import tasks
 import ./batches { Batch }
+import ./counted { Moved }
 import ./crew
 import ./digits
 import ./grids { Grid, Shelf, Shelves }
-import ./passes { Moved }
 import ./pieces { Operand, Sum }
 import ./room
 import ./shapes { Team }
@@ -110,7 +110,7 @@ pub fn Workspace.multiply(
 }
 
 fn read_held(edit held: [u8], short: Operand, edit moved: Moved) {
-  moved.operands.read_from(short.source.file, 0, edit held[..min(held.size, short.size)])
+  moved.operands.read_from(short.file, 0, edit held[..min(held.size, short.size)])
 }
 
 // Does some of a stage's steps, in a run that saves its progress. A packed grid's tops are replaced
