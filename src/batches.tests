@@ -3,7 +3,8 @@ import ./course { Course }
 import ./methods { Method }
 import ./plan { Cutting, Plan }
 import ./samples { Kind, cut_for, draft_of, product_of, sample }
-import ./shapes { Second, Shape, Sizes, Team }
+import ./shapes { Second, Shape, Team }
+import ./sizes { Sizes }
 import ./slots { Ring }
 import ./stretches { Elements, Relay, Stretch }
 

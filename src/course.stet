@@ -4,7 +4,8 @@ import ./methods { Method }
 import ./pieces { Sum }
 import ./plan { Layout }
 import ./seams { Lanes }
-import ./shapes { Shape, Sizes }
+import ./shapes { Shape }
+import ./sizes { Sizes }
 import ./stretches { Stretch }
 import ./strips
 import ./transform { Direction }

@@ -13,6 +13,7 @@ test "the stages cover the traffic, read each grid once, and have at most one gr
 ) {
   long = (1 << exponents.0) * (256 + Int(fractions.0)) / 256
   sizes = Sizes { long, short: if is_square { long } else { long >> (exponents.1 / 4) }, is_square }
+
   limit = (1 << (exponents.0 * (40 + exponents.2) / 80)) * (256 + Int(fractions.1)) / 16
   course = course_for(sizes, limit) else return
   files = methods.choose(sizes, limit, 4).files(sizes.product())

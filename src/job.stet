@@ -8,7 +8,7 @@ import ./methods { Method, Workspace }
 import ./pieces { Operand, Sum }
 import ./remainders { Dropped }
 import ./room
-import ./shapes { Sizes }
+import ./sizes { Sizes }
 
 pub data Request {
   a: Path,

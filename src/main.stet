@@ -8,13 +8,13 @@ import sockets
 import system
 import ./counted { Traffic }
 import ./job { Report, Request }
-import ./methods { Method }
 import ./plan { Layout }
 import ./resumable
 import ./resume { OtherJob, Resume }
 import ./room { TooLittleRoom }
 import ./saves
 import ./shapes { Team }
+import ./sizes { TooLittleMemory }
 import ./stretches { Stretch }
 
 // Multiplies the integers in the files A and B, and writes the result to PRODUCT.
@@ -149,7 +149,7 @@ fn multiply(request: Request, product_folder: Path, saving: Resume?) -> u8 {
   } catch e {
     return match e {
       io.Error(failure) => io.report(1, "bigmul: {failure}")
-      plan.TooLittleMemory(needs) => io.report(
+      TooLittleMemory(needs) => io.report(
         2,
         "bigmul: the memory limit of {request.limit} bytes is too small: these operands need {needs.least}",
       )

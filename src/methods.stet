@@ -6,15 +6,16 @@
 import io
 import ./batches { Batch }
 import ./counted { Moved }
+import ./passes
 import ./pieces { Operand, Sum }
 import ./plan { Layout, Plan }
 import ./room { Files }
 import ./rounding
-import ./shapes { Shape, Sizes, Team }
+import ./shapes { Shape, Team }
+import ./sizes { Sizes, TooLittleMemory }
 import ./stretch_work
 import ./stretches { Relay, Stretch }
 import ./workers
-import ./passes
 
 pub type Method = compact(Plan) | vector(Team) | stretches(Relay)
 
@@ -125,7 +126,7 @@ pub fn choose(sizes: Sizes, limit: Int, cores: Int) -> Method {
 
   // A limit is refused just when nothing fits, and the refusal names the least that would do.
   claim fails == not is_enough(sizes, limit)
-  claim if fails plan.TooLittleMemory { least } {
+  claim if fails TooLittleMemory { least } {
     is_enough(sizes, least) and not is_enough(sizes, least - 1)
   }
 
@@ -137,7 +138,7 @@ pub fn choose(sizes: Sizes, limit: Int, cores: Int) -> Method {
   grid = choose_grid(sizes, limit, cores) catch refusal {
     if found is some(relay) { return :stretches(rounding.fit_relay(relay, limit)) }
     smallest = stretches.layouts(sizes).min_by(stretch => stretch.memory(1)) else fail refusal
-    fail plan.TooLittleMemory { least: min(refusal.least, smallest.memory(1)) }
+    fail TooLittleMemory { least: min(refusal.least, smallest.memory(1)) }
   }
 
   prove (found is not none) == fits_stretches(sizes, limit)
@@ -184,7 +185,7 @@ fn choose_grid(sizes: Sizes, limit: Int, cores: Int) -> Method {
   claim if succeeds { beats_grids(result.traffic(), sizes, limit) }
   claim if succeeds { result.is_listed(sizes, limit) }
   claim fails == not fits_grid(sizes, limit)
-  claim if fails plan.TooLittleMemory { least } {
+  claim if fails TooLittleMemory { least } {
     fits_grid(sizes, least) and not fits_grid(sizes, least - 1)
   }
 
@@ -193,7 +194,7 @@ fn choose_grid(sizes: Sizes, limit: Int, cores: Int) -> Method {
     // The compact method needs far less memory at every size, but the rule doesn't rest on that.
     if vector is some(team) { return :vector(rounding.fit_team(team, limit)) }
     smallest = shapes.shapes(sizes).min_by(shape => shape.memory(1)) else fail refusal
-    fail plan.TooLittleMemory { least: min(refusal.least, smallest.memory(1)) }
+    fail TooLittleMemory { least: min(refusal.least, smallest.memory(1)) }
   }
 
   team = vector else return :compact(compact)
@@ -249,11 +250,11 @@ pub fn keep(scheme: Scheme, sizes: Sizes, limit: Int, cores: Int) -> Method? {
 
   claim if succeeds { (result is none) == not scheme.is_listed(sizes) }
   claim fails == (scheme.is_listed(sizes) and scheme.least_memory() > limit)
-  claim if fails plan.TooLittleMemory { least } { least == scheme.least_memory() }
+  claim if fails TooLittleMemory { least } { least == scheme.least_memory() }
 
   if not scheme.is_listed(sizes) { return none }
   least = scheme.least_memory()
-  if least > limit { fail plan.TooLittleMemory { least } }
+  if least > limit { fail TooLittleMemory { least } }
   match scheme {
     :compact(layout) => :compact(Plan { layout, workers: plan.most_workers(layout, limit, cores) })
     :vector(shape) => {

@@ -49,6 +49,7 @@ test "in any memory, a square moves about two thirds of what a product of its si
   size = (1 << exponents.0) * (256 + Int(fractions.0)) / 256
   limit = (1 << exponents.1) * (256 + Int(fractions.1)) / 256
   product = choose(Sizes { long: size, short: size, is_square: false }, limit, 4) catch _ { return }
+
   sizes = Sizes { long: size, short: size, is_square: true }
   two_rows = shapes.shapes(sizes).map(shape => 2 * shape.traffic() / shape.rows).max() else 0
   expect 3 * (choose(sizes, limit, 4).traffic() - two_rows) <= 2 * product.traffic()
@@ -98,6 +99,7 @@ test "4K and sixteen times the shorter operand is memory enough to need no scrat
 ) {
   (x, y) = (size_near(exponents.0, fractions.0) - 1, size_near(exponents.1, fractions.1) - 1)
   sizes = Sizes { long: max(x, y), short: if is_square { max(x, y) } else { min(x, y) }, is_square }
+
   expect choose(sizes, 16 * sizes.short + 4096 + each(0, spare), 4).traffic() == 0
 }
 
@@ -120,7 +122,7 @@ test "a saved layout is kept under any limit that it fits, and only for its own 
   expect keep(scheme, sizes, limit, 4) == chosen
   expect keep(scheme, sizes, least, 4) is some(tight) and tight.memory() == least
   expect keep(scheme, sizes, 1 << 50, 2) is some(roomy) and roomy.scheme() == scheme
-  expect keep(scheme, sizes, least - 1, 4) fails plan.TooLittleMemory { .. }
+  expect keep(scheme, sizes, least - 1, 4) fails TooLittleMemory { .. }
   expect keep(scheme, Sizes { ..sizes, long: 4 * long + 1000 }, 1 << 50, 4) is none
 }
 

@@ -1,10 +1,8 @@
 // Chooses how to cut the operands up and lay them out, for a given memory limit.
 import ./convolution
+import ./sizes { ProductSize, TooLittleMemory }
 import ./transform { Workers }
 import ./words { word }
-
-// The sum of two files' sizes.
-pub type ProductSize = Int where 0 <= it <= 1 << 57
 
 // A number of levels of the transform. Even the largest product needs no more than this.
 pub type Levels = Int where 0 <= it <= 32
@@ -122,9 +120,6 @@ pub fn Plan.scratch_size(self) -> Int {
 }
 
 pub fn Plan.memory(self) -> Int { @layout.memory(@workers) }
-
-// `least` is the smallest limit that would do.
-pub data TooLittleMemory { least: Int }
 
 // Returns the plan that moves the fewest bytes within `limit`. Among equals it takes the one that
 // leaves room for the most workers, and then the one with the fewest pieces and the longest rows.

@@ -8,11 +8,11 @@ import ./counted { Traffic }
 import ./job { FailedCheck, Report, Request, is_opened }
 import ./methods { Method, Workspace }
 import ./pieces { Operand }
-import ./plan
 import ./remainders { Dropped }
 import ./resumable { Run }
 import ./room
 import ./saves { Checked, Damaged, InUse, Job, Loaded, Record, Stamp, Store }
+import ./sizes { TooLittleMemory }
 
 // `home` is PRODUCT's folder, and `name` is its name there.
 pub data Resume { home: Path, name: Text, stop_after: Int? = none }
@@ -87,7 +87,7 @@ pub fn run(request: Request, options: Resume) -> Report {
   // Nothing is written or removed for another job, under too small a limit, or if a file is shared.
   claim if fails OtherJob(_)
       or fails SavedLayoutNeeds(_)
-      or fails plan.TooLittleMemory(_)
+      or fails TooLittleMemory(_)
       or fails SharedFile(_) {
     Store.remove_unless never called
       and Store.add_tag never called

@@ -2,8 +2,8 @@ import bytes
 import system { FakeDisk }
 import ./course { Course }
 import ./resumable { Stopped }
-import ./samples { Kind, product_of, sample }
 import ./room
+import ./samples { Kind, product_of, sample }
 
 with Fs, Disk, FileInfo, FileControl = FakeDisk.new()
 

@@ -110,3 +110,11 @@ pub fn make_sure_of_remaining(remaining: Remaining, draft: io.File, folder: io.F
   product = max(home.taken_by([remaining.product]) - held_by(draft), 0)
   compare_remaining((scratch, home), early - remaining.held, late - remaining.held, product)
 }
+
+// Finding the disk space at once makes scattered writes much quicker.
+pub fn reserve(file: io.File, size: Int) {
+  if size == 0 { return }
+  if Disk.reserve(file.handle, 0, size) is :failed(reason) and reason is not :unsupported {
+    fail file.error(reason)
+  }
+}

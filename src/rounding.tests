@@ -1,5 +1,5 @@
 import ./methods { Method }
-import ./shapes { Sizes }
+import ./sizes { Sizes }
 
 const mib = 1 << 20
 const kib = 1 << 10

@@ -9,8 +9,7 @@ import ./counted { Traffic }
 import ./methods { Scheme }
 import ./remainders { Remainders }
 import ./room
-import ./shapes { Sizes }
-import ./workers
+import ./sizes { Sizes }
 
 // An operand, by its full path. An inode wouldn't do, since a reboot or a backup can change that.
 pub data Stamp { path: Text, size: Size, modified: FileTime }
@@ -210,7 +209,7 @@ pub fn Store.create(self, parts: [Part]) {
 }
 
 pub fn make_room(file: io.File, size: Int) {
-  workers.reserve(file, size)
+  room.reserve(file, size)
   file.resize(size)
 }
 

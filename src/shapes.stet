@@ -3,19 +3,13 @@
 // The ring's size is a power of two, for the sake of digits.stet, so it's the number of rows that's
 // fitted to the product.
 import ./digits
-import ./plan { ProductSize }
 import ./powers
 import ./rows
+import ./sizes { ProductSize, Sizes }
 import ./slots { Ring }
 import ./spectra
 import ./truncated { slots_for, span_of }
 import ./words { word }
-
-// The operands' sizes, and whether they're one file.
-pub data Sizes { long: Size, short: Size, is_square: Bool }
-  where short <= long and (short == long or not is_square)
-
-pub fn Sizes.product(self) -> ProductSize { @long + @short }
 
 // Where the rows of the shorter operand's transform come from.
 pub type Second =

@@ -5,8 +5,10 @@ import ./batches { Batch }
 import ./convolution
 import ./counted { Moved }
 import ./digits
+import ./flushing { while_flushing }
 import ./pieces { Operand, Sum }
 import ./plan { Cutting }
+import ./room
 import ./rows { Scratch }
 import ./slots { Ring }
 import ./spectra { Table }
@@ -16,7 +18,6 @@ import ./transform { Node }
 import ./truncated { Line, has_roots, slots_for, span_of }
 import ./wide
 import ./words
-import ./workers
 
 // What a worker needs besides its strip, for each method's arithmetic.
 type Tools = compact(CompactTools) | vector(VectorTools)
@@ -188,8 +189,8 @@ pub fn Workspace.multiply(
 
   var moved = Moved {}
   @read_factor(short, edit moved)
-  workers.reserve(product, sum.room)
-  workers.while_flushing(product, () => {
+  room.reserve(product, sum.room)
+  while_flushing(product, () => {
     @take_stretches(long, product, 0, @stretch.count(), edit sum, edit moved)
   })
 

@@ -1,7 +1,7 @@
 import system { FakeDisk }
 import ./counted { Traffic }
 import ./samples { Kind, cut_for, draft_of, product_of, sample }
-import ./shapes { Sizes }
+import ./sizes { Sizes }
 import ./stretches { Elements }
 
 with Fs, Disk, FileInfo, FileControl = FakeDisk.new()

@@ -2,9 +2,10 @@
 // stretch at a time, so there are no scratch files, and each byte is read or written just once.
 import ./convolution
 import ./digits
-import ./plan { Cutting, ProductSize }
+import ./plan { Cutting }
 import ./rows
-import ./shapes { Sizes }
+import ./shapes
+import ./sizes { ProductSize, Sizes }
 import ./slots { Ring }
 import ./spectra
 import ./truncated { slots_for }

@@ -15,7 +15,6 @@ import ./slots
 import ./spectra { Table }
 import ./transform { Node }
 import ./truncated { Line, has_roots, span_of }
-
 import ./wide
 import ./words { word }
 

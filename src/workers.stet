@@ -1,12 +1,11 @@
 // The vector method's three passes. Each worker takes its share of a pass's columns or rows, and
 // reads, transforms and writes them in a strip of its own, so the workers only meet between passes.
 import io
-import system
-import tasks
 import ./batches { Batch }
 import ./counted { Moved }
 import ./crew
 import ./digits
+import ./flushing { while_flushing }
 import ./grids { Grid, Shelf, Shelves }
 import ./pieces { Operand, Sum }
 import ./room
@@ -94,7 +93,7 @@ pub fn Workspace.multiply(
     )
     for file in take other_files { room.give_back(file) }  // The product needs their disk space.
 
-    reserve(product, sum.room)
+    room.reserve(product, sum.room)
     while_flushing(product, () => {
       crew.each(edit @workers, (edit worker) => worker.transform_back(grid, product))
       for edit worker in @workers { worker.add_carries(product) }
@@ -168,39 +167,4 @@ pub fn Workspace.lend_strip<E>(edit self, f: fn(edit [u8]) fails E) { @workers[0
 
 pub fn Workspace.lend_shelves<E>(edit self, f: fn(edit [u8]) fails E) {
   for edit shelf in @shelves { grids.lend(edit shelf, f) }
-}
-
-// Finding the disk space at once makes scattered writes much quicker.
-pub fn reserve(file: io.File, size: Int) {
-  if size == 0 { return }
-  if Disk.reserve(file.handle, 0, size) is :failed(reason) and reason is not :unsupported {
-    fail file.error(reason)
-  }
-}
-
-const flush_interval = 20ms
-
-// Keeps sending what `write` has written to the disk, which leaves little for the final sync to
-// wait for.
-pub inline fn while_flushing(file: io.File, write: fn() fails io.Error) {
-  (written, flushed) = tasks.race(
-    () => {
-      write() catch failure { return failure }
-      none
-    },
-    () => flush_until_canceled(file),
-  )
-
-  if written is some(failure) { fail failure }
-  if flushed is some(reason) { fail file.error(reason) }
-}
-
-// The system may report a failure only once, so a flush that has begun is waited for.
-fn flush_until_canceled(file: io.File) -> system.FsError? {
-  while tasks.sleep(flush_interval) is :woke {
-    outcome = tasks.uncanceled(forever, () => Disk.sync_yielding(file.handle, false))
-    if outcome is :failed(reason) { return reason }
-  }
-
-  none
 }

@@ -1,7 +1,8 @@
 import system { FakeDisk }
 import ./counted { Traffic }
 import ./samples { Kind, cut_for, draft_of, product_of, sample }
-import ./shapes { Second, Shape, Sizes, Storage }
+import ./shapes { Second, Shape, Storage }
+import ./sizes { Sizes }
 import ./slots { Ring }
 
 with Fs, Disk, FileInfo, FileControl = FakeDisk.new()
@@ -164,18 +165,6 @@ test "the larger rings, with every bit set or long carries, and several workers"
   long = sample(kind, half + extra, 1)
   short = if second is :same { copy long } else { sample(kind, half - extra, 2) }
   check(long, short, 4, second, storage, workers, size)
-}
-
-test "a flush that fails, fails the pass, though the final sync might not hear of it" {
-  file = io.create_new("product", replacing: none)
-  while_flushing(file, () => { _ = tasks.sleep(3 * flush_interval) })
-  expect not Disk.sync_yielding.calls.is_empty()
-
-  Disk.sync_yielding.answer_next(:failed(:full))
-  expect while_flushing(file, () => { _ = tasks.sleep(3 * flush_interval) }) fails io.Error {
-    reason: :full,
-    ..,
-  }
 }
 
 test "workers that meet a failing disk report it, or else finish the product" {
