@@ -1,12 +1,12 @@
 import system { FakeDisk }
+import ./compact_plan { Cutting, Plan }
 import ./course { Course }
 import ./methods { Method }
-import ./plan { Cutting, Plan }
 import ./samples { Kind, cut_for, draft_of, product_of, sample }
-import ./shapes { Second, Shape, Team }
 import ./sizes { Sizes }
 import ./slots { Ring }
-import ./stretches { Elements, Relay, Stretch }
+import ./stretch_plan { Elements, Relay, Stretch }
+import ./vector_plan { Second, Shape, Team }
 
 with Fs, Disk, FileInfo, FileControl = FakeDisk.new()
 
@@ -92,7 +92,7 @@ test "any compact layout gives the exact product, in batches of any size" (
     sample(kinds.1, min(lengths.0, lengths.1), Int(seed) + 1)
   }
 
-  all = plan.layouts(long.size + short.size, is_square)
+  all = compact_plan.layouts(long.size + short.size, is_square)
   layouts = all.filter(layout => layout.cutting.levels <= 5 and layout.column_passes() > 0)
   layout = layouts[Int(seed) % layouts.size]
   methods = [Method.compact(Plan { layout, workers: 1 }), :compact(Plan { layout, workers: 2 })]
@@ -107,7 +107,7 @@ test "any compact layout gives the exact product, in batches of any size" (
 }
 
 test "every bit set, in every compact layout of up to 32 pieces" {
-  all = plan.layouts(256, false)
+  all = compact_plan.layouts(256, false)
   layout = each(all.filter(layout => layout.cutting.levels <= 5 and layout.column_passes() > 0))
   ones = sample(:ones, 128, 0)
   check(ones, ones, false, [:compact(Plan { layout, workers: 1 })], [3], each(0, 131))

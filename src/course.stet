@@ -1,14 +1,14 @@
 // A job as a list of stages, for a run that saves its progress. Each stage reads files that earlier
 // ones wrote and writes others, never in place, so steps that weren't saved can be done again.
+import ./compact_plan { Layout }
+import ./compact_strips
 import ./methods { Method }
 import ./pieces { Sum }
-import ./plan { Layout }
 import ./seams { Lanes }
-import ./shapes { Shape }
 import ./sizes { Sizes }
-import ./stretches { Stretch }
-import ./strips
+import ./stretch_plan { Stretch }
 import ./transform { Direction }
+import ./vector_plan { Shape }
 
 pub type Work =
   | operand(is_short: Bool)        // Transforms an operand's columns into a grid.
@@ -59,7 +59,7 @@ pub fn Course.new(method: Method, sizes: Sizes, parts: List<Int>, lanes: Int) ->
 fn with_pieces(size: Int) -> Int { size + size / 2 }
 
 fn compact_stages(layout: Layout, parts: List<Int>, room: Int) -> List<Stage> {
-  outer = strips.outer_pass(layout)
+  outer = compact_strips.outer_pass(layout)
   (steps, step_bytes) = (outer.strip_count(), with_pieces(outer.strip_size()))
   var stages = List<Stage>(), grids = List<Int>()
   for grid in 0..layout.grids() {
@@ -116,7 +116,7 @@ fn add_inner(
   number: Int,
   parts: List<Int>,
 ) {
-  pass = strips.inner_pass(layout, number)
+  pass = compact_strips.inner_pass(layout, number)
   stages.push(Stage {
     work: :columns(direction, number),
     steps: pass.strip_count(),

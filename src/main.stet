@@ -6,16 +6,16 @@ import io
 import settings
 import sockets
 import system
+import ./compact_plan { Layout }
 import ./counted { Traffic }
 import ./job { Report, Request }
-import ./plan { Layout }
 import ./resumable
 import ./resume { OtherJob, Resume }
 import ./room { TooLittleRoom }
 import ./saves
-import ./shapes { Team }
 import ./sizes { TooLittleMemory }
-import ./stretches { Stretch }
+import ./stretch_plan { Stretch }
+import ./vector_plan { Team }
 
 // Multiplies the integers in the files A and B, and writes the result to PRODUCT.
 // Each file is an unsigned binary number, lowest byte first.

@@ -5,17 +5,17 @@
 // taken in stretches.
 import io
 import ./batches { Batch }
+import ./compact_passes
+import ./compact_plan { Layout, Plan }
 import ./counted { Moved }
-import ./passes
 import ./pieces { Operand, Sum }
-import ./plan { Layout, Plan }
 import ./room { Files }
 import ./rounding
-import ./shapes { Shape, Team }
 import ./sizes { Sizes, TooLittleMemory }
+import ./stretch_plan { Relay, Stretch }
 import ./stretch_work
-import ./stretches { Relay, Stretch }
-import ./workers
+import ./vector_passes
+import ./vector_plan { Shape, Team }
 
 pub type Method = compact(Plan) | vector(Team) | stretches(Relay)
 
@@ -67,8 +67,9 @@ pub fn Method.files(self, product_size: Int) -> Files {
 
 // Whether some grid of either method fits.
 spec fn fits_grid(sizes: Sizes, limit: Int) -> Bool {
-  (any layout in plan.layouts(sizes.product(), sizes.is_square) { layout.memory(1) <= limit })
-    or (any shape in shapes.shapes(sizes) { shape.memory(1) <= limit })
+  (any layout in compact_plan.layouts(sizes.product(), sizes.is_square) {
+    layout.memory(1) <= limit
+  }) or (any shape in vector_plan.shapes(sizes) { shape.memory(1) <= limit })
 }
 
 // Whether any layout does.
@@ -89,7 +90,7 @@ pub spec fn Method.is_sound(self) -> Bool {
 spec fn Method.suits(self, sizes: Sizes) -> Bool {
   match self {
     :compact(chosen) => chosen.layout.cutting
-        == plan.Cutting(sizes.product(), chosen.layout.cutting.levels)
+        == compact_plan.Cutting(sizes.product(), chosen.layout.cutting.levels)
       and chosen.layout.is_square == sizes.is_square
     :vector(team) =>
       team.shape.is_sound() and team.shape.sizes == sizes and team.workers <= team.shape.columns
@@ -100,21 +101,23 @@ spec fn Method.suits(self, sizes: Sizes) -> Bool {
 // Whether it's one of the listed layouts, and so would be found again under a higher limit.
 spec fn Method.is_listed(self, sizes: Sizes, limit: Int) -> Bool {
   match self {
-    :compact(chosen) => plan.layouts(sizes.product(), sizes.is_square).has(chosen.layout)
+    :compact(chosen) => compact_plan.layouts(sizes.product(), sizes.is_square).has(chosen.layout)
       and chosen.layout.memory(1) <= limit
-    :vector(team) => shapes.shapes(sizes).has(team.shape) and team.shape.memory(1) <= limit
+    :vector(team) => vector_plan.shapes(sizes).has(team.shape) and team.shape.memory(1) <= limit
     :stretches(_) => fits_stretches(sizes, limit)
   }
 }
 
 spec fn fits_stretches(sizes: Sizes, limit: Int) -> Bool {
-  any stretch in stretches.layouts(sizes) { stretch.memory(1) <= limit }
+  any stretch in stretch_plan.layouts(sizes) { stretch.memory(1) <= limit }
 }
 
 // Whether no grid that fits moves fewer scratch bytes than this.
 spec fn beats_grids(traffic: Int, sizes: Sizes, limit: Int) -> Bool {
-  (every other in shapes.shapes(sizes) { other.memory(1) > limit or traffic <= other.traffic() })
-    and every other in plan.layouts(sizes.product(), sizes.is_square) {
+  (every other in vector_plan.shapes(sizes) {
+    other.memory(1) > limit or traffic <= other.traffic()
+  })
+    and every other in compact_plan.layouts(sizes.product(), sizes.is_square) {
       other.memory(1) > limit or traffic <= other.traffic()
     }
 }
@@ -134,10 +137,10 @@ pub fn choose(sizes: Sizes, limit: Int, cores: Int) -> Method {
   claim if succeeds and fits_stretches(sizes, limit) { result.traffic() == 0 }
   claim if succeeds { result.is_listed(sizes, limit) }
 
-  found = stretches.choose(sizes, limit, cores)
+  found = stretch_plan.choose(sizes, limit, cores)
   grid = choose_grid(sizes, limit, cores) catch refusal {
     if found is some(relay) { return :stretches(rounding.fit_relay(relay, limit)) }
-    smallest = stretches.layouts(sizes).min_by(stretch => stretch.memory(1)) else fail refusal
+    smallest = stretch_plan.layouts(sizes).min_by(stretch => stretch.memory(1)) else fail refusal
     fail TooLittleMemory { least: min(refusal.least, smallest.memory(1)) }
   }
 
@@ -152,7 +155,7 @@ pub fn choose(sizes: Sizes, limit: Int, cores: Int) -> Method {
 fn Method.time(self, sizes: Sizes) -> i128 {
   whole = 5 * i128(sizes.product()) / (4 * @workers())
   match self {
-    :compact(_) => stretches.compact_cost * whole
+    :compact(_) => stretch_plan.compact_cost * whole
     :vector(_) => whole
     :stretches(relay) => relay.time()
   }
@@ -166,11 +169,11 @@ fn quicker_than(usual: Method, sizes: Sizes, limit: Int, cores: Int) -> Method? 
     method is :stretches(_) and method.memory() <= limit and method.suits(sizes)
   }
 
-  if sizes.product() < shapes.least_product { return none }
+  if sizes.product() < vector_plan.least_product { return none }
   var quickest: Relay? = none
-  for stretch in stretches.layouts(sizes) {
+  for stretch in stretch_plan.layouts(sizes) {
     if stretch.memory(1) > limit { continue }
-    relay = rounding.fit_relay(stretches.relay_for(stretch, limit, cores), limit)
+    relay = rounding.fit_relay(stretch_plan.relay_for(stretch, limit, cores), limit)
     if quickest is some(best) and best.time() <= relay.time() { continue }
     quickest = relay
   }
@@ -189,11 +192,11 @@ fn choose_grid(sizes: Sizes, limit: Int, cores: Int) -> Method {
     fits_grid(sizes, least) and not fits_grid(sizes, least - 1)
   }
 
-  vector = shapes.choose(sizes, limit, cores)
-  compact = plan.choose(sizes.product(), sizes.is_square, limit, cores) catch refusal {
+  vector = vector_plan.choose(sizes, limit, cores)
+  compact = compact_plan.choose(sizes.product(), sizes.is_square, limit, cores) catch refusal {
     // The compact method needs far less memory at every size, but the rule doesn't rest on that.
     if vector is some(team) { return :vector(rounding.fit_team(team, limit)) }
-    smallest = shapes.shapes(sizes).min_by(shape => shape.memory(1)) else fail refusal
+    smallest = vector_plan.shapes(sizes).min_by(shape => shape.memory(1)) else fail refusal
     fail TooLittleMemory { least: min(refusal.least, smallest.memory(1)) }
   }
 
@@ -227,9 +230,9 @@ pub fn Method.scheme(self) -> Scheme {
 
 fn Scheme.is_listed(self, sizes: Sizes) -> Bool {
   match self {
-    :compact(layout) => plan.layouts(sizes.product(), sizes.is_square).has(layout)
-    :vector(shape) => shapes.shapes(sizes).has(shape)
-    :stretches(stretch) => stretches.layouts(sizes).has(stretch)
+    :compact(layout) => compact_plan.layouts(sizes.product(), sizes.is_square).has(layout)
+    :vector(shape) => vector_plan.shapes(sizes).has(shape)
+    :stretches(stretch) => stretch_plan.layouts(sizes).has(stretch)
   }
 }
 
@@ -256,30 +259,31 @@ pub fn keep(scheme: Scheme, sizes: Sizes, limit: Int, cores: Int) -> Method? {
   least = scheme.least_memory()
   if least > limit { fail TooLittleMemory { least } }
   match scheme {
-    :compact(layout) => :compact(Plan { layout, workers: plan.most_workers(layout, limit, cores) })
+    :compact(layout) =>
+      :compact(Plan { layout, workers: compact_plan.most_workers(layout, limit, cores) })
     :vector(shape) => {
-      team = Team { shape, workers: shapes.most_workers(shape, limit, cores) }
+      team = Team { shape, workers: vector_plan.most_workers(shape, limit, cores) }
       :vector(rounding.fit_team(team, limit))
     }
     :stretches(stretch) =>
-      :stretches(rounding.fit_relay(stretches.relay_for(stretch, limit, cores), limit))
+      :stretches(rounding.fit_relay(stretch_plan.relay_for(stretch, limit, cores), limit))
   }
 }
 
 pub type Workspace =
-  | compact(passes.Workspace)
-  | vector(workers.Workspace)
+  | compact(compact_passes.Workspace)
+  | vector(vector_passes.Workspace)
   | stretches(stretch_work.Workspace)
 
 pub fn Workspace.new(method: Method) -> Workspace {
   proved require method.is_sound()
-  claim before passes.Workspace.new(chosen) { method == :compact(chosen) }
-  claim before workers.Workspace.new(team) { method == :vector(team) }
+  claim before compact_passes.Workspace.new(chosen) { method == :compact(chosen) }
+  claim before vector_passes.Workspace.new(team) { method == :vector(team) }
   claim before stretch_work.Workspace.new(relay) { method == :stretches(relay) }
 
   match method {
-    :compact(chosen) => :compact(passes.Workspace(chosen))
-    :vector(team) => :vector(workers.Workspace(team))
+    :compact(chosen) => :compact(compact_passes.Workspace(chosen))
+    :vector(team) => :vector(vector_passes.Workspace(team))
     :stretches(relay) => :stretches(stretch_work.Workspace(relay))
   }
 }

@@ -2,10 +2,10 @@ type Exponent = Int where 0 <= it <= 40
 
 // Every layout, with one worker.
 fn listed(sizes: Sizes) -> List<Method> {
-  layouts = plan.layouts(sizes.product(), sizes.is_square)
+  layouts = compact_plan.layouts(sizes.product(), sizes.is_square)
   layouts.map(layout => Method.compact(Plan { layout, workers: 1 }))
-    + shapes.shapes(sizes).map(shape => Method.vector(Team { shape, workers: 1 }))
-    + stretches.layouts(sizes).map(stretch => Method.stretches(Relay { stretch, workers: 1 }))
+    + vector_plan.shapes(sizes).map(shape => Method.vector(Team { shape, workers: 1 }))
+    + stretch_plan.layouts(sizes).map(stretch => Method.stretches(Relay { stretch, workers: 1 }))
 }
 
 test "no layout that fits moves less than the one that's chosen, and only no fit is refused" (
@@ -51,7 +51,7 @@ test "in any memory, a square moves about two thirds of what a product of its si
   product = choose(Sizes { long: size, short: size, is_square: false }, limit, 4) catch _ { return }
 
   sizes = Sizes { long: size, short: size, is_square: true }
-  two_rows = shapes.shapes(sizes).map(shape => 2 * shape.traffic() / shape.rows).max() else 0
+  two_rows = vector_plan.shapes(sizes).map(shape => 2 * shape.traffic() / shape.rows).max() else 0
   expect 3 * (choose(sizes, limit, 4).traffic() - two_rows) <= 2 * product.traffic()
 }
 

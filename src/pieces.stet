@@ -1,9 +1,9 @@
 // The two ends of the multiplication: an operand's bytes become elements, and elements become the
 // product's bytes. Both work in place, on a run of neighboring elements.
 import io
+import ./compact_plan { Cutting }
 import ./counted { Traffic }
 import ./fermat
-import ./plan { Cutting }
 import ./words { word }
 
 // The size, which the plan is made for, and the stat are from when the file was opened.
@@ -133,7 +133,7 @@ pub fn Sum.add(
   edit spare: [u8],
   edit moved: Traffic,
 ) {
-  // A carry usually ends where it's added, but a stretch of set bits takes it on to their end.
+  // A carry usually ends where it's added, but a run of set bits takes it on to their end.
   var at = seam, left = 0
   while at < @room and (at == seam or left != 0) {
     present = min(carry.size, @room - at)

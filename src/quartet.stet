@@ -35,18 +35,18 @@ inline fn mixed<n>(z: [[u64; n]; 8]) -> [[u64; n]; 8] {
   out
 }
 
-// A stretch where no stream wraps. A negated stream has a mask of ones, and the first two never do.
-data Stretch { starts: [Size; 8], masks: [u64; 8], from: Size, length: Size }
+// A segment where no stream wraps. A negated stream has a mask of ones, and the first two never do.
+data Segment { starts: [Size; 8], masks: [u64; 8], from: Size, length: Size }
 
 // Takes entries that hold the top byte of each word's estimate, and replaces each byte by 1 plus
 // the mistake in that word's carry. There's one wherever the word has wrapped past its estimate.
-fn find_mistakes(edit entries: [u8], strip: [u8], stretch: Stretch) {
+fn find_mistakes(edit entries: [u8], strip: [u8], segment: Segment) {
   for number in 0..entries.size / entry_size {
     edit entry = entries.chunk(number, entry_size)
     at = Int(entry.load_le64(0))
-    entry.store_le64(0, u64(stretch.from + at))
+    entry.store_le64(0, u64(segment.from + at))
     for i, edit byte in entry[word..] {
-      exact = strip.load_le64(stretch.starts[i / 8] + at + word * (i % 8)) ^ stretch.masks[i / 8]
+      exact = strip.load_le64(segment.starts[i / 8] + at + word * (i % 8)) ^ segment.masks[i / 8]
       byte = match (byte, exact >> 56) {
         (0xff, 0) => 2
         (0, 0xff) => 0
@@ -56,10 +56,10 @@ fn find_mistakes(edit entries: [u8], strip: [u8], stretch: Stretch) {
   }
 }
 
-// Mixes a stretch of the streams, and logs the vectors whose carries are in doubt. Returns the
+// Mixes a segment of the streams, and logs the vectors whose carries are in doubt. Returns the
 // bytes logged.
-simd fn sweep(edit strip: [u8], stretch: Stretch, edit carries: [Int; 8], edit log: [u8]) -> Size {
-  (starts, masks, length) = (stretch.starts, stretch.masks, stretch.length)
+simd fn sweep(edit strip: [u8], segment: Segment, edit carries: [Int; 8], edit log: [u8]) -> Size {
+  (starts, masks, length) = (segment.starts, segment.masks, segment.length)
   for s in 0..8 {
     if starts[s] > strip.size - length { panic("a stream is outside its strip") }
   }
@@ -134,24 +134,24 @@ pub fn Quartet.butterfly(self, edit strip: [u8], is_inverse: Bool, edit log: [u8
   origins = if is_inverse { [half, 0] } else { [0, half] }
   var carries = [0; 8], logged: Size = 0, from: Size = 0
   while from < half {
-    var stretch = Stretch { starts: [0; 8], masks: [0; 8], from, length: half - from }
+    var segment = Segment { starts: [0; 8], masks: [0; 8], from, length: half - from }
     var negated = [[u64(0); 1]; 8]
     for s in 0..8 {
       stored = (origins[s % 2] + from - @turns[s / 2]) & (2 * @size - 1)
-      stretch.starts[s] = @slots[s / 2] + (stored & (@size - 1))
-      stretch.length = min(stretch.length, half - (stored & (half - 1)))
+      segment.starts[s] = @slots[s / 2] + (stored & (@size - 1))
+      segment.length = min(segment.length, half - (stored & (half - 1)))
       negated[s][0] = u64(stored >= @size)
-      stretch.masks[s] = 0 -% negated[s][0]
+      segment.masks[s] = 0 -% negated[s][0]
     }
 
-    // Inverting a stretch negates it, if 1 is added at its bottom and taken from above its top.
+    // Inverting a segment negates it, if 1 is added at its bottom and taken from above its top.
     ones = mixed(negated)
     for s in 0..8 { carries[s] += Int.wrap(ones[s][0] -% negated[s][0]) }
-    added = sweep(edit strip, stretch, edit carries, edit log[logged..])
-    find_mistakes(edit log[logged..logged + added], strip, stretch)
+    added = sweep(edit strip, segment, edit carries, edit log[logged..])
+    find_mistakes(edit log[logged..logged + added], strip, segment)
     logged += added
     for s in 0..8 { carries[s] -= Int.wrap(ones[s][0] -% negated[s][0]) }
-    from += stretch.length
+    from += segment.length
   }
 
   var tops = [0; 4]

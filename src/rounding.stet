@@ -2,8 +2,8 @@
 //
 // This comes after the layout is chosen, so it only ever changes the number of workers. The compact
 // method's workers share one list of strips, so it has nothing to gain here.
-import ./shapes { Team }
-import ./stretches { Relay }
+import ./stretch_plan { Relay }
+import ./vector_plan { Team }
 
 const large_page = 2 << 20
 
@@ -33,7 +33,7 @@ const allowance = 768 << 10
 // Whether a worker has to go, if the buffers leave `spare` bytes of the limit. More than four have
 // left room for their rounding already.
 fn is_crowded(workers: Int, added: Int, spare: Int) -> Bool {
-  1 < workers <= shapes.uncounted_cores and added - allowance > spare
+  1 < workers <= vector_plan.uncounted_cores and added - allowance > spare
 }
 
 pub fn fit_team(team: Team, limit: Int) -> Team {

@@ -67,7 +67,7 @@ test "stretches with one worker are never rounded up by more than 2 MiB" {
   set_time_limit(120s)
   for short in mib..33 * mib by 16 * kib {
     sizes = operands_of(1 << 30, short)
-    for stretch in stretches.layouts(sizes) {
+    for stretch in stretch_plan.layouts(sizes) {
       limit = stretch.memory(1)
       expect rounded_memory(methods.choose(sizes, limit, 1)) <= limit + 2 * mib
     }

@@ -1,5 +1,5 @@
 import system { FakeDisk }
-import ./plan { Cutting, Layout }
+import ./compact_plan { Cutting, Layout }
 
 with Fs, Disk, FileInfo, FileControl = FakeDisk.new()
 

@@ -2,20 +2,20 @@
 // read, multiplied all at once, and written in order, so no carry ever has to be added in the file.
 import io
 import ./batches { Batch }
+import ./compact_plan { Cutting }
 import ./convolution
 import ./counted { Moved }
 import ./digits
 import ./flushing { while_flushing }
 import ./pieces { Operand, Sum }
-import ./plan { Cutting }
 import ./room
 import ./rows { Scratch }
 import ./slots { Ring }
 import ./spectra { Table }
-import ./stretches { Relay, Stretch }
-import ./strip_work
+import ./stretch_plan { Relay, Stretch }
 import ./transform { Node }
 import ./truncated { Line, has_roots, slots_for, span_of }
+import ./vector_worker
 import ./wide
 import ./words
 
@@ -83,7 +83,7 @@ fn VectorTools.multiply(edit self, edit strip: [u8], present: Size, factor: [u8]
   strip[last * slot..].fill(0)
   for k in 0..@count {
     ring.get(edit @scratch.spare, strip, k, 0)
-    strip_work.carry_over(
+    vector_worker.carry_over(
       edit @scratch.spare,
       edit strip[last * slot..][..ring.carry_size()],
       piece,

@@ -2,7 +2,7 @@ import system { FakeDisk }
 import ./counted { Traffic }
 import ./samples { Kind, cut_for, draft_of, product_of, sample }
 import ./sizes { Sizes }
-import ./stretches { Elements }
+import ./stretch_plan { Elements }
 
 with Fs, Disk, FileInfo, FileControl = FakeDisk.new()
 

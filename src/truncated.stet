@@ -10,7 +10,7 @@ import ./slots { Ring }
 
 part proofs/truncated
 
-// A line has a stretch of slots to itself, or alternates with another.
+// A line has a range of slots to itself, or alternates with another.
 pub type Step = Int where 1 <= it <= 2
 
 // The coefficients or values of one polynomial: number k is in slot `first + k * step`.

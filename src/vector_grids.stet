@@ -4,7 +4,7 @@ import file_changes
 import io
 import tasks
 import ./counted { Traffic }
-import ./shapes { Shape, Team, largest_shelf }
+import ./vector_plan { Shape, Team, largest_shelf }
 
 // The parts of the grids that are in memory, each with a lock of its own.
 pub port Shelves {

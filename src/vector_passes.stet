@@ -6,12 +6,12 @@ import ./counted { Moved }
 import ./crew
 import ./digits
 import ./flushing { while_flushing }
-import ./grids { Grid, Shelf, Shelves }
 import ./pieces { Operand, Sum }
 import ./room
-import ./shapes { Team }
 import ./spectra { Table }
-import ./strip_work { Worker }
+import ./vector_grids { Grid, Shelf, Shelves }
+import ./vector_plan { Team }
+import ./vector_worker { Worker }
 
 // All of the working buffers. They're allocated once.
 pub type Workspace {
@@ -41,7 +41,7 @@ pub fn Workspace.new(team: Team) -> Workspace {
   Workspace {
     team,
     workers,
-    shelves: grids.shelves_for(team),
+    shelves: vector_grids.shelves_for(team),
     held: List.filled(shape.held_size(), 0),
     table: Table(digits.items_for(shape.ring.size)),
   }
@@ -73,8 +73,8 @@ pub fn Workspace.multiply(
   var moved = Moved {}
   for edit worker in @workers { worker.join(sum) }
   with Shelves = edit @shelves {
-    files = grids.unnamed_files(@team, 0, scratch_folder)
-    other_files = grids.unnamed_files(@team, 1, scratch_folder)
+    files = vector_grids.unnamed_files(@team, 0, scratch_folder)
+    other_files = vector_grids.unnamed_files(@team, 1, scratch_folder)
     (grid, other) = (Grid(@team, 0, files), Grid(@team, 1, other_files))
     read_held(edit @held, short, edit moved)
     crew.deal(edit @workers, shape.grids() * shape.columns, (edit worker, number) => {
@@ -166,5 +166,5 @@ pub fn Workspace.advance(
 pub fn Workspace.lend_strip<E>(edit self, f: fn(edit [u8]) fails E) { @workers[0].lend_strip(f) }
 
 pub fn Workspace.lend_shelves<E>(edit self, f: fn(edit [u8]) fails E) {
-  for edit shelf in @shelves { grids.lend(edit shelf, f) }
+  for edit shelf in @shelves { vector_grids.lend(edit shelf, f) }
 }

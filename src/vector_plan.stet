@@ -200,7 +200,7 @@ pub fn Shape.memory(self, workers: Int) -> Int {
   @held_size() + @shelved_size() + @shelf_headers_size() + table + workers * @worker_size()
 }
 
-// Below this, plan.stet's layouts take a few milliseconds, and pad the product less.
+// Below this, the compact method's layouts take a few milliseconds, and pad the product less.
 pub const least_product = 64 << 10
 
 // Making a row from more of a held operand's rows than this takes longer than a grid does.

@@ -1,14 +1,14 @@
 // Layouts for a product whose short operand stays in memory. The long one is multiplied by it a
 // stretch at a time, so there are no scratch files, and each byte is read or written just once.
+import ./compact_plan { Cutting }
 import ./convolution
 import ./digits
-import ./plan { Cutting }
 import ./rows
-import ./shapes
 import ./sizes { ProductSize, Sizes }
 import ./slots { Ring }
 import ./spectra
 import ./truncated { slots_for }
+import ./vector_plan
 import ./words { word }
 
 // The elements that one stretch's product is worked out in, by either method's arithmetic.
@@ -130,7 +130,7 @@ fn compact_stretches(sizes: Sizes) -> List<Stretch> {
 
   List.filled_by(6, doublings => {
     span = Int(min(i128(least_span(sizes)) << doublings, 1 << 57))
-    Stretch { sizes, elements: :compact(Cutting(span, plan.fewest_levels(span))) }
+    Stretch { sizes, elements: :compact(Cutting(span, compact_plan.fewest_levels(span))) }
   })
 }
 
@@ -195,7 +195,7 @@ fn Relay.has_room(self, limit: Int) -> Bool {
 
   strip = @stretch.strip_size()
   shared = rounding_of(@stretch.factor_size()) + rounding_of(@stretch.overlap_size())
-  own = @workers * rounding_of(strip) + shapes.room_for_cores(@workers, strip)
+  own = @workers * rounding_of(strip) + vector_plan.room_for_cores(@workers, strip)
   @memory() + shared + own <= limit
 }
 

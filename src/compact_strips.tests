@@ -1,5 +1,5 @@
 test "in every layout, the passes do each level once, on each element once, within their room" {
-  for layout in plan.layouts(each(3, 100), false) {
+  for layout in compact_plan.layouts(each(3, 100), false) {
     var depth = 0
     for number in 0..layout.column_passes() {
       pass = if number == 0 { outer_pass(layout) } else { inner_pass(layout, number) }
@@ -24,7 +24,7 @@ test "in every layout, the passes do each level once, on each element once, with
 }
 
 test "strips are as wide as their room allows" {
-  cutting = plan.Cutting(1000, 6)
+  cutting = compact_plan.Cutting(1000, 6)
   column = 4 * cutting.element_size
   widths = [1, 3, 4, 7, 100].map(columns => Pass(cutting, 1, 2, columns * column).width)
   expect widths == [1, 2, 4, 4, 8]

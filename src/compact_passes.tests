@@ -1,6 +1,6 @@
 import io
 import system { FakeDisk }
-import ./plan { Cutting, Layout }
+import ./compact_plan { Cutting, Layout }
 import ./samples { Kind, cut_for, draft_of, product_of, sample }
 
 with Fs, Disk, FileInfo, FileControl = FakeDisk.new()
@@ -42,7 +42,8 @@ test "any layout gives the exact product, and moves what was planned" (
   b = if is_square { copy a } else { sample(kinds.1, lengths.1, Int(seed) + 1) }
 
   // The layouts with the most pieces are slow here, and the next test has some.
-  layouts = plan.layouts(a.size + b.size, is_square).filter(layout => layout.cutting.levels <= 6)
+  layouts =
+    compact_plan.layouts(a.size + b.size, is_square).filter(layout => layout.cutting.levels <= 6)
   layout = layouts[Int(seed) % layouts.size]
   chosen = Plan { layout, workers: if has_workers { 4 } else { 1 } }
   check_plan(chosen, a, b, cut_for(a.size + b.size, seed))
@@ -51,7 +52,7 @@ test "any layout gives the exact product, and moves what was planned" (
 // With 256 bytes in all, the pieces fill the grid, so the coefficients are as large as they get.
 test "every bit set, in every layout" {
   (size, is_square) = each((128, false), (255, false), (128, true))
-  layout = each(plan.layouts(256, is_square))
+  layout = each(compact_plan.layouts(256, is_square))
   check_plan(Plan { layout, workers: 1 }, sample(:ones, size, 0), sample(:ones, 256 - size, 0))
 }
 

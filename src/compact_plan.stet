@@ -1,4 +1,5 @@
-// Chooses how to cut the operands up and lay them out, for a given memory limit.
+// Layouts for the compact method: how to cut the operands up and lay them out, for a given memory
+// limit.
 import ./convolution
 import ./sizes { ProductSize, TooLittleMemory }
 import ./transform { Workers }

@@ -1,14 +1,14 @@
-// Carries a plan out: transforms each operand into a scratch file, multiplies them a row at a time,
-// and transforms the result back into the product's file.
+// The compact method's passes. They transform each operand into a scratch file, multiply those a
+// row at a time, and transform the result back into the product's file.
 import file_changes
 import io
 import ./batches { Batch }
+import ./compact_plan { Layout, Plan }
+import ./compact_strips { Pass, Strip }
 import ./convolution
 import ./counted { Moved, Traffic }
 import ./pieces { Assembly, Operand, Sum }
-import ./plan { Layout, Plan }
 import ./room
-import ./strips { Pass, Strip }
 import ./transform { Direction, Node }
 
 // All of the working buffers. They're allocated once, and every pass borrows its parts from them.
@@ -76,7 +76,7 @@ pub fn Workspace.advance(
   edit sum: Sum,
 ) -> Moved {
   layout = @plan.layout
-  (outer, to) = (strips.outer_pass(layout), batch.outputs[0])
+  (outer, to) = (compact_strips.outer_pass(layout), batch.outputs[0])
   var moved = Moved {}
   match batch.work {
     :operand(is_short) => {
@@ -84,7 +84,7 @@ pub fn Workspace.advance(
       for number in batch.first..batch.end { @load_strip(outer, number, operand, to, edit moved) }
     }
     :columns(direction, pass) => for number in batch.first..batch.end {
-      inner = strips.inner_pass(layout, pass)
+      inner = compact_strips.inner_pass(layout, pass)
       @transform_strip(direction, inner, number, batch.inputs[0][0], to, edit moved.scratch)
     }
     :rows => for row in batch.first..batch.end {
@@ -146,7 +146,7 @@ fn Workspace.transform_operand(edit self, operand: Operand, grid: io.File, edit 
   }
 
   layout = @plan.layout
-  pass = strips.outer_pass(layout)
+  pass = compact_strips.outer_pass(layout)
   for number in 0..pass.strip_count() {
     invariant @plan == old @plan
       and moved.scratch.bytes() == (old moved.scratch).bytes() + number * pass.strip_bytes()
@@ -159,7 +159,7 @@ fn Workspace.transform_operand(edit self, operand: Operand, grid: io.File, edit 
       and moved.scratch.bytes()
         == (old moved.scratch).bytes() + (2 * number - 1) * layout.cutting.grid_bytes()
 
-    @transform_grid(:forward, strips.inner_pass(layout, number), grid, edit moved.scratch)
+    @transform_grid(:forward, compact_strips.inner_pass(layout, number), grid, edit moved.scratch)
   }
 }
 
@@ -333,10 +333,10 @@ fn Workspace.transform_back(
         == (old moved.scratch).bytes()
           + 2 * (layout.column_passes() - number) * layout.cutting.grid_bytes()
 
-    @transform_grid(:inverse, strips.inner_pass(layout, number), grid, edit moved.scratch)
+    @transform_grid(:inverse, compact_strips.inner_pass(layout, number), grid, edit moved.scratch)
   }
 
-  pass = strips.outer_pass(layout)
+  pass = compact_strips.outer_pass(layout)
   @strips[..layout.carries_size()].fill(0)
   spec before = moved.scratch.bytes()
   for number in 0..pass.strip_count() {

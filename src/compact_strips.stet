@@ -1,5 +1,5 @@
-// Where the strips of a pass over the columns lie in the grid.
-import ./plan { Cutting, Layout, Levels }
+// Where the strips of a pass over the columns lie in the compact method's grid.
+import ./compact_plan { Cutting, Layout, Levels }
 import ./transform { Node }
 
 // A pass does `levels` levels of the transform, below `depth` that come before it. Those have split

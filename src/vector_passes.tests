@@ -1,9 +1,9 @@
 import system { FakeDisk }
 import ./counted { Traffic }
 import ./samples { Kind, cut_for, draft_of, product_of, sample }
-import ./shapes { Second, Shape, Storage }
 import ./sizes { Sizes }
 import ./slots { Ring }
+import ./vector_plan { Second, Shape, Storage }
 
 with Fs, Disk, FileInfo, FileControl = FakeDisk.new()
 

@@ -4,21 +4,21 @@ must only panic explicitly
 import io
 import ./counted { Moved }
 import ./fermat
-import ./grids { Grid }
 import ./numbers
 import ./pieces { Operand, Sum }
 import ./powers
 import ./rows { Row, Scratch }
 import ./seams { Share }
-import ./shapes { Shape, Team }
 import ./slots
 import ./spectra { Table }
 import ./transform { Node }
 import ./truncated { Line, has_roots, span_of }
+import ./vector_grids { Grid }
+import ./vector_plan { Shape, Team }
 import ./wide
 import ./words { word }
 
-part proofs/strip_work
+part proofs/vector_worker
 
 pub type Worker {
   team: Team,
@@ -70,7 +70,7 @@ pub fn Worker.transform_column(edit self, operand: Operand, grid: Grid, column: 
   }
 
   shape = @team.shape
-  proof shapes.strips_have_room(shape)
+  proof vector_plan.strips_have_room(shape)
   proof columns_have_roots(shape)
   (ring, piece) = (shape.ring, shape.piece_size)
   known = pieces_in_column(shape, operand.size, column)
@@ -149,7 +149,7 @@ pub fn Worker.multiply_rows(
 
   shape = @team.shape
   (ring, columns, slot) = (shape.ring, shape.columns, shape.ring.slot_size())
-  proof shapes.strips_have_room(shape)
+  proof vector_plan.strips_have_room(shape)
   both = [row_of(shape, 2 * pair), row_of(shape, 2 * pair + 1)]
   for column in 0..columns {
     invariant @moved.scratch.bytes() == (old @moved.scratch).bytes() + grid.traffic_for(2 * column)
@@ -229,7 +229,7 @@ fn Worker.product_columns(self) -> (Int, Int) {
 fn carries_start(shape: Shape) -> Size {
   proved require shape.has_grid()
 
-  proof shapes.strips_have_room(shape)
+  proof vector_plan.strips_have_room(shape)
   shape.product_column_size() + shape.rows / 2 * shape.run_size()
 }
 
@@ -279,7 +279,7 @@ fn Worker.sum_columns(edit self, grid: Grid, product: io.File, first: Int, end: 
 
   shape = @team.shape
   (ring, piece, slot) = (shape.ring, shape.piece_size, shape.ring.slot_size())
-  proof shapes.strips_have_room(shape)
+  proof vector_plan.strips_have_room(shape)
   proof columns_have_roots(shape)
   (height, run_size, carries) = (shape.rows / 2, shape.run_size(), carries_start(shape))
   runs = shape.product_column_size()

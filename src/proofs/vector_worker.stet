@@ -1,5 +1,5 @@
 // Why a sound shape gives each of the passes' transforms its roots.
-part of strip_work
+part of vector_worker
 
 proof fn columns_have_roots(shape: Shape) {
   require shape.is_sound()
