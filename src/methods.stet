@@ -10,7 +10,6 @@ import ./compact_plan { Layout, Plan }
 import ./counted { Moved }
 import ./pieces { Operand, Sum }
 import ./room { Files }
-import ./rounding
 import ./sizes { Sizes, TooLittleMemory }
 import ./stretch_plan { Relay, Stretch }
 import ./stretch_work
@@ -139,14 +138,14 @@ pub fn choose(sizes: Sizes, limit: Int, cores: Int) -> Method {
 
   found = stretch_plan.choose(sizes, limit, cores)
   grid = choose_grid(sizes, limit, cores) catch refusal {
-    if found is some(relay) { return :stretches(rounding.fit_relay(relay, limit)) }
+    if found is some(relay) { return :stretches(relay) }
     smallest = stretch_plan.layouts(sizes).min_by(stretch => stretch.memory(1)) else fail refusal
     fail TooLittleMemory { least: min(refusal.least, smallest.memory(1)) }
   }
 
   prove (found is not none) == fits_stretches(sizes, limit)
   relay = found else return grid
-  usual = if grid.traffic() > 0 { :stretches(rounding.fit_relay(relay, limit)) } else { grid }
+  usual = if grid.traffic() > 0 { :stretches(relay) } else { grid }
   quicker_than(usual, sizes, limit, cores) else usual
 }
 
@@ -173,7 +172,7 @@ fn quicker_than(usual: Method, sizes: Sizes, limit: Int, cores: Int) -> Method? 
   var quickest: Relay? = none
   for stretch in stretch_plan.layouts(sizes) {
     if stretch.memory(1) > limit { continue }
-    relay = rounding.fit_relay(stretch_plan.relay_for(stretch, limit, cores), limit)
+    relay = stretch_plan.relay_for(stretch, limit, cores)
     if quickest is some(best) and best.time() <= relay.time() { continue }
     quickest = relay
   }
@@ -195,17 +194,13 @@ fn choose_grid(sizes: Sizes, limit: Int, cores: Int) -> Method {
   vector = vector_plan.choose(sizes, limit, cores)
   compact = compact_plan.choose(sizes.product(), sizes.is_square, limit, cores) catch refusal {
     // The compact method needs far less memory at every size, but the rule doesn't rest on that.
-    if vector is some(team) { return :vector(rounding.fit_team(team, limit)) }
+    if vector is some(team) { return :vector(team) }
     smallest = vector_plan.shapes(sizes).min_by(shape => shape.memory(1)) else fail refusal
     fail TooLittleMemory { least: min(refusal.least, smallest.memory(1)) }
   }
 
   team = vector else return :compact(compact)
-  if team.shape.traffic() <= compact.layout.traffic() {
-    :vector(rounding.fit_team(team, limit))
-  } else {
-    :compact(compact)
-  }
+  if team.shape.traffic() <= compact.layout.traffic() { :vector(team) } else { :compact(compact) }
 }
 
 // On any numbers of cores, a higher limit isn't refused where a lower one works, and moves no more.
@@ -261,12 +256,8 @@ pub fn keep(scheme: Scheme, sizes: Sizes, limit: Int, cores: Int) -> Method? {
   match scheme {
     :compact(layout) =>
       :compact(Plan { layout, workers: compact_plan.most_workers(layout, limit, cores) })
-    :vector(shape) => {
-      team = Team { shape, workers: vector_plan.most_workers(shape, limit, cores) }
-      :vector(rounding.fit_team(team, limit))
-    }
-    :stretches(stretch) =>
-      :stretches(rounding.fit_relay(stretch_plan.relay_for(stretch, limit, cores), limit))
+    :vector(shape) => :vector(vector_plan.team_for(shape, limit, cores))
+    :stretches(stretch) => :stretches(stretch_plan.relay_for(stretch, limit, cores))
   }
 }
 

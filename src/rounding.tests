@@ -1,5 +1,6 @@
 import ./methods { Method }
 import ./sizes { Sizes }
+import ./stretch_plan
 
 const mib = 1 << 20
 const kib = 1 << 10
@@ -28,19 +29,31 @@ test "two operands of 270 MiB get a worker fewer where the limit has no room for
   expect methods.keep(roomy.scheme(), sizes, limit, 4) == tight
 }
 
+// With `added_to` for `margin_for`, this would have 401 pieces.
+test "the stretches' margins decide their length, though the measured rounding wouldn't" {
+  expect methods.choose(operands_of(2_186_386, 819_597), 9_393_696, 4) is :stretches(relay)
+    and relay.stretch.pieces() == 513
+}
+
+// With `added_to` in `room_for_cores`, this would be in stretches, on all eight.
+test "further cores' margins decide a layout, though the measured rounding wouldn't" {
+  expect methods.choose(operands_of(6_847_726, 162_775), 21_595_544, 8) is :vector(team)
+    and team.workers == 6
+}
+
 fn rounded_memory(method: Method) -> Int {
   method.memory() + match method {
     :compact(chosen) => added_to(chosen.layout.strips_size())
-    :vector(team) => added_to_team(team)
-    :stretches(relay) => added_to_relay(relay)
+    :vector(team) => team.rounded_by()
+    :stretches(relay) => relay.rounded_by()
   }
 }
 
 fn leave_room(method: Method, limit: Int) -> Method {
   match method {
     :compact(_) => method
-    :vector(team) => :vector(fit_team(team, limit))
-    :stretches(relay) => :stretches(fit_relay(relay, limit))
+    :vector(team) => :vector(team.thinned(limit))
+    :stretches(relay) => :stretches(relay.thinned(limit))
   }
 }
 

@@ -3,12 +3,12 @@
 import ./compact_plan { Cutting }
 import ./convolution
 import ./digits
+import ./rounding { added_to, margin_for }
 import ./rows
 import ./sizes { ProductSize, Sizes }
 import ./slots { Ring }
 import ./spectra
 import ./truncated { slots_for }
-import ./vector_plan
 import ./words { word }
 
 // The elements that one stretch's product is worked out in, by either method's arithmetic.
@@ -178,24 +178,19 @@ pub fn Relay.time(self) -> i128 {
   if is_cached { 4 * work / 5 } else { work }
 }
 
-const large_page = 2 << 20
-
-// The runtime was measured to round a list up to large pages where that adds under an eighth.
-fn rounding_of(size: Int) -> Int {
-  claim result >= 0
-
-  added = (-size).floor_mod(large_page)
-  if added <= size / 8 { added } else { 0 }
+// What the runtime adds to its buffers.
+pub fn Relay.rounded_by(self) -> Int {
+  shared = added_to(@stretch.factor_size()) + added_to(@stretch.overlap_size())
+  @workers * added_to(@stretch.strip_size()) + shared
 }
 
-// Whether the limit also has room for what the runtime adds to these buffers, and
-// for the further cores.
+// Whether the limit also has room for these buffers' margins, and for the further cores.
 fn Relay.has_room(self, limit: Int) -> Bool {
   claim if result { @memory() <= limit }
 
   strip = @stretch.strip_size()
-  shared = rounding_of(@stretch.factor_size()) + rounding_of(@stretch.overlap_size())
-  own = @workers * rounding_of(strip) + vector_plan.room_for_cores(@workers, strip)
+  shared = margin_for(@stretch.factor_size()) + margin_for(@stretch.overlap_size())
+  own = @workers * margin_for(strip) + rounding.room_for_cores(@workers, strip)
   @memory() + shared + own <= limit
 }
 
@@ -210,15 +205,36 @@ pub fn choose(sizes: Sizes, limit: Int, cores: Int) -> Relay? {
 
   fitting = layouts(sizes).filter(stretch => stretch.memory(1) <= limit)
   best = try fitting.max_by(stretch => {
-    relay = relay_for(stretch, limit, cores)
+    relay = Relay { stretch, workers: most_workers(stretch, limit, cores) }
     (relay.has_room(limit), relay.speed())
   })
 
   relay_for(best, limit, cores)
 }
 
+// Gives stretches as many workers as `limit` has room for.
 pub fn relay_for(stretch: Stretch, limit: Int, cores: Int) -> Relay {
-  claim result.stretch == stretch and (result.workers == 1 or result.memory() <= limit)
+  proved require stretch.is_sound(), stretch.memory(1) <= limit
+  claim result.stretch == stretch and result.memory() <= limit
+
+  Relay { stretch, workers: most_workers(stretch, limit, cores) }.thinned(limit)
+}
+
+// Takes workers away while the runtime's rounding is too much for `limit`.
+pub fn Relay.thinned(self, limit: Int) -> Relay {
+  proved require @stretch.is_sound(), @memory() <= limit
+  claim result.stretch == @stretch and result.memory() <= limit
+
+  var relay = self
+  while rounding.is_crowded(relay.workers, relay.rounded_by(), limit - relay.memory()) {
+    relay.workers -= 1
+  }
+
+  relay
+}
+
+fn most_workers(stretch: Stretch, limit: Int, cores: Int) -> Int {
+  claim result == 1 or (result > 1 and stretch.memory(result) <= limit)
 
   var workers = 1
   while workers < min(cores, stretch.count()) {
@@ -227,5 +243,5 @@ pub fn relay_for(stretch: Stretch, limit: Int, cores: Int) -> Relay {
     workers += 1
   }
 
-  Relay { stretch, workers }
+  workers
 }

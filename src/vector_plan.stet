@@ -4,6 +4,7 @@
 // fitted to the product.
 import ./digits
 import ./powers
+import ./rounding { added_to, page }
 import ./rows
 import ./sizes { ProductSize, Sizes }
 import ./slots { Ring }
@@ -182,11 +183,9 @@ pub fn Shape.shelved_grid_size(self) -> Size {
 
 pub fn Shape.shelved_size(self) -> Size { @grids() * @shelved_grid_size() }
 
-const page = 4 << 10
-
-// Grids in memory are cut into shelves. The runtime may round a larger list than this up to whole
-// pages of 2 MiB, which would add up over many of them.
-pub const largest_shelf = 488 * page
+// Grids in memory are cut into shelves that the runtime doesn't round up, since that would add up
+// over many of them.
+pub const largest_shelf = rounding.longest_unrounded
 
 // The runtime takes a page more for each full shelf.
 pub fn Shape.shelf_headers_size(self) -> Int { @shelved_size() / largest_shelf * page }
@@ -293,6 +292,11 @@ pub data Team { shape: Shape, workers: Int } where workers >= 1
 
 pub fn Team.memory(self) -> Int { @shape.memory(@workers) }
 
+// What the runtime adds to its buffers.
+pub fn Team.rounded_by(self) -> Int {
+  @workers * added_to(@shape.strip_size()) + added_to(@shape.held_size())
+}
+
 // A grid is kept in this many files. That's enough that two workers seldom write to one at once,
 // and well within a limit of 256 open files.
 pub fn Team.parts_per_grid(self) -> Int { min(min(4 * @workers - 3, 64), @shape.columns) }
@@ -322,12 +326,7 @@ pub fn choose(sizes: Sizes, limit: Int, cores: Int) -> Team? {
   all = shapes(sizes)
   var best: Team? = none
   for at, shape in all {
-    invariant if best is some(team) {
-      team.workers <= team.shape.columns
-        and team.memory() <= limit
-        and all.has(team.shape)
-        and team.shape.memory(1) <= limit
-    }
+    invariant if best is some(team) { all.has(team.shape) and team.shape.memory(1) <= limit }
 
     invariant every other in all[..at] {
       other.memory(1) > limit or (best is some(team) and team.shape.traffic() <= other.traffic())
@@ -339,32 +338,38 @@ pub fn choose(sizes: Sizes, limit: Int, cores: Int) -> Team? {
     best = next
   }
 
-  best
+  team_for((try best).shape, limit, cores)
 }
 
 fn Team.rank(self) -> (Int, Int) { (@shape.traffic(), -@workers) }
 
-// A core's stacks and heap aren't working buffers, but many cores' would take the process well past
-// the limit. So those after the first few need this much room as well. It was measured at 100 to
-// 250 KiB.
-const core_size = 384 << 10
-pub const uncounted_cores = 4
+// Gives a shape as many workers as `limit` has room for.
+pub fn team_for(shape: Shape, limit: Int, cores: Int) -> Team {
+  proved require shape.is_sound(), shape.memory(1) <= limit
+  claim result.shape == shape and result.workers <= shape.columns and result.memory() <= limit
 
-// They also need room for the runtime to round their strips up to pages of 2 MiB. It was measured
-// to do that only where it adds under an eighth.
-pub fn room_for_cores(workers: Int, strip_size: Int) -> Int {
-  claim result >= 0
-
-  rounding = if strip_size <= largest_shelf { 0 } else { min(strip_size / 8, 2 << 20) }
-  (core_size + rounding) * max(workers - uncounted_cores, 0)
+  Team { shape, workers: most_workers(shape, limit, cores) }.thinned(limit)
 }
 
-pub fn most_workers(shape: Shape, limit: Int, cores: Int) -> Int {
+// Takes workers away while the runtime's rounding is too much for `limit`.
+pub fn Team.thinned(self, limit: Int) -> Team {
+  proved require @shape.is_sound(), @memory() <= limit
+  claim result.shape == @shape and result.workers <= @workers and result.memory() <= limit
+
+  var team = self
+  while rounding.is_crowded(team.workers, team.rounded_by(), limit - team.memory()) {
+    team.workers -= 1
+  }
+
+  team
+}
+
+fn most_workers(shape: Shape, limit: Int, cores: Int) -> Int {
   claim result == 1 or (shape.memory(result) <= limit and result <= shape.columns)
 
   var workers = 1
   while workers < min(cores, shape.columns) {
-    room = room_for_cores(workers + 1, shape.strip_size())
+    room = rounding.room_for_cores(workers + 1, shape.strip_size())
     if shape.memory(workers + 1) + room > limit { break }
     workers += 1
   }

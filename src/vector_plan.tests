@@ -48,7 +48,7 @@ test outline {
 test "workers after the fourth leave room for their cores, and for rounding their strips up" {
   sizes = product_of(128 * mib, 100 * mib)
   shape = (choose(sizes, 256 * mib, 200) else panic("it fits")).shape
-  room = core_size + shape.strip_size() / 8
+  room = (384 << 10) + shape.strip_size() / 8
   expect choose(sizes, shape.memory(4), 200)?.workers == 4
   expect choose(sizes, shape.memory(6) + 2 * room - 1, 200)?.workers == 5
   expect choose(sizes, shape.memory(6) + 2 * room, 200)?.workers == 6
