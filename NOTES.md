@@ -57,14 +57,15 @@
   line gives the stretches, and the `pieces:` line is for one of them. If the whole product fits, it
   still says "in memory", unless the next rule gives stretches.
 - From a product of 64 KiB up, a layout with no scratch files gives way to the quickest stretches that fit, if
-  it's reckoned to take over a quarter longer. With `--resume`, such a job saves like any other in stretches.
+  it's reckoned to take over a quarter longer, unless the limit is too small for any grid. With `--resume`, such a job saves like any other in stretches.
 - Memory goes to less traffic first, and then to more workers. The compact method's number of them is
   a power of two. With the vector method or stretches, each after the fourth needs 384 KiB besides its
   buffers, for its core's stacks and heap. If its strip is over 2 MB, it also needs an eighth of that,
   up to 2 MiB, for the runtime's rounding. Stretches leave room for all of their rounding if they can.
   No more cores are started than there are workers.
 - Where there would be two to four workers, there are fewer if the runtime's rounding would take the
-  buffers more than 768 KiB past the limit. That changes neither the grid nor the stretches.
+  buffers more than 768 KiB past the limit. The time is reckoned with those fewer workers, so that can give
+  stretches, or other stretches, by the rule above. It never changes the scratch bytes.
 - Two names for one file are a square, whose operand is read once to multiply. The check reads it once
   under each different name. Two files with equal contents aren't a square.
 - Ctrl-C takes effect when the strip in hand is done. A second one ends the program at once.

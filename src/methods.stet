@@ -138,50 +138,21 @@ pub fn choose(sizes: Sizes, limit: Int, cores: Int) -> Method {
 
   found = stretch_plan.choose(sizes, limit, cores)
   grid = choose_grid(sizes, limit, cores) catch refusal {
-    if found is some(relay) { return :stretches(relay) }
+    // Here the quickest aren't considered. That has been seen to change the layout only for
+    // operands of many terabytes, whose stretches then keep their margins.
+    if found is some(choice) { return :stretches(choice.usual) }
     smallest = stretch_plan.layouts(sizes).min_by(stretch => stretch.memory(1)) else fail refusal
     fail TooLittleMemory { least: min(refusal.least, smallest.memory(1)) }
   }
 
   prove (found is not none) == fits_stretches(sizes, limit)
-  relay = found else return grid
-  usual = if grid.traffic() > 0 { :stretches(relay) } else { grid }
-  quicker_than(usual, sizes, limit, cores) else usual
+  choice = found else return grid
+  usual = if grid.traffic() > 0 { :stretches(choice.usual) } else { grid }
+  if is_much_slower(usual, choice.quickest, sizes) { :stretches(choice.quickest) } else { usual }
 }
 
-// Roughly how long a layout takes that has no scratch files, as for `Relay.time`. A whole product's
-// bytes were measured to take about a quarter longer than a stretch's.
-fn Method.time(self, sizes: Sizes) -> i128 {
-  whole = 5 * i128(sizes.product()) / (4 * @workers())
-  match self {
-    :compact(_) => stretch_plan.compact_cost * whole
-    :vector(_) => whole
-    :stretches(relay) => relay.time()
-  }
-}
-
-// The quickest stretches that fit, if `usual` would take over a quarter longer. That's so where the
-// whole product only just fits, for the compact method or for fewer workers. The smallest products
-// take no time.
-fn quicker_than(usual: Method, sizes: Sizes, limit: Int, cores: Int) -> Method? {
-  claim if result is some(method) {
-    method is :stretches(_) and method.memory() <= limit and method.suits(sizes)
-  }
-
-  if sizes.product() < vector_plan.least_product { return none }
-  var quickest: Relay? = none
-  for stretch in stretch_plan.layouts(sizes) {
-    if stretch.memory(1) > limit { continue }
-    relay = stretch_plan.relay_for(stretch, limit, cores)
-    if quickest is some(best) and best.time() <= relay.time() { continue }
-    quickest = relay
-  }
-
-  best = try quickest
-  if 4 * usual.time(sizes) > 5 * best.time() { :stretches(best) } else { none }
-}
-
-// The same among grids. If both methods' move as little, it takes the vector method's.
+// Returns a grid that moves the fewest scratch bytes within `limit`. If both methods' move as
+// little, it takes the vector method's.
 fn choose_grid(sizes: Sizes, limit: Int, cores: Int) -> Method {
   claim if succeeds { result.memory() <= limit and result.suits(sizes) }
   claim if succeeds { beats_grids(result.traffic(), sizes, limit) }
@@ -201,6 +172,24 @@ fn choose_grid(sizes: Sizes, limit: Int, cores: Int) -> Method {
 
   team = vector else return :compact(compact)
   if team.shape.traffic() <= compact.layout.traffic() { :vector(team) } else { :compact(compact) }
+}
+
+// Whether a layout with no scratch files would take over a quarter longer than these stretches.
+// That's so where the whole product only just fits, for the compact method or for fewer workers,
+// and where a last round is nearly idle. The smallest products take no time.
+fn is_much_slower(method: Method, relay: Relay, sizes: Sizes) -> Bool {
+  sizes.product() >= vector_plan.least_product and 4 * method.time(sizes) > 5 * relay.time()
+}
+
+// Roughly how long a layout takes that has no scratch files, as for `Relay.time`. A whole product's
+// bytes were measured to take about a quarter longer than a stretch's.
+fn Method.time(self, sizes: Sizes) -> i128 {
+  whole = 5 * i128(sizes.product()) / (4 * @workers())
+  match self {
+    :compact(_) => stretch_plan.compact_cost * whole
+    :vector(_) => whole
+    :stretches(relay) => relay.time()
+  }
 }
 
 // On any numbers of cores, a higher limit isn't refused where a lower one works, and moves no more.

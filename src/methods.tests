@@ -207,6 +207,12 @@ test "a long product with a tiny operand keeps to stretches in any memory" {
   expect choose(Sizes { long: 256 << 20, short: 1, is_square: false }, 1 << 40, 4) is :stretches(_)
 }
 
+// The quickest have 2,176 pieces.
+test "where no grid fits, the usual stretches are kept though others are much quicker" {
+  sizes = Sizes { long: 381_399_612_532_505, short: 3_327_211, is_square: false }
+  expect choose(sizes, 39_585_089, 4) is :stretches(relay) and relay.stretch.pieces() == 1628
+}
+
 test "the smallest products stay in memory as soon as they fit" {
   sizes = Sizes { long: (64 << 10) - 1001, short: 1000, is_square: false }
   least = listed(sizes).filter(method => method.is_in_memory()).map(method => method.memory()).min()

@@ -160,18 +160,25 @@ const round_cost = 4 << 10
 // The compact method's arithmetic takes about this many times as long as the vector method's.
 pub const compact_cost = 5
 
-// Roughly how fast it gets through the long operand. Only comparisons mean anything.
+fn Stretch.cost_per_byte(self) -> Int {
+  if @elements is :vector(_, _) { 1 } else { compact_cost }
+}
+
+// The bytes that each round costs a worker.
+fn Stretch.round_size(self) -> Int { @span() + round_cost }
+
+// Roughly how fast it gets through the long operand in a full round. Only comparisons mean
+// anything.
 fn Relay.speed(self) -> i128 {
-  arithmetic = if @stretch.elements is :vector(_, _) { compact_cost } else { 1 }
-  new_share = (i128(@stretch.size()) << 20) / (@stretch.span() + round_cost)
-  new_share * arithmetic * @workers
+  new_share = (i128(@stretch.size()) << 20) / @stretch.round_size()
+  new_share * (compact_cost / @stretch.cost_per_byte()) * @workers
 }
 
 // Roughly how long it takes, in bytes of the vector method's arithmetic. Unlike the speed, this
-// counts all of a last round that has little left to do.
+// counts all of a last round that has little left to do, and can be compared with a grid's time.
 pub fn Relay.time(self) -> i128 {
-  arithmetic = if @stretch.elements is :vector(_, _) { 1 } else { compact_cost }
-  work = i128(@stretch.count().ceil_div(@workers)) * (@stretch.span() + round_cost) * arithmetic
+  rounds = @stretch.count().ceil_div(@workers)
+  work = i128(rounds) * @stretch.round_size() * @stretch.cost_per_byte()
 
   // Short stretches stay in the processor's caches, which tells once the product is far larger.
   is_cached = @stretch.span() <= 1 << 20 and @stretch.sizes.product() >= 16 << 20
@@ -194,22 +201,32 @@ fn Relay.has_room(self, limit: Int) -> Bool {
   @memory() + shared + own <= limit
 }
 
-// They all move the same bytes. Of those that fit, this returns the fastest that has that room, if
-// any has.
-pub fn choose(sizes: Sizes, limit: Int, cores: Int) -> Relay? {
-  claim if result is some(relay) {
-    relay.memory() <= limit and layouts(sizes).has(relay.stretch)
+// All stretches move the same bytes, so the choice among those that fit is about time and room.
+// `usual` has the best speed of those that leave their margins, if any do. `quickest` has the least
+// time, margins or not, so it's only worth taking where it saves a lot. They often differ, and
+// choosing by either alone would change the layouts that users get.
+pub data Choice { usual: Relay, quickest: Relay }
+
+// Returns none if no stretches fit.
+pub fn choose(sizes: Sizes, limit: Int, cores: Int) -> Choice? {
+  claim if result is some(choice) {
+    choice.usual.memory() <= limit and layouts(sizes).has(choice.usual.stretch)
+  }
+
+  claim if result is some(choice) {
+    choice.quickest.memory() <= limit and layouts(sizes).has(choice.quickest.stretch)
   }
 
   claim (result is none) == every other in layouts(sizes) { other.memory(1) > limit }
 
   fitting = layouts(sizes).filter(stretch => stretch.memory(1) <= limit)
-  best = try fitting.max_by(stretch => {
+  usual = try fitting.max_by(stretch => {
     relay = Relay { stretch, workers: most_workers(stretch, limit, cores) }
     (relay.has_room(limit), relay.speed())
   })
 
-  relay_for(best, limit, cores)
+  quickest = try fitting.min_by(stretch => relay_for(stretch, limit, cores).time())
+  Choice { usual: relay_for(usual, limit, cores), quickest: relay_for(quickest, limit, cores) }
 }
 
 // Gives stretches as many workers as `limit` has room for.

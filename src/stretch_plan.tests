@@ -29,7 +29,7 @@ test "every stretch is at least as long as the short operand, and has its roots 
 }
 
 fn outline(short: Size, limit: Int, cores: Int) -> Text {
-  relay = choose(product_of(256 * mib, short), limit, cores) else return "none"
+  relay = choose(product_of(256 * mib, short), limit, cores)?.usual else return "none"
   "{relay.stretch.pieces()} of {relay.stretch.piece_size()} by {relay.workers}"
 }
 
@@ -49,4 +49,10 @@ test "stretches leave room for the runtime to round their lists up" {
   expect outline(700 << 10, 47 * mib, 4) == "1088 of 4088 by 4"
   sizes = product_of(256 * mib, 700 << 10)
   expect Stretch { sizes, elements: :vector(Ring { size: 8192 }, 1152) }.memory(4) <= 47 * mib
+}
+
+test "the usual stretches aren't always the quickest" {
+  choice = choose(product_of(2306, 57), 8565, 4) else panic("some fit")
+  expect (choice.usual.stretch.pieces(), choice.usual.workers) == (16, 2)
+  expect (choice.quickest.stretch.pieces(), choice.quickest.workers) == (32, 1)
 }
