@@ -3,10 +3,11 @@
 import cores
 import io
 import tasks
-import ./counted { Moved, Traffic }
+import ./counted { Traffic }
+import ./ending { Ending, Report }
 import ./methods { Method, Workspace }
 import ./pieces { Operand, Sum }
-import ./remainders { Dropped }
+import ./remainders
 import ./room
 import ./sizes { Sizes }
 
@@ -19,19 +20,6 @@ pub data Request {
   cores: Int,
   dropped: Int = 0,  // How many of the product's lowest bytes to leave out.
 }
-
-pub data Report {
-  product_size: Size,
-  method: Method,
-  files_per_grid: Int,
-  buffers: Int,
-  moved: Moved,
-  checks: Traffic,
-  earlier: Int? = none,          // What was moved by the runs that this one went on from.
-  late_error: io.Error? = none,  // One that came after the product had its name.
-}
-
-pub data FailedCheck {}
 
 pub spec fn is_opened(name: Str, path: Path) -> Bool {
   any Operand.open(opened) returned operand { opened == path and operand.file.name == name }
@@ -156,37 +144,17 @@ fn write_and_check(
   take workspace: Workspace,
   take a: Operand,
   take b: Operand,
-  take product: io.File,
+  take draft: io.File,
   request: Request,
 ) -> Report {
   files = method.files(a.size + b.size)
-  room.make_sure(files, product, request.scratch_folder)
+  room.make_sure(files, draft, request.scratch_folder)
   var sum = Sum(a.size + b.size, request.dropped)
-  moved = workspace.multiply(a, b, product, edit sum, request.scratch_folder)
+  moved = workspace.multiply(a, b, draft, edit sum, request.scratch_folder)
 
-  buffers = workspace.size()
-  var strips = workspace.into_strips(), checks = Traffic {}
-  found = remainders.of_dropped(product, request.dropped, edit strips, edit checks)
-  sum.finish(product)
-  product.sync()
-
-  check(a, b, product, Dropped { count: request.dropped, found }, edit strips, edit checks)
-  product_size = product.size()
-  product.close()
-  Report { product_size, method, files_per_grid: files.per_grid.size, buffers, moved, checks }
-}
-
-// Fails unless the finished file passes.
-pub fn check(
-  a: Operand,
-  b: Operand,
-  product: io.File,
-  dropped: Dropped,
-  edit strips: List<List<u8>>,
-  edit checks: Traffic,
-) {
-  is_right = remainders.is_product(a.file, b.file, product, dropped, edit strips, edit checks)
-  a.fail_if_changed()
-  b.fail_if_changed()
-  if not is_right { fail FailedCheck {} }
+  var ending = Ending(workspace, sum, request.dropped)
+  found = ending.read_dropped(draft)
+  ending.cut_and_check(a, b, draft, found)
+  draft.close()
+  ending.report(method, files.per_grid.size, moved)
 }

@@ -1,4 +1,5 @@
 import system { FakeDisk, OpenFile }
+import ./ending { FailedCheck }
 import ./samples { Kind, cut_for, product_of, sample }
 
 with Fs, Disk, FileInfo, FileControl = FakeDisk.new()

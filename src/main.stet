@@ -8,7 +8,8 @@ import sockets
 import system
 import ./compact_plan { Layout }
 import ./counted { Traffic }
-import ./job { Report, Request }
+import ./ending { FailedCheck, Report }
+import ./job { Request }
 import ./resumable
 import ./resume { OtherJob, Resume }
 import ./room { TooLittleRoom }
@@ -161,7 +162,7 @@ fn multiply(request: Request, product_folder: Path, saving: Resume?) -> u8 {
         1,
         "bigmul: the disk is too full: {describe_shortage(shortage, request.scratch_folder, product_folder)}",
       )
-      job.FailedCheck(_) =>
+      FailedCheck(_) =>
         io.report(3, "bigmul: the product failed a remainder check, and wasn't kept")
       resumable.Stopped(stop) =>
         io.report(4, "bigmul: the work is saved in {folder}, and is {stop.percent_done}% done")

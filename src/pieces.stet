@@ -154,8 +154,11 @@ pub fn Sum.add(
 // The size of the finished file.
 pub fn Sum.kept_length(self) -> Int { max(@length - @cut, 0) }
 
-// Cuts off the zeros at the number's top, and with them the bytes that are dropped.
-pub fn Sum.finish(self, product: io.File) { product.resize(@kept_length()) }
+// Cuts off the zeros at the number's top, and with them the bytes that are dropped. A file that
+// has been cut already, as by an earlier run, is left alone.
+pub fn Sum.finish(self, product: io.File) {
+  if product.size() != @kept_length() { product.resize(@kept_length()) }
+}
 
 // Adds up the product's coefficients, each a piece further up than the one before, into a file.
 //

@@ -3,6 +3,7 @@ import io
 import ./batches { Bench, StageFiles }
 import ./counted { Moved }
 import ./course { Course }
+import ./ending { Ending, Report }
 import ./methods { Method }
 import ./pieces { Sum }
 import ./remainders { Remainders }
@@ -36,9 +37,13 @@ pub fn Run.new(method: Method, take record: Record, earlier: Int?) -> Run {
   }
 }
 
-pub fn Run.moved(self, store: Store) -> Moved { @moved.plus(Moved { saves: store.moved }) }
+fn Run.moved(self, store: Store) -> Moved { @moved.plus(Moved { saves: store.moved }) }
 
 fn Run.moved_by_all(self, store: Store) -> Int { (@earlier else 0) + @moved(store).all().total() }
+
+pub fn Run.report(self, store: Store, ending: Ending) -> Report {
+  Report { ..ending.report(@method, @record.parts.size, @moved(store)), earlier: @earlier }
+}
 
 fn Run.parts_of(self, stage: Int) -> List<Part> {
   sizes = @course.stages[stage].outputs

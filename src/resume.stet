@@ -5,10 +5,11 @@ import io
 import tasks
 import ./batches { Bench, Progress }
 import ./counted { Traffic }
-import ./job { FailedCheck, Report, Request, is_opened }
+import ./ending { Ending, FailedCheck, Report }
+import ./job { Request, is_opened }
 import ./methods { Method, Workspace }
 import ./pieces { Operand }
-import ./remainders { Dropped }
+import ./remainders
 import ./resumable { Run }
 import ./room
 import ./saves { Checked, Damaged, InUse, Job, Loaded, Record, Stamp, Store }
@@ -345,26 +346,21 @@ fn finish(
 ) -> Report {
   run.carry_on(edit store, edit bench, options.stop_after)
   Bench { workspace, long, short, draft, dropped: _ } = take bench
-  buffers = workspace.size()
-  var strips = workspace.into_strips(), checks = Traffic {}
+  var ending = Ending(workspace, run.sum(), request.dropped)
   found = run.of_dropped() else {
-    fresh = remainders.of_dropped(draft, request.dropped, edit strips, edit checks)
+    fresh = ending.read_dropped(draft)
     run.note_dropped(edit store, fresh)
     fresh
   }
 
-  if draft.size() != run.sum().kept_length() { run.sum().finish(draft) }
-  draft.sync()
-
-  dropped = Dropped { count: request.dropped, found }
-  job.check(long, short, draft, dropped, edit strips, edit checks)
+  ending.cut_and_check(long, short, draft, found)
   run.note(edit store, checked_as(draft.stat(), request, run.record.job))
 
   // An operand that's replaced is then freed by the rename, and not after the record has gone.
   drop((long, short))
   io.rename(job.draft_path(request, run.record.draft), request.product, durable: false)
   drop(draft)  // Until now, its lock has kept out any run on a copy of the folder.
-  conclude(request, store, report_of(run, store, buffers, checks))
+  conclude(request, store, run.report(store, ending))
 }
 
 fn checked_as(draft: io.Stat, request: Request, named: Job) -> Checked {
@@ -381,27 +377,11 @@ fn confirm(
   take bench: Bench,
   has_operands: Bool,
 ) -> Report {
-  Bench { workspace, long, short, draft, dropped: count } = take bench
-  dropped = Dropped { count, found: run.of_dropped() else fail Damaged {} }
-  buffers = workspace.size()
-  var strips = workspace.into_strips(), checks = Traffic {}
-  if has_operands {
-    job.check(long, short, draft, dropped, edit strips, edit checks)
-  }
-
-  conclude(request, store, report_of(run, store, buffers, checks))
-}
-
-fn report_of(run: Run, store: Store, buffers: Int, checks: Traffic) -> Report {
-  Report {
-    product_size: run.sum().kept_length(),
-    method: run.method,
-    files_per_grid: run.record.parts.size,
-    buffers,
-    moved: run.moved(store),
-    checks,
-    earlier: run.earlier,
-  }
+  Bench { workspace, long, short, draft, dropped } = take bench
+  found = run.of_dropped() else fail Damaged {}
+  var ending = Ending(workspace, run.sum(), dropped)
+  if has_operands { ending.check(long, short, draft, found) }
+  conclude(request, store, run.report(store, ending))
 }
 
 // The product has its name, so a signal is too late to stop the job. Without a record, so is an
