@@ -110,6 +110,15 @@ pub fn draft_path(request: Request, number: u32) -> Path {
   "{request.product}.{Int(number).hex(8)}.partial"
 }
 
+// Allocates the buffers, and keeps the run to as many cores as it has workers. An idle core would
+// still take memory, for its stacks and heap.
+pub fn workspace_for(method: Method) -> Workspace {
+  proved require method.is_sound()
+
+  cores.at_most(method.workers())
+  Workspace(method)
+}
+
 pub fn run_unsaved(
   request: Request,
   method: Method,
@@ -119,8 +128,7 @@ pub fn run_unsaved(
 ) -> Report {
   proved require method.is_sound()
 
-  cores.at_most(method.workers())  // An idle core would still take memory, for its stacks and heap.
-  workspace = Workspace(method)
+  workspace = workspace_for(method)
   file = io.create_new(draft, replacing: request.product)
   var report = {
     checked = write_and_check(method, workspace, long, short, file, request)

@@ -9,9 +9,10 @@ import system
 import ./compact_plan { Layout }
 import ./counted { Traffic }
 import ./ending { FailedCheck, Report }
+import ./identity { OtherJob }
 import ./job { Request }
 import ./resumable
-import ./resume { OtherJob, Resume }
+import ./resume { Resume }
 import ./room { TooLittleRoom }
 import ./saves
 import ./sizes { TooLittleMemory }

@@ -1,25 +1,22 @@
 // A run with --resume. It goes on with the job that's saved in the folder, or else begins one.
-import cores
 import file_details
 import io
 import tasks
-import ./batches { Bench, Progress }
+import ./batches { Bench }
 import ./counted { Traffic }
 import ./ending { Ending, FailedCheck, Report }
+import ./identity { Asked, OtherJob }
 import ./job { Request, is_opened }
 import ./methods { Method, Workspace }
 import ./pieces { Operand }
 import ./remainders
 import ./resumable { Run }
 import ./room
-import ./saves { Checked, Damaged, InUse, Job, Loaded, Record, Stamp, Store }
+import ./saves { Damaged, InUse, Loaded, Record, Store }
 import ./sizes { TooLittleMemory }
 
 // `home` is PRODUCT's folder, and `name` is its name there.
 pub data Resume { home: Path, name: Text, stop_after: Int? = none }
-
-// How the saved work differs from what was asked for.
-pub type OtherJob = operands | product | dropped(saved: Int) | changed_operand
 
 // `least` is the smallest limit that it fits.
 pub data SavedLayoutNeeds { least: Int }
@@ -61,7 +58,7 @@ pub fn run(request: Request, options: Resume) -> Report {
   claim before Bench.advance(_, _, _, _, _) { not remainders.is_product called }
   claim if succeeds {
     (last remainders.is_product returned true and io.rename returned _)
-      or has_named_product returned true
+      or identity.has_named_product returned true
   }
 
   // A run that has named its product only fails if it leaves the record, which tells the next run
@@ -83,7 +80,11 @@ pub fn run(request: Request, options: Resume) -> Report {
   claim before remainders.is_product(_, _, _, dropped, _, _) { dropped.count == request.dropped }
 
   // It only goes on with work that was saved for this job.
-  claim before methods.keep(_, _, _, _) { last difference returned none }
+  claim before methods.keep(_, _, _, _) {
+    last identity.difference returned none
+      or (last identity.has_named_product returned true
+        and last identity.difference_once_named returned none)
+  }
 
   // Nothing is written or removed for another job, under too small a limit, or if a file is shared.
   claim if fails OtherJob(_)
@@ -125,29 +126,6 @@ fn discard(request: Request, store: Store, number: u32?) {
   }
 }
 
-// The operands that were named, and the job that they make.
-data Asked { long: Operand, short: Operand, job: Job }
-
-fn Asked.open(request: Request, options: Resume) -> Asked {
-  var long = Operand.open(request.a), short = Operand.open(request.b)
-  (a, b) = (stamp_of(request.a, long), stamp_of(request.b, short))
-
-  // Each has to get the same grid in every run, in whichever order they're named.
-  if (a.size, a.path) < (b.size, b.path) { swap(edit long, edit short) }
-  named = Job {
-    operands: if a.path <= b.path { [a, b] } else { [b, a] },
-    sizes: job.sizes_of(long, short),
-    product: "{io.real_path(options.home).trim_suffix("/")}/{options.name}",
-    dropped: request.dropped,
-  }
-
-  Asked { long, short, job: named }
-}
-
-fn stamp_of(path: Path, operand: Operand) -> Stamp {
-  Stamp { path: io.real_path(path), size: operand.size, modified: operand.stat.modified }
-}
-
 fn begin_or_go_on(
   request: Request,
   options: Resume,
@@ -155,13 +133,12 @@ fn begin_or_go_on(
   saved: Loaded?,
   edit number: u32?,
 ) -> Report {
-  asked = Asked.open(request, options)
+  asked = Asked.open(request, options.home, options.name)
   if saved is some(found) {
-    is_named = has_named_product(request, found.record)
-    meant = if is_named { before_naming(asked.job, found.record) } else { copy asked.job }
-    if difference(found.record.job, meant, is_named) is some(other) { fail other }
-    if found.record.progress != Progress {} {
-      return go_on(request, options, edit store, found, asked, is_named)
+    match identity.standing_of(found.record, asked.job, request) {
+      :unsaved => {}
+      :unfinished => return go_on(request, options, edit store, found, asked)
+      :named => return confirm(request, store, found, asked)
     }
   }
 
@@ -235,65 +212,27 @@ fn go_on(
   edit store: Store,
   saved: Loaded,
   take asked: Asked,
-  is_named: Bool,
 ) -> Report {
-  (record, is_same) = (saved.record, saved.record.job == asked.job)
   Asked { long, short, .. } = take asked
-  kept = methods.keep(record.scheme, record.job.sizes, request.limit, request.cores) catch refusal {
-    fail SavedLayoutNeeds { least: refusal.least }
-  }
-
-  method = kept else fail Damaged {}
-  run = Run(method, record, record.moved + saved.size)
-  if is_named {
-    named = new_bench(request, method, long, short, io.open(request.product))
-    return confirm(request, run, store, named, is_same)
-  }
-
-  draft = reopen_draft(request, job.draft_path(request, record.draft))
-  var bench = new_bench(request, method, long, short, draft)
+  run = saved_run(request, saved)
+  draft = reopen_draft(request, job.draft_path(request, run.record.draft))
+  var bench = new_bench(request, run.method, long, short, draft)
   run.load(edit store, edit bench)
   for file in store.open_parts(run.saved_parts()) { fail_if_named(request, file.name, file.stat()) }
   run.make_sure_of_room(store, bench.draft)
   finish(request, options, run, edit store, bench)
 }
 
-// Whether an earlier run was stopped just after it renamed the draft.
-fn has_named_product(request: Request, record: Record) -> Bool {
-  checked = record.checked else return false
-  stat = io.stat_no_follow(request.product) else return false
-  checked.is_of(stat) and not io.exists(job.draft_path(request, record.draft))
-}
+// The saved layout, with as many workers as this run's limit has room for.
+fn saved_run(request: Request, saved: Loaded) -> Run {
+  claim if succeeds { result.method.is_sound() }
 
-// If PRODUCT was a link to an operand, a name that led through it now leads to the product.
-fn before_naming(take asked: Job, record: Record) -> Job {
-  replaced = record.checked?.replaces else return asked
-  for edit stamp in asked.operands {
-    if stamp.path == record.job.product { stamp = record.job.operands[replaced] }
+  record = saved.record
+  kept = methods.keep(record.scheme, record.job.sizes, request.limit, request.cores) catch refusal {
+    fail SavedLayoutNeeds { least: refusal.least }
   }
 
-  asked.operands.sort_by(stamp => stamp.path[..])
-  asked
-}
-
-// Once the product has its name, it may have replaced an operand.
-fn difference(saved: Job, asked: Job, is_named: Bool) -> OtherJob? {
-  claim if not is_named { (result is none) == (saved == asked) }
-  claim if result is none { saved.dropped == asked.dropped }
-
-  if saved.operands.map(stamp => copy stamp.path) != asked.operands.map(stamp => copy stamp.path) {
-    return :operands
-  }
-
-  if saved.product != asked.product { return :product }
-  if saved.dropped != asked.dropped { return :dropped(saved.dropped) }
-  if saved == asked { return none }
-  if not is_named { return :changed_operand }
-  for i, stamp in asked.operands {
-    if stamp != saved.operands[i] and stamp.path != asked.product { return :changed_operand }
-  }
-
-  none
+  Run(kept else fail Damaged {}, record, record.moved + saved.size)
 }
 
 fn new_bench(
@@ -305,8 +244,7 @@ fn new_bench(
 ) -> Bench {
   proved require method.is_sound()
 
-  cores.at_most(method.workers())
-  Bench { workspace: Workspace(method), long, short, draft, dropped: request.dropped }
+  Bench { workspace: job.workspace_for(method), long, short, draft, dropped: request.dropped }
 }
 
 fn reopen_draft(request: Request, path: Path) -> io.File {
@@ -354,7 +292,7 @@ fn finish(
   }
 
   ending.cut_and_check(long, short, draft, found)
-  run.note(edit store, checked_as(draft.stat(), request, run.record.job))
+  run.note(edit store, identity.checked_as(draft.stat(), request, run.record.job))
 
   // An operand that's replaced is then freed by the rename, and not after the record has gone.
   drop((long, short))
@@ -363,24 +301,13 @@ fn finish(
   conclude(request, store, run.report(store, ending))
 }
 
-fn checked_as(draft: io.Stat, request: Request, named: Job) -> Checked {
-  target: Text? = io.real_path(request.product) catch io.Error { reason: :missing, .. } { none }
-  replaces = named.operands.find_where(stamp => stamp.path == target)
-  Checked { size: draft.size, modified: draft.modified, inode: draft.inode, replaces }
-}
-
 // Checks the product that an earlier run named, unless that has replaced an operand.
-fn confirm(
-  request: Request,
-  run: Run,
-  store: Store,
-  take bench: Bench,
-  has_operands: Bool,
-) -> Report {
-  Bench { workspace, long, short, draft, dropped } = take bench
+fn confirm(request: Request, store: Store, saved: Loaded, asked: Asked) -> Report {
+  run = saved_run(request, saved)
+  product = io.open(request.product)
   found = run.of_dropped() else fail Damaged {}
-  var ending = Ending(workspace, run.sum(), dropped)
-  if has_operands { ending.check(long, short, draft, found) }
+  var ending = Ending(job.workspace_for(run.method), run.sum(), request.dropped)
+  if asked.job == saved.record.job { ending.check(asked.long, asked.short, product, found) }
   conclude(request, store, run.report(store, ending))
 }
 
