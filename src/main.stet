@@ -14,6 +14,7 @@ import ./job { Request }
 import ./resumable
 import ./resume { Resume }
 import ./room { TooLittleRoom }
+import ./saved_draft
 import ./saves
 import ./sizes { TooLittleMemory }
 import ./stretch_plan { Stretch }
@@ -171,7 +172,7 @@ fn multiply(request: Request, product_folder: Path, saving: Resume?) -> u8 {
         1,
         "bigmul: the product is finished, but the same command has yet to clear {folder}: {left.cause}",
       )
-      resume.SharedFile(shared) => io.report(
+      saved_draft.SharedFile(shared) => io.report(
         1,
         "bigmul: the work in {folder} can't go on, since its {shared.saved} is the same file as {shared.named}",
       )

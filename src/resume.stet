@@ -1,5 +1,4 @@
 // A run with --resume. It goes on with the job that's saved in the folder, or else begins one.
-import file_details
 import io
 import tasks
 import ./batches { Bench }
@@ -12,7 +11,8 @@ import ./pieces { Operand }
 import ./remainders
 import ./resumable { Run }
 import ./room
-import ./saves { Damaged, InUse, Loaded, Record, Store }
+import ./saved_draft { SharedFile }
+import ./saves { Damaged, Loaded, Record, Store }
 import ./sizes { TooLittleMemory }
 
 // `home` is PRODUCT's folder, and `name` is its name there.
@@ -20,9 +20,6 @@ pub data Resume { home: Path, name: Text, stop_after: Int? = none }
 
 // `least` is the smallest limit that it fits.
 pub data SavedLayoutNeeds { least: Int }
-
-// PRODUCT or an operand is one of the files that the job would write.
-pub data SharedFile { named: Text, saved: Text }
 
 // The product has its name, but the record is still there, so the same request only clears up.
 pub data NotCleared { cause: io.Error }
@@ -146,25 +143,13 @@ fn begin_or_go_on(
 
   // A run that was killed before its first save may have left these.
   if (number else store.tagged_draft()) is some(earlier) {
-    remove_idle_draft(job.draft_path(request, earlier))
+    saved_draft.remove_if_idle(job.draft_path(request, earlier))
   }
 
   store.clear()
   fresh = store.add_tag(drawn => io.exists(job.draft_path(request, drawn)))
   number = fresh
   begin(request, options, edit store, asked, method, fresh)
-}
-
-// A run that's using another copy of the record would have it locked.
-fn remove_idle_draft(path: Path) {
-  if io.stat_no_follow(path)?.kind is :file {
-    io.open(path).lock(0s, shared: true) catch e {
-      if e.reason is :busy { fail InUse {} }
-      if e.reason is not :denied { fail e }
-    }
-  }
-
-  io.remove(path)
 }
 
 fn begin(
@@ -191,8 +176,7 @@ fn begin(
   parts = method.files(named.sizes.product()).per_grid
   var run = Run(method, Record { job: named, draft: number, scheme: method.scheme(), parts }, none)
   bench = {
-    file = io.create_new(draft, replacing: request.product)
-    file.lock(0s)
+    file = saved_draft.create(request, draft)
     run.make_sure_of_room(store, file)
     io.sync_parent(draft)
     run.note(edit store, none)
@@ -215,10 +199,13 @@ fn go_on(
 ) -> Report {
   Asked { long, short, .. } = take asked
   run = saved_run(request, saved)
-  draft = reopen_draft(request, job.draft_path(request, run.record.draft))
+  draft = saved_draft.reopen(request, job.draft_path(request, run.record.draft))
   var bench = new_bench(request, run.method, long, short, draft)
   run.load(edit store, edit bench)
-  for file in store.open_parts(run.saved_parts()) { fail_if_named(request, file.name, file.stat()) }
+  for file in store.open_parts(run.saved_parts()) {
+    saved_draft.fail_if_named(request, file.name, file.stat())
+  }
+
   run.make_sure_of_room(store, bench.draft)
   finish(request, options, run, edit store, bench)
 }
@@ -245,34 +232,6 @@ fn new_bench(
   proved require method.is_sound()
 
   Bench { workspace: job.workspace_for(method), long, short, draft, dropped: request.dropped }
-}
-
-fn reopen_draft(request: Request, path: Path) -> io.File {
-  // A link might lead to an earlier product.
-  stat = io.stat_no_follow(path) else fail Damaged {}
-  if stat.kind is not :file { fail Damaged {} }
-
-  // It has the mode of the product that it's to replace, which may be read-only.
-  draft = io.open_to_write(path, create: false) catch io.Error { reason: :denied, .. } {
-    fail_if_named(request, "{path}", stat)
-    details = file_details.metadata(path, follow: false) else fail Damaged {}
-    file_details.chmod(path, details.mode | 0o600)
-    opened = io.open_to_write(path, create: false)
-    file_details.chmod(path, details.mode)
-    opened
-  }
-
-  // A copy of the folder would have the same draft.
-  draft.lock(0s) catch io.Error { reason: :busy, .. } { fail InUse {} }
-  fail_if_named(request, draft.name, draft.stat())
-  draft
-}
-
-// A backup of hard links can bring back the name of a draft that has since become the product.
-fn fail_if_named(request: Request, saved: Str, stat: io.Stat) {
-  for path in [request.product, request.a, request.b] {
-    if io.stat(path) == stat { fail SharedFile { named: "{path}", saved } }
-  }
 }
 
 fn finish(

@@ -1,9 +1,11 @@
 import bytes
+import file_details
 import system { FakeDisk }
 import ./course { Course }
 import ./resumable { Stopped }
 import ./room
 import ./samples { Kind, product_of, sample }
+import ./saves { InUse }
 
 with Fs, Disk, FileInfo, FileControl = FakeDisk.new()
 
