@@ -100,94 +100,47 @@ pub fn run(request: Request, options: Resume) -> Report {
     fail SharedFile { named: "{request.product}", saved: store.folder.name_of(options.name) }
   }
 
-  var number: u32? = none  // That of the draft of the job in this folder, once it's known.
-  {
-    saved = store.load()
-    if saved is some(found) { number = found.record.draft }
-    begin_or_go_on(request, options, edit store, saved, edit number)
-  } catch failure {
-    if failure is Damaged(_) | FailedCheck(_) { discard(request, store, number) }
+  report = make_product(request, options, edit store) catch failure {
+    // Any other failure leaves the work for the next run.
+    if failure is Damaged(_) | FailedCheck(_) or store.has_new_tag { discard(request, store) }
     fail failure
   }
+
+  conclude(request, store, report)
 }
 
-fn discard(request: Request, store: Store, number: u32?) {
-  as_cleanup(() => {
-    if (number else store.tagged_draft()) is some(own) {
-      job.remove_draft(job.draft_path(request, own))
-    }
-
-    store.clear()
-  }) catch e {
-    Log.line("bigmul: can't discard {e}")
-  }
-}
-
-fn begin_or_go_on(
-  request: Request,
-  options: Resume,
-  edit store: Store,
-  saved: Loaded?,
-  edit number: u32?,
-) -> Report {
+// When this returns, the product has its name.
+fn make_product(request: Request, options: Resume, edit store: Store) -> Report {
+  loaded = store.load()
   asked = Asked.open(request, options.home, options.name)
-  if saved is some(found) {
-    match identity.standing_of(found.record, asked.job, request) {
-      :unsaved => {}
-      :unfinished => return go_on(request, options, edit store, found, asked)
-      :named => return confirm(request, store, found, asked)
-    }
+  saved = loaded else return begin(request, options, edit store, asked)
+  match identity.standing_of(saved.record, asked.job, request) {
+    :unsaved => begin(request, options, edit store, asked)
+    :unfinished => go_on(request, options, edit store, saved, asked)
+    :named => confirm(request, store, saved, asked)
   }
+}
 
-  method = methods.choose(asked.job.sizes, request.limit, request.cores)
+fn begin(request: Request, options: Resume, edit store: Store, take asked: Asked) -> Report {
+  Asked { long, short, job: named } = take asked
+  method = methods.choose(named.sizes, request.limit, request.cores)
 
   // A run that was killed before its first save may have left these.
-  if (number else store.tagged_draft()) is some(earlier) {
-    saved_draft.remove_if_idle(job.draft_path(request, earlier))
-  }
-
+  if store.draft() is some(earlier) { saved_draft.remove_if_idle(job.draft_path(request, earlier)) }
   store.clear()
-  fresh = store.add_tag(drawn => io.exists(job.draft_path(request, drawn)))
-  number = fresh
-  begin(request, options, edit store, asked, method, fresh)
-}
 
-fn begin(
-  request: Request,
-  options: Resume,
-  edit store: Store,
-  take asked: Asked,
-  method: Method,
-  number: u32,
-) -> Report {
-  proved require method.is_sound()
-
-  Asked { long, short, job: named } = take asked
-  draft = job.draft_path(request, number)
-  if method.is_in_memory() {
-    report = job.run_unsaved(request, method, long, short, draft) catch failure {
-      discard(request, store, number)
-      fail failure
-    }
-
-    return conclude(request, store, report)
-  }
+  number = store.add_tag(drawn => io.exists(job.draft_path(request, drawn)))
+  path = job.draft_path(request, number)
+  if method.is_in_memory() { return job.run_unsaved(request, method, long, short, path) }
 
   parts = method.files(named.sizes.product()).per_grid
   var run = Run(method, Record { job: named, draft: number, scheme: method.scheme(), parts }, none)
-  bench = {
-    file = saved_draft.create(request, draft)
-    run.make_sure_of_room(store, file)
-    io.sync_parent(draft)
-    run.note(edit store, none)
-    store.confirm_tag()
-    new_bench(request, method, long, short, file)
-  } catch failure {
-    discard(request, store, number)
-    fail failure
-  }
-
-  finish(request, options, run, edit store, bench)
+  draft = saved_draft.create(request, path)
+  run.make_sure_of_room(store, draft)
+  io.sync_parent(path)
+  run.note(edit store, none)
+  store.confirm_tag()
+  finish(request, options, run, edit store, new_bench(request, method, long, short, draft))
 }
 
 fn go_on(
@@ -208,6 +161,16 @@ fn go_on(
 
   run.make_sure_of_room(store, bench.draft)
   finish(request, options, run, edit store, bench)
+}
+
+// Checks the product that an earlier run named, unless that has replaced an operand.
+fn confirm(request: Request, store: Store, saved: Loaded, asked: Asked) -> Report {
+  run = saved_run(request, saved)
+  product = io.open(request.product)
+  found = run.of_dropped() else fail Damaged {}
+  var ending = Ending(job.workspace_for(run.method), run.sum(), request.dropped)
+  if asked.job == saved.record.job { ending.check(asked.long, asked.short, product, found) }
+  run.report(store, ending)
 }
 
 // The saved layout, with as many workers as this run's limit has room for.
@@ -234,6 +197,7 @@ fn new_bench(
   Bench { workspace: job.workspace_for(method), long, short, draft, dropped: request.dropped }
 }
 
+// Does the rest of the work, checks it, and gives the product its name.
 fn finish(
   request: Request,
   options: Resume,
@@ -257,17 +221,7 @@ fn finish(
   drop((long, short))
   io.rename(job.draft_path(request, run.record.draft), request.product, durable: false)
   drop(draft)  // Until now, its lock has kept out any run on a copy of the folder.
-  conclude(request, store, run.report(store, ending))
-}
-
-// Checks the product that an earlier run named, unless that has replaced an operand.
-fn confirm(request: Request, store: Store, saved: Loaded, asked: Asked) -> Report {
-  run = saved_run(request, saved)
-  product = io.open(request.product)
-  found = run.of_dropped() else fail Damaged {}
-  var ending = Ending(job.workspace_for(run.method), run.sum(), request.dropped)
-  if asked.job == saved.record.job { ending.check(asked.long, asked.short, product, found) }
-  conclude(request, store, run.report(store, ending))
+  run.report(store, ending)
 }
 
 // The product has its name, so a signal is too late to stop the job. Without a record, so is an
@@ -282,4 +236,13 @@ fn conclude(request: Request, store: Store, take report: Report) -> Report {
   }
 
   report
+}
+
+fn discard(request: Request, store: Store) {
+  as_cleanup(() => {
+    if store.draft() is some(number) { job.remove_draft(job.draft_path(request, number)) }
+    store.clear()
+  }) catch e {
+    Log.line("bigmul: can't discard {e}")
+  }
 }

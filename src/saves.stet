@@ -118,9 +118,13 @@ pub type Store {
   place: Text,  // The folder's full path and its inode.
   pub readonly moved: Traffic,
   pub readonly record_size: Int,  // That of the latest record, without what follows it.
+  known_draft: u32? = none,  // From the record that was loaded, or the tag that was added.
+  pub readonly has_new_tag: Bool = false,  // This run has begun a job, and has saved nothing yet.
 }
 
 pub fn Store.open(path: Path) -> Store {
+  claim if succeeds { not result.has_new_tag }
+
   folder = io.Folder.open_to_edit(path)
   lock = folder.lock(0s) catch io.Error { reason: :busy, .. } { fail InUse {} }
   place = "{io.real_path(path)} {file_details.metadata_of(folder).inode}"
@@ -153,7 +157,9 @@ pub fn Store.load(edit self) -> Loaded? {
   @moved.read_from(file, header_size, edit encoded)
   if crc.crc32c(0, encoded) != checksum { fail Damaged {} }
   @record_size = header_size + encoded.size
-  Loaded { record: Record.decode(encoded) else fail Damaged {}, size: stat.size }
+  record = Record.decode(encoded) else fail Damaged {}
+  @known_draft = record.draft
+  Loaded { record, size: stat.size }
 }
 
 // It's false if the system can't tell.
@@ -274,12 +280,14 @@ fn Store.remove_unless(self, is_wanted: fn(Str) -> Bool) {
 
 // Tags a new job, and returns a number for its draft's name. It's drawn afresh for each job, since
 // an earlier one that was moved out of this folder still has its own.
-pub fn Store.add_tag(self, is_taken: fn(u32) -> Bool fails io.Error) -> u32 {
+pub fn Store.add_tag(edit self, is_taken: fn(u32) -> Bool fails io.Error) -> u32 {
   var tag = Tag { number: Random.below(1 << 32), is_new: true }
   while is_taken(@draft_number(tag)) { tag.number += 1 }
   _ = @create_file(tag.name())
   @folder.sync()
-  @draft_number(tag)
+  number = @draft_number(tag)
+  (@known_draft, @has_new_tag) = (number, true)
+  number
 }
 
 fn Store.tag(self) -> Tag? {
@@ -288,15 +296,18 @@ fn Store.tag(self) -> Tag? {
 }
 
 // Notes that the job has saved a record.
-pub fn Store.confirm_tag(self) {
+pub fn Store.confirm_tag(edit self) {
   if @tag() is some(tag) {
     @folder.rename(tag.name(), Tag { ..tag, is_new: false }.name())
   }
+
+  @has_new_tag = false
 }
 
-// The number of this folder's draft, for when no record can be read. If one was saved and is gone,
-// it may have been moved, and the draft is then left to it.
-pub fn Store.tagged_draft(self) -> u32? {
+// The number of the draft of this folder's job. If no record could be read, the tag leads to it.
+// But one that was saved and is gone may have been moved, and the draft is then left to it.
+pub fn Store.draft(self) -> u32? {
+  if @known_draft is some(number) { return number }
   tag = try @tag()
   if tag.is_new or @folder.exists(record_name) { @draft_number(tag) } else { none }
 }
