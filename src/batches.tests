@@ -140,7 +140,7 @@ fn check_vector(
 
 type LongLength = Int where 1 <= it <= 40_000
 
-test "so does any vector grid, though the number of workers changes" (
+test "any vector grid gives the exact product in batches, though the number of workers changes" (
   lengths: (LongLength, LongLength),
   kinds: (Kind, Kind),
   second: Second,
@@ -167,7 +167,7 @@ test "so does any vector grid, though the number of workers changes" (
   )
 }
 
-test "every bit set, in a vector grid that's full" {
+test "every bit set, in a full vector grid that's done in batches" {
   is_packed = each(false, true)
   ones = sample(:ones, 8 * if is_packed { 4095 } else { 4088 }, 0)
   check_vector(
@@ -188,7 +188,7 @@ test "a packed grid's tops are kept from one batch to the next" {
   check_vector(long, short, :gridded, true, [1, 2], [1])
 }
 
-test "and so do stretches" (
+test "any stretches give the exact product in batches, though the number of workers changes" (
   lengths: (Length, Length),
   kinds: (Kind, Kind),
   is_vector: Bool,

@@ -1,16 +1,11 @@
 import io
 import system { FakeDisk }
 import ./compact_plan { Cutting, Layout }
-import ./samples { Kind, cut_for, draft_of, product_of, sample }
+import ./samples { Kind, cut_for, draft_of, operand_of, product_of, sample }
 
 with Fs, Disk, FileInfo, FileControl = FakeDisk.new()
 
 type Length = Int where 0 <= it <= 600
-
-fn operand_of(path: Path, bytes: [u8]) -> Operand {
-  io.save(path, bytes, durable: false)
-  Operand.open(path)
-}
 
 fn check_plan(chosen: Plan, a: [u8], b: [u8], dropped: Int = 0) {
   first = operand_of("a", a)

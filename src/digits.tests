@@ -93,7 +93,7 @@ test "the digits furthest from zero stay far from rounding the wrong way" {
   expect 512.0 * max(worst_error(x, y), worst_error(x, [])) <= limit
 }
 
-test "random digits stay further still" {
+test "random digits stay very far from rounding the wrong way" {
   (size, limit) = each((8192, 0.03), (16384, 0.045), (32768, 0.07))
   seed = each(0..4)
   (x, y) = (element(:noise, size, 0, seed), element(:noise, size, 0, seed + 9))

@@ -877,7 +877,8 @@ test "whatever fails near a run's end, its product is said to be finished, and i
   })
 }
 
-test "so it is if nobody reads the report" with scenarios {
+test "if nobody reads the report, the product is said to be finished, and is made once"
+    with scenarios {
   with_small_operands(() => {
     write_file("work/mine", "")
     command = "{each(own_runs)} {each("", saving)}"

@@ -172,7 +172,7 @@ test "with no scratch files, more memory never costs half as much time again" (
 }
 
 // Here the smallest stretches have room for two workers, until one is taken away for the rounding.
-test "nor does it where the runtime's rounding costs a worker" {
+test "more memory never costs half as much time again where the runtime's rounding costs a worker" {
   sizes = Sizes { long: 5_275_648, short: 1_316_336, is_square: false }
   costs = limits_that_matter(sizes).map(limit => cost_of(choose(sizes, limit, 2), sizes))
   for i, cost in costs { expect costs[..i].all(earlier => cost <= 1.5 * earlier) }

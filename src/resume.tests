@@ -166,7 +166,7 @@ test "after a power cut at any change, a tiny job is finished by the same reques
   }, each(0, 1, 2))
 }
 
-test "so is one that drops bytes, after a power cut at any change near its end" {
+test "after a power cut near its end, a job that drops bytes is finished by the same request" {
   set_time_limit(120s)
   back = each(0..50)
   case = each(

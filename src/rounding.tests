@@ -1,5 +1,5 @@
 import ./methods { Method }
-import ./sizes { Sizes }
+import ./samples { sizes_for }
 import ./stretch_plan
 
 const mib = 1 << 20
@@ -17,11 +17,9 @@ test added_to {
   33 * mib + 128 * kib => 0
 }
 
-fn operands_of(long: Size, short: Size) -> Sizes { Sizes { long, short, is_square: false } }
-
 // Each of their strips is rounded up by 0.6 MiB.
 test "two operands of 270 MiB get a worker fewer where the limit has no room for the rounding" {
-  sizes = operands_of(270 * mib, 270 * mib)
+  sizes = sizes_for(270 * mib, 270 * mib)
   limit = each(2_327_262_400, 31_772_864)
   (tight, roomy) = (methods.choose(sizes, limit, 4), methods.choose(sizes, limit + 2 * mib, 4))
   expect tight.workers() == 3 and roomy.workers() == 4 and roomy.memory() == limit
@@ -31,13 +29,13 @@ test "two operands of 270 MiB get a worker fewer where the limit has no room for
 
 // With `added_to` for `margin_for`, this would have 401 pieces.
 test "the stretches' margins decide their length, though the measured rounding wouldn't" {
-  expect methods.choose(operands_of(2_186_386, 819_597), 9_393_696, 4) is :stretches(relay)
+  expect methods.choose(sizes_for(2_186_386, 819_597), 9_393_696, 4) is :stretches(relay)
     and relay.stretch.pieces() == 513
 }
 
 // With `added_to` in `room_for_cores`, this would be in stretches, on all eight.
 test "further cores' margins decide a layout, though the measured rounding wouldn't" {
-  expect methods.choose(operands_of(6_847_726, 162_775), 21_595_544, 8) is :vector(team)
+  expect methods.choose(sizes_for(6_847_726, 162_775), 21_595_544, 8) is :vector(team)
     and team.workers == 6
 }
 
@@ -64,7 +62,7 @@ test "in the tightest limit, workers are taken away just as far as that helps" (
   shift: u8,
   times: u8,
 ) {
-  sizes = operands_of(kibibytes * kib, (kibibytes * kib) >> (shift % 12))
+  sizes = sizes_for(kibibytes * kib, (kibibytes * kib) >> (shift % 12))
   roomy = methods.choose(sizes, mib + sizes.short / 8 * (1 + Int(times)), 4)
   limit = roomy.memory()
   for tight in [leave_room(roomy, limit), methods.choose(sizes, limit, 4)] {
@@ -79,7 +77,7 @@ test "in the tightest limit, workers are taken away just as far as that helps" (
 test "stretches with one worker are never rounded up by more than 2 MiB" {
   set_time_limit(120s)
   for short in mib..33 * mib by 16 * kib {
-    sizes = operands_of(1 << 30, short)
+    sizes = sizes_for(1 << 30, short)
     for stretch in stretch_plan.layouts(sizes) {
       limit = stretch.memory(1)
       expect rounded_memory(methods.choose(sizes, limit, 1)) <= limit + 2 * mib

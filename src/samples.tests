@@ -1,6 +1,9 @@
 // Numbers for the tests, and their values as the standard library's big integers.
 import big
+import io
 import random
+import ./pieces { Operand }
+import ./sizes { Sizes }
 
 // Random words almost never carry far, so most kinds are made of the words that do.
 pub type Kind = noise | ones | zeros | edges | runs | one_bit
@@ -21,6 +24,15 @@ pub fn sample(kind: Kind, size: Size, seed: Int) -> List<u8> {
   if kind is :one_bit and size > 0 { bytes[rng.below(size)] = u8(1) << rng.below(8) }
   bytes
 }
+
+// Saves the bytes in a file, and opens that.
+pub fn operand_of(path: Path, bytes: [u8]) -> Operand {
+  io.save(path, bytes, durable: false)
+  Operand.open(path)
+}
+
+// The sizes of two operands that aren't one file.
+pub fn sizes_for(long: Size, short: Size) -> Sizes { Sizes { long, short, is_square: false } }
 
 pub fn value(bytes: [u8]) -> big.Integer { big.Nat.from_bytes(bytes.reversed()).to_integer() }
 

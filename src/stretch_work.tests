@@ -1,17 +1,12 @@
 import system { FakeDisk }
 import ./counted { Traffic }
-import ./samples { Kind, cut_for, draft_of, product_of, sample }
+import ./samples { Kind, cut_for, draft_of, operand_of, product_of, sample }
 import ./sizes { Sizes }
 import ./stretch_plan { Elements }
 
 with Fs, Disk, FileInfo, FileControl = FakeDisk.new()
 
 type Count = Int where 1 <= it <= 4
-
-fn operand_of(path: Path, bytes: [u8]) -> Operand {
-  io.save(path, bytes, durable: false)
-  Operand.open(path)
-}
 
 // Any span that's longer than the short operand will do, and not only those that the planner lists.
 fn check(long: [u8], short: [u8], elements: Elements, workers: Int, dropped: Int = 0) {
@@ -66,7 +61,7 @@ const piece = 4088
 type LongLength = Int where 0 <= it <= 20 * piece
 type Extra = Int where 1 <= it <= 9
 
-test "the vector method's stretches do too, with any number of pieces" (
+test "the vector method's stretches give the exact product, with any number of pieces" (
   lengths: (LongLength, LongLength),
   kinds: (Kind, Kind),
   extra: Extra,

@@ -1,6 +1,6 @@
 import system { FakeDisk }
 import ./counted { Traffic }
-import ./samples { Kind, cut_for, draft_of, product_of, sample }
+import ./samples { Kind, cut_for, draft_of, operand_of, product_of, sample }
 import ./sizes { Sizes }
 import ./slots { Ring }
 import ./vector_plan { Second, Shape, Storage }
@@ -14,11 +14,6 @@ type Length = Int where 0 <= it <= 12 * piece
 type Doublings = Int where 0 <= it <= 2
 type Slack = Int where 1 <= it <= 8
 type Count = Int where 1 <= it <= 4
-
-fn operand_of(path: Path, bytes: [u8]) -> Operand {
-  io.save(path, bytes, durable: false)
-  Operand.open(path)
-}
 
 // Any grid that spans the product will do, and not only those that the planner lists.
 fn check(
@@ -78,7 +73,7 @@ test "any grid gives the exact product, and moves and holds what was planned" (
 }
 
 // These fill the grid, so the coefficients are as large as they get, and every seam carries far.
-test "every bit set" {
+test "every bit set, in a vector grid that's full" {
   (size, second) = each((12 * piece, Second.gridded), (12 * piece, :same), (17 * piece + 1, :held))
   check(
     sample(:ones, size, 0),
@@ -113,7 +108,6 @@ test "pieces that aren't whole words, up to the grid's last byte" {
 }
 
 // A column that starts with the pieces 0 and 1 has -1 for its second value.
-// row.
 test "a packed grid keeps the one value that doesn't fit in a body" {
   var long = sample(:zeros, 4 * piece, 0), short = sample(:zeros, 3 * piece, 0)
   (long[2 * piece], long[3 * piece], short[2 * piece]) = (1, 1, 1)

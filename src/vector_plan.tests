@@ -1,6 +1,6 @@
-type Exponent = Int where 16 <= it <= 35
+import ./samples { sizes_for }
 
-fn product_of(long: Size, short: Size) -> Sizes { Sizes { long, short, is_square: false } }
+type Exponent = Int where 16 <= it <= 35
 
 test "every shape spans the product, has its roots of unity, and has room for its passes" (
   exponent: Exponent,
@@ -33,20 +33,20 @@ fn outline(sizes: Sizes, limit: Int) -> Text {
 const mib = 1 << 20
 
 test outline {
-  product_of(256 * mib, 256 * mib), 32 * mib                             => "514 x 256 gridded, packed, by 4"
-  product_of(256 * mib, 256 * mib), 24 * mib                             => "514 x 256 gridded, packed, by 3"
-  product_of(256 * mib, 256 * mib), 7400 << 10                           => "514 x 256 gridded, files, by 1"
-  product_of(256 * mib, 256 * mib), 4 * mib                              => "none"
-  product_of(256 * mib, 256 * mib), 3000 * mib                           => "514 x 256 gridded, memory, by 4"
-  product_of(256 * mib, 4 * mib), 32 * mib                               => "262 x 256 held, files, by 4"
-  product_of(256 * mib, 4 * mib), 8 * mib                                => "262 x 256 gridded, packed, by 1"
+  sizes_for(256 * mib, 256 * mib), 32 * mib                              => "514 x 256 gridded, packed, by 4"
+  sizes_for(256 * mib, 256 * mib), 24 * mib                              => "514 x 256 gridded, packed, by 3"
+  sizes_for(256 * mib, 256 * mib), 7400 << 10                            => "514 x 256 gridded, files, by 1"
+  sizes_for(256 * mib, 256 * mib), 4 * mib                               => "none"
+  sizes_for(256 * mib, 256 * mib), 3000 * mib                            => "514 x 256 gridded, memory, by 4"
+  sizes_for(256 * mib, 4 * mib), 32 * mib                                => "262 x 256 held, files, by 4"
+  sizes_for(256 * mib, 4 * mib), 8 * mib                                 => "262 x 256 gridded, packed, by 1"
   Sizes { long: 128 * mib, short: 128 * mib, is_square: true }, 32 * mib => "258 x 256 same, packed, by 4"
-  product_of(1000, 1000), 32 * mib                                       => "none"
-  product_of(1 << 40, 1 << 40), 1 << 50                                  => "none"
+  sizes_for(1000, 1000), 32 * mib                                        => "none"
+  sizes_for(1 << 40, 1 << 40), 1 << 50                                   => "none"
 }
 
 test "workers after the fourth leave room for their cores, and for rounding their strips up" {
-  sizes = product_of(128 * mib, 100 * mib)
+  sizes = sizes_for(128 * mib, 100 * mib)
   shape = (choose(sizes, 256 * mib, 200) else panic("it fits")).shape
   room = (384 << 10) + shape.strip_size() / 8
   expect choose(sizes, shape.memory(4), 200)?.workers == 4
@@ -57,6 +57,6 @@ test "workers after the fourth leave room for their cores, and for rounding thei
 test "the longest pieces are for a short operand of up to 2^16 of them" {
   most = 4095 << 16
   expect [most, most + 1].map(
-    short => choose(product_of(most + 1, short), 32 * mib, 4)?.shape.piece_size
+    short => choose(sizes_for(most + 1, short), 32 * mib, 4)?.shape.piece_size
   ) == [4095, 4094]
 }
