@@ -201,23 +201,41 @@ test "mistakes in the command" with scenarios {
   })
 }
 
-// These operands are short, so that a run makes few file operations, but still need scratch files.
-const small_run = "a b old -m 900"
+// A command that replaces the file "old", and its operands. `operations` is more than the number of
+// file operations that it makes.
+data Trial { command: Text, a: List<u8>, b: List<u8>, product: List<u8>, operations: Int }
 
-fn with_small_operands(scene: fn()) {
+fn Trial.new(command: Str, x: [u8], y: [u8], operations: Int) -> Trial {
+  Trial { command, a: x, b: y, product: product_of(x, y), operations }
+}
+
+// These operands are short, so that a run makes few file operations, but still need scratch files.
+const small = Trial("a b old -m 900", a[..40], b[..30], 90)
+
+// The vector method, with two grids in scratch files.
+const vector = Trial("a b old -m 190K", long_a, long_b, 180)
+
+// Three stretches, on two workers.
+const stretches = Trial("a b old -m 7200", long_text[..1500], b[..30], 60)
+
+fn write_operands(trial: Trial) {
+  write_file("a", trial.a)
+  write_file("b", trial.b)
+}
+
+fn with_operands(trial: Trial, scene: fn()) {
   with_tool(() => {
-    write_file("a", a[..40])
-    write_file("b", b[..30])
+    write_operands(trial)
     scene()
   })
 }
 
 test "a kill, a power loss or a failing disk leaves the old product or the new one" with scenarios {
-  with_small_operands(() => scenarios.check_all_or_nothing(small_run))
+  with_operands(small, () => scenarios.check_all_or_nothing(small.command))
 }
 
 test "two runs at once, with one scratch folder and one product, don't mix" with scenarios {
-  with_small_operands(() => scenarios.check_concurrent(small_run, "b b old -m 700"))
+  with_operands(small, () => scenarios.check_concurrent(small.command, "b b old -m 700"))
 }
 
 fn set_free_bytes(bytes: Int) {
@@ -227,6 +245,10 @@ fn set_free_bytes(bytes: Int) {
 fn expect_nothing_new() {
   expect names() == ["a", "b", "old"] and read_file_bytes("old") == "an earlier product".bytes
 }
+
+// By either method, a run's first 22 file operations open its files and ask about the room. If the
+// disk filled up before the last of those, the run would be refused, with another message.
+const operations_before_work = 24
 
 // Something else takes all but `free_bytes`, just after the run has made sure of its room.
 fn check_disk_that_fills_up(command: Str, free_bytes: Int) {
@@ -241,8 +263,6 @@ fn check_disk_that_fills_up(command: Str, free_bytes: Int) {
   expect outcome.stderr.contains("the disk is full")
   expect_nothing_new()
 }
-
-const operations_before_work = 24
 
 test "a disk that fills up is reported, and nothing is left on it" with scenarios {
   with_tool(() => check_disk_that_fills_up("a b old -m 1K", each(0, 1000, 3000, 4300)))
@@ -282,35 +302,33 @@ test "of two disks, the folder on the one that's too small is named" with scenar
   })
 }
 
-// More than the number of file operations in `small_run`.
-const operations = 90
-
 test "Ctrl-C at any point leaves no draft, and the old product or the new one" with scenarios {
-  with_small_operands(() => {
-    operation = each(1..=operations)
-    process = start_command(small_run)
+  set_time_limit(120s)
+  trial = each(small, vector, stretches)
+  with_operands(trial, () => {
+    operation = each(1..=trial.operations)
+    process = start_command(trial.command)
     (exit_code, sent) = sim.pause_at_file_operation(
       operation,
       1m,
       () => process.wait_for_exit(1m),
       _ => process.signal(:int),
     )
-    if operation == operations { expect sent is none }
+    if operation == trial.operations { expect sent is none }
 
     expect exit_code == if sent is none { 0 } else { 130 }
     expect names() == ["a", "b", "old"]
-    is_new = read_file_bytes("old") == product_of(a[..40], b[..30])
-    expect is_new
+    expect read_file_bytes("old") == trial.product
       or (read_file_bytes("old") == "an earlier product".bytes and process.stdout() == "")
   })
 }
 
 test "a run that the system asks to stop leaves no draft" with scenarios {
-  with_small_operands(() => {
+  with_operands(small, () => {
     signal = each<unix.SignalKind>(:term, :hup, :xcpu)
-    process = start_command(small_run)
+    process = start_command(small.command)
     (exit_code, sent) = sim.pause_at_file_operation(
-      operations / 3,
+      small.operations / 3,
       1m,
       () => process.wait_for_exit(1m),
       _ => process.signal(signal),
@@ -322,120 +340,58 @@ test "a run that the system asks to stop leaves no draft" with scenarios {
 }
 
 test "an operand that changes at any point is never mixed into a product" with scenarios {
-  with_small_operands(() => {
-    operation = each(1..=operations)
-    changed = a[100..each(120, 140, 160)]
+  set_time_limit(120s)
+  (trial, name, changed) = each<(Trial, Text, List<u8>)>(
+    (small, "a", a[100..120]),
+    (small, "a", a[100..140]),
+    (small, "a", a[100..160]),
+    (vector, "b", long_a[..28_000]),
+    (stretches, "a", long_a[..1500]),
+  )
+
+  with_operands(trial, () => {
+    operation = each(1..=trial.operations)
     (outcome, change) = sim.pause_at_file_operation(
       operation,
       1m,
-      () => run_command(small_run),
-      _ => write_file("a", changed),
+      () => run_command(trial.command),
+      _ => write_file(name, changed),
     )
-    if operation == operations { expect change is none }
+    if operation == trial.operations { expect change is none }
 
     product = read_file_bytes("old")
     if outcome.exit_code == 0 {
-      expect product == product_of(a[..40], b[..30]) or product == product_of(changed, b[..30])
+      expect product == trial.product
+        or product == product_of(changed, if name == "a" { trial.b } else { trial.a })
     } else {
-      expect outcome == refusal(1, "\"a\": it has changed since it was read")
+      expect outcome == refusal(1, "\"{name}\": it has changed since it was read")
       expect product == "an earlier product".bytes
     }
-  })
-}
-
-// The same faults, in a run of the vector method that has two grids in scratch files.
-const vector_run = "a b old -m 190K"
-
-// More than the number of file operations in it.
-const vector_operations = 180
-
-fn with_long_operands(scene: fn()) {
-  with_tool(() => {
-    write_file("a", long_a)
-    write_file("b", long_b)
-    scene()
   })
 }
 
 test "the vector method leaves the old product or the new one, whatever fails" with scenarios {
   set_time_limit(300s)
-  with_long_operands(() => {
+  with_operands(vector, () => {
     expect run_command("a b p -m 190K").stdout.contains("6 x 4 grid, in 2 scratch files")
-    scenarios.check_all_or_nothing(vector_run)
+    scenarios.check_all_or_nothing(vector.command)
   })
 }
 
 test "two runs of the vector method at once don't mix" with scenarios {
-  with_long_operands(() => {
+  with_operands(vector, () => {
     write_file("c", long_a[..49_000])  // Its square fills the grid.
     expect run_command("c c p -m 190K").stdout.contains("6 x 4 grid, in 1 scratch file")
-    scenarios.check_concurrent(vector_run, "c c old -m 190K")
+    scenarios.check_concurrent(vector.command, "c c old -m 190K")
   })
 }
 
 test "the vector method reports a disk that fills up, and leaves nothing on it" with scenarios {
-  with_long_operands(() => check_disk_that_fills_up(vector_run, each(0, 100_000, 390_000)))
-}
-
-const long_product = product_of(long_a, long_b)
-
-test "Ctrl-C at any point of the vector method leaves no draft" with scenarios {
-  set_time_limit(120s)
-  with_long_operands(() => {
-    operation = each(1..=vector_operations)
-    process = start_command(vector_run)
-    (exit_code, sent) = sim.pause_at_file_operation(
-      operation,
-      1m,
-      () => process.wait_for_exit(1m),
-      _ => process.signal(:int),
-    )
-    if operation == vector_operations { expect sent is none }
-
-    expect exit_code == if sent is none { 0 } else { 130 }
-    expect names() == ["a", "b", "old"]
-    expect read_file_bytes("old") == long_product
-      or (read_file_bytes("old") == "an earlier product".bytes and process.stdout() == "")
-  })
-}
-
-test "an operand that changes at any point of the vector method fails the run" with scenarios {
-  set_time_limit(120s)
-  with_long_operands(() => {
-    changed = long_a[..28_000]
-    (outcome, _) = sim.pause_at_file_operation(
-      each(1..=vector_operations),
-      1m,
-      () => run_command(vector_run),
-      _ => write_file("b", changed),
-    )
-
-    product = read_file_bytes("old")
-    if outcome.exit_code == 0 {
-      expect product == long_product or product == product_of(long_a, changed)
-    } else {
-      expect outcome == refusal(1, "\"b\": it has changed since it was read")
-      expect product == "an earlier product".bytes
-    }
-  })
-}
-
-// The same faults, in a run that takes three stretches on two workers.
-const stretch_run = "a b old -m 7200"
-
-// More than the number of file operations in it.
-const stretch_operations = 60
-
-fn with_short_operand(scene: fn()) {
-  with_tool(() => {
-    write_file("a", long_text[..1500])
-    write_file("b", b[..30])
-    scene()
-  })
+  with_operands(vector, () => check_disk_that_fills_up(vector.command, each(0, 100_000, 390_000)))
 }
 
 test "the report of a run in stretches" with scenarios {
-  with_short_operand(() => {
+  with_operands(stretches, () => {
     expected = """
       product: 1530 bytes, passed 3 remainder checks
       pieces:  16 of 40 bytes, modulo 2^768 + 1
@@ -449,37 +405,18 @@ test "the report of a run in stretches" with scenarios {
         checks:   3060 read, 0 written
 
       """
-    expect run_command(stretch_run) == CommandResult { stdout: expected }
+    expect run_command(stretches.command) == CommandResult { stdout: expected }
   })
 }
 
 test "stretches leave the old product or the new one, whatever fails" with scenarios {
-  with_short_operand(() => scenarios.check_all_or_nothing(stretch_run))
+  with_operands(stretches, () => scenarios.check_all_or_nothing(stretches.command))
 }
 
 test "two runs in stretches at once don't mix" with scenarios {
-  with_short_operand(() => {
+  with_operands(stretches, () => {
     write_file("c", [u8(3)])
-    scenarios.check_concurrent(stretch_run, "c a old -m 4200")
-  })
-}
-
-test "Ctrl-C at any point of a run in stretches leaves no draft" with scenarios {
-  with_short_operand(() => {
-    operation = each(1..=stretch_operations)
-    process = start_command(stretch_run)
-    (exit_code, sent) = sim.pause_at_file_operation(
-      operation,
-      1m,
-      () => process.wait_for_exit(1m),
-      _ => process.signal(:int),
-    )
-    if operation == stretch_operations { expect sent is none }
-
-    expect exit_code == if sent is none { 0 } else { 130 }
-    expect names() == ["a", "b", "old"]
-    expect read_file_bytes("old") == product_of(long_text[..1500], b[..30])
-      or (read_file_bytes("old") == "an earlier product".bytes and process.stdout() == "")
+    scenarios.check_concurrent(stretches.command, "c a old -m 4200")
   })
 }
 
@@ -488,6 +425,13 @@ const saving = "--resume work"
 fn with_work_folder(scene: fn()) {
   with_tool(() => {
     write_file("work/mine", "not the program's\n")
+    scene()
+  })
+}
+
+fn with_small_job(scene: fn()) {
+  with_work_folder(() => {
+    write_operands(small)
     scene()
   })
 }
@@ -559,7 +503,7 @@ test "mistakes in a command that saves" with scenarios {
   })
 }
 
-// More than the number of file operations in `small_run` when it saves.
+// More than the number of file operations in `small.command` when it saves.
 const saving_operations = 900
 
 test "after a signal, a kill or a power cut anywhere, the same command finishes" (
@@ -567,9 +511,8 @@ test "after a signal, a kill or a power cut anywhere, the same command finishes"
   how: u8,
 ) with scenarios {
   set_time_limit(120s)
-  with_small_operands(() => {
-    write_file("work/mine", "")
-    command = "{small_run} {saving}"
+  with_small_job(() => {
+    command = "{small.command} {saving}"
     process = start_command(command)
     (exit_code, _) = sim.pause_at_file_operation(
       1 + Int(place) * 7919 % saving_operations,
@@ -583,7 +526,7 @@ test "after a signal, a kill or a power cut anywhere, the same command finishes"
       },
     )
 
-    product = product_of(a[..40], b[..30])
+    product = small.product
     expect read_file_bytes("old") == product or read_file_bytes("old") == "an earlier product".bytes
     if exit_code != 0 { expect run_command(command).exit_code == 0 }
     expect read_file_bytes("old") == product and names() == ["a", "b", "old", "work/mine"]
@@ -592,11 +535,10 @@ test "after a signal, a kill or a power cut anywhere, the same command finishes"
 
 test "Ctrl-C near the end never makes a finished job look stopped" with scenarios {
   set_time_limit(120s)
-  with_small_operands(() => {
-    write_file("work/mine", "")
+  with_small_job(() => {
     dropped = each(0, 33)
     before = sim.file_operations()
-    expect run_command("{small_run} {saving} --drop {dropped}").exit_code == 0
+    expect run_command("{small.command} {saving} --drop {dropped}").exit_code == 0
     count = sim.file_operations() - before
     expect count < saving_operations
 
@@ -613,25 +555,24 @@ test "Ctrl-C near the end never makes a finished job look stopped" with scenario
       expect exit_code == 130 and run_command(command).exit_code == 0
     }
 
-    expect read_file_bytes("a") == product_of(a[..40], b[..30], dropped)
+    expect read_file_bytes("a") == product_of(small.a, small.b, dropped)
     expect names() == ["a", "b", "old", "work/mine"]
   })
 }
 
 test "a second run is refused while the first has the folder, and does it no harm" with scenarios {
-  with_small_operands(() => {
-    write_file("work/mine", "")
+  with_small_job(() => {
     (first, second) = sim.pause_at_file_operation(
       each(20, 100, 300),
       1m,
-      () => run_command("{small_run} {saving}"),
-      _ => start_command(each("{small_run} {saving}", "b b p -m 1M {saving}")),
+      () => run_command("{small.command} {saving}"),
+      _ => start_command(each("{small.command} {saving}", "b b p -m 1M {saving}")),
     )
 
     other = second else panic("the first run is longer than that")
     expect other.wait_for_exit(1m) == 1
     expect other.stderr() == "bigmul: another run is using the work in \"work\"\n"
-    expect first.exit_code == 0 and read_file_bytes("old") == product_of(a[..40], b[..30])
+    expect first.exit_code == 0 and read_file_bytes("old") == small.product
     expect names() == ["a", "b", "old", "work/mine"]
   })
 }
@@ -766,12 +707,13 @@ test "a --drop that can't be read is a wrong command, and no other changes the l
 }
 
 test "whatever fails, a run that drops bytes leaves the old product or the new one" with scenarios {
-  with_small_operands(() => scenarios.check_all_or_nothing("{small_run} --drop 33"))
+  with_operands(small, () => scenarios.check_all_or_nothing("{small.command} --drop 33"))
 }
 
 test "two runs at once that drop different bytes don't mix" with scenarios {
-  with_small_operands(
-    () => scenarios.check_concurrent("{small_run} --drop 33", "{small_run} --drop 5")
+  with_operands(
+    small,
+    () => scenarios.check_concurrent("{small.command} --drop 33", "{small.command} --drop 5"),
   )
 }
 
@@ -794,30 +736,28 @@ test "a stopped job says what it drops if it's given another count, and goes on 
 
 test "a job that was moved and a new one in its old folder run at once" with scenarios {
   set_time_limit(120s)
-  with_small_operands(() => {
-    write_file("work/mine", "")
-    expect run_command("{small_run} {saving} --stop-after 5K").exit_code == 4
+  with_small_job(() => {
+    expect run_command("{small.command} {saving} --stop-after 5K").exit_code == 4
     for name in names().filter(name => name.starts_with("work/bigmul-saved.")) {
       write_file(name.replace("work/", "big/"), read_file_bytes(name) else panic("it's listed"))
       scenarios.remove_file(name)
     }
 
-    scenarios.check_concurrent("{small_run} --resume big", "b b old -m 1M {saving}")
+    scenarios.check_concurrent("{small.command} --resume big", "b b old -m 1M {saving}")
   })
 }
 
 test "a job whose last sync fails says that it's finished, and doesn't ask to be repeated"
     with scenarios {
-  with_small_operands(() => {
-    write_file("work/mine", "")
+  with_small_job(() => {
     command = "a b a -m 900 {saving}"
     before = changes_tried()
-    expect run_command("{small_run} {saving}").exit_code == 0
+    expect run_command("{small.command} {saving}").exit_code == 0
     changes = changes_tried() - before
 
     scenarios.main_host().edit_disk(disk => { disk.failing_changes = [changes - 1] })
     outcome = run_command(command)
-    expect outcome.exit_code == 0 and read_file_bytes("a") == product_of(a[..40], b[..30])
+    expect outcome.exit_code == 0 and read_file_bytes("a") == small.product
     expect outcome.stderr.contains("the product is finished")
   })
 }
@@ -832,7 +772,7 @@ fn changes_tried() -> Int {
 const own_runs: List<Text> = ["a b a -m 900", "a b a -m 900 --drop 33", "a b a -m 1M"]
 
 fn product_for(command: Str) -> List<u8> {
-  product_of(a[..40], b[..30], if command.contains("--drop") { 33 } else { 0 })
+  product_of(small.a, small.b, if command.contains("--drop") { 33 } else { 0 })
 }
 
 // Checks how a run ended that replaces `a`, and may have met an error.
@@ -844,7 +784,7 @@ fn check_ending(command: Str, outcome: CommandResult) {
       expect outcome.stderr.contains("the product is finished")
     }
   } else {
-    expect read_file_bytes("a") == a[..40] and outcome.exit_code == 1
+    expect read_file_bytes("a") == small.a and outcome.exit_code == 1
     expect outcome.stdout == "" and not outcome.stderr.contains("finished")
   }
 
@@ -859,13 +799,12 @@ fn check_ending(command: Str, outcome: CommandResult) {
 test "whatever fails near a run's end, its product is said to be finished, and is made once"
     with scenarios {
   set_time_limit(120s)
-  with_small_operands(() => {
-    write_file("work/mine", "")
+  with_small_job(() => {
     command = "{each(own_runs)} {each("", saving)}"
     before = changes_tried()
     expect run_command(command).exit_code == 0
     changes = changes_tried() - before
-    write_file("a", a[..40])
+    write_file("a", small.a)
 
     // One change fails, or two in a row, or all from there on.
     first = max(changes - each(1..=12), 0)
@@ -879,8 +818,7 @@ test "whatever fails near a run's end, its product is said to be finished, and i
 
 test "if nobody reads the report, the product is said to be finished, and is made once"
     with scenarios {
-  with_small_operands(() => {
-    write_file("work/mine", "")
+  with_small_job(() => {
     command = "{each(own_runs)} {each("", saving)}"
     process = start_command(command)
     process.close_output()
