@@ -6,28 +6,18 @@ minutes, 5 GiB of memory and 12 GiB in $TMPDIR, so the gate doesn't run it. Run 
 top.
 """
 import os
-import re
 import subprocess
+import sys
 import tempfile
-import time
 
-MIB = 1 << 20
+sys.path.insert(0, os.path.join(os.path.dirname(__file__), "..", "test"))
+from watching import MIB, allowance, figure, watch
 
 
 def peak_and_buffers(limit, cores, options=()):
-    command = ["./bigmul", "a", "b", "p", "--memory", str(limit), *options]
-    child = subprocess.Popen(command, stdout=subprocess.PIPE, text=True, env={"STET_CORES": str(cores)})
-
-    # The peak in a child's resource usage would include this script's own memory, so watch it run.
-    peak = 0
-    while not os.waitid(os.P_PID, child.pid, os.WEXITED | os.WNOHANG | os.WNOWAIT):
-        with open(f"/proc/{child.pid}/status") as status:
-            if found := re.search(r"VmHWM:\s+(\d+)", status.read()):
-                peak = max(peak, 1024 * int(found[1]))
-        time.sleep(0.002)
-    report = child.stdout.read()
-    assert child.wait() == 0 and peak > 0
-    return peak, int(re.search(r"memory: +(\d+)", report)[1])
+    run = watch(["./bigmul", "a", "b", "p", "--memory", str(limit), *options], cores)
+    assert run.code == 0 and run.peak > 0, run.output
+    return run.peak, figure("memory", run.output)
 
 
 def make_operands(size, short):
@@ -42,7 +32,7 @@ def is_within(size, limit, cores, short=None):
     peak, buffers = peak_and_buffers(limit, cores)
     over = max(peak - limit, peak_and_buffers(buffers, cores)[0] - buffers)
     print(f"{size // MIB} MiB in {limit // MIB}M on {cores} cores: {over / MIB:.1f} MiB over", flush=True)
-    return over <= (6 if cores <= 4 else 8) * MIB
+    return over <= allowance(cores)
 
 
 def is_within_at_edge(size, limit, short=None):
@@ -57,7 +47,7 @@ def is_within_at_edge(size, limit, short=None):
     choices = [[], ["--resume", "."], ["--resume", ".", "--drop", str(size + 1)]]
     over = [peak_and_buffers(high, 4, options)[0] - high for options in choices]
     print(f"{size // MIB} MiB in {high}: {', '.join(f'{n / MIB:.1f}' for n in over)} MiB over", flush=True)
-    return max(over) <= 6 * MIB
+    return max(over) <= allowance(4)
 
 
 with tempfile.TemporaryDirectory() as folder:

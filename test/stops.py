@@ -7,59 +7,25 @@ go on. An argument sets the operands' size in MiB.
 import filecmp
 import os
 import random
-import re
 import signal
-import subprocess
 import sys
-import time
 
-MIB = 1 << 20
+from watching import MIB, RUNTIME_MEMORY, RUNTIME_TRAFFIC, figure, line, noise, skip_unless_counted, watch
+
 SIZE = int(sys.argv[1]) * MIB if len(sys.argv) > 1 else 8 * MIB
-
-# What the program takes besides its buffers, and reads as it starts.
-RUNTIME_MEMORY = 6 * MIB
-RUNTIME_TRAFFIC = 1 << 16
-
-
-def proc_numbers(pid, name):
-    with open(f"/proc/{pid}/{name}") as file:
-        return {key: int(n) for key, n in re.findall(r"(\w+):\s+(\d+)", file.read())}
-
-
-def bytes_moved(pid):
-    counted = proc_numbers(pid, "io")
-    return counted["rchar"] + counted["wchar"]
 
 
 def run(operands, limit, options, cores=4, stop=None):
     """Returns the exit code, the output and the bytes moved. `stop` is a signal and when to send it."""
     command = [os.environ["PROGRAM"], *operands, "p", "--memory", str(limit), *options]
-    child = subprocess.Popen(
-        command, stdout=subprocess.PIPE, stderr=subprocess.STDOUT, text=True, env={"STET_CORES": str(cores)}
-    )
-    peak = 0
-    while not os.waitid(os.P_PID, child.pid, os.WEXITED | os.WNOHANG | os.WNOWAIT):
-        peak = max(peak, 1024 * proc_numbers(child.pid, "status").get("VmHWM", 0))
-        if stop and bytes_moved(child.pid) >= stop[1]:
-            os.kill(child.pid, stop[0])
-            stop = None
-        time.sleep(0.001)
-    moved = bytes_moved(child.pid)
-    assert peak <= limit + RUNTIME_MEMORY, peak
-    return child.wait(), child.stdout.read(), moved
+    watched = watch(command, cores, stop)
+    assert watched.peak <= limit + RUNTIME_MEMORY, watched.peak
+    return watched.code, watched.output, watched.read + watched.written
 
 
 def is_over():
     """A kill can come after the job's end, and then the next run would begin another."""
     return os.path.exists("p") and os.listdir("work") == ["mine"]
-
-
-def line(name, report):
-    return re.search(rf"{name}: +(.*)", report)[1]
-
-
-def number(name, report):
-    return int(re.search(r"\d+", line(name, report))[0])
 
 
 def check(operands, limit, drop=0):
@@ -76,7 +42,7 @@ def check(operands, limit, drop=0):
 
             # A run that has only the check to do may find the dropped bytes' remainders saved.
             is_cut = drop and line("product", report.split("scratch:")[1]) == "0 read, 0 written"
-            checks = [line("checks", plain), f"{number('checks', plain) - drop} read, 0 written"]
+            checks = [line("checks", plain), f"{figure('checks', plain) - drop} read, 0 written"]
             assert line("checks", report) in checks[: 2 if is_cut else 1]
         assert filecmp.cmp("p", "expected", shallow=False)
         assert sorted(os.listdir()) == ["a", "b", "expected", "p", "work"] and os.listdir("work") == ["mine"]
@@ -86,8 +52,8 @@ def check(operands, limit, drop=0):
     print(unbroken, flush=True)
     expect_finished(code, unbroken)
     assert line("scratch", unbroken) == line("scratch", plain)
-    assert 0 <= counted - number("moved", unbroken) < RUNTIME_TRAFFIC
-    total = number("moved", unbroken) - number("checks", unbroken)
+    assert 0 <= counted - figure("moved", unbroken) < RUNTIME_TRAFFIC
+    total = figure("moved", unbroken) - figure("checks", unbroken)
 
     # One stop, by the system's count. A run that was stopped in its check has saved all the rest.
     for sent in [signal.SIGKILL, signal.SIGINT, signal.SIGKILL]:
@@ -95,8 +61,8 @@ def check(operands, limit, drop=0):
         if not is_over():
             assert code == -sent, output
             code, output, second = run(operands, limit, saving)
-            cost = min(first, total) + second - number("checks", output) - total
-            assert cost <= max(total // 10, number("memory", unbroken)) + 2 * RUNTIME_TRAFFIC, (cost, total)
+            cost = min(first, total) + second - figure("checks", output) - total
+            assert cost <= max(total // 10, figure("memory", unbroken)) + 2 * RUNTIME_TRAFFIC, (cost, total)
         expect_finished(code, output)
 
     # Kills and slices in turn, with other limits and cores. The first slice settles the layout.
@@ -120,15 +86,7 @@ def write(name, contents):
         file.write(contents)
 
 
-def noise(size):
-    return b"".join(random.randbytes(min(MIB, size - at)) for at in range(0, size, MIB))
-
-
-if not os.path.exists("/proc/self/io"):
-    with open(os.environ["SKIP_FILE"], "w") as reason:
-        reason.write("this system doesn't count a process's reads and writes")
-    sys.exit()
-
+skip_unless_counted()
 random.seed(1)
 os.makedirs("files/work")
 os.chdir("files")
